@@ -1,6 +1,7 @@
 // The shop that the tests share.
 import time { Date }
-import ./terms { PartTerms, SupplierTerms, Terms }
+import ./jobs { Job, NewPart, Repair }
+import ./terms { Cents, Name, PartTerms, SupplierTerms, Terms }
 
 // Day 0 is 2027-01-01.
 pub fn day(number: Int) -> Date {
@@ -35,3 +36,19 @@ pub fn shop_terms() -> Terms {
     rework_days: 30,
   }
 }
+
+pub fn job(id: Name, on: Int, repairs: [Repair]) -> Job {
+  Job { id, device: "phone", date: day(on), repairs }
+}
+
+// A repair with a part from acme that cost the shop 20.00.
+pub fn sold(part: Str, symptom: Str, paid_cents: Cents) -> Repair {
+  Repair {
+    part,
+    symptoms: [symptom],
+    paid_cents,
+    fitted: NewPart { supplier: "acme", cost_cents: 2000 },
+  }
+}
+
+pub fn battery_job() -> Job { job("J1", 0, [sold("battery", "no_charge", 8000)]) }

@@ -1,0 +1,122 @@
+// Works out from past jobs what stands on one device: its charges, warranties and fitted parts.
+import time { Date }
+import ./jobs { ChargeId, Job, NewPart, Repair }
+import ./refusal { Refusal }
+import ./terms { Cents, Terms }
+
+pub type History {
+  // The device's jobs, oldest first.
+  pub readonly jobs: List<Job> = [],
+  pub readonly charges: List<Charge> = [],
+}
+
+pub data Charge {
+  id: ChargeId,
+  paid_cents: Cents,
+  symptoms: List<Text>,
+  covered_until: Date,
+  // The part that this charge paid for, while it's in the device.
+  fitted: FittedPart?,
+  is_needed: Bool,
+  // Positions in the history, since two jobs may share a date. One is of the job that sold the
+  // repair, and the other of the latest job that worked on the same part.
+  sold_in: Int,
+  last_worked_in: Int,
+}
+
+pub data FittedPart { job: Text, date: Date, supplier: Text, cost_cents: Cents }
+
+pub fn Charge.is_under_warranty(self, today: Date) -> Bool { today <= @covered_until }
+
+// The jobs may be in any order, but those of one day are taken as they're listed.
+pub fn History.of(terms: Terms, shop_jobs: [Job], device: Str) -> History {
+  if first_repeat(shop_jobs.map(job => job.id)) is some(id) { fail Refusal.repeated_job(id) }
+
+  var history = History {}
+  for job in shop_jobs.filter(job => job.device == device).sorted_by(job => job.date) {
+    history.add(terms, job)
+  }
+
+  history
+}
+
+// Returns the latest charge whose warranty covers `part` today.
+pub fn History.cover(self, part: Str, today: Date) -> read Charge? {
+  @charges.last_where(charge => charge.id.part == part and charge.is_under_warranty(today))
+}
+
+// Returns the part that the shop fitted, if that's the one in the device.
+pub fn History.fitted(self, part: Str) -> FittedPart? {
+  @charges.last_where(charge => charge.id.part == part and charge.fitted is not none)?.fitted
+}
+
+pub fn first_repeat(names: [Text]) -> Text? {
+  var seen = Set<Text>()
+  for name in names {
+    if seen.has(name) { return name }
+    seen.add(name)
+  }
+
+  none
+}
+
+fn History.add(edit self, terms: Terms, job: Job) {
+  @check(terms, job)
+  position = @jobs.size
+  new_charges = job.repairs.map(repair => new_charge(terms, job, repair, position))
+  @charges = @charges.map(charge => charge.after(job, position)) + new_charges
+  @jobs.push(job)
+}
+
+fn History.check(self, terms: Terms, job: Job) {
+  if first_repeat(job.repairs.map(repair => repair.part)) is some(part) {
+    fail Refusal.repeated_part(job.id, part)
+  }
+
+  for repair in job.repairs {
+    _ = terms.part(repair.part)
+    terms.check_symptoms(repair.symptoms)
+    if repair.fitted is some(new_part) { _ = terms.supplier(new_part.supplier) }
+  }
+
+  for part in job.needed {
+    if job.repair_of(part) is none and not @charges.any(charge => charge.id.part == part) {
+      fail Refusal.never_repaired(job.id, part)
+    }
+  }
+}
+
+fn new_charge(terms: Terms, job: Job, repair: Repair, position: Int) -> Charge {
+  Charge {
+    id: ChargeId { job: job.id, part: repair.part },
+    paid_cents: repair.paid_cents,
+    symptoms: repair.symptoms,
+    covered_until: repair.covered_until
+      else terms.warranty_end(repair.part, job.date, is_rework: false),
+    fitted: repair.fitted.map(new_part => fitted_in(job, new_part)),
+    is_needed: job.needed.has(repair.part),
+    sold_in: position,
+    last_worked_in: position,
+  }
+}
+
+// Returns the charge as a later job leaves it.
+fn Charge.after(self, job: Job, position: Int) -> Charge {
+  var charge = self
+  if job.needed.has(@id.part) { charge.is_needed = true }
+  if job.repair_of(@id.part) is some(repair) {
+    charge.last_worked_in = position
+    if repair.fitted is not none { charge.fitted = none }
+  }
+
+  charge
+}
+
+fn fitted_in(job: Job, new_part: NewPart) -> FittedPart {
+  FittedPart {
+    job: job.id,
+    date: job.date,
+    supplier: new_part.supplier,
+    cost_cents: new_part.cost_cents,
+  }
+}
