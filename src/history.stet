@@ -45,6 +45,10 @@ pub fn History.cover(self, part: Str, today: Date) -> read Charge? {
   @charges.last_where(charge => charge.id.part == part and charge.is_under_warranty(today))
 }
 
+pub fn History.has_repaired(self, part: Str) -> Bool {
+  @charges.any(charge => charge.id.part == part)
+}
+
 // Returns the part that the shop fitted, if that's the one in the device.
 pub fn History.fitted(self, part: Str) -> FittedPart? {
   @charges.last_where(charge => charge.id.part == part and charge.fitted is not none)?.fitted
@@ -80,7 +84,7 @@ fn History.check(self, terms: Terms, job: Job) {
   }
 
   for part in job.needed {
-    if job.repair_of(part) is none and not @charges.any(charge => charge.id.part == part) {
+    if job.repair_of(part) is none and not @has_repaired(part) {
       fail Refusal.never_repaired(job.id, part)
     }
   }

@@ -9,6 +9,8 @@ pub type Refusal =
   | repeated_job(Text)
   | repeated_part(job: Text, part: Text)
   | never_repaired(job: Text, part: Text)
+  | unknown_device(Text)
+  | out_of_order(job: Text, latest: Text)
 
 Refusal is Shown {
   fn text(self) -> Text {
@@ -20,6 +22,8 @@ Refusal is Shown {
       :repeated_job(job) => "there's already a job {job}"
       :repeated_part(job, part) => "job {job} lists {part} twice"
       :never_repaired(job, part) => "job {job} names {part}, which the shop hasn't repaired"
+      :unknown_device(device) => "there's no past job on device {device}"
+      :out_of_order(job, latest) => "job {job} is dated before job {latest} on the same device"
     }
   }
 }

@@ -2,6 +2,7 @@
 import time { Date }
 import ./jobs { Job, NewPart, Repair }
 import ./terms { Cents, Name, PartTerms, SupplierTerms, Terms }
+import ./visit { Cause, Finding, Fix, Visit }
 
 // Day 0 is 2027-01-01.
 pub fn day(number: Int) -> Date {
@@ -52,3 +53,14 @@ pub fn sold(part: Str, symptom: Str, paid_cents: Cents) -> Repair {
 }
 
 pub fn battery_job() -> Job { job("J1", 0, [sold("battery", "no_charge", 8000)]) }
+
+// The phone comes back because it won't charge.
+pub fn comeback(id: Name, on: Int, findings: [Finding]) -> Visit {
+  Visit { id, device: "phone", date: day(on), symptoms: ["no_charge"], findings }
+}
+
+// A fault that's mended with a part from acme that costs the shop 15.00.
+pub fn found(part: Str, cause: Cause, price_cents: Cents) -> Finding {
+  fitted = NewPart { supplier: "acme", cost_cents: 1500 }
+  Finding { part, cause, fix: Fix { price_cents, fitted } }
+}

@@ -1,0 +1,68 @@
+// Decides between warranty work, a mistaken diagnosis and a new fault.
+import ./history { Charge, History }
+import ./terms { Terms }
+import ./visit { Finding, Visit }
+
+pub type Verdict = warranty | mistaken_diagnosis | new_fault
+
+pub table Reason | verdict: Verdict {
+  covered        | :warranty
+  shop_caused    | :warranty
+  missed         | :mistaken_diagnosis
+  damage         | :new_fault
+  not_covered    | :new_fault
+}
+
+// `mistakes` are the charges that `mistaken_charges` found for this visit.
+pub fn classify(
+  terms: Terms,
+  history: History,
+  visit: Visit,
+  mistakes: [Charge],
+  finding: Finding,
+) -> Reason {
+  if finding.cause == :damage { return :damage }
+  if history.cover(finding.part, visit.date) is not none { return :covered }
+
+  // Work on one part can break another, so any of the device's warranties will do.
+  if finding.cause == :workmanship
+      and history.charges.any(charge => charge.is_under_warranty(visit.date)) {
+    return :shop_caused
+  }
+
+  if mistakes.any(charge => was_missed(terms, history, visit, charge, finding)) { return :missed }
+
+  :not_covered
+}
+
+// Returns the earlier charges that this visit shows to have been unnecessary.
+pub fn mistaken_charges(terms: Terms, history: History, visit: Visit) -> List<Charge> {
+  history.charges.filter(charge => is_mistaken(terms, history, visit, charge))
+}
+
+pub fn is_mistaken(terms: Terms, history: History, visit: Visit, charge: Charge) -> Bool {
+  charge.is_under_warranty(visit.date)
+    and not charge.is_needed
+    and not visit.needed.has(charge.id.part)
+    // A fault in the repaired part itself accounts for the symptom's return.
+    and not visit.findings.any(finding => finding.part == charge.id.part)
+    and visit.findings.any(finding => was_missed(terms, history, visit, charge, finding))
+}
+
+// Whether the finding is what the repair that was charged for should have been.
+fn was_missed(
+  terms: Terms,
+  history: History,
+  visit: Visit,
+  charge: Charge,
+  finding: Finding,
+) -> Bool {
+  finding.cause == :defect
+    and charge.symptoms.any(symptom => {
+      visit.symptoms.has(symptom) and terms.can_cause(finding.part, symptom)
+    })
+    // A part that the shop repaired in that job or since has failed anew, and wasn't overlooked.
+    and not history.charges.any(other => {
+      other.id.part == finding.part and other.last_worked_in >= charge.sold_in
+    })
+}

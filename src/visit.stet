@@ -1,0 +1,57 @@
+// What the technician reports when a device comes back.
+import json { Json }
+import time { Date }
+import ./history { History, first_repeat }
+import ./jobs { NewPart }
+import ./refusal { Refusal }
+import ./terms { Cents, Name, Terms }
+
+pub data Visit {
+  // The id of the job that this visit becomes.
+  id: Name,
+  device: Name,
+  date: Date,
+  // What the device is doing wrong now.
+  symptoms: List<Text>,
+  // At most one for each part.
+  findings: List<Finding>,
+  // Parts whose earlier repairs were needed, even if they didn't cure the symptom.
+  needed: List<Text> = [],
+}
+
+pub data Finding {
+  part: Text,
+  cause: Cause,
+  // None if the fault is left as it is, as when the customer turns down the price.
+  fix: Fix? = none,
+}
+
+pub type Cause =
+  | defect       // The part failed by itself.
+  | workmanship  // The shop's earlier work broke it.
+  | damage       // It was dropped, got wet or was tampered with.
+
+pub data Fix {
+  // The normal price, for part and labor together.
+  price_cents: Cents,
+  // None if the work is labor only.
+  fitted: NewPart? = none,
+}
+
+pub Visit is Json
+
+pub fn Visit.check(self, terms: Terms, history: History) {
+  // A misspelled device would otherwise be billed as if it had no warranty.
+  latest = history.jobs.last() else fail Refusal.unknown_device(@device)
+  if @date < latest.date { fail Refusal.out_of_order(@id, latest.id) }
+
+  terms.check_symptoms(@symptoms)
+  if first_repeat(@findings.map(finding => finding.part)) is some(part) {
+    fail Refusal.repeated_part(@id, part)
+  }
+
+  for finding in @findings { _ = terms.part(finding.part) }
+  for part in @needed {
+    if not history.has_repaired(part) { fail Refusal.never_repaired(@id, part) }
+  }
+}
