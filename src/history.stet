@@ -18,6 +18,7 @@ pub data Charge {
   // The part that this charge paid for, while it's in the device.
   fitted: FittedPart?,
   is_needed: Bool,
+  is_credited: Bool = false,
   // Positions in the history, since two jobs may share a date. One is of the job that sold the
   // repair, and the other of the latest job that worked on the same part.
   sold_in: Int,
@@ -26,7 +27,10 @@ pub data Charge {
 
 pub data FittedPart { job: Text, date: Date, supplier: Text, cost_cents: Cents }
 
-pub fn Charge.is_under_warranty(self, today: Date) -> Bool { today <= @covered_until }
+// A repair's warranty ends when its price is given back.
+pub fn Charge.is_under_warranty(self, today: Date) -> Bool {
+  not @is_credited and today <= @covered_until
+}
 
 // The jobs may be in any order, but those of one day are taken as they're listed.
 pub fn History.of(terms: Terms, shop_jobs: [Job], device: Str) -> History {
@@ -54,11 +58,11 @@ pub fn History.fitted(self, part: Str) -> FittedPart? {
   @charges.last_where(charge => charge.id.part == part and charge.fitted is not none)?.fitted
 }
 
-pub fn first_repeat(names: [Text]) -> Text? {
-  var seen = Set<Text>()
-  for name in names {
-    if seen.has(name) { return name }
-    seen.add(name)
+pub fn first_repeat<T: Key + Copy + Owned>(items: [T]) -> T? {
+  var seen = Set<T>()
+  for item in items {
+    if seen.has(item) { return item }
+    seen.add(item)
   }
 
   none
@@ -67,8 +71,10 @@ pub fn first_repeat(names: [Text]) -> Text? {
 fn History.add(edit self, terms: Terms, job: Job) {
   @check(terms, job)
   position = @jobs.size
-  new_charges = job.repairs.map(repair => new_charge(terms, job, repair, position))
-  @charges = @charges.map(charge => charge.after(job, position)) + new_charges
+  new_charges = job.repairs
+    .filter(repair => repair.redoes is none)
+    .map(repair => new_charge(terms, job, repair, position))
+  @charges = @charges.map(charge => charge.after(terms, job, position)) + new_charges
   @jobs.push(job)
 }
 
@@ -81,6 +87,19 @@ fn History.check(self, terms: Terms, job: Job) {
     _ = terms.part(repair.part)
     terms.check_symptoms(repair.symptoms)
     if repair.fitted is some(new_part) { _ = terms.supplier(new_part.supplier) }
+    if repair.redoes is some(earlier) {
+      _ = @standing_charge(job, ChargeId { job: earlier, part: repair.part })
+    }
+  }
+
+  if first_repeat(job.credits.map(credit => credit.charge)) is some(id) {
+    fail Refusal.already_credited(job.id, id)
+  }
+
+  for credit in job.credits {
+    if @standing_charge(job, credit.charge).paid_cents != credit.cents {
+      fail Refusal.wrong_credit(job.id, credit.charge)
+    }
   }
 
   for part in job.needed {
@@ -90,13 +109,21 @@ fn History.check(self, terms: Terms, job: Job) {
   }
 }
 
+// Finds a charge that `job` names, which has to be an earlier one that hasn't been credited.
+fn History.standing_charge(self, job: Job, id: ChargeId) -> read Charge {
+  charge =
+    @charges.first_where(charge => charge.id == id) else fail Refusal.unknown_charge(job.id, id)
+  if charge.is_credited { fail Refusal.already_credited(job.id, id) }
+
+  charge
+}
+
 fn new_charge(terms: Terms, job: Job, repair: Repair, position: Int) -> Charge {
   Charge {
     id: ChargeId { job: job.id, part: repair.part },
     paid_cents: repair.paid_cents,
     symptoms: repair.symptoms,
-    covered_until: repair.covered_until
-      else terms.warranty_end(repair.part, job.date, is_rework: false),
+    covered_until: promised_until(terms, job, repair),
     fitted: repair.fitted.map(new_part => fitted_in(job, new_part)),
     is_needed: job.needed.has(repair.part),
     sold_in: position,
@@ -105,15 +132,28 @@ fn new_charge(terms: Terms, job: Job, repair: Repair, position: Int) -> Charge {
 }
 
 // Returns the charge as a later job leaves it.
-fn Charge.after(self, job: Job, position: Int) -> Charge {
+fn Charge.after(self, terms: Terms, job: Job, position: Int) -> Charge {
   var charge = self
   if job.needed.has(@id.part) { charge.is_needed = true }
+  if job.credits.any(credit => credit.charge == @id) { charge.is_credited = true }
   if job.repair_of(@id.part) is some(repair) {
+    is_redone = repair.redoes == @id.job
     charge.last_worked_in = position
-    if repair.fitted is not none { charge.fitted = none }
+    if is_redone {
+      charge.covered_until = max(@covered_until, promised_until(terms, job, repair))
+    }
+
+    if repair.fitted is some(new_part) {
+      charge.fitted = if is_redone { fitted_in(job, new_part) } else { none }
+    }
   }
 
   charge
+}
+
+fn promised_until(terms: Terms, job: Job, repair: Repair) -> Date {
+  repair.covered_until
+    else terms.warranty_end(repair.part, job.date, is_rework: repair.redoes is not none)
 }
 
 fn fitted_in(job: Job, new_part: NewPart) -> FittedPart {

@@ -1,3 +1,4 @@
+import ./jobs { Credit }
 import ./samples { battery_job, day, job, shop_terms, sold }
 
 fn history_of(past: [Job]) -> History { History.of(shop_terms(), past, "phone") }
@@ -39,4 +40,44 @@ test "records that can't be trusted are refused" {
   expect history_of([job("J1", 0, [sold("prot", "drains", 1)])]) fails :unknown_part("prot")
   expect history_of([job("J1", 0, [sold("port", "hums", 1)])]) fails :unknown_symptom("hums")
   expect history_of([Job { ..battery_job(), needed: ["port"] }]) fails :never_repaired("J1", "port")
+}
+
+fn battery_charge() -> ChargeId { ChargeId { job: "J1", part: "battery" } }
+
+fn crediting(id: Str, on: Int, credits: [Credit]) -> Job { Job { ..job(id, on, []), credits } }
+
+fn redoing(on: Int) -> Job {
+  job("J2", on, [Repair { ..sold("battery", "no_charge", 0), redoes: "J1" }])
+}
+
+test "warranty work keeps the warranty that was left, or gets the rework days if that's more" {
+  early = history_of([battery_job(), redoing(21)])
+  expect early.charges.map(charge => charge.covered_until) == [day(180)]
+  expect early.fitted("battery")?.job == "J2"
+  expect history_of([battery_job(), redoing(170)]).charges[0].covered_until == day(200)
+}
+
+test "a credit ends the repair's warranty" {
+  credit = Credit { charge: battery_charge(), cents: 8000 }
+  expect history_of([battery_job(), crediting("J2", 5, [credit])]).cover("battery", day(5)) is none
+}
+
+test "a record of a second, wrong or baseless credit is refused" {
+  charge = battery_charge()
+  credit = Credit { charge, cents: 8000 }
+  expect history_of([
+    battery_job(),
+    crediting("J2", 5, [credit]),
+    crediting("J3", 6, [credit]),
+  ]) fails :already_credited("J3", _)
+  expect history_of([battery_job(), crediting("J2", 5, [credit, credit])]) fails :already_credited(
+    "J2",
+    _,
+  )
+  expect history_of([
+    battery_job(),
+    crediting("J2", 5, [Credit { charge, cents: 8001 }]),
+  ]) fails :wrong_credit("J2", _)
+  expect history_of([battery_job(), crediting("J2", -1, [credit])]) fails :unknown_charge("J2", _)
+  expect history_of([redoing(5)]) fails :unknown_charge("J2", _)
 }

@@ -1,4 +1,4 @@
-// The shop's record of past jobs.
+// The shop's record of past jobs. A return adds a job, and never changes an earlier one.
 import json { Json }
 import time { Date }
 import ./terms { Cents, Name }
@@ -10,6 +10,7 @@ pub data Job {
   repairs: List<Repair>,
   // Parts whose repairs, up to and including this job's, are known to have been needed.
   needed: List<Text> = [],
+  credits: List<Credit> = [],
 }
 
 // The work on one part. A job has at most one for each part.
@@ -23,13 +24,23 @@ pub data Repair {
   fitted: NewPart? = none,
   // The last day of the warranty that was promised, or none to take it from today's terms.
   covered_until: Date? = none,
-}
+  // For warranty work, the job whose charge for this part covers it.
+  redoes: Text? = none,
+} where redoes is none or paid_cents == 0, "work that redoes a job can't be paid for"
 
 pub data NewPart { supplier: Text, cost_cents: Cents }
 
 // A charge is what the customer paid for one repair in one job.
 pub data ChargeId { job: Text, part: Text }
 
+ChargeId is Shown {
+  fn text(self) -> Text { "the {@part} of job {@job}" }
+}
+
+// An earlier charge that was given back in full.
+pub data Credit { charge: ChargeId, cents: Cents }
+
+pub ChargeId is Json
 pub Job is Json
 
 pub fn Job.repair_of(self, part: Str) -> read Repair? {

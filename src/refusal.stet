@@ -1,5 +1,6 @@
 // The reasons that the library refuses its input. It never guesses at a name that it doesn't know,
 // because a misspelled part or symptom would otherwise be billed as a new fault.
+import ./jobs { ChargeId }
 
 pub type Refusal =
   | unknown_part(Text)
@@ -9,6 +10,9 @@ pub type Refusal =
   | repeated_job(Text)
   | repeated_part(job: Text, part: Text)
   | never_repaired(job: Text, part: Text)
+  | unknown_charge(job: Text, ChargeId)
+  | already_credited(job: Text, ChargeId)
+  | wrong_credit(job: Text, ChargeId)
   | unknown_device(Text)
   | out_of_order(job: Text, latest: Text)
 
@@ -22,6 +26,9 @@ Refusal is Shown {
       :repeated_job(job) => "there's already a job {job}"
       :repeated_part(job, part) => "job {job} lists {part} twice"
       :never_repaired(job, part) => "job {job} names {part}, which the shop hasn't repaired"
+      :unknown_charge(job, charge) => "job {job} names {charge}, which isn't an earlier charge"
+      :already_credited(job, charge) => "job {job} names {charge}, which was already credited"
+      :wrong_credit(job, charge) => "job {job}'s credit isn't what was paid for {charge}"
       :unknown_device(device) => "there's no past job on device {device}"
       :out_of_order(job, latest) => "job {job} is dated before job {latest} on the same device"
     }
