@@ -1,8 +1,9 @@
 // Works out from past jobs what stands on one device: its charges, warranties and fitted parts.
 import time { Date }
 import ./jobs { ChargeId, Job, NewPart, Repair }
+import ./money { Cents }
 import ./refusal { Refusal }
-import ./terms { Cents, Terms }
+import ./terms { Terms }
 
 pub type History {
   // The device's jobs, oldest first.
@@ -38,7 +39,7 @@ pub fn History.of(terms: Terms, shop_jobs: [Job], device: Str) -> History {
 
   var history = History {}
   for job in shop_jobs.filter(job => job.device == device).sorted_by(job => job.date) {
-    history.add(terms, job)
+    history = history.with_job(terms, job)
   }
 
   history
@@ -68,14 +69,15 @@ pub fn first_repeat<T: Key + Copy + Owned>(items: [T]) -> T? {
   none
 }
 
-fn History.add(edit self, terms: Terms, job: Job) {
+// Returns the history with one more job, or fails if the job doesn't fit it.
+pub fn History.with_job(take self, terms: Terms, job: Job) -> History {
   @check(terms, job)
   position = @jobs.size
   new_charges = job.repairs
     .filter(repair => repair.redoes is none)
     .map(repair => new_charge(terms, job, repair, position))
-  @charges = @charges.map(charge => charge.after(terms, job, position)) + new_charges
-  @jobs.push(job)
+  charges = @charges.map(charge => charge.after(terms, job, position)) + new_charges
+  History { jobs: @jobs + [job], charges }
 }
 
 fn History.check(self, terms: Terms, job: Job) {

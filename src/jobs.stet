@@ -1,7 +1,8 @@
 // The shop's record of past jobs. A return adds a job, and never changes an earlier one.
 import json { Json }
 import time { Date }
-import ./terms { Cents, Name }
+import ./money { Cents }
+import ./terms { Name }
 
 pub data Job {
   id: Name,

@@ -15,6 +15,7 @@ pub type Refusal =
   | wrong_credit(job: Text, ChargeId)
   | unknown_device(Text)
   | out_of_order(job: Text, latest: Text)
+  | too_large
 
 Refusal is Shown {
   fn text(self) -> Text {
@@ -31,6 +32,7 @@ Refusal is Shown {
       :wrong_credit(job, charge) => "job {job}'s credit isn't what was paid for {charge}"
       :unknown_device(device) => "there's no past job on device {device}"
       :out_of_order(job, latest) => "job {job} is dated before job {latest} on the same device"
+      :too_large => "the amounts are too large to add up"
     }
   }
 }

@@ -1,7 +1,8 @@
 // The shop that the tests share.
 import time { Date }
 import ./jobs { Job, NewPart, Repair }
-import ./terms { Cents, Name, PartTerms, SupplierTerms, Terms }
+import ./money { Cents }
+import ./terms { Name, PartTerms, SupplierTerms, Terms }
 import ./visit { Cause, Finding, Fix, Visit }
 
 // Day 0 is 2027-01-01.

@@ -1,9 +1,9 @@
 // The shop's terms: its warranties, its suppliers' warranties, and the parts behind each symptom.
 import json { Json }
 import time { Date }
+import ./money { Cents }
 import ./refusal { Refusal }
 
-pub type Cents = Int where it >= 0, "can't be negative"
 pub type Days = Int where it >= 0, "can't be negative"
 pub type Name = Text where not it.is_blank(), "can't be blank"
 

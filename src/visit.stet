@@ -3,8 +3,9 @@ import json { Json }
 import time { Date }
 import ./history { History, first_repeat }
 import ./jobs { NewPart }
+import ./money { Cents }
 import ./refusal { Refusal }
-import ./terms { Cents, Name, Terms }
+import ./terms { Name, Terms }
 
 pub data Visit {
   // The id of the job that this visit becomes.

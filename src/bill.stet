@@ -1,0 +1,42 @@
+// The customer's revised bill.
+import ./diagnosis { Reason, Verdict }
+import ./jobs { Credit }
+import ./money { Cents, add_up }
+import ./visit { Finding }
+
+pub data Bill {
+  // One for each finding, in the same order.
+  lines: List<Line>,
+  credits: List<Credit>,
+  billed_cents: Cents,
+  credited_cents: Cents,
+  // Negative for a refund.
+  due_cents: Int,
+}
+
+pub data Line {
+  part: Text,
+  verdict: Verdict,
+  reason: Reason,
+  is_repaired: Bool,
+  price_cents: Cents,
+  billed_cents: Cents,
+}
+
+pub fn Line.of(finding: Finding, reason: Reason) -> Line {
+  price_cents = finding.fix?.price_cents else 0
+  Line {
+    part: finding.part,
+    verdict: reason.verdict,
+    reason,
+    is_repaired: finding.fix is not none,
+    price_cents,
+    billed_cents: if reason.verdict == :warranty { 0 } else { price_cents },
+  }
+}
+
+pub fn Bill.of(take lines: List<Line>, take credits: List<Credit>) -> Bill {
+  billed_cents = add_up(lines, line => line.billed_cents)
+  credited_cents = add_up(credits, credit => credit.cents)
+  Bill { lines, credits, billed_cents, credited_cents, due_cents: billed_cents - credited_cents }
+}

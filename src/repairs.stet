@@ -1,0 +1,77 @@
+// The library's entry: reopens a paid repair when the device comes back.
+import ./bill { Bill, Line }
+import ./diagnosis { Verdict, classify, mistaken_charges }
+import ./history { History }
+import ./jobs { Credit, Job, Repair }
+import ./refusal { Refusal }
+import ./terms { Terms }
+import ./visit { Finding, Fix, Visit }
+
+pub data Settlement {
+  // A return can be of several kinds at once, and is of none if no fault was found.
+  verdicts: List<Verdict>,
+  bill: Bill,
+  // The job to add to the past jobs. That's what stops a later return from crediting the same
+  // charge again.
+  record: Job,
+}
+
+// `past` may hold all of the shop's jobs, in any order.
+pub fn reopen(terms: Terms, past: [Job], visit: Visit) -> Settlement {
+  terms.check()
+  if past.any(job => job.id == visit.id) { fail Refusal.repeated_job(visit.id) }
+  history = History.of(terms, past, visit.device)
+  visit.check(terms, history)
+
+  mistakes = mistaken_charges(terms, history, visit)
+  lines = visit.findings.map(finding => {
+    Line.of(finding, classify(terms, history, visit, mistakes, finding))
+  })
+
+  credits = mistakes.map(charge => Credit { charge: charge.id, cents: charge.paid_cents })
+  bill = Bill.of(lines, credits)
+  record = record_of(terms, history, visit, bill)
+  _ = history.with_job(terms, record)  // Refuses a record that the next return could not read.
+  Settlement { verdicts: verdicts_of(bill), bill, record }
+}
+
+fn verdicts_of(bill: Bill) -> List<Verdict> {
+  Verdict.all.filter(verdict => {
+    bill.lines.any(line => line.verdict == verdict)
+      or (verdict == :mistaken_diagnosis and not bill.credits.is_empty())
+  })
+}
+
+fn record_of(terms: Terms, history: History, visit: Visit, bill: Bill) -> Job {
+  var repairs = List<Repair>(), needed = visit.needed
+  for at, finding in visit.findings {
+    fix = finding.fix else continue
+    repairs.push(repair_of(terms, history, visit, fix, bill.lines[at]))
+
+    // A part that was visibly damaged needed its repair, whatever turns up later.
+    if finding.cause == :damage { needed.push_unique(finding.part) }
+  }
+
+  Job {
+    id: visit.id,
+    device: visit.device,
+    date: visit.date,
+    repairs,
+    needed,
+    credits: bill.credits,
+  }
+}
+
+fn repair_of(terms: Terms, history: History, visit: Visit, fix: Fix, line: Line) -> Repair {
+  is_free = line.verdict == :warranty
+  Repair {
+    part: line.part,
+    // Free work wasn't sold to cure anything.
+    symptoms: visit.symptoms.filter(symptom => not is_free and terms.can_cause(line.part, symptom)),
+    paid_cents: line.billed_cents,
+    fitted: fix.fitted,
+    // The date is written down, so that a later change of terms can't take it back.
+    covered_until: terms.warranty_end(line.part, visit.date, is_rework: is_free),
+    redoes: if is_free { history.cover(line.part, visit.date)?.id.job } else { none },
+  }
+}

@@ -1,0 +1,87 @@
+import ./samples { battery_job, comeback, day, found, shop_terms }
+
+// Settles each visit in turn, after the battery job, and returns the settlements.
+fn settle_all(visits: [Visit]) -> List<Settlement> {
+  var past: List<Job> = [battery_job()], settlements = List<Settlement>()
+  for visit in visits {
+    settlement = reopen(shop_terms(), past, visit)
+    past.push(settlement.record)
+    settlements.push(settlement)
+  }
+
+  settlements
+}
+
+fn settle(visit: Visit) -> Settlement { reopen(shop_terms(), [battery_job()], visit) }
+
+fn amounts_due(visits: [Visit]) -> List<Int> {
+  settle_all(visits).map(settlement => settlement.bill.due_cents)
+}
+
+test "warranty work is free, however often it's needed" {
+  battery = found("battery", :defect, 8000)
+  expect settle(comeback("J2", 21, [battery])).verdicts == [:warranty]
+  expect amounts_due([comeback("J2", 21, [battery]), comeback("J3", 40, [battery])]) == [0, 0]
+}
+
+test "after a mistaken diagnosis the customer pays the difference, or gets it back" {
+  cheaper = settle(comeback("J2", 21, [found("port", :defect, 6500)]))
+  expect cheaper.verdicts == [:mistaken_diagnosis]
+  expect (cheaper.bill.billed_cents, cheaper.bill.credited_cents) == (6500, 8000)
+  expect cheaper.bill.due_cents == -1500
+  expect amounts_due([comeback("J2", 21, [found("power_chip", :defect, 9000)])]) == [1000]
+}
+
+test "a second mistake credits the second charge, and not the first again" {
+  expect amounts_due([
+    comeback("J2", 21, [found("port", :defect, 6500)]),
+    comeback("J3", 30, [found("power_chip", :defect, 9000)]),
+  ]) == [6500 - 8000, 9000 - 6500]
+}
+
+test "a charge is credited in full after its part was replaced under warranty" {
+  expect amounts_due([
+    comeback("J2", 170, [found("battery", :defect, 9999)]),
+    comeback("J3", 200, [found("port", :defect, 6500)]),
+  ]) == [0, 6500 - 8000]
+}
+
+test "a customer who turns down the right repair still gets the credit, once" {
+  expect amounts_due([
+    comeback("J2", 21, [Finding { part: "port", cause: :defect }]),
+    comeback("J3", 30, [found("port", :defect, 6500)]),
+  ]) == [-8000, 6500]
+}
+
+test "damage is billed beside warranty work" {
+  both = comeback("J2", 21, [found("screen", :damage, 12000), found("battery", :defect, 8000)])
+  expect settle(both).verdicts == [:warranty, :new_fault]
+  expect settle(both).bill.lines.map(line => line.billed_cents) == [12000, 0]
+}
+
+test "a repair of damage, or one that was found to be needed, is never credited later" {
+  expect amounts_due([
+    Visit { ..comeback("J2", 21, [found("port", :damage, 6500)]), needed: ["battery"] },
+    comeback("J3", 30, [found("power_chip", :defect, 9000)]),
+  ]) == [6500, 9000]
+}
+
+test "a visit with no fault found costs nothing" {
+  settlement = settle(comeback("J2", 21, []))
+  expect settlement.verdicts.is_empty() and settlement.bill.due_cents == 0
+}
+
+test "a visit can't be settled twice" {
+  visit = comeback("J2", 21, [found("port", :defect, 6500)])
+  expect settle_all([visit, visit]) fails :repeated_job("J2")
+}
+
+test "a new repair's warranty is written into its record" {
+  record = settle(comeback("J2", 21, [found("port", :defect, 6500)])).record
+  expect record.repairs[0].covered_until == day(111)
+}
+
+test "amounts that would overflow are refused" {
+  findings = [found("port", :damage, Int.max_value()), found("screen", :damage, 1)]
+  expect settle(comeback("J2", 21, findings)) fails :too_large
+}
