@@ -23,7 +23,9 @@ pub data Line {
   billed_cents: Cents,
 }
 
-pub fn Line.of(finding: Finding, reason: Reason) -> Line {
+// `claim_cents` is what a supplier pays for the part that's replaced. It comes off the bill, so
+// that the shop isn't paid by both for the same work.
+pub fn Line.of(finding: Finding, reason: Reason, claim_cents: Cents) -> Line {
   price_cents = finding.fix?.price_cents else 0
   Line {
     part: finding.part,
@@ -31,7 +33,7 @@ pub fn Line.of(finding: Finding, reason: Reason) -> Line {
     reason,
     is_repaired: finding.fix is not none,
     price_cents,
-    billed_cents: if reason.verdict == :warranty { 0 } else { price_cents },
+    billed_cents: if reason.verdict == :warranty { 0 } else { max(price_cents - claim_cents, 0) },
   }
 }
 

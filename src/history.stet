@@ -104,7 +104,7 @@ fn History.check(self, terms: Terms, job: Job) {
     }
   }
 
-  for part in job.needed {
+  for part in job.needed + job.recovered {
     if job.repair_of(part) is none and not @has_repaired(part) {
       fail Refusal.never_repaired(job.id, part)
     }
@@ -138,6 +138,7 @@ fn Charge.after(self, terms: Terms, job: Job, position: Int) -> Charge {
   var charge = self
   if job.needed.has(@id.part) { charge.is_needed = true }
   if job.credits.any(credit => credit.charge == @id) { charge.is_credited = true }
+  if job.recovered.has(@id.part) { charge.fitted = none }
   if job.repair_of(@id.part) is some(repair) {
     is_redone = repair.redoes == @id.job
     charge.last_worked_in = position

@@ -12,6 +12,9 @@ pub data Job {
   // Parts whose repairs, up to and including this job's, are known to have been needed.
   needed: List<Text> = [],
   credits: List<Credit> = [],
+  // Parts that were taken back out because they weren't needed.
+  recovered: List<Text> = [],
+  supplier_claims: List<SupplierClaim> = [],
 }
 
 // The work on one part. A job has at most one for each part.
@@ -40,6 +43,9 @@ ChargeId is Shown {
 
 // An earlier charge that was given back in full.
 pub data Credit { charge: ChargeId, cents: Cents }
+
+pub data SupplierClaim { supplier: Text, part: Text, fitted_in: Text, ground: Ground, cents: Cents }
+pub type Ground = defective | returned
 
 pub ChargeId is Json
 pub Job is Json

@@ -2,7 +2,8 @@
 import ./bill { Bill, Line }
 import ./diagnosis { Verdict, classify, mistaken_charges }
 import ./history { History }
-import ./jobs { Credit, Job, Repair }
+import ./jobs { Credit, Job, Repair, SupplierClaim }
+import ./parts { PartDecision, decide_faulty, decide_unneeded }
 import ./refusal { Refusal }
 import ./terms { Terms }
 import ./visit { Finding, Fix, Visit }
@@ -11,6 +12,8 @@ pub data Settlement {
   // A return can be of several kinds at once, and is of none if no fault was found.
   verdicts: List<Verdict>,
   bill: Bill,
+  parts: List<PartDecision>,
+  supplier_claims: List<SupplierClaim>,
   // The job to add to the past jobs. That's what stops a later return from crediting the same
   // charge again.
   record: Job,
@@ -24,15 +27,26 @@ pub fn reopen(terms: Terms, past: [Job], visit: Visit) -> Settlement {
   visit.check(terms, history)
 
   mistakes = mistaken_charges(terms, history, visit)
-  lines = visit.findings.map(finding => {
-    Line.of(finding, classify(terms, history, visit, mistakes, finding))
-  })
+  var lines = List<Line>(), parts = List<PartDecision>()
+  for finding in visit.findings {
+    decision = decide_faulty(terms, history, visit.date, finding)
+    reason = classify(terms, history, visit, mistakes, finding)
+    lines.push(Line.of(finding, reason, decision?.claim_cents else 0))
+    if decision is some(decided) { parts.push(decided) }
+  }
 
+  parts.append(mistakes.filter_map(charge => decide_unneeded(terms, visit, charge)))
   credits = mistakes.map(charge => Credit { charge: charge.id, cents: charge.paid_cents })
   bill = Bill.of(lines, credits)
-  record = record_of(terms, history, visit, bill)
+  record = record_of(terms, history, visit, bill, parts)
   _ = history.with_job(terms, record)  // Refuses a record that the next return could not read.
-  Settlement { verdicts: verdicts_of(bill), bill, record }
+  Settlement {
+    verdicts: verdicts_of(bill),
+    bill,
+    parts,
+    supplier_claims: record.supplier_claims,
+    record,
+  }
 }
 
 fn verdicts_of(bill: Bill) -> List<Verdict> {
@@ -42,7 +56,13 @@ fn verdicts_of(bill: Bill) -> List<Verdict> {
   })
 }
 
-fn record_of(terms: Terms, history: History, visit: Visit, bill: Bill) -> Job {
+fn record_of(
+  terms: Terms,
+  history: History,
+  visit: Visit,
+  bill: Bill,
+  parts: [PartDecision],
+) -> Job {
   var repairs = List<Repair>(), needed = visit.needed
   for at, finding in visit.findings {
     fix = finding.fix else continue
@@ -59,6 +79,8 @@ fn record_of(terms: Terms, history: History, visit: Visit, bill: Bill) -> Job {
     repairs,
     needed,
     credits: bill.credits,
+    recovered: parts.filter(decision => decision.is_recovered()).map(decision => decision.part),
+    supplier_claims: parts.filter_map(decision => decision.supplier_claim()),
   }
 }
 

@@ -85,3 +85,25 @@ test "amounts that would overflow are refused" {
   findings = [found("port", :damage, Int.max_value()), found("screen", :damage, 1)]
   expect settle(comeback("J2", 21, findings)) fails :too_large
 }
+
+test "each battery is claimed from its supplier once" {
+  battery = found("battery", :defect, 8000)
+  settlements = settle_all([comeback("J2", 21, [battery]), comeback("J3", 40, [battery])])
+  claims = settlements.flat_map(settlement => settlement.supplier_claims)
+  expect claims.map(claimed => (claimed.fitted_in, claimed.cents)) == [("J1", 2500), ("J2", 2000)]
+}
+
+test "once the shop's warranty has ended, a supplier's credit comes off the bill" {
+  expect amounts_due([comeback("J2", 200, [found("battery", :defect, 8000)])]) == [8000 - 2500]
+  expect amounts_due([comeback("J2", 200, [found("battery", :defect, 2000)])]) == [0]
+}
+
+test "a recovered part can't be claimed later" {
+  settlements = settle_all([
+    comeback("J2", 21, [found("port", :defect, 6500)]),
+    Visit { ..comeback("J3", 30, [found("power_chip", :defect, 9000)]), removable: ["port"] },
+    comeback("J4", 40, [found("port", :defect, 6500)]),
+  ])
+  expect settlements[1].record.recovered == ["port"]
+  expect settlements[2].parts.all(decision => decision.part != "port")
+}

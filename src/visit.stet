@@ -18,6 +18,8 @@ pub data Visit {
   findings: List<Finding>,
   // Parts whose earlier repairs were needed, even if they didn't cure the symptom.
   needed: List<Text> = [],
+  // Fitted parts that can come out unharmed, with the customer's old one at hand to go back in.
+  removable: List<Text> = [],
 }
 
 pub data Finding {
@@ -52,7 +54,7 @@ pub fn Visit.check(self, terms: Terms, history: History) {
   }
 
   for finding in @findings { _ = terms.part(finding.part) }
-  for part in @needed {
+  for part in @needed + @removable {
     if not history.has_repaired(part) { fail Refusal.never_repaired(@id, part) }
   }
 }

@@ -1,0 +1,49 @@
+import ./jobs { NewPart, Repair }
+import ./samples { comeback, day, found, job, shop_terms, sold }
+import ./visit { Fix }
+
+fn fitted_on_day_0(part: Str, supplier: Str, cost_cents: Cents) -> History {
+  repair = Repair { ..sold(part, "no_charge", 8000), fitted: NewPart { supplier, cost_cents } }
+  History.of(shop_terms(), [job("J1", 0, [repair])], "phone")
+}
+
+fn describe(decision: PartDecision?) -> Text {
+  decision.map(decided => "{decided.fate.name} {decided.claim_cents}") else "none"
+}
+
+fn faulty(on: Int, finding: Finding) -> Text {
+  describe(decide_faulty(shop_terms(), fitted_on_day_0("battery", "acme", 2000), day(on), finding))
+}
+
+fn unneeded(part: Str, supplier: Str, cost_cents: Cents, on: Int, removable: [Text]) -> Text {
+  history = fitted_on_day_0(part, supplier, cost_cents)
+  visit = Visit { ..comeback("J2", on, []), removable }
+  describe(decide_unneeded(shop_terms(), visit, history.charges[0]))
+}
+
+test "a defective part is claimed, with labor, up to the last day of its supplier's warranty" {
+  expect faulty(365, found("battery", :defect, 8000)) == "claimed 2500"
+  expect faulty(366, found("battery", :defect, 8000)) == "scrapped 0"
+}
+
+test "a supplier doesn't pay for damage or for the shop's workmanship" {
+  expect faulty(1, found("battery", each(:damage, :workmanship), 8000)) == "scrapped 0"
+}
+
+test "nothing is claimed for a part that stays in, or that the shop didn't fit" {
+  fix: Fix? = each(none, Fix { price_cents: 900 })
+  expect faulty(1, Finding { part: "battery", cause: :defect, fix }) == "none"
+  expect faulty(1, found("port", :defect, 6500)) == "none"
+}
+
+test "an unneeded part goes back to its supplier if it can, and otherwise on the shelf" {
+  expect unneeded("port", "acme", 2000, 30, ["port"]) == "returned 1700"
+  expect unneeded("port", "acme", 2000, 31, ["port"]) == "restocked 0"
+  expect unneeded("port", "acme", 300, 1, ["port"]) == "restocked 0"
+  expect unneeded("port", "bazaar", 2000, 0, ["port"]) == "restocked 0"
+}
+
+test "an unneeded part stays in unless it's both reusable and removable" {
+  expect unneeded("port", "acme", 2000, 1, []) == "left_in 0"
+  expect unneeded("battery", "acme", 2000, 1, ["battery"]) == "left_in 0"
+}
