@@ -5,6 +5,7 @@ import ./history { History }
 import ./jobs { Credit, Job, Repair, SupplierClaim }
 import ./parts { PartDecision, decide_faulty, decide_unneeded }
 import ./refusal { Refusal }
+import ./split { Split }
 import ./terms { Terms }
 import ./visit { Finding, Fix, Visit }
 
@@ -14,6 +15,7 @@ pub data Settlement {
   bill: Bill,
   parts: List<PartDecision>,
   supplier_claims: List<SupplierClaim>,
+  split: Split,
   // The job to add to the past jobs. That's what stops a later return from crediting the same
   // charge again.
   record: Job,
@@ -45,6 +47,7 @@ pub fn reopen(terms: Terms, past: [Job], visit: Visit) -> Settlement {
     bill,
     parts,
     supplier_claims: record.supplier_claims,
+    split: Split.of(bill, record.supplier_claims),
     record,
   }
 }

@@ -107,3 +107,21 @@ test "a recovered part can't be claimed later" {
   expect settlements[1].record.recovered == ["port"]
   expect settlements[2].parts.all(decision => decision.part != "port")
 }
+
+// Returns the value, and then the customer's, the suppliers' and the shop's shares.
+fn shares(on: Int, finding: Finding) -> [Int; 4] {
+  split = settle(comeback("J2", on, [finding])).split
+  [split.value_cents, split.customer_cents, split.supplier_cents, split.shop_cents]
+}
+
+test "each kind of return falls on the right party" {
+  expect shares(21, found("battery", :defect, 8000)) == [8000, 0, 2500, 5500]
+  expect shares(21, found("battery", :workmanship, 8000)) == [8000, 0, 0, 8000]
+  expect shares(21, found("port", :defect, 6500)) == [14500, 6500, 0, 8000]
+  expect shares(21, found("screen", :damage, 12000)) == [12000, 12000, 0, 0]
+  expect shares(200, found("battery", :defect, 8000)) == [8000, 5500, 2500, 0]
+}
+
+test "the shop keeps what a supplier pays beyond the repair's price" {
+  expect shares(21, found("battery", :defect, 2000)) == [2000, 0, 2500, -500]
+}
