@@ -8,6 +8,7 @@ import ./refusal { Refusal }
 import ./split { Split }
 import ./terms { Terms }
 import ./visit { Finding, Fix, Visit }
+import ./warranties { Warranty, remaining_warranties }
 
 pub data Settlement {
   // A return can be of several kinds at once, and is of none if no fault was found.
@@ -16,6 +17,8 @@ pub data Settlement {
   parts: List<PartDecision>,
   supplier_claims: List<SupplierClaim>,
   split: Split,
+  // As they stand after this visit.
+  warranties: List<Warranty>,
   // The job to add to the past jobs. That's what stops a later return from crediting the same
   // charge again.
   record: Job,
@@ -41,13 +44,13 @@ pub fn reopen(terms: Terms, past: [Job], visit: Visit) -> Settlement {
   credits = mistakes.map(charge => Credit { charge: charge.id, cents: charge.paid_cents })
   bill = Bill.of(lines, credits)
   record = record_of(terms, history, visit, bill, parts)
-  _ = history.with_job(terms, record)  // Refuses a record that the next return could not read.
   Settlement {
     verdicts: verdicts_of(bill),
     bill,
     parts,
     supplier_claims: record.supplier_claims,
     split: Split.of(bill, record.supplier_claims),
+    warranties: remaining_warranties(terms, history.with_job(terms, record), visit.date),
     record,
   }
 }

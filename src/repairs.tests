@@ -1,3 +1,4 @@
+import ./jobs { NewPart }
 import ./samples { battery_job, comeback, day, found, shop_terms }
 
 // Settles each visit in turn, after the battery job, and returns the settlements.
@@ -124,4 +125,38 @@ test "each kind of return falls on the right party" {
 
 test "the shop keeps what a supplier pays beyond the repair's price" {
   expect shares(21, found("battery", :defect, 2000)) == [2000, 0, 2500, -500]
+}
+
+// Returns each part with the days that are left of the shop's warranty and of the supplier's.
+fn days_left(on: Int, findings: [Finding]) -> List<(Text, Int?, Int?)> {
+  settle(comeback("J2", on, findings)).warranties.map(warranty => {
+    (warranty.part, warranty.days_left, warranty.supplier_days_left)
+  })
+}
+
+test "warranties count down to their last day, and then end" {
+  expect days_left(21, []) == [("battery", 159, 344)]
+  expect days_left(180, []) == [("battery", 0, 185)]
+  expect days_left(181, []) == [("battery", none, 184)]
+  expect days_left(366, []) == [("battery", none, none)]
+}
+
+test "a free replacement keeps the old warranty, and a paid one starts its own" {
+  expect days_left(21, [found("battery", :defect, 8000)]) == [("battery", 159, 365)]
+  expect days_left(170, [found("battery", :defect, 8000)]) == [("battery", 30, 365)]
+  expect days_left(21, [found("battery", :damage, 8000)]) == [("battery", 180, 365)]
+}
+
+test "a credited part loses the shop's warranty, and a part that the shop broke gains one" {
+  expect days_left(21, [found("port", :defect, 6500)])
+    == [("battery", none, 344), ("port", 90, 365)]
+  expect days_left(21, [found("screen", :workmanship, 9000)])
+    == [("battery", 159, 344), ("screen", 30, 365)]
+}
+
+test "a new part from an unknown supplier is refused" {
+  fix = Fix { price_cents: 1, fitted: NewPart { supplier: "acne", cost_cents: 1 } }
+  expect settle(comeback("J2", 21, [
+    Finding { part: "port", cause: :damage, fix },
+  ])) fails :unknown_supplier("acne")
 }

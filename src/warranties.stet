@@ -1,0 +1,38 @@
+// The warranty that remains on each part.
+import time { Date, days_between }
+import ./history { History }
+import ./terms { Days, Terms }
+
+// Days left are 0 on a warranty's last day, and none once it has ended.
+pub data Warranty {
+  part: Text,
+  // The shop's warranty to the customer.
+  covered_until: Date?,
+  days_left: Days?,
+  // The supplier's warranty to the shop.
+  supplier_days_left: Days?,
+}
+
+// Lists every part that the shop has repaired, in the order that it first did.
+pub fn remaining_warranties(terms: Terms, history: History, today: Date) -> List<Warranty> {
+  parts = Set.of(history.charges.map(charge => charge.id.part)).keys()
+  parts.map(part => warranty_on(terms, history, today, part))
+}
+
+fn warranty_on(terms: Terms, history: History, today: Date, part: Str) -> Warranty {
+  covered_until = history.charges
+    .filter(charge => charge.id.part == part and charge.is_under_warranty(today))
+    .map(charge => charge.covered_until)
+    .max()
+  Warranty {
+    part,
+    covered_until,
+    days_left: covered_until.map(last_day => days_between(today, last_day)),
+    supplier_days_left: supplier_days_left(terms, history, today, part),
+  }
+}
+
+fn supplier_days_left(terms: Terms, history: History, today: Date, part: Str) -> Days? {
+  fitted = try history.fitted(part)
+  Days.of(terms.supplier(fitted.supplier).warranty_days - days_between(fitted.date, today))
+}
