@@ -1,4 +1,4 @@
-import ./jobs { Job }
+import ./jobs { Job, Repair }
 import ./samples { battery_job, comeback, found, job, shop_terms, sold }
 
 // Returns each finding's reason, and then the parts that were repaired by mistake.
@@ -40,7 +40,9 @@ test "a part that can't cause the old symptom, or a new symptom, is a new fault"
 test "a repair that was needed isn't a mistake" {
   visit = comeback("J2", 21, [found("port", :defect, 6500)])
   expect after_battery(Visit { ..visit, needed: ["battery"] }) == "not_covered"
-  expect diagnose([Job { ..battery_job(), needed: ["battery"] }], visit) == "not_covered"
+
+  swollen = Repair { ..sold("battery", "no_charge", 8000), is_needed: true }
+  expect diagnose([job("J1", 0, [swollen])], visit) == "not_covered"
 }
 
 test "a second fault beside a failed repair is a new one" {

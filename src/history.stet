@@ -105,9 +105,7 @@ fn History.check(self, terms: Terms, job: Job) {
   }
 
   for part in job.needed + job.recovered {
-    if job.repair_of(part) is none and not @has_repaired(part) {
-      fail Refusal.never_repaired(job.id, part)
-    }
+    if not @has_repaired(part) { fail Refusal.never_repaired(job.id, part) }
   }
 }
 
@@ -127,7 +125,7 @@ fn new_charge(terms: Terms, job: Job, repair: Repair, position: Int) -> Charge {
     symptoms: repair.symptoms,
     covered_until: promised_until(terms, job, repair),
     fitted: repair.fitted.map(new_part => fitted_in(job, new_part)),
-    is_needed: job.needed.has(repair.part),
+    is_needed: repair.is_needed,
     sold_in: position,
     last_worked_in: position,
   }

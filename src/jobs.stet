@@ -9,7 +9,7 @@ pub data Job {
   device: Name,
   date: Date,
   repairs: List<Repair>,
-  // Parts whose repairs, up to and including this job's, are known to have been needed.
+  // Parts whose earlier repairs were found to have been needed.
   needed: List<Text> = [],
   credits: List<Credit> = [],
   // Parts that were taken back out because they weren't needed.
@@ -28,6 +28,8 @@ pub data Repair {
   fitted: NewPart? = none,
   // The last day of the warranty that was promised, or none to take it from today's terms.
   covered_until: Date? = none,
+  // Whether the repair is known to have been needed, as it is after visible damage.
+  is_needed: Bool = false,
   // For warranty work, the job whose charge for this part covers it.
   redoes: Text? = none,
 } where redoes is none or paid_cents == 0, "work that redoes a job can't be paid for"

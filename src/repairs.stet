@@ -7,7 +7,7 @@ import ./parts { PartDecision, decide_faulty, decide_unneeded }
 import ./refusal { Refusal }
 import ./split { Split }
 import ./terms { Terms }
-import ./visit { Finding, Fix, Visit }
+import ./visit { Fix, Visit }
 import ./warranties { Warranty, remaining_warranties }
 
 pub data Settlement {
@@ -69,13 +69,10 @@ fn record_of(
   bill: Bill,
   parts: [PartDecision],
 ) -> Job {
-  var repairs = List<Repair>(), needed = visit.needed
+  var repairs = List<Repair>()
   for at, finding in visit.findings {
     fix = finding.fix else continue
     repairs.push(repair_of(terms, history, visit, fix, bill.lines[at]))
-
-    // A part that was visibly damaged needed its repair, whatever turns up later.
-    if finding.cause == :damage { needed.push_unique(finding.part) }
   }
 
   Job {
@@ -83,7 +80,7 @@ fn record_of(
     device: visit.device,
     date: visit.date,
     repairs,
-    needed,
+    needed: visit.needed,
     credits: bill.credits,
     recovered: parts.filter(decision => decision.is_recovered()).map(decision => decision.part),
     supplier_claims: parts.filter_map(decision => decision.supplier_claim()),
@@ -100,6 +97,7 @@ fn repair_of(terms: Terms, history: History, visit: Visit, fix: Fix, line: Line)
     fitted: fix.fitted,
     // The date is written down, so that a later change of terms can't take it back.
     covered_until: terms.warranty_end(line.part, visit.date, is_rework: is_free),
+    is_needed: line.reason == :damage,
     redoes: if is_free { history.cover(line.part, visit.date)?.id.job } else { none },
   }
 }

@@ -1,5 +1,6 @@
 import ./jobs { NewPart }
 import ./samples { battery_job, comeback, day, found, shop_terms }
+import ./visit { Finding }
 
 // Settles each visit in turn, after the battery job, and returns the settlements.
 fn settle_all(visits: [Visit]) -> List<Settlement> {
@@ -65,6 +66,13 @@ test "a repair of damage, or one that was found to be needed, is never credited 
     Visit { ..comeback("J2", 21, [found("port", :damage, 6500)]), needed: ["battery"] },
     comeback("J3", 30, [found("power_chip", :defect, 9000)]),
   ]) == [6500, 9000]
+}
+
+test "saying that an earlier repair was needed says nothing of today's repair of that part" {
+  expect amounts_due([
+    Visit { ..comeback("J2", 400, [found("battery", :defect, 8000)]), needed: ["battery"] },
+    comeback("J3", 421, [found("port", :defect, 6500)]),
+  ]) == [8000, 6500 - 8000]
 }
 
 test "a visit with no fault found costs nothing" {
