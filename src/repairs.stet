@@ -1,4 +1,5 @@
 // The library's entry: reopens a paid repair when the device comes back.
+import json { Json }
 import ./bill { Bill, Line }
 import ./diagnosis { Verdict, classify, mistaken_charges }
 import ./history { History }
@@ -23,6 +24,8 @@ pub data Settlement {
   // charge again.
   record: Job,
 }
+
+pub Settlement is Json
 
 // `past` may hold all of the shop's jobs, in any order.
 pub fn reopen(terms: Terms, past: [Job], visit: Visit) -> Settlement {

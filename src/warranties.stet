@@ -1,4 +1,5 @@
 // The warranty that remains on each part.
+import json { Json }
 import time { Date, days_between }
 import ./history { History }
 import ./terms { Days, Terms }
@@ -12,6 +13,8 @@ pub data Warranty {
   // The supplier's warranty to the shop.
   supplier_days_left: Days?,
 }
+
+pub Warranty is Json { writes_null = true }
 
 // Lists every part that the shop has repaired, in the order that it first did.
 pub fn remaining_warranties(terms: Terms, history: History, today: Date) -> List<Warranty> {
