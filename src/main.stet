@@ -6,11 +6,15 @@ import system
 import ./jobs { Job }
 import ./refusal { Refusal }
 import ./repairs { reopen }
+import ./statement { statement }
 import ./terms { Terms }
 import ./visit { Visit }
 
 // Reopens a paid repair when the device comes back.
-data Options { command: Command }
+data Options {
+  json: Bool,  // print JSON in place of a statement
+  command: Command,
+}
 
 type Command =
   | quote(Files)  // print the settlement, and change nothing
@@ -41,7 +45,13 @@ fn run(options: Options) {
   :quote(files) = options.command
   settlement =
     reopen(load<Terms>(files.terms), load<List<Job>>(files.jobs), load<Visit>(files.visit))
-  io.write_stdout("{json.pretty(json.encode(settlement))}\n") catch e {
+  output = if options.json {
+    "{json.pretty(json.encode(settlement))}\n"
+  } else {
+    statement(settlement)
+  }
+
+  io.write_stdout(output) catch e {
     fail Failure.unwritten("the output is incomplete: {e.unquoted()}")
   }
 }

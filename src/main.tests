@@ -5,6 +5,7 @@ const example_terms: [u8] = embed "../examples/terms.json"
 const example_jobs: [u8] = embed "../examples/jobs.json"
 const example_visit: [u8] = embed "../examples/visit.json"
 const example_settlement: [u8] = embed "../test/settlement.json"
+const example_statement: [u8] = embed "../test/statement.txt"
 
 fn with_examples(scene: fn()) {
   scenarios.run(
@@ -28,6 +29,8 @@ fn refused(exit_code: Int, message: Str) -> CommandResult {
 test "a quote prints the settlement, and changes nothing" with scenarios {
   with_examples(() => {
     expect run_command("quote terms jobs visit")
+      == CommandResult { stdout: example_statement.utf8_lossy() }
+    expect run_command("quote --json terms jobs visit")
       == CommandResult { stdout: example_settlement.utf8_lossy() }
     expect read_file("jobs") == example_jobs.utf8_lossy()
   })

@@ -21,6 +21,9 @@ expect_text() {
 }
 
 expect_exit 0 "$PROGRAM" quote terms.json jobs.json visit.json
+diff "$here/statement.txt" out
+
+expect_exit 0 "$PROGRAM" quote --json terms.json jobs.json visit.json
 diff "$here/settlement.json" out
 
 expect_exit 2 "$PROGRAM" quote terms.json missing.json visit.json

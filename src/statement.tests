@@ -1,0 +1,41 @@
+import ./repairs { reopen }
+import ./samples { battery_job, comeback, found, shop_terms }
+import ./visit { Finding, Visit }
+
+// Returns the statement's lines, with one space between words.
+fn lines_for(visit: Visit) -> List<Text> {
+  text = statement(reopen(shop_terms(), [battery_job()], visit))
+  text.lines().map(line => line.words().list().join(" "))
+}
+
+expect [0, 5, -5, -100, 123456789].map(cents => amount(cents))
+  == ["0.00", "0.05", "-0.05", "-1.00", "1,234,567.89"]
+
+expect [days(none), days(0), days(1), days(2)] == ["none", "last day", "1 day", "2 days"]
+
+test "warranty work shows its price, and bills nothing" {
+  lines = lines_for(comeback("J2", 21, [found("battery", :defect, 8000)]))
+  expect lines.has("battery under warranty 80.00 0.00") and lines.has("Due 0.00")
+  expect lines.has("acme battery of job J1 defective 25.00")
+}
+
+test "a credit that's more than the bill is a refund" {
+  lines = lines_for(comeback("J2", 21, [Finding { part: "port", cause: :defect }]))
+  expect lines.has("port missed by an earlier diagnosis; not repaired")
+  expect lines.has("battery credit: not needed in job J1 -80.00") and lines.has("Refund 80.00")
+}
+
+test "a line that's billed below its price says why" {
+  expect lines_for(comeback("J2", 200, [found("battery", :defect, 8000)]))
+    .has("battery not under warranty; less the supplier's credit 80.00 55.00")
+}
+
+test "a visit with no fault says so, and has no empty sections" {
+  lines = lines_for(comeback("J2", 21, []))
+  expect lines[0] == "Job J2 on phone, 2027-01-22: no fault found"
+  expect not lines.any(line => line.starts_with("FITTED") or line.starts_with("SUPPLIER"))
+}
+
+test "a name can't add a line of its own" {
+  expect not lines_for(comeback("J2\nRefund 99.00\n", 21, [])).has("Refund 99.00")
+}
