@@ -50,7 +50,7 @@ pub data SupplierClaim { supplier: Text, part: Text, fitted_in: Text, ground: Gr
 pub type Ground = defective | returned
 
 pub ChargeId is Json
-pub Job is Json
+pub Job is Json { is_saved = true }
 
 pub fn Job.repair_of(self, part: Str) -> read Repair? {
   @repairs.first_where(repair => repair.part == part)

@@ -5,7 +5,7 @@ import json { Json }
 import system
 import ./jobs { Job }
 import ./refusal { Refusal }
-import ./repairs { reopen }
+import ./repairs { Settlement, reopen }
 import ./statement { statement }
 import ./terms { Terms }
 import ./visit { Visit }
@@ -17,7 +17,8 @@ data Options {
 }
 
 type Command =
-  | quote(Files)  // print the settlement, and change nothing
+  | quote(Files)   // print the settlement, and change nothing
+  | settle(Files)  // print the settlement, and add its job to JOBS
 
 data Files {
   terms: cli.File,  // the warranties, suppliers and symptoms
@@ -41,18 +42,46 @@ fn load<T: Json + Owned>(file: cli.File) -> T {
   parse<T>(file, contents)
 }
 
-fn run(options: Options) {
-  :quote(files) = options.command
-  settlement =
-    reopen(load<Terms>(files.terms), load<List<Job>>(files.jobs), load<Visit>(files.visit))
-  output = if options.json {
-    "{json.pretty(json.encode(settlement))}\n"
-  } else {
-    statement(settlement)
+fn quote(files: Files) -> Settlement {
+  reopen(load<Terms>(files.terms), load<List<Job>>(files.jobs), load<Visit>(files.visit))
+}
+
+// Runs take turns on the file of jobs, so two at once can't both credit one charge.
+fn settle(files: Files) -> Settlement {
+  terms = load<Terms>(files.terms)
+  visit = load<Visit>(files.visit)
+  var settled: Settlement? = none
+  io.update(files.jobs.path(), saved => {
+    contents = saved else fail Failure.unreadable("{files.jobs}: no such file or folder")
+    past = parse<List<Job>>(files.jobs, contents)
+    settlement = reopen(terms, past, visit)
+    settled = settlement
+    to_json(past + [settlement.record]).into_bytes()
+  }) catch io.Error(e) {
+    if e.reason is :missing { fail Failure.unreadable(e.unquoted()) }
+
+    fail Failure.unwritten("job {visit.id} may not have been saved: {e.unquoted()}")
   }
 
-  io.write_stdout(output) catch e {
-    fail Failure.unwritten("the output is incomplete: {e.unquoted()}")
+  settled else panic("a successful update has run its closure")
+}
+
+fn to_json<T: Json>(value: T) -> Text { "{json.pretty(json.encode(value))}\n" }
+
+fn run(options: Options) {
+  settlement = match options.command {
+    :quote(files) => quote(files)
+    :settle(files) => settle(files)
+  }
+
+  io.write_stdout(if options.json { to_json(settlement) } else { statement(settlement) }) catch e {
+    saved = if options.command is :settle(_) {
+      "job {settlement.record.id} was saved, but "
+    } else {
+      ""
+    }
+
+    fail Failure.unwritten("{saved}the output is incomplete: {e.unquoted()}")
   }
 }
 

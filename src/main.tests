@@ -1,5 +1,8 @@
 // These tests run the real main on a simulated machine, with the files in examples/.
-import server/scenarios { CommandResult, read_file, run_command, write_file }
+import server/scenarios {
+  CommandResult, check_all_or_nothing, check_concurrent, read_file, start_command, run_command,
+  write_file,
+}
 
 const example_terms: [u8] = embed "../examples/terms.json"
 const example_jobs: [u8] = embed "../examples/jobs.json"
@@ -74,4 +77,71 @@ test "a damaged file gives a settlement or a message, and never a crash" (
     expect (outcome.exit_code == 0) == outcome.stderr.is_empty()
     expect (outcome.exit_code == 0) != outcome.stdout.is_empty()
   })
+}
+
+// The same return under another job's id, as when two technicians both write it up.
+fn write_second_visit() { write_file("second", example_visit.replace("J2", "J3")) }
+
+fn saved_jobs() -> List<Job> {
+  json.decode_strict<List<Job>>(read_file("jobs") else panic("the examples are there"))
+}
+
+test "a settled visit is added to the jobs, and can't be settled again" with scenarios {
+  with_examples(() => {
+    before = saved_jobs()
+    expect run_command("settle terms jobs visit")
+      == CommandResult { stdout: example_statement.utf8_lossy() }
+    after = saved_jobs()
+    expect after == before + [json.parse(example_settlement).at("record").decode<Job>()]
+
+    expect run_command("settle terms jobs visit") == refused(1, "there's already a job J2")
+    expect saved_jobs() == after
+  })
+}
+
+test "a later visit doesn't credit the same charge again" with scenarios {
+  with_examples(() => {
+    write_second_visit()
+    expect run_command("settle terms jobs visit").exit_code == 0
+    expect run_command("settle terms jobs second").exit_code == 0
+    expect saved_jobs().map(job => job.credits.size) == [0, 1, 0]
+  })
+}
+
+test "settling never creates the file of jobs, or overwrites one that it can't read"
+    with scenarios {
+  with_examples(() => {
+    expect run_command("settle terms nope visit") == refused(2, "nope: no such file or folder")
+    expect read_file("nope") is none
+    expect run_command("settle terms no/jobs visit")
+      == refused(2, "no/jobs: no such file or folder")
+
+    edit_file("jobs", `"device"`, `"note": "keep me", "device"`)
+    before = read_file("jobs")
+    expect run_command("settle terms jobs visit").exit_code == 2
+    expect read_file("jobs") == before
+  })
+}
+
+test "if the statement is lost, the message says that the job was saved" with scenarios {
+  with_examples(() => {
+    process = start_command("settle terms jobs visit")
+    process.close_output()
+    expect process.wait_for_exit(1m) == 3
+    expect process.stderr().starts_with("reopen: job J2 was saved, but the output is incomplete")
+    expect saved_jobs().size == 2
+  })
+}
+
+test "two commands at once act as if one ran after the other" with scenarios {
+  first = each("settle terms jobs visit", "quote terms jobs visit")
+  second = each("settle terms jobs visit", "settle terms jobs second")
+  with_examples(() => {
+    write_second_visit()
+    check_concurrent(first, second)
+  })
+}
+
+test "whatever fails, the jobs are the old ones or the new ones" with scenarios {
+  with_examples(() => check_all_or_nothing("settle terms jobs visit"))
 }

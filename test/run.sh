@@ -26,6 +26,12 @@ diff "$here/statement.txt" out
 expect_exit 0 "$PROGRAM" quote --json terms.json jobs.json visit.json
 diff "$here/settlement.json" out
 
+expect_exit 0 "$PROGRAM" settle terms.json jobs.json visit.json
+diff "$here/statement.txt" out
+
+expect_exit 1 "$PROGRAM" settle terms.json jobs.json visit.json
+expect_text err "there's already a job J2"
+
 expect_exit 2 "$PROGRAM" quote terms.json missing.json visit.json
 expect_text err 'no such file or folder'
 
