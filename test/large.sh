@@ -1,0 +1,24 @@
+#!/bin/sh
+# Runs both commands on a large shop's jobs: 200,000 in all, 2,000 of them on the returning phone.
+set -eu
+cp "$(dirname "$0")"/../examples/terms.json "$(dirname "$0")"/../examples/visit.json .
+
+awk -v total="${JOBS:-200000}" -v on_phone="${ON_PHONE:-2000}" 'BEGIN {
+  repair = "{\"part\":\"port\",\"symptoms\":[\"no_charge\"],\"paid_cents\":6500," \
+    "\"fitted\":{\"supplier\":\"acme\",\"cost_cents\":1500}}"
+  for (n = 0; n < total; n++) {
+    device = n < on_phone ? "phone-4471" : "other-" n
+    printf "%s{\"id\":\"old-%d\",\"device\":\"%s\",\"date\":\"2027-01-04\",\"repairs\":[%s]}\n",
+      n == 0 ? "[" : ",", n, device, repair
+  }
+  print "]"
+}' > jobs.json
+
+"$PROGRAM" quote terms.json jobs.json visit.json > quoted
+"$PROGRAM" settle terms.json jobs.json visit.json > settled
+cmp quoted settled
+
+# Every port that was sold for this phone is credited, and only the one that's in it goes back.
+test "$(grep -c 'credit: not needed' settled)" = "${ON_PHONE:-2000}"
+test "$(grep -c 'send it back' settled)" = 1
+test "$(grep -c '"device"' jobs.json)" = "$((${JOBS:-200000} + 1))"
