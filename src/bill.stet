@@ -1,8 +1,11 @@
 // The customer's revised bill.
-import ./diagnosis { Reason, Verdict }
+import ./diagnosis { Reason, Verdict, classify }
+import ./history { Charge, History }
 import ./jobs { Credit }
 import ./money { Cents, add_up }
-import ./visit { Finding }
+import ./parts { decide_faulty }
+import ./terms { Terms }
+import ./visit { Finding, Visit }
 
 pub data Bill {
   // One for each finding, in the same order.
@@ -23,10 +26,27 @@ pub data Line {
   billed_cents: Cents,
 }
 
-// `claim_cents` is what a supplier pays for the part that's replaced. It comes off the bill, so
-// that the shop isn't paid by both for the same work.
-pub fn Line.of(finding: Finding, reason: Reason, claim_cents: Cents) -> Line {
+// `mistakes` are the charges that `mistaken_charges` found for this visit.
+pub fn revise_bill(terms: Terms, history: History, visit: Visit, mistakes: [Charge]) -> Bill {
+  lines = visit.findings.map(finding => line_for(terms, history, visit, mistakes, finding))
+  credits = mistakes.map(charge => Credit { charge: charge.id, cents: charge.paid_cents })
+  billed_cents = add_up(lines, line => line.billed_cents)
+  credited_cents = add_up(credits, credit => credit.cents)
+  Bill { lines, credits, billed_cents, credited_cents, due_cents: billed_cents - credited_cents }
+}
+
+fn line_for(
+  terms: Terms,
+  history: History,
+  visit: Visit,
+  mistakes: [Charge],
+  finding: Finding,
+) -> Line {
+  reason = classify(terms, history, visit, mistakes, finding)
   price_cents = finding.fix?.price_cents else 0
+
+  // What a supplier pays comes off the bill, so that the shop isn't paid by both for the same work.
+  claim_cents = decide_faulty(terms, history, visit.date, finding)?.claim_cents else 0
   Line {
     part: finding.part,
     verdict: reason.verdict,
@@ -35,10 +55,4 @@ pub fn Line.of(finding: Finding, reason: Reason, claim_cents: Cents) -> Line {
     price_cents,
     billed_cents: if reason.verdict == :warranty { 0 } else { max(price_cents - claim_cents, 0) },
   }
-}
-
-pub fn Bill.of(take lines: List<Line>, take credits: List<Credit>) -> Bill {
-  billed_cents = add_up(lines, line => line.billed_cents)
-  credited_cents = add_up(credits, credit => credit.cents)
-  Bill { lines, credits, billed_cents, credited_cents, due_cents: billed_cents - credited_cents }
 }

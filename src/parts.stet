@@ -21,6 +21,17 @@ pub type Fate =
   | restocked  // It wasn't needed, and goes back on the shelf.
   | left_in    // It wasn't needed, but can't be recovered.
 
+// `mistakes` are the charges that `mistaken_charges` found for this visit.
+pub fn decide_parts(
+  terms: Terms,
+  history: History,
+  visit: Visit,
+  mistakes: [Charge],
+) -> List<PartDecision> {
+  visit.findings.filter_map(finding => decide_faulty(terms, history, visit.date, finding))
+    + mistakes.filter_map(charge => decide_unneeded(terms, visit, charge))
+}
+
 // Returns none unless the finding's fix takes out a part that the shop fitted.
 pub fn decide_faulty(
   terms: Terms,
@@ -41,7 +52,7 @@ pub fn decide_faulty(
 }
 
 // Returns none unless a part that the mistaken charge paid for is still in the device.
-pub fn decide_unneeded(terms: Terms, visit: Visit, mistake: Charge) -> PartDecision? {
+fn decide_unneeded(terms: Terms, visit: Visit, mistake: Charge) -> PartDecision? {
   fitted = try mistake.fitted
   supplier = terms.supplier(fitted.supplier)
   part = mistake.id.part

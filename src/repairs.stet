@@ -1,10 +1,10 @@
 // The library's entry: reopens a paid repair when the device comes back.
 import json { Json }
-import ./bill { Bill, Line }
-import ./diagnosis { Verdict, classify, mistaken_charges }
+import ./bill { Bill, Line, revise_bill }
+import ./diagnosis { Verdict, mistaken_charges }
 import ./history { History }
-import ./jobs { Credit, Job, Repair, SupplierClaim }
-import ./parts { PartDecision, decide_faulty, decide_unneeded }
+import ./jobs { Job, Repair, SupplierClaim }
+import ./parts { PartDecision, decide_parts }
 import ./refusal { Refusal }
 import ./split { Split }
 import ./terms { Terms }
@@ -35,17 +35,8 @@ pub fn reopen(terms: Terms, past: [Job], visit: Visit) -> Settlement {
   visit.check(terms, history)
 
   mistakes = mistaken_charges(terms, history, visit)
-  var lines = List<Line>(), parts = List<PartDecision>()
-  for finding in visit.findings {
-    decision = decide_faulty(terms, history, visit.date, finding)
-    reason = classify(terms, history, visit, mistakes, finding)
-    lines.push(Line.of(finding, reason, decision?.claim_cents else 0))
-    if decision is some(decided) { parts.push(decided) }
-  }
-
-  parts.append(mistakes.filter_map(charge => decide_unneeded(terms, visit, charge)))
-  credits = mistakes.map(charge => Credit { charge: charge.id, cents: charge.paid_cents })
-  bill = Bill.of(lines, credits)
+  bill = revise_bill(terms, history, visit, mistakes)
+  parts = decide_parts(terms, history, visit, mistakes)
   record = record_of(terms, history, visit, bill, parts)
   Settlement {
     verdicts: verdicts_of(bill),
