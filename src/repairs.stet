@@ -6,6 +6,7 @@ import ./history { History }
 import ./jobs { Job, Repair, SupplierClaim }
 import ./parts { PartDecision, decide_parts }
 import ./refusal { Refusal }
+import ./rules { adds_up, bills_damage_normally }
 import ./split { Split }
 import ./terms { Terms }
 import ./visit { Fix, Visit }
@@ -29,6 +30,9 @@ pub Settlement is Json
 
 // `past` may hold all of the shop's jobs, in any order.
 pub fn reopen(terms: Terms, past: [Job], visit: Visit) -> Settlement {
+  claim if succeeds { bills_damage_normally(visit, result.bill) }
+  claim if succeeds { adds_up(visit, result) }
+
   terms.check()
   if past.any(job => job.id == visit.id) { fail Refusal.repeated_job(visit.id) }
   history = History.of(terms, past, visit.device)
