@@ -3,6 +3,7 @@ import time { Date }
 import ./jobs { ChargeId, Job, NewPart, Repair }
 import ./money { Cents }
 import ./refusal { Refusal }
+import ./rules { jobs_on, was_credited, was_paid }
 import ./terms { Terms }
 
 pub type History {
@@ -10,6 +11,12 @@ pub type History {
   pub readonly jobs: List<Job> = [],
   pub readonly charges: List<Charge> = [],
 }
+  claim @charges.all_distinct(charge => charge.id)
+  claim every charge in @charges { was_paid(@jobs, charge.id, charge.paid_cents) }
+  claim every charge in @charges { charge.is_credited == was_credited(@jobs, charge.id) }
+  claim every job in @jobs {
+    every credit in job.credits { @jobs.any(earlier => earlier.id == credit.charge.job) }
+  }
 
 pub data Charge {
   id: ChargeId,
@@ -35,6 +42,8 @@ pub fn Charge.is_under_warranty(self, today: Date) -> Bool {
 
 // The jobs may be in any order, but those of one day are taken as they're listed.
 pub fn History.of(terms: Terms, shop_jobs: [Job], device: Str) -> History {
+  claim if succeeds { is_permutation(result.jobs, jobs_on(shop_jobs, device)) }
+
   if first_repeat(shop_jobs.map(job => job.id)) is some(id) { fail Refusal.repeated_job(id) }
 
   var history = History {}
@@ -60,6 +69,8 @@ pub fn History.fitted(self, part: Str) -> FittedPart? {
 }
 
 pub fn first_repeat<T: Key + Copy + Owned>(items: [T]) -> T? {
+  claim if result is none { items.all_distinct(item => item) }
+
   var seen = Set<T>()
   for item in items {
     if seen.has(item) { return item }
@@ -71,6 +82,8 @@ pub fn first_repeat<T: Key + Copy + Owned>(items: [T]) -> T? {
 
 // Returns the history with one more job, or fails if the job doesn't fit it.
 pub fn History.with_job(take self, terms: Terms, job: Job) -> History {
+  claim if succeeds { result.jobs == (old self).jobs + [job] }
+
   @check(terms, job)
   position = @jobs.size
   new_charges = job.repairs
@@ -81,6 +94,16 @@ pub fn History.with_job(take self, terms: Terms, job: Job) -> History {
 }
 
 fn History.check(self, terms: Terms, job: Job) {
+  claim if succeeds {
+    every earlier in @jobs { earlier.id != job.id }
+  }
+
+  claim if succeeds { job.repairs.all_distinct(repair => repair.part) }
+  claim if succeeds {
+    every credit in job.credits { @charges.any(charge => charge.id == credit.charge) }
+  }
+
+  if @jobs.any(earlier => earlier.id == job.id) { fail Refusal.repeated_job(job.id) }
   if first_repeat(job.repairs.map(repair => repair.part)) is some(part) {
     fail Refusal.repeated_part(job.id, part)
   }

@@ -81,3 +81,8 @@ test "a record of a second, wrong or baseless credit is refused" {
   expect history_of([battery_job(), crediting("J2", -1, [credit])]) fails :unknown_charge("J2", _)
   expect history_of([redoing(5)]) fails :unknown_charge("J2", _)
 }
+
+test "a job can't be added to a history twice" {
+  history = History.of(shop_terms(), [battery_job()], "phone")
+  expect history.with_job(shop_terms(), battery_job()) fails :repeated_job("J1")
+}

@@ -6,7 +6,9 @@ import ./history { History }
 import ./jobs { Job, Repair, SupplierClaim }
 import ./parts { PartDecision, decide_parts }
 import ./refusal { Refusal }
-import ./rules { adds_up, bills_damage_normally }
+import ./rules {
+  adds_up, bills_damage_normally, credits_once, has_line_for_each, jobs_on, records_bill,
+}
 import ./split { Split }
 import ./terms { Terms }
 import ./visit { Fix, Visit }
@@ -30,6 +32,11 @@ pub Settlement is Json
 
 // `past` may hold all of the shop's jobs, in any order.
 pub fn reopen(terms: Terms, past: [Job], visit: Visit) -> Settlement {
+  claim if succeeds {
+    credits_once(jobs_on(past, visit.device), result.bill.credits)
+  }
+
+  claim if succeeds { records_bill(result.record, visit, result.bill) }
   claim if succeeds { bills_damage_normally(visit, result.bill) }
   claim if succeeds { adds_up(visit, result) }
 
@@ -67,8 +74,16 @@ fn record_of(
   bill: Bill,
   parts: [PartDecision],
 ) -> Job {
+  proved require has_line_for_each(visit, bill)
+  claim if succeeds { records_bill(result, visit, bill) }
+
   var repairs = List<Repair>()
   for at, finding in visit.findings {
+    invariant repairs.map(repair => (repair.part, repair.paid_cents))
+      == bill.lines[..at]
+        .filter(line => line.is_repaired)
+        .map(line => (line.part, line.billed_cents))
+
     fix = finding.fix else continue
     repairs.push(repair_of(terms, history, visit, fix, bill.lines[at]))
   }
