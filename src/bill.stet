@@ -1,9 +1,10 @@
 // The customer's revised bill.
-import ./diagnosis { Reason, Verdict, classify }
-import ./history { Charge, History }
+import ./diagnosis { Reason, Verdict, classify, mistaken_charges }
+import ./history { Charge, History, has_cover_for_promises }
 import ./jobs { Credit }
 import ./money { Cents, add_up }
 import ./parts { decide_faulty }
+import ./rules
 import ./terms { Terms }
 import ./visit { Finding, Visit }
 
@@ -28,6 +29,18 @@ pub data Line {
 
 // `mistakes` are the charges that `mistaken_charges` found for this visit.
 pub fn revise_bill(terms: Terms, history: History, visit: Visit, mistakes: [Charge]) -> Bill {
+  proved require history.keeps_promises(terms)
+  proved require mistakes == mistaken_charges(terms, history, visit)
+  claim if succeeds {
+    rules.bills_nothing_covered(terms, history.jobs, visit, result)
+  }
+
+  claim if succeeds { rules.credits_once(history.jobs, result.credits) }
+  claim if succeeds { rules.credits_when_mistaken(result) }
+  claim if succeeds { rules.bills_damage_normally(visit, result) }
+  claim if succeeds { rules.has_right_totals(visit, result) }
+
+  proof has_cover_for_promises(terms, history, history.jobs)
   lines = visit.findings.map(finding => line_for(terms, history, visit, mistakes, finding))
   credits = mistakes.map(charge => Credit { charge: charge.id, cents: charge.paid_cents })
   billed_cents = add_up(lines, line => line.billed_cents)

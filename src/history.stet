@@ -3,7 +3,7 @@ import time { Date }
 import ./jobs { ChargeId, Job, NewPart, Repair }
 import ./money { Cents }
 import ./refusal { Refusal }
-import ./rules { jobs_on, was_credited, was_paid }
+import ./rules { charge_behind, is_covered, jobs_on, last_day_promised, was_credited, was_paid }
 import ./terms { Terms }
 
 pub type History {
@@ -40,14 +40,40 @@ pub fn Charge.is_under_warranty(self, today: Date) -> Bool {
   not @is_credited and today <= @covered_until
 }
 
+// Every repair's warranty lives on in a charge, and has only been lengthened.
+pub spec fn History.keeps_promises(self, terms: Terms) -> Bool {
+  every job in @jobs {
+    every repair in job.repairs {
+      any charge in @charges {
+        charge.id == charge_behind(job, repair)
+          and last_day_promised(terms, job, repair) is some(last_day)
+          and last_day <= charge.covered_until
+      }
+    }
+  }
+}
+
+// The order of the jobs makes no difference to what they promised.
+pub proof fn has_cover_for_promises(terms: Terms, history: History, jobs: [Job]) {
+  require history.keeps_promises(terms), is_permutation(history.jobs, jobs)
+  claim every part: Text, day: Date {
+    if is_covered(terms, jobs, part, day) {
+      any charge in history.charges { charge.id.part == part and charge.is_under_warranty(day) }
+    }
+  }
+}
+
 // The jobs may be in any order, but those of one day are taken as they're listed.
 pub fn History.of(terms: Terms, shop_jobs: [Job], device: Str) -> History {
   claim if succeeds { is_permutation(result.jobs, jobs_on(shop_jobs, device)) }
+  claim if succeeds { result.keeps_promises(terms) }
 
   if first_repeat(shop_jobs.map(job => job.id)) is some(id) { fail Refusal.repeated_job(id) }
 
   var history = History {}
   for job in shop_jobs.filter(job => job.device == device).sorted_by(job => job.date) {
+    invariant history.keeps_promises(terms)
+
     history = history.with_job(terms, job)
   }
 
@@ -83,6 +109,7 @@ pub fn first_repeat<T: Key + Copy + Owned>(items: [T]) -> T? {
 // Returns the history with one more job, or fails if the job doesn't fit it.
 pub fn History.with_job(take self, terms: Terms, job: Job) -> History {
   claim if succeeds { result.jobs == (old self).jobs + [job] }
+  claim if succeeds and (old self).keeps_promises(terms) { result.keeps_promises(terms) }
 
   @check(terms, job)
   position = @jobs.size
@@ -101,6 +128,12 @@ fn History.check(self, terms: Terms, job: Job) {
   claim if succeeds { job.repairs.all_distinct(repair => repair.part) }
   claim if succeeds {
     every credit in job.credits { @charges.any(charge => charge.id == credit.charge) }
+  }
+
+  claim if succeeds {
+    every repair in job.repairs {
+      repair.redoes is none or @charges.any(charge => charge.id == charge_behind(job, repair))
+    }
   }
 
   if @jobs.any(earlier => earlier.id == job.id) { fail Refusal.repeated_job(job.id) }

@@ -2,13 +2,11 @@
 import json { Json }
 import ./bill { Bill, Line, revise_bill }
 import ./diagnosis { Verdict, mistaken_charges }
-import ./history { History }
+import ./history { History, has_cover_for_promises }
 import ./jobs { Job, Repair, SupplierClaim }
 import ./parts { PartDecision, decide_parts }
 import ./refusal { Refusal }
-import ./rules {
-  adds_up, bills_damage_normally, credits_once, has_line_for_each, jobs_on, records_bill,
-}
+import ./rules
 import ./split { Split }
 import ./terms { Terms }
 import ./visit { Fix, Visit }
@@ -32,30 +30,41 @@ pub Settlement is Json
 
 // `past` may hold all of the shop's jobs, in any order.
 pub fn reopen(terms: Terms, past: [Job], visit: Visit) -> Settlement {
+  spec jobs = rules.jobs_on(past, visit.device)
+  claim if succeeds { rules.bills_nothing_covered(terms, jobs, visit, result.bill) }
   claim if succeeds {
-    credits_once(jobs_on(past, visit.device), result.bill.credits)
+    rules.keeps_warranties(terms, jobs + [result.record], visit.date, result.warranties)
   }
 
-  claim if succeeds { records_bill(result.record, visit, result.bill) }
-  claim if succeeds { bills_damage_normally(visit, result.bill) }
-  claim if succeeds { adds_up(visit, result) }
+  claim if succeeds { rules.credits_once(jobs, result.bill.credits) }
+
+  claim if succeeds { rules.credits_when_mistaken(result.bill) }
+  claim if succeeds { rules.records_bill(result.record, visit, result.bill) }
+  claim if succeeds { rules.bills_damage_normally(visit, result.bill) }
+  claim if succeeds { rules.has_right_totals(visit, result.bill) }
+  claim if succeeds {
+    rules.adds_up(result.split, result.bill, result.supplier_claims)
+  }
 
   terms.check()
   if past.any(job => job.id == visit.id) { fail Refusal.repeated_job(visit.id) }
   history = History.of(terms, past, visit.device)
   visit.check(terms, history)
+  proof rules.order_is_ignored(terms, jobs, history.jobs)
 
   mistakes = mistaken_charges(terms, history, visit)
   bill = revise_bill(terms, history, visit, mistakes)
   parts = decide_parts(terms, history, visit, mistakes)
   record = record_of(terms, history, visit, bill, parts)
+  history_after = history.with_job(terms, record)
+  proof has_cover_for_promises(terms, history_after, jobs + [record])
   Settlement {
     verdicts: verdicts_of(bill),
     bill,
     parts,
     supplier_claims: record.supplier_claims,
     split: Split.of(bill, record.supplier_claims),
-    warranties: remaining_warranties(terms, history.with_job(terms, record), visit.date),
+    warranties: remaining_warranties(terms, history_after, visit.date),
     record,
   }
 }
@@ -74,8 +83,8 @@ fn record_of(
   bill: Bill,
   parts: [PartDecision],
 ) -> Job {
-  proved require has_line_for_each(visit, bill)
-  claim if succeeds { records_bill(result, visit, bill) }
+  proved require rules.has_line_for_each(visit, bill)
+  claim if succeeds { rules.records_bill(result, visit, bill) }
 
   var repairs = List<Repair>()
   for at, finding in visit.findings {

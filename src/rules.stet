@@ -1,9 +1,12 @@
 // The rules of NOTES.md, which `reopen` claims. They read only what goes in and what comes out, and
 // call none of the code that they judge.
+import time { Date, days_between }
 import ./bill { Bill }
-import ./jobs { ChargeId, Credit, Job }
-import ./repairs { Settlement }
+import ./jobs { ChargeId, Credit, Job, Repair, SupplierClaim }
+import ./split { Split }
+import ./terms { Terms }
 import ./visit { Finding, Visit }
+import ./warranties { Warranty }
 
 spec fn normal_price(finding: Finding) -> Int { finding.fix?.price_cents else 0 }
 
@@ -19,6 +22,59 @@ pub spec fn was_paid(jobs: [Job], charge: ChargeId, cents: Int) -> Bool {
   any job in jobs {
     job.id == charge.job
       and any repair in job.repairs { repair.part == charge.part and repair.paid_cents == cents }
+  }
+}
+
+// Warranty work stands on the charge that it redoes.
+pub spec fn charge_behind(job: Job, repair: Repair) -> ChargeId {
+  ChargeId { job: repair.redoes else job.id, part: repair.part }
+}
+
+pub spec fn last_day_promised(terms: Terms, job: Job, repair: Repair) -> Date? {
+  if repair.covered_until is not none { return repair.covered_until }
+  if repair.redoes is not none { return job.date.plus_days(terms.rework_days) }
+
+  job.date.plus_days(try terms.parts.get(repair.part)?.warranty_days)
+}
+
+// Whether any repair of the part, whose price hasn't been given back, is warranted on that day.
+pub spec fn is_covered(terms: Terms, jobs: [Job], part: Text, day: Date) -> Bool {
+  any job in jobs {
+    any repair in job.repairs {
+      repair.part == part
+        and not was_credited(jobs, charge_behind(job, repair))
+        and last_day_promised(terms, job, repair) is some(last_day)
+        and day <= last_day
+    }
+  }
+}
+
+// A fault in a covered part costs nothing, unless it's damage.
+pub spec fn bills_nothing_covered(terms: Terms, jobs: [Job], visit: Visit, bill: Bill) -> Bool {
+  has_line_for_each(visit, bill) and every at, finding in visit.findings {
+    if finding.cause != :damage and is_covered(terms, jobs, finding.part, visit.date) {
+      bill.lines[at].verdict == :warranty and bill.lines[at].billed_cents == 0
+    }
+  }
+}
+
+// Nobody is billed for the right repair after a mistaken diagnosis without a credit for the wrong
+// one.
+pub spec fn credits_when_mistaken(bill: Bill) -> Bool {
+  if bill.lines.any(line => line.verdict == :mistaken_diagnosis) { not bill.credits.is_empty() }
+}
+
+// Each part is reported as covered for at least as long as was promised.
+pub spec fn keeps_warranties(
+  terms: Terms,
+  jobs: [Job],
+  today: Date,
+  warranties: [Warranty],
+) -> Bool {
+  every part: Text, day: Date {
+    if today <= day and is_covered(terms, jobs, part, day) {
+      any warranty in warranties { warranty.lasts_to(part, today, day) }
+    }
   }
 }
 
@@ -60,14 +116,29 @@ pub spec fn bills_damage_normally(visit: Visit, bill: Bill) -> Bool {
     and if visit.findings.all(finding => finding.cause == :damage) { bill.credits.is_empty() }
 }
 
+pub spec fn has_right_totals(visit: Visit, bill: Bill) -> Bool {
+  bill.lines.sum(line => line.price_cents) == visit.findings.sum(finding => normal_price(finding))
+    and bill.billed_cents == bill.lines.sum(line => line.billed_cents)
+    and bill.credited_cents == bill.credits.sum(credit => credit.cents)
+    and bill.due_cents == bill.billed_cents - bill.credited_cents
+}
+
 // The three shares make up the job's value, and the first two are what the bill and the claims say.
-pub spec fn adds_up(visit: Visit, settlement: Settlement) -> Bool {
-  split = settlement.split
-  billed = settlement.bill.lines.sum(line => line.billed_cents)
-  credited = settlement.bill.credits.sum(credit => credit.cents)
+pub spec fn adds_up(split: Split, bill: Bill, claims: [SupplierClaim]) -> Bool {
   split.customer_cents + split.supplier_cents + split.shop_cents == split.value_cents
-    and split.value_cents == visit.findings.sum(finding => normal_price(finding)) + credited
-    and settlement.bill.due_cents == billed - credited
-    and split.customer_cents == credited + settlement.bill.due_cents
-    and split.supplier_cents == settlement.supplier_claims.sum(claimed => claimed.cents)
+    and split.value_cents == bill.lines.sum(line => line.price_cents) + bill.credited_cents
+    and split.customer_cents == bill.credited_cents + bill.due_cents
+    and split.supplier_cents == claims.sum(claimed => claimed.cents)
+}
+
+pub proof fn order_is_ignored(terms: Terms, jobs: [Job], sorted: [Job]) {
+  require is_permutation(sorted, jobs)
+  claim every charge: ChargeId { was_credited(sorted, charge) == was_credited(jobs, charge) }
+  claim every charge: ChargeId, cents: Int {
+    was_paid(sorted, charge, cents) == was_paid(jobs, charge, cents)
+  }
+
+  claim every part: Text, day: Date {
+    is_covered(terms, sorted, part, day) == is_covered(terms, jobs, part, day)
+  }
 }

@@ -16,13 +16,38 @@ pub data Warranty {
 
 pub Warranty is Json { writes_null = true }
 
+pub spec fn Warranty.lasts_to(self, part: Str, today: Date, day: Date) -> Bool {
+  @part == part
+    and @covered_until is some(last_day)
+    and day <= last_day
+    and @days_left == days_between(today, last_day)
+}
+
 // Lists every part that the shop has repaired, in the order that it first did.
 pub fn remaining_warranties(terms: Terms, history: History, today: Date) -> List<Warranty> {
+  claim if succeeds {
+    every charge in history.charges {
+      if charge.is_under_warranty(today) {
+        any warranty in result {
+          warranty.lasts_to(charge.id.part, today, charge.covered_until)
+        }
+      }
+    }
+  }
+
   parts = Set.of(history.charges.map(charge => charge.id.part)).keys()
   parts.map(part => warranty_on(terms, history, today, part))
 }
 
 fn warranty_on(terms: Terms, history: History, today: Date, part: Str) -> Warranty {
+  claim if succeeds {
+    every charge in history.charges {
+      if charge.id.part == part and charge.is_under_warranty(today) {
+        result.lasts_to(part, today, charge.covered_until)
+      }
+    }
+  }
+
   covered_until = history.charges
     .filter(charge => charge.id.part == part and charge.is_under_warranty(today))
     .map(charge => charge.covered_until)
