@@ -23,7 +23,7 @@ pub data Charge {
   paid_cents: Cents,
   symptoms: List<Text>,
   covered_until: Date,
-  // The part that this charge paid for, while it's in the device.
+  // The part that this charge paid for, while it's in the device and hasn't been claimed.
   fitted: FittedPart?,
   is_needed: Bool,
   is_credited: Bool = false,
@@ -160,6 +160,13 @@ fn History.check(self, terms: Terms, job: Job) {
     }
   }
 
+  for claimed in job.supplier_claims {
+    fitting = @jobs.first_where(earlier => earlier.id == claimed.fitted_in)
+    if fitting?.repair_of(claimed.part)?.fitted is none {
+      fail Refusal.never_fitted(job.id, claimed.part, claimed.fitted_in)
+    }
+  }
+
   for part in job.needed + job.recovered {
     if not @has_repaired(part) { fail Refusal.never_repaired(job.id, part) }
   }
@@ -192,7 +199,10 @@ fn Charge.after(self, terms: Terms, job: Job, position: Int) -> Charge {
   var charge = self
   if job.needed.has(@id.part) { charge.is_needed = true }
   if job.credits.any(credit => credit.charge == @id) { charge.is_credited = true }
-  if job.recovered.has(@id.part) { charge.fitted = none }
+  is_claimed = job.supplier_claims.any(
+    claimed => claimed.part == @id.part and claimed.fitted_in == @fitted?.job
+  )
+  if is_claimed or job.recovered.has(@id.part) { charge.fitted = none }
   if job.repair_of(@id.part) is some(repair) {
     is_redone = repair.redoes == @id.job
     charge.last_worked_in = position

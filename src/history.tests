@@ -1,4 +1,4 @@
-import ./jobs { Credit }
+import ./jobs { Credit, SupplierClaim }
 import ./samples { battery_job, day, job, shop_terms, sold }
 
 fn history_of(past: [Job]) -> History { History.of(shop_terms(), past, "phone") }
@@ -85,4 +85,29 @@ test "a record of a second, wrong or baseless credit is refused" {
 test "a job can't be added to a history twice" {
   history = History.of(shop_terms(), [battery_job()], "phone")
   expect history.with_job(shop_terms(), battery_job()) fails :repeated_job("J1")
+}
+
+fn claim_by_hand(fitted_in: Str) -> Job {
+  claimed = SupplierClaim {
+    supplier: "acme",
+    part: "battery",
+    fitted_in,
+    ground: :defective,
+    cents: 2500,
+  }
+
+  Job { ..job("J2", 9, []), supplier_claims: [claimed] }
+}
+
+test "a part that was claimed can't be claimed again, even if no job replaced it" {
+  expect history_of([battery_job(), claim_by_hand("J1")]).fitted("battery") is none
+}
+
+test "a claim has to name a part that an earlier job fitted" {
+  fitted_in = each("J0", "J2")
+  expect history_of([battery_job(), claim_by_hand(fitted_in)]) fails :never_fitted(
+    "J2",
+    "battery",
+    _,
+  )
 }

@@ -10,6 +10,7 @@ pub type Refusal =
   | repeated_job(Text)
   | repeated_part(job: Text, part: Text)
   | never_repaired(job: Text, part: Text)
+  | never_fitted(job: Text, part: Text, fitted_in: Text)
   | unknown_charge(job: Text, ChargeId)
   | already_credited(job: Text, ChargeId)
   | wrong_credit(job: Text, ChargeId)
@@ -27,6 +28,8 @@ Refusal is Shown {
       :repeated_job(job) => "there's already a job {job}"
       :repeated_part(job, part) => "job {job} lists {part} twice"
       :never_repaired(job, part) => "job {job} names {part}, which the shop hasn't repaired"
+      :never_fitted(job, part, fitted_in) =>
+        "job {job} claims {part}, which no earlier job {fitted_in} fitted"
       :unknown_charge(job, charge) => "job {job} names {charge}, which isn't an earlier charge"
       :already_credited(job, charge) => "job {job} names {charge}, which was already credited"
       :wrong_credit(job, charge) => "job {job}'s credit isn't what was paid for {charge}"
