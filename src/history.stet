@@ -3,7 +3,10 @@ import time { Date }
 import ./jobs { ChargeId, Job, NewPart, Repair }
 import ./money { Cents }
 import ./refusal { Refusal }
-import ./rules { charge_behind, is_covered, jobs_on, last_day_promised, was_credited, was_paid }
+import ./rules {
+  charge_behind, is_covered, jobs_on, last_day_promised, was_claimed, was_credited, was_fitted,
+  was_paid,
+}
 import ./terms { Terms }
 
 pub type History {
@@ -16,6 +19,24 @@ pub type History {
   claim every charge in @charges { charge.is_credited == was_credited(@jobs, charge.id) }
   claim every job in @jobs {
     every credit in job.credits { @jobs.any(earlier => earlier.id == credit.charge.job) }
+  }
+  claim every charge in @charges {
+    if charge.fitted is some(fitted) {
+      was_fitted(@jobs, charge.id.part, fitted)
+        and not was_claimed(@jobs, charge.id.part, fitted.job)
+    }
+  }
+  claim every charge in @charges {
+    every other in @charges {
+      if charge.id.part == other.id.part
+          and charge.fitted is not none
+          and other.fitted is not none {
+        charge.id == other.id
+      }
+    }
+  }
+  claim every job in @jobs {
+    every claimed in job.supplier_claims { @jobs.any(earlier => earlier.id == claimed.fitted_in) }
   }
 
 pub data Charge {
@@ -71,7 +92,9 @@ pub fn History.of(terms: Terms, shop_jobs: [Job], device: Str) -> History {
   if first_repeat(shop_jobs.map(job => job.id)) is some(id) { fail Refusal.repeated_job(id) }
 
   var history = History {}
-  for job in shop_jobs.filter(job => job.device == device).sorted_by(job => job.date) {
+  jobs = shop_jobs.filter(job => job.device == device).sorted_by(job => job.date)
+  for at, job in jobs {
+    invariant history.jobs == jobs[..at]
     invariant history.keeps_promises(terms)
 
     history = history.with_job(terms, job)
@@ -134,6 +157,10 @@ fn History.check(self, terms: Terms, job: Job) {
     every repair in job.repairs {
       repair.redoes is none or @charges.any(charge => charge.id == charge_behind(job, repair))
     }
+  }
+
+  claim if succeeds {
+    every claimed in job.supplier_claims { @jobs.any(earlier => earlier.id == claimed.fitted_in) }
   }
 
   if @jobs.any(earlier => earlier.id == job.id) { fail Refusal.repeated_job(job.id) }

@@ -1,8 +1,10 @@
 // Decides what becomes of the parts that the shop fitted earlier.
 import time { Date, days_between }
+import ./diagnosis { mistaken_charges }
 import ./history { Charge, FittedPart, History }
-import ./jobs { SupplierClaim }
+import ./jobs { Job, SupplierClaim }
 import ./money { Cents, plus }
+import ./rules { claims_once, is_owed, was_claimed, was_fitted }
 import ./terms { Terms }
 import ./visit { Finding, Visit }
 
@@ -28,8 +30,46 @@ pub fn decide_parts(
   visit: Visit,
   mistakes: [Charge],
 ) -> List<PartDecision> {
-  visit.findings.filter_map(finding => decide_faulty(terms, history, visit.date, finding))
-    + mistakes.filter_map(charge => decide_unneeded(terms, visit, charge))
+  proved require mistakes == mistaken_charges(terms, history, visit)
+  proved require visit.findings.all_distinct(finding => finding.part)
+  claim if succeeds { result.all_distinct(decision => decision.part) }
+  claim if succeeds {
+    every decision in result { decision.is_sound(terms, history.jobs, visit) }
+  }
+
+  prove every charge in mistakes {
+    history.charges.has(charge)
+      and not visit.findings.any(finding => finding.part == charge.id.part)
+  }
+
+  prove mistakes.all_distinct(charge => charge.id)
+  faulty = visit.findings.filter_map(finding => decide_faulty(terms, history, visit.date, finding))
+  prove faulty.all_distinct(decision => decision.part)
+  prove every decision in faulty { visit.findings.any(finding => finding.part == decision.part) }
+  prove every decision in faulty { decision.is_sound(terms, history.jobs, visit) }
+
+  // Of the charges for one part, only one can have paid for what's in the device.
+  prove every i in 0..mistakes.size {
+    every j in 0..i {
+      mistakes[i].id.part != mistakes[j].id.part
+        or mistakes[i].fitted is none
+        or mistakes[j].fitted is none
+    }
+  }
+
+  var unneeded = List<PartDecision>()
+  for at, mistake in mistakes {
+    invariant unneeded.all_distinct(decision => decision.part)
+    invariant every decision in unneeded {
+      decision.is_sound(terms, history.jobs, visit) and any i in 0..at {
+        mistakes[i].id.part == decision.part and mistakes[i].fitted is not none
+      }
+    }
+
+    if decide_unneeded(terms, visit, mistake) is some(decision) { unneeded.push(decision) }
+  }
+
+  faulty + unneeded
 }
 
 // Returns none unless the finding's fix takes out a part that the shop fitted.
@@ -53,6 +93,10 @@ pub fn decide_faulty(
 
 // Returns none unless a part that the mistaken charge paid for is still in the device.
 fn decide_unneeded(terms: Terms, visit: Visit, mistake: Charge) -> PartDecision? {
+  claim if succeeds and result is some(decision) {
+    decision.part == mistake.id.part and mistake.fitted is not none
+  }
+
   fitted = try mistake.fitted
   supplier = terms.supplier(fitted.supplier)
   part = mistake.id.part
@@ -70,6 +114,12 @@ fn decide_unneeded(terms: Terms, visit: Visit, mistake: Charge) -> PartDecision?
 }
 
 pub fn PartDecision.is_recovered(self) -> Bool { @fate is :returned | :restocked }
+
+pub spec fn PartDecision.is_sound(self, terms: Terms, jobs: [Job], visit: Visit) -> Bool {
+  was_fitted(jobs, @part, @fitted)
+    and not was_claimed(jobs, @part, @fitted.job)
+    and if @supplier_claim() is some(claimed) { is_owed(terms, visit, @fitted, claimed) }
+}
 
 pub fn PartDecision.supplier_claim(self) -> SupplierClaim? {
   if @claim_cents == 0 { return none }

@@ -46,6 +46,12 @@ pub fn reopen(terms: Terms, past: [Job], visit: Visit) -> Settlement {
     rules.adds_up(result.split, result.bill, result.supplier_claims)
   }
 
+  claim if succeeds {
+    rules.claims_once(terms, jobs, visit, result.supplier_claims)
+  }
+
+  claim if succeeds { result.record.supplier_claims == result.supplier_claims }
+
   terms.check()
   if past.any(job => job.id == visit.id) { fail Refusal.repeated_job(visit.id) }
   history = History.of(terms, past, visit.device)
@@ -85,6 +91,11 @@ fn record_of(
 ) -> Job {
   proved require rules.has_line_for_each(visit, bill)
   claim if succeeds { rules.records_bill(result, visit, bill) }
+  claim if succeeds
+      and parts.all_distinct(decision => decision.part)
+      and every decision in parts { decision.is_sound(terms, history.jobs, visit) } {
+    rules.claims_once(terms, history.jobs, visit, result.supplier_claims)
+  }
 
   var repairs = List<Repair>()
   for at, finding in visit.findings {

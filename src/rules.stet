@@ -2,6 +2,7 @@
 // call none of the code that they judge.
 import time { Date, days_between }
 import ./bill { Bill }
+import ./history { FittedPart }
 import ./jobs { ChargeId, Credit, Job, Repair, SupplierClaim }
 import ./split { Split }
 import ./terms { Terms }
@@ -85,6 +86,52 @@ pub spec fn credits_once(jobs: [Job], credits: [Credit]) -> Bool {
   }
 }
 
+pub spec fn was_claimed(jobs: [Job], part: Text, fitted_in: Text) -> Bool {
+  any job in jobs {
+    any claimed in job.supplier_claims { claimed.part == part and claimed.fitted_in == fitted_in }
+  }
+}
+
+pub spec fn was_fitted(jobs: [Job], part: Text, fitted: FittedPart) -> Bool {
+  any job in jobs {
+    job.id == fitted.job and job.date == fitted.date and any repair in job.repairs {
+      repair.part == part
+        and repair.fitted is some(new_part)
+        and new_part.supplier == fitted.supplier
+        and new_part.cost_cents == fitted.cost_cents
+    }
+  }
+}
+
+// Whether the supplier's terms allow just this claim for that part.
+pub spec fn is_owed(
+  terms: Terms,
+  visit: Visit,
+  fitted: FittedPart,
+  claimed: SupplierClaim,
+) -> Bool {
+  supplier = terms.suppliers.get(fitted.supplier) else return false
+  age = days_between(fitted.date, visit.date)
+  claimed.supplier == fitted.supplier and claimed.fitted_in == fitted.job and match claimed.ground {
+    :defective => age <= supplier.warranty_days
+      and claimed.cents == fitted.cost_cents + supplier.labor_cents
+      and visit.findings.any(finding => finding.part == claimed.part and finding.cause == :defect)
+    :returned => supplier.return_days is some(days)
+      and age <= days
+      and claimed.cents == fitted.cost_cents - supplier.restocking_fee_cents
+      and visit.removable.has(claimed.part)
+  }
+}
+
+// Each claim is within its supplier's terms, for a fitted part that nothing else has claimed.
+pub spec fn claims_once(terms: Terms, jobs: [Job], visit: Visit, claims: [SupplierClaim]) -> Bool {
+  claims.all_distinct(claimed => claimed.part) and every claimed in claims {
+    not was_claimed(jobs, claimed.part, claimed.fitted_in) and any fitted: FittedPart {
+      was_fitted(jobs, claimed.part, fitted) and is_owed(terms, visit, fitted, claimed)
+    }
+  }
+}
+
 pub spec fn has_line_for_each(visit: Visit, bill: Bill) -> Bool {
   bill.lines.size == visit.findings.size and every at, finding in visit.findings {
     line = bill.lines[at]
@@ -133,6 +180,14 @@ pub spec fn adds_up(split: Split, bill: Bill, claims: [SupplierClaim]) -> Bool {
 
 pub proof fn order_is_ignored(terms: Terms, jobs: [Job], sorted: [Job]) {
   require is_permutation(sorted, jobs)
+  claim every part: Text, fitted_in: Text {
+    was_claimed(sorted, part, fitted_in) == was_claimed(jobs, part, fitted_in)
+  }
+
+  claim every part: Text, fitted: FittedPart {
+    was_fitted(sorted, part, fitted) == was_fitted(jobs, part, fitted)
+  }
+
   claim every charge: ChargeId { was_credited(sorted, charge) == was_credited(jobs, charge) }
   claim every charge: ChargeId, cents: Int {
     was_paid(sorted, charge, cents) == was_paid(jobs, charge, cents)

@@ -44,6 +44,8 @@ pub data Fix {
 pub Visit is Json
 
 pub fn Visit.check(self, terms: Terms, history: History) {
+  claim if succeeds { @findings.all_distinct(finding => finding.part) }
+
   // A misspelled device would otherwise be billed as if it had no warranty.
   latest = history.jobs.last() else fail Refusal.unknown_device(@device)
   if @date < latest.date { fail Refusal.out_of_order(@id, latest.id) }
