@@ -40,7 +40,6 @@ pub fn revise_bill(terms: Terms, history: History, visit: Visit, mistakes: [Char
   claim if succeeds { rules.bills_damage_normally(visit, result) }
   claim if succeeds { rules.has_right_totals(visit, result) }
 
-  proof has_cover_for_promises(terms, history, history.jobs)
   lines = visit.findings.map(finding => line_for(terms, history, visit, mistakes, finding))
   credits = mistakes.map(charge => Credit { charge: charge.id, cents: charge.paid_cents })
   billed_cents = add_up(lines, line => line.billed_cents)

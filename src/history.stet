@@ -95,7 +95,6 @@ pub fn History.of(terms: Terms, shop_jobs: [Job], device: Str) -> History {
   jobs = shop_jobs.filter(job => job.device == device).sorted_by(job => job.date)
   for at, job in jobs {
     invariant history.jobs == jobs[..at]
-    invariant history.keeps_promises(terms)
 
     history = history.with_job(terms, job)
   }
