@@ -17,15 +17,13 @@ pub type History {
   claim @charges.all_distinct(charge => charge.id)
   claim every charge in @charges { was_paid(@jobs, charge.id, charge.paid_cents) }
   claim every charge in @charges { charge.is_credited == was_credited(@jobs, charge.id) }
-  claim every job in @jobs {
-    every credit in job.credits { @jobs.any(earlier => earlier.id == credit.charge.job) }
-  }
   claim every charge in @charges {
     if charge.fitted is some(fitted) {
       was_fitted(@jobs, charge.id.part, fitted)
         and not was_claimed(@jobs, charge.id.part, fitted.job)
     }
   }
+  // A device holds one of each part.
   claim every charge in @charges {
     every other in @charges {
       if charge.id.part == other.id.part
@@ -34,6 +32,10 @@ pub type History {
         charge.id == other.id
       }
     }
+  }
+  // No job names one that's still to come, so a new job's work starts uncredited and unclaimed.
+  claim every job in @jobs {
+    every credit in job.credits { @jobs.any(earlier => earlier.id == credit.charge.job) }
   }
   claim every job in @jobs {
     every claimed in job.supplier_claims { @jobs.any(earlier => earlier.id == claimed.fitted_in) }

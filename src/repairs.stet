@@ -32,13 +32,8 @@ pub Settlement is Json
 pub fn reopen(terms: Terms, past: [Job], visit: Visit) -> Settlement {
   spec jobs = rules.jobs_on(past, visit.device)
   claim if succeeds { rules.bills_nothing_covered(terms, jobs, visit, result.bill) }
-  claim if succeeds {
-    rules.keeps_warranties(terms, jobs + [result.record], visit.date, result.warranties)
-  }
-
-  claim if succeeds { rules.credits_once(jobs, result.bill.credits) }
-
   claim if succeeds { rules.credits_when_mistaken(result.bill) }
+  claim if succeeds { rules.credits_once(jobs, result.bill.credits) }
   claim if succeeds { rules.records_bill(result.record, visit, result.bill) }
   claim if succeeds { rules.bills_damage_normally(visit, result.bill) }
   claim if succeeds { rules.has_right_totals(visit, result.bill) }
@@ -51,6 +46,9 @@ pub fn reopen(terms: Terms, past: [Job], visit: Visit) -> Settlement {
   }
 
   claim if succeeds { result.record.supplier_claims == result.supplier_claims }
+  claim if succeeds {
+    rules.keeps_warranties(terms, jobs + [result.record], visit.date, result.warranties)
+  }
 
   terms.check()
   if past.any(job => job.id == visit.id) { fail Refusal.repeated_job(visit.id) }

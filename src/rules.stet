@@ -9,9 +9,16 @@ import ./terms { Terms }
 import ./visit { Finding, Visit }
 import ./warranties { Warranty }
 
+pub spec fn jobs_on(past: [Job], device: Str) -> [Job] { past.filter(job => job.device == device) }
+
 spec fn normal_price(finding: Finding) -> Int { finding.fix?.price_cents else 0 }
 
-pub spec fn jobs_on(past: [Job], device: Str) -> [Job] { past.filter(job => job.device == device) }
+pub spec fn was_paid(jobs: [Job], charge: ChargeId, cents: Int) -> Bool {
+  any job in jobs {
+    job.id == charge.job
+      and any repair in job.repairs { repair.part == charge.part and repair.paid_cents == cents }
+  }
+}
 
 pub spec fn was_credited(jobs: [Job], charge: ChargeId) -> Bool {
   any job in jobs {
@@ -19,10 +26,20 @@ pub spec fn was_credited(jobs: [Job], charge: ChargeId) -> Bool {
   }
 }
 
-pub spec fn was_paid(jobs: [Job], charge: ChargeId, cents: Int) -> Bool {
+pub spec fn was_fitted(jobs: [Job], part: Text, fitted: FittedPart) -> Bool {
   any job in jobs {
-    job.id == charge.job
-      and any repair in job.repairs { repair.part == charge.part and repair.paid_cents == cents }
+    job.id == fitted.job and job.date == fitted.date and any repair in job.repairs {
+      repair.part == part
+        and repair.fitted is some(new_part)
+        and new_part.supplier == fitted.supplier
+        and new_part.cost_cents == fitted.cost_cents
+    }
+  }
+}
+
+pub spec fn was_claimed(jobs: [Job], part: Text, fitted_in: Text) -> Bool {
+  any job in jobs {
+    any claimed in job.supplier_claims { claimed.part == part and claimed.fitted_in == fitted_in }
   }
 }
 
@@ -50,7 +67,16 @@ pub spec fn is_covered(terms: Terms, jobs: [Job], part: Text, day: Date) -> Bool
   }
 }
 
-// A fault in a covered part costs nothing, unless it's damage.
+pub spec fn has_line_for_each(visit: Visit, bill: Bill) -> Bool {
+  bill.lines.size == visit.findings.size and every at, finding in visit.findings {
+    line = bill.lines[at]
+    line.part == finding.part
+      and line.is_repaired == (finding.fix is not none)
+      and line.price_cents == normal_price(finding)
+  }
+}
+
+// Rule 1. A fault in a covered part costs nothing, unless it's damage.
 pub spec fn bills_nothing_covered(terms: Terms, jobs: [Job], visit: Visit, bill: Bill) -> Bool {
   has_line_for_each(visit, bill) and every at, finding in visit.findings {
     if finding.cause != :damage and is_covered(terms, jobs, finding.part, visit.date) {
@@ -59,46 +85,61 @@ pub spec fn bills_nothing_covered(terms: Terms, jobs: [Job], visit: Visit, bill:
   }
 }
 
-// Nobody is billed for the right repair after a mistaken diagnosis without a credit for the wrong
-// one.
+// A bill that admits a mistaken diagnosis has a credit on it.
 pub spec fn credits_when_mistaken(bill: Bill) -> Bool {
   if bill.lines.any(line => line.verdict == :mistaken_diagnosis) { not bill.credits.is_empty() }
 }
 
-// Each part is reported as covered for at least as long as was promised.
-pub spec fn keeps_warranties(
-  terms: Terms,
-  jobs: [Job],
-  today: Date,
-  warranties: [Warranty],
-) -> Bool {
-  every part: Text, day: Date {
-    if today <= day and is_covered(terms, jobs, part, day) {
-      any warranty in warranties { warranty.lasts_to(part, today, day) }
-    }
-  }
-}
-
-// Each credit gives back just what was paid for a repair that nothing else has credited.
+// Rule 2. Each credit gives back just what was paid for a repair that nothing else has credited.
 pub spec fn credits_once(jobs: [Job], credits: [Credit]) -> Bool {
   credits.all_distinct(credit => credit.charge) and every credit in credits {
     was_paid(jobs, credit.charge, credit.cents) and not was_credited(jobs, credit.charge)
   }
 }
 
-pub spec fn was_claimed(jobs: [Job], part: Text, fitted_in: Text) -> Bool {
-  any job in jobs {
-    any claimed in job.supplier_claims { claimed.part == part and claimed.fitted_in == fitted_in }
-  }
+// The new job says what was billed and credited, so later returns are judged by the truth.
+pub spec fn records_bill(record: Job, visit: Visit, bill: Bill) -> Bool {
+  record.id == visit.id
+    and record.device == visit.device
+    and record.date == visit.date
+    and record.credits == bill.credits
+    and record.repairs.map(repair => (repair.part, repair.paid_cents))
+      == bill.lines.filter(line => line.is_repaired).map(line => (line.part, line.billed_cents))
 }
 
-pub spec fn was_fitted(jobs: [Job], part: Text, fitted: FittedPart) -> Bool {
-  any job in jobs {
-    job.id == fitted.job and job.date == fitted.date and any repair in job.repairs {
-      repair.part == part
-        and repair.fitted is some(new_part)
-        and new_part.supplier == fitted.supplier
-        and new_part.cost_cents == fitted.cost_cents
+// Rule 3. Damage is a new fault at its full price, and by itself earns no credit.
+pub spec fn bills_damage_normally(visit: Visit, bill: Bill) -> Bool {
+  has_line_for_each(visit, bill)
+    and every at, finding in visit.findings {
+      if finding.cause == :damage {
+        bill.lines[at].verdict == :new_fault
+          and bill.lines[at].billed_cents == normal_price(finding)
+      }
+    }
+    and if visit.findings.all(finding => finding.cause == :damage) { bill.credits.is_empty() }
+}
+
+pub spec fn has_right_totals(visit: Visit, bill: Bill) -> Bool {
+  bill.lines.sum(line => line.price_cents) == visit.findings.sum(finding => normal_price(finding))
+    and bill.billed_cents == bill.lines.sum(line => line.billed_cents)
+    and bill.credited_cents == bill.credits.sum(credit => credit.cents)
+    and bill.due_cents == bill.billed_cents - bill.credited_cents
+}
+
+// Rule 4. The three shares make up the job's value, and two are what the bill and the claims say.
+pub spec fn adds_up(split: Split, bill: Bill, claims: [SupplierClaim]) -> Bool {
+  split.customer_cents + split.supplier_cents + split.shop_cents == split.value_cents
+    and split.value_cents == bill.lines.sum(line => line.price_cents) + bill.credited_cents
+    and split.customer_cents == bill.credited_cents + bill.due_cents
+    and split.supplier_cents == claims.sum(claimed => claimed.cents)
+}
+
+// Rule 5. Each claim is within its supplier's terms, for a fitted part that nothing else has
+// claimed.
+pub spec fn claims_once(terms: Terms, jobs: [Job], visit: Visit, claims: [SupplierClaim]) -> Bool {
+  claims.all_distinct(claimed => claimed.part) and every claimed in claims {
+    not was_claimed(jobs, claimed.part, claimed.fitted_in) and any fitted: FittedPart {
+      was_fitted(jobs, claimed.part, fitted) and is_owed(terms, visit, fitted, claimed)
     }
   }
 }
@@ -123,59 +164,18 @@ pub spec fn is_owed(
   }
 }
 
-// Each claim is within its supplier's terms, for a fitted part that nothing else has claimed.
-pub spec fn claims_once(terms: Terms, jobs: [Job], visit: Visit, claims: [SupplierClaim]) -> Bool {
-  claims.all_distinct(claimed => claimed.part) and every claimed in claims {
-    not was_claimed(jobs, claimed.part, claimed.fitted_in) and any fitted: FittedPart {
-      was_fitted(jobs, claimed.part, fitted) and is_owed(terms, visit, fitted, claimed)
+// Rule 6. Each part is reported as covered for at least as long as was promised.
+pub spec fn keeps_warranties(
+  terms: Terms,
+  jobs: [Job],
+  today: Date,
+  warranties: [Warranty],
+) -> Bool {
+  every part: Text, day: Date {
+    if today <= day and is_covered(terms, jobs, part, day) {
+      any warranty in warranties { warranty.lasts_to(part, today, day) }
     }
   }
-}
-
-pub spec fn has_line_for_each(visit: Visit, bill: Bill) -> Bool {
-  bill.lines.size == visit.findings.size and every at, finding in visit.findings {
-    line = bill.lines[at]
-    line.part == finding.part
-      and line.is_repaired == (finding.fix is not none)
-      and line.price_cents == normal_price(finding)
-  }
-}
-
-// The new job says what was billed and credited, so later returns are judged by the truth.
-pub spec fn records_bill(record: Job, visit: Visit, bill: Bill) -> Bool {
-  record.id == visit.id
-    and record.device == visit.device
-    and record.date == visit.date
-    and record.credits == bill.credits
-    and record.repairs.map(repair => (repair.part, repair.paid_cents))
-      == bill.lines.filter(line => line.is_repaired).map(line => (line.part, line.billed_cents))
-}
-
-// Damage is a new fault at its full price, and by itself earns no credit.
-pub spec fn bills_damage_normally(visit: Visit, bill: Bill) -> Bool {
-  has_line_for_each(visit, bill)
-    and every at, finding in visit.findings {
-      if finding.cause == :damage {
-        bill.lines[at].verdict == :new_fault
-          and bill.lines[at].billed_cents == normal_price(finding)
-      }
-    }
-    and if visit.findings.all(finding => finding.cause == :damage) { bill.credits.is_empty() }
-}
-
-pub spec fn has_right_totals(visit: Visit, bill: Bill) -> Bool {
-  bill.lines.sum(line => line.price_cents) == visit.findings.sum(finding => normal_price(finding))
-    and bill.billed_cents == bill.lines.sum(line => line.billed_cents)
-    and bill.credited_cents == bill.credits.sum(credit => credit.cents)
-    and bill.due_cents == bill.billed_cents - bill.credited_cents
-}
-
-// The three shares make up the job's value, and the first two are what the bill and the claims say.
-pub spec fn adds_up(split: Split, bill: Bill, claims: [SupplierClaim]) -> Bool {
-  split.customer_cents + split.supplier_cents + split.shop_cents == split.value_cents
-    and split.value_cents == bill.lines.sum(line => line.price_cents) + bill.credited_cents
-    and split.customer_cents == bill.credited_cents + bill.due_cents
-    and split.supplier_cents == claims.sum(claimed => claimed.cents)
 }
 
 pub proof fn order_is_ignored(terms: Terms, jobs: [Job], sorted: [Job]) {
