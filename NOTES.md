@@ -11,6 +11,8 @@ SPEC.md is a short brief. These are the choices that the owner is likeliest to w
   that the visit credits. The shop's share is the part that neither customer nor supplier pays.
 - **Who gets a supplier's credit once the shop's own warranty has ended?** The customer, up to the
   price of the repair, so that the shop isn't paid twice for one part.
+- **Does reporting a fault hold its warranty open?** No. Cover is judged on the visit's date, so if
+  the repair has to wait for a part, settle it later under the date that the device came back.
 
 ## Rules that must always hold
 1. A customer never pays twice for the same covered fault.
@@ -19,3 +21,34 @@ SPEC.md is a short brief. These are the choices that the owner is likeliest to w
 4. Customer payments, supplier credits and the shop's share add up to the job's value, to the cent.
 5. A supplier is never asked to pay twice for one part, or for a part outside its terms.
 6. A customer never loses warranty that they paid for, unless they get that money back.
+
+## Other rules
+Warranties
+- A warranty includes its last day, so one of 0 days covers the day of the repair.
+- A past repair with no `covered_until` takes its warranty from today's terms.
+- Free work keeps the warranty that was left, or gets `rework_days` if that's longer.
+- A fault that the shop's work caused is free while any of the device's warranties runs.
+- A credit ends that repair's warranty, even if its part stays in.
+- Cover goes by the part's name, so give a service such as cleaning a name of its own.
+
+Credits
+- A repair isn't credited if its own part is found faulty too, or if it mended damage.
+- A part that the shop repaired in the same job or since has failed anew, and earns no credit.
+- `needed` protects a part's earlier repairs for good, and says nothing of today's.
+- A customer who turns down the right repair still gets the credit.
+
+Parts and suppliers
+- A part is claimed as defective only if it failed by itself and is replaced. The claim is its cost
+  and the supplier's `labor_cents`, and is counted as paid.
+- An unneeded part comes out only if it's reusable and listed as `removable`. It goes back to its
+  supplier if that's in time and worth more than the fee, and is otherwise restocked.
+- The shop's share is negative if suppliers pay more than the shop gives up. Restocked parts don't
+  count toward it.
+
+Input
+- Amounts are in one currency, and include any tax.
+- An unknown device, part, symptom, supplier or JSON field is refused, and so is a visit that's dated
+  before the device's latest job, or whose id is already a job's.
+- Jobs of one day are taken in the order that they're listed.
+- Only the returning device's jobs are checked against the terms and each other.
+- `settle` rewrites the file of jobs in its own layout, and changes no earlier job's meaning.
