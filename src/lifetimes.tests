@@ -1,6 +1,8 @@
 // Follows a phone through generated jobs and returns, beside a plain model of the shop's rules. The
 // model counts days and job numbers, and keeps its own books without reading the library's records.
+import ./diagnosis { Reason, Verdict }
 import ./jobs { Job, NewPart, Repair }
+import ./parts { Fate }
 import ./repairs { Settlement, reopen }
 import ./samples { day, job, shop_terms }
 import ./visit { Cause, Finding, Fix, Visit }
@@ -50,9 +52,26 @@ data Books {
 
 data Expected {
   billed: List<Int> = [],
+  reasons: List<(Verdict, Reason)> = [],
   credits: List<(Text, Text, Int)> = [],
-  claims: List<(Text, Text, Int)> = [],
+  fates: List<(Text, Text, Fate, Int)> = [],
+  claims: List<(Text, Int)> = [],
   value: Int = 0,
+}
+
+fn Expected.dispose_of(edit self, part: Part, inside: Inside, fate: Fate, cents: Int = 0) {
+  @fates.push(("J{inside.job}", part.name, fate, cents))
+  if cents > 0 {
+    supplier = if inside.is_acme { "acme" } else { "bazaar" }
+    ground = if fate == :returned { "returned" } else { "defective" }
+    @claims.push(("{supplier} J{inside.job} {part.name} {ground}", cents))
+  }
+}
+
+fn Expected.verdicts(self) -> List<Verdict> {
+  var found = @reasons.map(each => each.0)
+  if not @credits.is_empty() { found.push(:mistaken_diagnosis) }
+  [Verdict.warranty, :mistaken_diagnosis, :new_fault].filter(verdict => found.has(verdict))
 }
 
 fn Part.explains(self, symptom: Symptom) -> Bool { @causes.contains(symptom.name) }
@@ -105,74 +124,93 @@ fn Books.confirm(edit self, part: Part) {
   }
 }
 
-fn Books.was_unnecessary(self, sale: Sale, step: Step) -> Bool {
-  faults = step.distinct_faults()
-  if sale.is_needed or sale.until < @today or faults.any(fault => fault.part == sale.part) {
-    return false
+fn Books.overlooked(self, sale: Sale, fault: Fault, step: Step) -> Bool {
+  if sale.is_needed or sale.until < @today { return false }
+  if step.distinct_faults().any(other => other.part == sale.part) { return false }
+  if fault.cause != :defect or (@touched_in.get(fault.part) else -1) >= sale.job { return false }
+
+  step.reported().any(symptom => sale.symptoms.has(symptom) and fault.part.explains(symptom))
+}
+
+// Returns what the supplier pays for the part that comes out.
+fn Books.take_out_faulty(self, fault: Fault, edit expected: Expected) -> Int {
+  if fault.work is :labor | :declined { return 0 }
+  bad = @inside.get(fault.part) else return 0
+  if fault.cause != :defect or @today - bad.day > (if bad.is_acme { 365 } else { 14 }) {
+    expected.dispose_of(fault.part, bad, :scrapped)
+    return 0
   }
 
-  for fault in faults {
-    if fault.cause != :defect or (@touched_in.get(fault.part) else -1) >= sale.job { continue }
-    for symptom in step.reported() {
-      if sale.symptoms.has(symptom) and fault.part.explains(symptom) { return true }
+  claimed = bad.cost + (if bad.is_acme { 500 } else { 0 })
+  expected.dispose_of(fault.part, bad, :claimed, claimed)
+  claimed
+}
+
+// `before` is the books as they stood when the device came in.
+fn Books.mend(edit self, before: Books, step: Step, fault: Fault, edit expected: Expected) {
+  is_done = fault.work != :declined
+  price = if is_done { Int(fault.price) } else { 0 }
+  claimed = before.take_out_faulty(fault, edit expected)
+  expected.value += price
+
+  covering = before.sales.find_last_where(sale => sale.part == fault.part and sale.until >= @today)
+  if fault.cause != :damage and covering is some(at) {
+    expected.reasons.push((:warranty, :covered))
+    expected.billed.push(0)
+    if is_done {
+      @sales[at].until = max(@sales[at].until, @today + 30)
+      @fit(fault, @sales[at].job)
+    }
+  } else if fault.cause == :workmanship and before.sales.any(sale => sale.until >= @today) {
+    expected.reasons.push((:warranty, :shop_caused))
+    expected.billed.push(0)
+    if is_done { @sell(fault, [], 0, 30) }
+  } else {
+    if before.sales.any(sale => before.overlooked(sale, fault, step)) {
+      expected.reasons.push((:mistaken_diagnosis, :missed))
+    } else {
+      expected.reasons.push(
+        (:new_fault, if fault.cause == :damage { :damage } else { :not_covered })
+      )
+    }
+
+    paid = max(price - claimed, 0)
+    expected.billed.push(paid)
+    if is_done {
+      @sell(fault, step.reported().filter(each => fault.part.explains(each)), paid, fault.part.days)
+      if fault.cause == :damage { @sales[@sales.size - 1].is_needed = true }
     }
   }
+}
 
-  false
+fn Books.give_back(edit self, sale: Sale, step: Step, edit expected: Expected) {
+  expected.credits.push(("J{sale.job}", sale.part.name, sale.paid))
+  expected.value += sale.paid
+  @sales.retain(other => (other.job, other.part) != (sale.job, sale.part))
+  spare = @inside.get(sale.part) else return
+  if spare.bought_in != sale.job { return }
+  if not step.is_removable or not sale.part.is_reusable {
+    expected.dispose_of(sale.part, spare, :left_in)
+    return
+  }
+
+  _ = @inside.swap_remove(sale.part)
+  if spare.is_acme and @today - spare.day <= 30 and spare.cost > 300 {
+    expected.dispose_of(sale.part, spare, :returned, spare.cost - 300)
+  } else {
+    expected.dispose_of(sale.part, spare, :restocked)
+  }
 }
 
 fn Books.settle(edit self, step: Step) -> Expected {
   var expected = Expected {}
   if step.needed is some(part) { @confirm(part) }
   before = copy self
-  for fault in step.distinct_faults() {
-    if fault.work == :declined {
-      expected.billed.push(0)
-      continue
-    }
-
-    var claimed = 0
-    if fault.cause == :defect
-        and fault.work != :labor
-        and before.inside.get(fault.part) is some(bad) {
-      if @today - bad.day <= (if bad.is_acme { 365 } else { 14 }) {
-        claimed = bad.cost + (if bad.is_acme { 500 } else { 0 })
-        if claimed > 0 {
-          expected.claims.push(("J{bad.job}", fault.part.name, claimed))
-        }
-      }
-    }
-
-    expected.value += fault.price
-    covering =
-      before.sales.find_last_where(sale => sale.part == fault.part and sale.until >= @today)
-    if fault.cause != :damage and covering is some(at) {
-      expected.billed.push(0)
-      @sales[at].until = max(@sales[at].until, @today + 30)
-      @fit(fault, @sales[at].job)
-    } else if fault.cause == :workmanship and before.sales.any(sale => sale.until >= @today) {
-      expected.billed.push(0)
-      @sell(fault, [], 0, 30)
-    } else {
-      paid = max(Int(fault.price) - claimed, 0)
-      expected.billed.push(paid)
-      @sell(fault, step.reported().filter(each => fault.part.explains(each)), paid, fault.part.days)
-      if fault.cause == :damage { @sales[@sales.size - 1].is_needed = true }
-    }
-  }
-
-  for sale in before.sales.filter(sale => before.was_unnecessary(sale, step)) {
-    expected.credits.push(("J{sale.job}", sale.part.name, sale.paid))
-    expected.value += sale.paid
-    @sales.retain(other => (other.job, other.part) != (sale.job, sale.part))
-    spare = before.inside.get(sale.part) else continue
-    if spare.bought_in != sale.job or not step.is_removable or not sale.part.is_reusable {
-      continue
-    }
-
-    _ = @inside.swap_remove(sale.part)
-    if spare.is_acme and @today - spare.day <= 30 and spare.cost > 300 {
-      expected.claims.push(("J{spare.job}", sale.part.name, spare.cost - 300))
+  faults = step.distinct_faults()
+  for fault in faults { @mend(before, step, fault, edit expected) }
+  for sale in before.sales {
+    if faults.any(fault => before.overlooked(sale, fault, step)) {
+      @give_back(sale, step, edit expected)
     }
   }
 
@@ -216,17 +254,23 @@ fn Books.visit_for(self, step: Step) -> Visit {
 }
 
 fn Books.expect_agreement(self, expected: Expected, actual: Settlement) {
+  expect actual.verdicts == expected.verdicts()
+  expect actual.bill.lines.map(line => (line.verdict, line.reason)) == expected.reasons
   expect actual.bill.lines.map(line => Int(line.billed_cents)) == expected.billed
   expect actual.bill.credits.map(each => (each.charge.job, each.charge.part, Int(each.cents)))
     == expected.credits
-  expect actual.supplier_claims.map(each => (each.fitted_in, each.part, Int(each.cents)))
-    == expected.claims
+  expect actual.parts.map(each => (each.fitted.job, each.part, each.fate, Int(each.claim_cents)))
+    == expected.fates
+  expect actual.supplier_claims.map(each => {
+    ("{each.supplier} {each.fitted_in} {each.part} {each.ground.name}", Int(each.cents))
+  }) == expected.claims
+
   expect actual.bill.due_cents == expected.billed.sum() - expected.credits.sum(each => each.2)
 
   split = actual.split
   expect split.value_cents == expected.value
   expect split.customer_cents == expected.billed.sum()
-  expect split.supplier_cents == expected.claims.sum(each => each.2)
+  expect split.supplier_cents == expected.claims.sum(each => each.1)
   expect split.customer_cents + split.supplier_cents + split.shop_cents == expected.value
 
   expect actual.warranties.size == @touched_in.size
@@ -234,6 +278,7 @@ fn Books.expect_agreement(self, expected: Expected, actual: Settlement) {
     warranty = actual.warranties.first_where(each => each.part == part.name) else panic("listed")
     left = @sales.filter(sale => sale.part == part).map(sale => sale.until - @today)
     expect warranty.days_left == left.filter(days => days >= 0).max()
+    expect warranty.covered_until == warranty.days_left.map(days => day(@today + days))
 
     supplier_left =
       @inside.get(part).map(it => it.day + (if it.is_acme { 365 } else { 14 }) - @today)
