@@ -5,17 +5,13 @@ import ./jobs { Job, NewPart, Repair }
 import ./parts { Fate }
 import ./repairs { Settlement, reopen }
 import ./samples { day, job, shop_terms }
+import ./terms { Days, SupplierTerms, Terms }
 import ./visit { Cause, Finding, Fix, Visit }
 
-table Part   | days: Int | is_reusable: Bool | causes: Str {
-  battery    | 180       | false             | "no_charge drains"
-  port       | 90        | true              | "no_charge"
-  power_chip | 90        | false             | "no_charge drains no_picture"
-  screen     | 90        | true              | "no_picture"
-}
+type Part = battery | port | power_chip | screen
 
 // These add up to the edges of every period in the terms.
-table Wait | days: Int {
+table Wait | days: Days {
   same_day | 0
   one_day  | 1
   weeks    | 14
@@ -28,20 +24,47 @@ type Symptom = no_charge | drains | no_picture
 type Work = acme | bazaar | labor | declined
 data Fault { part: Part, cause: Cause, work: Work, price: u16, cost: u16 }
 
+type Supplier = acme | bazaar
+
+// A change that the owner makes to the terms.
+type Change =
+  | warranty(Part, Wait)
+  | rework(Wait)
+  | toggle_reusable(Part)
+  | toggle_cause(Part, Symptom)
+  | supplier(Supplier, Deal)
+
+data Deal { warranty: Wait, labor: u16, returns: Wait?, fee: u16 }
+
 // A step that isn't a return is a job that the owner entered by hand.
 data Step {
   is_return: Bool,
   wait: Wait,
+  changes: (Change?, Change?),
   symptoms: (Symptom, Symptom),
   faults: (Fault, Fault?, Fault?),
   needed: Part?,
   is_removable: Bool,
 }
 
-data Sale { job: Int, part: Part, symptoms: List<Symptom>, paid: Int, until: Int, is_needed: Bool }
-data Inside { job: Int, bought_in: Int, day: Int, is_acme: Bool, cost: Int }
+data Sale {
+  job: Int,
+  day: Int,
+  part: Part,
+  symptoms: List<Symptom>,
+  paid: Int,
+  // The latest end of its warranty that was written down.
+  written_until: Int,
+  // A sale that was entered with no end date follows the terms as they change.
+  follows_terms: Bool,
+  is_needed: Bool,
+}
+
+data Inside { job: Int, bought_in: Int, day: Int, supplier: Text, cost: Int }
 
 data Books {
+  // The model reads the fields of these, and calls none of their methods.
+  terms: Terms,
   job: Int = 0,
   today: Int = 0,
   // A sale is struck out when it's credited.
@@ -62,9 +85,8 @@ data Expected {
 fn Expected.dispose_of(edit self, part: Part, inside: Inside, fate: Fate, cents: Int = 0) {
   @fates.push(("J{inside.job}", part.name, fate, cents))
   if cents > 0 {
-    supplier = if inside.is_acme { "acme" } else { "bazaar" }
     ground = if fate == :returned { "returned" } else { "defective" }
-    @claims.push(("{supplier} J{inside.job} {part.name} {ground}", cents))
+    @claims.push(("{inside.supplier} J{inside.job} {part.name} {ground}", cents))
   }
 }
 
@@ -74,7 +96,6 @@ fn Expected.verdicts(self) -> List<Verdict> {
   [Verdict.warranty, :mistaken_diagnosis, :new_fault].filter(verdict => found.has(verdict))
 }
 
-fn Part.explains(self, symptom: Symptom) -> Bool { @causes.contains(symptom.name) }
 fn Step.reported(self) -> List<Symptom> { Set.of([@symptoms.0, @symptoms.1]).keys() }
 
 fn Step.distinct_faults(self) -> List<Fault> {
@@ -92,6 +113,39 @@ fn Fault.new_part(self) -> NewPart? {
   if @work is :acme | :bazaar { NewPart { supplier: @work.name, cost_cents: @cost } } else { none }
 }
 
+fn Books.change_terms(edit self, change: Change) {
+  match change {
+    :warranty(part, period) => @terms.parts[part.name].warranty_days = period.days
+    :rework(period) => @terms.rework_days = period.days
+    :toggle_reusable(part) => @terms.parts[part.name].is_reusable = not @is_reusable(part)
+    :toggle_cause(part, symptom) => if @explains(part, symptom) {
+      @terms.symptoms[symptom.name].retain(other => other != part.name)
+    } else {
+      @terms.symptoms[symptom.name].push(part.name)
+    }
+    :supplier(supplier, deal) => @terms.suppliers[supplier.name] = SupplierTerms {
+      warranty_days: deal.warranty.days,
+      labor_cents: deal.labor,
+      return_days: deal.returns?.days,
+      restocking_fee_cents: deal.fee,
+    }
+  }
+}
+
+fn Books.explains(self, part: Part, symptom: Symptom) -> Bool {
+  @terms.symptoms[symptom.name].has(part.name)
+}
+
+fn Books.is_reusable(self, part: Part) -> Bool { @terms.parts[part.name].is_reusable }
+fn Books.days_for(self, part: Part) -> Int { @terms.parts[part.name].warranty_days }
+
+fn Books.days_left(self, sale: Sale) -> Int {
+  by_terms = if sale.follows_terms { sale.day + @days_for(sale.part) } else { sale.day }
+  max(sale.written_until, by_terms) - @today
+}
+
+fn Books.covers(self, sale: Sale) -> Bool { @days_left(sale) >= 0 }
+
 fn Books.fit(edit self, fault: Fault, bought_in: Int) {
   @touched_in[fault.part] = @job
   if fault.work is :acme | :bazaar {
@@ -99,19 +153,21 @@ fn Books.fit(edit self, fault: Fault, bought_in: Int) {
       job: @job,
       bought_in,
       day: @today,
-      is_acme: fault.work == :acme,
+      supplier: fault.work.name,
       cost: fault.cost,
     }
   }
 }
 
-fn Books.sell(edit self, fault: Fault, symptoms: [Symptom], paid: Int, days: Int) {
+fn Books.sell(edit self, fault: Fault, symptoms: [Symptom], paid: Int, days: Int?) {
   @sales.push(Sale {
     job: @job,
+    day: @today,
     part: fault.part,
     symptoms,
     paid,
-    until: @today + days,
+    written_until: @today + (days else 0),
+    follows_terms: days is none,
     is_needed: false,
   })
 
@@ -125,23 +181,24 @@ fn Books.confirm(edit self, part: Part) {
 }
 
 fn Books.overlooked(self, sale: Sale, fault: Fault, step: Step) -> Bool {
-  if sale.is_needed or sale.until < @today { return false }
+  if sale.is_needed or not @covers(sale) { return false }
   if step.distinct_faults().any(other => other.part == sale.part) { return false }
   if fault.cause != :defect or (@touched_in.get(fault.part) else -1) >= sale.job { return false }
 
-  step.reported().any(symptom => sale.symptoms.has(symptom) and fault.part.explains(symptom))
+  step.reported().any(symptom => sale.symptoms.has(symptom) and @explains(fault.part, symptom))
 }
 
 // Returns what the supplier pays for the part that comes out.
 fn Books.take_out_faulty(self, fault: Fault, edit expected: Expected) -> Int {
   if fault.work is :labor | :declined { return 0 }
   bad = @inside.get(fault.part) else return 0
-  if fault.cause != :defect or @today - bad.day > (if bad.is_acme { 365 } else { 14 }) {
+  deal = @terms.suppliers[bad.supplier]
+  if fault.cause != :defect or @today - bad.day > deal.warranty_days {
     expected.dispose_of(fault.part, bad, :scrapped)
     return 0
   }
 
-  claimed = bad.cost + (if bad.is_acme { 500 } else { 0 })
+  claimed = bad.cost + deal.labor_cents
   expected.dispose_of(fault.part, bad, :claimed, claimed)
   claimed
 }
@@ -153,18 +210,18 @@ fn Books.mend(edit self, before: Books, step: Step, fault: Fault, edit expected:
   claimed = before.take_out_faulty(fault, edit expected)
   expected.value += price
 
-  covering = before.sales.find_last_where(sale => sale.part == fault.part and sale.until >= @today)
+  covering = before.sales.find_last_where(sale => sale.part == fault.part and before.covers(sale))
   if fault.cause != :damage and covering is some(at) {
     expected.reasons.push((:warranty, :covered))
     expected.billed.push(0)
     if is_done {
-      @sales[at].until = max(@sales[at].until, @today + 30)
+      @sales[at].written_until = max(@sales[at].written_until, @today + @terms.rework_days)
       @fit(fault, @sales[at].job)
     }
-  } else if fault.cause == :workmanship and before.sales.any(sale => sale.until >= @today) {
+  } else if fault.cause == :workmanship and before.sales.any(sale => before.covers(sale)) {
     expected.reasons.push((:warranty, :shop_caused))
     expected.billed.push(0)
-    if is_done { @sell(fault, [], 0, 30) }
+    if is_done { @sell(fault, [], 0, @terms.rework_days) }
   } else {
     if before.sales.any(sale => before.overlooked(sale, fault, step)) {
       expected.reasons.push((:mistaken_diagnosis, :missed))
@@ -177,7 +234,8 @@ fn Books.mend(edit self, before: Books, step: Step, fault: Fault, edit expected:
     paid = max(price - claimed, 0)
     expected.billed.push(paid)
     if is_done {
-      @sell(fault, step.reported().filter(each => fault.part.explains(each)), paid, fault.part.days)
+      cured = step.reported().filter(symptom => @explains(fault.part, symptom))
+      @sell(fault, cured, paid, @days_for(fault.part))
       if fault.cause == :damage { @sales[@sales.size - 1].is_needed = true }
     }
   }
@@ -189,14 +247,15 @@ fn Books.give_back(edit self, sale: Sale, step: Step, edit expected: Expected) {
   @sales.retain(other => (other.job, other.part) != (sale.job, sale.part))
   spare = @inside.get(sale.part) else return
   if spare.bought_in != sale.job { return }
-  if not step.is_removable or not sale.part.is_reusable {
+  if not step.is_removable or not @is_reusable(sale.part) {
     expected.dispose_of(sale.part, spare, :left_in)
     return
   }
 
   _ = @inside.swap_remove(sale.part)
-  if spare.is_acme and @today - spare.day <= 30 and spare.cost > 300 {
-    expected.dispose_of(sale.part, spare, :returned, spare.cost - 300)
+  deal = @terms.suppliers[spare.supplier]
+  if @today - spare.day <= (deal.return_days else -1) and spare.cost > deal.restocking_fee_cents {
+    expected.dispose_of(sale.part, spare, :returned, spare.cost - deal.restocking_fee_cents)
   } else {
     expected.dispose_of(sale.part, spare, :restocked)
   }
@@ -221,7 +280,7 @@ fn Books.enter_by_hand(edit self, step: Step) -> Job {
   symptoms = step.reported()
   var repairs = List<Repair>()
   for fault in step.distinct_faults() {
-    @sell(fault, symptoms, fault.price, fault.part.days)
+    @sell(fault, symptoms, fault.price, none)
     repairs.push(Repair {
       part: fault.part.name,
       symptoms: symptoms.map(symptom => Text(symptom.name)),
@@ -276,28 +335,32 @@ fn Books.expect_agreement(self, expected: Expected, actual: Settlement) {
   expect actual.warranties.size == @touched_in.size
   for part, _ in @touched_in {
     warranty = actual.warranties.first_where(each => each.part == part.name) else panic("listed")
-    left = @sales.filter(sale => sale.part == part).map(sale => sale.until - @today)
+    left = @sales.filter(sale => sale.part == part).map(sale => @days_left(sale))
     expect warranty.days_left == left.filter(days => days >= 0).max()
     expect warranty.covered_until == warranty.days_left.map(days => day(@today + days))
 
     supplier_left =
-      @inside.get(part).map(it => it.day + (if it.is_acme { 365 } else { 14 }) - @today)
+      @inside.get(part).map(it => it.day + @terms.suppliers[it.supplier].warranty_days - @today)
     expect warranty.supplier_days_left
       == if (supplier_left else -1) < 0 { none } else { supplier_left }
   }
 }
 
 fn live_through(steps: [Step]) {
-  var books = Books {}, past = List<Job>()
+  var books = Books { terms: shop_terms() }, past = List<Job>()
   for step in steps {
     books.job += 1
     books.today += step.wait.days
+    for maybe in [step.changes.0, step.changes.1] {
+      if maybe is some(change) { books.change_terms(change) }
+    }
+
     if past.is_empty() or not step.is_return {
       past.push(books.enter_by_hand(step))
       continue
     }
 
-    actual = reopen(shop_terms(), past, books.visit_for(step))
+    actual = reopen(books.terms, past, books.visit_for(step))
     expected = books.settle(step)
     books.expect_agreement(expected, actual)
     past.push(actual.record)
