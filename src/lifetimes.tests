@@ -1,10 +1,10 @@
-// Follows a phone through generated jobs and returns, beside a plain model of the shop's rules. The
+// Follows devices through generated jobs and returns, beside a plain model of the shop's rules. The
 // model counts days and job numbers, and keeps its own books without reading the library's records.
 import ./diagnosis { Reason, Verdict }
 import ./jobs { Job, NewPart, Repair }
 import ./parts { Fate }
 import ./repairs { Settlement, reopen }
-import ./samples { day, job, shop_terms }
+import ./samples { day, shop_terms }
 import ./terms { Days, SupplierTerms, Terms }
 import ./visit { Cause, Finding, Fix, Visit }
 
@@ -20,6 +20,7 @@ table Wait | days: Days {
   long     | 275
 }
 
+type Device = phone | tablet | laptop
 type Symptom = no_charge | drains | no_picture
 type Work = acme | bazaar | labor | declined
 data Fault { part: Part, cause: Cause, work: Work, price: u16, cost: u16 }
@@ -39,12 +40,15 @@ data Deal { warranty: Wait, labor: u16, returns: Wait?, fee: u16 }
 // A step that isn't a return is a job that the owner entered by hand.
 data Step {
   is_return: Bool,
+  device: Device,
   wait: Wait,
   changes: (Change?, Change?),
   symptoms: (Symptom, Symptom),
   faults: (Fault, Fault?, Fault?),
   needed: Part?,
   is_removable: Bool,
+  // How far from the end of the past jobs its job is listed.
+  listed_back: u8,
 }
 
 data Sale {
@@ -62,7 +66,9 @@ data Sale {
 
 data Inside { job: Int, bought_in: Int, day: Int, supplier: Text, cost: Int }
 
+// One device's books.
 data Books {
+  device: Device,
   // The model reads the fields of these, and calls none of their methods.
   terms: Terms,
   job: Int = 0,
@@ -289,14 +295,14 @@ fn Books.enter_by_hand(edit self, step: Step) -> Job {
     })
   }
 
-  job("J{@job}", @today, repairs)
+  Job { id: "J{@job}", device: @device.name, date: day(@today), repairs }
 }
 
 fn Books.visit_for(self, step: Step) -> Visit {
   repaired = @touched_in.keys()
   Visit {
     id: "J{@job}",
-    device: "phone",
+    device: @device.name,
     date: day(@today),
     symptoms: step.reported().map(symptom => Text(symptom.name)),
     findings: step.distinct_faults().map(fault => {
@@ -346,24 +352,35 @@ fn Books.expect_agreement(self, expected: Expected, actual: Settlement) {
   }
 }
 
-fn live_through(steps: [Step]) {
-  var books = Books { terms: shop_terms() }, past = List<Job>()
-  for step in steps {
-    books.job += 1
-    books.today += step.wait.days
-    for maybe in [step.changes.0, step.changes.1] {
-      if maybe is some(change) { books.change_terms(change) }
-    }
+// Time passes and the terms change for every device, whichever one comes in.
+fn Books.move_on(edit self, step: Step) {
+  @job += 1
+  @today += step.wait.days
+  for maybe in [step.changes.0, step.changes.1] {
+    if maybe is some(change) { @change_terms(change) }
+  }
+}
 
-    if past.is_empty() or not step.is_return {
-      past.push(books.enter_by_hand(step))
+// A job can go anywhere, except before an earlier one of the same device and day.
+fn list_job(edit past: List<Job>, take job: Job, back: Int) {
+  tied = past.find_last_where(other => other.device == job.device and other.date == job.date)
+  past.insert(max(past.size - back, (tied else -1) + 1), job)
+}
+
+fn live_through(steps: [Step]) {
+  var shop = Device.all.map(device => Books { device, terms: shop_terms() }), past = List<Job>()
+  for step in steps {
+    for edit each in shop { each.move_on(step) }
+    edit books = shop[Int(step.device)]
+    if books.touched_in.is_empty() or not step.is_return {
+      list_job(edit past, books.enter_by_hand(step), step.listed_back)
       continue
     }
 
     actual = reopen(books.terms, past, books.visit_for(step))
     expected = books.settle(step)
     books.expect_agreement(expected, actual)
-    past.push(actual.record)
+    list_job(edit past, actual.record, step.listed_back)
   }
 
   expect_no_harm(past)
@@ -380,13 +397,20 @@ fn expect_no_harm(past: [Job]) {
   expect Set.of(claims.map(claimed => (claimed.fitted_in, claimed.part))).size == claims.size
 }
 
-test "a phone's whole life agrees with the model" (steps: List<Step>) { live_through(steps) }
+test "a phone's whole life agrees with the model" (steps: List<Step>) {
+  live_through(steps.map(step => Step { ..step, device: :phone }))
+}
+
+test "the devices of one shop each agree with their own books" (steps: List<Step>) {
+  live_through(steps)
+}
 
 // Mistaken diagnoses need one symptom to keep coming back, which few generated lives have.
 test "a phone that never charges agrees with the model" (steps: List<Step>) {
   live_through(steps.map(step => Step {
     ..step,
     is_return: true,
+    device: :phone,
     symptoms: (:no_charge, step.symptoms.1),
     faults: (Fault { ..step.faults.0, cause: :defect }, none, step.faults.2),
   }))
