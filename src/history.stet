@@ -1,12 +1,12 @@
 // Works out from past jobs what stands on one device: its charges, warranties and fitted parts.
 import time { Date }
-import ./jobs { ChargeId, Job, NewPart, Repair }
-import ./money { Cents }
-import ./refusal { Refusal }
-import ./rules {
+import ./facts {
   charge_behind, is_covered, jobs_on, last_day_promised, was_claimed, was_credited, was_fitted,
   was_paid,
 }
+import ./jobs { ChargeId, Job, NewPart, Repair }
+import ./money { Cents }
+import ./refusal { Refusal }
 import ./terms { Terms }
 
 pub type History {
@@ -76,11 +76,10 @@ pub spec fn History.keeps_promises(self, terms: Terms) -> Bool {
   }
 }
 
-// The order of the jobs makes no difference to what they promised.
-pub proof fn has_cover_for_promises(terms: Terms, history: History, jobs: [Job]) {
-  require history.keeps_promises(terms), is_permutation(history.jobs, jobs)
+pub proof fn has_cover_for_promises(terms: Terms, history: History) {
+  require history.keeps_promises(terms)
   claim every part: Text, day: Date {
-    if is_covered(terms, jobs, part, day) {
+    if is_covered(terms, history.jobs, part, day) {
       any charge in history.charges { charge.id.part == part and charge.is_under_warranty(day) }
     }
   }
@@ -88,13 +87,19 @@ pub proof fn has_cover_for_promises(terms: Terms, history: History, jobs: [Job])
 
 // The jobs may be in any order, but those of one day are taken as they're listed.
 pub fn History.of(terms: Terms, shop_jobs: [Job], device: Str) -> History {
-  claim if succeeds { is_permutation(result.jobs, jobs_on(shop_jobs, device)) }
+  claim if succeeds { result.jobs == jobs_on(shop_jobs, device) }
   claim if succeeds { result.keeps_promises(terms) }
 
   if first_repeat(shop_jobs.map(job => job.id)) is some(id) { fail Refusal.repeated_job(id) }
 
   var history = History {}
   jobs = shop_jobs.filter(job => job.device == device).sorted_by(job => job.date)
+  proof stable_sorts_agree(
+    jobs,
+    jobs_on(shop_jobs, device),
+    shop_jobs.filter(job => job.device == device),
+    (a, b) => a.date < b.date,
+  )
   for at, job in jobs {
     invariant history.jobs == jobs[..at]
 

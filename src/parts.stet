@@ -1,10 +1,11 @@
 // Decides what becomes of the parts that the shop fitted earlier.
 import time { Date, days_between }
 import ./diagnosis { mistaken_charges }
+import ./facts { was_claimed, was_fitted }
 import ./history { Charge, FittedPart, History }
 import ./jobs { Job, SupplierClaim }
 import ./money { Cents, plus }
-import ./rules { claims_once, is_owed, was_claimed, was_fitted }
+import ./rules { is_owed }
 import ./terms { Terms }
 import ./visit { Finding, Visit }
 

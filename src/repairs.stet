@@ -2,6 +2,7 @@
 import json { Json }
 import ./bill { Bill, Line, revise_bill }
 import ./diagnosis { Verdict, mistaken_charges }
+import ./facts { jobs_on }
 import ./history { History, has_cover_for_promises }
 import ./jobs { Job, Repair, SupplierClaim }
 import ./parts { PartDecision, decide_parts }
@@ -30,7 +31,7 @@ pub Settlement is Json
 
 // `past` may hold all of the shop's jobs, in any order.
 pub fn reopen(terms: Terms, past: [Job], visit: Visit) -> Settlement {
-  spec jobs = rules.jobs_on(past, visit.device)
+  spec jobs = jobs_on(past, visit.device)
   claim if succeeds { rules.bills_nothing_covered(terms, jobs, visit, result.bill) }
   claim if succeeds { rules.credits_when_mistaken(result.bill) }
   claim if succeeds { rules.credits_once(jobs, result.bill.credits) }
@@ -54,14 +55,13 @@ pub fn reopen(terms: Terms, past: [Job], visit: Visit) -> Settlement {
   if past.any(job => job.id == visit.id) { fail Refusal.repeated_job(visit.id) }
   history = History.of(terms, past, visit.device)
   visit.check(terms, history)
-  proof rules.order_is_ignored(terms, jobs, history.jobs)
 
   mistakes = mistaken_charges(terms, history, visit)
   bill = revise_bill(terms, history, visit, mistakes)
   parts = decide_parts(terms, history, visit, mistakes)
   record = record_of(terms, history, visit, bill, parts)
   history_after = history.with_job(terms, record)
-  proof has_cover_for_promises(terms, history_after, jobs + [record])
+  proof has_cover_for_promises(terms, history_after)
   Settlement {
     verdicts: verdicts_of(bill),
     bill,

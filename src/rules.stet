@@ -2,6 +2,7 @@
 // call none of the code that they judge.
 import time { Date, days_between }
 import ./bill { Bill }
+import ./facts { is_covered, was_claimed, was_credited, was_fitted, was_paid }
 import ./history { FittedPart }
 import ./jobs { ChargeId, Credit, Job, Repair, SupplierClaim }
 import ./split { Split }
@@ -9,63 +10,7 @@ import ./terms { Terms }
 import ./visit { Finding, Visit }
 import ./warranties { Warranty }
 
-pub spec fn jobs_on(past: [Job], device: Str) -> [Job] { past.filter(job => job.device == device) }
-
 spec fn normal_price(finding: Finding) -> Int { finding.fix?.price_cents else 0 }
-
-pub spec fn was_paid(jobs: [Job], charge: ChargeId, cents: Int) -> Bool {
-  any job in jobs {
-    job.id == charge.job
-      and any repair in job.repairs { repair.part == charge.part and repair.paid_cents == cents }
-  }
-}
-
-pub spec fn was_credited(jobs: [Job], charge: ChargeId) -> Bool {
-  any job in jobs {
-    any credit in job.credits { credit.charge == charge }
-  }
-}
-
-pub spec fn was_fitted(jobs: [Job], part: Text, fitted: FittedPart) -> Bool {
-  any job in jobs {
-    job.id == fitted.job and job.date == fitted.date and any repair in job.repairs {
-      repair.part == part
-        and repair.fitted is some(new_part)
-        and new_part.supplier == fitted.supplier
-        and new_part.cost_cents == fitted.cost_cents
-    }
-  }
-}
-
-pub spec fn was_claimed(jobs: [Job], part: Text, fitted_in: Text) -> Bool {
-  any job in jobs {
-    any claimed in job.supplier_claims { claimed.part == part and claimed.fitted_in == fitted_in }
-  }
-}
-
-// Warranty work stands on the charge that it redoes.
-pub spec fn charge_behind(job: Job, repair: Repair) -> ChargeId {
-  ChargeId { job: repair.redoes else job.id, part: repair.part }
-}
-
-pub spec fn last_day_promised(terms: Terms, job: Job, repair: Repair) -> Date? {
-  if repair.covered_until is not none { return repair.covered_until }
-  if repair.redoes is not none { return job.date.plus_days(terms.rework_days) }
-
-  job.date.plus_days(try terms.parts.get(repair.part)?.warranty_days)
-}
-
-// Whether any repair of the part, whose price hasn't been given back, is warranted on that day.
-pub spec fn is_covered(terms: Terms, jobs: [Job], part: Text, day: Date) -> Bool {
-  any job in jobs {
-    any repair in job.repairs {
-      repair.part == part
-        and not was_credited(jobs, charge_behind(job, repair))
-        and last_day_promised(terms, job, repair) is some(last_day)
-        and day <= last_day
-    }
-  }
-}
 
 pub spec fn has_line_for_each(visit: Visit, bill: Bill) -> Bool {
   bill.lines.size == visit.findings.size and every at, finding in visit.findings {
@@ -175,25 +120,5 @@ pub spec fn keeps_warranties(
     if today <= day and is_covered(terms, jobs, part, day) {
       any warranty in warranties { warranty.lasts_to(part, today, day) }
     }
-  }
-}
-
-pub proof fn order_is_ignored(terms: Terms, jobs: [Job], sorted: [Job]) {
-  require is_permutation(sorted, jobs)
-  claim every part: Text, fitted_in: Text {
-    was_claimed(sorted, part, fitted_in) == was_claimed(jobs, part, fitted_in)
-  }
-
-  claim every part: Text, fitted: FittedPart {
-    was_fitted(sorted, part, fitted) == was_fitted(jobs, part, fitted)
-  }
-
-  claim every charge: ChargeId { was_credited(sorted, charge) == was_credited(jobs, charge) }
-  claim every charge: ChargeId, cents: Int {
-    was_paid(sorted, charge, cents) == was_paid(jobs, charge, cents)
-  }
-
-  claim every part: Text, day: Date {
-    is_covered(terms, sorted, part, day) == is_covered(terms, jobs, part, day)
   }
 }

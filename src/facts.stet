@@ -1,0 +1,65 @@
+// What a device's past jobs say, in the words that the rules use. Each function reads the jobs
+// themselves, oldest first, and never the `History` that the code works out from them.
+import time { Date }
+import ./history { FittedPart }
+import ./jobs { ChargeId, Job, Repair }
+import ./terms { Terms }
+
+// The sort is stable, so the jobs of one day stay as they're listed.
+pub spec fn jobs_on(past: [Job], device: Str) -> [Job] {
+  past.filter(job => job.device == device).sorted_by(job => job.date)
+}
+
+pub spec fn was_paid(jobs: [Job], charge: ChargeId, cents: Int) -> Bool {
+  any job in jobs {
+    job.id == charge.job
+      and any repair in job.repairs { repair.part == charge.part and repair.paid_cents == cents }
+  }
+}
+
+pub spec fn was_credited(jobs: [Job], charge: ChargeId) -> Bool {
+  any job in jobs {
+    any credit in job.credits { credit.charge == charge }
+  }
+}
+
+pub spec fn was_fitted(jobs: [Job], part: Text, fitted: FittedPart) -> Bool {
+  any job in jobs {
+    job.id == fitted.job and job.date == fitted.date and any repair in job.repairs {
+      repair.part == part
+        and repair.fitted is some(new_part)
+        and new_part.supplier == fitted.supplier
+        and new_part.cost_cents == fitted.cost_cents
+    }
+  }
+}
+
+pub spec fn was_claimed(jobs: [Job], part: Text, fitted_in: Text) -> Bool {
+  any job in jobs {
+    any claimed in job.supplier_claims { claimed.part == part and claimed.fitted_in == fitted_in }
+  }
+}
+
+// Warranty work stands on the charge that it redoes.
+pub spec fn charge_behind(job: Job, repair: Repair) -> ChargeId {
+  ChargeId { job: repair.redoes else job.id, part: repair.part }
+}
+
+pub spec fn last_day_promised(terms: Terms, job: Job, repair: Repair) -> Date? {
+  if repair.covered_until is not none { return repair.covered_until }
+  if repair.redoes is not none { return job.date.plus_days(terms.rework_days) }
+
+  job.date.plus_days(try terms.parts.get(repair.part)?.warranty_days)
+}
+
+// Whether any repair of the part, whose price hasn't been given back, is warranted on that day.
+pub spec fn is_covered(terms: Terms, jobs: [Job], part: Text, day: Date) -> Bool {
+  any job in jobs {
+    any repair in job.repairs {
+      repair.part == part
+        and not was_credited(jobs, charge_behind(job, repair))
+        and last_day_promised(terms, job, repair) is some(last_day)
+        and day <= last_day
+    }
+  }
+}
