@@ -63,3 +63,32 @@ pub spec fn is_covered(terms: Terms, jobs: [Job], part: Text, day: Date) -> Bool
     }
   }
 }
+
+// Whether a charge's own warranty runs on that day, as sold or as free work has lengthened it.
+pub spec fn is_warranted(terms: Terms, jobs: [Job], charge: ChargeId, day: Date) -> Bool {
+  not was_credited(jobs, charge) and was_promised(terms, jobs, charge, day)
+}
+
+pub spec fn was_promised(terms: Terms, jobs: [Job], charge: ChargeId, day: Date) -> Bool {
+  any job in jobs { promises(terms, job, charge, day) }
+}
+
+pub spec fn promises(terms: Terms, job: Job, charge: ChargeId, day: Date) -> Bool {
+  any repair in job.repairs {
+    charge_behind(job, repair) == charge
+      and last_day_promised(terms, job, repair) is some(last_day)
+      and day <= last_day
+  }
+}
+
+// Whether the job at position `first`, or a later one, worked on the part.
+pub spec fn was_repaired_from(jobs: [Job], part: Text, first: Int) -> Bool {
+  any at, job in jobs {
+    at >= first and job.repairs.any(repair => repair.part == part)
+  }
+}
+
+// Whether a repair of the job at position `sold_in` was known to be needed, then or since.
+pub spec fn was_needed(jobs: [Job], sold_in: Int, repair: Repair) -> Bool {
+  repair.is_needed or any at, job in jobs { at > sold_in and job.needed.has(repair.part) }
+}

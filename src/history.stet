@@ -1,8 +1,10 @@
 // Works out from past jobs what stands on one device: its charges, warranties and fitted parts.
+part proofs/history
+
 import time { Date }
 import ./facts {
-  charge_behind, is_covered, jobs_on, last_day_promised, was_claimed, was_credited, was_fitted,
-  was_paid,
+  charge_behind, is_covered, is_warranted, jobs_on, last_day_promised, promises, was_claimed,
+  was_credited, was_fitted, was_needed, was_paid, was_promised, was_repaired_from,
 }
 import ./jobs { ChargeId, Job, NewPart, Repair }
 import ./money { Cents }
@@ -15,6 +17,10 @@ pub type History {
   pub readonly charges: List<Charge> = [],
 }
   claim @charges.all_distinct(charge => charge.id)
+  // The charges are just the repairs that redo no other.
+  claim are_sales(@charges, @jobs)
+  claim has_every_sale(@charges, @jobs)
+  claim know_last_work(@charges, @jobs)
   claim every charge in @charges { was_paid(@jobs, charge.id, charge.paid_cents) }
   claim every charge in @charges { charge.is_credited == was_credited(@jobs, charge.id) }
   claim every charge in @charges {
@@ -23,16 +29,7 @@ pub type History {
         and not was_claimed(@jobs, charge.id.part, fitted.job)
     }
   }
-  // A device holds one of each part.
-  claim every charge in @charges {
-    every other in @charges {
-      if charge.id.part == other.id.part
-          and charge.fitted is not none
-          and other.fitted is not none {
-        charge.id == other.id
-      }
-    }
-  }
+  claim hold_one_of_each(@charges)
   // No job names one that's still to come, so a new job's work starts uncredited and unclaimed.
   claim every job in @jobs {
     every credit in job.credits { @jobs.any(earlier => earlier.id == credit.charge.job) }
@@ -63,16 +60,86 @@ pub fn Charge.is_under_warranty(self, today: Date) -> Bool {
   not @is_credited and today <= @covered_until
 }
 
-// Every repair's warranty lives on in a charge, and has only been lengthened.
-pub spec fn History.keeps_promises(self, terms: Terms) -> Bool {
-  every job in @jobs {
+// Whether this is the charge for a repair of the job at position `at`.
+pub spec fn Charge.is_for(self, jobs: [Job], at: Int, repair: Repair) -> Bool {
+  0 <= at < jobs.size
+    and @sold_in == at
+    and repair.redoes is none
+    and @id.job == jobs[at].id
+    and @id.part == repair.part
+    and @paid_cents == repair.paid_cents
+    and @symptoms == repair.symptoms
+    and @is_needed == was_needed(jobs, at, repair)
+}
+
+spec fn are_sales(charges: [Charge], jobs: [Job]) -> Bool {
+  opaque
+  every charge in charges { charge.is_from(jobs) }
+}
+
+spec fn Charge.is_from(self, jobs: [Job]) -> Bool {
+  0 <= @sold_in < jobs.size
+    and any repair in jobs[@sold_in].repairs { @is_for(jobs, @sold_in, repair) }
+}
+
+spec fn has_every_sale(charges: [Charge], jobs: [Job]) -> Bool {
+  opaque
+  every at, job in jobs {
     every repair in job.repairs {
-      any charge in @charges {
-        charge.id == charge_behind(job, repair)
-          and last_day_promised(terms, job, repair) is some(last_day)
-          and last_day <= charge.covered_until
+      if repair.redoes is none {
+        any charge in charges { charge.is_for(jobs, at, repair) }
       }
     }
+  }
+}
+
+spec fn know_last_work(charges: [Charge], jobs: [Job]) -> Bool {
+  opaque
+  every charge in charges { charge.knows_last_work(jobs) }
+}
+
+spec fn Charge.knows_last_work(self, jobs: [Job]) -> Bool {
+  was_repaired_from(jobs, @id.part, @last_worked_in)
+    and not was_repaired_from(jobs, @id.part, @last_worked_in + 1)
+}
+
+// A device holds one of each part.
+spec fn hold_one_of_each(charges: [Charge]) -> Bool {
+  opaque
+  every charge in charges {
+    every other in charges {
+      if charge.id.part == other.id.part
+          and charge.fitted is not none
+          and other.fitted is not none {
+        charge.id == other.id
+      }
+    }
+  }
+}
+
+// Each charge has all the warranty that was promised, and no more.
+pub spec fn History.keeps_promises(self, terms: Terms) -> Bool {
+  are_all_kept(@charges, terms, @jobs) and were_promised(@charges, terms, @jobs)
+}
+
+spec fn were_promised(charges: [Charge], terms: Terms, jobs: [Job]) -> Bool {
+  opaque
+  every charge in charges { was_promised(terms, jobs, charge.id, charge.covered_until) }
+}
+
+spec fn are_all_kept(charges: [Charge], terms: Terms, jobs: [Job]) -> Bool {
+  opaque
+  every job in jobs {
+    every repair in job.repairs { is_kept(charges, terms, job, repair) }
+  }
+}
+
+// Whether the repair's warranty lives on in a charge, and has only been lengthened.
+spec fn is_kept(charges: [Charge], terms: Terms, job: Job, repair: Repair) -> Bool {
+  any charge in charges {
+    charge.id == charge_behind(job, repair)
+      and last_day_promised(terms, job, repair) is some(last_day)
+      and last_day <= charge.covered_until
   }
 }
 
@@ -137,16 +204,26 @@ pub fn first_repeat<T: Key + Copy + Owned>(items: [T]) -> T? {
 
 // Returns the history with one more job, or fails if the job doesn't fit it.
 pub fn History.with_job(take self, terms: Terms, job: Job) -> History {
+  proved require @keeps_promises(terms)
   claim if succeeds { result.jobs == (old self).jobs + [job] }
-  claim if succeeds and (old self).keeps_promises(terms) { result.keeps_promises(terms) }
+  claim if succeeds { result.keeps_promises(terms) }
 
   @check(terms, job)
   position = @jobs.size
-  new_charges = job.repairs
+  added = job.repairs
     .filter(repair => repair.redoes is none)
     .map(repair => new_charge(terms, job, repair, position))
-  charges = @charges.map(charge => charge.after(terms, job, position)) + new_charges
-  History { jobs: @jobs + [job], charges }
+  carried = @charges.map(charge => charge.after(terms, job, position))
+  proof {
+    step = Step { terms, before: self, job, carried, added }
+    keeps_sales(step)
+    keeps_last_work(step)
+    keeps_one_of_each(step)
+    drops_no_promise(step)
+    adds_no_promise(step)
+  }
+
+  History { jobs: @jobs + [job], charges: carried + added }
 }
 
 fn History.check(self, terms: Terms, job: Job) {
@@ -215,6 +292,10 @@ fn History.standing_charge(self, job: Job, id: ChargeId) -> read Charge {
 }
 
 fn new_charge(terms: Terms, job: Job, repair: Repair, position: Int) -> Charge {
+  claim if succeeds {
+    last_day_promised(terms, job, repair) == some(result.covered_until)
+  }
+
   Charge {
     id: ChargeId { job: job.id, part: repair.part },
     paid_cents: repair.paid_cents,
@@ -229,6 +310,11 @@ fn new_charge(terms: Terms, job: Job, repair: Repair, position: Int) -> Charge {
 
 // Returns the charge as a later job leaves it.
 fn Charge.after(self, terms: Terms, job: Job, position: Int) -> Charge {
+  claim if succeeds { result.id == @id and @covered_until <= result.covered_until }
+  claim if succeeds {
+    result.covered_until == @covered_until or promises(terms, job, @id, result.covered_until)
+  }
+
   var charge = self
   if job.needed.has(@id.part) { charge.is_needed = true }
   if job.credits.any(credit => credit.charge == @id) { charge.is_credited = true }
@@ -252,6 +338,8 @@ fn Charge.after(self, terms: Terms, job: Job, position: Int) -> Charge {
 }
 
 fn promised_until(terms: Terms, job: Job, repair: Repair) -> Date {
+  claim if succeeds { last_day_promised(terms, job, repair) == some(result) }
+
   repair.covered_until
     else terms.warranty_end(repair.part, job.date, is_rework: repair.redoes is not none)
 }

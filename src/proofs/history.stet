@@ -1,0 +1,62 @@
+// Why `History.with_job` keeps the history's claims.
+part of history
+
+// One job's effect on a history. It carries on the earlier charges, and adds its own.
+spec data Step {
+  terms: Terms,
+  before: History,
+  job: Job,
+  carried: List<Charge>,
+  added: List<Charge>,
+}
+
+spec fn Step.jobs(self) -> [Job] { @before.jobs + [@job] }
+spec fn Step.charges(self) -> [Charge] { @carried + @added }
+
+spec fn Step.is_as_computed(self) -> Bool {
+  position = @before.jobs.size
+  sales = @job.repairs.filter(repair => repair.redoes is none)
+  @job.repairs.all_distinct(repair => repair.part)
+    and @carried.size == @before.charges.size
+    and @added.size == sales.size
+    and every at, charge in @before.charges {
+      charge.after(@terms, @job, position) returns next and next == @carried[at]
+    }
+    and every at, repair in sales {
+      new_charge(@terms, @job, repair, position) returns charge and charge == @added[at]
+    }
+}
+
+proof fn keeps_sales(step: Step) {
+  require step.is_as_computed()
+  claim are_sales(step.charges(), step.jobs())
+  claim has_every_sale(step.charges(), step.jobs())
+
+  prove every charge in step.carried { charge.is_from(step.jobs()) }
+  prove every charge in step.added { charge.is_from(step.jobs()) }
+}
+
+proof fn keeps_last_work(step: Step) {
+  require step.is_as_computed()
+  claim know_last_work(step.charges(), step.jobs())
+}
+
+proof fn keeps_one_of_each(step: Step) {
+  require step.is_as_computed()
+  claim hold_one_of_each(step.charges())
+}
+
+proof fn drops_no_promise(step: Step) {
+  require step.is_as_computed(), are_all_kept(step.before.charges, step.terms, step.before.jobs)
+  require every repair in step.job.repairs {
+    repair.redoes is none
+      or step.before.charges.any(charge => charge.id == charge_behind(step.job, repair))
+  }
+
+  claim are_all_kept(step.charges(), step.terms, step.jobs())
+}
+
+proof fn adds_no_promise(step: Step) {
+  require step.is_as_computed(), were_promised(step.before.charges, step.terms, step.before.jobs)
+  claim were_promised(step.charges(), step.terms, step.jobs())
+}
