@@ -1,5 +1,5 @@
 // The customer's revised bill.
-import ./diagnosis { Reason, Verdict, classify, mistaken_charges }
+import ./diagnosis { Reason, Verdict, classify, finds_mistakes, mistaken_charges }
 import ./history { Charge, History, has_cover_for_promises }
 import ./jobs { Credit }
 import ./money { Cents, add_up }
@@ -36,15 +36,34 @@ pub fn revise_bill(terms: Terms, history: History, visit: Visit, mistakes: [Char
   }
 
   claim if succeeds { rules.credits_once(history.jobs, result.credits) }
+  claim if succeeds {
+    rules.credits_every_mistake(terms, history.jobs, visit, result.credits)
+  }
+
+  claim if succeeds {
+    rules.credits_only_mistakes(terms, history.jobs, visit, result.credits)
+  }
+
   claim if succeeds { rules.credits_when_mistaken(result) }
   claim if succeeds { rules.bills_damage_normally(visit, result) }
   claim if succeeds { rules.has_right_totals(visit, result) }
 
   lines = visit.findings.map(finding => line_for(terms, history, visit, mistakes, finding))
-  credits = mistakes.map(charge => Credit { charge: charge.id, cents: charge.paid_cents })
+  credits = credits_for(terms, history, visit, mistakes)
   billed_cents = add_up(lines, line => line.billed_cents)
   credited_cents = add_up(credits, credit => credit.cents)
   Bill { lines, credits, billed_cents, credited_cents, due_cents: billed_cents - credited_cents }
+}
+
+fn credits_for(terms: Terms, history: History, visit: Visit, mistakes: [Charge]) -> List<Credit> {
+  proved require history.keeps_promises(terms)
+  proved require mistakes == mistaken_charges(terms, history, visit)
+  claim rules.credits_once(history.jobs, result)
+  claim rules.credits_every_mistake(terms, history.jobs, visit, result)
+  claim rules.credits_only_mistakes(terms, history.jobs, visit, result)
+
+  proof finds_mistakes(terms, history, visit)
+  mistakes.map(charge => Credit { charge: charge.id, cents: charge.paid_cents })
 }
 
 fn line_for(

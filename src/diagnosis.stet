@@ -1,5 +1,9 @@
 // Decides between warranty work, a mistaken diagnosis and a new fault.
-import ./history { Charge, History }
+part proofs/diagnosis
+
+import ./history { Charge, History, knows_warranties, knows_work }
+import ./jobs { Repair }
+import ./rules { shows_mistake, was_mistake }
 import ./terms { Terms }
 import ./visit { Finding, Visit }
 

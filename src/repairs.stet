@@ -33,6 +33,14 @@ pub Settlement is Json
 pub fn reopen(terms: Terms, past: [Job], visit: Visit) -> Settlement {
   spec jobs = jobs_on(past, visit.device)
   claim if succeeds { rules.bills_nothing_covered(terms, jobs, visit, result.bill) }
+  claim if succeeds {
+    rules.credits_every_mistake(terms, jobs, visit, result.bill.credits)
+  }
+
+  claim if succeeds {
+    rules.credits_only_mistakes(terms, jobs, visit, result.bill.credits)
+  }
+
   claim if succeeds { rules.credits_when_mistaken(result.bill) }
   claim if succeeds { rules.credits_once(jobs, result.bill.credits) }
   claim if succeeds { rules.records_bill(result.record, visit, result.bill) }

@@ -2,7 +2,10 @@
 // call none of the code that they judge.
 import time { Date, days_between }
 import ./bill { Bill }
-import ./facts { is_covered, was_claimed, was_credited, was_fitted, was_paid }
+import ./facts {
+  charge_behind, is_covered, is_warranted, was_claimed, was_credited, was_fitted, was_needed,
+  was_paid, was_repaired_from,
+}
 import ./history { FittedPart }
 import ./jobs { ChargeId, Credit, Job, Repair, SupplierClaim }
 import ./split { Split }
@@ -26,6 +29,80 @@ pub spec fn bills_nothing_covered(terms: Terms, jobs: [Job], visit: Visit, bill:
   has_line_for_each(visit, bill) and every at, finding in visit.findings {
     if finding.cause != :damage and is_covered(terms, jobs, finding.part, visit.date) {
       bill.lines[at].verdict == :warranty and bill.lines[at].billed_cents == 0
+    }
+  }
+}
+
+spec fn explains(terms: Terms, part: Text, symptom: Text) -> Bool {
+  terms.symptoms.get(symptom) is some(parts) and parts.has(part)
+}
+
+// Whether the finding is what a repair of the job at position `sold_in` should have been.
+pub spec fn shows_mistake(
+  terms: Terms,
+  jobs: [Job],
+  visit: Visit,
+  sold_in: Int,
+  repair: Repair,
+  finding: Finding,
+) -> Bool {
+  job = jobs.get(sold_in) else return false
+  repair.redoes is none
+    and is_warranted(terms, jobs, charge_behind(job, repair), visit.date)
+    and not was_needed(jobs, sold_in, repair)
+    and not visit.needed.has(repair.part)
+    and every other in visit.findings { other.part != repair.part }
+    and finding.cause == :defect
+    and not was_repaired_from(jobs, finding.part, sold_in)
+    and any symptom in repair.symptoms {
+      visit.symptoms.has(symptom) and explains(terms, finding.part, symptom)
+    }
+}
+
+pub spec fn was_mistake(
+  terms: Terms,
+  jobs: [Job],
+  visit: Visit,
+  sold_in: Int,
+  repair: Repair,
+) -> Bool {
+  opaque
+  any finding in visit.findings { shows_mistake(terms, jobs, visit, sold_in, repair, finding) }
+}
+
+pub spec fn gives_back(credit: Credit, job: Job, repair: Repair) -> Bool {
+  credit.charge.job == job.id
+    and credit.charge.part == repair.part
+    and credit.cents == repair.paid_cents
+}
+
+// Rule 1. A repair that was sold for a symptom that another part caused is given back.
+pub spec fn credits_every_mistake(
+  terms: Terms,
+  jobs: [Job],
+  visit: Visit,
+  credits: [Credit],
+) -> Bool {
+  every at, job in jobs {
+    every repair in job.repairs {
+      if was_mistake(terms, jobs, visit, at, repair) {
+        any credit in credits { gives_back(credit, job, repair) }
+      }
+    }
+  }
+}
+
+pub spec fn credits_only_mistakes(
+  terms: Terms,
+  jobs: [Job],
+  visit: Visit,
+  credits: [Credit],
+) -> Bool {
+  every credit in credits {
+    any at, job in jobs {
+      any repair in job.repairs {
+        gives_back(credit, job, repair) and was_mistake(terms, jobs, visit, at, repair)
+      }
     }
   }
 }

@@ -1,4 +1,4 @@
-// Why `History.with_job` keeps the history's claims.
+// Why `History.with_job` keeps the history's claims, and what follows from them.
 part of history
 
 // One job's effect on a history. It carries on the earlier charges, and adds its own.
@@ -59,4 +59,19 @@ proof fn drops_no_promise(step: Step) {
 proof fn adds_no_promise(step: Step) {
   require step.is_as_computed(), were_promised(step.before.charges, step.terms, step.before.jobs)
   claim were_promised(step.charges(), step.terms, step.jobs())
+}
+
+pub proof fn knows_warranties(terms: Terms, history: History, day: Date) {
+  require history.keeps_promises(terms)
+  claim every charge in history.charges {
+    charge.is_under_warranty(day) == is_warranted(terms, history.jobs, charge.id, day)
+  }
+}
+
+pub proof fn knows_work(terms: Terms, history: History, first: Int) {
+  require history.keeps_promises(terms)
+  claim every part: Text {
+    was_repaired_from(history.jobs, part, first)
+      == history.charges.any(charge => charge.id.part == part and charge.last_worked_in >= first)
+  }
 }
