@@ -31,6 +31,7 @@ pub data Line {
 pub fn revise_bill(terms: Terms, history: History, visit: Visit, mistakes: [Charge]) -> Bill {
   proved require history.keeps_promises(terms)
   proved require mistakes == mistaken_charges(terms, history, visit)
+  claim if succeeds { rules.classifies_each(terms, history.jobs, visit, result) }
   claim if succeeds {
     rules.bills_nothing_covered(terms, history.jobs, visit, result)
   }
@@ -73,6 +74,12 @@ fn line_for(
   mistakes: [Charge],
   finding: Finding,
 ) -> Line {
+  proved require history.keeps_promises(terms), visit.findings.has(finding)
+  proved require mistakes == mistaken_charges(terms, history, visit)
+  claim if succeeds {
+    (result.verdict, result.reason) == rules.diagnosis_of(terms, history.jobs, visit, finding)
+  }
+
   reason = classify(terms, history, visit, mistakes, finding)
   price_cents = finding.fix?.price_cents else 0
 

@@ -1,9 +1,9 @@
 // Decides between warranty work, a mistaken diagnosis and a new fault.
 part proofs/diagnosis
 
-import ./history { Charge, History, knows_warranties, knows_work }
+import ./history { Charge, History, knows_cover, knows_warranties, knows_work }
 import ./jobs { Repair }
-import ./rules { shows_mistake, was_mistake }
+import ./rules { diagnosis_of, shows_mistake, was_mistake, was_overlooked }
 import ./terms { Terms }
 import ./visit { Finding, Visit }
 
@@ -25,6 +25,12 @@ pub fn classify(
   mistakes: [Charge],
   finding: Finding,
 ) -> Reason {
+  proved require history.keeps_promises(terms), visit.findings.has(finding)
+  proved require mistakes == mistaken_charges(terms, history, visit)
+  claim (result.verdict, result) == diagnosis_of(terms, history.jobs, visit, finding)
+
+  proof knows_cover(terms, history, visit.date)
+  proof finds_overlooked(terms, history, visit, mistakes, finding)
   if finding.cause == :damage { return :damage }
   if history.cover(finding.part, visit.date) is not none { return :covered }
 

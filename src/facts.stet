@@ -64,6 +64,13 @@ pub spec fn is_covered(terms: Terms, jobs: [Job], part: Text, day: Date) -> Bool
   }
 }
 
+pub spec fn has_any_cover(terms: Terms, jobs: [Job], day: Date) -> Bool {
+  opaque
+  any job in jobs {
+    any repair in job.repairs { is_covered(terms, jobs, repair.part, day) }
+  }
+}
+
 // Whether a charge's own warranty runs on that day, as sold or as free work has lengthened it.
 pub spec fn is_warranted(terms: Terms, jobs: [Job], charge: ChargeId, day: Date) -> Bool {
   not was_credited(jobs, charge) and was_promised(terms, jobs, charge, day)

@@ -3,8 +3,8 @@ part proofs/history
 
 import time { Date }
 import ./facts {
-  charge_behind, is_covered, is_warranted, jobs_on, last_day_promised, promises, was_claimed,
-  was_credited, was_fitted, was_needed, was_paid, was_promised, was_repaired_from,
+  charge_behind, has_any_cover, is_covered, is_warranted, jobs_on, last_day_promised, promises,
+  was_claimed, was_credited, was_fitted, was_needed, was_paid, was_promised, was_repaired_from,
 }
 import ./jobs { ChargeId, Job, NewPart, Repair }
 import ./money { Cents }
@@ -77,7 +77,7 @@ spec fn are_sales(charges: [Charge], jobs: [Job]) -> Bool {
   every charge in charges { charge.is_from(jobs) }
 }
 
-spec fn Charge.is_from(self, jobs: [Job]) -> Bool {
+pub spec fn Charge.is_from(self, jobs: [Job]) -> Bool {
   0 <= @sold_in < jobs.size
     and any repair in jobs[@sold_in].repairs { @is_for(jobs, @sold_in, repair) }
 }

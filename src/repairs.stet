@@ -32,6 +32,8 @@ pub Settlement is Json
 // `past` may hold all of the shop's jobs, in any order.
 pub fn reopen(terms: Terms, past: [Job], visit: Visit) -> Settlement {
   spec jobs = jobs_on(past, visit.device)
+  claim if succeeds { rules.classifies_each(terms, jobs, visit, result.bill) }
+  claim if succeeds { rules.sums_up(result.verdicts, result.bill) }
   claim if succeeds { rules.bills_nothing_covered(terms, jobs, visit, result.bill) }
   claim if succeeds {
     rules.credits_every_mistake(terms, jobs, visit, result.bill.credits)
@@ -82,6 +84,8 @@ pub fn reopen(terms: Terms, past: [Job], visit: Visit) -> Settlement {
 }
 
 fn verdicts_of(bill: Bill) -> List<Verdict> {
+  claim rules.sums_up(result, bill)
+
   Verdict.all.filter(verdict => {
     bill.lines.any(line => line.verdict == verdict)
       or (verdict == :mistaken_diagnosis and not bill.credits.is_empty())

@@ -2,9 +2,10 @@
 // call none of the code that they judge.
 import time { Date, days_between }
 import ./bill { Bill }
+import ./diagnosis { Reason, Verdict }
 import ./facts {
-  charge_behind, is_covered, is_warranted, was_claimed, was_credited, was_fitted, was_needed,
-  was_paid, was_repaired_from,
+  charge_behind, has_any_cover, is_covered, is_warranted, was_claimed, was_credited, was_fitted,
+  was_needed, was_paid, was_repaired_from,
 }
 import ./history { FittedPart }
 import ./jobs { ChargeId, Credit, Job, Repair, SupplierClaim }
@@ -46,6 +47,7 @@ pub spec fn shows_mistake(
   repair: Repair,
   finding: Finding,
 ) -> Bool {
+  opaque
   job = jobs.get(sold_in) else return false
   repair.redoes is none
     and is_warranted(terms, jobs, charge_behind(job, repair), visit.date)
@@ -104,6 +106,48 @@ pub spec fn credits_only_mistakes(
         gives_back(credit, job, repair) and was_mistake(terms, jobs, visit, at, repair)
       }
     }
+  }
+}
+
+pub spec fn was_overlooked(terms: Terms, jobs: [Job], visit: Visit, finding: Finding) -> Bool {
+  opaque
+  any at, job in jobs {
+    any repair in job.repairs { shows_mistake(terms, jobs, visit, at, repair, finding) }
+  }
+}
+
+// The table in README.md.
+pub spec fn diagnosis_of(
+  terms: Terms,
+  jobs: [Job],
+  visit: Visit,
+  finding: Finding,
+) -> (Verdict, Reason) {
+  if finding.cause == :damage {
+    (:new_fault, :damage)
+  } else if is_covered(terms, jobs, finding.part, visit.date) {
+    (:warranty, :covered)
+  } else if finding.cause == :workmanship and has_any_cover(terms, jobs, visit.date) {
+    (:warranty, :shop_caused)
+  } else if was_overlooked(terms, jobs, visit, finding) {
+    (:mistaken_diagnosis, :missed)
+  } else {
+    (:new_fault, :not_covered)
+  }
+}
+
+pub spec fn classifies_each(terms: Terms, jobs: [Job], visit: Visit, bill: Bill) -> Bool {
+  bill.lines.size == visit.findings.size and every at, line in bill.lines {
+    (line.verdict, line.reason) == diagnosis_of(terms, jobs, visit, visit.findings[at])
+  }
+}
+
+// A return is of each kind that's on its bill, and a credit makes it a mistaken diagnosis.
+pub spec fn sums_up(verdicts: [Verdict], bill: Bill) -> Bool {
+  every verdict: Verdict {
+    verdicts.has(verdict)
+      == (bill.lines.any(line => line.verdict == verdict)
+        or (verdict == :mistaken_diagnosis and bill.credits.size > 0))
   }
 }
 

@@ -40,3 +40,41 @@ pub proof fn finds_mistakes(terms: Terms, history: History, visit: Visit) {
     judges_repair(terms, history, visit, charge, at, repair)
   }
 }
+
+proof fn finds_overlooked(
+  terms: Terms,
+  history: History,
+  visit: Visit,
+  mistakes: [Charge],
+  finding: Finding,
+) {
+  require history.keeps_promises(terms), visit.findings.has(finding)
+  require mistakes == mistaken_charges(terms, history, visit)
+  claim was_overlooked(terms, history.jobs, visit, finding)
+    == mistakes.any(charge => was_missed(terms, history, visit, charge, finding))
+
+  prove every charge in history.charges {
+    every at, job in history.jobs {
+      every repair in job.repairs {
+        if charge.is_for(history.jobs, at, repair) {
+          shows_mistake(terms, history.jobs, visit, at, repair, finding)
+            == (is_mistaken(terms, history, visit, charge)
+              and was_missed(terms, history, visit, charge, finding))
+        }
+      }
+    }
+  } by {
+    judges_repair(terms, history, visit, charge, at, repair)
+  }
+
+  if mistakes.first_where(charge => was_missed(terms, history, visit, charge, finding))
+      is some(charge) {
+    prove history.charges.has(charge) and is_mistaken(terms, history, visit, charge)
+    prove charge.is_from(history.jobs)
+    prove any repair in history.jobs[charge.sold_in].repairs {
+      shows_mistake(terms, history.jobs, visit, charge.sold_in, repair, finding)
+    }
+
+    prove was_overlooked(terms, history.jobs, visit, finding)
+  }
+}

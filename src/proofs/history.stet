@@ -75,3 +75,14 @@ pub proof fn knows_work(terms: Terms, history: History, first: Int) {
       == history.charges.any(charge => charge.id.part == part and charge.last_worked_in >= first)
   }
 }
+
+pub proof fn knows_cover(terms: Terms, history: History, day: Date) {
+  require history.keeps_promises(terms)
+  claim every part: Text {
+    is_covered(terms, history.jobs, part, day)
+      == history.charges.any(charge => charge.id.part == part and charge.is_under_warranty(day))
+  }
+
+  claim has_any_cover(terms, history.jobs, day)
+    == history.charges.any(charge => charge.is_under_warranty(day))
+}
