@@ -45,6 +45,30 @@ pub spec fn charge_behind(job: Job, repair: Repair) -> ChargeId {
   ChargeId { job: repair.redoes else job.id, part: repair.part }
 }
 
+pub spec data Installed { fitted: FittedPart, paid_by: ChargeId }
+
+// The part that the shop last fitted, unless a later job took it out or claimed it.
+pub spec fn installed(jobs: [Job], part: Text) -> Installed? {
+  job = jobs.last() else return none
+  if job.repairs.first_where(repair => repair.part == part) is some(repair)
+      and repair.fitted is some(new_part) {
+    fitted = FittedPart {
+      job: job.id,
+      date: job.date,
+      supplier: new_part.supplier,
+      cost_cents: new_part.cost_cents,
+    }
+
+    return Installed { fitted, paid_by: charge_behind(job, repair) }
+  }
+
+  earlier = try installed(jobs[..jobs.size - 1], part)
+  is_claimed = job.supplier_claims.any(
+    claimed => claimed.part == part and claimed.fitted_in == earlier.fitted.job
+  )
+  if is_claimed or job.recovered.has(part) { none } else { earlier }
+}
+
 pub spec fn last_day_promised(terms: Terms, job: Job, repair: Repair) -> Date? {
   if repair.covered_until is not none { return repair.covered_until }
   if repair.redoes is not none { return job.date.plus_days(terms.rework_days) }

@@ -3,8 +3,9 @@ part proofs/history
 
 import time { Date }
 import ./facts {
-  charge_behind, has_any_cover, is_covered, is_warranted, jobs_on, last_day_promised, promises,
-  was_claimed, was_credited, was_fitted, was_needed, was_paid, was_promised, was_repaired_from,
+  charge_behind, has_any_cover, installed, is_covered, is_warranted, jobs_on, last_day_promised,
+  promises, was_claimed, was_credited, was_fitted, was_needed, was_paid, was_promised,
+  was_repaired_from,
 }
 import ./jobs { ChargeId, Job, NewPart, Repair }
 import ./money { Cents }
@@ -30,6 +31,8 @@ pub type History {
     }
   }
   claim hold_one_of_each(@charges)
+  claim hold_only_installed(@charges, @jobs)
+  claim hold_all_installed(@charges, @jobs)
   // No job names one that's still to come, so a new job's work starts uncredited and unclaimed.
   claim every job in @jobs {
     every credit in job.credits { @jobs.any(earlier => earlier.id == credit.charge.job) }
@@ -117,6 +120,25 @@ spec fn hold_one_of_each(charges: [Charge]) -> Bool {
   }
 }
 
+spec fn Charge.holds_installed(self, jobs: [Job]) -> Bool {
+  installed(jobs, @id.part) is some(inside)
+    and inside.paid_by == @id
+    and @fitted == some(inside.fitted)
+}
+
+spec fn hold_only_installed(charges: [Charge], jobs: [Job]) -> Bool {
+  opaque
+  every charge in charges { charge.fitted is none or charge.holds_installed(jobs) }
+}
+
+spec fn hold_all_installed(charges: [Charge], jobs: [Job]) -> Bool {
+  opaque
+  every part: Text {
+    installed(jobs, part) is none
+      or any charge in charges { charge.id.part == part and charge.holds_installed(jobs) }
+  }
+}
+
 // Each charge has all the warranty that was promised, and no more.
 pub spec fn History.keeps_promises(self, terms: Terms) -> Bool {
   are_all_kept(@charges, terms, @jobs) and were_promised(@charges, terms, @jobs)
@@ -187,6 +209,8 @@ pub fn History.has_repaired(self, part: Str) -> Bool {
 
 // Returns the part that the shop fitted, if that's the one in the device.
 pub fn History.fitted(self, part: Str) -> FittedPart? {
+  claim result == installed(@jobs, part)?.fitted
+
   @charges.last_where(charge => charge.id.part == part and charge.fitted is not none)?.fitted
 }
 
@@ -219,6 +243,8 @@ pub fn History.with_job(take self, terms: Terms, job: Job) -> History {
     keeps_sales(step)
     keeps_last_work(step)
     keeps_one_of_each(step)
+    keeps_only_installed(step)
+    keeps_all_installed(step)
     drops_no_promise(step)
     adds_no_promise(step)
   }

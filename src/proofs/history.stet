@@ -27,6 +27,12 @@ spec fn Step.is_as_computed(self) -> Bool {
     }
 }
 
+spec fn Step.redoes_earlier_charges(self) -> Bool {
+  every repair in @job.repairs {
+    repair.redoes is none or @before.charges.any(charge => charge.id == charge_behind(@job, repair))
+  }
+}
+
 proof fn keeps_sales(step: Step) {
   require step.is_as_computed()
   claim are_sales(step.charges(), step.jobs())
@@ -46,13 +52,54 @@ proof fn keeps_one_of_each(step: Step) {
   claim hold_one_of_each(step.charges())
 }
 
-proof fn drops_no_promise(step: Step) {
-  require step.is_as_computed(), are_all_kept(step.before.charges, step.terms, step.before.jobs)
-  require every repair in step.job.repairs {
-    repair.redoes is none
-      or step.before.charges.any(charge => charge.id == charge_behind(step.job, repair))
+proof fn keeps_only_installed(step: Step) {
+  require step.is_as_computed()
+  claim hold_only_installed(step.charges(), step.jobs())
+
+  prove every charge in step.carried {
+    charge.fitted is none or charge.holds_installed(step.jobs())
   }
 
+  prove every charge in step.added { charge.fitted is none or charge.holds_installed(step.jobs()) }
+}
+
+proof fn keeps_all_installed(step: Step) {
+  require step.is_as_computed(), step.redoes_earlier_charges()
+  claim hold_all_installed(step.charges(), step.jobs())
+
+  prove every part: Text {
+    installed(step.jobs(), part) is none or any charge in step.charges() {
+      charge.id.part == part and charge.holds_installed(step.jobs())
+    }
+  } by {
+    keeps_installed(step, part)
+  }
+}
+
+proof fn keeps_installed(step: Step, part: Text) {
+  require step.is_as_computed(),
+    step.redoes_earlier_charges(),
+    installed(step.jobs(), part) is not none
+  claim any charge in step.charges() {
+    charge.id.part == part and charge.holds_installed(step.jobs())
+  }
+
+  if step.job.repair_of(part) is some(repair)
+      and repair.fitted is not none
+      and repair.redoes is none {
+    prove any charge in step.added {
+      charge.id.part == part and charge.holds_installed(step.jobs())
+    }
+  } else {
+    prove any charge in step.carried {
+      charge.id.part == part and charge.holds_installed(step.jobs())
+    }
+  }
+}
+
+proof fn drops_no_promise(step: Step) {
+  require step.is_as_computed(), are_all_kept(step.before.charges, step.terms, step.before.jobs)
+  require step.redoes_earlier_charges()
   claim are_all_kept(step.charges(), step.terms, step.jobs())
 }
 
