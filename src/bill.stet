@@ -45,6 +45,10 @@ pub fn revise_bill(terms: Terms, history: History, visit: Visit, mistakes: [Char
     rules.credits_only_mistakes(terms, history.jobs, visit, result.credits)
   }
 
+  claim if succeeds {
+    rules.credited_by(result) == mistakes.map(charge => charge.id)
+  }
+
   claim if succeeds { rules.credits_when_mistaken(result) }
   claim if succeeds { rules.bills_damage_normally(visit, result) }
   claim if succeeds { rules.has_right_totals(visit, result) }

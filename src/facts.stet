@@ -49,6 +49,10 @@ pub spec data Installed { fitted: FittedPart, paid_by: ChargeId }
 
 // The part that the shop last fitted, unless a later job took it out or claimed it.
 pub spec fn installed(jobs: [Job], part: Text) -> Installed? {
+  claim if result is some(inside) {
+    was_fitted(jobs, part, inside.fitted) and inside.paid_by.part == part
+  }
+
   job = jobs.last() else return none
   if job.repairs.first_where(repair => repair.part == part) is some(repair)
       and repair.fitted is some(new_part) {

@@ -1,11 +1,13 @@
 // Decides what becomes of the parts that the shop fitted earlier.
+part proofs/parts
+
 import time { Date, days_between }
 import ./diagnosis { mistaken_charges }
-import ./facts { was_claimed, was_fitted }
+import ./facts { installed, was_claimed, was_fitted }
 import ./history { Charge, FittedPart, History }
-import ./jobs { Job, SupplierClaim }
+import ./jobs { ChargeId, Job, SupplierClaim }
 import ./money { Cents, plus }
-import ./rules { is_owed }
+import ./rules { claims_once, decides_parts, fate_of, is_owed, is_right_decision, misses_no_claim }
 import ./terms { Terms }
 import ./visit { Finding, Visit }
 
@@ -33,10 +35,8 @@ pub fn decide_parts(
 ) -> List<PartDecision> {
   proved require mistakes == mistaken_charges(terms, history, visit)
   proved require visit.findings.all_distinct(finding => finding.part)
-  claim if succeeds { result.all_distinct(decision => decision.part) }
-  claim if succeeds {
-    every decision in result { decision.is_sound(terms, history.jobs, visit) }
-  }
+  spec credited = mistakes.map(charge => charge.id)
+  claim if succeeds { decides_parts(terms, history.jobs, visit, credited, result) }
 
   prove every charge in mistakes {
     history.charges.has(charge)
@@ -47,7 +47,23 @@ pub fn decide_parts(
   faulty = visit.findings.filter_map(finding => decide_faulty(terms, history, visit.date, finding))
   prove faulty.all_distinct(decision => decision.part)
   prove every decision in faulty { visit.findings.any(finding => finding.part == decision.part) }
-  prove every decision in faulty { decision.is_sound(terms, history.jobs, visit) }
+  prove every finding in visit.findings {
+    if decide_faulty(terms, history, visit.date, finding) returns some(decision) {
+      is_right_decision(terms, history.jobs, visit, credited, decision)
+    }
+  } by {
+    decides_faulty(terms, history, visit, credited, finding)
+  }
+
+  prove every decision in faulty {
+    is_right_decision(terms, history.jobs, visit, credited, decision)
+  }
+
+  prove every finding in visit.findings {
+    if finding.fix?.fitted is not none and installed(history.jobs, finding.part) is not none {
+      faulty.any(decision => decision.part == finding.part)
+    }
+  }
 
   // Of the charges for one part, only one can have paid for what's in the device.
   prove every i in 0..mistakes.size {
@@ -62,14 +78,20 @@ pub fn decide_parts(
   for at, mistake in mistakes {
     invariant unneeded.all_distinct(decision => decision.part)
     invariant every decision in unneeded {
-      decision.is_sound(terms, history.jobs, visit) and any i in 0..at {
+      is_right_decision(terms, history.jobs, visit, credited, decision) and any i in 0..at {
         mistakes[i].id.part == decision.part and mistakes[i].fitted is not none
       }
     }
 
+    invariant every i in 0..at {
+      mistakes[i].fitted is none or unneeded.any(decision => decision.part == mistakes[i].id.part)
+    }
+
+    proof decides_unneeded(terms, history, visit, credited, mistake)
     if decide_unneeded(terms, visit, mistake) is some(decision) { unneeded.push(decision) }
   }
 
+  proof leaves_no_part_out(terms, history, visit, mistakes, faulty + unneeded)
   faulty + unneeded
 }
 
@@ -115,12 +137,6 @@ fn decide_unneeded(terms: Terms, visit: Visit, mistake: Charge) -> PartDecision?
 }
 
 pub fn PartDecision.is_recovered(self) -> Bool { @fate is :returned | :restocked }
-
-pub spec fn PartDecision.is_sound(self, terms: Terms, jobs: [Job], visit: Visit) -> Bool {
-  was_fitted(jobs, @part, @fitted)
-    and not was_claimed(jobs, @part, @fitted.job)
-    and if @supplier_claim() is some(claimed) { is_owed(terms, visit, @fitted, claimed) }
-}
 
 pub fn PartDecision.supplier_claim(self) -> SupplierClaim? {
   if @claim_cents == 0 { return none }

@@ -5,9 +5,9 @@ import ./diagnosis { Verdict, mistaken_charges }
 import ./facts { jobs_on }
 import ./history { History, has_cover_for_promises }
 import ./jobs { Job, Repair, SupplierClaim }
-import ./parts { PartDecision, decide_parts }
+import ./parts { PartDecision, claims_follow_decisions, decide_parts }
 import ./refusal { Refusal }
-import ./rules
+import ./rules { credited_by }
 import ./split { Split }
 import ./terms { Terms }
 import ./visit { Fix, Visit }
@@ -53,7 +53,15 @@ pub fn reopen(terms: Terms, past: [Job], visit: Visit) -> Settlement {
   }
 
   claim if succeeds {
-    rules.claims_once(terms, jobs, visit, result.supplier_claims)
+    rules.decides_parts(terms, jobs, visit, credited_by(result.bill), result.parts)
+  }
+
+  claim if succeeds {
+    rules.claims_once(terms, jobs, visit, credited_by(result.bill), result.supplier_claims)
+  }
+
+  claim if succeeds {
+    rules.misses_no_claim(terms, jobs, visit, credited_by(result.bill), result.supplier_claims)
   }
 
   claim if succeeds { result.record.supplier_claims == result.supplier_claims }
@@ -70,6 +78,14 @@ pub fn reopen(terms: Terms, past: [Job], visit: Visit) -> Settlement {
   bill = revise_bill(terms, history, visit, mistakes)
   parts = decide_parts(terms, history, visit, mistakes)
   record = record_of(terms, history, visit, bill, parts)
+  proof claims_follow_decisions(
+    terms,
+    history,
+    visit,
+    credited_by(bill),
+    parts,
+    record.supplier_claims,
+  )
   history_after = history.with_job(terms, record)
   proof has_cover_for_promises(terms, history_after)
   Settlement {
@@ -101,10 +117,8 @@ fn record_of(
 ) -> Job {
   proved require rules.has_line_for_each(visit, bill)
   claim if succeeds { rules.records_bill(result, visit, bill) }
-  claim if succeeds
-      and parts.all_distinct(decision => decision.part)
-      and every decision in parts { decision.is_sound(terms, history.jobs, visit) } {
-    rules.claims_once(terms, history.jobs, visit, result.supplier_claims)
+  claim if succeeds {
+    result.supplier_claims == parts.filter_map(decision => decision.supplier_claim())
   }
 
   var repairs = List<Repair>()

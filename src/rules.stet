@@ -4,11 +4,12 @@ import time { Date, days_between }
 import ./bill { Bill }
 import ./diagnosis { Reason, Verdict }
 import ./facts {
-  charge_behind, has_any_cover, is_covered, is_warranted, was_claimed, was_credited, was_fitted,
-  was_needed, was_paid, was_repaired_from,
+  Installed, charge_behind, has_any_cover, installed, is_covered, is_warranted, was_claimed,
+  was_credited, was_fitted, was_needed, was_paid, was_repaired_from,
 }
 import ./history { FittedPart }
 import ./jobs { ChargeId, Credit, Job, Repair, SupplierClaim }
+import ./parts { Fate, PartDecision }
 import ./split { Split }
 import ./terms { Terms }
 import ./visit { Finding, Visit }
@@ -200,33 +201,132 @@ pub spec fn adds_up(split: Split, bill: Bill, claims: [SupplierClaim]) -> Bool {
     and split.supplier_cents == claims.sum(claimed => claimed.cents)
 }
 
-// Rule 5. Each claim is within its supplier's terms, for a fitted part that nothing else has
-// claimed.
-pub spec fn claims_once(terms: Terms, jobs: [Job], visit: Visit, claims: [SupplierClaim]) -> Bool {
-  claims.all_distinct(claimed => claimed.part) and every claimed in claims {
-    not was_claimed(jobs, claimed.part, claimed.fitted_in) and any fitted: FittedPart {
-      was_fitted(jobs, claimed.part, fitted) and is_owed(terms, visit, fitted, claimed)
-    }
+pub spec fn credited_by(bill: Bill) -> [ChargeId] { bill.credits.map(credit => credit.charge) }
+
+spec fn replaces(finding: Finding, part: Text) -> Bool {
+  finding.part == part and finding.fix?.fitted is not none
+}
+
+// What becomes of the part that's in the device, or none if the visit doesn't concern it.
+pub spec fn fate_of(
+  terms: Terms,
+  jobs: [Job],
+  visit: Visit,
+  credited: [ChargeId],
+  part: Text,
+) -> Fate? {
+  opaque
+  inside = try installed(jobs, part)
+  supplier = try terms.suppliers.get(inside.fitted.supplier)
+  age = days_between(inside.fitted.date, visit.date)
+  if visit.findings.any(finding => replaces(finding, part)) {
+    is_defective =
+      visit.findings.any(finding => replaces(finding, part) and finding.cause == :defect)
+    return if is_defective and age <= supplier.warranty_days { :claimed } else { :scrapped }
+  }
+
+  if not credited.has(inside.paid_by) { return none }
+  if terms.parts.get(part)?.is_reusable != true or not visit.removable.has(part) { return :left_in }
+
+  is_in_time = supplier.return_days is some(days) and age <= days
+  if is_in_time and inside.fitted.cost_cents > supplier.restocking_fee_cents {
+    :returned
+  } else {
+    :restocked
   }
 }
 
-// Whether the supplier's terms allow just this claim for that part.
+spec fn supplier_pays(terms: Terms, fitted: FittedPart, fate: Fate) -> Int {
+  supplier = terms.suppliers.get(fitted.supplier) else return 0
+  match fate {
+    :claimed => fitted.cost_cents + supplier.labor_cents
+    :returned => fitted.cost_cents - supplier.restocking_fee_cents
+    :scrapped | :restocked | :left_in => 0
+  }
+}
+
+pub spec fn is_right_decision(
+  terms: Terms,
+  jobs: [Job],
+  visit: Visit,
+  credited: [ChargeId],
+  decision: PartDecision,
+) -> Bool {
+  opaque
+  fate_of(terms, jobs, visit, credited, decision.part) == some(decision.fate)
+    and installed(jobs, decision.part)?.fitted == some(decision.fitted)
+    and decision.claim_cents == supplier_pays(terms, decision.fitted, decision.fate)
+}
+
+pub spec fn decides_parts(
+  terms: Terms,
+  jobs: [Job],
+  visit: Visit,
+  credited: [ChargeId],
+  decisions: [PartDecision],
+) -> Bool {
+  decisions.all_distinct(decision => decision.part)
+    and every decision in decisions { is_right_decision(terms, jobs, visit, credited, decision) }
+    and every part: Text {
+      fate_of(terms, jobs, visit, credited, part) is none
+        or decisions.any(decision => decision.part == part)
+    }
+}
+
+// Rule 5. Each claim is within its supplier's terms, for a fitted part that nothing else has
+// claimed.
+pub spec fn claims_once(
+  terms: Terms,
+  jobs: [Job],
+  visit: Visit,
+  credited: [ChargeId],
+  claims: [SupplierClaim],
+) -> Bool {
+  claims.all_distinct(claimed => claimed.part) and every claimed in claims {
+    not was_claimed(jobs, claimed.part, claimed.fitted_in)
+      and is_owed(terms, jobs, visit, credited, claimed)
+  }
+}
+
+pub spec fn misses_no_claim(
+  terms: Terms,
+  jobs: [Job],
+  visit: Visit,
+  credited: [ChargeId],
+  claims: [SupplierClaim],
+) -> Bool {
+  every claimed: SupplierClaim {
+    if is_owed(terms, jobs, visit, credited, claimed) { claims.has(claimed) }
+  }
+}
+
+// Whether the supplier's terms allow just this claim, for the part that's in the device.
 pub spec fn is_owed(
   terms: Terms,
+  jobs: [Job],
   visit: Visit,
-  fitted: FittedPart,
+  credited: [ChargeId],
   claimed: SupplierClaim,
 ) -> Bool {
+  opaque
+  Installed { fitted, paid_by } = installed(jobs, claimed.part) else return false
   supplier = terms.suppliers.get(fitted.supplier) else return false
+  if claimed.supplier != fitted.supplier or claimed.fitted_in != fitted.job { return false }
+
   age = days_between(fitted.date, visit.date)
-  claimed.supplier == fitted.supplier and claimed.fitted_in == fitted.job and match claimed.ground {
+  claimed.cents > 0 and match claimed.ground {
     :defective => age <= supplier.warranty_days
       and claimed.cents == fitted.cost_cents + supplier.labor_cents
-      and visit.findings.any(finding => finding.part == claimed.part and finding.cause == :defect)
+      and visit.findings.any(
+        finding => replaces(finding, claimed.part) and finding.cause == :defect
+      )
     :returned => supplier.return_days is some(days)
       and age <= days
       and claimed.cents == fitted.cost_cents - supplier.restocking_fee_cents
+      and credited.has(paid_by)
+      and terms.parts.get(claimed.part)?.is_reusable == true
       and visit.removable.has(claimed.part)
+      and not visit.findings.any(finding => replaces(finding, claimed.part))
   }
 }
 

@@ -1,0 +1,113 @@
+// Why the decisions about parts are those that the rules give, and lead to the right claims.
+part of parts
+
+proof fn decides_faulty(
+  terms: Terms,
+  history: History,
+  visit: Visit,
+  credited: [ChargeId],
+  finding: Finding,
+) {
+  require visit.findings.has(finding), visit.findings.all_distinct(other => other.part)
+  claim if decide_faulty(terms, history, visit.date, finding) returns some(decision) {
+    is_right_decision(terms, history.jobs, visit, credited, decision)
+  }
+}
+
+proof fn decides_unneeded(
+  terms: Terms,
+  history: History,
+  visit: Visit,
+  credited: [ChargeId],
+  mistake: Charge,
+) {
+  require history.charges.has(mistake), credited.has(mistake.id)
+  require not visit.findings.any(finding => finding.part == mistake.id.part)
+  claim if decide_unneeded(terms, visit, mistake) returns some(decision) {
+    is_right_decision(terms, history.jobs, visit, credited, decision)
+  }
+}
+
+proof fn leaves_no_part_out(
+  terms: Terms,
+  history: History,
+  visit: Visit,
+  mistakes: [Charge],
+  decisions: [PartDecision],
+) {
+  require every mistake in mistakes {
+    history.charges.has(mistake)
+      and (mistake.fitted is none or decisions.any(decision => decision.part == mistake.id.part))
+  }
+
+  require every finding in visit.findings {
+    if finding.fix?.fitted is not none and installed(history.jobs, finding.part) is not none {
+      decisions.any(decision => decision.part == finding.part)
+    }
+  }
+
+  claim every part: Text {
+    fate_of(terms, history.jobs, visit, mistakes.map(charge => charge.id), part) is none
+      or decisions.any(decision => decision.part == part)
+  }
+}
+
+proof fn claims_what_is_owed(
+  terms: Terms,
+  history: History,
+  visit: Visit,
+  credited: [ChargeId],
+  decision: PartDecision,
+) {
+  require is_right_decision(terms, history.jobs, visit, credited, decision)
+  claim if decision.supplier_claim() is some(claimed) {
+    is_owed(terms, history.jobs, visit, credited, claimed)
+      and not was_claimed(history.jobs, claimed.part, claimed.fitted_in)
+  }
+
+  claim every claimed: SupplierClaim {
+    if claimed.part == decision.part and is_owed(terms, history.jobs, visit, credited, claimed) {
+      decision.supplier_claim() == some(claimed)
+    }
+  }
+}
+
+proof fn claims_each_part_once(decisions: [PartDecision]) {
+  require decisions.all_distinct(decision => decision.part)
+  claim decisions
+    .filter_map(decision => decision.supplier_claim())
+    .all_distinct(claimed => claimed.part)
+}
+
+pub proof fn claims_follow_decisions(
+  terms: Terms,
+  history: History,
+  visit: Visit,
+  credited: [ChargeId],
+  decisions: [PartDecision],
+  claims: [SupplierClaim],
+) {
+  require decides_parts(terms, history.jobs, visit, credited, decisions)
+  require claims == decisions.filter_map(decision => decision.supplier_claim())
+  claim claims_once(terms, history.jobs, visit, credited, claims)
+  claim misses_no_claim(terms, history.jobs, visit, credited, claims)
+
+  claims_each_part_once(decisions)
+  prove every decision in decisions {
+    if decision.supplier_claim() is some(claimed) {
+      is_owed(terms, history.jobs, visit, credited, claimed)
+        and not was_claimed(history.jobs, claimed.part, claimed.fitted_in)
+    }
+  } by {
+    claims_what_is_owed(terms, history, visit, credited, decision)
+  }
+
+  prove every claimed: SupplierClaim {
+    if is_owed(terms, history.jobs, visit, credited, claimed) { claims.has(claimed) }
+  } by {
+    prove fate_of(terms, history.jobs, visit, credited, claimed.part) is not none
+    if decisions.first_where(decision => decision.part == claimed.part) is some(decision) {
+      claims_what_is_owed(terms, history, visit, credited, decision)
+    }
+  }
+}
