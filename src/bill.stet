@@ -31,7 +31,9 @@ pub data Line {
 pub fn revise_bill(terms: Terms, history: History, visit: Visit, mistakes: [Charge]) -> Bill {
   proved require history.keeps_promises(terms)
   proved require mistakes == mistaken_charges(terms, history, visit)
+  proved require visit.findings.all_distinct(finding => finding.part)
   claim if succeeds { rules.classifies_each(terms, history.jobs, visit, result) }
+  claim if succeeds { rules.bills_each(terms, history.jobs, visit, result) }
   claim if succeeds {
     rules.bills_nothing_covered(terms, history.jobs, visit, result)
   }
@@ -79,10 +81,13 @@ fn line_for(
   finding: Finding,
 ) -> Line {
   proved require history.keeps_promises(terms), visit.findings.has(finding)
+  proved require visit.findings.all_distinct(other => other.part)
   proved require mistakes == mistaken_charges(terms, history, visit)
   claim if succeeds {
     (result.verdict, result.reason) == rules.diagnosis_of(terms, history.jobs, visit, finding)
   }
+
+  claim if succeeds { rules.is_billed_rightly(terms, history.jobs, visit, result) }
 
   reason = classify(terms, history, visit, mistakes, finding)
   price_cents = finding.fix?.price_cents else 0

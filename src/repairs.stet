@@ -34,6 +34,7 @@ pub fn reopen(terms: Terms, past: [Job], visit: Visit) -> Settlement {
   spec jobs = jobs_on(past, visit.device)
   claim if succeeds { rules.classifies_each(terms, jobs, visit, result.bill) }
   claim if succeeds { rules.sums_up(result.verdicts, result.bill) }
+  claim if succeeds { rules.bills_each(terms, jobs, visit, result.bill) }
   claim if succeeds { rules.bills_nothing_covered(terms, jobs, visit, result.bill) }
   claim if succeeds {
     rules.credits_every_mistake(terms, jobs, visit, result.bill.credits)
@@ -67,6 +68,10 @@ pub fn reopen(terms: Terms, past: [Job], visit: Visit) -> Settlement {
   claim if succeeds { result.record.supplier_claims == result.supplier_claims }
   claim if succeeds {
     rules.keeps_warranties(terms, jobs + [result.record], visit.date, result.warranties)
+  }
+
+  claim if succeeds {
+    rules.reports_warranties(terms, jobs + [result.record], visit.date, result.warranties)
   }
 
   terms.check()

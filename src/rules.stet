@@ -1,7 +1,7 @@
 // The rules of NOTES.md, which `reopen` claims. They read only what goes in and what comes out, and
 // call none of the code that they judge.
 import time { Date, days_between }
-import ./bill { Bill }
+import ./bill { Bill, Line }
 import ./diagnosis { Reason, Verdict }
 import ./facts {
   Installed, charge_behind, has_any_cover, installed, is_covered, is_warranted, was_claimed,
@@ -273,6 +273,28 @@ pub spec fn decides_parts(
     }
 }
 
+// What its supplier pays for a faulty part that this visit replaces.
+pub spec fn supplier_credit(terms: Terms, jobs: [Job], visit: Visit, part: Text) -> Int {
+  opaque
+  inside = installed(jobs, part) else return 0
+  if fate_of(terms, jobs, visit, [], part) == :claimed {
+    supplier_pays(terms, inside.fitted, :claimed)
+  } else {
+    0
+  }
+}
+
+// Warranty work is free. Other work costs its price, less what a supplier pays for it.
+pub spec fn is_billed_rightly(terms: Terms, jobs: [Job], visit: Visit, line: Line) -> Bool {
+  if line.verdict == :warranty { return line.billed_cents == 0 }
+
+  line.billed_cents == max(line.price_cents - supplier_credit(terms, jobs, visit, line.part), 0)
+}
+
+pub spec fn bills_each(terms: Terms, jobs: [Job], visit: Visit, bill: Bill) -> Bool {
+  every line in bill.lines { is_billed_rightly(terms, jobs, visit, line) }
+}
+
 // Rule 5. Each claim is within its supplier's terms, for a fitted part that nothing else has
 // claimed.
 pub spec fn claims_once(
@@ -342,4 +364,35 @@ pub spec fn keeps_warranties(
       any warranty in warranties { warranty.lasts_to(part, today, day) }
     }
   }
+}
+
+// A warranty is reported to its last day and no further, and as none once it has ended.
+pub spec fn is_right_warranty(terms: Terms, jobs: [Job], today: Date, warranty: Warranty) -> Bool {
+  opaque
+  warranty.supplier_days_left == supplier_days_left(terms, jobs, today, warranty.part)
+    and match warranty.covered_until {
+      some(last_day) => today <= last_day
+        and is_covered(terms, jobs, warranty.part, last_day)
+        and warranty.days_left == days_between(today, last_day)
+        and every day: Date {
+          if is_covered(terms, jobs, warranty.part, day) { day <= last_day }
+        }
+      none => warranty.days_left is none and not is_covered(terms, jobs, warranty.part, today)
+    }
+}
+
+spec fn supplier_days_left(terms: Terms, jobs: [Job], today: Date, part: Text) -> Int? {
+  fitted = try installed(jobs, part)?.fitted
+  supplier = try terms.suppliers.get(fitted.supplier)
+  left = supplier.warranty_days - days_between(fitted.date, today)
+  if left >= 0 { left } else { none }
+}
+
+pub spec fn reports_warranties(
+  terms: Terms,
+  jobs: [Job],
+  today: Date,
+  warranties: [Warranty],
+) -> Bool {
+  every warranty in warranties { is_right_warranty(terms, jobs, today, warranty) }
 }

@@ -1,7 +1,8 @@
 // The warranty that remains on each part.
 import json { Json }
 import time { Date, days_between }
-import ./history { History }
+import ./history { History, has_cover_for_promises, knows_cover }
+import ./rules { is_right_warranty, reports_warranties }
 import ./terms { Days, Terms }
 
 // Days left are 0 on a warranty's last day, and none once it has ended.
@@ -25,6 +26,8 @@ pub spec fn Warranty.lasts_to(self, part: Str, today: Date, day: Date) -> Bool {
 
 // Lists every part that the shop has repaired, in the order that it first did.
 pub fn remaining_warranties(terms: Terms, history: History, today: Date) -> List<Warranty> {
+  proved require history.keeps_promises(terms)
+  claim if succeeds { reports_warranties(terms, history.jobs, today, result) }
   claim if succeeds {
     every charge in history.charges {
       if charge.is_under_warranty(today) {
@@ -40,6 +43,8 @@ pub fn remaining_warranties(terms: Terms, history: History, today: Date) -> List
 }
 
 fn warranty_on(terms: Terms, history: History, today: Date, part: Str) -> Warranty {
+  proved require history.keeps_promises(terms)
+  claim if succeeds { is_right_warranty(terms, history.jobs, today, result) }
   claim if succeeds {
     every charge in history.charges {
       if charge.id.part == part and charge.is_under_warranty(today) {
@@ -52,6 +57,8 @@ fn warranty_on(terms: Terms, history: History, today: Date, part: Str) -> Warran
     .filter(charge => charge.id.part == part and charge.is_under_warranty(today))
     .map(charge => charge.covered_until)
     .max()
+  proof has_cover_for_promises(terms, history)
+  proof knows_cover(terms, history, covered_until else today)
   Warranty {
     part,
     covered_until,
