@@ -1,5 +1,7 @@
 // The customer's revised bill.
-import ./diagnosis { Reason, Verdict, classify, finds_mistakes, mistaken_charges }
+import ./diagnosis {
+  Reason, Verdict, classify, credits_every_mistake, credits_only_mistakes, mistaken_charges,
+}
 import ./history { Charge, History, has_cover_for_promises }
 import ./jobs { Credit }
 import ./money { Cents, add_up }
@@ -69,8 +71,10 @@ fn credits_for(terms: Terms, history: History, visit: Visit, mistakes: [Charge])
   claim rules.credits_every_mistake(terms, history.jobs, visit, result)
   claim rules.credits_only_mistakes(terms, history.jobs, visit, result)
 
-  proof finds_mistakes(terms, history, visit)
-  mistakes.map(charge => Credit { charge: charge.id, cents: charge.paid_cents })
+  credits = mistakes.map(charge => Credit { charge: charge.id, cents: charge.paid_cents })
+  proof credits_every_mistake(terms, history, visit, credits)
+  proof credits_only_mistakes(terms, history, visit, credits)
+  credits
 }
 
 fn line_for(

@@ -2,7 +2,7 @@
 part proofs/diagnosis
 
 import ./history { Charge, History, knows_cover, knows_warranties, knows_work }
-import ./jobs { Repair }
+import ./jobs { Credit, Repair }
 import ./rules { diagnosis_of, shows_mistake, was_mistake, was_overlooked }
 import ./terms { Terms }
 import ./visit { Finding, Visit }
@@ -47,6 +47,8 @@ pub fn classify(
 
 // Returns the earlier charges that this visit shows to have been unnecessary.
 pub fn mistaken_charges(terms: Terms, history: History, visit: Visit) -> List<Charge> {
+  claim result.all_distinct(charge => charge.id)
+
   history.charges.filter(charge => is_mistaken(terms, history, visit, charge))
 }
 

@@ -104,6 +104,24 @@ pub spec fn is_warranted(terms: Terms, jobs: [Job], charge: ChargeId, day: Date)
   not was_credited(jobs, charge) and was_promised(terms, jobs, charge, day)
 }
 
+// Whether that job sold the latest repair of the part whose warranty runs on that day.
+pub spec fn is_latest_cover(
+  terms: Terms,
+  jobs: [Job],
+  sold_by: Text,
+  part: Text,
+  day: Date,
+) -> Bool {
+  opaque
+  any at, job in jobs {
+    job.id == sold_by
+      and is_warranted(terms, jobs, ChargeId { job: job.id, part }, day)
+      and every later in at + 1..jobs.size {
+        not is_warranted(terms, jobs, ChargeId { job: jobs[later].id, part }, day)
+      }
+  }
+}
+
 pub spec fn was_promised(terms: Terms, jobs: [Job], charge: ChargeId, day: Date) -> Bool {
   any job in jobs { promises(terms, job, charge, day) }
 }

@@ -3,9 +3,9 @@ part proofs/history
 
 import time { Date }
 import ./facts {
-  charge_behind, has_any_cover, installed, is_covered, is_warranted, jobs_on, last_day_promised,
-  promises, was_claimed, was_credited, was_fitted, was_needed, was_paid, was_promised,
-  was_repaired_from,
+  charge_behind, has_any_cover, installed, is_covered, is_latest_cover, is_warranted, jobs_on,
+  last_day_promised, promises, was_claimed, was_credited, was_fitted, was_needed, was_paid,
+  was_promised, was_repaired_from,
 }
 import ./jobs { ChargeId, Job, NewPart, Repair }
 import ./money { Cents }
@@ -17,10 +17,12 @@ pub type History {
   pub readonly jobs: List<Job> = [],
   pub readonly charges: List<Charge> = [],
 }
+  claim have_distinct_ids(@jobs)
   claim @charges.all_distinct(charge => charge.id)
   // The charges are just the repairs that redo no other.
   claim are_sales(@charges, @jobs)
   claim has_every_sale(@charges, @jobs)
+  claim are_in_order(@charges)
   claim know_last_work(@charges, @jobs)
   claim every charge in @charges { was_paid(@jobs, charge.id, charge.paid_cents) }
   claim every charge in @charges { charge.is_credited == was_credited(@jobs, charge.id) }
@@ -93,6 +95,18 @@ spec fn has_every_sale(charges: [Charge], jobs: [Job]) -> Bool {
         any charge in charges { charge.is_for(jobs, at, repair) }
       }
     }
+  }
+}
+
+spec fn have_distinct_ids(jobs: [Job]) -> Bool {
+  opaque
+  jobs.all_distinct(job => job.id)
+}
+
+spec fn are_in_order(charges: [Charge]) -> Bool {
+  opaque
+  every later in 0..charges.size {
+    every earlier in 0..later { charges[earlier].sold_in <= charges[later].sold_in }
   }
 }
 
@@ -241,6 +255,7 @@ pub fn History.with_job(take self, terms: Terms, job: Job) -> History {
   proof {
     step = Step { terms, before: self, job, carried, added }
     keeps_sales(step)
+    keeps_order(step)
     keeps_last_work(step)
     keeps_one_of_each(step)
     keeps_only_installed(step)

@@ -1,16 +1,18 @@
 // The library's entry: reopens a paid repair when the device comes back.
+part proofs/repairs
+
 import json { Json }
 import ./bill { Bill, Line, revise_bill }
 import ./diagnosis { Verdict, mistaken_charges }
 import ./facts { jobs_on }
-import ./history { History, has_cover_for_promises }
+import ./history { History, finds_latest_cover, has_cover_for_promises, knows_cover }
 import ./jobs { Job, Repair, SupplierClaim }
 import ./parts { PartDecision, claims_follow_decisions, decide_parts }
 import ./refusal { Refusal }
 import ./rules { credited_by }
 import ./split { Split }
 import ./terms { Terms }
-import ./visit { Fix, Visit }
+import ./visit { Finding, Fix, Visit }
 import ./warranties { Warranty, remaining_warranties }
 
 pub data Settlement {
@@ -47,6 +49,11 @@ pub fn reopen(terms: Terms, past: [Job], visit: Visit) -> Settlement {
   claim if succeeds { rules.credits_when_mistaken(result.bill) }
   claim if succeeds { rules.credits_once(jobs, result.bill.credits) }
   claim if succeeds { rules.records_bill(result.record, visit, result.bill) }
+  claim if succeeds {
+    rules.records_repairs(terms, jobs, visit, result.record.repairs)
+  }
+
+  claim if succeeds { rules.records_recovered(result.record, result.parts) }
   claim if succeeds { rules.bills_damage_normally(visit, result.bill) }
   claim if succeeds { rules.has_right_totals(visit, result.bill) }
   claim if succeeds {
@@ -121,7 +128,14 @@ fn record_of(
   parts: [PartDecision],
 ) -> Job {
   proved require rules.has_line_for_each(visit, bill)
+  proved require history.keeps_promises(terms),
+    rules.classifies_each(terms, history.jobs, visit, bill)
   claim if succeeds { rules.records_bill(result, visit, bill) }
+  claim if succeeds {
+    rules.records_repairs(terms, history.jobs, visit, result.repairs)
+  }
+
+  claim if succeeds { rules.records_recovered(result, parts) }
   claim if succeeds {
     result.supplier_claims == parts.filter_map(decision => decision.supplier_claim())
   }
@@ -132,8 +146,10 @@ fn record_of(
       == bill.lines[..at]
         .filter(line => line.is_repaired)
         .map(line => (line.part, line.billed_cents))
+    invariant rules.records_repairs(terms, history.jobs, visit, repairs)
 
     fix = finding.fix else continue
+    proof records_finding(terms, history, visit, finding, fix, bill.lines[at])
     repairs.push(repair_of(terms, history, visit, fix, bill.lines[at]))
   }
 

@@ -4,8 +4,8 @@ import time { Date, days_between }
 import ./bill { Bill, Line }
 import ./diagnosis { Reason, Verdict }
 import ./facts {
-  Installed, charge_behind, has_any_cover, installed, is_covered, is_warranted, was_claimed,
-  was_credited, was_fitted, was_needed, was_paid, was_repaired_from,
+  Installed, charge_behind, has_any_cover, installed, is_covered, is_latest_cover, is_warranted,
+  was_claimed, was_credited, was_fitted, was_needed, was_paid, was_repaired_from,
 }
 import ./history { FittedPart }
 import ./jobs { ChargeId, Credit, Job, Repair, SupplierClaim }
@@ -101,11 +101,14 @@ pub spec fn credits_only_mistakes(
   visit: Visit,
   credits: [Credit],
 ) -> Bool {
-  every credit in credits {
-    any at, job in jobs {
-      any repair in job.repairs {
-        gives_back(credit, job, repair) and was_mistake(terms, jobs, visit, at, repair)
-      }
+  every credit in credits { is_for_mistake(terms, jobs, visit, credit) }
+}
+
+pub spec fn is_for_mistake(terms: Terms, jobs: [Job], visit: Visit, credit: Credit) -> Bool {
+  opaque
+  any at, job in jobs {
+    any repair in job.repairs {
+      gives_back(credit, job, repair) and was_mistake(terms, jobs, visit, at, repair)
     }
   }
 }
@@ -169,9 +172,54 @@ pub spec fn records_bill(record: Job, visit: Visit, bill: Bill) -> Bool {
   record.id == visit.id
     and record.device == visit.device
     and record.date == visit.date
+    and record.needed == visit.needed
     and record.credits == bill.credits
     and record.repairs.map(repair => (repair.part, repair.paid_cents))
       == bill.lines.filter(line => line.is_repaired).map(line => (line.part, line.billed_cents))
+}
+
+// Later returns are judged by every field of a new repair.
+pub spec fn records_repair(
+  terms: Terms,
+  jobs: [Job],
+  visit: Visit,
+  finding: Finding,
+  repair: Repair,
+) -> Bool {
+  opaque
+  (verdict, reason) = diagnosis_of(terms, jobs, visit, finding)
+  is_free = verdict == :warranty
+  repair.part == finding.part
+    and repair.fitted == finding.fix?.fitted
+    and repair.is_needed == (finding.cause == :damage)
+    and repair.symptoms
+      == visit.symptoms.filter(symptom => not is_free and explains(terms, finding.part, symptom))
+    and has_full_warranty(terms, visit.date, repair, is_free)
+    and match repair.redoes {
+      some(sold_by) =>
+        reason == :covered and is_latest_cover(terms, jobs, sold_by, finding.part, visit.date)
+      none => reason != :covered
+    }
+}
+
+// Rule 6. A new repair is written down with just the warranty that the terms give.
+spec fn has_full_warranty(terms: Terms, today: Date, repair: Repair, is_free: Bool) -> Bool {
+  last_day = repair.covered_until else return false
+  if is_free { return days_between(today, last_day) == terms.rework_days }
+
+  terms.parts.get(repair.part) is some(part) and days_between(today, last_day) == part.warranty_days
+}
+
+pub spec fn records_repairs(terms: Terms, jobs: [Job], visit: Visit, repairs: [Repair]) -> Bool {
+  every repair in repairs {
+    any finding in visit.findings { records_repair(terms, jobs, visit, finding, repair) }
+  }
+}
+
+pub spec fn records_recovered(record: Job, decisions: [PartDecision]) -> Bool {
+  record.recovered == decisions
+    .filter(decision => decision.fate is :returned | :restocked)
+    .map(decision => decision.part)
 }
 
 // Rule 3. Damage is a new fault at its full price, and by itself earns no credit.

@@ -25,7 +25,7 @@ proof fn judges_repair(
   knows_work(terms, history, at)
 }
 
-pub proof fn finds_mistakes(terms: Terms, history: History, visit: Visit) {
+proof fn finds_mistakes(terms: Terms, history: History, visit: Visit) {
   require history.keeps_promises(terms)
   claim every charge in history.charges {
     every at, job in history.jobs {
@@ -39,6 +39,55 @@ pub proof fn finds_mistakes(terms: Terms, history: History, visit: Visit) {
   } by {
     judges_repair(terms, history, visit, charge, at, repair)
   }
+}
+
+pub proof fn credits_every_mistake(
+  terms: Terms,
+  history: History,
+  visit: Visit,
+  credits: [Credit],
+) {
+  require history.keeps_promises(terms)
+  require every charge in history.charges {
+    if is_mistaken(terms, history, visit, charge) { credits.any(credit => refunds(credit, charge)) }
+  }
+
+  claim rules.credits_every_mistake(terms, history.jobs, visit, credits)
+
+  finds_mistakes(terms, history, visit)
+}
+
+pub proof fn credits_only_mistakes(
+  terms: Terms,
+  history: History,
+  visit: Visit,
+  credits: [Credit],
+) {
+  require history.keeps_promises(terms)
+  require every credit in credits {
+    any charge in history.charges {
+      refunds(credit, charge) and is_mistaken(terms, history, visit, charge)
+    }
+  }
+
+  claim rules.credits_only_mistakes(terms, history.jobs, visit, credits)
+
+  prove every credit in credits { rules.is_for_mistake(terms, history.jobs, visit, credit) } by {
+    if history.charges.first_where(
+      charge => refunds(credit, charge) and is_mistaken(terms, history, visit, charge)
+    ) is some(charge) {
+      prove charge.is_from(history.jobs)
+      repairs = history.jobs[charge.sold_in].repairs
+      if repairs.first_where(repair => charge.is_for(history.jobs, charge.sold_in, repair))
+          is some(repair) {
+        judges_repair(terms, history, visit, charge, charge.sold_in, repair)
+      }
+    }
+  }
+}
+
+spec fn refunds(credit: Credit, charge: Charge) -> Bool {
+  credit.charge == charge.id and credit.cents == charge.paid_cents
 }
 
 proof fn finds_overlooked(

@@ -42,6 +42,11 @@ proof fn keeps_sales(step: Step) {
   prove every charge in step.added { charge.is_from(step.jobs()) }
 }
 
+proof fn keeps_order(step: Step) {
+  require step.is_as_computed()
+  claim are_in_order(step.charges())
+}
+
 proof fn keeps_last_work(step: Step) {
   require step.is_as_computed()
   claim know_last_work(step.charges(), step.jobs())
@@ -132,4 +137,35 @@ pub proof fn knows_cover(terms: Terms, history: History, day: Date) {
 
   claim has_any_cover(terms, history.jobs, day)
     == history.charges.any(charge => charge.is_under_warranty(day))
+}
+
+pub proof fn finds_latest_cover(terms: Terms, history: History, part: Text, day: Date) {
+  require history.keeps_promises(terms)
+  claim if history.cover(part, day) is some(charge) {
+    is_latest_cover(terms, history.jobs, charge.id.job, part, day)
+  }
+
+  knows_warranties(terms, history, day)
+  if history.cover(part, day) is some(charge) {
+    prove charge.is_from(history.jobs)
+    prove every other in history.charges {
+      if other.id.part == part and other.is_under_warranty(day) { other.sold_in <= charge.sold_in }
+    }
+
+    prove every at, job in history.jobs {
+      if is_warranted(terms, history.jobs, ChargeId { job: job.id, part }, day) {
+        at <= charge.sold_in
+      }
+    } by {
+      has_charge_for_warranty(terms, history, at, part, day)
+    }
+  }
+}
+
+proof fn has_charge_for_warranty(terms: Terms, history: History, at: Int, part: Text, day: Date) {
+  require history.keeps_promises(terms), 0 <= at < history.jobs.size
+  require is_warranted(terms, history.jobs, ChargeId { job: history.jobs[at].id, part }, day)
+  claim any charge in history.charges {
+    charge.sold_in == at and charge.id.part == part and charge.is_under_warranty(day)
+  }
 }
