@@ -11,13 +11,17 @@ import ./jobs { ChargeId, Job, NewPart, Repair }
 import ./money { Cents }
 import ./refusal { Refusal }
 import ./terms { Terms }
+import ./validity {
+  can_follow, fit_together, has_sound_records, has_valid_claims, has_valid_credits,
+  has_valid_repairs, stands, were_repaired,
+}
 
 pub type History {
   // The device's jobs, oldest first.
   pub readonly jobs: List<Job> = [],
   pub readonly charges: List<Charge> = [],
 }
-  claim have_distinct_ids(@jobs)
+  claim have_no_repeats(@jobs)
   claim @charges.all_distinct(charge => charge.id)
   // The charges are just the repairs that redo no other.
   claim are_sales(@charges, @jobs)
@@ -26,12 +30,7 @@ pub type History {
   claim know_last_work(@charges, @jobs)
   claim every charge in @charges { was_paid(@jobs, charge.id, charge.paid_cents) }
   claim every charge in @charges { charge.is_credited == was_credited(@jobs, charge.id) }
-  claim every charge in @charges {
-    if charge.fitted is some(fitted) {
-      was_fitted(@jobs, charge.id.part, fitted)
-        and not was_claimed(@jobs, charge.id.part, fitted.job)
-    }
-  }
+  claim hold_unclaimed(@charges, @jobs)
   claim hold_one_of_each(@charges)
   claim hold_only_installed(@charges, @jobs)
   claim hold_all_installed(@charges, @jobs)
@@ -98,9 +97,10 @@ spec fn has_every_sale(charges: [Charge], jobs: [Job]) -> Bool {
   }
 }
 
-spec fn have_distinct_ids(jobs: [Job]) -> Bool {
+spec fn have_no_repeats(jobs: [Job]) -> Bool {
   opaque
   jobs.all_distinct(job => job.id)
+    and every job in jobs { job.repairs.all_distinct(repair => repair.part) }
 }
 
 spec fn are_in_order(charges: [Charge]) -> Bool {
@@ -118,6 +118,17 @@ spec fn know_last_work(charges: [Charge], jobs: [Job]) -> Bool {
 spec fn Charge.knows_last_work(self, jobs: [Job]) -> Bool {
   was_repaired_from(jobs, @id.part, @last_worked_in)
     and not was_repaired_from(jobs, @id.part, @last_worked_in + 1)
+}
+
+spec fn hold_unclaimed(charges: [Charge], jobs: [Job]) -> Bool {
+  opaque
+  every charge in charges { charge.holds_unclaimed(jobs) }
+}
+
+spec fn Charge.holds_unclaimed(self, jobs: [Job]) -> Bool {
+  if @fitted is some(fitted) {
+    was_fitted(jobs, @id.part, fitted) and not was_claimed(jobs, @id.part, fitted.job)
+  }
 }
 
 // A device holds one of each part.
@@ -190,6 +201,8 @@ pub proof fn has_cover_for_promises(terms: Terms, history: History) {
 
 // The jobs may be in any order, but those of one day are taken as they're listed.
 pub fn History.of(terms: Terms, shop_jobs: [Job], device: Str) -> History {
+  claim succeeds
+    == (shop_jobs.all_distinct(job => job.id) and fit_together(terms, jobs_on(shop_jobs, device)))
   claim if succeeds { result.jobs == jobs_on(shop_jobs, device) }
   claim if succeeds { result.keeps_promises(terms) }
 
@@ -205,6 +218,7 @@ pub fn History.of(terms: Terms, shop_jobs: [Job], device: Str) -> History {
   )
   for at, job in jobs {
     invariant history.jobs == jobs[..at]
+    invariant every i in 0..at { can_follow(terms, jobs[..i], jobs[i]) }
 
     history = history.with_job(terms, job)
   }
@@ -229,10 +243,13 @@ pub fn History.fitted(self, part: Str) -> FittedPart? {
 }
 
 pub fn first_repeat<T: Key + Copy + Owned>(items: [T]) -> T? {
-  claim if result is none { items.all_distinct(item => item) }
+  claim (result is none) == items.all_distinct(item => item)
 
   var seen = Set<T>()
-  for item in items {
+  for at, item in items {
+    invariant every other: T { seen.has(other) == items[..at].has(other) }
+    invariant items[..at].all_distinct(other => other)
+
     if seen.has(item) { return item }
     seen.add(item)
   }
@@ -243,6 +260,7 @@ pub fn first_repeat<T: Key + Copy + Owned>(items: [T]) -> T? {
 // Returns the history with one more job, or fails if the job doesn't fit it.
 pub fn History.with_job(take self, terms: Terms, job: Job) -> History {
   proved require @keeps_promises(terms)
+  claim succeeds == can_follow(terms, (old self).jobs, job)
   claim if succeeds { result.jobs == (old self).jobs + [job] }
   claim if succeeds { result.keeps_promises(terms) }
 
@@ -257,6 +275,7 @@ pub fn History.with_job(take self, terms: Terms, job: Job) -> History {
     keeps_sales(step)
     keeps_order(step)
     keeps_last_work(step)
+    keeps_unclaimed(step)
     keeps_one_of_each(step)
     keeps_only_installed(step)
     keeps_all_installed(step)
@@ -268,26 +287,22 @@ pub fn History.with_job(take self, terms: Terms, job: Job) -> History {
 }
 
 fn History.check(self, terms: Terms, job: Job) {
-  claim if succeeds {
-    every earlier in @jobs { earlier.id != job.id }
-  }
-
-  claim if succeeds { job.repairs.all_distinct(repair => repair.part) }
-  claim if succeeds {
-    every credit in job.credits { @charges.any(charge => charge.id == credit.charge) }
-  }
-
-  claim if succeeds {
-    every repair in job.repairs {
-      repair.redoes is none or @charges.any(charge => charge.id == charge_behind(job, repair))
-    }
-  }
-
-  claim if succeeds {
-    every claimed in job.supplier_claims { @jobs.any(earlier => earlier.id == claimed.fitted_in) }
-  }
+  proved require @keeps_promises(terms)
+  claim succeeds == has_sound_records(terms, @jobs, job)
 
   if @jobs.any(earlier => earlier.id == job.id) { fail Refusal.repeated_job(job.id) }
+  @check_repairs(terms, job)
+  @check_credits(job)
+  @check_claims(job)
+  proof knows_repaired(terms, self)
+  for part in job.needed + job.recovered {
+    if not @has_repaired(part) { fail Refusal.never_repaired(job.id, part) }
+  }
+}
+
+fn History.check_repairs(self, terms: Terms, job: Job) {
+  claim succeeds == has_valid_repairs(terms, @jobs, job)
+
   if first_repeat(job.repairs.map(repair => repair.part)) is some(part) {
     fail Refusal.repeated_part(job.id, part)
   }
@@ -300,6 +315,10 @@ fn History.check(self, terms: Terms, job: Job) {
       _ = @standing_charge(job, ChargeId { job: earlier, part: repair.part })
     }
   }
+}
+
+fn History.check_credits(self, job: Job) {
+  claim succeeds == has_valid_credits(@jobs, job)
 
   if first_repeat(job.credits.map(credit => credit.charge)) is some(id) {
     fail Refusal.already_credited(job.id, id)
@@ -310,6 +329,10 @@ fn History.check(self, terms: Terms, job: Job) {
       fail Refusal.wrong_credit(job.id, credit.charge)
     }
   }
+}
+
+fn History.check_claims(self, job: Job) {
+  claim succeeds == has_valid_claims(@jobs, job)
 
   for claimed in job.supplier_claims {
     fitting = @jobs.first_where(earlier => earlier.id == claimed.fitted_in)
@@ -317,14 +340,15 @@ fn History.check(self, terms: Terms, job: Job) {
       fail Refusal.never_fitted(job.id, claimed.part, claimed.fitted_in)
     }
   }
-
-  for part in job.needed + job.recovered {
-    if not @has_repaired(part) { fail Refusal.never_repaired(job.id, part) }
-  }
 }
 
 // Finds a charge that `job` names, which has to be an earlier one that hasn't been credited.
 fn History.standing_charge(self, job: Job, id: ChargeId) -> read Charge {
+  claim succeeds == stands(@jobs, id)
+  claim if succeeds {
+    every cents: Int { was_paid(@jobs, id, cents) == (cents == result.paid_cents) }
+  }
+
   charge =
     @charges.first_where(charge => charge.id == id) else fail Refusal.unknown_charge(job.id, id)
   if charge.is_credited { fail Refusal.already_credited(job.id, id) }

@@ -12,6 +12,7 @@ import ./refusal { Refusal }
 import ./rules { credited_by }
 import ./split { Split }
 import ./terms { Terms }
+import ./validity { can_follow, has_known_supplier, is_valid }
 import ./visit { Finding, Fix, Visit }
 import ./warranties { Warranty, remaining_warranties }
 
@@ -34,6 +35,7 @@ pub Settlement is Json
 // `past` may hold all of the shop's jobs, in any order.
 pub fn reopen(terms: Terms, past: [Job], visit: Visit) -> Settlement {
   spec jobs = jobs_on(past, visit.device)
+  claim if succeeds { is_valid(terms, past, visit) }
   claim if succeeds { rules.classifies_each(terms, jobs, visit, result.bill) }
   claim if succeeds { rules.sums_up(result.verdicts, result.bill) }
   claim if succeeds { rules.bills_each(terms, jobs, visit, result.bill) }
@@ -99,6 +101,7 @@ pub fn reopen(terms: Terms, past: [Job], visit: Visit) -> Settlement {
     record.supplier_claims,
   )
   history_after = history.with_job(terms, record)
+  proof checks_suppliers(terms, jobs, visit, record)
   proof has_cover_for_promises(terms, history_after)
   Settlement {
     verdicts: verdicts_of(bill),
@@ -135,6 +138,7 @@ fn record_of(
     rules.records_repairs(terms, history.jobs, visit, result.repairs)
   }
 
+  claim if succeeds { rules.records_new_parts(visit.findings, result.repairs) }
   claim if succeeds { rules.records_recovered(result, parts) }
   claim if succeeds {
     result.supplier_claims == parts.filter_map(decision => decision.supplier_claim())
@@ -146,6 +150,7 @@ fn record_of(
       == bill.lines[..at]
         .filter(line => line.is_repaired)
         .map(line => (line.part, line.billed_cents))
+    invariant rules.records_new_parts(visit.findings[..at], repairs)
     invariant rules.records_repairs(terms, history.jobs, visit, repairs)
 
     fix = finding.fix else continue

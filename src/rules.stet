@@ -216,6 +216,12 @@ pub spec fn records_repairs(terms: Terms, jobs: [Job], visit: Visit, repairs: [R
   }
 }
 
+pub spec fn records_new_parts(findings: [Finding], repairs: [Repair]) -> Bool {
+  every finding in findings {
+    if finding.fix is some(fix) { repairs.any(repair => repair.fitted == fix.fitted) }
+  }
+}
+
 pub spec fn records_recovered(record: Job, decisions: [PartDecision]) -> Bool {
   record.recovered == decisions
     .filter(decision => decision.fate is :returned | :restocked)

@@ -3,6 +3,7 @@ import json { Json }
 import time { Date }
 import ./money { Cents }
 import ./refusal { Refusal }
+import ./validity { lists_every_part }
 
 pub type Days = Int where it >= 0, "can't be negative"
 pub type Name = Text where not it.is_blank(), "can't be blank"
@@ -43,6 +44,8 @@ pub fn Terms.supplier(self, name: Str) -> SupplierTerms {
 }
 
 pub fn Terms.check_symptoms(self, symptoms: [Text]) {
+  claim succeeds == symptoms.all(symptom => @symptoms.has(symptom))
+
   for symptom in symptoms {
     if not @symptoms.has(symptom) { fail Refusal.unknown_symptom(symptom) }
   }
@@ -50,6 +53,8 @@ pub fn Terms.check_symptoms(self, symptoms: [Text]) {
 
 // Fails if the table of symptoms names a part that isn't listed.
 pub fn Terms.check(self) {
+  claim succeeds == lists_every_part(self)
+
   for _, parts in @symptoms {
     for part in parts { _ = @part(part) }
   }

@@ -1,11 +1,12 @@
 // What the technician reports when a device comes back.
 import json { Json }
 import time { Date }
-import ./history { History, first_repeat }
+import ./history { History, first_repeat, knows_repaired }
 import ./jobs { NewPart }
 import ./money { Cents }
 import ./refusal { Refusal }
 import ./terms { Name, Terms }
+import ./validity { is_valid_visit }
 
 pub data Visit {
   // The id of the job that this visit becomes.
@@ -44,6 +45,8 @@ pub data Fix {
 pub Visit is Json
 
 pub fn Visit.check(self, terms: Terms, history: History) {
+  proved require history.keeps_promises(terms)
+  claim succeeds == is_valid_visit(terms, history.jobs, self)
   claim if succeeds { @findings.all_distinct(finding => finding.part) }
 
   // A misspelled device would otherwise be billed as if it had no warranty.
@@ -56,6 +59,7 @@ pub fn Visit.check(self, terms: Terms, history: History) {
   }
 
   for finding in @findings { _ = terms.part(finding.part) }
+  proof knows_repaired(terms, history)
   for part in @needed + @removable {
     if not history.has_repaired(part) { fail Refusal.never_repaired(@id, part) }
   }

@@ -52,6 +52,15 @@ proof fn keeps_last_work(step: Step) {
   claim know_last_work(step.charges(), step.jobs())
 }
 
+proof fn keeps_unclaimed(step: Step) {
+  require step.is_as_computed(), has_sound_records(step.terms, step.before.jobs, step.job)
+  claim hold_unclaimed(step.charges(), step.jobs())
+
+  prove every part: Text { not was_claimed(step.jobs(), part, step.job.id) }
+  prove every charge in step.carried { charge.holds_unclaimed(step.jobs()) }
+  prove every charge in step.added { charge.holds_unclaimed(step.jobs()) }
+}
+
 proof fn keeps_one_of_each(step: Step) {
   require step.is_as_computed()
   claim hold_one_of_each(step.charges())
@@ -167,5 +176,12 @@ proof fn has_charge_for_warranty(terms: Terms, history: History, at: Int, part: 
   require is_warranted(terms, history.jobs, ChargeId { job: history.jobs[at].id, part }, day)
   claim any charge in history.charges {
     charge.sold_in == at and charge.id.part == part and charge.is_under_warranty(day)
+  }
+}
+
+pub proof fn knows_repaired(terms: Terms, history: History) {
+  require history.keeps_promises(terms)
+  claim every part: Text {
+    history.has_repaired(part) == was_repaired_from(history.jobs, part, 0)
   }
 }

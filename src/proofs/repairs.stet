@@ -18,3 +18,9 @@ proof fn records_finding(
   knows_cover(terms, history, visit.date)
   finds_latest_cover(terms, history, finding.part, visit.date)
 }
+
+// The suppliers of the visit's new parts are checked when its job joins the history.
+proof fn checks_suppliers(terms: Terms, jobs: [Job], visit: Visit, record: Job) {
+  require can_follow(terms, jobs, record), rules.records_new_parts(visit.findings, record.repairs)
+  claim visit.findings.all(finding => has_known_supplier(terms, finding.fix?.fitted))
+}

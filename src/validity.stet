@@ -1,0 +1,97 @@
+// Which input `reopen` accepts. Like the rules, these call none of the code that they judge.
+import ./facts {
+  charge_behind, jobs_on, last_day_promised, was_credited, was_paid, was_repaired_from,
+}
+import ./jobs { ChargeId, Job, NewPart, Repair, SupplierClaim }
+import ./terms { Terms }
+import ./visit { Visit }
+
+pub spec fn is_valid(terms: Terms, past: [Job], visit: Visit) -> Bool {
+  jobs = jobs_on(past, visit.device)
+  lists_every_part(terms)
+    and past.all_distinct(job => job.id)
+    and past.all(job => job.id != visit.id)
+    and fit_together(terms, jobs)
+    and is_valid_visit(terms, jobs, visit)
+    and visit.findings.all(finding => has_known_supplier(terms, finding.fix?.fitted))
+}
+
+pub spec fn lists_every_part(terms: Terms) -> Bool {
+  every _, parts in terms.symptoms { parts.all(part => terms.parts.has(part)) }
+}
+
+pub spec fn has_known_supplier(terms: Terms, fitted: NewPart?) -> Bool {
+  if fitted is some(new_part) { terms.suppliers.has(new_part.supplier) }
+}
+
+pub spec fn is_valid_visit(terms: Terms, jobs: [Job], visit: Visit) -> Bool {
+  opaque
+  jobs.last() is some(latest)
+    and latest.date <= visit.date
+    and visit.symptoms.all(symptom => terms.symptoms.has(symptom))
+    and visit.findings.all_distinct(finding => finding.part)
+    and visit.findings.all(finding => terms.parts.has(finding.part))
+    and were_repaired(jobs, visit.needed + visit.removable)
+}
+
+pub spec fn fit_together(terms: Terms, jobs: [Job]) -> Bool {
+  opaque
+  every at, job in jobs { can_follow(terms, jobs[..at], job) }
+}
+
+// Whether the job makes sense after the `earlier` ones.
+pub spec fn can_follow(terms: Terms, earlier: [Job], job: Job) -> Bool {
+  opaque
+  has_sound_records(terms, earlier, job)
+    and job.repairs.all(repair => last_day_promised(terms, job, repair) is not none)
+}
+
+pub spec fn has_sound_records(terms: Terms, earlier: [Job], job: Job) -> Bool {
+  earlier.all(other => other.id != job.id)
+    and has_valid_repairs(terms, earlier, job)
+    and has_valid_credits(earlier, job)
+    and has_valid_claims(earlier, job)
+    and were_repaired(earlier, job.needed + job.recovered)
+}
+
+pub spec fn has_valid_repairs(terms: Terms, earlier: [Job], job: Job) -> Bool {
+  opaque
+  job.repairs.all_distinct(repair => repair.part) and every repair in job.repairs {
+    terms.parts.has(repair.part)
+      and repair.symptoms.all(symptom => terms.symptoms.has(symptom))
+      and has_known_supplier(terms, repair.fitted)
+      and (repair.redoes is none or stands(earlier, charge_behind(job, repair)))
+  }
+}
+
+pub spec fn has_valid_credits(earlier: [Job], job: Job) -> Bool {
+  opaque
+  job.credits.all_distinct(credit => credit.charge) and every credit in job.credits {
+    stands(earlier, credit.charge) and was_paid(earlier, credit.charge, credit.cents)
+  }
+}
+
+pub spec fn has_valid_claims(earlier: [Job], job: Job) -> Bool {
+  opaque
+  every claimed in job.supplier_claims { names_fitted_part(earlier, claimed) }
+}
+
+pub spec fn names_fitted_part(jobs: [Job], claimed: SupplierClaim) -> Bool {
+  any job in jobs {
+    job.id == claimed.fitted_in
+      and job.repairs.any(repair => repair.part == claimed.part and repair.fitted is not none)
+  }
+}
+
+pub spec fn were_repaired(jobs: [Job], parts: [Text]) -> Bool {
+  parts.all(part => was_repaired_from(jobs, part, 0))
+}
+
+// Whether a job sold that repair, and none has credited it.
+pub spec fn stands(jobs: [Job], charge: ChargeId) -> Bool {
+  opaque
+  not was_credited(jobs, charge) and any job in jobs {
+    job.id == charge.job
+      and job.repairs.any(repair => repair.part == charge.part and repair.redoes is none)
+  }
+}
