@@ -1,13 +1,17 @@
 // The customer's revised bill.
+part proofs/bill
+
 import ./diagnosis {
   Reason, Verdict, classify, credits_every_mistake, credits_only_mistakes, mistaken_charges,
 }
+import ./facts { was_paid }
 import ./history { Charge, History, has_cover_for_promises }
 import ./jobs { Credit }
 import ./money { Cents, add_up }
-import ./parts { decide_faulty }
+import ./parts { can_decide_faulty, decide_faulty }
 import ./rules
 import ./terms { Terms }
+import ./validity { has_modest_amounts, most_cents, most_repairs, use_known_names }
 import ./visit { Finding, Visit }
 
 pub data Bill {
@@ -34,6 +38,11 @@ pub fn revise_bill(terms: Terms, history: History, visit: Visit, mistakes: [Char
   proved require history.keeps_promises(terms)
   proved require mistakes == mistaken_charges(terms, history, visit)
   proved require visit.findings.all_distinct(finding => finding.part)
+  proved require use_known_names(terms, history.jobs)
+  claim if has_modest_amounts(terms, history.jobs, visit) {
+    succeeds and result.credited_cents <= most_cents * most_repairs
+  }
+
   claim if succeeds { rules.classifies_each(terms, history.jobs, visit, result) }
   claim if succeeds { rules.bills_each(terms, history.jobs, visit, result) }
   claim if succeeds {
@@ -59,6 +68,7 @@ pub fn revise_bill(terms: Terms, history: History, visit: Visit, mistakes: [Char
 
   lines = visit.findings.map(finding => line_for(terms, history, visit, mistakes, finding))
   credits = credits_for(terms, history, visit, mistakes)
+  proof bounds_lines(terms, history, visit, lines)
   billed_cents = add_up(lines, line => line.billed_cents)
   credited_cents = add_up(credits, credit => credit.cents)
   Bill { lines, credits, billed_cents, credited_cents, due_cents: billed_cents - credited_cents }
@@ -67,11 +77,16 @@ pub fn revise_bill(terms: Terms, history: History, visit: Visit, mistakes: [Char
 fn credits_for(terms: Terms, history: History, visit: Visit, mistakes: [Charge]) -> List<Credit> {
   proved require history.keeps_promises(terms)
   proved require mistakes == mistaken_charges(terms, history, visit)
+  claim if has_modest_amounts(terms, history.jobs, visit) {
+    result.sum(credit => credit.cents) <= most_cents * most_repairs
+  }
+
   claim rules.credits_once(history.jobs, result)
   claim rules.credits_every_mistake(terms, history.jobs, visit, result)
   claim rules.credits_only_mistakes(terms, history.jobs, visit, result)
 
   credits = mistakes.map(charge => Credit { charge: charge.id, cents: charge.paid_cents })
+  proof bounds_credits(terms, history, visit, credits)
   proof credits_every_mistake(terms, history, visit, credits)
   proof credits_only_mistakes(terms, history, visit, credits)
   credits
@@ -87,12 +102,18 @@ fn line_for(
   proved require history.keeps_promises(terms), visit.findings.has(finding)
   proved require visit.findings.all_distinct(other => other.part)
   proved require mistakes == mistaken_charges(terms, history, visit)
+  proved require use_known_names(terms, history.jobs)
+  claim if has_modest_amounts(terms, history.jobs, visit) {
+    succeeds and result.billed_cents <= most_cents
+  }
+
   claim if succeeds {
     (result.verdict, result.reason) == rules.diagnosis_of(terms, history.jobs, visit, finding)
   }
 
   claim if succeeds { rules.is_billed_rightly(terms, history.jobs, visit, result) }
 
+  proof can_decide_faulty(terms, history, visit, finding)
   reason = classify(terms, history, visit, mistakes, finding)
   price_cents = finding.fix?.price_cents else 0
 

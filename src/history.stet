@@ -26,6 +26,7 @@ pub type History {
   // The charges are just the repairs that redo no other.
   claim are_sales(@charges, @jobs)
   claim has_every_sale(@charges, @jobs)
+  claim @charges.size <= @jobs.sum(job => job.repairs.size)
   claim are_in_order(@charges)
   claim know_last_work(@charges, @jobs)
   claim every charge in @charges { was_paid(@jobs, charge.id, charge.paid_cents) }

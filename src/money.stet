@@ -4,6 +4,7 @@ import ./refusal { Refusal }
 pub type Cents = Int where it >= 0, "can't be negative"
 
 pub fn add_up<T>(items: [T], amount: pure fn(T) -> Cents) -> Cents {
+  claim succeeds == (items.sum(item => amount(item)) <= Int.max_value())
   claim if succeeds { result == items.sum(item => amount(item)) }
 
   var total: Cents = 0

@@ -9,6 +9,7 @@ import ./jobs { ChargeId, Job, SupplierClaim }
 import ./money { Cents, plus }
 import ./rules { claims_once, decides_parts, fate_of, is_owed, is_right_decision, misses_no_claim }
 import ./terms { Terms }
+import ./validity { has_modest_amounts, use_known_names }
 import ./visit { Finding, Visit }
 
 pub data PartDecision {
@@ -35,6 +36,9 @@ pub fn decide_parts(
 ) -> List<PartDecision> {
   proved require mistakes == mistaken_charges(terms, history, visit)
   proved require visit.findings.all_distinct(finding => finding.part)
+  proved require use_known_names(terms, history.jobs)
+  claim if has_modest_amounts(terms, history.jobs, visit) { succeeds }
+  claim if succeeds { result.size <= visit.findings.size + history.charges.size }
   spec credited = mistakes.map(charge => charge.id)
   claim if succeeds { decides_parts(terms, history.jobs, visit, credited, result) }
 
@@ -44,6 +48,14 @@ pub fn decide_parts(
   }
 
   prove mistakes.all_distinct(charge => charge.id)
+  prove every finding in visit.findings {
+    if has_modest_amounts(terms, history.jobs, visit) {
+      decide_faulty(terms, history, visit.date, finding) succeeds
+    }
+  } by {
+    can_decide_faulty(terms, history, visit, finding)
+  }
+
   faulty = visit.findings.filter_map(finding => decide_faulty(terms, history, visit.date, finding))
   prove faulty.all_distinct(decision => decision.part)
   prove every decision in faulty { visit.findings.any(finding => finding.part == decision.part) }
@@ -76,6 +88,7 @@ pub fn decide_parts(
 
   var unneeded = List<PartDecision>()
   for at, mistake in mistakes {
+    invariant unneeded.size <= at
     invariant unneeded.all_distinct(decision => decision.part)
     invariant every decision in unneeded {
       is_right_decision(terms, history.jobs, visit, credited, decision) and any i in 0..at {
@@ -87,6 +100,7 @@ pub fn decide_parts(
       mistakes[i].fitted is none or unneeded.any(decision => decision.part == mistakes[i].id.part)
     }
 
+    proof can_decide_unneeded(terms, history, visit, mistake)
     proof decides_unneeded(terms, history, visit, credited, mistake)
     if decide_unneeded(terms, visit, mistake) is some(decision) { unneeded.push(decision) }
   }

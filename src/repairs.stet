@@ -4,15 +4,20 @@ part proofs/repairs
 import json { Json }
 import ./bill { Bill, Line, revise_bill }
 import ./diagnosis { Verdict, mistaken_charges }
-import ./facts { jobs_on }
-import ./history { History, finds_latest_cover, has_cover_for_promises, knows_cover }
-import ./jobs { Job, Repair, SupplierClaim }
+import ./facts { installed, jobs_on }
+import ./history {
+  History, finds_latest_cover, has_cover_for_promises, knows_cover, warranted_charges_stand,
+}
+import ./jobs { ChargeId, Job, Repair, SupplierClaim }
 import ./parts { PartDecision, claims_follow_decisions, decide_parts }
 import ./refusal { Refusal }
 import ./rules { credited_by }
 import ./split { Split }
 import ./terms { Terms }
-import ./validity { can_follow, has_known_supplier, is_valid }
+import ./validity {
+  can_follow, fit_together, fits_calendar, has_known_supplier, has_modest_amounts, is_valid,
+  is_valid_visit, most_cents, most_repairs, use_known_names,
+}
 import ./visit { Finding, Fix, Visit }
 import ./warranties { Warranty, remaining_warranties }
 
@@ -35,6 +40,12 @@ pub Settlement is Json
 // `past` may hold all of the shop's jobs, in any order.
 pub fn reopen(terms: Terms, past: [Job], visit: Visit) -> Settlement {
   spec jobs = jobs_on(past, visit.device)
+  claim if is_valid(terms, past, visit)
+      and has_modest_amounts(terms, jobs, visit)
+      and fits_calendar(terms, visit) {
+    succeeds
+  }
+
   claim if succeeds { is_valid(terms, past, visit) }
   claim if succeeds { rules.classifies_each(terms, jobs, visit, result.bill) }
   claim if succeeds { rules.sums_up(result.verdicts, result.bill) }
@@ -87,6 +98,7 @@ pub fn reopen(terms: Terms, past: [Job], visit: Visit) -> Settlement {
   if past.any(job => job.id == visit.id) { fail Refusal.repeated_job(visit.id) }
   history = History.of(terms, past, visit.device)
   visit.check(terms, history)
+  proof knows_names(terms, history.jobs)
 
   mistakes = mistaken_charges(terms, history, visit)
   bill = revise_bill(terms, history, visit, mistakes)
@@ -100,6 +112,8 @@ pub fn reopen(terms: Terms, past: [Job], visit: Visit) -> Settlement {
     parts,
     record.supplier_claims,
   )
+  proof record_fits(terms, history, visit, bill, parts, record)
+  proof bounds_split(terms, history, visit, bill, record.supplier_claims)
   history_after = history.with_job(terms, record)
   proof checks_suppliers(terms, jobs, visit, record)
   proof has_cover_for_promises(terms, history_after)
@@ -133,6 +147,9 @@ fn record_of(
   proved require rules.has_line_for_each(visit, bill)
   proved require history.keeps_promises(terms),
     rules.classifies_each(terms, history.jobs, visit, bill)
+  proved require visit.findings.all_distinct(finding => finding.part)
+  claim if fits_calendar(terms, visit) { succeeds }
+  claim if succeeds { result.repairs.all_distinct(repair => repair.part) }
   claim if succeeds { rules.records_bill(result, visit, bill) }
   claim if succeeds {
     rules.records_repairs(terms, history.jobs, visit, result.repairs)
@@ -150,6 +167,11 @@ fn record_of(
       == bill.lines[..at]
         .filter(line => line.is_repaired)
         .map(line => (line.part, line.billed_cents))
+    invariant repairs.all_distinct(repair => repair.part)
+    invariant every repair in repairs {
+      any i in 0..at { visit.findings[i].part == repair.part }
+    }
+
     invariant rules.records_new_parts(visit.findings[..at], repairs)
     invariant rules.records_repairs(terms, history.jobs, visit, repairs)
 

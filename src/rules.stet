@@ -423,7 +423,7 @@ pub spec fn keeps_warranties(
 // A warranty is reported to its last day and no further, and as none once it has ended.
 pub spec fn is_right_warranty(terms: Terms, jobs: [Job], today: Date, warranty: Warranty) -> Bool {
   opaque
-  warranty.supplier_days_left == supplier_days_left(terms, jobs, today, warranty.part)
+  warranty.supplier_days_left == supplier_warranty_left(terms, jobs, today, warranty.part)
     and match warranty.covered_until {
       some(last_day) => today <= last_day
         and is_covered(terms, jobs, warranty.part, last_day)
@@ -435,7 +435,7 @@ pub spec fn is_right_warranty(terms: Terms, jobs: [Job], today: Date, warranty: 
     }
 }
 
-spec fn supplier_days_left(terms: Terms, jobs: [Job], today: Date, part: Text) -> Int? {
+pub spec fn supplier_warranty_left(terms: Terms, jobs: [Job], today: Date, part: Text) -> Int? {
   fitted = try installed(jobs, part)?.fitted
   supplier = try terms.suppliers.get(fitted.supplier)
   left = supplier.warranty_days - days_between(fitted.date, today)

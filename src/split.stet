@@ -14,6 +14,10 @@ pub data Split {
 }
 
 pub fn Split.of(bill: Bill, claims: [SupplierClaim]) -> Split {
+  claim succeeds
+    == (bill.lines.sum(line => line.price_cents) + bill.credited_cents <= Int.max_value()
+      and claims.sum(claimed => claimed.cents) <= Int.max_value())
+
   price_cents = add_up(bill.lines, line => line.price_cents)
   supplier_cents = add_up(claims, claimed => claimed.cents)
   value_cents = plus(price_cents, bill.credited_cents)

@@ -95,3 +95,38 @@ pub spec fn stands(jobs: [Job], charge: ChargeId) -> Bool {
       and job.repairs.any(repair => repair.part == charge.part and repair.redoes is none)
   }
 }
+
+pub spec fn use_known_names(terms: Terms, jobs: [Job]) -> Bool {
+  opaque
+  every job in jobs {
+    every repair in job.repairs {
+      terms.parts.has(repair.part) and has_known_supplier(terms, repair.fitted)
+    }
+  }
+}
+
+// These only bound the proof. The code refuses nothing for its size until a total overflows.
+pub const most_cents = 1_000_000_000_000
+pub const most_repairs = 1_000_000
+
+pub spec fn has_modest_amounts(terms: Terms, jobs: [Job], visit: Visit) -> Bool {
+  opaque
+  visit.findings.size <= most_repairs
+    and jobs.sum(job => job.repairs.size) <= most_repairs
+    and visit.findings.all(finding => (finding.fix?.price_cents else 0) <= most_cents)
+    and every _, supplier in terms.suppliers { supplier.labor_cents <= most_cents }
+    and every job in jobs {
+      every repair in job.repairs {
+        repair.paid_cents <= most_cents and (repair.fitted?.cost_cents else 0) <= most_cents
+      }
+    }
+}
+
+// Whether any warranty that the visit could start would end by the year 9999.
+pub spec fn fits_calendar(terms: Terms, visit: Visit) -> Bool {
+  opaque
+  visit.date.plus_days(terms.rework_days) is not none and every finding in visit.findings {
+    terms.parts.get(finding.part) is some(part)
+      and visit.date.plus_days(part.warranty_days) is not none
+  }
+}

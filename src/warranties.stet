@@ -2,8 +2,9 @@
 import json { Json }
 import time { Date, days_between }
 import ./history { History, has_cover_for_promises, knows_cover }
-import ./rules { is_right_warranty, reports_warranties }
+import ./rules { is_right_warranty, reports_warranties, supplier_warranty_left }
 import ./terms { Days, Terms }
+import ./validity { use_known_names }
 
 // Days left are 0 on a warranty's last day, and none once it has ended.
 pub data Warranty {
@@ -26,7 +27,8 @@ pub spec fn Warranty.lasts_to(self, part: Str, today: Date, day: Date) -> Bool {
 
 // Lists every part that the shop has repaired, in the order that it first did.
 pub fn remaining_warranties(terms: Terms, history: History, today: Date) -> List<Warranty> {
-  proved require history.keeps_promises(terms)
+  proved require history.keeps_promises(terms), use_known_names(terms, history.jobs)
+  claim succeeds
   claim if succeeds { reports_warranties(terms, history.jobs, today, result) }
   claim if succeeds {
     every charge in history.charges {
@@ -43,7 +45,8 @@ pub fn remaining_warranties(terms: Terms, history: History, today: Date) -> List
 }
 
 fn warranty_on(terms: Terms, history: History, today: Date, part: Str) -> Warranty {
-  proved require history.keeps_promises(terms)
+  proved require history.keeps_promises(terms), use_known_names(terms, history.jobs)
+  claim succeeds
   claim if succeeds { is_right_warranty(terms, history.jobs, today, result) }
   claim if succeeds {
     every charge in history.charges {
@@ -68,6 +71,9 @@ fn warranty_on(terms: Terms, history: History, today: Date, part: Str) -> Warran
 }
 
 fn supplier_days_left(terms: Terms, history: History, today: Date, part: Str) -> Days? {
+  proved require use_known_names(terms, history.jobs)
+  claim succeeds and result == supplier_warranty_left(terms, history.jobs, today, part)
+
   fitted = try history.fitted(part)
   Days.of(terms.supplier(fitted.supplier).warranty_days - days_between(fitted.date, today))
 }

@@ -185,3 +185,10 @@ pub proof fn knows_repaired(terms: Terms, history: History) {
     history.has_repaired(part) == was_repaired_from(history.jobs, part, 0)
   }
 }
+
+pub proof fn warranted_charges_stand(terms: Terms, history: History, day: Date) {
+  require history.keeps_promises(terms)
+  claim every id: ChargeId {
+    if is_warranted(terms, history.jobs, id, day) { stands(history.jobs, id) }
+  }
+}

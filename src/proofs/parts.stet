@@ -111,3 +111,15 @@ pub proof fn claims_follow_decisions(
     }
   }
 }
+
+pub proof fn can_decide_faulty(terms: Terms, history: History, visit: Visit, finding: Finding) {
+  require use_known_names(terms, history.jobs)
+  claim if has_modest_amounts(terms, history.jobs, visit) {
+    decide_faulty(terms, history, visit.date, finding) succeeds
+  }
+}
+
+proof fn can_decide_unneeded(terms: Terms, history: History, visit: Visit, mistake: Charge) {
+  require use_known_names(terms, history.jobs), history.charges.has(mistake)
+  claim decide_unneeded(terms, visit, mistake) succeeds
+}

@@ -24,3 +24,104 @@ proof fn checks_suppliers(terms: Terms, jobs: [Job], visit: Visit, record: Job) 
   require can_follow(terms, jobs, record), rules.records_new_parts(visit.findings, record.repairs)
   claim visit.findings.all(finding => has_known_supplier(terms, finding.fix?.fitted))
 }
+
+proof fn knows_names(terms: Terms, jobs: [Job]) {
+  require fit_together(terms, jobs)
+  claim use_known_names(terms, jobs)
+}
+
+// The new job passes the checks that a later return will make of it.
+proof fn record_fits(
+  terms: Terms,
+  history: History,
+  visit: Visit,
+  bill: Bill,
+  parts: [PartDecision],
+  record: Job,
+) {
+  spec jobs = history.jobs
+
+  require history.keeps_promises(terms),
+    is_valid_visit(terms, jobs, visit),
+    use_known_names(terms, jobs)
+  require jobs.all(job => job.id != visit.id)
+  require record.id == visit.id, record.needed == visit.needed, record.credits == bill.credits
+  require record.repairs.all_distinct(repair => repair.part)
+  require rules.records_repairs(terms, jobs, visit, record.repairs),
+    rules.records_recovered(record, parts)
+  require rules.credits_once(jobs, bill.credits),
+    rules.credits_only_mistakes(terms, jobs, visit, bill.credits)
+  require rules.decides_parts(terms, jobs, visit, credited_by(bill), parts)
+  require rules.claims_once(terms, jobs, visit, credited_by(bill), record.supplier_claims)
+
+  claim if visit.findings.all(finding => has_known_supplier(terms, finding.fix?.fitted)) {
+    can_follow(terms, jobs, record)
+  }
+
+  claim if can_follow(terms, jobs, record) { use_known_names(terms, jobs + [record]) }
+
+  credits_fit(terms, jobs, visit, record)
+  claims_fit(terms, jobs, visit, credited_by(bill), record)
+  parts_fit(terms, jobs, visit, credited_by(bill), parts, record)
+  if visit.findings.all(finding => has_known_supplier(terms, finding.fix?.fitted)) {
+    repairs_fit(terms, history, visit, record)
+    unfold can_follow(terms, jobs, record)
+  }
+}
+
+proof fn credits_fit(terms: Terms, jobs: [Job], visit: Visit, record: Job) {
+  require rules.credits_once(jobs, record.credits),
+    rules.credits_only_mistakes(terms, jobs, visit, record.credits)
+  claim validity.has_valid_credits(jobs, record)
+}
+
+proof fn claims_fit(terms: Terms, jobs: [Job], visit: Visit, credited: [ChargeId], record: Job) {
+  require rules.claims_once(terms, jobs, visit, credited, record.supplier_claims)
+  claim validity.has_valid_claims(jobs, record)
+}
+
+proof fn parts_fit(
+  terms: Terms,
+  jobs: [Job],
+  visit: Visit,
+  credited: [ChargeId],
+  parts: [PartDecision],
+  record: Job,
+) {
+  require is_valid_visit(terms, jobs, visit), record.needed == visit.needed
+  require rules.decides_parts(terms, jobs, visit, credited, parts),
+    rules.records_recovered(record, parts)
+  claim validity.were_repaired(jobs, record.needed + record.recovered)
+}
+
+proof fn repairs_fit(terms: Terms, history: History, visit: Visit, record: Job) {
+  require history.keeps_promises(terms), is_valid_visit(terms, history.jobs, visit)
+  require visit.findings.all(finding => has_known_supplier(terms, finding.fix?.fitted))
+  require record.repairs.all_distinct(repair => repair.part),
+    rules.records_repairs(terms, history.jobs, visit, record.repairs)
+  claim validity.has_valid_repairs(terms, history.jobs, record)
+  claim record.repairs.all(repair => repair.covered_until is not none)
+
+  warranted_charges_stand(terms, history, visit.date)
+}
+
+proof fn bounds_split(
+  terms: Terms,
+  history: History,
+  visit: Visit,
+  bill: Bill,
+  claims: [SupplierClaim],
+) {
+  require rules.has_line_for_each(visit, bill),
+    claims.size <= visit.findings.size + history.charges.size
+  require rules.claims_once(terms, history.jobs, visit, credited_by(bill), claims)
+  claim if has_modest_amounts(terms, history.jobs, visit) {
+    bill.lines.sum(line => line.price_cents) <= most_cents * most_repairs
+      and claims.sum(claimed => claimed.cents) <= Int.max_value()
+  }
+
+  if has_modest_amounts(terms, history.jobs, visit) {
+    sum_bounds(bill.lines, line => line.price_cents, 0, most_cents)
+    sum_bounds(claims, claimed => claimed.cents, 0, 2 * most_cents)
+  }
+}

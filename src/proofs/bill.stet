@@ -1,0 +1,29 @@
+// Why a bill of modest amounts can be added up.
+part of bill
+
+proof fn bounds_credits(terms: Terms, history: History, visit: Visit, credits: [Credit]) {
+  require credits.size <= history.charges.size
+  require every credit in credits { was_paid(history.jobs, credit.charge, credit.cents) }
+  claim if has_modest_amounts(terms, history.jobs, visit) {
+    credits.sum(credit => credit.cents) <= most_cents * most_repairs
+  }
+
+  if has_modest_amounts(terms, history.jobs, visit) {
+    sum_bounds(credits, credit => credit.cents, 0, most_cents)
+  }
+}
+
+proof fn bounds_lines(terms: Terms, history: History, visit: Visit, lines: [Line]) {
+  require lines.size == visit.findings.size
+  require if has_modest_amounts(terms, history.jobs, visit) {
+    every line in lines { line.billed_cents <= most_cents }
+  }
+
+  claim if has_modest_amounts(terms, history.jobs, visit) {
+    lines.sum(line => line.billed_cents) <= most_cents * most_repairs
+  }
+
+  if has_modest_amounts(terms, history.jobs, visit) {
+    sum_bounds(lines, line => line.billed_cents, 0, most_cents)
+  }
+}
