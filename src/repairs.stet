@@ -50,6 +50,7 @@ pub fn reopen(terms: Terms, past: [Job], visit: Visit) -> Settlement {
   claim if succeeds { rules.classifies_each(terms, jobs, visit, result.bill) }
   claim if succeeds { rules.sums_up(result.verdicts, result.bill) }
   claim if succeeds { rules.bills_each(terms, jobs, visit, result.bill) }
+  claim if succeeds { rules.never_overcharges(result.bill) }
   claim if succeeds { rules.bills_nothing_covered(terms, jobs, visit, result.bill) }
   claim if succeeds {
     rules.credits_every_mistake(terms, jobs, visit, result.bill.credits)
@@ -144,7 +145,8 @@ fn record_of(
   bill: Bill,
   parts: [PartDecision],
 ) -> Job {
-  proved require rules.has_line_for_each(visit, bill)
+  proved require rules.has_line_for_each(visit, bill),
+    rules.bills_each(terms, history.jobs, visit, bill)
   proved require history.keeps_promises(terms),
     rules.classifies_each(terms, history.jobs, visit, bill)
   proved require visit.findings.all_distinct(finding => finding.part)

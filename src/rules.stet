@@ -190,6 +190,7 @@ pub spec fn records_repair(
   (verdict, reason) = diagnosis_of(terms, jobs, visit, finding)
   is_free = verdict == :warranty
   repair.part == finding.part
+    and (repair.paid_cents == 0 or not is_free)
     and repair.fitted == finding.fix?.fitted
     and repair.is_needed == (finding.cause == :damage)
     and repair.symptoms
@@ -347,6 +348,10 @@ pub spec fn is_billed_rightly(terms: Terms, jobs: [Job], visit: Visit, line: Lin
 
 pub spec fn bills_each(terms: Terms, jobs: [Job], visit: Visit, bill: Bill) -> Bool {
   every line in bill.lines { is_billed_rightly(terms, jobs, visit, line) }
+}
+
+pub spec fn never_overcharges(bill: Bill) -> Bool {
+  every line in bill.lines { line.billed_cents <= line.price_cents }
 }
 
 // Rule 5. Each claim is within its supplier's terms, for a fitted part that nothing else has

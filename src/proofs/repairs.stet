@@ -11,6 +11,7 @@ proof fn records_finding(
 ) {
   require history.keeps_promises(terms), finding.fix == some(fix), line.part == finding.part
   require (line.verdict, line.reason) == rules.diagnosis_of(terms, history.jobs, visit, finding)
+  require line.verdict != :warranty or line.billed_cents == 0
   claim if repair_of(terms, history, visit, fix, line) returns repair {
     rules.records_repair(terms, history.jobs, visit, finding, repair)
   }

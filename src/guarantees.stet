@@ -1,0 +1,103 @@
+// What a customer can count on, in their own terms. These use none of the definitions in
+// rules.stet, so a mistake in a rule that would harm a customer breaks one of them.
+part proofs/guarantees
+
+import time { Date, days_between }
+import ./bill { Bill }
+import ./facts { is_covered, jobs_on, last_day_promised, was_credited }
+import ./jobs { ChargeId, Credit, Job, Repair }
+import ./repairs { Settlement, reopen }
+import ./rules
+import ./terms { Terms }
+import ./validity { can_follow, is_valid }
+import ./visit { Finding, Visit }
+
+// The brief's case. A device has had one repair, and is back within its warranty with the same
+// symptom, which a defect in another part explains.
+pub spec fn is_same_symptom_again(
+  terms: Terms,
+  job: Job,
+  repair: Repair,
+  visit: Visit,
+  finding: Finding,
+  symptom: Text,
+) -> Bool {
+  job.device == visit.device
+    and job.repairs == [repair]
+    and visit.findings == [finding]
+    and not repair.is_needed
+    and visit.needed.is_empty()
+    and last_day_promised(terms, job, repair) is some(last_day)
+    and visit.date <= last_day
+    and repair.symptoms.has(symptom)
+    and visit.symptoms.has(symptom)
+    and finding.cause == :defect
+    and finding.part != repair.part
+    and terms.symptoms.get(symptom) is some(parts)
+    and parts.has(finding.part)
+}
+
+// Over both visits, the customer pays for just the right repair.
+pub proof fn pays_once_for_a_symptom(
+  terms: Terms,
+  job: Job,
+  repair: Repair,
+  visit: Visit,
+  finding: Finding,
+  symptom: Text,
+) {
+  require is_same_symptom_again(terms, job, repair, visit, finding, symptom)
+  claim if reopen(terms, [job], visit) returns settlement {
+    repair.paid_cents + settlement.bill.due_cents == (finding.fix?.price_cents else 0)
+  }
+
+  if reopen(terms, [job], visit) returns settlement {
+    has_one_job(terms, job, visit)
+    is_plain_mistake(terms, job, repair, visit, finding, symptom)
+    credits_one_repair(terms, job, repair, visit, settlement.bill.credits)
+    bills_one_finding(terms, job, visit, finding, settlement.bill)
+  }
+}
+
+// Once a repair has been paid for and its job kept, the same part is mended free for as long as
+// that day's terms said, whatever they say later. Only damage, or getting the money back, ends
+// that.
+pub proof fn pays_once_for_a_part(
+  terms: Terms,
+  past: [Job],
+  visit: Visit,
+  later_terms: Terms,
+  later_past: [Job],
+  later: Visit,
+  part: Text,
+) {
+  require later.device == visit.device,
+    not was_credited(later_past, ChargeId { job: visit.id, part })
+  require terms.parts.get(part) is some(sold)
+    and days_between(visit.date, later.date) <= sold.warranty_days
+  require later.findings.all(finding => finding.part != part or finding.cause != :damage)
+  claim if reopen(terms, past, visit) returns first
+      and first.bill.lines.any(line => line.part == part and line.billed_cents > 0)
+      and later_past.has(first.record)
+      and reopen(later_terms, later_past, later) returns second {
+    second.bill.lines.all(line => line.part != part or line.billed_cents == 0)
+  }
+
+  if reopen(terms, past, visit) returns first
+      and first.bill.lines.any(line => line.part == part and line.billed_cents > 0)
+      and later_past.has(first.record) {
+    records_payment(visit, first.bill, first.record, part)
+    if first.record.repairs.first_where(repair => repair.part == part and repair.paid_cents > 0)
+        is some(repair) {
+      records_warranty(
+        terms,
+        jobs_on(past, visit.device),
+        visit,
+        first.record.repairs,
+        repair,
+        later.date,
+      )
+      stays_covered(later_terms, later_past, later, first.record, repair)
+    }
+  }
+}

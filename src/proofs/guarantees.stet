@@ -1,0 +1,101 @@
+// How the guarantees follow from the rules that `reopen` claims.
+part of guarantees
+
+proof fn has_one_job(terms: Terms, job: Job, visit: Visit) {
+  require is_valid(terms, [job], visit), job.device == visit.device
+  claim jobs_on([job], visit.device) == [job]
+  claim job.credits.is_empty() and job.repairs.all(repair => repair.redoes is none)
+
+  jobs = jobs_on([job], visit.device)
+  prove jobs == [job]
+  prove can_follow(terms, jobs[..0], job)
+  prove every credit in job.credits { validity.stands(jobs[..0], credit.charge) }
+  prove job.credits.first() is none
+}
+
+proof fn is_plain_mistake(
+  terms: Terms,
+  job: Job,
+  repair: Repair,
+  visit: Visit,
+  finding: Finding,
+  symptom: Text,
+) {
+  require is_same_symptom_again(terms, job, repair, visit, finding, symptom)
+  require job.credits.is_empty(), repair.redoes is none
+  claim rules.was_mistake(terms, [job], visit, 0, repair)
+  claim rules.diagnosis_of(terms, [job], visit, finding).0 != :warranty
+  claim rules.supplier_credit(terms, [job], visit, finding.part) == 0
+
+  prove job.repairs[0] == repair and visit.findings[0] == finding
+  prove rules.shows_mistake(terms, [job], visit, 0, repair, finding)
+}
+
+proof fn credits_one_repair(
+  terms: Terms,
+  job: Job,
+  repair: Repair,
+  visit: Visit,
+  credits: [Credit],
+) {
+  require job.repairs == [repair], rules.was_mistake(terms, [job], visit, 0, repair)
+  require rules.credits_every_mistake(terms, [job], visit, credits),
+    rules.credits_once([job], credits)
+  claim credits.sum(credit => credit.cents) == repair.paid_cents
+
+  prove job.repairs[0] == repair
+  prove every credit in credits { rules.gives_back(credit, job, repair) }
+  prove credits.size >= 1
+  prove if credits.size > 1 { credits[0].charge == credits[1].charge }
+  prove credits.size == 1
+}
+
+proof fn bills_one_finding(terms: Terms, job: Job, visit: Visit, finding: Finding, bill: Bill) {
+  require visit.findings == [finding], rules.has_line_for_each(visit, bill)
+  require rules.classifies_each(terms, [job], visit, bill),
+    rules.bills_each(terms, [job], visit, bill)
+  require rules.diagnosis_of(terms, [job], visit, finding).0 != :warranty
+  require rules.supplier_credit(terms, [job], visit, finding.part) == 0
+  claim bill.lines.sum(line => line.billed_cents) == (finding.fix?.price_cents else 0)
+
+  prove bill.lines[0].billed_cents == (finding.fix?.price_cents else 0)
+}
+
+proof fn records_payment(visit: Visit, bill: Bill, record: Job, part: Text) {
+  require rules.has_line_for_each(visit, bill), rules.records_bill(record, visit, bill)
+  require rules.never_overcharges(bill)
+  require bill.lines.any(line => line.part == part and line.billed_cents > 0)
+  claim record.repairs.any(repair => repair.part == part and repair.paid_cents > 0)
+
+  repaired = bill.lines.filter(line => line.is_repaired)
+  prove repaired.any(line => line.part == part and line.billed_cents > 0)
+  prove every at, line in repaired {
+    record.repairs[at].part == line.part and record.repairs[at].paid_cents == line.billed_cents
+  }
+}
+
+proof fn records_warranty(
+  terms: Terms,
+  jobs: [Job],
+  visit: Visit,
+  repairs: [Repair],
+  repair: Repair,
+  day: Date,
+) {
+  require rules.records_repairs(terms, jobs, visit, repairs),
+    repairs.has(repair),
+    repair.paid_cents > 0
+  require terms.parts.get(repair.part) is some(sold)
+    and days_between(visit.date, day) <= sold.warranty_days
+  claim repair.covered_until is some(last_day) and day <= last_day
+}
+
+proof fn stays_covered(terms: Terms, past: [Job], visit: Visit, job: Job, repair: Repair) {
+  require past.has(job), job.device == visit.device, job.repairs.has(repair), repair.paid_cents > 0
+  require not was_credited(past, ChargeId { job: job.id, part: repair.part })
+  require repair.covered_until is some(last_day) and visit.date <= last_day
+  claim is_covered(terms, jobs_on(past, visit.device), repair.part, visit.date)
+
+  prove jobs_on(past, visit.device).has(job)
+  prove every other in jobs_on(past, visit.device) { past.has(other) }
+}
