@@ -133,6 +133,16 @@ test "if the statement is lost, the message says that the job was saved" with sc
   })
 }
 
+test "if a quote is lost, the message doesn't say that anything was saved" with scenarios {
+  with_examples(() => {
+    process = start_command("quote terms jobs visit")
+    process.close_output()
+    expect process.wait_for_exit(1m) == 3
+    expect process.stderr().starts_with("reopen: the output is incomplete")
+    expect saved_jobs().size == 1
+  })
+}
+
 test "two commands at once act as if one ran after the other" with scenarios {
   first = each("settle terms jobs visit", "quote terms jobs visit")
   second = each("settle terms jobs visit", "settle terms jobs second")

@@ -1,3 +1,4 @@
+import time { Date, days_between }
 import ./jobs { NewPart }
 import ./samples { battery_job, comeback, day, found, shop_terms }
 import ./visit { Finding }
@@ -93,6 +94,26 @@ test "a new repair's warranty is written into its record" {
 test "amounts that would overflow are refused" {
   findings = [found("port", :damage, Int.max_value()), found("screen", :damage, 1)]
   expect settle(comeback("J2", 21, findings)) fails :too_large
+}
+
+test "the largest amount is settled, though it's beyond what's proved" {
+  expect amounts_due([comeback("J2", 21, [found("port", :damage, Int.max_value())])])
+    == [Int.max_value()]
+}
+
+test "a supplier's claim or a job's value that would overflow is refused" {
+  var costly = battery_job()
+  costly.repairs[0].paid_cents = Int.max_value()
+  costly.repairs[0].fitted = NewPart { supplier: "acme", cost_cents: Int.max_value() }
+  visit = comeback("J2", 21, [found(each("battery", "port"), :defect, 1)])
+  expect reopen(shop_terms(), [costly], visit) fails :too_large
+}
+
+test "a new warranty may end on the calendar's last day, and not after it" {
+  last = days_between(day(0), Date { year: 9999, month: 12, day: 31 })
+  port = found("port", :defect, 6500)
+  expect settle(comeback("J2", last - 90, [port])).record.repairs[0].covered_until == day(last)
+  expect settle(comeback("J2", last - 89, [port])) fails :warranty_too_long("port")
 }
 
 test "each battery is claimed from its supplier once" {

@@ -1,5 +1,5 @@
 import ./repairs { reopen }
-import ./samples { battery_job, comeback, found, shop_terms }
+import ./samples { battery_job, comeback, found, job, shop_terms, sold }
 import ./visit { Finding, Visit }
 
 // Returns the statement's lines, with one space between words.
@@ -28,6 +28,25 @@ test "a credit that's more than the bill is a refund" {
 test "a line that's billed below its price says why" {
   expect lines_for(comeback("J2", 200, [found("battery", :defect, 8000)]))
     .has("battery not under warranty; less the supplier's credit 80.00 55.00")
+}
+
+test "a part that the shop broke is shown as the shop's doing" {
+  expect lines_for(comeback("J2", 21, [found("screen", :workmanship, 9000)]))
+    .has("screen caused by the shop's work 90.00 0.00")
+}
+
+test "the technician is told what to do with each fitted part" {
+  (on, finding, is_removable, advice) = each(
+    (21, found("port", :defect, 6500), true, "claim it as defective"),
+    (21, found("port", :damage, 6500), true, "scrap it"),
+    (30, found("battery", :defect, 8000), true, "take it out and send it back"),
+    (31, found("battery", :defect, 8000), true, "take it out and restock it"),
+    (21, found("battery", :defect, 8000), false, "leave it in"),
+  )
+  var visit = comeback("J2", on, [finding])
+  if is_removable { visit.removable.push("port") }
+  settlement = reopen(shop_terms(), [job("J1", 0, [sold("port", "no_charge", 6500)])], visit)
+  expect statement(settlement).lines().has("port          J1        {advice}")
 }
 
 test "a visit with no fault says so, and has no empty sections" {
