@@ -7,7 +7,9 @@ import ./facts { installed, was_claimed, was_fitted }
 import ./history { Charge, FittedPart, History }
 import ./jobs { ChargeId, Job, SupplierClaim }
 import ./money { Cents, plus }
-import ./rules { claims_once, decides_parts, fate_of, is_owed, is_right_decision, misses_no_claim }
+import ./rules {
+  claims_once, decides_parts, fate_of, is_owed, is_right_decision, misses_no_claim, replaces,
+}
 import ./terms { Terms }
 import ./validity { has_modest_amounts, use_known_names }
 import ./visit { Finding, Visit }
@@ -47,33 +49,64 @@ pub fn decide_parts(
       and not visit.findings.any(finding => finding.part == charge.id.part)
   }
 
-  prove mistakes.all_distinct(charge => charge.id)
-  prove every finding in visit.findings {
-    if has_modest_amounts(terms, history.jobs, visit) {
-      decide_faulty(terms, history, visit.date, finding) succeeds
-    }
-  } by {
-    can_decide_faulty(terms, history, visit, finding)
-  }
-
-  faulty = visit.findings.filter_map(finding => decide_faulty(terms, history, visit.date, finding))
-  prove faulty.all_distinct(decision => decision.part)
-  prove every decision in faulty { visit.findings.any(finding => finding.part == decision.part) }
-  prove every finding in visit.findings {
-    if decide_faulty(terms, history, visit.date, finding) returns some(decision) {
-      is_right_decision(terms, history.jobs, visit, credited, decision)
-    }
-  } by {
-    decides_faulty(terms, history, visit, credited, finding)
-  }
-
+  faulty = decide_all_faulty(terms, history, visit)
+  unneeded = decide_all_unneeded(terms, history, visit, mistakes)
   prove every decision in faulty {
     is_right_decision(terms, history.jobs, visit, credited, decision)
+  } by {
+    ignores_credits(terms, history.jobs, visit, credited, decision)
   }
 
-  prove every finding in visit.findings {
-    if finding.fix?.fitted is not none and installed(history.jobs, finding.part) is not none {
-      faulty.any(decision => decision.part == finding.part)
+  proof leaves_no_part_out(terms, history, visit, mistakes, faulty + unneeded)
+  faulty + unneeded
+}
+
+fn decide_all_faulty(terms: Terms, history: History, visit: Visit) -> List<PartDecision> {
+  proved require visit.findings.all_distinct(finding => finding.part)
+  proved require use_known_names(terms, history.jobs)
+  claim if has_modest_amounts(terms, history.jobs, visit) { succeeds }
+  claim if succeeds {
+    are_for_faulty(terms, history.jobs, visit, visit.findings.size, result)
+  }
+
+  var faulty = List<PartDecision>()
+  for at, finding in visit.findings {
+    invariant are_for_faulty(terms, history.jobs, visit, at, faulty)
+
+    proof can_decide_faulty(terms, history, visit, finding)
+    proof decides_faulty(terms, history, visit, [], finding)
+    if decide_faulty(terms, history, visit.date, finding) is some(decision) {
+      faulty.push(decision)
+    }
+  }
+
+  faulty
+}
+
+fn decide_all_unneeded(
+  terms: Terms,
+  history: History,
+  visit: Visit,
+  mistakes: [Charge],
+) -> List<PartDecision> {
+  spec credited = mistakes.map(charge => charge.id)
+  proved require use_known_names(terms, history.jobs), mistakes.all_distinct(charge => charge.id)
+  proved require every charge in mistakes {
+    history.charges.has(charge)
+      and not visit.findings.any(finding => finding.part == charge.id.part)
+  }
+
+  claim succeeds and result.size <= mistakes.size and result.all_distinct(decision => decision.part)
+  claim if succeeds {
+    every decision in result {
+      is_right_decision(terms, history.jobs, visit, credited, decision)
+        and not visit.findings.any(finding => finding.part == decision.part)
+    }
+  }
+
+  claim if succeeds {
+    every mistake in mistakes {
+      mistake.fitted is none or result.any(decision => decision.part == mistake.id.part)
     }
   }
 
@@ -105,8 +138,7 @@ pub fn decide_parts(
     if decide_unneeded(terms, visit, mistake) is some(decision) { unneeded.push(decision) }
   }
 
-  proof leaves_no_part_out(terms, history, visit, mistakes, faulty + unneeded)
-  faulty + unneeded
+  unneeded
 }
 
 // Returns none unless the finding's fix takes out a part that the shop fitted.
@@ -116,6 +148,13 @@ pub fn decide_faulty(
   today: Date,
   finding: Finding,
 ) -> PartDecision? {
+  claim if succeeds {
+    (result is none)
+      == (finding.fix?.fitted is none or installed(history.jobs, finding.part) is none)
+  }
+
+  claim if succeeds and result is some(decision) { decision.part == finding.part }
+
   if finding.fix?.fitted is none { return none }
   fitted = try history.fitted(finding.part)
   supplier = terms.supplier(fitted.supplier)

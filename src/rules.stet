@@ -258,7 +258,7 @@ pub spec fn adds_up(split: Split, bill: Bill, claims: [SupplierClaim]) -> Bool {
 
 pub spec fn credited_by(bill: Bill) -> [ChargeId] { bill.credits.map(credit => credit.charge) }
 
-spec fn replaces(finding: Finding, part: Text) -> Bool {
+pub spec fn replaces(finding: Finding, part: Text) -> Bool {
   finding.part == part and finding.fix?.fitted is not none
 }
 

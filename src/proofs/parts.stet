@@ -1,6 +1,41 @@
 // Why the decisions about parts are those that the rules give, and lead to the right claims.
 part of parts
 
+// Whether these are the decisions for the visit's first `count` findings.
+spec fn are_for_faulty(
+  terms: Terms,
+  jobs: [Job],
+  visit: Visit,
+  count: Int,
+  decisions: [PartDecision],
+) -> Bool {
+  decisions.size <= count
+    and decisions.all_distinct(decision => decision.part)
+    and every decision in decisions {
+      is_right_decision(terms, jobs, visit, [], decision)
+        and any at, finding in visit.findings { at < count and replaces(finding, decision.part) }
+    }
+    and every at, finding in visit.findings {
+      if at < count
+          and finding.fix?.fitted is not none
+          and installed(jobs, finding.part) is not none {
+        decisions.any(decision => decision.part == finding.part)
+      }
+    }
+}
+
+proof fn ignores_credits(
+  terms: Terms,
+  jobs: [Job],
+  visit: Visit,
+  credited: [ChargeId],
+  decision: PartDecision,
+) {
+  require is_right_decision(terms, jobs, visit, [], decision)
+  require visit.findings.any(finding => replaces(finding, decision.part))
+  claim is_right_decision(terms, jobs, visit, credited, decision)
+}
+
 proof fn decides_faulty(
   terms: Terms,
   history: History,
