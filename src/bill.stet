@@ -5,7 +5,7 @@ import ./diagnosis {
   Reason, Verdict, classify, credits_every_mistake, credits_only_mistakes, mistaken_charges,
 }
 import ./facts { was_paid }
-import ./history { Charge, History, has_cover_for_promises }
+import ./history { Charge, History }
 import ./jobs { Credit }
 import ./money { Cents, add_up }
 import ./parts { can_decide_faulty, decide_faulty }

@@ -6,7 +6,7 @@ import time { Date, days_between }
 import ./bill { Bill }
 import ./facts { is_covered, jobs_on, last_day_promised, was_credited }
 import ./jobs { ChargeId, Credit, Job, Repair }
-import ./repairs { Settlement, reopen }
+import ./repairs { reopen }
 import ./rules
 import ./terms { Terms }
 import ./validity { can_follow, is_valid }

@@ -13,7 +13,7 @@ import ./refusal { Refusal }
 import ./terms { Terms }
 import ./validity {
   can_follow, fit_together, has_sound_records, has_valid_claims, has_valid_credits,
-  has_valid_repairs, stands, were_repaired,
+  has_valid_repairs, stands,
 }
 
 pub type History {
@@ -219,7 +219,6 @@ pub fn History.of(terms: Terms, shop_jobs: [Job], device: Str) -> History {
   )
   for at, job in jobs {
     invariant history.jobs == jobs[..at]
-    invariant every i in 0..at { can_follow(terms, jobs[..i], jobs[i]) }
 
     history = history.with_job(terms, job)
   }
@@ -295,7 +294,6 @@ fn History.check(self, terms: Terms, job: Job) {
   @check_repairs(terms, job)
   @check_credits(job)
   @check_claims(job)
-  proof knows_repaired(terms, self)
   for part in job.needed + job.recovered {
     if not @has_repaired(part) { fail Refusal.never_repaired(job.id, part) }
   }
@@ -358,6 +356,7 @@ fn History.standing_charge(self, job: Job, id: ChargeId) -> read Charge {
 }
 
 fn new_charge(terms: Terms, job: Job, repair: Repair, position: Int) -> Charge {
+  claim succeeds == (last_day_promised(terms, job, repair) is not none)
   claim if succeeds {
     last_day_promised(terms, job, repair) == some(result.covered_until)
   }
@@ -376,6 +375,7 @@ fn new_charge(terms: Terms, job: Job, repair: Repair, position: Int) -> Charge {
 
 // Returns the charge as a later job leaves it.
 fn Charge.after(self, terms: Terms, job: Job, position: Int) -> Charge {
+  claim succeeds or job.repairs.any(repair => last_day_promised(terms, job, repair) is none)
   claim if succeeds { result.id == @id and @covered_until <= result.covered_until }
   claim if succeeds {
     result.covered_until == @covered_until or promises(terms, job, @id, result.covered_until)
@@ -404,6 +404,7 @@ fn Charge.after(self, terms: Terms, job: Job, position: Int) -> Charge {
 }
 
 fn promised_until(terms: Terms, job: Job, repair: Repair) -> Date {
+  claim succeeds == (last_day_promised(terms, job, repair) is not none)
   claim if succeeds { last_day_promised(terms, job, repair) == some(result) }
 
   repair.covered_until

@@ -3,7 +3,7 @@ part proofs/parts
 
 import time { Date, days_between }
 import ./diagnosis { mistaken_charges }
-import ./facts { installed, was_claimed, was_fitted }
+import ./facts { installed, was_claimed }
 import ./history { Charge, FittedPart, History }
 import ./jobs { ChargeId, Job, SupplierClaim }
 import ./money { Cents, plus }
@@ -53,8 +53,6 @@ pub fn decide_parts(
   unneeded = decide_all_unneeded(terms, history, visit, mistakes)
   prove every decision in faulty {
     is_right_decision(terms, history.jobs, visit, credited, decision)
-  } by {
-    ignores_credits(terms, history.jobs, visit, credited, decision)
   }
 
   proof leaves_no_part_out(terms, history, visit, mistakes, faulty + unneeded)
@@ -121,8 +119,6 @@ fn decide_all_unneeded(
 
   var unneeded = List<PartDecision>()
   for at, mistake in mistakes {
-    invariant unneeded.size <= at
-    invariant unneeded.all_distinct(decision => decision.part)
     invariant every decision in unneeded {
       is_right_decision(terms, history.jobs, visit, credited, decision) and any i in 0..at {
         mistakes[i].id.part == decision.part and mistakes[i].fitted is not none

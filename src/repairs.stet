@@ -4,7 +4,7 @@ part proofs/repairs
 import json { Json }
 import ./bill { Bill, Line, revise_bill }
 import ./diagnosis { Verdict, mistaken_charges }
-import ./facts { installed, jobs_on }
+import ./facts { jobs_on }
 import ./history {
   History, finds_latest_cover, has_cover_for_promises, knows_cover, warranted_charges_stand,
 }

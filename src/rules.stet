@@ -5,7 +5,7 @@ import ./bill { Bill, Line }
 import ./diagnosis { Reason, Verdict }
 import ./facts {
   Installed, charge_behind, has_any_cover, installed, is_covered, is_latest_cover, is_warranted,
-  was_claimed, was_credited, was_fitted, was_needed, was_paid, was_repaired_from,
+  was_claimed, was_credited, was_needed, was_paid, was_repaired_from,
 }
 import ./history { FittedPart }
 import ./jobs { ChargeId, Credit, Job, Repair, SupplierClaim }

@@ -2,7 +2,7 @@
 import ./facts {
   charge_behind, jobs_on, last_day_promised, was_credited, was_paid, was_repaired_from,
 }
-import ./jobs { ChargeId, Job, NewPart, Repair, SupplierClaim }
+import ./jobs { ChargeId, Job, NewPart, SupplierClaim }
 import ./terms { Terms }
 import ./visit { Visit }
 

@@ -1,7 +1,7 @@
 // What the technician reports when a device comes back.
 import json { Json }
 import time { Date }
-import ./history { History, first_repeat, knows_repaired }
+import ./history { History, first_repeat }
 import ./jobs { NewPart }
 import ./money { Cents }
 import ./refusal { Refusal }
@@ -59,7 +59,6 @@ pub fn Visit.check(self, terms: Terms, history: History) {
   }
 
   for finding in @findings { _ = terms.part(finding.part) }
-  proof knows_repaired(terms, history)
   for part in @needed + @removable {
     if not history.has_repaired(part) { fail Refusal.never_repaired(@id, part) }
   }

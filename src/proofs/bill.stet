@@ -7,10 +7,6 @@ proof fn bounds_credits(terms: Terms, history: History, visit: Visit, credits: [
   claim if has_modest_amounts(terms, history.jobs, visit) {
     credits.sum(credit => credit.cents) <= most_cents * most_repairs
   }
-
-  if has_modest_amounts(terms, history.jobs, visit) {
-    sum_bounds(credits, credit => credit.cents, 0, most_cents)
-  }
 }
 
 proof fn bounds_lines(terms: Terms, history: History, visit: Visit, lines: [Line]) {
@@ -21,9 +17,5 @@ proof fn bounds_lines(terms: Terms, history: History, visit: Visit, lines: [Line
 
   claim if has_modest_amounts(terms, history.jobs, visit) {
     lines.sum(line => line.billed_cents) <= most_cents * most_repairs
-  }
-
-  if has_modest_amounts(terms, history.jobs, visit) {
-    sum_bounds(lines, line => line.billed_cents, 0, most_cents)
   }
 }

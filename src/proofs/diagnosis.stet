@@ -76,7 +76,6 @@ pub proof fn credits_only_mistakes(
     if history.charges.first_where(
       charge => refunds(credit, charge) and is_mistaken(terms, history, visit, charge)
     ) is some(charge) {
-      prove charge.is_from(history.jobs)
       repairs = history.jobs[charge.sold_in].repairs
       if repairs.first_where(repair => charge.is_for(history.jobs, charge.sold_in, repair))
           is some(repair) {
@@ -120,10 +119,5 @@ proof fn finds_overlooked(
       is some(charge) {
     prove history.charges.has(charge) and is_mistaken(terms, history, visit, charge)
     prove charge.is_from(history.jobs)
-    prove any repair in history.jobs[charge.sold_in].repairs {
-      shows_mistake(terms, history.jobs, visit, charge.sold_in, repair, finding)
-    }
-
-    prove was_overlooked(terms, history.jobs, visit, finding)
   }
 }

@@ -26,9 +26,6 @@ proof fn is_plain_mistake(
   claim rules.was_mistake(terms, [job], visit, 0, repair)
   claim rules.diagnosis_of(terms, [job], visit, finding).0 != :warranty
   claim rules.supplier_credit(terms, [job], visit, finding.part) == 0
-
-  prove job.repairs[0] == repair and visit.findings[0] == finding
-  prove rules.shows_mistake(terms, [job], visit, 0, repair, finding)
 }
 
 proof fn credits_one_repair(
@@ -42,12 +39,6 @@ proof fn credits_one_repair(
   require rules.credits_every_mistake(terms, [job], visit, credits),
     rules.credits_once([job], credits)
   claim credits.sum(credit => credit.cents) == repair.paid_cents
-
-  prove job.repairs[0] == repair
-  prove every credit in credits { rules.gives_back(credit, job, repair) }
-  prove credits.size >= 1
-  prove if credits.size > 1 { credits[0].charge == credits[1].charge }
-  prove credits.size == 1
 }
 
 proof fn bills_one_finding(terms: Terms, job: Job, visit: Visit, finding: Finding, bill: Bill) {
@@ -57,8 +48,6 @@ proof fn bills_one_finding(terms: Terms, job: Job, visit: Visit, finding: Findin
   require rules.diagnosis_of(terms, [job], visit, finding).0 != :warranty
   require rules.supplier_credit(terms, [job], visit, finding.part) == 0
   claim bill.lines.sum(line => line.billed_cents) == (finding.fix?.price_cents else 0)
-
-  prove bill.lines[0].billed_cents == (finding.fix?.price_cents else 0)
 }
 
 proof fn records_payment(visit: Visit, bill: Bill, record: Job, part: Text) {
@@ -66,12 +55,6 @@ proof fn records_payment(visit: Visit, bill: Bill, record: Job, part: Text) {
   require rules.never_overcharges(bill)
   require bill.lines.any(line => line.part == part and line.billed_cents > 0)
   claim record.repairs.any(repair => repair.part == part and repair.paid_cents > 0)
-
-  repaired = bill.lines.filter(line => line.is_repaired)
-  prove repaired.any(line => line.part == part and line.billed_cents > 0)
-  prove every at, line in repaired {
-    record.repairs[at].part == line.part and record.repairs[at].paid_cents == line.billed_cents
-  }
 }
 
 proof fn records_warranty(

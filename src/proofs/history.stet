@@ -157,9 +157,6 @@ pub proof fn finds_latest_cover(terms: Terms, history: History, part: Text, day:
   knows_warranties(terms, history, day)
   if history.cover(part, day) is some(charge) {
     prove charge.is_from(history.jobs)
-    prove every other in history.charges {
-      if other.id.part == part and other.is_under_warranty(day) { other.sold_in <= charge.sold_in }
-    }
 
     prove every at, job in history.jobs {
       if is_warranted(terms, history.jobs, ChargeId { job: job.id, part }, day) {
@@ -176,13 +173,6 @@ proof fn has_charge_for_warranty(terms: Terms, history: History, at: Int, part: 
   require is_warranted(terms, history.jobs, ChargeId { job: history.jobs[at].id, part }, day)
   claim any charge in history.charges {
     charge.sold_in == at and charge.id.part == part and charge.is_under_warranty(day)
-  }
-}
-
-pub proof fn knows_repaired(terms: Terms, history: History) {
-  require history.keeps_promises(terms)
-  claim every part: Text {
-    history.has_repaired(part) == was_repaired_from(history.jobs, part, 0)
   }
 }
 

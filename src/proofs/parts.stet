@@ -24,18 +24,6 @@ spec fn are_for_faulty(
     }
 }
 
-proof fn ignores_credits(
-  terms: Terms,
-  jobs: [Job],
-  visit: Visit,
-  credited: [ChargeId],
-  decision: PartDecision,
-) {
-  require is_right_decision(terms, jobs, visit, [], decision)
-  require visit.findings.any(finding => replaces(finding, decision.part))
-  claim is_right_decision(terms, jobs, visit, credited, decision)
-}
-
 proof fn decides_faulty(
   terms: Terms,
   history: History,

@@ -63,10 +63,8 @@ proof fn record_fits(
 
   credits_fit(terms, jobs, visit, record)
   claims_fit(terms, jobs, visit, credited_by(bill), record)
-  parts_fit(terms, jobs, visit, credited_by(bill), parts, record)
   if visit.findings.all(finding => has_known_supplier(terms, finding.fix?.fitted)) {
     repairs_fit(terms, history, visit, record)
-    unfold can_follow(terms, jobs, record)
   }
 }
 
@@ -79,20 +77,6 @@ proof fn credits_fit(terms: Terms, jobs: [Job], visit: Visit, record: Job) {
 proof fn claims_fit(terms: Terms, jobs: [Job], visit: Visit, credited: [ChargeId], record: Job) {
   require rules.claims_once(terms, jobs, visit, credited, record.supplier_claims)
   claim validity.has_valid_claims(jobs, record)
-}
-
-proof fn parts_fit(
-  terms: Terms,
-  jobs: [Job],
-  visit: Visit,
-  credited: [ChargeId],
-  parts: [PartDecision],
-  record: Job,
-) {
-  require is_valid_visit(terms, jobs, visit), record.needed == visit.needed
-  require rules.decides_parts(terms, jobs, visit, credited, parts),
-    rules.records_recovered(record, parts)
-  claim validity.were_repaired(jobs, record.needed + record.recovered)
 }
 
 proof fn repairs_fit(terms: Terms, history: History, visit: Visit, record: Job) {
@@ -122,7 +106,6 @@ proof fn bounds_split(
   }
 
   if has_modest_amounts(terms, history.jobs, visit) {
-    sum_bounds(bill.lines, line => line.price_cents, 0, most_cents)
     sum_bounds(claims, claimed => claimed.cents, 0, 2 * most_cents)
   }
 }
