@@ -13,6 +13,9 @@ SPEC.md is a short brief. These are the choices that the owner is likeliest to w
   price of the repair, so that the shop isn't paid twice for one part.
 - **Does reporting a fault hold its warranty open?** No. Cover is judged on the visit's date, so if
   the repair has to wait for a part, settle it later under the date that the device came back.
+- **Which of two covered repairs of one part does free work redo?** The later. If that was labor
+  only and is then credited, the free part can come out, though the earlier repair paid for a part.
+  The earlier warranty still runs, and the part stays in unless it's listed as `removable`.
 
 ## Rules that must always hold
 1. A customer never pays twice for the same covered fault.
@@ -40,6 +43,7 @@ Credits
 Parts and suppliers
 - A part is claimed as defective only if it failed by itself and is replaced. The claim is its cost
   and the supplier's `labor_cents`, and is counted as paid.
+- Suppliers' terms are today's, and not those of the day that the part was fitted.
 - An unneeded part comes out only if it's reusable and listed as `removable`. It goes back to its
   supplier if that's in time and worth more than the fee, and is otherwise restocked.
 - The shop's share is negative if suppliers pay more than the shop gives up. Restocked parts don't
@@ -49,6 +53,9 @@ Input
 - Amounts are in one currency, and include any tax.
 - An unknown device, part, symptom, supplier or JSON field is refused, and so is a visit that's dated
   before the device's latest job, or whose id is already a job's.
+- A total that's too large for 64 bits is refused, and so is a warranty that ends after 9999.
+- A past supplier claim has to name a part that was fitted, but isn't checked against the supplier's
+  terms or the other past claims.
 - Jobs of one day are taken in the order that they're listed.
 - Only the returning device's jobs are checked against the terms and each other.
 - `settle` rewrites the file of jobs in its own layout, and changes no earlier job's meaning.

@@ -1,6 +1,6 @@
 import time { Date, days_between }
 import ./jobs { NewPart }
-import ./samples { battery_job, comeback, day, found, shop_terms }
+import ./samples { battery_job, comeback, day, found, job, shop_terms, sold }
 import ./visit { Finding }
 
 // Settles each visit in turn, after the battery job, and returns the settlements.
@@ -136,6 +136,18 @@ test "a recovered part can't be claimed later" {
   ])
   expect settlements[1].record.recovered == ["port"]
   expect settlements[2].parts.all(decision => decision.part != "port")
+}
+
+test "of two covered repairs of a part, free work redoes the later, and its part goes with that" {
+  labor = Repair { ..sold("port", "no_charge", 900), fitted: none }
+  var past: List<Job> = [job("J1", 0, [sold("port", "drains", 6500)]), job("J2", 5, [labor])]
+  past.push(reopen(shop_terms(), past, comeback("J3", 10, [found("port", :defect, 6500)])).record)
+  expect past[2].repairs[0].redoes == "J2"
+
+  visit = Visit { ..comeback("J4", 20, [found("battery", :defect, 8000)]), removable: ["port"] }
+  settlement = reopen(shop_terms(), past, visit)
+  expect settlement.bill.credited_cents == 900 and settlement.record.recovered == ["port"]
+  expect settlement.warranties[0].covered_until == day(90)
 }
 
 // Returns the value, and then the customer's, the suppliers' and the shop's shares.
