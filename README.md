@@ -68,27 +68,50 @@ explained in src/terms.stet, src/jobs.stet and src/visit.stet.
     }
 
 ## What's proved
-These hold for every settlement that `reopen` returns, given the device's past jobs that it was
-passed. src/rules.stet states them.
-- A fault in a part that's under the shop's warranty is billed nothing, unless it's damage.
-- Each credit is for just what was paid for a past repair, which no past job and no other credit on
-  the bill has credited. A bill with a mistaken diagnosis on it has a credit.
-- Damage is billed at its full price, and a visit that finds only damage earns no credit.
+The proofs are about `reopen`, for any terms and for past jobs in any order.
+
+**What a customer can count on** (src/guarantees.stet):
+- In the brief's case, of one repair and then the same symptom from another part within its
+  warranty, they pay over both visits for just the right repair, unless the first was `needed`.
+- Once they've paid for a repair on a return, that part is mended free for as long as that day's
+  terms said, whatever the terms say later, unless it's damaged or the repair was credited.
+
+**Every settlement follows the rules** (src/rules.stet, in the words of src/facts.stet):
+- Each fault gets the verdict and the reason that the table above and NOTES.md give.
+- Warranty work is free, and damage is billed in full. Other work is billed at its price, less what
+  a supplier pays for the part that it replaces, and never below nothing.
+- Every mistaken repair is credited, and no other. Each credit is for just what was paid, and no
+  past job or other credit on the bill has credited that repair.
 - The customer's, the suppliers' and the shop's shares add up to the job's value. The customer's is
   what they had paid for the credited repairs plus what's due, and the suppliers' is their claims.
-- Each supplier claim is for a part that the shop fitted and hasn't claimed before, within that
-  supplier's period and for the amount that its terms give.
-- No part's warranty is reported as shorter than a job promised, unless that repair was credited.
-- The new job records the same payments, credits and claims as the settlement.
+- Each fitted part that's replaced or wasn't needed is claimed, scrapped, returned, restocked or
+  left in, as NOTES.md says.
+- Suppliers are asked for all that their terms allow, and nothing else. A claim is for the part
+  that's in the device, which nothing has claimed before. A defective part is being replaced, and a
+  returned one is reusable, removable and from a repair that this visit credits.
+- Each warranty that's reported has just the days that are left of the shop's and the supplier's,
+  and no part that the shop still covers is left out.
+- The new job records the visit's payments, credits, claims, and needed and recovered parts. Each of
+  its repairs has the right part, symptoms and warranty, is marked as needed just if it mends
+  damage, and names the repair that it redoes.
+
+**Which returns are settled** (src/validity.stet):
+- Input that isn't valid is refused, such as an unknown name, a repeated job, or a past job on the
+  device that credits the wrong amount or credits a charge again.
+- Valid input isn't refused. That's proved for amounts of up to 10^12 cents each, up to a million
+  findings and a million past repairs on the device, and warranties that end by the year 9999.
+
+The proofs take the past jobs and the findings as true, so the caller has to keep each new job. They
+say nothing about a call that panics or runs out of memory.
 
 ## What's only tested
-- Which repairs count as mistaken, that other new faults are billed, that the shop's own breakages
-  are free, that no claim or recovery is missed, and the exact days of warranty left. Generated
-  lifetimes of a phone are compared with a plain model.
-- Which input is refused. Unknown names, repeated jobs and records that contradict each other are
-  checked for on every call.
-- The command: reading the files, the printed statement, and that `settle` saves all or nothing and
-  takes turns with other runs.
+- That `reopen` doesn't panic, the order of a settlement's credits, parts and claims, and that each
+  repaired part is listed once among the warranties, even when the shop's has ended. Generated
+  lifetimes of several devices are compared with a plain model, with terms that change between
+  visits and jobs that are listed out of order.
+- Which reason a refusal gives, and amounts beyond the bounds above.
+- The command: reading the files, the printed statement and JSON, and that `settle` saves the new
+  job, saves all or nothing and takes turns with other runs.
 
 A million past jobs take under 3 seconds and 1.5 GB. The time grows with the square of one device's
 jobs: 2,000 on one phone take a fraction of a second, and 20,000 take half a minute.

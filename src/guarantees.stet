@@ -1,5 +1,5 @@
-// What a customer can count on, in their own terms. These use none of the definitions in
-// rules.stet, so a mistake in a rule that would harm a customer breaks one of them.
+// What a customer can count on, in their own terms. The claims use none of the definitions in
+// rules.stet, so they also catch a mistake that a rule shares with the code.
 part proofs/guarantees
 
 import time { Date, days_between }
