@@ -1,5 +1,5 @@
 import time { Date, days_between }
-import ./jobs { NewPart }
+import ./jobs { Credit, NewPart }
 import ./samples { battery_job, comeback, day, found, job, shop_terms, sold }
 import ./visit { Finding }
 
@@ -84,6 +84,27 @@ test "a visit with no fault found costs nothing" {
 test "a visit can't be settled twice" {
   visit = comeback("J2", 21, [found("port", :defect, 6500)])
   expect settle_all([visit, visit]) fails :repeated_job("J2")
+}
+
+test "a credit, a claim or free work that's entered under another device isn't passed over" {
+  credit = Credit { charge: ChargeId { job: "J1", part: "battery" }, cents: 8000 }
+  claimed = SupplierClaim {
+    supplier: "acme",
+    part: "battery",
+    fitted_in: "J1",
+    ground: :defective,
+    cents: 2500,
+  }
+
+  redone = Repair { ..sold("battery", "no_charge", 0), redoes: "J1" }
+  empty = Job { ..job("T1", 170, []), device: "tablet" }
+  (misfiled, on, part) = each(
+    (Job { ..empty, credits: [credit] }, 171, "port"),
+    (Job { ..empty, supplier_claims: [claimed] }, 171, "battery"),
+    (Job { ..empty, repairs: [redone] }, 190, "battery"),
+  )
+  visit = comeback("J2", on, [found(part, :defect, 6500)])
+  expect reopen(shop_terms(), [battery_job(), misfiled], visit) fails _
 }
 
 test "a new repair's warranty is written into its record" {
