@@ -61,7 +61,7 @@ pub fn reopen(terms: Terms, past: [Job], visit: Visit) -> Settlement {
   }
 
   claim if succeeds { rules.credits_when_mistaken(result.bill) }
-  claim if succeeds { rules.credits_once(jobs, result.bill.credits) }
+  claim if succeeds { rules.credits_once(past, result.bill.credits) }
   claim if succeeds { rules.records_bill(result.record, visit, result.bill) }
   claim if succeeds {
     rules.records_repairs(terms, jobs, visit, result.record.repairs)
@@ -86,6 +86,7 @@ pub fn reopen(terms: Terms, past: [Job], visit: Visit) -> Settlement {
     rules.misses_no_claim(terms, jobs, visit, credited_by(result.bill), result.supplier_claims)
   }
 
+  claim if succeeds { rules.repeats_no_claim(past, result.supplier_claims) }
   claim if succeeds { result.record.supplier_claims == result.supplier_claims }
   claim if succeeds {
     rules.keeps_warranties(terms, jobs + [result.record], visit.date, result.warranties)

@@ -369,6 +369,11 @@ pub spec fn claims_once(
   }
 }
 
+// Rule 5. None of the shop's jobs, on any device, has claimed the same part.
+pub spec fn repeats_no_claim(past: [Job], claims: [SupplierClaim]) -> Bool {
+  every claimed in claims { not was_claimed(past, claimed.part, claimed.fitted_in) }
+}
+
 pub spec fn misses_no_claim(
   terms: Terms,
   jobs: [Job],
