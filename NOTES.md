@@ -57,5 +57,6 @@ Input
 - A past supplier claim has to name a part that was fitted, but isn't checked against the supplier's
   terms or the other past claims.
 - Jobs of one day are taken in the order that they're listed.
-- Only the returning device's jobs are checked against the terms and each other.
+- Only the returning device's jobs are checked against the terms and each other. But a return is
+  refused while a job on another device credits, claims for or redoes one of them.
 - `settle` rewrites the file of jobs in its own layout, and changes no earlier job's meaning.

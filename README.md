@@ -81,7 +81,7 @@ The proofs are about `reopen`, for any terms and for past jobs in any order.
 - Warranty work is free, and damage is billed in full. Other work is billed at its price, less what
   a supplier pays for the part that it replaces, and never below nothing.
 - Every mistaken repair is credited, and no other. Each credit is for just what was paid, and no
-  past job or other credit on the bill has credited that repair.
+  past job, on any device, or other credit on the bill has credited that repair.
 - The customer's, the suppliers' and the shop's shares add up to the job's value. The customer's is
   what they had paid for the credited repairs plus what's due, and the suppliers' is their claims.
 - Each fitted part that's replaced or wasn't needed is claimed, scrapped, returned, restocked or
@@ -96,8 +96,9 @@ The proofs are about `reopen`, for any terms and for past jobs in any order.
   damage, and names the repair that it redoes.
 
 **Which returns are settled** (src/validity.stet):
-- Input that isn't valid is refused, such as an unknown name, a repeated job, or a past job on the
-  device that credits the wrong amount or credits a charge again.
+- Input that isn't valid is refused, such as an unknown name, a repeated job, a past job on the
+  device that credits the wrong amount or credits a charge again, or a job on another device that
+  credits, claims for or redoes one of this device's.
 - Valid input isn't refused. That's proved for amounts of up to 10^12 cents each, up to a million
   findings and a million past repairs on the device, and warranties that end by the year 9999.
 

@@ -12,8 +12,8 @@ import ./money { Cents }
 import ./refusal { Refusal }
 import ./terms { Terms }
 import ./validity {
-  can_follow, fit_together, has_sound_records, has_valid_claims, has_valid_credits,
-  has_valid_repairs, stands,
+  can_follow, fit_together, has_none_misfiled, has_sound_records, has_valid_claims,
+  has_valid_credits, has_valid_repairs, refers_to, stands,
 }
 
 pub type History {
@@ -203,11 +203,14 @@ pub proof fn has_cover_for_promises(terms: Terms, history: History) {
 // The jobs may be in any order, but those of one day are taken as they're listed.
 pub fn History.of(terms: Terms, shop_jobs: [Job], device: Str) -> History {
   claim succeeds
-    == (shop_jobs.all_distinct(job => job.id) and fit_together(terms, jobs_on(shop_jobs, device)))
+    == (shop_jobs.all_distinct(job => job.id)
+      and has_none_misfiled(shop_jobs, device)
+      and fit_together(terms, jobs_on(shop_jobs, device)))
   claim if succeeds { result.jobs == jobs_on(shop_jobs, device) }
   claim if succeeds { result.keeps_promises(terms) }
 
   if first_repeat(shop_jobs.map(job => job.id)) is some(id) { fail Refusal.repeated_job(id) }
+  check_other_devices(shop_jobs, device)
 
   var history = History {}
   jobs = shop_jobs.filter(job => job.device == device).sorted_by(job => job.date)
@@ -224,6 +227,31 @@ pub fn History.of(terms: Terms, shop_jobs: [Job], device: Str) -> History {
   }
 
   history
+}
+
+// A credit or a claim that's entered under another device would be missed, and so be made again.
+fn check_other_devices(shop_jobs: [Job], device: Str) {
+  claim succeeds == has_none_misfiled(shop_jobs, device)
+
+  own_ids = Set.of(shop_jobs.filter(job => job.device == device).map(job => Text(job.id)))
+  prove every own in shop_jobs { own.device != device or own_ids.has(own.id) }
+  for job in shop_jobs {
+    if job.device != device and first_named(job, own_ids) is some(id) {
+      fail Refusal.other_device(job.id, id)
+    }
+  }
+}
+
+// Returns one of the jobs in `ids` whose work `job` credits, claims for or redoes.
+fn first_named(job: Job, ids: Set<Text>) -> Text? {
+  claim if result is some(id) { ids.has(id) and refers_to(job, id) }
+  claim if result is none {
+    every id: Text { not (ids.has(id) and refers_to(job, id)) }
+  }
+
+  job.credits.first_where(credit => ids.has(credit.charge.job))?.charge.job
+    else job.supplier_claims.first_where(claimed => ids.has(claimed.fitted_in))?.fitted_in
+    else job.repairs.first_where(repair => repair.redoes is some(id) and ids.has(id))?.redoes
 }
 
 // Returns the latest charge whose warranty covers `part` today.

@@ -14,6 +14,7 @@ pub type Refusal =
   | unknown_charge(job: Text, ChargeId)
   | already_credited(job: Text, ChargeId)
   | wrong_credit(job: Text, ChargeId)
+  | other_device(job: Text, named: Text)
   | unknown_device(Text)
   | out_of_order(job: Text, latest: Text)
   | too_large
@@ -33,6 +34,7 @@ Refusal is Shown {
       :unknown_charge(job, charge) => "job {job} names {charge}, which isn't an earlier charge"
       :already_credited(job, charge) => "job {job} names {charge}, which was already credited"
       :wrong_credit(job, charge) => "job {job}'s credit isn't what was paid for {charge}"
+      :other_device(job, named) => "job {job} names job {named}, which is on another device"
       :unknown_device(device) => "there's no past job on device {device}"
       :out_of_order(job, latest) => "job {job} is dated before job {latest} on the same device"
       :too_large => "the amounts are too large to add up"

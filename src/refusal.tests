@@ -17,6 +17,7 @@ test "a refusal says which job and which part are at fault" {
       "job J2 names the port of job J1, which was already credited",
     ),
     (:wrong_credit("J2", charge), "job J2's credit isn't what was paid for the port of job J1"),
+    (:other_device("T1", "J1"), "job T1 names job J1, which is on another device"),
     (:out_of_order("J2", "J1"), "job J2 is dated before job J1 on the same device"),
     (:too_large, "the amounts are too large to add up"),
   ]

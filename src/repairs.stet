@@ -15,8 +15,8 @@ import ./rules { credited_by }
 import ./split { Split }
 import ./terms { Terms }
 import ./validity {
-  can_follow, fit_together, fits_calendar, has_known_supplier, has_modest_amounts, is_valid,
-  is_valid_visit, most_cents, most_repairs, use_known_names,
+  can_follow, fit_together, fits_calendar, has_known_supplier, has_modest_amounts,
+  has_none_misfiled, is_valid, is_valid_visit, most_cents, most_repairs, use_known_names,
 }
 import ./visit { Finding, Fix, Visit }
 import ./warranties { Warranty, remaining_warranties }
@@ -114,6 +114,7 @@ pub fn reopen(terms: Terms, past: [Job], visit: Visit) -> Settlement {
     parts,
     record.supplier_claims,
   )
+  proof sees_whole_shop(terms, past, visit, bill, record.supplier_claims)
   proof record_fits(terms, history, visit, bill, parts, record)
   proof bounds_split(terms, history, visit, bill, record.supplier_claims)
   history_after = history.with_job(terms, record)

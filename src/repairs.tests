@@ -104,7 +104,7 @@ test "a credit, a claim or free work that's entered under another device isn't p
     (Job { ..empty, repairs: [redone] }, 190, "battery"),
   )
   visit = comeback("J2", on, [found(part, :defect, 6500)])
-  expect reopen(shop_terms(), [battery_job(), misfiled], visit) fails _
+  expect reopen(shop_terms(), [battery_job(), misfiled], visit) fails :other_device("T1", "J1")
 }
 
 test "a new repair's warranty is written into its record" {

@@ -11,6 +11,7 @@ pub spec fn is_valid(terms: Terms, past: [Job], visit: Visit) -> Bool {
   lists_every_part(terms)
     and past.all_distinct(job => job.id)
     and past.all(job => job.id != visit.id)
+    and has_none_misfiled(past, visit.device)
     and fit_together(terms, jobs)
     and is_valid_visit(terms, jobs, visit)
     and visit.findings.all(finding => has_known_supplier(terms, finding.fix?.fitted))
@@ -32,6 +33,22 @@ pub spec fn is_valid_visit(terms: Terms, jobs: [Job], visit: Visit) -> Bool {
     and visit.findings.all_distinct(finding => finding.part)
     and visit.findings.all(finding => terms.parts.has(finding.part))
     and were_repaired(jobs, visit.needed + visit.removable)
+}
+
+// Whether the device's jobs are credited, claimed for and redone only by each other.
+pub spec fn has_none_misfiled(past: [Job], device: Str) -> Bool {
+  opaque
+  every job in past {
+    every own in past {
+      if own.device == device and job.device != device { not refers_to(job, own.id) }
+    }
+  }
+}
+
+pub spec fn refers_to(job: Job, id: Text) -> Bool {
+  job.credits.any(credit => credit.charge.job == id)
+    or job.supplier_claims.any(claimed => claimed.fitted_in == id)
+    or job.repairs.any(repair => repair.redoes == id)
 }
 
 pub spec fn fit_together(terms: Terms, jobs: [Job]) -> Bool {

@@ -26,6 +26,26 @@ proof fn checks_suppliers(terms: Terms, jobs: [Job], visit: Visit, record: Job) 
   claim visit.findings.all(finding => has_known_supplier(terms, finding.fix?.fitted))
 }
 
+// What the device's own jobs haven't credited or claimed, no other job has.
+proof fn sees_whole_shop(
+  terms: Terms,
+  past: [Job],
+  visit: Visit,
+  bill: Bill,
+  claims: [SupplierClaim],
+) {
+  spec jobs = jobs_on(past, visit.device)
+
+  require has_none_misfiled(past, visit.device), rules.credits_once(jobs, bill.credits)
+  require rules.claims_once(terms, jobs, visit, credited_by(bill), claims)
+
+  claim rules.credits_once(past, bill.credits)
+  claim rules.repeats_no_claim(past, claims)
+
+  prove every job in jobs { past.has(job) and job.device == visit.device }
+  prove every job in past { job.device != visit.device or jobs.has(job) }
+}
+
 proof fn knows_names(terms: Terms, jobs: [Job]) {
   require fit_together(terms, jobs)
   claim use_known_names(terms, jobs)
