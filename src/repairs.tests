@@ -159,16 +159,50 @@ test "a recovered part can't be claimed later" {
   expect settlements[2].parts.all(decision => decision.part != "port")
 }
 
-test "of two covered repairs of a part, free work redoes the later, and its part goes with that" {
-  labor = Repair { ..sold("port", "no_charge", 900), fitted: none }
-  var past: List<Job> = [job("J1", 0, [sold("port", "drains", 6500)]), job("J2", 5, [labor])]
-  past.push(reopen(shop_terms(), past, comeback("J3", 10, [found("port", :defect, 6500)])).record)
-  expect past[2].repairs[0].redoes == "J2"
+// After the `earlier` jobs the port is replaced free, and then the battery turns out to be at
+// fault.
+fn after_free_port(earlier: [Job], on: Int) -> Settlement {
+  free = reopen(shop_terms(), earlier, comeback("J3", on, [found("port", :defect, 6500)]))
+  expect free.bill.due_cents == 0
 
-  visit = Visit { ..comeback("J4", 20, [found("battery", :defect, 8000)]), removable: ["port"] }
-  settlement = reopen(shop_terms(), past, visit)
+  visit = comeback("J4", on + 10, [found("battery", :defect, 8000)])
+  reopen(shop_terms(), earlier + [free.record], Visit { ..visit, removable: ["port"] })
+}
+
+fn port_labor(symptom: Str) -> Repair { Repair { ..sold("port", symptom, 900), fitted: none } }
+
+test "of two covered repairs of a part, free work redoes the later" {
+  past = [job("J1", 0, [sold("port", "drains", 6500)]), job("J2", 5, [port_labor("no_charge")])]
+  free = reopen(shop_terms(), past, comeback("J3", 10, [found("port", :defect, 6500)]))
+  expect free.record.repairs[0].redoes == "J2"
+}
+
+test "a credit for labor doesn't take out the free replacement of a part that was paid for" {
+  (labor_on, port_until) = each((5, some(day(90))), (100, none))
+  bought = job("J1", 0, [sold("port", "drains", 6500)])
+  settlement =
+    after_free_port([bought, job("J2", labor_on, [port_labor("no_charge")])], labor_on + 5)
+  expect settlement.bill.credited_cents == 900
+  expect settlement.parts.is_empty() and settlement.record.recovered.is_empty()
+  expect settlement.warranties[0].covered_until == port_until
+}
+
+test "a credit for an earlier part doesn't take out the free replacement of a later one" {
+  first = Repair { ..sold("port", "no_charge", 6500), covered_until: day(365) }
+  second = Repair { ..sold("port", "no_charge", 7000), is_needed: true }
+  settlement = after_free_port([job("J1", 0, [first]), job("J2", 10, [second])], 110)
+  expect settlement.bill.credited_cents == 6500 and settlement.parts.is_empty()
+}
+
+test "a free replacement comes out when the part that it replaced is credited" {
+  bought = job("J1", 0, [sold("port", "no_charge", 6500)])
+  settlement = after_free_port([bought, job("J2", 5, [port_labor("drains")])], 10)
+  expect settlement.bill.credited_cents == 6500 and settlement.record.recovered == ["port"]
+}
+
+test "a free part comes out with a credit for labor, if the customer never bought one" {
+  settlement = after_free_port([job("J1", 0, [port_labor("no_charge")])], 10)
   expect settlement.bill.credited_cents == 900 and settlement.record.recovered == ["port"]
-  expect settlement.warranties[0].covered_until == day(90)
 }
 
 // Returns the value, and then the customer's, the suppliers' and the shop's shares.
