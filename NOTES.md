@@ -24,6 +24,8 @@ SPEC.md is a short brief. These are the choices that the owner is likeliest to w
 4. Customer payments, supplier credits and the shop's share add up to the job's value, to the cent.
 5. A supplier is never asked to pay twice for one part, or for a part outside its terms.
 6. A customer never loses warranty that they paid for, unless they get that money back.
+7. A part that a customer paid for, or its free replacement, is never taken out unless they get that
+   money back.
 
 ## Other rules
 Warranties

@@ -45,6 +45,14 @@ pub spec fn charge_behind(job: Job, repair: Repair) -> ChargeId {
   ChargeId { job: repair.redoes else job.id, part: repair.part }
 }
 
+// Whether the job sold the customer such a part, and its price hasn't been given back.
+pub spec fn has_bought(jobs: [Job], job: Job, part: Text) -> Bool {
+  job.repairs.first_where(repair => repair.part == part) is some(repair)
+    and repair.redoes is none
+    and repair.fitted is not none
+    and not was_credited(jobs, ChargeId { job: job.id, part })
+}
+
 pub spec data Installed { fitted: FittedPart, paid_by: ChargeId }
 
 // The part that the shop last fitted, unless a later job took it out or claimed it.

@@ -68,6 +68,10 @@ pub fn reopen(terms: Terms, past: [Job], visit: Visit) -> Settlement {
   }
 
   claim if succeeds { rules.records_recovered(result.record, result.parts) }
+  claim if succeeds {
+    rules.leaves_what_was_bought(jobs, credited_by(result.bill), result.record.recovered)
+  }
+
   claim if succeeds { rules.bills_damage_normally(visit, result.bill) }
   claim if succeeds { rules.has_right_totals(visit, result.bill) }
   claim if succeeds {

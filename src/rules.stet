@@ -4,8 +4,8 @@ import time { Date, days_between }
 import ./bill { Bill, Line }
 import ./diagnosis { Reason, Verdict }
 import ./facts {
-  Installed, charge_behind, has_any_cover, installed, is_covered, is_latest_cover, is_warranted,
-  was_claimed, was_credited, was_needed, was_paid, was_repaired_from,
+  Installed, charge_behind, has_any_cover, has_bought, installed, is_covered, is_latest_cover,
+  is_warranted, was_claimed, was_credited, was_needed, was_paid, was_repaired_from,
 }
 import ./history { FittedPart }
 import ./jobs { ChargeId, Credit, Job, Repair, SupplierClaim }
@@ -326,6 +326,21 @@ pub spec fn decides_parts(
       fate_of(terms, jobs, visit, credited, part) is none
         or decisions.any(decision => decision.part == part)
     }
+}
+
+// Rule 7. A customer who bought a part loses it only if the last one that they bought is credited.
+pub spec fn leaves_what_was_bought(jobs: [Job], credited: [ChargeId], recovered: [Text]) -> Bool {
+  opaque
+  every part in recovered {
+    every at, job in jobs {
+      if has_bought(jobs, job, part) {
+        any later in at..jobs.size {
+          has_bought(jobs, jobs[later], part)
+            and credited.has(ChargeId { job: jobs[later].id, part })
+        }
+      }
+    }
+  }
 }
 
 // What its supplier pays for a faulty part that this visit replaces.
