@@ -13,9 +13,6 @@ SPEC.md is a short brief. These are the choices that the owner is likeliest to w
   price of the repair, so that the shop isn't paid twice for one part.
 - **Does reporting a fault hold its warranty open?** No. Cover is judged on the visit's date, so if
   the repair has to wait for a part, settle it later under the date that the device came back.
-- **Which of two covered repairs of one part does free work redo?** The later. If that was labor
-  only and is then credited, the free part can come out, though the earlier repair paid for a part.
-  The earlier warranty still runs, and the part stays in unless it's listed as `removable`.
 
 ## Rules that must always hold
 1. A customer never pays twice for the same covered fault.
@@ -32,6 +29,7 @@ Warranties
 - A warranty includes its last day, so one of 0 days covers the day of the repair.
 - A past repair with no `covered_until` takes its warranty from today's terms.
 - Free work keeps the warranty that was left, or gets `rework_days` if that's longer.
+- Of two covered repairs of one part, free work redoes the later.
 - A fault that the shop's work caused is free while any of the device's warranties runs.
 - A credit ends that repair's warranty, even if its part stays in.
 - Cover goes by the part's name, so give a service such as cleaning a name of its own.
@@ -46,6 +44,8 @@ Parts and suppliers
 - A part is claimed as defective only if it failed by itself and is replaced. The claim is its cost
   and the supplier's `labor_cents`, and is counted as paid.
 - Suppliers' terms are today's, and not those of the day that the part was fitted.
+- A free replacement belongs to the last uncredited repair that sold such a part, or if there's none,
+  to the repair that it redoes. Only a credit for that repair makes it unneeded.
 - An unneeded part comes out only if it's reusable and listed as `removable`. It goes back to its
   supplier if that's in time and worth more than the fee, and is otherwise restocked.
 - The shop's share is negative if suppliers pay more than the shop gives up. Restocked parts don't

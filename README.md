@@ -85,7 +85,8 @@ The proofs are about `reopen`, for any terms and for past jobs in any order.
 - The customer's, the suppliers' and the shop's shares add up to the job's value. The customer's is
   what they had paid for the credited repairs plus what's due, and the suppliers' is their claims.
 - Each fitted part that's replaced or wasn't needed is claimed, scrapped, returned, restocked or
-  left in, as NOTES.md says.
+  left in, as NOTES.md says. If the customer has bought such a part, it's returned or restocked only
+  when this bill credits the last one that they bought and haven't been refunded for.
 - Suppliers are asked for all that their terms allow, and nothing else. A claim is for the part
   that's in the device, which nothing has claimed before. A defective part is being replaced, and a
   returned one is reusable, removable and from a repair that this visit credits.

@@ -53,6 +53,19 @@ pub spec fn has_bought(jobs: [Job], job: Job, part: Text) -> Bool {
     and not was_credited(jobs, ChargeId { job: job.id, part })
 }
 
+// The charge that pays for the part that a repair fits. A free part takes the place of the last one
+// that the customer bought, whichever warranty covered it.
+pub spec fn payer_of(earlier: [Job], job: Job, repair: Repair) -> ChargeId {
+  claim result.part == repair.part
+
+  if repair.redoes is not none
+      and earlier.find_last_where(other => has_bought(earlier, other, repair.part)) is some(at) {
+    return ChargeId { job: earlier[at].id, part: repair.part }
+  }
+
+  charge_behind(job, repair)
+}
+
 pub spec data Installed { fitted: FittedPart, paid_by: ChargeId }
 
 // The part that the shop last fitted, unless a later job took it out or claimed it.
@@ -71,7 +84,7 @@ pub spec fn installed(jobs: [Job], part: Text) -> Installed? {
       cost_cents: new_part.cost_cents,
     }
 
-    return Installed { fitted, paid_by: charge_behind(job, repair) }
+    return Installed { fitted, paid_by: payer_of(jobs[..jobs.size - 1], job, repair) }
   }
 
   earlier = try installed(jobs[..jobs.size - 1], part)

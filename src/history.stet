@@ -3,9 +3,9 @@ part proofs/history
 
 import time { Date }
 import ./facts {
-  charge_behind, has_any_cover, installed, is_covered, is_latest_cover, is_warranted, jobs_on,
-  last_day_promised, promises, was_claimed, was_credited, was_fitted, was_needed, was_paid,
-  was_promised, was_repaired_from,
+  charge_behind, has_any_cover, has_bought, installed, is_covered, is_latest_cover, is_warranted,
+  jobs_on, last_day_promised, payer_of, promises, was_claimed, was_credited, was_fitted, was_needed,
+  was_paid, was_promised, was_repaired_from,
 }
 import ./jobs { ChargeId, Job, NewPart, Repair }
 import ./money { Cents }
@@ -48,7 +48,9 @@ pub data Charge {
   paid_cents: Cents,
   symptoms: List<Text>,
   covered_until: Date,
-  // The part that this charge paid for, while it's in the device and hasn't been claimed.
+  is_labor_only: Bool,
+  // The part that this charge paid for, or its free replacement, while it's in the device and
+  // hasn't been claimed.
   fitted: FittedPart?,
   is_needed: Bool,
   is_credited: Bool = false,
@@ -74,6 +76,7 @@ pub spec fn Charge.is_for(self, jobs: [Job], at: Int, repair: Repair) -> Bool {
     and @id.part == repair.part
     and @paid_cents == repair.paid_cents
     and @symptoms == repair.symptoms
+    and @is_labor_only == (repair.fitted is none)
     and @is_needed == was_needed(jobs, at, repair)
 }
 
@@ -270,6 +273,19 @@ pub fn History.fitted(self, part: Str) -> FittedPart? {
   @charges.last_where(charge => charge.id.part == part and charge.fitted is not none)?.fitted
 }
 
+// Returns the charge that a free part belongs to, or none if the repair redoes no other. That's the
+// last one that bought such a part, so that no other credit takes the part away.
+fn History.owner_of(self, repair: Repair) -> ChargeId? {
+  redone = ChargeId { job: try repair.redoes, part: repair.part }
+  @last_bought(repair.part)?.id else redone
+}
+
+fn History.last_bought(self, part: Str) -> read Charge? {
+  @charges.last_where(
+    charge => charge.id.part == part and not charge.is_labor_only and not charge.is_credited
+  )
+}
+
 pub fn first_repeat<T: Key + Copy + Owned>(items: [T]) -> T? {
   claim (result is none) == items.all_distinct(item => item)
 
@@ -297,9 +313,12 @@ pub fn History.with_job(take self, terms: Terms, job: Job) -> History {
   added = job.repairs
     .filter(repair => repair.redoes is none)
     .map(repair => new_charge(terms, job, repair, position))
-  carried = @charges.map(charge => charge.after(terms, job, position))
+  owners = job.repairs.filter_map(repair => @owner_of(repair))
+  carried = @charges.map(charge => charge.after(terms, job, position, owners.has(charge.id)))
   proof {
-    step = Step { terms, before: self, job, carried, added }
+    step = Step { terms, before: self, job, owners, carried, added }
+    redoes_known_charges(step)
+    finds_owners(step)
     keeps_sales(step)
     keeps_order(step)
     keeps_last_work(step)
@@ -394,6 +413,7 @@ fn new_charge(terms: Terms, job: Job, repair: Repair, position: Int) -> Charge {
     paid_cents: repair.paid_cents,
     symptoms: repair.symptoms,
     covered_until: promised_until(terms, job, repair),
+    is_labor_only: repair.fitted is none,
     fitted: repair.fitted.map(new_part => fitted_in(job, new_part)),
     is_needed: repair.is_needed,
     sold_in: position,
@@ -402,7 +422,7 @@ fn new_charge(terms: Terms, job: Job, repair: Repair, position: Int) -> Charge {
 }
 
 // Returns the charge as a later job leaves it.
-fn Charge.after(self, terms: Terms, job: Job, position: Int) -> Charge {
+fn Charge.after(self, terms: Terms, job: Job, position: Int, owns_free_part: Bool) -> Charge {
   claim succeeds or job.repairs.any(repair => last_day_promised(terms, job, repair) is none)
   claim if succeeds { result.id == @id and @covered_until <= result.covered_until }
   claim if succeeds {
@@ -417,14 +437,13 @@ fn Charge.after(self, terms: Terms, job: Job, position: Int) -> Charge {
   )
   if is_claimed or job.recovered.has(@id.part) { charge.fitted = none }
   if job.repair_of(@id.part) is some(repair) {
-    is_redone = repair.redoes == @id.job
     charge.last_worked_in = position
-    if is_redone {
+    if repair.redoes == @id.job {
       charge.covered_until = max(@covered_until, promised_until(terms, job, repair))
     }
 
     if repair.fitted is some(new_part) {
-      charge.fitted = if is_redone { fitted_in(job, new_part) } else { none }
+      charge.fitted = if owns_free_part { fitted_in(job, new_part) } else { none }
     }
   }
 

@@ -57,6 +57,7 @@ data Sale {
   part: Part,
   symptoms: List<Symptom>,
   paid: Int,
+  has_part: Bool,
   // The latest end of its warranty that was written down.
   written_until: Int,
   // A sale that was entered with no end date follows the terms as they change.
@@ -172,6 +173,7 @@ fn Books.sell(edit self, fault: Fault, symptoms: [Symptom], paid: Int, days: Int
     part: fault.part,
     symptoms,
     paid,
+    has_part: fault.work is :acme | :bazaar,
     written_until: @today + (days else 0),
     follows_terms: days is none,
     is_needed: false,
@@ -222,7 +224,8 @@ fn Books.mend(edit self, before: Books, step: Step, fault: Fault, edit expected:
     expected.billed.push(0)
     if is_done {
       @sales[at].written_until = max(@sales[at].written_until, @today + @terms.rework_days)
-      @fit(fault, @sales[at].job)
+      bought = before.sales.find_last_where(sale => sale.part == fault.part and sale.has_part)
+      @fit(fault, before.sales[bought else at].job)
     }
   } else if fault.cause == :workmanship and before.sales.any(sale => before.covers(sale)) {
     expected.reasons.push((:warranty, :shop_caused))

@@ -3,7 +3,7 @@ part proofs/parts
 
 import time { Date, days_between }
 import ./diagnosis { mistaken_charges }
-import ./facts { installed, was_claimed }
+import ./facts { has_bought, installed, was_claimed, was_credited }
 import ./history { Charge, FittedPart, History }
 import ./jobs { ChargeId, Job, SupplierClaim }
 import ./money { Cents, plus }

@@ -6,6 +6,7 @@ spec data Step {
   terms: Terms,
   before: History,
   job: Job,
+  owners: List<ChargeId>,
   carried: List<Charge>,
   added: List<Charge>,
 }
@@ -20,7 +21,8 @@ spec fn Step.is_as_computed(self) -> Bool {
     and @carried.size == @before.charges.size
     and @added.size == sales.size
     and every at, charge in @before.charges {
-      charge.after(@terms, @job, position) returns next and next == @carried[at]
+      charge.after(@terms, @job, position, @owners.has(charge.id)) returns next
+        and next == @carried[at]
     }
     and every at, repair in sales {
       new_charge(@terms, @job, repair, position) returns charge and charge == @added[at]
@@ -30,6 +32,71 @@ spec fn Step.is_as_computed(self) -> Bool {
 spec fn Step.redoes_earlier_charges(self) -> Bool {
   every repair in @job.repairs {
     repair.redoes is none or @before.charges.any(charge => charge.id == charge_behind(@job, repair))
+  }
+}
+
+spec fn Step.has_right_owners(self) -> Bool {
+  every repair in @job.repairs {
+    every charge in @before.charges {
+      if charge.id.part == repair.part {
+        @owners.has(charge.id)
+          == (repair.redoes is not none and charge.id == payer_of(@before.jobs, @job, repair))
+      }
+    }
+  }
+}
+
+spec fn Step.has_every_owner(self) -> Bool {
+  every repair in @job.repairs {
+    repair.redoes is none
+      or @before.charges.any(charge => charge.id == payer_of(@before.jobs, @job, repair))
+  }
+}
+
+proof fn redoes_known_charges(step: Step) {
+  require has_valid_repairs(step.terms, step.before.jobs, step.job)
+  claim step.redoes_earlier_charges()
+}
+
+proof fn finds_owners(step: Step) {
+  require step.job.repairs.all_distinct(repair => repair.part), step.redoes_earlier_charges()
+  require step.owners == step.job.repairs.filter_map(repair => step.before.owner_of(repair))
+  claim step.has_right_owners()
+  claim step.has_every_owner()
+
+  prove every repair in step.job.repairs {
+    if repair.redoes is not none {
+      step.before.owner_of(repair) == some(payer_of(step.before.jobs, step.job, repair))
+    }
+  } by {
+    finds_last_bought(step.before, repair.part)
+  }
+}
+
+proof fn finds_last_bought(history: History, part: Text) {
+  spec jobs = history.jobs
+
+  claim history.last_bought(part)?.sold_in
+    == jobs.find_last_where(job => has_bought(jobs, job, part))
+  claim if history.last_bought(part) is some(charge) {
+    charge.id == ChargeId { job: jobs[charge.sold_in].id, part }
+  }
+
+  prove every at, job in jobs {
+    if has_bought(jobs, job, part) {
+      any charge in history.charges {
+        charge.sold_in == at
+          and charge.id.part == part
+          and not charge.is_labor_only
+          and not charge.is_credited
+      }
+    }
+  }
+
+  if history.last_bought(part) is some(charge) {
+    prove charge.is_from(jobs)
+    prove has_bought(jobs, jobs[charge.sold_in], part)
+    prove every at, job in jobs { not has_bought(jobs, job, part) or at <= charge.sold_in }
   }
 }
 
@@ -62,12 +129,12 @@ proof fn keeps_unclaimed(step: Step) {
 }
 
 proof fn keeps_one_of_each(step: Step) {
-  require step.is_as_computed()
+  require step.is_as_computed(), step.has_right_owners()
   claim hold_one_of_each(step.charges())
 }
 
 proof fn keeps_only_installed(step: Step) {
-  require step.is_as_computed()
+  require step.is_as_computed(), step.has_right_owners()
   claim hold_only_installed(step.charges(), step.jobs())
 
   prove every charge in step.carried {
@@ -78,7 +145,7 @@ proof fn keeps_only_installed(step: Step) {
 }
 
 proof fn keeps_all_installed(step: Step) {
-  require step.is_as_computed(), step.redoes_earlier_charges()
+  require step.is_as_computed(), step.has_right_owners(), step.has_every_owner()
   claim hold_all_installed(step.charges(), step.jobs())
 
   prove every part: Text {
@@ -92,7 +159,8 @@ proof fn keeps_all_installed(step: Step) {
 
 proof fn keeps_installed(step: Step, part: Text) {
   require step.is_as_computed(),
-    step.redoes_earlier_charges(),
+    step.has_right_owners(),
+    step.has_every_owner(),
     installed(step.jobs(), part) is not none
   claim any charge in step.charges() {
     charge.id.part == part and charge.holds_installed(step.jobs())
@@ -103,6 +171,13 @@ proof fn keeps_installed(step: Step, part: Text) {
       and repair.redoes is none {
     prove any charge in step.added {
       charge.id.part == part and charge.holds_installed(step.jobs())
+    }
+  } else if step.job.repair_of(part) is some(repair) and repair.fitted is not none {
+    payer = payer_of(step.before.jobs, step.job, repair)
+    prove installed(step.jobs(), part)?.paid_by == some(payer)
+    if step.before.charges.find_where(charge => charge.id == payer) is some(at) {
+      prove step.owners.has(payer)
+      prove step.carried[at].holds_installed(step.jobs())
     }
   } else {
     prove any charge in step.carried {

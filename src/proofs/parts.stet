@@ -146,3 +146,44 @@ proof fn can_decide_unneeded(terms: Terms, history: History, visit: Visit, mista
   require use_known_names(terms, history.jobs), history.charges.has(mistake)
   claim decide_unneeded(terms, visit, mistake) succeeds
 }
+
+// Until its charge is credited, the part in the device belongs to the last one that was bought.
+proof fn follows_last_bought(jobs: [Job], part: Text) {
+  claim if installed(jobs, part) is some(inside) and not was_credited(jobs, inside.paid_by) {
+    every at, job in jobs {
+      if has_bought(jobs, job, part) {
+        any later in at..jobs.size {
+          has_bought(jobs, jobs[later], part) and jobs[later].id == inside.paid_by.job
+        }
+      }
+    }
+  }
+
+  if jobs.size > 0 {
+    earlier = jobs[..jobs.size - 1]
+    follows_last_bought(earlier, part)
+    prove every id: ChargeId { not was_credited(earlier, id) or was_credited(jobs, id) }
+  }
+}
+
+pub proof fn recovers_only_refunded(
+  terms: Terms,
+  jobs: [Job],
+  visit: Visit,
+  credited: [ChargeId],
+  decisions: [PartDecision],
+  record: Job,
+) {
+  require decides_parts(terms, jobs, visit, credited, decisions)
+  require rules.records_recovered(record, decisions)
+  require every id in credited { not was_credited(jobs, id) }
+  claim rules.leaves_what_was_bought(jobs, credited, record.recovered)
+
+  prove every part in record.recovered {
+    installed(jobs, part) is some(inside) and credited.has(inside.paid_by)
+  }
+
+  prove every part in record.recovered { rules.leaves_what_was_bought(jobs, credited, [part]) } by {
+    follows_last_bought(jobs, part)
+  }
+}
