@@ -1,7 +1,7 @@
 import time { Date, days_between }
 import ./jobs { Credit, NewPart }
 import ./samples { battery_job, comeback, day, found, job, shop_terms, sold }
-import ./visit { Finding }
+import ./visit { Cause, Finding }
 
 // Settles each visit in turn, after the battery job, and returns the settlements.
 fn settle_all(visits: [Visit]) -> List<Settlement> {
@@ -54,6 +54,23 @@ test "a customer who turns down the right repair still gets the credit, once" {
     comeback("J2", 21, [Finding { part: "port", cause: :defect }]),
     comeback("J3", 30, [found("port", :defect, 6500)]),
   ]) == [-8000, 6500]
+}
+
+fn unrepaired(part: Str, cause: Cause) -> Finding { Finding { part, cause } }
+
+test "a covered fault that has to wait is still free once the warranty has ended" {
+  expect amounts_due([
+    comeback("J2", 175, [unrepaired("battery", each(:defect, :workmanship))]),
+    comeback("J3", 178, [found("screen", :damage, 12000)]),
+    comeback("J4", each(181, 1000), [found("battery", :defect, 8000)]),
+  ]) == [0, 12000, 0]
+}
+
+test "a part that the shop broke is still free after a credit has ended every warranty" {
+  expect amounts_due([
+    comeback("J2", 21, [unrepaired("screen", :workmanship), unrepaired("port", :defect)]),
+    comeback("J3", 22, [found("screen", :workmanship, 9000)]),
+  ]) == [-8000, 0]
 }
 
 test "damage is billed beside warranty work" {
