@@ -4,7 +4,7 @@ part proofs/guarantees
 
 import time { Date, days_between }
 import ./bill { Bill }
-import ./facts { is_covered, jobs_on, last_day_promised, was_credited }
+import ./facts { is_covered, is_untouched_from, jobs_on, last_day_promised, was_credited }
 import ./jobs { ChargeId, Credit, Job, Repair }
 import ./repairs { reopen }
 import ./rules
@@ -99,5 +99,33 @@ pub proof fn pays_once_for_a_part(
       )
       stays_covered(later_terms, later_past, later, first.record, repair)
     }
+  }
+}
+
+// Once a return has called a fault warranty work and its job is kept, that part's next repair is
+// free, however late it is and whatever the terms say by then. Only damage, or taking the part out,
+// ends that.
+pub proof fn pays_nothing_for_waiting(
+  terms: Terms,
+  past: [Job],
+  visit: Visit,
+  later_terms: Terms,
+  later_past: [Job],
+  later: Visit,
+  part: Text,
+  position: Int,
+) {
+  spec jobs = jobs_on(later_past, later.device)
+
+  require is_untouched_from(jobs, part, position + 1)
+  require later.findings.all(finding => finding.part != part or finding.cause != :damage)
+
+  claim if reopen(terms, past, visit) returns first
+      and first.bill.lines.any(
+        line => line.part == part and line.verdict == :warranty and not line.is_repaired
+      )
+      and jobs.get(position) == some(first.record)
+      and reopen(later_terms, later_past, later) returns second {
+    second.bill.lines.all(line => line.part != part or line.billed_cents == 0)
   }
 }
