@@ -11,8 +11,9 @@ SPEC.md is a short brief. These are the choices that the owner is likeliest to w
   that the visit credits. The shop's share is the part that neither customer nor supplier pays.
 - **Who gets a supplier's credit once the shop's own warranty has ended?** The customer, up to the
   price of the repair, so that the shop isn't paid twice for one part.
-- **Does reporting a fault hold its warranty open?** No. Cover is judged on the visit's date, so if
-  the repair has to wait for a part, settle it later under the date that the device came back.
+- **How long may warranty work wait?** For ever. A fault that was settled as warranty work, with no
+  `fix`, stays free until the part is repaired or taken out, even if its repair is credited
+  meanwhile. The alternative is a time limit in the terms.
 
 ## Rules that must always hold
 1. A customer never pays twice for the same covered fault.
@@ -31,6 +32,8 @@ Warranties
 - Free work keeps the warranty that was left, or gets `rework_days` if that's longer.
 - Of two covered repairs of one part, free work redoes the later.
 - A fault that the shop's work caused is free while any of the device's warranties runs.
+- Warranty work that waited past the warranty gets `rework_days` from the day that it's done. Its
+  supplier's warranty doesn't wait. A visit that found no fault holds nothing open.
 - A credit ends that repair's warranty, even if its part stays in.
 - Cover goes by the part's name, so give a service such as cleaning a name of its own.
 

@@ -6,7 +6,7 @@ what becomes of the fitted parts, the supplier claims, and the warranty left on 
 
 | A fault is | when | and the customer |
 |-|-|-|
-| warranty work | a part under the shop's warranty has failed, or the shop's work broke something | pays nothing |
+| warranty work | a part under the shop's warranty has failed, or the shop's work broke something | pays nothing, even if the repair has to wait |
 | a mistaken diagnosis | a symptom is back within the warranty, and a defect in another part explains it | pays for the right repair, and is credited for the wrong one |
 | a new fault | it's damage, or nothing covers it | pays for it |
 
@@ -75,6 +75,8 @@ The proofs are about `reopen`, for any terms and for past jobs in any order.
   warranty, they pay over both visits for just the right repair, unless the first was `needed`.
 - Once they've paid for a repair on a return, that part is mended free for as long as that day's
   terms said, whatever the terms say later, unless it's damaged or the repair was credited.
+- Once a return has called a fault warranty work and left it for later, that part's next repair is
+  free, however late it is, unless the part is damaged or has been taken out.
 
 **Every settlement follows the rules** (src/rules.stet, in the words of src/facts.stet):
 - Each fault gets the verdict and the reason that the table above and NOTES.md give.
@@ -92,9 +94,9 @@ The proofs are about `reopen`, for any terms and for past jobs in any order.
   returned one is reusable, removable and from a repair that this visit credits.
 - Each warranty that's reported has just the days that are left of the shop's and the supplier's,
   and no part that the shop still covers is left out.
-- The new job records the visit's payments, credits, claims, and needed and recovered parts. Each of
-  its repairs has the right part, symptoms and warranty, is marked as needed just if it mends
-  damage, and names the repair that it redoes.
+- The new job records the visit's payments, credits, claims, the warranty work that it puts off,
+  and needed and recovered parts. Each of its repairs has the right part, symptoms and warranty, is
+  marked as needed just if it mends damage, and names the covered repair that it redoes.
 
 **Which returns are settled** (src/validity.stet):
 - Input that isn't valid is refused, such as an unknown name, a repeated job, a past job on the

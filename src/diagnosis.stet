@@ -11,6 +11,7 @@ pub type Verdict = warranty | mistaken_diagnosis | new_fault
 
 pub table Reason | verdict: Verdict {
   covered        | :warranty
+  postponed      | :warranty
   shop_caused    | :warranty
   missed         | :mistaken_diagnosis
   damage         | :new_fault
@@ -33,6 +34,7 @@ pub fn classify(
   proof finds_overlooked(terms, history, visit, mistakes, finding)
   if finding.cause == :damage { return :damage }
   if history.cover(finding.part, visit.date) is not none { return :covered }
+  if history.owes_repair(finding.part) { return :postponed }
 
   // Work on one part can break another, so any of the device's warranties will do.
   if finding.cause == :workmanship

@@ -169,6 +169,14 @@ pub spec fn is_untouched_from(jobs: [Job], part: Text, first: Int) -> Bool {
   }
 }
 
+// Whether a job put off a free repair of the part, which is still to be done.
+pub spec fn is_postponed(jobs: [Job], part: Text) -> Bool {
+  opaque
+  any at, job in jobs {
+    job.postponed.has(part) and is_untouched_from(jobs, part, at + 1)
+  }
+}
+
 // Whether a repair of the job at position `sold_in` was known to be needed, then or since.
 pub spec fn was_needed(jobs: [Job], sold_in: Int, repair: Repair) -> Bool {
   repair.is_needed or any at, job in jobs { at > sold_in and job.needed.has(repair.part) }

@@ -4,7 +4,9 @@ part proofs/guarantees
 
 import time { Date, days_between }
 import ./bill { Bill }
-import ./facts { is_covered, is_untouched_from, jobs_on, last_day_promised, was_credited }
+import ./facts {
+  is_covered, is_postponed, is_untouched_from, jobs_on, last_day_promised, was_credited,
+}
 import ./jobs { ChargeId, Credit, Job, Repair }
 import ./repairs { reopen }
 import ./rules
@@ -24,6 +26,7 @@ pub spec fn is_same_symptom_again(
 ) -> Bool {
   job.device == visit.device
     and job.repairs == [repair]
+    and not job.postponed.has(finding.part)
     and visit.findings == [finding]
     and not repair.is_needed
     and visit.needed.is_empty()
@@ -127,5 +130,16 @@ pub proof fn pays_nothing_for_waiting(
       and jobs.get(position) == some(first.record)
       and reopen(later_terms, later_past, later) returns second {
     second.bill.lines.all(line => line.part != part or line.billed_cents == 0)
+  }
+
+  if reopen(terms, past, visit) returns first
+      and first.bill.lines.any(
+        line => line.part == part and line.verdict == :warranty and not line.is_repaired
+      )
+      and jobs.get(position) == some(first.record) {
+    stays_postponed(visit, first.bill, jobs, position, part)
+    if reopen(later_terms, later_past, later) returns second {
+      bills_nothing_postponed(later_terms, jobs, later, second.bill, part)
+    }
   }
 }

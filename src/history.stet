@@ -3,9 +3,9 @@ part proofs/history
 
 import time { Date }
 import ./facts {
-  charge_behind, has_any_cover, has_bought, installed, is_covered, is_latest_cover, is_warranted,
-  jobs_on, last_day_promised, payer_of, promises, was_claimed, was_credited, was_fitted, was_needed,
-  was_paid, was_promised, was_repaired_from,
+  charge_behind, has_any_cover, has_bought, installed, is_covered, is_latest_cover, is_postponed,
+  is_warranted, jobs_on, last_day_promised, payer_of, promises, was_claimed, was_credited,
+  was_fitted, was_needed, was_paid, was_promised, was_repaired_from,
 }
 import ./jobs { ChargeId, Job, NewPart, Repair }
 import ./money { Cents }
@@ -266,6 +266,16 @@ pub fn History.has_repaired(self, part: Str) -> Bool {
   @charges.any(charge => charge.id.part == part)
 }
 
+// Whether the shop still has to do a free repair that it put off.
+pub fn History.owes_repair(self, part: Text) -> Bool {
+  claim result == is_postponed(@jobs, part)
+
+  latest = @jobs.last_where(
+    job => job.postponed.has(part) or job.recovered.has(part) or job.repair_of(part) is not none
+  )
+  latest is some(job) and job.postponed.has(part)
+}
+
 // Returns the part that the shop fitted, if that's the one in the device.
 pub fn History.fitted(self, part: Str) -> FittedPart? {
   claim result == installed(@jobs, part)?.fitted
@@ -341,6 +351,7 @@ fn History.check(self, terms: Terms, job: Job) {
   @check_repairs(terms, job)
   @check_credits(job)
   @check_claims(job)
+  for part in job.postponed { _ = terms.part(part) }
   for part in job.needed + job.recovered {
     if not @has_repaired(part) { fail Refusal.never_repaired(job.id, part) }
   }

@@ -39,6 +39,7 @@ test "records that can't be trusted are refused" {
   expect history_of([job("J1", 0, [port, port])]) fails :repeated_part("J1", "port")
   expect history_of([job("J1", 0, [sold("prot", "drains", 1)])]) fails :unknown_part("prot")
   expect history_of([job("J1", 0, [sold("port", "hums", 1)])]) fails :unknown_symptom("hums")
+  expect history_of([Job { ..battery_job(), postponed: ["prot"] }]) fails :unknown_part("prot")
   expect history_of([Job { ..battery_job(), needed: ["port"] }]) fails :never_repaired("J1", "port")
 }
 

@@ -9,6 +9,8 @@ pub data Job {
   device: Name,
   date: Date,
   repairs: List<Repair>,
+  // Parts whose faults were found to be warranty work, and weren't repaired that day.
+  postponed: List<Text> = [],
   // Parts whose earlier repairs were found to have been needed.
   needed: List<Text> = [],
   credits: List<Credit> = [],

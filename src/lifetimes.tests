@@ -78,6 +78,8 @@ data Books {
   sales: List<Sale> = [],
   touched_in: Map<Part, Int> = Map(),
   inside: Map<Part, Inside> = Map(),
+  // Free repairs that are still to be done.
+  waiting: Set<Part> = Set(),
 }
 
 data Expected {
@@ -155,6 +157,7 @@ fn Books.covers(self, sale: Sale) -> Bool { @days_left(sale) >= 0 }
 
 fn Books.fit(edit self, fault: Fault, bought_in: Int) {
   @touched_in[fault.part] = @job
+  _ = @waiting.swap_remove(fault.part)
   if fault.work is :acme | :bazaar {
     @inside[fault.part] = Inside {
       job: @job,
@@ -226,11 +229,17 @@ fn Books.mend(edit self, before: Books, step: Step, fault: Fault, edit expected:
       @sales[at].written_until = max(@sales[at].written_until, @today + @terms.rework_days)
       bought = before.sales.find_last_where(sale => sale.part == fault.part and sale.has_part)
       @fit(fault, before.sales[bought else at].job)
+    } else {
+      @waiting.add(fault.part)
     }
+  } else if fault.cause != :damage and before.waiting.has(fault.part) {
+    expected.reasons.push((:warranty, :postponed))
+    expected.billed.push(0)
+    if is_done { @sell(fault, [], 0, @terms.rework_days) }
   } else if fault.cause == :workmanship and before.sales.any(sale => before.covers(sale)) {
     expected.reasons.push((:warranty, :shop_caused))
     expected.billed.push(0)
-    if is_done { @sell(fault, [], 0, @terms.rework_days) }
+    if is_done { @sell(fault, [], 0, @terms.rework_days) } else { @waiting.add(fault.part) }
   } else {
     if before.sales.any(sale => before.overlooked(sale, fault, step)) {
       expected.reasons.push((:mistaken_diagnosis, :missed))
@@ -262,6 +271,7 @@ fn Books.give_back(edit self, sale: Sale, step: Step, edit expected: Expected) {
   }
 
   _ = @inside.swap_remove(sale.part)
+  _ = @waiting.swap_remove(sale.part)
   deal = @terms.suppliers[spare.supplier]
   if @today - spare.day <= (deal.return_days else -1) and spare.cost > deal.restocking_fee_cents {
     expected.dispose_of(sale.part, spare, :returned, spare.cost - deal.restocking_fee_cents)

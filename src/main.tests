@@ -108,6 +108,18 @@ test "a later visit doesn't credit the same charge again" with scenarios {
   })
 }
 
+test "a repair that has to wait is remembered in the file of jobs" with scenarios {
+  with_examples(() => {
+    visit = `{"id": "J2", "device": "phone-4471", "date": "2027-04-01", "symptoms": [],`
+      + `"findings": [{"part": "port", "cause": "defect"}]}`
+    write_file("visit", visit)
+    expect run_command("settle terms jobs visit").exit_code == 0
+
+    write_file("visit", visit.replace("J2", "J3").replace("04-01", "05-01"))
+    expect run_command("quote terms jobs visit").stdout.contains("reported under warranty")
+  })
+}
+
 test "settling never creates the file of jobs, or overwrites one that it can't read"
     with scenarios {
   with_examples(() => {

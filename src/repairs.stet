@@ -194,6 +194,9 @@ fn record_of(
     device: visit.device,
     date: visit.date,
     repairs,
+    postponed: bill.lines
+      .filter(line => line.verdict == :warranty and not line.is_repaired)
+      .map(line => line.part),
     needed: visit.needed,
     credits: bill.credits,
     recovered: parts.filter(decision => decision.is_recovered()).map(decision => decision.part),

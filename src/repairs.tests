@@ -73,6 +73,26 @@ test "a part that the shop broke is still free after a credit has ended every wa
   ]) == [-8000, 0]
 }
 
+test "a repair that waited is free once, and not if the part is damaged" {
+  waiting = comeback("J2", 175, [unrepaired("battery", :defect)])
+  battery = found("battery", :defect, 8000)
+  expect amounts_due([waiting, comeback("J3", 400, [battery]), comeback("J4", 431, [battery])])
+    == [0, 0, 8000 - 2000]
+  expect amounts_due([waiting, comeback("J3", 400, [found("battery", :damage, 8000)])]) == [0, 8000]
+}
+
+test "a free repair that's waiting outlasts a credit, unless the part is taken out" {
+  (is_removable, due_cents) = each((false, 0), (true, 6500))
+  var credited = comeback("J4", 30, [found("power_chip", :defect, 9000)])
+  if is_removable { credited.removable.push("port") }
+  expect amounts_due([
+    comeback("J2", 21, [found("port", :defect, 6500)]),
+    comeback("J3", 25, [unrepaired("port", :defect)]),
+    credited,
+    Visit { ..comeback("J5", 40, [found("port", :defect, 6500)]), symptoms: [] },
+  ]) == [6500 - 8000, 0, 9000 - 6500, due_cents]
+}
+
 test "damage is billed beside warranty work" {
   both = comeback("J2", 21, [found("screen", :damage, 12000), found("battery", :defect, 8000)])
   expect settle(both).verdicts == [:warranty, :new_fault]

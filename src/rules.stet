@@ -5,7 +5,7 @@ import ./bill { Bill, Line }
 import ./diagnosis { Reason, Verdict }
 import ./facts {
   Installed, charge_behind, has_any_cover, has_bought, installed, is_covered, is_latest_cover,
-  is_warranted, was_claimed, was_credited, was_needed, was_paid, was_repaired_from,
+  is_postponed, is_warranted, was_claimed, was_credited, was_needed, was_paid, was_repaired_from,
 }
 import ./history { FittedPart }
 import ./jobs { ChargeId, Credit, Job, Repair, SupplierClaim }
@@ -131,6 +131,8 @@ pub spec fn diagnosis_of(
     (:new_fault, :damage)
   } else if is_covered(terms, jobs, finding.part, visit.date) {
     (:warranty, :covered)
+  } else if is_postponed(jobs, finding.part) {
+    (:warranty, :postponed)
   } else if finding.cause == :workmanship and has_any_cover(terms, jobs, visit.date) {
     (:warranty, :shop_caused)
   } else if was_overlooked(terms, jobs, visit, finding) {
@@ -174,6 +176,10 @@ pub spec fn records_bill(record: Job, visit: Visit, bill: Bill) -> Bool {
     and record.date == visit.date
     and record.needed == visit.needed
     and record.credits == bill.credits
+    and record.postponed
+      == bill.lines
+        .filter(line => line.verdict == :warranty and not line.is_repaired)
+        .map(line => line.part)
     and record.repairs.map(repair => (repair.part, repair.paid_cents))
       == bill.lines.filter(line => line.is_repaired).map(line => (line.part, line.billed_cents))
 }

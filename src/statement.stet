@@ -62,6 +62,7 @@ fn line_row(line: Line) -> List<Text> {
 
 table explain_reason(reason: Reason) -> Str {
   :covered     => "under warranty"
+  :postponed   => "reported under warranty"
   :shop_caused => "caused by the shop's work"
   :missed      => "missed by an earlier diagnosis"
   :damage      => "new damage"

@@ -1,3 +1,4 @@
+import ./jobs { Job }
 import ./repairs { reopen }
 import ./samples { battery_job, comeback, found, job, shop_terms, sold }
 import ./visit { Finding, Visit }
@@ -28,6 +29,12 @@ test "a credit that's more than the bill is a refund" {
 test "a line that's billed below its price says why" {
   expect lines_for(comeback("J2", 200, [found("battery", :defect, 8000)]))
     .has("battery not under warranty; less the supplier's credit 80.00 55.00")
+}
+
+test "a repair that had to wait says why it's free" {
+  past = [Job { ..battery_job(), postponed: ["battery"] }]
+  settlement = reopen(shop_terms(), past, comeback("J2", 200, [found("battery", :defect, 8000)]))
+  expect statement(settlement).lines().has("battery  reported under warranty  80.00    0.00")
 }
 
 test "a part that the shop broke is shown as the shop's doing" {

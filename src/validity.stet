@@ -68,6 +68,7 @@ pub spec fn has_sound_records(terms: Terms, earlier: [Job], job: Job) -> Bool {
     and has_valid_repairs(terms, earlier, job)
     and has_valid_credits(earlier, job)
     and has_valid_claims(earlier, job)
+    and job.postponed.all(part => terms.parts.has(part))
     and were_repaired(earlier, job.needed + job.recovered)
 }
 

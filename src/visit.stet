@@ -26,7 +26,7 @@ pub data Visit {
 pub data Finding {
   part: Text,
   cause: Cause,
-  // None if the fault is left as it is, as when the customer turns down the price.
+  // None if the fault is left as it is, as when the customer turns down the price or has to wait.
   fix: Fix? = none,
 }
 

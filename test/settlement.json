@@ -115,6 +115,7 @@
         "is_needed": true
       }
     ],
+    "postponed": [],
     "needed": [],
     "credits": [
       {

@@ -82,3 +82,22 @@ proof fn stays_covered(terms: Terms, past: [Job], visit: Visit, job: Job, repair
   prove jobs_on(past, visit.device).has(job)
   prove every other in jobs_on(past, visit.device) { past.has(other) }
 }
+
+proof fn stays_postponed(visit: Visit, bill: Bill, jobs: [Job], position: Int, part: Text) {
+  require jobs.get(position) is some(record) and rules.records_bill(record, visit, bill)
+  require bill.lines.any(
+    line => line.part == part and line.verdict == :warranty and not line.is_repaired
+  )
+  require is_untouched_from(jobs, part, position + 1)
+  claim is_postponed(jobs, part)
+
+  prove jobs[position].postponed.has(part)
+}
+
+proof fn bills_nothing_postponed(terms: Terms, jobs: [Job], visit: Visit, bill: Bill, part: Text) {
+  require is_postponed(jobs, part), rules.has_line_for_each(visit, bill)
+  require visit.findings.all(finding => finding.part != part or finding.cause != :damage)
+  require rules.classifies_each(terms, jobs, visit, bill),
+    rules.bills_each(terms, jobs, visit, bill)
+  claim bill.lines.all(line => line.part != part or line.billed_cents == 0)
+}

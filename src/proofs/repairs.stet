@@ -66,7 +66,7 @@ proof fn record_fits(
     is_valid_visit(terms, jobs, visit),
     use_known_names(terms, jobs)
   require jobs.all(job => job.id != visit.id)
-  require record.id == visit.id, record.needed == visit.needed, record.credits == bill.credits
+  require rules.has_line_for_each(visit, bill), rules.records_bill(record, visit, bill)
   require record.repairs.all_distinct(repair => repair.part)
   require rules.records_repairs(terms, jobs, visit, record.repairs),
     rules.records_recovered(record, parts)
