@@ -24,8 +24,7 @@ pub spec fn is_same_symptom_again(
   finding: Finding,
   symptom: Text,
 ) -> Bool {
-  job.device == visit.device
-    and job.repairs == [repair]
+  job.repairs == [repair]
     and not job.postponed.has(finding.part)
     and visit.findings == [finding]
     and not repair.is_needed
@@ -40,22 +39,25 @@ pub spec fn is_same_symptom_again(
     and parts.has(finding.part)
 }
 
-// Over both visits, the customer pays for just the right repair.
+// Over both visits, the customer pays for just the right repair, whatever other devices the shop
+// has seen.
 pub proof fn pays_once_for_a_symptom(
   terms: Terms,
+  past: [Job],
   job: Job,
   repair: Repair,
   visit: Visit,
   finding: Finding,
   symptom: Text,
 ) {
+  require past.filter(each => each.device == visit.device) == [job]
   require is_same_symptom_again(terms, job, repair, visit, finding, symptom)
-  claim if reopen(terms, [job], visit) returns settlement {
+  claim if reopen(terms, past, visit) returns settlement {
     repair.paid_cents + settlement.bill.due_cents == (finding.fix?.price_cents else 0)
   }
 
-  if reopen(terms, [job], visit) returns settlement {
-    has_one_job(terms, job, visit)
+  if reopen(terms, past, visit) returns settlement {
+    has_one_job(terms, past, job, visit)
     is_plain_mistake(terms, job, repair, visit, finding, symptom)
     credits_one_repair(terms, job, repair, visit, settlement.bill.credits)
     bills_one_finding(terms, job, visit, finding, settlement.bill)

@@ -1,12 +1,12 @@
 // How the guarantees follow from the rules that `reopen` claims.
 part of guarantees
 
-proof fn has_one_job(terms: Terms, job: Job, visit: Visit) {
-  require is_valid(terms, [job], visit), job.device == visit.device
-  claim jobs_on([job], visit.device) == [job]
+proof fn has_one_job(terms: Terms, past: [Job], job: Job, visit: Visit) {
+  require is_valid(terms, past, visit), past.filter(each => each.device == visit.device) == [job]
+  claim jobs_on(past, visit.device) == [job]
   claim job.credits.is_empty() and job.repairs.all(repair => repair.redoes is none)
 
-  jobs = jobs_on([job], visit.device)
+  jobs = jobs_on(past, visit.device)
   prove jobs == [job]
   prove can_follow(terms, jobs[..0], job)
   prove every credit in job.credits { validity.stands(jobs[..0], credit.charge) }
@@ -37,7 +37,8 @@ proof fn credits_one_repair(
 ) {
   require job.repairs == [repair], rules.was_mistake(terms, [job], visit, 0, repair)
   require rules.credits_every_mistake(terms, [job], visit, credits),
-    rules.credits_once([job], credits)
+    rules.credits_only_mistakes(terms, [job], visit, credits)
+  require credits.all_distinct(credit => credit.charge)
   claim credits.sum(credit => credit.cents) == repair.paid_cents
 }
 
