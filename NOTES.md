@@ -6,7 +6,19 @@ SPEC.md is a short brief. These are the choices that the owner is likeliest to w
 - **Who pays for the right repair after a mistaken diagnosis?** The customer does, and gets back all
   that they paid for the wrong one. So they pay the difference, or get a refund.
 - **Who has to show that an earlier repair was unnecessary?** If any symptom that it was sold for is
-  back, and another part explains it, it's credited unless a technician lists it as `needed`.
+  back, and another part explains it, it's credited unless a technician lists it as `needed`. That's
+  in full, even if it was sold for two symptoms and cured one.
+- **Should a repair be credited when the real fault was the shop's own workmanship?** It isn't, since
+  a finding doesn't say whether that work came before the repair or was the repair. So a battery
+  that was sold for a badly fitted port stays paid for, unless the port is reported as a `defect`.
+- **Should damage to a mistaken part cancel its credit?** It does, as any fault in it does, even if
+  the table says that the part can't cause the symptom. The alternative is to ask the table.
+- **Should a change of terms reach back?** It does for suppliers, and for a past repair with no
+  `covered_until`, even after a statement has printed its warranty. So a shorter term takes cover
+  away, and a longer one claims for parts that were bought without it. The alternative is to refuse
+  a repair with no date, and to record each part's supplier terms.
+- **Should jobs that were entered by hand be audited?** They aren't. If two of them charged for one
+  covered fault, neither is refunded, and a `covered_until` before its job's date means no warranty.
 - **What is "the job's value"?** The normal price of this visit's repairs, plus the earlier charges
   that the visit credits. The shop's share is the part that neither customer nor supplier pays.
 - **Who gets a supplier's credit once the shop's own warranty has ended?** The customer, up to the
@@ -20,8 +32,8 @@ SPEC.md is a short brief. These are the choices that the owner is likeliest to w
 2. Each earlier charge is credited at most once, and for just what was paid.
 3. Unrelated new damage is billed normally.
 4. Customer payments, supplier credits and the shop's share add up to the job's value, to the cent.
-5. A supplier is never asked to pay twice for one part, or for a part outside its terms.
-6. A customer never loses warranty that they paid for, unless they get that money back.
+5. A supplier is never asked to pay twice for one part, or for a part outside its current terms.
+6. A customer never loses warranty whose end was recorded, unless they get their money back.
 7. A part that a customer paid for, or its free replacement, is never taken out unless they get that
    money back.
 
@@ -59,8 +71,8 @@ Input
 - An unknown device, part, symptom, supplier or JSON field is refused, and so is a visit that's dated
   before the device's latest job, or whose id is already a job's.
 - A total that's too large for 64 bits is refused, and so is a warranty that ends after 9999.
-- A past supplier claim has to name a part that was fitted, but isn't checked against the supplier's
-  terms or the other past claims.
+- A past supplier claim has to name a part that was fitted, but its supplier and amount aren't
+  checked, and nor is whether it repeats another past claim.
 - Jobs of one day are taken in the order that they're listed.
 - Only the returning device's jobs are checked against the terms and each other. But a return is
   refused while a job on another device credits, claims for or redoes one of them.

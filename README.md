@@ -68,13 +68,15 @@ explained in src/terms.stet, src/jobs.stet and src/visit.stet.
     }
 
 ## What's proved
-The proofs are about `reopen`, for any terms and for past jobs in any order.
+The proofs are about `reopen`, for any terms and for past jobs in any order. One device's jobs of
+one day count in the order that they're listed.
 
 **What a customer can count on** (src/guarantees.stet):
 - In the brief's case, of one repair and then the same symptom from another part within its
   warranty, they pay over both visits for just the right repair, unless the first was `needed`.
 - Once they've paid for a repair on a return, that part is mended free for as long as that day's
-  terms said, whatever the terms say later, unless it's damaged or the repair was credited.
+  terms said, whatever the terms say later, unless it's damaged or the repair was credited. That
+  isn't so of a repair that was entered by hand with no `covered_until`.
 - Once a return has called a fault warranty work and left it for later, that part's next repair is
   free, however late it is, unless the part is damaged or has been taken out.
 

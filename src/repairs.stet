@@ -37,7 +37,8 @@ pub data Settlement {
 
 pub Settlement is Json
 
-// `past` may hold all of the shop's jobs, in any order.
+// `past` may hold all of the shop's jobs, in any order, except that one device's jobs of one day
+// have to be listed in the order that they were done.
 pub fn reopen(terms: Terms, past: [Job], visit: Visit) -> Settlement {
   spec jobs = jobs_on(past, visit.device)
   claim if is_valid(terms, past, visit)
