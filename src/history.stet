@@ -237,7 +237,6 @@ fn check_other_devices(shop_jobs: [Job], device: Str) {
   claim succeeds == has_none_misfiled(shop_jobs, device)
 
   own_ids = Set.of(shop_jobs.filter(job => job.device == device).map(job => Text(job.id)))
-  prove every own in shop_jobs { own.device != device or own_ids.has(own.id) }
   for job in shop_jobs {
     if job.device != device and first_named(job, own_ids) is some(id) {
       fail Refusal.other_device(job.id, id)

@@ -7,10 +7,8 @@ proof fn has_one_job(terms: Terms, past: [Job], job: Job, visit: Visit) {
   claim job.credits.is_empty() and job.repairs.all(repair => repair.redoes is none)
 
   jobs = jobs_on(past, visit.device)
-  prove jobs == [job]
   prove can_follow(terms, jobs[..0], job)
   prove every credit in job.credits { validity.stands(jobs[..0], credit.charge) }
-  prove job.credits.first() is none
 }
 
 proof fn is_plain_mistake(
@@ -91,8 +89,6 @@ proof fn stays_postponed(visit: Visit, bill: Bill, jobs: [Job], position: Int, p
   )
   require is_untouched_from(jobs, part, position + 1)
   claim is_postponed(jobs, part)
-
-  prove jobs[position].postponed.has(part)
 }
 
 proof fn bills_nothing_postponed(terms: Terms, jobs: [Job], visit: Visit, bill: Bill, part: Text) {

@@ -96,7 +96,6 @@ proof fn finds_last_bought(history: History, part: Text) {
   if history.last_bought(part) is some(charge) {
     prove charge.is_from(jobs)
     prove has_bought(jobs, jobs[charge.sold_in], part)
-    prove every at, job in jobs { not has_bought(jobs, job, part) or at <= charge.sold_in }
   }
 }
 
@@ -140,8 +139,6 @@ proof fn keeps_only_installed(step: Step) {
   prove every charge in step.carried {
     charge.fitted is none or charge.holds_installed(step.jobs())
   }
-
-  prove every charge in step.added { charge.fitted is none or charge.holds_installed(step.jobs()) }
 }
 
 proof fn keeps_all_installed(step: Step) {

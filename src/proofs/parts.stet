@@ -162,7 +162,6 @@ proof fn follows_last_bought(jobs: [Job], part: Text) {
   if jobs.size > 0 {
     earlier = jobs[..jobs.size - 1]
     follows_last_bought(earlier, part)
-    prove every id: ChargeId { not was_credited(earlier, id) or was_credited(jobs, id) }
   }
 }
 

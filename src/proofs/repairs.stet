@@ -43,7 +43,6 @@ proof fn sees_whole_shop(
   claim rules.repeats_no_claim(past, claims)
 
   prove every job in jobs { past.has(job) and job.device == visit.device }
-  prove every job in past { job.device != visit.device or jobs.has(job) }
 }
 
 proof fn knows_names(terms: Terms, jobs: [Job]) {
