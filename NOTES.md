@@ -8,9 +8,10 @@ SPEC.md is a short brief. These are the choices that the owner is likeliest to w
 - **Who has to show that an earlier repair was unnecessary?** If any symptom that it was sold for is
   back, and another part explains it, it's credited unless a technician lists it as `needed`. That's
   in full, even if it was sold for two symptoms and cured one.
-- **Should a repair be credited when the real fault was the shop's own workmanship?** It isn't, since
-  a finding doesn't say whether that work came before the repair or was the repair. So a battery
-  that was sold for a badly fitted port stays paid for, unless the port is reported as a `defect`.
+- **Should a repair be credited when the real fault was the shop's own workmanship?** It isn't,
+  since a finding doesn't say whether that work came before the repair or was the repair. So a
+  battery that was sold for a badly fitted port stays paid for, unless the port is reported as a
+  `defect`.
 - **Should damage to a mistaken part cancel its credit?** It does, as any fault in it does, even if
   the table says that the part can't cause the symptom. The alternative is to ask the table.
 - **Should a change of terms reach back?** It does for suppliers, and for a past repair with no
@@ -59,8 +60,8 @@ Parts and suppliers
 - A part is claimed as defective only if it failed by itself and is replaced. The claim is its cost
   and the supplier's `labor_cents`, and is counted as paid.
 - Suppliers' terms are today's, and not those of the day that the part was fitted.
-- A free replacement belongs to the last uncredited repair that sold such a part, or if there's none,
-  to the repair that it redoes. Only a credit for that repair makes it unneeded.
+- A free replacement belongs to the last uncredited repair that sold such a part, or if there's
+  none, to the repair that it redoes. Only a credit for that repair makes it unneeded.
 - An unneeded part comes out only if it's reusable and listed as `removable`. It goes back to its
   supplier if that's in time and worth more than the fee, and is otherwise restocked.
 - The shop's share is negative if suppliers pay more than the shop gives up. Restocked parts don't
@@ -68,8 +69,8 @@ Parts and suppliers
 
 Input
 - Amounts are in one currency, and include any tax.
-- An unknown device, part, symptom, supplier or JSON field is refused, and so is a visit that's dated
-  before the device's latest job, or whose id is already a job's.
+- An unknown device, part, symptom, supplier or JSON field is refused, and so is a visit that's
+  dated before the device's latest job, or whose id is already a job's.
 - A total that's too large for 64 bits is refused, and so is a warranty that ends after 9999.
 - A past supplier claim has to name a part that was fitted, but its supplier and amount aren't
   checked, and nor is whether it repeats another past claim.
