@@ -1,0 +1,152 @@
+// The owner's worked cases and their edges, with the terms in examples/ and the shop's own prices.
+import json
+import time { Date }
+import ./jobs { Job, NewPart, Repair }
+import ./money { Cents }
+import ./repairs { Settlement, reopen }
+import ./terms { Terms }
+import ./visit { Cause, Finding, Fix, Visit }
+
+const example_terms: [u8] = embed "../examples/terms.json"
+
+table Part | cost_cents: Cents | price_cents: Cents {
+  port     | 1500              | 6500
+  battery  | 2000              | 8000
+  screen   | 5500              | 12000
+}
+
+fn Part.from_acme(self) -> NewPart { NewPart { supplier: "acme", cost_cents: @cost_cents } }
+
+fn date(text: Str) -> Date {
+  json.try_decode<Date>("\"{text}\"") else panic("it's a date")
+}
+
+fn sold(part: Part) -> Repair {
+  Repair {
+    part: part.name,
+    symptoms: ["no_charge"],
+    paid_cents: part.price_cents,
+    fitted: part.from_acme(),
+  }
+}
+
+fn replaced(part: Part, cause: Cause) -> Finding {
+  fix = Fix { price_cents: part.price_cents, fitted: part.from_acme() }
+  Finding { part: part.name, cause, fix }
+}
+
+// The jobs are all on one phone, and are numbered from J1 as they're added.
+data Shop { terms: Terms, jobs: List<Job> = [] }
+
+fn Shop.after(on: Str, repair: Repair) -> Shop {
+  var shop = Shop { terms: json.decode_strict<Terms>(example_terms) }
+  shop.enter_by_hand(on, repair)
+  shop
+}
+
+fn Shop.next_id(self) -> Text { "J{@jobs.size + 1}" }
+
+fn Shop.enter_by_hand(edit self, on: Str, repair: Repair) {
+  @jobs.push(Job { id: @next_id(), device: "phone", date: date(on), repairs: [repair] })
+}
+
+fn Shop.visit(self, on: Str, findings: [Finding]) -> Visit {
+  Visit { id: @next_id(), device: "phone", date: date(on), symptoms: ["no_charge"], findings }
+}
+
+fn Shop.quote(self, visit: Visit) -> Settlement { reopen(@terms, @jobs, visit) }
+
+fn Shop.settle(edit self, visit: Visit) -> Settlement {
+  settlement = @quote(visit)
+  @jobs.push(settlement.record)
+  settlement
+}
+
+fn Shop.find_no_fault(edit self, on: Str) { _ = @settle(@visit(on, [])) }
+
+fn Shop.quote_bad_port(self, on: Str) -> Settlement {
+  @quote(@visit(on, [replaced(:port, :defect)]))
+}
+
+fn Shop.port_cover(self, on: Str) -> Date? { cover(@quote(@visit(on, [])), :port) }
+
+fn cover(settlement: Settlement, part: Part) -> Date? {
+  settlement.warranties.first_where(warranty => warranty.part == part.name)?.covered_until
+}
+
+// Returns the value, and then the customer's, the suppliers' and the shop's shares.
+fn shares(settlement: Settlement) -> [Int; 4] {
+  split = settlement.split
+  [split.value_cents, split.customer_cents, split.supplier_cents, split.shop_cents]
+}
+
+test "shorter terms don't take back a warranty that a settled statement showed" {
+  var shop = Shop.after("2027-01-04", sold(:port))
+  expect cover(shop.settle(shop.visit("2027-01-25", [])), :port) == date("2027-04-04")
+
+  shop.terms.parts["port"].warranty_days = 30
+  last = shop.quote_bad_port("2027-04-04")
+  expect last.verdicts == [:warranty] and last.bill.due_cents == 0
+  expect shares(last) == [6500, 0, 2000, 4500]
+}
+
+test "a warranty that was only quoted follows the terms" {
+  var shop = Shop.after("2027-01-04", sold(:port))
+  expect shop.port_cover("2027-01-25") == date("2027-04-04")
+
+  shop.terms.parts["port"].warranty_days = 30
+  last = shop.quote_bad_port("2027-04-04")
+  expect last.verdicts == [:new_fault] and last.bill.due_cents == 4500
+}
+
+test "longer terms don't lengthen a fixed warranty, even one that had ended when it was fixed" {
+  var shop = Shop.after("2027-01-04", sold(:port))
+  shop.find_no_fault(each("2027-01-25", "2027-04-05"))
+  shop.terms.parts["port"].warranty_days = 180
+  last = shop.quote_bad_port("2027-04-05")
+  expect last.verdicts == [:new_fault] and last.bill.due_cents == 4500
+}
+
+test "a second return leaves a fixed end alone, even under terms that outrun the calendar" {
+  var shop = Shop.after("2027-01-04", sold(:port))
+  shop.find_no_fault("2027-01-04")
+  shop.terms.parts["port"].warranty_days = each(0, 180, Int.max_value())
+  shop.find_no_fault("2027-01-25")
+  expect shop.port_cover("2027-01-26") == date("2027-04-04")
+}
+
+test "the end of free work that was entered by hand is fixed too" {
+  var shop = Shop.after("2027-01-04", sold(:port))
+  shop.enter_by_hand("2027-04-01", Repair { ..sold(:port), paid_cents: 0, redoes: "J1" })
+  shop.find_no_fault("2027-04-02")
+  shop.terms.rework_days = each(0, 90)
+  expect shop.port_cover("2027-04-03") == date("2027-05-01")
+}
+
+test "a job that's entered late follows the terms until the next return, whatever its date" {
+  var shop = Shop.after("2027-01-04", sold(:battery))
+  shop.find_no_fault("2027-01-25")
+  shop.enter_by_hand("2027-01-05", sold(:port))
+  shop.terms.parts["port"].warranty_days = 30
+  shop.find_no_fault("2027-01-26")
+  shop.terms.parts["port"].warranty_days = 180
+  expect shop.port_cover("2027-01-27") == date("2027-02-04")
+}
+
+test "free work lengthens a fixed warranty, and a credit ends it" {
+  var shop = Shop.after("2027-01-04", sold(:port))
+  shop.find_no_fault("2027-01-25")
+  _ = shop.settle(shop.visit("2027-04-01", [replaced(:port, :defect)]))
+  expect shop.port_cover("2027-04-02") == date("2027-05-01")
+
+  _ = shop.settle(shop.visit("2027-04-02", [replaced(:battery, :defect)]))
+  expect shop.port_cover("2027-04-02") is none
+}
+
+test "a date that's written in by hand can lengthen a fixed warranty, but not shorten it" {
+  (written, last_day) = each(("2027-02-01", "2027-04-04"), ("2027-06-01", "2027-06-01"))
+  var shop = Shop.after("2027-01-04", sold(:port))
+  shop.find_no_fault("2027-01-25")
+  shop.jobs[0].repairs[0].covered_until = date(written)
+  expect shop.port_cover("2027-01-26") == date(last_day)
+}
