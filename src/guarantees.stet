@@ -13,6 +13,7 @@ import ./rules
 import ./terms { Terms }
 import ./validity { can_follow, is_valid }
 import ./visit { Finding, Visit }
+import ./warranties { Warranty }
 
 // The brief's case. A device has had one repair, and is back within its warranty with the same
 // symptom, which a defect in another part explains.
@@ -104,6 +105,44 @@ pub proof fn pays_once_for_a_part(
       )
       stays_covered(later_terms, later_past, later, first.record, repair)
     }
+  }
+}
+
+// Whether the statement shows the part as covered on that day.
+pub spec fn shows_cover(warranties: [Warranty], part: Text, day: Date) -> Bool {
+  any warranty in warranties {
+    warranty.part == part and warranty.covered_until is some(last_day) and day <= last_day
+  }
+}
+
+// Whether a return's job and those before it are all kept, and no other job on its device has
+// credited a repair of the part.
+pub spec fn is_kept_unrefunded(past: [Job], record: Job, later_past: [Job], part: Text) -> Bool {
+  later_past.has(record) and every job in past { later_past.has(job) } and every job in later_past {
+    if job.device == record.device and job.credits.any(credit => credit.charge.part == part) {
+      job == record or past.has(job)
+    }
+  }
+}
+
+// A part that a settled statement shows as covered is mended free up to the day that it shows,
+// whatever the terms say later. Only damage, or getting the money back, ends that.
+pub proof fn keeps_printed_warranty(
+  terms: Terms,
+  past: [Job],
+  visit: Visit,
+  later_terms: Terms,
+  later_past: [Job],
+  later: Visit,
+  part: Text,
+) {
+  require later.device == visit.device
+  require later.findings.all(finding => finding.part != part or finding.cause != :damage)
+  claim if reopen(terms, past, visit) returns first
+      and shows_cover(first.warranties, part, later.date)
+      and is_kept_unrefunded(past, first.record, later_past, part)
+      and reopen(later_terms, later_past, later) returns second {
+    second.bill.lines.all(line => line.part != part or line.billed_cents == 0)
   }
 }
 

@@ -60,7 +60,7 @@ data Sale {
   has_part: Bool,
   // The latest end of its warranty that was written down.
   written_until: Int,
-  // A sale that was entered with no end date follows the terms as they change.
+  // A sale that was entered with no end date follows the terms until the next return.
   follows_terms: Bool,
   is_needed: Bool,
 }
@@ -282,6 +282,12 @@ fn Books.give_back(edit self, sale: Sale, step: Step, edit expected: Expected) {
 
 fn Books.settle(edit self, step: Step) -> Expected {
   var expected = Expected {}
+  @sales = @sales.map(sale => Sale {
+    ..sale,
+    written_until: @today + @days_left(sale),
+    follows_terms: false,
+  })
+
   if step.needed is some(part) { @confirm(part) }
   before = copy self
   faults = step.distinct_faults()
