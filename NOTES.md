@@ -14,10 +14,6 @@ SPEC.md is a short brief. These are the choices that the owner is likeliest to w
   `defect`.
 - **Should damage to a mistaken part cancel its credit?** It does, as any fault in it does, even if
   the table says that the part can't cause the symptom. The alternative is to ask the table.
-- **Should a change of terms reach back?** It does for suppliers, and for a past repair with no
-  `covered_until`, even after a statement has printed its warranty. So a shorter term takes cover
-  away, and a longer one claims for parts that were bought without it. The alternative is to refuse
-  a repair with no date, and to record each part's supplier terms.
 - **Should jobs that were entered by hand be audited?** They aren't. If two of them charged for one
   covered fault, neither is refunded, and a `covered_until` before its job's date means no warranty.
 - **What is "the job's value"?** The normal price of this visit's repairs, plus the earlier charges
@@ -34,14 +30,18 @@ SPEC.md is a short brief. These are the choices that the owner is likeliest to w
 3. Unrelated new damage is billed normally.
 4. Customer payments, supplier credits and the shop's share add up to the job's value, to the cent.
 5. A supplier is never asked to pay twice for one part, or for a part outside its current terms.
-6. A customer never loses warranty whose end was recorded, unless they get their money back.
+6. A customer never loses warranty that they paid for, unless they get that money back.
+   The one limit is that a repair with no `covered_until` follows today's terms until a return fixes
+   its end. So a shop warranty that a settled statement shows is never lost, unless it's refunded.
 7. A part that a customer paid for, or its free replacement, is never taken out unless they get that
    money back.
 
 ## Other rules
 Warranties
 - A warranty includes its last day, so one of 0 days covers the day of the repair.
-- A past repair with no `covered_until` takes its warranty from today's terms.
+- A return fixes the ends of free and credited repairs too. A job that's entered after it waits for
+  the next return, even if it's dated earlier.
+- If an edit by hand gives a repair a second end, the later one counts.
 - Free work keeps the warranty that was left, or gets `rework_days` if that's longer.
 - Of two covered repairs of one part, free work redoes the later.
 - A fault that the shop's work caused is free while any of the device's warranties runs.
@@ -74,7 +74,8 @@ Input
 - A total that's too large for 64 bits is refused, and so is a warranty that ends after 9999.
 - A past supplier claim has to name a part that was fitted, but its supplier and amount aren't
   checked, and nor is whether it repeats another past claim.
+- A fixed end has to name a repair of an earlier job.
 - Jobs of one day are taken in the order that they're listed.
 - Only the returning device's jobs are checked against the terms and each other. But a return is
-  refused while a job on another device credits, claims for or redoes one of them.
+  refused while a job on another device credits, claims for, redoes or fixes an end for one of them.
 - `settle` rewrites the file of jobs in its own layout, and changes no earlier job's meaning.

@@ -53,6 +53,18 @@ with 3 if the jobs or the output can't be written.
 The three files are JSON, and amounts are whole cents. Start from those in examples/. The fields are
 explained in src/terms.stet, src/jobs.stet and src/visit.stet.
 
+## When the terms change
+Settling a return fixes the end of each past repair on that device that has none yet, at the date
+that the terms then give, even if it has passed. Later terms neither shorten nor lengthen it. The
+dates are kept in the new job's `warranty_ends`, so no earlier job is edited. A quote fixes nothing.
+
+**Until it's fixed, a repair with no `covered_until` follows today's terms,** so a shorter term
+takes cover away from it. That includes one whose returns were all settled before jobs had
+`warranty_ends`.
+
+Suppliers' terms are always today's. When a supplier's terms change, list it under a second name for
+the parts that you buy from then on, and keep the first name for those that are already fitted.
+
 ## The library
 `reopen` in src/repairs.stet is the one call. It reads and writes nothing, and fails with a `Refusal`.
 
@@ -63,7 +75,7 @@ explained in src/terms.stet, src/jobs.stet and src/visit.stet.
 
     pub fn amount_due(terms: Terms, edit jobs: List<Job>, visit: Visit) -> Int {
       settlement = reopen(terms, jobs, visit)
-      jobs.push(settlement.record)  // Keep this, or the next return won't know of its credits.
+      jobs.push(settlement.record)  // Keep this, or the next return won't know what it settled.
       settlement.bill.due_cents
     }
 
@@ -75,8 +87,9 @@ one day count in the order that they're listed.
 - In the brief's case, of one repair and then the same symptom from another part within its
   warranty, they pay over both visits for just the right repair, unless the first was `needed`.
 - Once they've paid for a repair on a return, that part is mended free for as long as that day's
-  terms said, whatever the terms say later, unless it's damaged or the repair was credited. That
-  isn't so of a repair that was entered by hand with no `covered_until`.
+  terms said, whatever the terms say later, unless it's damaged or the repair was credited.
+- A part that a settled return shows as covered by the shop is mended free up to the day shown,
+  whatever the terms say later, unless it's damaged or a repair of it has been credited since.
 - Once a return has called a fault warranty work and left it for later, that part's next repair is
   free, however late it is, unless the part is damaged or has been taken out.
 
@@ -99,11 +112,12 @@ one day count in the order that they're listed.
 - The new job records the visit's payments, credits, claims, the warranty work that it puts off,
   and needed and recovered parts. Each of its repairs has the right part, symptoms and warranty, is
   marked as needed just if it mends damage, and names the covered repair that it redoes.
+- The new job fixes the end of each past repair that has none, by today's terms, and of no other.
 
 **Which returns are settled** (src/validity.stet):
 - Input that isn't valid is refused, such as an unknown name, a repeated job, a past job on the
   device that credits the wrong amount or credits a charge again, or a job on another device that
-  credits, claims for or redoes one of this device's.
+  credits, claims for, redoes or fixes an end for one of this device's.
 - Valid input isn't refused. That's proved for amounts of up to 10^12 cents each, up to a million
   findings and a million past repairs on the device, and warranties that end by the year 9999.
 

@@ -2,12 +2,43 @@
 // themselves, oldest first, and never the `History` that the code works out from them.
 import time { Date }
 import ./history { FittedPart }
-import ./jobs { ChargeId, Job, Repair }
+import ./jobs { ChargeId, Job, Repair, WarrantyEnd }
 import ./terms { Terms }
 
 // The sort is stable, so the jobs of one day stay as they're listed.
-pub spec fn jobs_on(past: [Job], device: Str) -> [Job] {
+pub spec fn listed_on(past: [Job], device: Str) -> [Job] {
   past.filter(job => job.device == device).sorted_by(job => job.date)
+}
+
+// The rules read an end that a return has fixed as if its repair had always had it.
+pub spec fn jobs_on(past: [Job], device: Str) -> [Job] {
+  listed = listed_on(past, device)
+  listed.map(job => as_fixed(ends_in(listed), job))
+}
+
+pub spec fn ends_in(jobs: [Job]) -> [WarrantyEnd] { jobs.flat_map(job => job.warranty_ends) }
+
+pub spec fn as_fixed(ends: [WarrantyEnd], job: Job) -> Job {
+  opaque
+
+  claim result == Job { ..job, repairs: result.repairs }
+
+  Job {
+    ..job,
+    repairs: job.repairs.map(repair => Repair {
+      ..repair,
+      covered_until: last_day_written(ends, job, repair),
+    }),
+  }
+}
+
+// The latest date that the repair itself or any of the ends gives it.
+pub spec fn last_day_written(ends: [WarrantyEnd], job: Job, repair: Repair) -> Date? {
+  end = ends.last() else return repair.covered_until
+  others = last_day_written(ends[..ends.size - 1], job, repair)
+  if end.job != job.id or end.part != repair.part { return others }
+
+  if others is some(day) and end.covered_until <= day { day } else { end.covered_until }
 }
 
 pub spec fn was_paid(jobs: [Job], charge: ChargeId, cents: Int) -> Bool {

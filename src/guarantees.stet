@@ -5,9 +5,10 @@ part proofs/guarantees
 import time { Date, days_between }
 import ./bill { Bill }
 import ./facts {
-  is_covered, is_postponed, is_untouched_from, jobs_on, last_day_promised, was_credited,
+  as_fixed, charge_behind, ends_in, is_covered, is_postponed, is_untouched_from, jobs_on,
+  last_day_promised, last_day_written, listed_on, was_credited,
 }
-import ./jobs { ChargeId, Credit, Job, Repair }
+import ./jobs { ChargeId, Credit, Job, Repair, WarrantyEnd }
 import ./repairs { reopen }
 import ./rules
 import ./terms { Terms }
@@ -144,6 +145,16 @@ pub proof fn keeps_printed_warranty(
       and reopen(later_terms, later_past, later) returns second {
     second.bill.lines.all(line => line.part != part or line.billed_cents == 0)
   }
+
+  if reopen(terms, past, visit) returns first
+      and shows_cover(first.warranties, part, later.date)
+      and is_kept_unrefunded(past, first.record, later_past, part) {
+    jobs = jobs_on(past, visit.device)
+    shows_only_cover(terms, jobs + [first.record], visit.date, first.warranties, part, later.date)
+    writes_cover_down(terms, past, visit, first.record, part, later.date)
+    keeps_written_cover(past, first.record, later_past, part, later.date)
+    honors_written_cover(later_terms, later_past, later.device, part, later.date)
+  }
 }
 
 // Once a return has called a fault warranty work and its job is kept, that part's next repair is
@@ -159,7 +170,7 @@ pub proof fn pays_nothing_for_waiting(
   part: Text,
   position: Int,
 ) {
-  spec jobs = jobs_on(later_past, later.device)
+  spec jobs = listed_on(later_past, later.device)
 
   require is_untouched_from(jobs, part, position + 1)
   require later.findings.all(finding => finding.part != part or finding.cause != :damage)
@@ -178,9 +189,15 @@ pub proof fn pays_nothing_for_waiting(
         line => line.part == part and line.verdict == :warranty and not line.is_repaired
       )
       and jobs.get(position) == some(first.record) {
-    stays_postponed(visit, first.bill, jobs, position, part)
+    stays_postponed(visit, first.bill, later_past, later.device, position, part)
     if reopen(later_terms, later_past, later) returns second {
-      bills_nothing_postponed(later_terms, jobs, later, second.bill, part)
+      bills_nothing_postponed(
+        later_terms,
+        jobs_on(later_past, later.device),
+        later,
+        second.bill,
+        part,
+      )
     }
   }
 }

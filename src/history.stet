@@ -4,8 +4,8 @@ part proofs/history
 import time { Date }
 import ./facts {
   charge_behind, has_any_cover, has_bought, installed, is_covered, is_latest_cover, is_postponed,
-  is_warranted, jobs_on, last_day_promised, payer_of, promises, was_claimed, was_credited,
-  was_fitted, was_needed, was_paid, was_promised, was_repaired_from,
+  is_warranted, jobs_on, listed_on, last_day_promised, payer_of, promises, was_claimed,
+  was_credited, was_fitted, was_needed, was_paid, was_promised, was_repaired_from,
 }
 import ./jobs { ChargeId, Job, NewPart, Repair }
 import ./money { Cents }
@@ -13,11 +13,12 @@ import ./refusal { Refusal }
 import ./terms { Terms }
 import ./validity {
   can_follow, fit_together, has_none_misfiled, has_sound_records, has_valid_claims,
-  has_valid_credits, has_valid_repairs, refers_to, stands,
+  has_valid_credits, has_valid_ends, has_valid_repairs, refers_to, stands,
 }
+import ./warranty_ends { promised_until, with_fixed_ends }
 
 pub type History {
-  // The device's jobs, oldest first.
+  // The device's jobs, oldest first, with each fixed end written into its repair.
   pub readonly jobs: List<Job> = [],
   pub readonly charges: List<Charge> = [],
 }
@@ -216,13 +217,14 @@ pub fn History.of(terms: Terms, shop_jobs: [Job], device: Str) -> History {
   check_other_devices(shop_jobs, device)
 
   var history = History {}
-  jobs = shop_jobs.filter(job => job.device == device).sorted_by(job => job.date)
+  listed = shop_jobs.filter(job => job.device == device).sorted_by(job => job.date)
   proof stable_sorts_agree(
-    jobs,
-    jobs_on(shop_jobs, device),
+    listed,
+    listed_on(shop_jobs, device),
     shop_jobs.filter(job => job.device == device),
     (a, b) => a.date < b.date,
   )
+  jobs = with_fixed_ends(listed)
   for at, job in jobs {
     invariant history.jobs == jobs[..at]
 
@@ -244,7 +246,7 @@ fn check_other_devices(shop_jobs: [Job], device: Str) {
   }
 }
 
-// Returns one of the jobs in `ids` whose work `job` credits, claims for or redoes.
+// Returns one of the jobs in `ids` whose work `job` credits, claims for, redoes or dates.
 fn first_named(job: Job, ids: Set<Text>) -> Text? {
   claim if result is some(id) { ids.has(id) and refers_to(job, id) }
   claim if result is none {
@@ -254,6 +256,7 @@ fn first_named(job: Job, ids: Set<Text>) -> Text? {
   job.credits.first_where(credit => ids.has(credit.charge.job))?.charge.job
     else job.supplier_claims.first_where(claimed => ids.has(claimed.fitted_in))?.fitted_in
     else job.repairs.first_where(repair => repair.redoes is some(id) and ids.has(id))?.redoes
+    else job.warranty_ends.first_where(end => ids.has(end.job))?.job
 }
 
 // Returns the latest charge whose warranty covers `part` today.
@@ -350,6 +353,7 @@ fn History.check(self, terms: Terms, job: Job) {
   @check_repairs(terms, job)
   @check_credits(job)
   @check_claims(job)
+  @check_ends(job)
   for part in job.postponed { _ = terms.part(part) }
   for part in job.needed + job.recovered {
     if not @has_repaired(part) { fail Refusal.never_repaired(job.id, part) }
@@ -394,6 +398,16 @@ fn History.check_claims(self, job: Job) {
     fitting = @jobs.first_where(earlier => earlier.id == claimed.fitted_in)
     if fitting?.repair_of(claimed.part)?.fitted is none {
       fail Refusal.never_fitted(job.id, claimed.part, claimed.fitted_in)
+    }
+  }
+}
+
+fn History.check_ends(self, job: Job) {
+  claim succeeds == has_valid_ends(@jobs, job)
+
+  for end in job.warranty_ends {
+    if @jobs.first_where(earlier => earlier.id == end.job)?.repair_of(end.part) is none {
+      fail Refusal.unknown_repair(job.id, end.part, end.job)
     }
   }
 }
@@ -458,14 +472,6 @@ fn Charge.after(self, terms: Terms, job: Job, position: Int, owns_free_part: Boo
   }
 
   charge
-}
-
-fn promised_until(terms: Terms, job: Job, repair: Repair) -> Date {
-  claim succeeds == (last_day_promised(terms, job, repair) is not none)
-  claim if succeeds { last_day_promised(terms, job, repair) == some(result) }
-
-  repair.covered_until
-    else terms.warranty_end(repair.part, job.date, is_rework: repair.redoes is not none)
 }
 
 fn fitted_in(job: Job, new_part: NewPart) -> FittedPart {

@@ -1,4 +1,4 @@
-import ./jobs { Credit, SupplierClaim }
+import ./jobs { Credit, SupplierClaim, WarrantyEnd }
 import ./samples { battery_job, day, job, shop_terms, sold }
 
 fn history_of(past: [Job]) -> History { History.of(shop_terms(), past, "phone") }
@@ -111,4 +111,17 @@ test "a claim has to name a part that an earlier job fitted" {
     "battery",
     _,
   )
+}
+
+fn dating(id: Str, part: Str) -> Job {
+  Job { ..job("J2", 9, []), warranty_ends: [WarrantyEnd { job: id, part, covered_until: day(30) }] }
+}
+
+test "a fixed end has to name an earlier repair on the same device" {
+  expect history_of([battery_job(), dating("J1", "battery")]).charges[0].covered_until == day(30)
+  expect history_of([battery_job(), dating("J0", "battery")]) fails :unknown_repair("J2", _, "J0")
+  expect history_of([battery_job(), dating("J1", "port")]) fails :unknown_repair("J2", "port", _)
+
+  misfiled = Job { ..dating("J1", "battery"), device: "tablet" }
+  expect history_of([battery_job(), misfiled]) fails :other_device("J2", "J1")
 }

@@ -17,6 +17,8 @@ pub data Job {
   // Parts that were taken back out because they weren't needed.
   recovered: List<Text> = [],
   supplier_claims: List<SupplierClaim> = [],
+  // The ends that this return fixed, for earlier repairs that had none.
+  warranty_ends: List<WarrantyEnd> = [],
 }
 
 // The work on one part. A job has at most one for each part.
@@ -28,7 +30,8 @@ pub data Repair {
   paid_cents: Cents,
   // None if the work was labor only.
   fitted: NewPart? = none,
-  // The last day of the warranty that was promised, or none to take it from today's terms.
+  // The last day of the warranty that was promised, or none to take it from today's terms until
+  // a return fixes it.
   covered_until: Date? = none,
   // Whether the repair is known to have been needed, as it is after visible damage.
   is_needed: Bool = false,
@@ -37,6 +40,9 @@ pub data Repair {
 } where redoes is none or paid_cents == 0, "work that redoes a job can't be paid for"
 
 pub data NewPart { supplier: Text, cost_cents: Cents }
+
+// The last day of the warranty that one job gave for its work on one part.
+pub data WarrantyEnd { job: Text, part: Text, covered_until: Date }
 
 // A charge is what the customer paid for one repair in one job.
 pub data ChargeId { job: Text, part: Text }

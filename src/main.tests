@@ -120,6 +120,20 @@ test "a repair that has to wait is remembered in the file of jobs" with scenario
   })
 }
 
+test "a warranty's end is remembered if it was settled, and not if it was quoted" with scenarios {
+  (command, warranty) = each(("settle", "last day, to 2027-04-04"), ("quote", "none"))
+  with_examples(() => {
+    visit = `{"id": "J2", "device": "phone-4471", "date": "2027-01-25", "symptoms": [],`
+      + `"findings": []}`
+    write_file("visit", visit)
+    expect run_command("{command} terms jobs visit").stdout.contains("to 2027-04-04")
+
+    edit_file("terms", `"warranty_days": 90`, `"warranty_days": 30`)
+    write_file("visit", visit.replace("J2", "J3").replace("01-25", "04-04"))
+    expect run_command("quote terms jobs visit").stdout.contains("port           {warranty}")
+  })
+}
+
 test "settling never creates the file of jobs, or overwrites one that it can't read"
     with scenarios {
   with_examples(() => {

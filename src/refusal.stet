@@ -11,6 +11,7 @@ pub type Refusal =
   | repeated_part(job: Text, part: Text)
   | never_repaired(job: Text, part: Text)
   | never_fitted(job: Text, part: Text, fitted_in: Text)
+  | unknown_repair(job: Text, part: Text, repaired_in: Text)
   | unknown_charge(job: Text, ChargeId)
   | already_credited(job: Text, ChargeId)
   | wrong_credit(job: Text, ChargeId)
@@ -31,6 +32,8 @@ Refusal is Shown {
       :never_repaired(job, part) => "job {job} names {part}, which the shop hasn't repaired"
       :never_fitted(job, part, fitted_in) =>
         "job {job} claims {part}, which no earlier job {fitted_in} fitted"
+      :unknown_repair(job, part, repaired_in) =>
+        "job {job} dates the warranty on {part}, which no earlier job {repaired_in} repaired"
       :unknown_charge(job, charge) => "job {job} names {charge}, which isn't an earlier charge"
       :already_credited(job, charge) => "job {job} names {charge}, which was already credited"
       :wrong_credit(job, charge) => "job {job}'s credit isn't what was paid for {charge}"

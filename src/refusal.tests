@@ -9,6 +9,10 @@ test "a refusal says which job and which part are at fault" {
     (:never_repaired("J2", "port"), "job J2 names port, which the shop hasn't repaired"),
     (:never_fitted("J2", "port", "J1"), "job J2 claims port, which no earlier job J1 fitted"),
     (
+      :unknown_repair("J2", "port", "J1"),
+      "job J2 dates the warranty on port, which no earlier job J1 repaired",
+    ),
+    (
       :unknown_charge("J2", charge),
       "job J2 names the port of job J1, which isn't an earlier charge",
     ),

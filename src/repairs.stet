@@ -4,7 +4,7 @@ part proofs/repairs
 import json { Json }
 import ./bill { Bill, Line, revise_bill }
 import ./diagnosis { Verdict, mistaken_charges }
-import ./facts { jobs_on }
+import ./facts { as_fixed, ends_in, jobs_on, listed_on }
 import ./history {
   History, finds_latest_cover, has_cover_for_promises, knows_cover, warranted_charges_stand,
 }
@@ -20,6 +20,7 @@ import ./validity {
 }
 import ./visit { Finding, Fix, Visit }
 import ./warranties { Warranty, remaining_warranties }
+import ./warranty_ends { ends_to_fix }
 
 pub data Settlement {
   // A return can be of several kinds at once, and is of none if no fault was found.
@@ -31,7 +32,7 @@ pub data Settlement {
   // As they stand after this visit.
   warranties: List<Warranty>,
   // The job to add to the past jobs. That's what stops a later return from crediting the same
-  // charge again.
+  // charge again, and later terms from changing these warranties.
   record: Job,
 }
 
@@ -66,6 +67,10 @@ pub fn reopen(terms: Terms, past: [Job], visit: Visit) -> Settlement {
   claim if succeeds { rules.records_bill(result.record, visit, result.bill) }
   claim if succeeds {
     rules.records_repairs(terms, jobs, visit, result.record.repairs)
+  }
+
+  claim if succeeds {
+    rules.fixes_open_ends(terms, jobs, result.record.warranty_ends)
   }
 
   claim if succeeds { rules.records_recovered(result.record, result.parts) }
@@ -158,6 +163,7 @@ fn record_of(
   proved require history.keeps_promises(terms),
     rules.classifies_each(terms, history.jobs, visit, bill)
   proved require visit.findings.all_distinct(finding => finding.part)
+  proved require fit_together(terms, history.jobs)
   claim if fits_calendar(terms, visit) { succeeds }
   claim if succeeds { result.repairs.all_distinct(repair => repair.part) }
   claim if succeeds { rules.records_bill(result, visit, bill) }
@@ -166,6 +172,10 @@ fn record_of(
   }
 
   claim if succeeds { rules.records_new_parts(visit.findings, result.repairs) }
+  claim if succeeds {
+    rules.fixes_open_ends(terms, history.jobs, result.warranty_ends)
+  }
+
   claim if succeeds { rules.records_recovered(result, parts) }
   claim if succeeds {
     result.supplier_claims == parts.filter_map(decision => decision.supplier_claim())
@@ -202,6 +212,7 @@ fn record_of(
     credits: bill.credits,
     recovered: parts.filter(decision => decision.is_recovered()).map(decision => decision.part),
     supplier_claims: parts.filter_map(decision => decision.supplier_claim()),
+    warranty_ends: ends_to_fix(terms, history.jobs),
   }
 }
 

@@ -5,10 +5,11 @@ import ./bill { Bill, Line }
 import ./diagnosis { Reason, Verdict }
 import ./facts {
   Installed, charge_behind, has_any_cover, has_bought, installed, is_covered, is_latest_cover,
-  is_postponed, is_warranted, was_claimed, was_credited, was_needed, was_paid, was_repaired_from,
+  is_postponed, is_warranted, last_day_promised, was_claimed, was_credited, was_needed, was_paid,
+  was_repaired_from,
 }
 import ./history { FittedPart }
-import ./jobs { ChargeId, Credit, Job, Repair, SupplierClaim }
+import ./jobs { ChargeId, Credit, Job, Repair, SupplierClaim, WarrantyEnd }
 import ./parts { Fate, PartDecision }
 import ./split { Split }
 import ./terms { Terms }
@@ -221,6 +222,31 @@ pub spec fn records_repairs(terms: Terms, jobs: [Job], visit: Visit, repairs: [R
   every repair in repairs {
     any finding in visit.findings { records_repair(terms, jobs, visit, finding, repair) }
   }
+}
+
+// Rule 6. Each past repair with no end yet gets the one that today's terms give, and no other does.
+pub spec fn fixes_open_ends(terms: Terms, jobs: [Job], ends: [WarrantyEnd]) -> Bool {
+  opaque
+  every job in jobs {
+    every repair in job.repairs {
+      if repair.covered_until is none {
+        any end in ends { fixes(terms, end, job, repair) }
+      }
+    }
+  }
+    and every end in ends {
+      any job in jobs {
+        any repair in job.repairs {
+          repair.covered_until is none and fixes(terms, end, job, repair)
+        }
+      }
+    }
+}
+
+pub spec fn fixes(terms: Terms, end: WarrantyEnd, job: Job, repair: Repair) -> Bool {
+  end.job == job.id
+    and end.part == repair.part
+    and last_day_promised(terms, job, repair) == some(end.covered_until)
 }
 
 pub spec fn records_new_parts(findings: [Finding], repairs: [Repair]) -> Bool {

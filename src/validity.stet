@@ -35,7 +35,7 @@ pub spec fn is_valid_visit(terms: Terms, jobs: [Job], visit: Visit) -> Bool {
     and were_repaired(jobs, visit.needed + visit.removable)
 }
 
-// Whether the device's jobs are credited, claimed for and redone only by each other.
+// Whether the device's jobs are credited, claimed for, redone and dated only by each other.
 pub spec fn has_none_misfiled(past: [Job], device: Str) -> Bool {
   opaque
   every job in past {
@@ -49,6 +49,7 @@ pub spec fn refers_to(job: Job, id: Text) -> Bool {
   job.credits.any(credit => credit.charge.job == id)
     or job.supplier_claims.any(claimed => claimed.fitted_in == id)
     or job.repairs.any(repair => repair.redoes == id)
+    or job.warranty_ends.any(end => end.job == id)
 }
 
 pub spec fn fit_together(terms: Terms, jobs: [Job]) -> Bool {
@@ -68,6 +69,7 @@ pub spec fn has_sound_records(terms: Terms, earlier: [Job], job: Job) -> Bool {
     and has_valid_repairs(terms, earlier, job)
     and has_valid_credits(earlier, job)
     and has_valid_claims(earlier, job)
+    and has_valid_ends(earlier, job)
     and job.postponed.all(part => terms.parts.has(part))
     and were_repaired(earlier, job.needed + job.recovered)
 }
@@ -98,6 +100,15 @@ pub spec fn names_fitted_part(jobs: [Job], claimed: SupplierClaim) -> Bool {
   any job in jobs {
     job.id == claimed.fitted_in
       and job.repairs.any(repair => repair.part == claimed.part and repair.fitted is not none)
+  }
+}
+
+pub spec fn has_valid_ends(earlier: [Job], job: Job) -> Bool {
+  opaque
+  every end in job.warranty_ends {
+    any other in earlier {
+      other.id == end.job and other.repairs.any(repair => repair.part == end.part)
+    }
   }
 }
 

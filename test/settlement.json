@@ -137,6 +137,13 @@
         "ground": "returned",
         "cents": 1200
       }
+    ],
+    "warranty_ends": [
+      {
+        "job": "J1",
+        "part": "port",
+        "covered_until": "2027-04-04"
+      }
     ]
   }
 }

@@ -7,7 +7,16 @@ proof fn has_one_job(terms: Terms, past: [Job], job: Job, visit: Visit) {
   claim job.credits.is_empty() and job.repairs.all(repair => repair.redoes is none)
 
   jobs = jobs_on(past, visit.device)
-  prove can_follow(terms, jobs[..0], job)
+  prove listed_on(past, visit.device) == [job]
+  prove jobs == [as_fixed(ends_in([job]), job)]
+  prove can_follow(terms, jobs[..0], jobs[0])
+  prove validity.has_valid_ends(jobs[..0], jobs[0])
+  prove job.warranty_ends.is_empty()
+  prove every repair in job.repairs {
+    last_day_written(ends_in([job]), job, repair) == repair.covered_until
+  }
+
+  prove as_fixed(ends_in([job]), job).repairs == job.repairs
   prove every credit in job.credits { validity.stands(jobs[..0], credit.charge) }
 }
 
@@ -78,17 +87,204 @@ proof fn stays_covered(terms: Terms, past: [Job], visit: Visit, job: Job, repair
   require repair.covered_until is some(last_day) and visit.date <= last_day
   claim is_covered(terms, jobs_on(past, visit.device), repair.part, visit.date)
 
-  prove jobs_on(past, visit.device).has(job)
-  prove every other in jobs_on(past, visit.device) { past.has(other) }
+  prove listed_on(past, visit.device).has(job)
+  prove every other in listed_on(past, visit.device) { past.has(other) }
+
+  honors_written_cover(terms, past, visit.device, repair.part, visit.date)
 }
 
-proof fn stays_postponed(visit: Visit, bill: Bill, jobs: [Job], position: Int, part: Text) {
+// Whether the repair itself, or any of the jobs, gives it an end on or after that day.
+spec fn is_written_to(jobs: [Job], job: Job, repair: Repair, day: Date) -> Bool {
+  (repair.covered_until is some(last_day) and day <= last_day) or any other in jobs {
+    any end in other.warranty_ends {
+      end.job == job.id and end.part == repair.part and day <= end.covered_until
+    }
+  }
+}
+
+// This is cover that no terms have a say in.
+spec fn has_written_cover(jobs: [Job], part: Text, day: Date) -> Bool {
+  opaque
+  any job in jobs {
+    any repair in job.repairs {
+      repair.part == part
+        and not was_credited(jobs, charge_behind(job, repair))
+        and is_written_to(jobs, job, repair, day)
+    }
+  }
+}
+
+proof fn reads_written_ends(jobs: [Job], job: Job, repair: Repair, day: Date) {
+  claim is_written_to(jobs, job, repair, day)
+    == (last_day_written(ends_in(jobs), job, repair) is some(last_day) and day <= last_day)
+
+  finds_latest_end(ends_in(jobs), job, repair, day)
+}
+
+proof fn finds_latest_end(ends: [WarrantyEnd], job: Job, repair: Repair, day: Date) {
+  claim (last_day_written(ends, job, repair) is some(last_day) and day <= last_day)
+    == ((repair.covered_until is some(own) and day <= own) or any end in ends {
+      end.job == job.id and end.part == repair.part and day <= end.covered_until
+    })
+
+  if ends.size > 0 { finds_latest_end(ends[..ends.size - 1], job, repair, day) }
+}
+
+proof fn shows_only_cover(
+  terms: Terms,
+  jobs: [Job],
+  today: Date,
+  warranties: [Warranty],
+  part: Text,
+  day: Date,
+) {
+  require rules.reports_warranties(terms, jobs, today, warranties),
+    shows_cover(warranties, part, day)
+  claim is_covered(terms, jobs, part, day)
+}
+
+proof fn writes_cover_down(
+  terms: Terms,
+  past: [Job],
+  visit: Visit,
+  record: Job,
+  part: Text,
+  day: Date,
+) {
+  spec listed = listed_on(past, visit.device)
+  spec jobs = jobs_on(past, visit.device)
+
+  require rules.records_repairs(terms, jobs, visit, record.repairs)
+  require rules.fixes_open_ends(terms, jobs, record.warranty_ends)
+  require is_covered(terms, jobs + [record], part, day)
+
+  claim has_written_cover(listed + [record], part, day)
+
+  kept = listed + [record]
+  prove jobs == listed.map(job => as_fixed(ends_in(listed), job))
+  prove record.repairs.all(repair => repair.covered_until is not none)
+  prove every id: ChargeId {
+    if was_credited(kept, id) { was_credited(jobs + [record], id) }
+  }
+
+  prove every at, job in jobs {
+    every i, repair in job.repairs {
+      if repair.part == part
+          and not was_credited(kept, charge_behind(job, repair))
+          and last_day_promised(terms, job, repair) is some(last_day)
+          and day <= last_day {
+        has_written_cover(kept, part, day)
+      }
+    }
+  } by {
+    writes_end_down(terms, listed, jobs, record, at, i, day)
+  }
+}
+
+// This is for repair `i` of the job at position `at`.
+proof fn writes_end_down(
+  terms: Terms,
+  listed: [Job],
+  jobs: [Job],
+  record: Job,
+  at: Int,
+  i: Int,
+  day: Date,
+) {
+  require 0 <= at < listed.size,
+    jobs.size == listed.size,
+    jobs[at] == as_fixed(ends_in(listed), listed[at])
+  require 0 <= i < jobs[at].repairs.size, rules.fixes_open_ends(terms, jobs, record.warranty_ends)
+  require not was_credited(listed + [record], charge_behind(jobs[at], jobs[at].repairs[i]))
+  require last_day_promised(terms, jobs[at], jobs[at].repairs[i]) is some(last_day)
+    and day <= last_day
+  claim has_written_cover(listed + [record], jobs[at].repairs[i].part, day)
+
+  job = listed[at]
+  unfold as_fixed(ends_in(listed), job)
+  repair = job.repairs[i]
+  prove jobs[at].repairs[i]
+    == Repair { ..repair, covered_until: last_day_written(ends_in(listed), job, repair) }
+  reads_written_ends(listed, job, repair, day)
+  if jobs[at].repairs[i].covered_until is none {
+    prove any end in record.warranty_ends { rules.fixes(terms, end, jobs[at], jobs[at].repairs[i]) }
+  }
+
+  prove is_written_to(listed + [record], job, repair, day)
+  prove charge_behind(job, repair) == charge_behind(jobs[at], jobs[at].repairs[i])
+}
+
+proof fn keeps_written_cover(past: [Job], record: Job, later_past: [Job], part: Text, day: Date) {
+  spec kept = listed_on(past, record.device) + [record]
+  spec later = listed_on(later_past, record.device)
+
+  require is_kept_unrefunded(past, record, later_past, part), has_written_cover(kept, part, day)
+
+  claim has_written_cover(later, part, day)
+
+  prove every job in kept { later.has(job) }
+  prove every job in later {
+    if job.credits.any(credit => credit.charge.part == part) { kept.has(job) }
+  }
+
+  prove every id: ChargeId {
+    if id.part == part and was_credited(later, id) { was_credited(kept, id) }
+  }
+
+  prove every job in kept {
+    every repair in job.repairs {
+      if is_written_to(kept, job, repair, day) { is_written_to(later, job, repair, day) }
+    }
+  }
+
+  unfold has_written_cover(kept, part, day)
+  unfold has_written_cover(later, part, day)
+}
+
+proof fn honors_written_cover(terms: Terms, past: [Job], device: Str, part: Text, day: Date) {
+  spec listed = listed_on(past, device)
+  spec jobs = jobs_on(past, device)
+
+  require has_written_cover(listed, part, day)
+
+  claim is_covered(terms, jobs, part, day)
+
+  prove jobs == listed.map(job => as_fixed(ends_in(listed), job))
+  prove every id: ChargeId {
+    if was_credited(jobs, id) { was_credited(listed, id) }
+  }
+
+  prove every at, job in listed {
+    every i, repair in job.repairs {
+      if is_written_to(listed, job, repair, day) {
+        jobs[at].repairs[i].covered_until is some(last_day) and day <= last_day
+      }
+    }
+  } by {
+    reads_written_ends(listed, job, repair, day)
+  }
+}
+
+proof fn stays_postponed(
+  visit: Visit,
+  bill: Bill,
+  past: [Job],
+  device: Str,
+  position: Int,
+  part: Text,
+) {
+  spec jobs = listed_on(past, device)
+
   require jobs.get(position) is some(record) and rules.records_bill(record, visit, bill)
   require bill.lines.any(
     line => line.part == part and line.verdict == :warranty and not line.is_repaired
   )
   require is_untouched_from(jobs, part, position + 1)
-  claim is_postponed(jobs, part)
+
+  claim is_postponed(jobs_on(past, device), part)
+
+  prove jobs_on(past, device) == jobs.map(job => as_fixed(ends_in(jobs), job))
+  prove is_untouched_from(jobs_on(past, device), part, position + 1)
 }
 
 proof fn bills_nothing_postponed(terms: Terms, jobs: [Job], visit: Visit, bill: Bill, part: Text) {

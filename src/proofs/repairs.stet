@@ -42,7 +42,19 @@ proof fn sees_whole_shop(
   claim rules.credits_once(past, bill.credits)
   claim rules.repeats_no_claim(past, claims)
 
-  prove every job in jobs { past.has(job) and job.device == visit.device }
+  listed = listed_on(past, visit.device)
+  prove jobs == listed.map(job => as_fixed(ends_in(listed), job))
+  prove every job in listed { past.has(job) and job.device == visit.device }
+  prove every job in jobs {
+    past.any(own => own.id == job.id and own.device == visit.device)
+  }
+
+  prove every credit in bill.credits { facts.was_paid(listed, credit.charge, credit.cents) }
+  prove every own in past {
+    if own.device == visit.device {
+      jobs.any(job => job.credits == own.credits and job.supplier_claims == own.supplier_claims)
+    }
+  }
 }
 
 proof fn knows_names(terms: Terms, jobs: [Job]) {
@@ -67,6 +79,7 @@ proof fn record_fits(
   require jobs.all(job => job.id != visit.id)
   require rules.has_line_for_each(visit, bill), rules.records_bill(record, visit, bill)
   require record.repairs.all_distinct(repair => repair.part)
+  require rules.fixes_open_ends(terms, jobs, record.warranty_ends)
   require rules.records_repairs(terms, jobs, visit, record.repairs),
     rules.records_recovered(record, parts)
   require rules.credits_once(jobs, bill.credits),
