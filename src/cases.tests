@@ -150,3 +150,62 @@ test "a date that's written in by hand can lengthen a fixed warranty, but not sh
   shop.jobs[0].repairs[0].covered_until = date(written)
   expect shop.port_cover("2027-01-26") == date(last_day)
 }
+
+fn credits(settlement: Settlement) -> List<Text> {
+  settlement.bill.credits.map(credit => "{credit.charge.job} {credit.charge.part} {credit.cents}")
+}
+
+fn fates(settlement: Settlement) -> List<Text> {
+  settlement.parts.map(decision => "{decision.fitted.job} {decision.part} {decision.fate.name}")
+}
+
+fn lines(settlement: Settlement) -> List<Text> {
+  settlement.bill.lines.map(line => "{line.part} {line.reason.name} {line.billed_cents}")
+}
+
+fn Shop.sell_battery(edit self, needed: [Text]) {
+  _ = @settle(Visit { ..@visit("2027-01-18", [replaced(:battery, :defect)]), needed })
+}
+
+fn Shop.refit_port(edit self) -> Settlement {
+  @settle(@visit("2027-02-01", [replaced(:port, :workmanship)]))
+}
+
+test "a battery that was sold for a badly fitted port is credited, once" {
+  var shop = Shop.after("2027-01-04", sold(:port))
+  shop.sell_battery(needed: ["port"])
+  last = shop.refit_port()
+  expect last.verdicts == [:warranty, :mistaken_diagnosis]
+  expect lines(last) == ["port covered 0"] and credits(last) == ["J2 battery 8000"]
+  expect last.bill.due_cents == -8000
+  expect fates(last) == ["J1 port scrapped", "J2 battery left_in"] and cover(last, :battery) is none
+  expect shares(last) == [14500, 0, 0, 14500]
+  expect shop.refit_port().bill.due_cents == 0
+}
+
+test "the badly fitted port has to have been covered on the day that the battery was sold" {
+  (fitted_on, due_cents) = each(("2026-10-20", -8000), ("2026-10-19", 0))
+  var shop = Shop.after(fitted_on, sold(:port))
+  shop.sell_battery(needed: ["port"])
+  shop.terms.parts["port"].warranty_days = each(90, 30, 91)
+  last = shop.refit_port()
+  expect lines(last) == ["port shop_caused 0"] and last.bill.due_cents == due_cents
+}
+
+test "a badly fitted port that has been credited earns the battery no credit" {
+  var shop = Shop.after("2027-01-04", sold(:port))
+  shop.sell_battery(needed: [])
+  last = shop.refit_port()
+  expect credits(last).is_empty() and last.bill.due_cents == 0
+}
+
+test "bad work on the port earns a credit only if it all came before the battery" {
+  (first, second, due_cents) = each((Part.port, Part.battery, -8000), (:battery, :port, 0))
+  var shop = Shop.after("2027-01-04", sold(first))
+  shop.enter_by_hand("2027-01-04", sold(second))
+  expect shop.quote(shop.visit("2027-01-04", [replaced(:port, :workmanship)])).bill.due_cents
+    == due_cents
+
+  shop.enter_by_hand("2027-01-04", sold(:port))
+  expect shop.refit_port().bill.due_cents == 0
+}
