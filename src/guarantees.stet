@@ -66,6 +66,57 @@ pub proof fn pays_once_for_a_symptom(
   }
 }
 
+// A device has had one part repaired, and within that warranty another. It's back within the second
+// warranty with the second repair's symptom, which the shop's work on the first part explains.
+pub spec fn is_bad_fitting(
+  terms: Terms,
+  jobs: [Job],
+  fitting: Repair,
+  sale: Repair,
+  visit: Visit,
+  finding: Finding,
+) -> Bool {
+  [first, second] = jobs else return false
+  first.repairs == [fitting]
+    and second.repairs == [sale]
+    and sale.part != fitting.part
+    and sale.paid_cents > 0
+    and jobs.all(job => job.credits.is_empty())
+    and not sale.is_needed
+    and not visit.needed.has(sale.part)
+    and last_day_promised(terms, first, fitting) is some(first_end)
+    and second.date <= first_end
+    and last_day_promised(terms, second, sale) is some(second_end)
+    and visit.date <= second_end
+    and visit.findings == [finding]
+    and finding.part == fitting.part
+    and finding.cause == :workmanship
+    and any symptom in sale.symptoms {
+      visit.symptoms.has(symptom)
+        and terms.symptoms.get(symptom) is some(parts)
+        and parts.has(fitting.part)
+    }
+}
+
+// The customer gets back all that the second repair cost, and pays nothing to have the first
+// redone.
+pub proof fn pays_nothing_for_bad_fitting(
+  terms: Terms,
+  past: [Job],
+  fitting: Repair,
+  sale: Repair,
+  visit: Visit,
+  finding: Finding,
+) {
+  spec jobs = jobs_on(past, visit.device)
+
+  require is_bad_fitting(terms, jobs, fitting, sale, visit, finding)
+
+  claim if reopen(terms, past, visit) returns settlement {
+    settlement.bill.due_cents == -sale.paid_cents
+  }
+}
+
 // Once a repair has been paid for and its job kept, the same part is mended free for as long as
 // that day's terms said, whatever they say later. Only damage, or getting the money back, ends
 // that.

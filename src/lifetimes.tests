@@ -191,10 +191,17 @@ fn Books.confirm(edit self, part: Part) {
   }
 }
 
+fn Books.was_covered_at(self, sale: Sale, part: Part) -> Bool {
+  @sales.any(earlier => {
+    earlier.part == part and earlier.job < sale.job and sale.day <= @today + @days_left(earlier)
+  })
+}
+
 fn Books.overlooked(self, sale: Sale, fault: Fault, step: Step) -> Bool {
   if sale.is_needed or not @covers(sale) { return false }
   if step.distinct_faults().any(other => other.part == sale.part) { return false }
-  if fault.cause != :defect or (@touched_in.get(fault.part) else -1) >= sale.job { return false }
+  if fault.cause == :damage or (@touched_in.get(fault.part) else -1) >= sale.job { return false }
+  if fault.cause == :workmanship and not @was_covered_at(sale, fault.part) { return false }
 
   step.reported().any(symptom => sale.symptoms.has(symptom) and @explains(fault.part, symptom))
 }
@@ -432,5 +439,15 @@ test "a phone that never charges agrees with the model" (steps: List<Step>) {
     device: :phone,
     symptoms: (:no_charge, step.symptoms.1),
     faults: (Fault { ..step.faults.0, cause: :defect }, none, step.faults.2),
+  }))
+}
+
+// Few generated lives come back soon enough for two repairs' warranties to overlap.
+test "a phone that's back every month agrees with the model" (steps: List<Step>) {
+  live_through(steps.map(step => Step {
+    ..step,
+    device: :phone,
+    wait: :month,
+    symptoms: (:no_charge, step.symptoms.1),
   }))
 }
