@@ -8,10 +8,6 @@ SPEC.md is a short brief. These are the choices that the owner is likeliest to w
 - **Who has to show that an earlier repair was unnecessary?** If any symptom that it was sold for is
   back, and another part explains it, it's credited unless a technician lists it as `needed`. That's
   in full, even if it was sold for two symptoms and cured one.
-- **Should a repair be credited when the real fault was the shop's own workmanship?** It isn't,
-  since a finding doesn't say whether that work came before the repair or was the repair. So a
-  battery that was sold for a badly fitted port stays paid for, unless the port is reported as a
-  `defect`.
 - **Should damage to a mistaken part cancel its credit?** It does, as any fault in it does, even if
   the table says that the part can't cause the symptom. The alternative is to ask the table.
 - **Should jobs that were entered by hand be audited?** They aren't. If two of them charged for one
@@ -53,6 +49,9 @@ Warranties
 Credits
 - A repair isn't credited if its own part is found faulty too, or if it mended damage.
 - A part that the shop repaired in the same job or since has failed anew, and earns no credit.
+- Workmanship shows a mistake as a defect does, but only if the faulty part has a repair from an
+  earlier job than the mistaken one, which has never been credited, and whose warranty ran on the
+  day that the mistaken one was sold. The workmanship itself is still free.
 - `needed` protects a part's earlier repairs for good, and says nothing of today's.
 - A customer who turns down the right repair still gets the credit.
 

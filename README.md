@@ -7,7 +7,7 @@ what becomes of the fitted parts, the supplier claims, and the warranty left on 
 | A fault is | when | and the customer |
 |-|-|-|
 | warranty work | a part under the shop's warranty has failed, or the shop's work broke something | pays nothing, even if the repair has to wait |
-| a mistaken diagnosis | a symptom is back within the warranty, and a defect in another part explains it | pays for the right repair, and is credited for the wrong one |
+| a mistaken diagnosis | a symptom is back within the warranty, and another part explains it, by a defect or by the shop's earlier work on it | pays for the right repair unless that's warranty work, and is credited for the wrong one |
 | a new fault | it's damage, or nothing covers it | pays for it |
 
 NOTES.md has the open questions and the finer rules.
@@ -86,6 +86,10 @@ one day count in the order that they're listed.
 **What a customer can count on** (src/guarantees.stet):
 - In the brief's case, of one repair and then the same symptom from another part within its
   warranty, they pay over both visits for just the right repair, unless the first was `needed`.
+- If a device has had one repair, and within its warranty they paid for another part to cure a
+  symptom that the shop's work on the first was causing, a return that finds just that refunds the
+  second and bills nothing. That's within the second's warranty, unless it was `needed` or either
+  has been credited.
 - Once they've paid for a repair on a return, that part is mended free for as long as that day's
   terms said, whatever the terms say later, unless it's damaged or the repair was credited.
 - A part that a settled return shows as covered by the shop is mended free up to the day shown,

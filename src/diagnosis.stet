@@ -71,7 +71,7 @@ fn was_missed(
   charge: Charge,
   finding: Finding,
 ) -> Bool {
-  finding.cause == :defect
+  was_findable(history, finding, charge)
     and charge.symptoms.any(symptom => {
       visit.symptoms.has(symptom) and terms.can_cause(finding.part, symptom)
     })
@@ -79,4 +79,13 @@ fn was_missed(
     and not history.charges.any(other => {
       other.id.part == finding.part and other.last_worked_in >= charge.sold_in
     })
+}
+
+// Whether the fault is of a kind that the shop should have found when it sold the repair.
+fn was_findable(history: History, finding: Finding, charge: Charge) -> Bool {
+  match finding.cause {
+    :defect => true
+    :workmanship => history.cover(finding.part, charge.sold_on) is not none
+    :damage => false
+  }
 }

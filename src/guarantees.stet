@@ -115,6 +115,12 @@ pub proof fn pays_nothing_for_bad_fitting(
   claim if reopen(terms, past, visit) returns settlement {
     settlement.bill.due_cents == -sale.paid_cents
   }
+
+  if reopen(terms, past, visit) returns settlement {
+    is_second_mistaken(terms, jobs, fitting, sale, visit, finding)
+    credits_second_repair(terms, jobs, fitting, sale, visit, settlement.bill.credits)
+    bills_one_free(terms, jobs, visit, finding, settlement.bill)
+  }
 }
 
 // Once a repair has been paid for and its job kept, the same part is mended free for as long as

@@ -48,6 +48,7 @@ pub data Charge {
   id: ChargeId,
   paid_cents: Cents,
   symptoms: List<Text>,
+  sold_on: Date,
   covered_until: Date,
   is_labor_only: Bool,
   // The part that this charge paid for, or its free replacement, while it's in the device and
@@ -72,6 +73,7 @@ pub fn Charge.is_under_warranty(self, today: Date) -> Bool {
 pub spec fn Charge.is_for(self, jobs: [Job], at: Int, repair: Repair) -> Bool {
   0 <= at < jobs.size
     and @sold_in == at
+    and @sold_on == jobs[at].date
     and repair.redoes is none
     and @id.job == jobs[at].id
     and @id.part == repair.part
@@ -436,6 +438,7 @@ fn new_charge(terms: Terms, job: Job, repair: Repair, position: Int) -> Charge {
     id: ChargeId { job: job.id, part: repair.part },
     paid_cents: repair.paid_cents,
     symptoms: repair.symptoms,
+    sold_on: job.date,
     covered_until: promised_until(terms, job, repair),
     is_labor_only: repair.fitted is none,
     fitted: repair.fitted.map(new_part => fitted_in(job, new_part)),

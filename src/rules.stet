@@ -56,8 +56,10 @@ pub spec fn shows_mistake(
     and not was_needed(jobs, sold_in, repair)
     and not visit.needed.has(repair.part)
     and every other in visit.findings { other.part != repair.part }
-    and finding.cause == :defect
     and not was_repaired_from(jobs, finding.part, sold_in)
+    // By the line above, a repair that covered the faulty part is from an earlier job.
+    and (finding.cause == :defect
+      or (finding.cause == :workmanship and is_covered(terms, jobs, finding.part, job.date)))
     and any symptom in repair.symptoms {
       visit.symptoms.has(symptom) and explains(terms, finding.part, symptom)
     }

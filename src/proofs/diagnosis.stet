@@ -23,6 +23,7 @@ proof fn judges_repair(
 
   knows_warranties(terms, history, visit.date)
   knows_work(terms, history, at)
+  knows_cover(terms, history, charge.sold_on)
 }
 
 proof fn finds_mistakes(terms: Terms, history: History, visit: Visit) {

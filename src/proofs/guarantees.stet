@@ -58,6 +58,52 @@ proof fn bills_one_finding(terms: Terms, job: Job, visit: Visit, finding: Findin
   claim bill.lines.sum(line => line.billed_cents) == (finding.fix?.price_cents else 0)
 }
 
+proof fn is_second_mistaken(
+  terms: Terms,
+  jobs: [Job],
+  fitting: Repair,
+  sale: Repair,
+  visit: Visit,
+  finding: Finding,
+) {
+  require is_bad_fitting(terms, jobs, fitting, sale, visit, finding)
+  claim rules.was_mistake(terms, jobs, visit, 1, sale)
+  claim not rules.was_mistake(terms, jobs, visit, 0, fitting)
+  claim rules.diagnosis_of(terms, jobs, visit, finding).0 == :warranty
+
+  prove is_covered(terms, jobs, fitting.part, jobs[1].date)
+  prove is_covered(terms, jobs, sale.part, visit.date)
+  prove rules.shows_mistake(terms, jobs, visit, 1, sale, finding)
+}
+
+proof fn credits_second_repair(
+  terms: Terms,
+  jobs: [Job],
+  fitting: Repair,
+  sale: Repair,
+  visit: Visit,
+  credits: [Credit],
+) {
+  require jobs.size == 2, jobs[0].repairs == [fitting], jobs[1].repairs == [sale]
+  require rules.was_mistake(terms, jobs, visit, 1, sale),
+    not rules.was_mistake(terms, jobs, visit, 0, fitting)
+  require rules.credits_every_mistake(terms, jobs, visit, credits),
+    rules.credits_only_mistakes(terms, jobs, visit, credits)
+  require credits.all_distinct(credit => credit.charge)
+  claim credits.sum(credit => credit.cents) == sale.paid_cents
+
+  prove every credit in credits { rules.gives_back(credit, jobs[1], sale) }
+  prove credits.size == 1
+}
+
+proof fn bills_one_free(terms: Terms, jobs: [Job], visit: Visit, finding: Finding, bill: Bill) {
+  require visit.findings == [finding],
+    rules.diagnosis_of(terms, jobs, visit, finding).0 == :warranty
+  require rules.classifies_each(terms, jobs, visit, bill),
+    rules.bills_each(terms, jobs, visit, bill)
+  claim bill.lines.sum(line => line.billed_cents) == 0
+}
+
 proof fn records_payment(visit: Visit, bill: Bill, record: Job, part: Text) {
   require rules.has_line_for_each(visit, bill), rules.records_bill(record, visit, bill)
   require rules.never_overcharges(bill)
