@@ -209,3 +209,47 @@ test "bad work on the port earns a credit only if it all came before the battery
   shop.enter_by_hand("2027-01-04", sold(:port))
   expect shop.refit_port().bill.due_cents == 0
 }
+
+// The battery was the fault all along, and there's now something wrong with another part too.
+fn Shop.find_bad_battery(self, other: Finding) -> Settlement {
+  visit = @visit("2027-01-25", [replaced(:battery, :defect), other])
+  @quote(Visit { ..visit, symptoms: ["no_charge", "no_picture"], removable: [other.part] })
+}
+
+test "a screen that was sold by mistake is credited, though it's cracked and replaced" {
+  last = Shop.after("2027-01-04", sold(:screen)).find_bad_battery(replaced(:screen, :damage))
+  expect lines(last) == ["battery missed 8000", "screen damage 12000"]
+  expect credits(last) == ["J1 screen 12000"] and last.bill.due_cents == 8000
+  expect fates(last) == ["J1 screen scrapped"] and cover(last, :screen) == date("2027-04-25")
+  expect shares(last) == [32000, 20000, 0, 12000]
+}
+
+test "a cracked screen that's credited and not replaced is left in, though it's removable" {
+  (fix, labor) = each((none, 0), (some(Fix { price_cents: 900 }), 900))
+  cracked = Finding { part: "screen", cause: :damage, fix }
+  last = Shop.after("2027-01-04", sold(:screen)).find_bad_battery(cracked)
+  expect last.bill.due_cents == labor - 4000 and fates(last) == ["J1 screen left_in"]
+  expect last.supplier_claims.is_empty() and last.record.recovered.is_empty()
+  expect shares(last) == [20000 + labor, 8000 + labor, 0, 12000]
+}
+
+test "damage cancels the credit if it can account for the symptom" {
+  broken = Finding { part: "port", cause: :damage }
+  last = Shop.after("2027-01-04", sold(:port)).find_bad_battery(broken)
+  expect credits(last).is_empty() and last.bill.due_cents == 8000
+}
+
+test "a symptom that the damaged part can cause only cancels its credit if it's back" {
+  shop = Shop.after("2027-01-04", Repair { ..sold(:screen), symptoms: ["no_charge", "no_picture"] })
+  cracked = replaced(:screen, :damage)
+  expect credits(shop.find_bad_battery(cracked)).is_empty()
+
+  with_picture = shop.visit("2027-01-25", [replaced(:battery, :defect), cracked])
+  expect credits(shop.quote(with_picture)) == ["J1 screen 12000"]
+}
+
+test "a defect or bad work in the repaired part cancels its credit, whatever the table says" {
+  faulty = replaced(:screen, each(:defect, :workmanship))
+  last = Shop.after("2027-01-04", sold(:screen)).find_bad_battery(faulty)
+  expect credits(last).is_empty() and last.bill.due_cents == 8000
+}
