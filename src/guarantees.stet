@@ -123,6 +123,41 @@ pub proof fn pays_nothing_for_bad_fitting(
   }
 }
 
+// Whether the part can cause none of the returning symptoms that its repairs were sold for.
+pub spec fn is_unrelated(terms: Terms, jobs: [Job], visit: Visit, part: Text) -> Bool {
+  every job in jobs {
+    every repair in job.repairs {
+      every symptom in repair.symptoms {
+        if repair.part == part
+            and visit.symptoms.has(symptom)
+            and terms.symptoms.get(symptom) is some(parts) {
+          not parts.has(part)
+        }
+      }
+    }
+  }
+}
+
+// A customer who has damaged such a part gets every credit that they would have got otherwise.
+pub proof fn loses_no_credit_to_damage(
+  terms: Terms,
+  past: [Job],
+  intact: Visit,
+  damaged: Visit,
+  damage: Finding,
+) {
+  spec jobs = jobs_on(past, damaged.device)
+
+  require intact
+    == Visit { ..damaged, findings: damaged.findings.filter(finding => finding != damage) }
+  require damage.cause == :damage, is_unrelated(terms, jobs, damaged, damage.part)
+
+  claim if reopen(terms, past, intact) returns otherwise
+      and reopen(terms, past, damaged) returns settlement {
+    every credit in otherwise.bill.credits { settlement.bill.credits.has(credit) }
+  }
+}
+
 // Once a repair has been paid for and its job kept, the same part is mended free for as long as
 // that day's terms said, whatever they say later. Only damage, or getting the money back, ends
 // that.

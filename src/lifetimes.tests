@@ -197,13 +197,21 @@ fn Books.was_covered_at(self, sale: Sale, part: Part) -> Bool {
   })
 }
 
+fn Books.brings_back(self, part: Part, sale: Sale, step: Step) -> Bool {
+  step.reported().any(symptom => sale.symptoms.has(symptom) and @explains(part, symptom))
+}
+
+fn Books.cancels(self, fault: Fault, sale: Sale, step: Step) -> Bool {
+  fault.part == sale.part and (fault.cause != :damage or @brings_back(fault.part, sale, step))
+}
+
 fn Books.overlooked(self, sale: Sale, fault: Fault, step: Step) -> Bool {
   if sale.is_needed or not @covers(sale) { return false }
-  if step.distinct_faults().any(other => other.part == sale.part) { return false }
+  if step.distinct_faults().any(other => @cancels(other, sale, step)) { return false }
   if fault.cause == :damage or (@touched_in.get(fault.part) else -1) >= sale.job { return false }
   if fault.cause == :workmanship and not @was_covered_at(sale, fault.part) { return false }
 
-  step.reported().any(symptom => sale.symptoms.has(symptom) and @explains(fault.part, symptom))
+  @brings_back(fault.part, sale, step)
 }
 
 // Returns what the supplier pays for the part that comes out.
@@ -272,7 +280,9 @@ fn Books.give_back(edit self, sale: Sale, step: Step, edit expected: Expected) {
   @sales.retain(other => (other.job, other.part) != (sale.job, sale.part))
   spare = @inside.get(sale.part) else return
   if spare.bought_in != sale.job { return }
-  if not step.is_removable or not @is_reusable(sale.part) {
+  is_damaged =
+    step.distinct_faults().any(fault => fault.part == sale.part and fault.cause == :damage)
+  if is_damaged or not step.is_removable or not @is_reusable(sale.part) {
     expected.dispose_of(sale.part, spare, :left_in)
     return
   }

@@ -79,6 +79,10 @@ pub fn reopen(terms: Terms, past: [Job], visit: Visit) -> Settlement {
   }
 
   claim if succeeds { rules.bills_damage_normally(visit, result.bill) }
+  claim if succeeds {
+    rules.recovers_nothing_damaged(visit, result.parts, result.supplier_claims)
+  }
+
   claim if succeeds { rules.has_right_totals(visit, result.bill) }
   claim if succeeds {
     rules.adds_up(result.split, result.bill, result.supplier_claims)

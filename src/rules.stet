@@ -377,6 +377,22 @@ pub spec fn leaves_what_was_bought(jobs: [Job], credited: [ChargeId], recovered:
   }
 }
 
+// Rule 8. A part that's found damaged is neither sent back, restocked nor claimed.
+pub spec fn recovers_nothing_damaged(
+  visit: Visit,
+  decisions: [PartDecision],
+  claims: [SupplierClaim],
+) -> Bool {
+  opaque
+  every finding in visit.findings {
+    if finding.cause == :damage {
+      decisions.all(
+        decision => decision.part != finding.part or decision.fate is :scrapped | :left_in
+      ) and claims.all(claimed => claimed.part != finding.part)
+    }
+  }
+}
+
 // What its supplier pays for a faulty part that this visit replaces.
 pub spec fn supplier_credit(terms: Terms, jobs: [Job], visit: Visit, part: Text) -> Int {
   opaque
