@@ -8,8 +8,6 @@ SPEC.md is a short brief. These are the choices that the owner is likeliest to w
 - **Who has to show that an earlier repair was unnecessary?** If any symptom that it was sold for is
   back, and another part explains it, it's credited unless a technician lists it as `needed`. That's
   in full, even if it was sold for two symptoms and cured one.
-- **Should damage to a mistaken part cancel its credit?** It does, as any fault in it does, even if
-  the table says that the part can't cause the symptom. The alternative is to ask the table.
 - **Should jobs that were entered by hand be audited?** They aren't. If two of them charged for one
   covered fault, neither is refunded, and a `covered_until` before its job's date means no warranty.
 - **What is "the job's value"?** The normal price of this visit's repairs, plus the earlier charges
@@ -31,6 +29,7 @@ SPEC.md is a short brief. These are the choices that the owner is likeliest to w
    its end. So a shop warranty that a settled statement shows is never lost, unless it's refunded.
 7. A part that a customer paid for, or its free replacement, is never taken out unless they get that
    money back.
+8. A part that a return finds damaged is neither sent back nor restocked by that return.
 
 ## Other rules
 Warranties
@@ -47,7 +46,9 @@ Warranties
 - Cover goes by the part's name, so give a service such as cleaning a name of its own.
 
 Credits
-- A repair isn't credited if its own part is found faulty too, or if it mended damage.
+- A repair isn't credited if it mended damage, or if a defect or workmanship is found in its own
+  part. Damage to that part only cancels the credit if the table says that the part can cause a
+  symptom that the repair was sold for and that's back.
 - A part that the shop repaired in the same job or since has failed anew, and earns no credit.
 - Workmanship shows a mistake as a defect does, but only if the faulty part has a repair from an
   earlier job than the mistaken one, which has never been credited, and whose warranty ran on the
@@ -63,6 +64,9 @@ Parts and suppliers
   none, to the repair that it redoes. Only a credit for that repair makes it unneeded.
 - An unneeded part comes out only if it's reusable and listed as `removable`. It goes back to its
   supplier if that's in time and worth more than the fee, and is otherwise restocked.
+- A damaged part is listed once: as scrapped if it's replaced, and otherwise as left in if the
+  repair that paid for it is credited. Damage that wasn't repaired isn't remembered, so the
+  technician has to report it again on a later return.
 - The shop's share is negative if suppliers pay more than the shop gives up. Restocked parts don't
   count toward it.
 

@@ -90,6 +90,8 @@ one day count in the order that they're listed.
   symptom that the shop's work on the first was causing, a return that finds just that refunds the
   second and bills nothing. That's within the second's warranty, unless it was `needed` or either
   has been credited.
+- Damage loses them no credit, if the damaged part can cause none of the returning symptoms that its
+  repairs were sold for.
 - Once they've paid for a repair on a return, that part is mended free for as long as that day's
   terms said, whatever the terms say later, unless it's damaged or the repair was credited.
 - A part that a settled return shows as covered by the shop is mended free up to the day shown,
@@ -108,6 +110,8 @@ one day count in the order that they're listed.
 - Each fitted part that's replaced or wasn't needed is claimed, scrapped, returned, restocked or
   left in, as NOTES.md says. If the customer has bought such a part, it's returned or restocked only
   when this bill credits the last one that they bought and haven't been refunded for.
+- No part gets two fates, and one that this return finds damaged isn't returned, restocked or
+  claimed.
 - Suppliers are asked for all that their terms allow, and nothing else. A claim is for the part
   that's in the device, which nothing has claimed before. A defective part is being replaced, and a
   returned one is reusable, removable and from a repair that this visit credits.

@@ -58,9 +58,20 @@ pub fn is_mistaken(terms: Terms, history: History, visit: Visit, charge: Charge)
   charge.is_under_warranty(visit.date)
     and not charge.is_needed
     and not visit.needed.has(charge.id.part)
-    // A fault in the repaired part itself accounts for the symptom's return.
-    and not visit.findings.any(finding => finding.part == charge.id.part)
+    and not visit.findings.any(finding => cancels_credit(terms, visit, charge, finding))
     and visit.findings.any(finding => was_missed(terms, history, visit, charge, finding))
+}
+
+// A fault in the repaired part itself accounts for the symptom's return, unless it's damage that
+// has nothing to do with the symptom.
+fn cancels_credit(terms: Terms, visit: Visit, charge: Charge, finding: Finding) -> Bool {
+  finding.part == charge.id.part
+    and (finding.cause != :damage or explains_return(terms, visit, charge, finding.part))
+}
+
+// Whether the part can cause a symptom that the repair was sold for, and that's back.
+fn explains_return(terms: Terms, visit: Visit, charge: Charge, part: Text) -> Bool {
+  charge.symptoms.any(symptom => visit.symptoms.has(symptom) and terms.can_cause(part, symptom))
 }
 
 // Whether the finding is what the repair that was charged for should have been.
@@ -72,9 +83,7 @@ fn was_missed(
   finding: Finding,
 ) -> Bool {
   was_findable(history, finding, charge)
-    and charge.symptoms.any(symptom => {
-      visit.symptoms.has(symptom) and terms.can_cause(finding.part, symptom)
-    })
+    and explains_return(terms, visit, charge, finding.part)
     // A part that the shop repaired in that job or since has failed anew, and wasn't overlooked.
     and not history.charges.any(other => {
       other.id.part == finding.part and other.last_worked_in >= charge.sold_in

@@ -138,6 +138,11 @@ pub spec fn is_unrelated(terms: Terms, jobs: [Job], visit: Visit, part: Text) ->
   }
 }
 
+pub spec fn differ_by(intact: Visit, damaged: Visit, damage: Finding) -> Bool {
+  damage.cause == :damage
+    and intact == Visit { ..damaged, findings: damaged.findings.filter(other => other != damage) }
+}
+
 // A customer who has damaged such a part gets every credit that they would have got otherwise.
 pub proof fn loses_no_credit_to_damage(
   terms: Terms,
@@ -148,13 +153,18 @@ pub proof fn loses_no_credit_to_damage(
 ) {
   spec jobs = jobs_on(past, damaged.device)
 
-  require intact
-    == Visit { ..damaged, findings: damaged.findings.filter(finding => finding != damage) }
-  require damage.cause == :damage, is_unrelated(terms, jobs, damaged, damage.part)
+  require differ_by(intact, damaged, damage), is_unrelated(terms, jobs, damaged, damage.part)
 
   claim if reopen(terms, past, intact) returns otherwise
       and reopen(terms, past, damaged) returns settlement {
     every credit in otherwise.bill.credits { settlement.bill.credits.has(credit) }
+  }
+
+  if reopen(terms, past, intact) returns otherwise
+      and reopen(terms, past, damaged) returns settlement {
+    keeps_credits(
+      terms, jobs, intact, damaged, damage, otherwise.bill.credits, settlement.bill.credits,
+    )
   }
 }
 

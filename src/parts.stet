@@ -44,10 +44,7 @@ pub fn decide_parts(
   spec credited = mistakes.map(charge => charge.id)
   claim if succeeds { decides_parts(terms, history.jobs, visit, credited, result) }
 
-  prove every charge in mistakes {
-    history.charges.has(charge)
-      and not visit.findings.any(finding => finding.part == charge.id.part)
-  }
+  prove every charge in mistakes { history.charges.has(charge) }
 
   faulty = decide_all_faulty(terms, history, visit)
   unneeded = decide_all_unneeded(terms, history, visit, mistakes)
@@ -89,22 +86,19 @@ fn decide_all_unneeded(
 ) -> List<PartDecision> {
   spec credited = mistakes.map(charge => charge.id)
   proved require use_known_names(terms, history.jobs), mistakes.all_distinct(charge => charge.id)
-  proved require every charge in mistakes {
-    history.charges.has(charge)
-      and not visit.findings.any(finding => finding.part == charge.id.part)
-  }
+  proved require every charge in mistakes { history.charges.has(charge) }
 
   claim succeeds and result.size <= mistakes.size and result.all_distinct(decision => decision.part)
   claim if succeeds {
     every decision in result {
       is_right_decision(terms, history.jobs, visit, credited, decision)
-        and not visit.findings.any(finding => finding.part == decision.part)
+        and not visit.findings.any(finding => replaces(finding, decision.part))
     }
   }
 
   claim if succeeds {
     every mistake in mistakes {
-      mistake.fitted is none or result.any(decision => decision.part == mistake.id.part)
+      not keeps_its_part(visit, mistake) or result.any(decision => decision.part == mistake.id.part)
     }
   }
 
@@ -126,7 +120,8 @@ fn decide_all_unneeded(
     }
 
     invariant every i in 0..at {
-      mistakes[i].fitted is none or unneeded.any(decision => decision.part == mistakes[i].id.part)
+      not keeps_its_part(visit, mistakes[i])
+        or unneeded.any(decision => decision.part == mistakes[i].id.part)
     }
 
     proof can_decide_unneeded(terms, history, visit, mistake)
@@ -163,16 +158,22 @@ pub fn decide_faulty(
   PartDecision { part, fitted, fate: :claimed, claim_cents }
 }
 
-// Returns none unless a part that the mistaken charge paid for is still in the device.
+// Returns none unless a part that the mistaken charge paid for is still in the device, and
+// isn't being replaced.
 fn decide_unneeded(terms: Terms, visit: Visit, mistake: Charge) -> PartDecision? {
   claim if succeeds and result is some(decision) {
-    decision.part == mistake.id.part and mistake.fitted is not none
+    decision.part == mistake.id.part and keeps_its_part(visit, mistake)
   }
 
   fitted = try mistake.fitted
-  supplier = terms.supplier(fitted.supplier)
   part = mistake.id.part
-  if not (terms.part(part).is_reusable and visit.removable.has(part)) {
+  if visit.findings.any(finding => finding.part == part and finding.fix?.fitted is not none) {
+    return none
+  }
+
+  supplier = terms.supplier(fitted.supplier)
+  is_damaged = visit.findings.any(finding => finding.part == part and finding.cause == :damage)
+  if is_damaged or not (terms.part(part).is_reusable and visit.removable.has(part)) {
     return PartDecision { part, fitted, fate: :left_in }
   }
 

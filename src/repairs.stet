@@ -9,7 +9,9 @@ import ./history {
   History, finds_latest_cover, has_cover_for_promises, knows_cover, warranted_charges_stand,
 }
 import ./jobs { ChargeId, Job, Repair, SupplierClaim }
-import ./parts { PartDecision, claims_follow_decisions, decide_parts, recovers_only_refunded }
+import ./parts {
+  PartDecision, claims_follow_decisions, decide_parts, leaves_damaged_parts, recovers_only_refunded,
+}
 import ./refusal { Refusal }
 import ./rules { credited_by }
 import ./split { Split }
@@ -130,6 +132,7 @@ pub fn reopen(terms: Terms, past: [Job], visit: Visit) -> Settlement {
   )
   proof sees_whole_shop(terms, past, visit, bill, record.supplier_claims)
   proof recovers_only_refunded(terms, history.jobs, visit, credited_by(bill), parts, record)
+  proof leaves_damaged_parts(terms, jobs, visit, credited_by(bill), parts, record.supplier_claims)
   proof record_fits(terms, history, visit, bill, parts, record)
   proof bounds_split(terms, history, visit, bill, record.supplier_claims)
   history_after = history.with_job(terms, record)

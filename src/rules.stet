@@ -40,6 +40,13 @@ spec fn explains(terms: Terms, part: Text, symptom: Text) -> Bool {
   terms.symptoms.get(symptom) is some(parts) and parts.has(part)
 }
 
+// Whether the part explains a symptom that the repair was sold for, and that's back.
+spec fn brings_back(terms: Terms, visit: Visit, repair: Repair, part: Text) -> Bool {
+  any symptom in repair.symptoms {
+    visit.symptoms.has(symptom) and explains(terms, part, symptom)
+  }
+}
+
 // Whether the finding is what a repair of the job at position `sold_in` should have been.
 pub spec fn shows_mistake(
   terms: Terms,
@@ -55,14 +62,16 @@ pub spec fn shows_mistake(
     and is_warranted(terms, jobs, charge_behind(job, repair), visit.date)
     and not was_needed(jobs, sold_in, repair)
     and not visit.needed.has(repair.part)
-    and every other in visit.findings { other.part != repair.part }
+    and every other in visit.findings {
+      if other.part == repair.part {
+        other.cause == :damage and not brings_back(terms, visit, repair, other.part)
+      }
+    }
     and not was_repaired_from(jobs, finding.part, sold_in)
     // By the line above, a repair that covered the faulty part is from an earlier job.
     and (finding.cause == :defect
       or (finding.cause == :workmanship and is_covered(terms, jobs, finding.part, job.date)))
-    and any symptom in repair.symptoms {
-      visit.symptoms.has(symptom) and explains(terms, finding.part, symptom)
-    }
+    and brings_back(terms, visit, repair, finding.part)
 }
 
 pub spec fn was_mistake(
@@ -296,6 +305,10 @@ pub spec fn replaces(finding: Finding, part: Text) -> Bool {
   finding.part == part and finding.fix?.fitted is not none
 }
 
+spec fn is_damaged(visit: Visit, part: Text) -> Bool {
+  any finding in visit.findings { finding.part == part and finding.cause == :damage }
+}
+
 // What becomes of the part that's in the device, or none if the visit doesn't concern it.
 pub spec fn fate_of(
   terms: Terms,
@@ -315,6 +328,7 @@ pub spec fn fate_of(
   }
 
   if not credited.has(inside.paid_by) { return none }
+  if is_damaged(visit, part) { return :left_in }
   if terms.parts.get(part)?.is_reusable != true or not visit.removable.has(part) { return :left_in }
 
   is_in_time = supplier.return_days is some(days) and age <= days
@@ -477,6 +491,7 @@ pub spec fn is_owed(
       and credited.has(paid_by)
       and terms.parts.get(claimed.part)?.is_reusable == true
       and visit.removable.has(claimed.part)
+      and not is_damaged(visit, claimed.part)
       and not visit.findings.any(finding => replaces(finding, claimed.part))
   }
 }

@@ -104,6 +104,29 @@ proof fn bills_one_free(terms: Terms, jobs: [Job], visit: Visit, finding: Findin
   claim bill.lines.sum(line => line.billed_cents) == 0
 }
 
+proof fn keeps_credits(
+  terms: Terms,
+  jobs: [Job],
+  intact: Visit,
+  damaged: Visit,
+  damage: Finding,
+  otherwise: [Credit],
+  credits: [Credit],
+) {
+  require differ_by(intact, damaged, damage), is_unrelated(terms, jobs, damaged, damage.part)
+  require rules.credits_only_mistakes(terms, jobs, intact, otherwise)
+  require rules.credits_every_mistake(terms, jobs, damaged, credits)
+  claim every credit in otherwise { credits.has(credit) }
+
+  prove every at, job in jobs {
+    every repair in job.repairs {
+      if rules.was_mistake(terms, jobs, intact, at, repair) {
+        rules.was_mistake(terms, jobs, damaged, at, repair)
+      }
+    }
+  }
+}
+
 proof fn records_payment(visit: Visit, bill: Bill, record: Job, part: Text) {
   require rules.has_line_for_each(visit, bill), rules.records_bill(record, visit, bill)
   require rules.never_overcharges(bill)

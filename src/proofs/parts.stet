@@ -24,6 +24,11 @@ spec fn are_for_faulty(
     }
 }
 
+// Whether a part that the charge paid for is in the device, and the visit doesn't replace it.
+spec fn keeps_its_part(visit: Visit, charge: Charge) -> Bool {
+  charge.fitted is not none and not visit.findings.any(finding => replaces(finding, charge.id.part))
+}
+
 proof fn decides_faulty(
   terms: Terms,
   history: History,
@@ -45,7 +50,6 @@ proof fn decides_unneeded(
   mistake: Charge,
 ) {
   require history.charges.has(mistake), credited.has(mistake.id)
-  require not visit.findings.any(finding => finding.part == mistake.id.part)
   claim if decide_unneeded(terms, visit, mistake) returns some(decision) {
     is_right_decision(terms, history.jobs, visit, credited, decision)
   }
@@ -60,7 +64,8 @@ proof fn leaves_no_part_out(
 ) {
   require every mistake in mistakes {
     history.charges.has(mistake)
-      and (mistake.fitted is none or decisions.any(decision => decision.part == mistake.id.part))
+      and (not keeps_its_part(visit, mistake)
+        or decisions.any(decision => decision.part == mistake.id.part))
   }
 
   require every finding in visit.findings {
@@ -185,4 +190,18 @@ pub proof fn recovers_only_refunded(
   prove every part in record.recovered { rules.leaves_what_was_bought(jobs, credited, [part]) } by {
     follows_last_bought(jobs, part)
   }
+}
+
+pub proof fn leaves_damaged_parts(
+  terms: Terms,
+  jobs: [Job],
+  visit: Visit,
+  credited: [ChargeId],
+  decisions: [PartDecision],
+  claims: [SupplierClaim],
+) {
+  require visit.findings.all_distinct(finding => finding.part)
+  require decides_parts(terms, jobs, visit, credited, decisions),
+    claims_once(terms, jobs, visit, credited, claims)
+  claim rules.recovers_nothing_damaged(visit, decisions, claims)
 }
