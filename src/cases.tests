@@ -253,3 +253,16 @@ test "a defect or bad work in the repaired part cancels its credit, whatever the
   last = Shop.after("2027-01-04", sold(:screen)).find_bad_battery(faulty)
   expect credits(last).is_empty() and last.bill.due_cents == 8000
 }
+
+test "a warranty may end on its job's date" {
+  shop = Shop.after("2027-01-04", Repair { ..sold(:port), covered_until: date("2027-01-04") })
+  last = shop.quote_bad_port("2027-01-25")
+  expect last.verdicts == [:new_fault] and last.bill.due_cents == 4500
+}
+
+test "a wrong year on another device refuses nothing" {
+  var shop = Shop.after("2027-01-04", sold(:port))
+  shop.enter_by_hand("2027-01-04", Repair { ..sold(:port), covered_until: date("2026-04-04") })
+  shop.jobs[1].device = "tablet"
+  expect shop.quote_bad_port("2027-01-25").verdicts == [:warranty]
+}

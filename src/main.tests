@@ -47,6 +47,19 @@ test "input that the library refuses exits with 1" with scenarios {
   })
 }
 
+test "a warranty that ends before its job is refused, and nothing is saved" with scenarios {
+  command = each("quote", "settle")
+  last_day = each("2026-04-04", "2027-01-03")
+  with_examples(() => {
+    edit_file("jobs", `"paid_cents"`, "\"covered_until\": \"{last_day}\", \"paid_cents\"")
+    edit_file("visit", "battery", "port")
+    before = read_file("jobs")
+    expect run_command("{command} terms jobs visit")
+      == refused(1, "job J1's warranty on port ends before the job's date")
+    expect read_file("jobs") == before
+  })
+}
+
 test "a file that can't be read exits with 2, and is named" with scenarios {
   with_examples(() => {
     expect run_command("quote terms nope visit") == refused(2, "nope: no such file or folder")
