@@ -80,6 +80,7 @@ pub spec fn has_valid_repairs(terms: Terms, earlier: [Job], job: Job) -> Bool {
     terms.parts.has(repair.part)
       and repair.symptoms.all(symptom => terms.symptoms.has(symptom))
       and has_known_supplier(terms, repair.fitted)
+      and job.date <= (repair.covered_until else job.date)
       and (repair.redoes is none or stands(earlier, charge_behind(job, repair)))
   }
 }
