@@ -9,7 +9,7 @@ SPEC.md is a short brief. These are the choices that the owner is likeliest to w
   back, and another part explains it, it's credited unless a technician lists it as `needed`. That's
   in full, even if it was sold for two symptoms and cured one.
 - **Should jobs that were entered by hand be audited?** They aren't. If two of them charged for one
-  covered fault, neither is refunded, and a `covered_until` before its job's date means no warranty.
+  covered fault, neither is refunded.
 - **What is "the job's value"?** The normal price of this visit's repairs, plus the earlier charges
   that the visit credits. The shop's share is the part that neither customer nor supplier pays.
 - **Who gets a supplier's credit once the shop's own warranty has ended?** The customer, up to the
@@ -77,6 +77,7 @@ Input
 - A total that's too large for 64 bits is refused, and so is a warranty that ends after 9999.
 - A past supplier claim has to name a part that was fitted, but its supplier and amount aren't
   checked, and nor is whether it repeats another past claim.
+- A warranty that ends before its own job's date is refused. It may end on that date.
 - A fixed end has to name a repair of an earlier job.
 - Jobs of one day are taken in the order that they're listed.
 - Only the returning device's jobs are checked against the terms and each other. But a return is

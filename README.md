@@ -123,9 +123,10 @@ one day count in the order that they're listed.
 - The new job fixes the end of each past repair that has none, by today's terms, and of no other.
 
 **Which returns are settled** (src/validity.stet):
-- Input that isn't valid is refused, such as an unknown name, a repeated job, a past job on the
-  device that credits the wrong amount or credits a charge again, or a job on another device that
-  credits, claims for, redoes or fixes an end for one of this device's.
+- Input that isn't valid is refused, such as an unknown name, a repeated job, a warranty on the
+  device that ends before its job's date, a past job on the device that credits the wrong amount or
+  credits a charge again, or a job on another device that credits, claims for, redoes or fixes an
+  end for one of this device's.
 - Valid input isn't refused. That's proved for amounts of up to 10^12 cents each, up to a million
   findings and a million past repairs on the device, and warranties that end by the year 9999.
 

@@ -373,6 +373,10 @@ fn History.check_repairs(self, terms: Terms, job: Job) {
     _ = terms.part(repair.part)
     terms.check_symptoms(repair.symptoms)
     if repair.fitted is some(new_part) { _ = terms.supplier(new_part.supplier) }
+    if repair.covered_until is some(last_day) and last_day < job.date {
+      fail Refusal.warranty_before_job(job.id, repair.part)
+    }
+
     if repair.redoes is some(earlier) {
       _ = @standing_charge(job, ChargeId { job: earlier, part: repair.part })
     }

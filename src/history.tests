@@ -125,3 +125,13 @@ test "a fixed end has to name an earlier repair on the same device" {
   misfiled = Job { ..dating("J1", "battery"), device: "tablet" }
   expect history_of([battery_job(), misfiled]) fails :other_device("J2", "J1")
 }
+
+test "neither free work's warranty nor a fixed end can come before its job" {
+  var free = redoing(21)
+  free.repairs[0].covered_until = day(20)
+  expect history_of([battery_job(), free]) fails :warranty_before_job("J2", "battery")
+
+  var fixing = dating("J1", "battery")
+  fixing.warranty_ends[0].covered_until = day(-1)
+  expect history_of([battery_job(), fixing]) fails :warranty_before_job("J1", "battery")
+}

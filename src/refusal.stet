@@ -7,6 +7,7 @@ pub type Refusal =
   | unknown_symptom(Text)
   | unknown_supplier(Text)
   | warranty_too_long(part: Text)
+  | warranty_before_job(job: Text, part: Text)
   | repeated_job(Text)
   | repeated_part(job: Text, part: Text)
   | never_repaired(job: Text, part: Text)
@@ -27,6 +28,7 @@ Refusal is Shown {
       :unknown_symptom(symptom) => "the terms have no symptom called {symptom}"
       :unknown_supplier(supplier) => "the terms have no supplier called {supplier}"
       :warranty_too_long(part) => "the warranty on {part} would end after the year 9999"
+      :warranty_before_job(job, part) => "job {job}'s warranty on {part} ends before the job's date"
       :repeated_job(job) => "there's already a job {job}"
       :repeated_part(job, part) => "job {job} lists {part} twice"
       :never_repaired(job, part) => "job {job} names {part}, which the shop hasn't repaired"

@@ -113,6 +113,7 @@ proof fn claims_fit(terms: Terms, jobs: [Job], visit: Visit, credited: [ChargeId
 
 proof fn repairs_fit(terms: Terms, history: History, visit: Visit, record: Job) {
   require history.keeps_promises(terms), is_valid_visit(terms, history.jobs, visit)
+  require record.date == visit.date
   require visit.findings.all(finding => has_known_supplier(terms, finding.fix?.fitted))
   require record.repairs.all_distinct(repair => repair.part),
     rules.records_repairs(terms, history.jobs, visit, record.repairs)
