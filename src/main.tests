@@ -162,6 +162,30 @@ test "settling never creates the file of jobs, or overwrites one that it can't r
   })
 }
 
+test "settling says just what a quote does of a folder, or of a path that leads nowhere"
+    with scenarios {
+  command = each("quote", "settle")
+  (path, problem) = each(
+    ("old", "it's a folder"),
+    ("old/", "it's a folder"),
+    (".", "it's a folder"),
+    ("jobs/2027", "it isn't a folder"),
+  )
+  with_examples(() => {
+    write_file("old/jobs", example_jobs)
+    expect run_command("{command} terms {path} visit") == refused(2, "{path}: {problem}")
+  })
+}
+
+test "jobs that can be read but not written exit with 3" with scenarios {
+  with_examples(() => {
+    scenarios.main_host().edit_disk(disk => { disk.free_bytes = 0 })
+    outcome = run_command("settle terms jobs visit")
+    expect outcome.exit_code == 3
+    expect outcome.stderr.starts_with("reopen: job J2 may not have been saved")
+  })
+}
+
 test "if the statement is lost, the message says that the job was saved" with scenarios {
   with_examples(() => {
     process = start_command("settle terms jobs visit")

@@ -35,5 +35,9 @@ expect_text err "there's already a job J2"
 expect_exit 2 "$PROGRAM" quote terms.json missing.json visit.json
 expect_text err 'no such file or folder'
 
+mkdir old
+expect_exit 2 "$PROGRAM" settle terms.json old visit.json
+expect_text err "reopen: old: it's a folder"
+
 expect_exit 0 "$PROGRAM" --help
 expect_text out usage
