@@ -177,6 +177,17 @@ test "settling says just what a quote does of a folder, or of a path that leads 
   })
 }
 
+test "however JOBS is named, settling ends as a quote does" with scenarios {
+  name = each("jobs", "old", "private", "nope", ".")
+  path = "{name}{each("", "/", "/.", "/jobs", "/jobs/", "/nope")}"
+  with_examples(() => {
+    write_file("old/jobs", example_jobs)
+    write_file("private", example_jobs)
+    scenarios.main_host().edit_disk(disk => { disk.denied = ["private"] })
+    expect run_command("quote terms {path} visit") == run_command("settle terms {path} visit")
+  })
+}
+
 test "jobs that can be read but not written exit with 3" with scenarios {
   with_examples(() => {
     scenarios.main_host().edit_disk(disk => { disk.free_bytes = 0 })
