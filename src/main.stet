@@ -46,9 +46,21 @@ fn quote(files: Files) -> Settlement {
   reopen(load<Terms>(files.terms), load<List<Job>>(files.jobs), load<Visit>(files.visit))
 }
 
+// An update's failure doesn't say whether it was reading or writing, and it has its own reasons for
+// a path such as "old/". So this first fails as `load` would, without reading the file twice.
+fn check_readable(file: cli.File) {
+  {
+    opened = io.open(file.path())
+    if opened.stat().kind == :folder { fail opened.error(:is_folder) }
+  } catch e {
+    fail Failure.unreadable(e.unquoted())
+  }
+}
+
 // Runs take turns on the file of jobs, so two at once can't both credit one charge.
 fn settle(files: Files) -> Settlement {
   terms = load<Terms>(files.terms)
+  check_readable(files.jobs)
   visit = load<Visit>(files.visit)
   var settled: Settlement? = none
   io.update(files.jobs.path(), saved => {
@@ -58,8 +70,6 @@ fn settle(files: Files) -> Settlement {
     settled = settlement
     to_json(past + [settlement.record]).into_bytes()
   }) catch io.Error(e) {
-    if e.reason is :missing { fail Failure.unreadable(e.unquoted()) }
-
     fail Failure.unwritten("job {visit.id} may not have been saved: {e.unquoted()}")
   }
 
