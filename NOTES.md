@@ -1,23 +1,5 @@
 # Notes
 
-## Open questions
-SPEC.md is a short brief. These are the choices that the owner is likeliest to want changed.
-
-- **Who pays for the right repair after a mistaken diagnosis?** The customer does, and gets back all
-  that they paid for the wrong one. So they pay the difference, or get a refund.
-- **Who has to show that an earlier repair was unnecessary?** If any symptom that it was sold for is
-  back, and another part explains it, it's credited unless a technician lists it as `needed`. That's
-  in full, even if it was sold for two symptoms and cured one.
-- **Should jobs that were entered by hand be audited?** They aren't. If two of them charged for one
-  covered fault, neither is refunded.
-- **What is "the job's value"?** The normal price of this visit's repairs, plus the earlier charges
-  that the visit credits. The shop's share is the part that neither customer nor supplier pays.
-- **Who gets a supplier's credit once the shop's own warranty has ended?** The customer, up to the
-  price of the repair, so that the shop isn't paid twice for one part.
-- **How long may warranty work wait?** For ever. A fault that was settled as warranty work, with no
-  `fix`, stays free until the part is repaired or taken out, even if its repair is credited
-  meanwhile. The alternative is a time limit in the terms.
-
 ## Rules that must always hold
 1. A customer never pays twice for the same covered fault.
 2. Each earlier charge is credited at most once, and for just what was paid.
@@ -40,12 +22,18 @@ Warranties
 - Free work keeps the warranty that was left, or gets `rework_days` if that's longer.
 - Of two covered repairs of one part, free work redoes the later.
 - A fault that the shop's work caused is free while any of the device's warranties runs.
+- Warranty work may wait without limit. A fault that was settled as warranty work, with no `fix`,
+  stays free until the part is repaired or taken out, even if its repair is credited meanwhile.
 - Warranty work that waited past the warranty gets `rework_days` from the day that it's done. Its
   supplier's warranty doesn't wait. A visit that found no fault holds nothing open.
 - A credit ends that repair's warranty, even if its part stays in.
 - Cover goes by the part's name, so give a service such as cleaning a name of its own.
 
 Credits
+- After a mistaken diagnosis, the customer pays for the right repair unless it's warranty work, and
+  gets back all that they paid for the wrong one. So they pay the difference, or get a refund.
+- A repair that was sold for two symptoms is credited in full when one is back and another part
+  explains it, unless a technician lists it as `needed`.
 - A repair isn't credited if it mended damage, or if a defect or workmanship is found in its own
   part. Damage to that part only cancels the credit if the table says that the part can cause a
   symptom that the repair was sold for and that's back.
@@ -59,7 +47,8 @@ Credits
 Parts and suppliers
 - A part is claimed as defective only if it failed by itself and is replaced. The claim is its cost
   and the supplier's `labor_cents`, and is counted as paid.
-- Suppliers' terms are today's, and not those of the day that the part was fitted.
+- Once the shop's own warranty has ended, a supplier's credit goes to the customer, up to the price
+  of the repair, so that the shop isn't paid twice for one part.
 - A free replacement belongs to the last uncredited repair that sold such a part, or if there's
   none, to the repair that it redoes. Only a credit for that repair makes it unneeded.
 - An unneeded part comes out only if it's reusable and listed as `removable`. It goes back to its
@@ -67,6 +56,10 @@ Parts and suppliers
 - A damaged part is listed once: as scrapped if it's replaced, and otherwise as left in if the
   repair that paid for it is credited. Damage that wasn't repaired isn't remembered, so the
   technician has to report it again on a later return.
+
+The job's value
+- It's the normal price of this visit's repairs, plus the earlier charges that the visit credits.
+  The shop's share is the part that neither customer nor supplier pays.
 - The shop's share is negative if suppliers pay more than the shop gives up. Restocked parts don't
   count toward it.
 
@@ -75,6 +68,8 @@ Input
 - An unknown device, part, symptom, supplier or JSON field is refused, and so is a visit that's
   dated before the device's latest job, or whose id is already a job's.
 - A total that's too large for 64 bits is refused, and so is a warranty that ends after 9999.
+- Jobs that were entered by hand aren't audited for double charges. If two of them charged for one
+  covered fault, neither is refunded for that.
 - A past supplier claim has to name a part that was fitted, but its supplier and amount aren't
   checked, and nor is whether it repeats another past claim.
 - A warranty that ends before its own job's date is refused. It may end on that date.
