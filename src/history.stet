@@ -227,11 +227,7 @@ pub fn History.of(terms: Terms, shop_jobs: [Job], device: Str) -> History {
     (a, b) => a.date < b.date,
   )
   jobs = with_fixed_ends(listed)
-  for at, job in jobs {
-    invariant history.jobs == jobs[..at]
-
-    history = history.with_job(terms, job)
-  }
+  for job in jobs { history = history.with_job(terms, job) }
 
   history
 }

@@ -44,8 +44,6 @@ pub fn decide_parts(
   spec credited = mistakes.map(charge => charge.id)
   claim if succeeds { decides_parts(terms, history.jobs, visit, credited, result) }
 
-  prove every charge in mistakes { history.charges.has(charge) }
-
   faulty = decide_all_faulty(terms, history, visit)
   unneeded = decide_all_unneeded(terms, history, visit, mistakes)
   prove every decision in faulty {

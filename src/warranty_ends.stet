@@ -35,9 +35,7 @@ fn latest_end(ends: [WarrantyEnd], job: Job, repair: Repair) -> Date? {
   claim result == last_day_written(ends, job, repair)
 
   var latest = repair.covered_until
-  for at, end in ends {
-    invariant latest == last_day_written(ends[..at], job, repair)
-
+  for end in ends {
     if end.job == job.id and end.part == repair.part {
       latest = max(end.covered_until, latest else end.covered_until)
     }

@@ -7,16 +7,9 @@ proof fn has_one_job(terms: Terms, past: [Job], job: Job, visit: Visit) {
   claim job.credits.is_empty() and job.repairs.all(repair => repair.redoes is none)
 
   jobs = jobs_on(past, visit.device)
-  prove listed_on(past, visit.device) == [job]
   prove jobs == [as_fixed(ends_in([job]), job)]
   prove can_follow(terms, jobs[..0], jobs[0])
-  prove validity.has_valid_ends(jobs[..0], jobs[0])
-  prove job.warranty_ends.is_empty()
-  prove every repair in job.repairs {
-    last_day_written(ends_in([job]), job, repair) == repair.covered_until
-  }
 
-  prove as_fixed(ends_in([job]), job).repairs == job.repairs
   prove every credit in job.credits { validity.stands(jobs[..0], credit.charge) }
 }
 
@@ -70,10 +63,6 @@ proof fn is_second_mistaken(
   claim rules.was_mistake(terms, jobs, visit, 1, sale)
   claim not rules.was_mistake(terms, jobs, visit, 0, fitting)
   claim rules.diagnosis_of(terms, jobs, visit, finding).0 == :warranty
-
-  prove is_covered(terms, jobs, fitting.part, jobs[1].date)
-  prove is_covered(terms, jobs, sale.part, visit.date)
-  prove rules.shows_mistake(terms, jobs, visit, 1, sale, finding)
 }
 
 proof fn credits_second_repair(
@@ -93,7 +82,6 @@ proof fn credits_second_repair(
   claim credits.sum(credit => credit.cents) == sale.paid_cents
 
   prove every credit in credits { rules.gives_back(credit, jobs[1], sale) }
-  prove credits.size == 1
 }
 
 proof fn bills_one_free(terms: Terms, jobs: [Job], visit: Visit, finding: Finding, bill: Bill) {
@@ -230,8 +218,6 @@ proof fn writes_cover_down(
   claim has_written_cover(listed + [record], part, day)
 
   kept = listed + [record]
-  prove jobs == listed.map(job => as_fixed(ends_in(listed), job))
-  prove record.repairs.all(repair => repair.covered_until is not none)
   prove every id: ChargeId {
     if was_credited(kept, id) { was_credited(jobs + [record], id) }
   }
@@ -270,17 +256,8 @@ proof fn writes_end_down(
   claim has_written_cover(listed + [record], jobs[at].repairs[i].part, day)
 
   job = listed[at]
-  unfold as_fixed(ends_in(listed), job)
   repair = job.repairs[i]
-  prove jobs[at].repairs[i]
-    == Repair { ..repair, covered_until: last_day_written(ends_in(listed), job, repair) }
   reads_written_ends(listed, job, repair, day)
-  if jobs[at].repairs[i].covered_until is none {
-    prove any end in record.warranty_ends { rules.fixes(terms, end, jobs[at], jobs[at].repairs[i]) }
-  }
-
-  prove is_written_to(listed + [record], job, repair, day)
-  prove charge_behind(job, repair) == charge_behind(jobs[at], jobs[at].repairs[i])
 }
 
 proof fn keeps_written_cover(past: [Job], record: Job, later_past: [Job], part: Text, day: Date) {
@@ -305,9 +282,6 @@ proof fn keeps_written_cover(past: [Job], record: Job, later_past: [Job], part: 
       if is_written_to(kept, job, repair, day) { is_written_to(later, job, repair, day) }
     }
   }
-
-  unfold has_written_cover(kept, part, day)
-  unfold has_written_cover(later, part, day)
 }
 
 proof fn honors_written_cover(terms: Terms, past: [Job], device: Str, part: Text, day: Date) {
