@@ -324,9 +324,15 @@ pub fn History.with_job(take self, terms: Terms, job: Job) -> History {
     .filter(repair => repair.redoes is none)
     .map(repair => new_charge(terms, job, repair, position))
   owners = job.repairs.filter_map(repair => @owner_of(repair))
-  carried = @charges.map(charge => charge.after(terms, job, position, owners.has(charge.id)))
+  History { jobs, charges } = take self
+  var carried = List<Charge>()
+  for charge in take charges {
+    owns_free_part = owners.has(charge.id)
+    carried.push(charge.after(terms, job, position, owns_free_part))
+  }
+
   proof {
-    step = Step { terms, before: self, job, owners, carried, added }
+    step = Step { terms, before: old self, job, owners, carried, added }
     redoes_known_charges(step)
     finds_owners(step)
     keeps_sales(step)
@@ -340,7 +346,7 @@ pub fn History.with_job(take self, terms: Terms, job: Job) -> History {
     adds_no_promise(step)
   }
 
-  History { jobs: @jobs + [job], charges: carried + added }
+  History { jobs: jobs + [job], charges: carried + added }
 }
 
 fn History.check(self, terms: Terms, job: Job) {
@@ -449,24 +455,28 @@ fn new_charge(terms: Terms, job: Job, repair: Repair, position: Int) -> Charge {
 }
 
 // Returns the charge as a later job leaves it.
-fn Charge.after(self, terms: Terms, job: Job, position: Int, owns_free_part: Bool) -> Charge {
+fn Charge.after(take self, terms: Terms, job: Job, position: Int, owns_free_part: Bool) -> Charge {
   claim succeeds or job.repairs.any(repair => last_day_promised(terms, job, repair) is none)
-  claim if succeeds { result.id == @id and @covered_until <= result.covered_until }
   claim if succeeds {
-    result.covered_until == @covered_until or promises(terms, job, @id, result.covered_until)
+    result.id == (old self).id and (old self).covered_until <= result.covered_until
+  }
+
+  claim if succeeds {
+    result.covered_until == (old self).covered_until
+      or promises(terms, job, (old self).id, result.covered_until)
   }
 
   var charge = self
-  if job.needed.has(@id.part) { charge.is_needed = true }
-  if job.credits.any(credit => credit.charge == @id) { charge.is_credited = true }
+  if job.needed.has(charge.id.part) { charge.is_needed = true }
+  if job.credits.any(credit => credit.charge == charge.id) { charge.is_credited = true }
   is_claimed = job.supplier_claims.any(
-    claimed => claimed.part == @id.part and claimed.fitted_in == @fitted?.job
+    claimed => claimed.part == charge.id.part and claimed.fitted_in == charge.fitted?.job
   )
-  if is_claimed or job.recovered.has(@id.part) { charge.fitted = none }
-  if job.repair_of(@id.part) is some(repair) {
+  if is_claimed or job.recovered.has(charge.id.part) { charge.fitted = none }
+  if job.repair_of(charge.id.part) is some(repair) {
     charge.last_worked_in = position
-    if repair.redoes == @id.job {
-      charge.covered_until = max(@covered_until, promised_until(terms, job, repair))
+    if repair.redoes == charge.id.job {
+      charge.covered_until = max(charge.covered_until, promised_until(terms, job, repair))
     }
 
     if repair.fitted is some(new_part) {
