@@ -77,4 +77,4 @@ Input
 - Jobs of one day are taken in the order that they're listed.
 - Only the returning device's jobs are checked against the terms and each other. But a return is
   refused while a job on another device credits, claims for, redoes or fixes an end for one of them.
-- `settle` rewrites the file of jobs in its own layout, and changes no earlier job's meaning.
+- `settle` rewrites the file of jobs in its own layout, and changes nothing that an earlier job says.

@@ -10,7 +10,7 @@ what becomes of the fitted parts, the supplier claims, and the warranty left on 
 | a mistaken diagnosis | a symptom is back within the warranty, and another part explains it, by a defect or by the shop's earlier work on it | pays for the right repair unless that's warranty work, and is credited for the wrong one |
 | a new fault | it's damage, or nothing covers it | pays for it |
 
-NOTES.md has the open questions and the finer rules.
+NOTES.md has the finer rules.
 
 ## The command
 `stet build` writes the program to tmp/main. Here a phone that was sold a charging port comes back
@@ -86,10 +86,9 @@ one day count in the order that they're listed.
 **What a customer can count on** (src/guarantees.stet):
 - In the brief's case, of one repair and then the same symptom from another part within its
   warranty, they pay over both visits for just the right repair, unless the first was `needed`.
-- If a device has had one repair, and within its warranty they paid for another part to cure a
-  symptom that the shop's work on the first was causing, a return that finds just that refunds the
-  second and bills nothing. That's within the second's warranty, unless it was `needed` or either
-  has been credited.
+- If they paid for a part to cure a symptom that the shop's covered work on another was causing, a
+  return within its warranty that finds just that refunds it and bills nothing, unless it was
+  `needed`. This guarantee is for a device whose only jobs are those two repairs, with no credit.
 - Damage loses them no credit, if the damaged part can cause none of the returning symptoms that its
   repairs were sold for.
 - Once they've paid for a repair on a return, that part is mended free for as long as that day's
@@ -130,8 +129,8 @@ one day count in the order that they're listed.
 - Valid input isn't refused. That's proved for amounts of up to 10^12 cents each, up to a million
   findings and a million past repairs on the device, and warranties that end by the year 9999.
 
-The proofs take the past jobs and the findings as true, so the caller has to keep each new job. They
-say nothing about a call that panics or runs out of memory.
+The proofs take the past jobs and the findings as true, so the caller has to keep each new job, and
+leave the earlier ones as they are. They say nothing about a call that panics or runs out of memory.
 
 ## What's only tested
 - That `reopen` doesn't panic, the order of a settlement's credits, parts and claims, and that each
@@ -142,5 +141,5 @@ say nothing about a call that panics or runs out of memory.
 - The command: reading the files, the printed statement and JSON, and that `settle` saves the new
   job, saves all or nothing and takes turns with other runs.
 
-A million past jobs take under 3 seconds and 1.5 GB. The time grows with the square of one device's
-jobs: 2,000 on one phone take a fraction of a second, and 20,000 take half a minute.
+A million past jobs take under 3 seconds and 2 GB. The time grows with the square of one device's
+jobs: 2,000 on one phone take a fraction of a second, and 20,000 take about 6 seconds.
