@@ -1,5 +1,11 @@
 # Notes
 
+## Open questions
+- Does a reported defect still count once damage has replaced it as the part's open fault? For now
+  it doesn't, since the damage brings its own job and date. That only matters while warranty work is
+  waiting on the part: a defect is then still a defect, and can earn a credit for a repair that was
+  sold before the damage was reported.
+
 ## Rules that must always hold
 1. A customer never pays twice for the same covered fault.
 2. Each earlier charge is credited at most once, and for just what was paid.
@@ -7,13 +13,42 @@
 4. Customer payments, supplier credits and the shop's share add up to the job's value, to the cent.
 5. A supplier is never asked to pay twice for one part, or for a part outside its current terms.
 6. A customer never loses warranty that they paid for, unless they get that money back.
-   The one limit is that a repair with no `covered_until` follows today's terms until a return fixes
-   its end. So a shop warranty that a settled statement shows is never lost, unless it's refunded.
+   There are two limits. A repair with no `covered_until` follows today's terms until a return fixes
+   its end. And a warranty is suspended while its part has open damage, though it keeps its end.
 7. A part that a customer paid for, or its free replacement, is never taken out unless they get that
    money back.
-8. A part that a return finds damaged is neither sent back nor restocked by that return.
+8. A part that a return finds damaged is neither sent back nor restocked by that return. Nor
+   is a part with any open fault.
+9. A defect that we reported, and that's still open, never earns a credit for a repair sold in that
+   job or since.
+10. No supplier is asked to pay for a part with open damage.
+11. An open fault is on every statement until it's repaired or cleared.
 
 ## Other rules
+First visits
+- A visit with `is_first` is judged as a return with no history. It's refused if the device already
+  has a job, or if a finding is `workmanship`.
+
+Open faults
+- A finding that has no `fix` and isn't warranty work goes into its job's `unrepaired`. It's open
+  until a later job repairs that part or clears it. Taking the part out doesn't close it.
+- Open damage outlasts a repair that neither fits a part nor is marked `is_needed`.
+- A part has one open fault at most. Finding it again changes nothing, except that damage replaces
+  another cause, and brings its own job and date.
+- `cleared` parts are closed before the visit is judged, so the same visit can report them anew.
+- A finding on a part with an open fault is `advised` if it would otherwise be `not_covered`, and is
+  billed in the same way.
+
+Open damage
+- A defect in the part is taken as damage in every rule, and is recorded as damage if it's left
+  unrepaired. But if warranty work is waiting on the part, it's still a defect, and is free.
+  Workmanship is judged as on any other part.
+- Damage on the part, found or so taken, is `old_damage`, and is billed in full.
+- With no finding on the part, it cancels the part's credit just where reporting it again would.
+- The part is never claimed, and is scrapped if it's replaced. Its supplier's warranty is shown as
+  none, and a shop warranty that's running is shown as suspended.
+- A suspended warranty still runs for every other rule, such as those for credits and workmanship.
+
 Warranties
 - A warranty includes its last day, so one of 0 days covers the day of the repair.
 - A return fixes the ends of free and credited repairs too. A job that's entered after it waits for
@@ -38,6 +73,8 @@ Credits
   part. Damage to that part only cancels the credit if the table says that the part can cause a
   symptom that the repair was sold for and that's back.
 - A part that the shop repaired in the same job or since has failed anew, and earns no credit.
+- A defect earns no credit for a repair if its part's open fault, of any cause, dates from that
+  repair's job or an earlier one. Workmanship in that part, or a fault in another, still can.
 - Workmanship shows a mistake as a defect does, but only if the faulty part has a repair from an
   earlier job than the mistaken one, which has never been credited, and whose warranty ran on the
   day that the mistaken one was sold. The workmanship itself is still free.
@@ -54,8 +91,8 @@ Parts and suppliers
 - An unneeded part comes out only if it's reusable and listed as `removable`. It goes back to its
   supplier if that's in time and worth more than the fee, and is otherwise restocked.
 - A damaged part is listed once: as scrapped if it's replaced, and otherwise as left in if the
-  repair that paid for it is credited. Damage that wasn't repaired isn't remembered, so the
-  technician has to report it again on a later return.
+  repair that paid for it is credited. A credited part with any open fault is left in too, unless
+  it's replaced.
 
 The job's value
 - It's the normal price of this visit's repairs, plus the earlier charges that the visit credits.
@@ -65,8 +102,13 @@ The job's value
 
 Input
 - Amounts are in one currency, and include any tax.
-- An unknown device, part, symptom, supplier or JSON field is refused, and so is a visit that's
-  dated before the device's latest job, or whose id is already a job's.
+- An unknown part, symptom, supplier or JSON field is refused, and so is an unknown device without
+  `is_first`, and a visit that's dated before the device's latest job, or whose id is already a job's.
+- The list of jobs may be empty, but its file has to exist, even for a first visit.
+- A part can't be listed twice in `unrepaired` or in `cleared`, or as unrepaired by a job that
+  repairs it.
+- A visit that clears a part with nothing open is refused. A past job that does is accepted, since
+  a repair that's entered late may have closed the fault first.
 - A total that's too large for 64 bits is refused, and so is a warranty that ends after 9999.
 - Jobs that were entered by hand aren't audited for double charges. If two of them charged for one
   covered fault, neither is refunded for that.
