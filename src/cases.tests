@@ -38,8 +38,10 @@ fn replaced(part: Part, cause: Cause) -> Finding {
 // The jobs are all on one phone, and are numbered from J1 as they're added.
 data Shop { terms: Terms, jobs: List<Job> = [] }
 
+fn Shop.new() -> Shop { Shop { terms: json.decode_strict<Terms>(example_terms) } }
+
 fn Shop.after(on: Str, repair: Repair) -> Shop {
-  var shop = Shop { terms: json.decode_strict<Terms>(example_terms) }
+  var shop = Shop.new()
   shop.enter_by_hand(on, repair)
   shop
 }
@@ -265,4 +267,37 @@ test "a wrong year on another device refuses nothing" {
   shop.enter_by_hand("2027-01-04", Repair { ..sold(:port), covered_until: date("2026-04-04") })
   shop.jobs[1].device = "tablet"
   expect shop.quote_bad_port("2027-01-25").verdicts == [:warranty]
+}
+
+fn declined(part: Part, cause: Cause) -> Finding { Finding { part: part.name, cause } }
+
+fn Shop.first_visit(self, findings: [Finding]) -> Visit {
+  Visit { ..@visit("2027-01-04", findings), is_first: true }
+}
+
+test "a first visit is billed as a return with no history, and starts a warranty" {
+  var shop = Shop.new()
+  first = shop.settle(shop.first_visit([replaced(:port, :defect), declined(:battery, :defect)]))
+  expect first.verdicts == [:new_fault] and first.bill.due_cents == 6500
+  expect cover(first, :port) == date("2027-04-04") and shares(first) == [6500, 6500, 0, 0]
+  expect lines(shop.quote_bad_port("2027-04-04")) == ["port covered 0"]
+}
+
+test "a visit has to say that it's the first just if it is, and can't then blame the shop" {
+  var shop = Shop.new()
+  port = replaced(:port, :defect)
+  expect shop.quote(shop.visit("2027-01-04", [port])) fails :unknown_device("phone")
+
+  blaming = shop.first_visit([port, declined(:battery, :workmanship)])
+  expect shop.quote(blaming) fails :no_earlier_work("J1", "battery")
+
+  _ = shop.settle(shop.first_visit(if each(true, false) { [port] } else { [] }))
+  expect shop.quote(shop.first_visit([port])) fails :known_device("phone", "J1")
+}
+
+test "a first visit may follow other devices' jobs, but can't take the id of one" {
+  shop = Shop.after("2027-06-01", sold(:port))
+  visit = Visit { ..shop.first_visit([replaced(:port, :defect)]), device: "tablet" }
+  expect lines(shop.quote(visit)) == ["port not_covered 6500"]
+  expect shop.quote(Visit { ..visit, id: "J1" }) fails :repeated_job("J1")
 }

@@ -72,6 +72,7 @@ data Books {
   device: Device,
   // The model reads the fields of these, and calls none of their methods.
   terms: Terms,
+  is_known: Bool = false,
   job: Int = 0,
   today: Int = 0,
   // A sale is struck out when it's credited.
@@ -340,6 +341,7 @@ fn Books.visit_for(self, step: Step) -> Visit {
     id: "J{@job}",
     device: @device.name,
     date: day(@today),
+    is_first: not @is_known,
     symptoms: step.reported().map(symptom => Text(symptom.name)),
     findings: step.distinct_faults().map(fault => {
       fix = Fix { price_cents: fault.price, fitted: fault.new_part() }
@@ -408,15 +410,20 @@ fn live_through(steps: [Step]) {
   for step in steps {
     for edit each in shop { each.move_on(step) }
     edit books = shop[Int(step.device)]
-    if books.touched_in.is_empty() or not step.is_return {
+    if not step.is_return {
       list_job(edit past, books.enter_by_hand(step), step.listed_back)
-      continue
+    } else if not books.is_known
+        and step.distinct_faults().any(fault => fault.cause == :workmanship) {
+      expect reopen(books.terms, past, books.visit_for(step)) fails :no_earlier_work(_, _)
+      list_job(edit past, books.enter_by_hand(step), step.listed_back)
+    } else {
+      actual = reopen(books.terms, past, books.visit_for(step))
+      expected = books.settle(step)
+      books.expect_agreement(expected, actual)
+      list_job(edit past, actual.record, step.listed_back)
     }
 
-    actual = reopen(books.terms, past, books.visit_for(step))
-    expected = books.settle(step)
-    books.expect_agreement(expected, actual)
-    list_job(edit past, actual.record, step.listed_back)
+    books.is_known = true
   }
 
   expect_no_harm(past)

@@ -112,6 +112,29 @@ test "a settled visit is added to the jobs, and can't be settled again" with sce
   })
 }
 
+test "a first visit can be settled into an empty list of jobs, once" with scenarios {
+  with_examples(() => {
+    write_file("jobs", "[]")
+    edit_file("visit", `"removable": ["port"]`, `"is_first": true`)
+    expect run_command("settle terms jobs visit").exit_code == 0
+    expect saved_jobs().map(job => job.id) == ["J2"]
+
+    edit_file("visit", "J2", "J3")
+    expect run_command("settle terms jobs visit")
+      == refused(1, "this isn't a first visit, since device phone-4471 already has job J2")
+    expect saved_jobs().size == 1
+  })
+}
+
+test "of two first visits of one device at once, only one starts its record" with scenarios {
+  with_examples(() => {
+    write_file("jobs", "[]")
+    edit_file("visit", `"removable": ["port"]`, `"is_first": true`)
+    write_file("second", (read_file("visit") else panic("it's there")).replace("J2", "J3"))
+    check_concurrent("settle terms jobs visit", "settle terms jobs second")
+  })
+}
+
 test "a later visit doesn't credit the same charge again" with scenarios {
   with_examples(() => {
     write_second_visit()

@@ -18,6 +18,8 @@ pub type Refusal =
   | wrong_credit(job: Text, ChargeId)
   | other_device(job: Text, named: Text)
   | unknown_device(Text)
+  | known_device(device: Text, first_job: Text)
+  | no_earlier_work(job: Text, part: Text)
   | out_of_order(job: Text, latest: Text)
   | too_large
 
@@ -41,6 +43,10 @@ Refusal is Shown {
       :wrong_credit(job, charge) => "job {job}'s credit isn't what was paid for {charge}"
       :other_device(job, named) => "job {job} names job {named}, which is on another device"
       :unknown_device(device) => "there's no past job on device {device}"
+      :known_device(device, first_job) =>
+        "this isn't a first visit, since device {device} already has job {first_job}"
+      :no_earlier_work(job, part) =>
+        "job {job} is a first visit, so the fault in {part} can't be the shop's workmanship"
       :out_of_order(job, latest) => "job {job} is dated before job {latest} on the same device"
       :too_large => "the amounts are too large to add up"
     }

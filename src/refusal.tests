@@ -22,6 +22,14 @@ test "a refusal says which job and which part are at fault" {
     ),
     (:wrong_credit("J2", charge), "job J2's credit isn't what was paid for the port of job J1"),
     (:other_device("T1", "J1"), "job T1 names job J1, which is on another device"),
+    (
+      :known_device("phone", "J1"),
+      "this isn't a first visit, since device phone already has job J1",
+    ),
+    (
+      :no_earlier_work("J1", "port"),
+      "job J1 is a first visit, so the fault in port can't be the shop's workmanship",
+    ),
     (:out_of_order("J2", "J1"), "job J2 is dated before job J1 on the same device"),
     (:too_large, "the amounts are too large to add up"),
   ]

@@ -27,12 +27,20 @@ pub spec fn has_known_supplier(terms: Terms, fitted: NewPart?) -> Bool {
 
 pub spec fn is_valid_visit(terms: Terms, jobs: [Job], visit: Visit) -> Bool {
   opaque
-  jobs.last() is some(latest)
-    and latest.date <= visit.date
+  comes_next(jobs, visit)
     and visit.symptoms.all(symptom => terms.symptoms.has(symptom))
     and visit.findings.all_distinct(finding => finding.part)
     and visit.findings.all(finding => terms.parts.has(finding.part))
     and were_repaired(jobs, visit.needed + visit.removable)
+}
+
+// A first visit starts the device's record, and any other follows its latest job.
+spec fn comes_next(jobs: [Job], visit: Visit) -> Bool {
+  if visit.is_first {
+    jobs.is_empty() and visit.findings.all(finding => finding.cause != :workmanship)
+  } else {
+    jobs.last() is some(latest) and latest.date <= visit.date
+  }
 }
 
 // Whether the device's jobs are credited, claimed for, redone and dated only by each other.

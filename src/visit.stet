@@ -1,4 +1,4 @@
-// What the technician reports when a device comes back.
+// What the technician reports when a device comes in.
 import json { Json }
 import time { Date }
 import ./history { History, first_repeat }
@@ -13,6 +13,8 @@ pub data Visit {
   id: Name,
   device: Name,
   date: Date,
+  // Whether this visit starts the device's record.
+  is_first: Bool = false,
   // What the device is doing wrong now.
   symptoms: List<Text>,
   // At most one for each part.
@@ -49,9 +51,16 @@ pub fn Visit.check(self, terms: Terms, history: History) {
   claim succeeds == is_valid_visit(terms, history.jobs, self)
   claim if succeeds { @findings.all_distinct(finding => finding.part) }
 
-  // A misspelled device would otherwise be billed as if it had no warranty.
-  latest = history.jobs.last() else fail Refusal.unknown_device(@device)
-  if @date < latest.date { fail Refusal.out_of_order(@id, latest.id) }
+  if @is_first {
+    if history.jobs.first() is some(first) { fail Refusal.known_device(@device, first.id) }
+    if @findings.first_where(finding => finding.cause == :workmanship) is some(finding) {
+      fail Refusal.no_earlier_work(@id, finding.part)
+    }
+  } else {
+    // A misspelled device would otherwise be billed as if it had no warranty.
+    latest = history.jobs.last() else fail Refusal.unknown_device(@device)
+    if @date < latest.date { fail Refusal.out_of_order(@id, latest.id) }
+  }
 
   terms.check_symptoms(@symptoms)
   if first_repeat(@findings.map(finding => finding.part)) is some(part) {
