@@ -1,11 +1,11 @@
 // The owner's worked cases and their edges, with the terms in examples/ and the shop's own prices.
 import json
 import time { Date }
-import ./jobs { Job, NewPart, Repair }
+import ./jobs { Cause, Fault, Job, NewPart, Repair }
 import ./money { Cents }
 import ./repairs { Settlement, reopen }
 import ./terms { Terms }
-import ./visit { Cause, Finding, Fix, Visit }
+import ./visit { Finding, Fix, Visit }
 
 const example_terms: [u8] = embed "../examples/terms.json"
 
@@ -275,11 +275,17 @@ fn Shop.first_visit(self, findings: [Finding]) -> Visit {
   Visit { ..@visit("2027-01-04", findings), is_first: true }
 }
 
+fn open_faults(settlement: Settlement) -> List<Text> {
+  settlement.open_faults.map(fault => "{fault.part} {fault.cause.name} {fault.job} {fault.date}")
+}
+
 test "a first visit is billed as a return with no history, and starts a warranty" {
   var shop = Shop.new()
   first = shop.settle(shop.first_visit([replaced(:port, :defect), declined(:battery, :defect)]))
   expect first.verdicts == [:new_fault] and first.bill.due_cents == 6500
   expect cover(first, :port) == date("2027-04-04") and shares(first) == [6500, 6500, 0, 0]
+  expect first.record.unrepaired == [Fault { part: "battery", cause: :defect }]
+  expect open_faults(first) == ["battery defect J1 2027-01-04"]
   expect lines(shop.quote_bad_port("2027-04-04")) == ["port covered 0"]
 }
 
@@ -300,4 +306,47 @@ test "a first visit may follow other devices' jobs, but can't take the id of one
   visit = Visit { ..shop.first_visit([replaced(:port, :defect)]), device: "tablet" }
   expect lines(shop.quote(visit)) == ["port not_covered 6500"]
   expect shop.quote(Visit { ..visit, id: "J1" }) fails :repeated_job("J1")
+}
+
+fn Shop.after_first(findings: [Finding]) -> Shop {
+  var shop = Shop.new()
+  _ = shop.settle(shop.first_visit(findings))
+  shop
+}
+
+// The fault is found at a visit with no symptoms, and is left as it is.
+fn Shop.report(edit self, on: Str, part: Part, cause: Cause) -> Settlement {
+  @settle(Visit { ..@visit(on, [declined(part, cause)]), symptoms: [] })
+}
+
+test "finding an open fault again changes nothing, unless damage replaces another cause" {
+  (first, second, open) = each(
+    (Cause.defect, Cause.defect, "battery defect J2 2027-01-18"),
+    (:defect, :workmanship, "battery defect J2 2027-01-18"),
+    (:workmanship, :defect, "battery workmanship J2 2027-01-18"),
+    (:defect, :damage, "battery damage J3 2027-02-01"),
+    (:workmanship, :damage, "battery damage J3 2027-02-01"),
+    (:damage, :defect, "battery damage J2 2027-01-18"),
+    (:damage, :damage, "battery damage J2 2027-01-18"),
+  )
+  var shop = Shop.after_first([])
+  _ = shop.report("2027-01-18", :battery, first)
+  expect open_faults(shop.report("2027-02-01", :battery, second)) == [open]
+}
+
+test "any repair closes an open fault, except that damage outlasts labor that isn't marked needed" {
+  cause = each(Cause.defect, Cause.damage)
+  fitted = each(none, some(Part.screen.from_acme()))
+  is_needed = each(false, true)
+  var shop = Shop.after_first([declined(:screen, cause)])
+  shop.enter_by_hand("2027-01-18", Repair { ..sold(:screen), fitted, is_needed })
+  is_open = cause == :damage and fitted is none and not is_needed
+  expect shop.quote(shop.visit("2027-02-01", [])).open_faults.size == if is_open { 1 } else { 0 }
+}
+
+test "warranty work that has to wait isn't an open fault" {
+  var shop = Shop.after_first([replaced(:port, :defect)])
+  last = shop.settle(shop.visit("2027-01-18", [declined(:port, :defect)]))
+  expect last.verdicts == [:warranty] and last.record.postponed == ["port"]
+  expect last.record.unrepaired.is_empty() and last.open_faults.is_empty()
 }

@@ -2,7 +2,7 @@
 // themselves, oldest first, and never the `History` that the code works out from them.
 import time { Date }
 import ./history { FittedPart }
-import ./jobs { ChargeId, Job, Repair, WarrantyEnd }
+import ./jobs { Cause, ChargeId, Job, Repair, WarrantyEnd }
 import ./terms { Terms }
 
 // The sort is stable, so the jobs of one day stay as they're listed.
@@ -211,4 +211,31 @@ pub spec fn is_postponed(jobs: [Job], part: Text) -> Bool {
 // Whether a repair of the job at position `sold_in` was known to be needed, then or since.
 pub spec fn was_needed(jobs: [Job], sold_in: Int, repair: Repair) -> Bool {
   repair.is_needed or any at, job in jobs { at > sold_in and job.needed.has(repair.part) }
+}
+
+// Whether one of the job's repairs ends a fault of that cause in the part.
+pub spec fn ends_fault(job: Job, part: Text, cause: Cause) -> Bool {
+  any repair in job.repairs {
+    repair.part == part and (cause != :damage or repair.fitted is not none or repair.is_needed)
+  }
+}
+
+// The cause of a part's open fault, and the position of the job that it dates from.
+pub spec data Reported { cause: Cause, at: Int }
+
+pub spec fn open_fault(jobs: [Job], part: Text) -> Reported? {
+  claim if result is some(open) { 0 <= open.at < jobs.size }
+
+  job = jobs.last() else return none
+  earlier = open_fault(jobs[..jobs.size - 1], part)
+  kept = if earlier is some(open) and not ends_fault(job, part, open.cause) {
+    earlier
+  } else {
+    none
+  }
+
+  found = job.unrepaired.first_where(fault => fault.part == part) else return kept
+  if kept is some(known) and (known.cause == :damage or found.cause != :damage) { return kept }
+
+  Reported { cause: found.cause, at: jobs.size - 1 }
 }

@@ -7,13 +7,14 @@ import ./facts {
   is_warranted, jobs_on, listed_on, last_day_promised, payer_of, promises, was_claimed,
   was_credited, was_fitted, was_needed, was_paid, was_promised, was_repaired_from,
 }
+import ./faults { Report, are_open_after, reports_after }
 import ./jobs { ChargeId, Job, NewPart, Repair }
 import ./money { Cents }
 import ./refusal { Refusal }
 import ./terms { Terms }
 import ./validity {
   can_follow, fit_together, has_none_misfiled, has_sound_records, has_valid_claims,
-  has_valid_credits, has_valid_ends, has_valid_repairs, refers_to, stands,
+  has_valid_credits, has_valid_ends, has_valid_faults, has_valid_repairs, refers_to, stands,
 }
 import ./warranty_ends { promised_until, with_fixed_ends }
 
@@ -21,6 +22,8 @@ pub type History {
   // The device's jobs, oldest first, with each fixed end written into its repair.
   pub readonly jobs: List<Job> = [],
   pub readonly charges: List<Charge> = [],
+  // The open fault of each part that has one.
+  pub readonly reports: Map<Text, Report> = Map(),
 }
   claim have_no_repeats(@jobs)
   claim @charges.all_distinct(charge => charge.id)
@@ -36,6 +39,7 @@ pub type History {
   claim hold_one_of_each(@charges)
   claim hold_only_installed(@charges, @jobs)
   claim hold_all_installed(@charges, @jobs)
+  claim are_open_after(@reports, @jobs)
   // No job names one that's still to come, so a new job's work starts uncredited and unclaimed.
   claim every job in @jobs {
     every credit in job.credits { @jobs.any(earlier => earlier.id == credit.charge.job) }
@@ -324,7 +328,7 @@ pub fn History.with_job(take self, terms: Terms, job: Job) -> History {
     .filter(repair => repair.redoes is none)
     .map(repair => new_charge(terms, job, repair, position))
   owners = job.repairs.filter_map(repair => @owner_of(repair))
-  History { jobs, charges } = take self
+  History { jobs, charges, reports } = take self
   var carried = List<Charge>()
   for charge in take charges {
     owns_free_part = owners.has(charge.id)
@@ -346,7 +350,8 @@ pub fn History.with_job(take self, terms: Terms, job: Job) -> History {
     adds_no_promise(step)
   }
 
-  History { jobs: jobs + [job], charges: carried + added }
+  open = reports_after(reports, jobs, job)
+  History { jobs: jobs + [job], charges: carried + added, reports: open }
 }
 
 fn History.check(self, terms: Terms, job: Job) {
@@ -358,6 +363,7 @@ fn History.check(self, terms: Terms, job: Job) {
   @check_credits(job)
   @check_claims(job)
   @check_ends(job)
+  check_faults(terms, job)
   for part in job.postponed { _ = terms.part(part) }
   for part in job.needed + job.recovered {
     if not @has_repaired(part) { fail Refusal.never_repaired(job.id, part) }
@@ -417,6 +423,19 @@ fn History.check_ends(self, job: Job) {
     if @jobs.first_where(earlier => earlier.id == end.job)?.repair_of(end.part) is none {
       fail Refusal.unknown_repair(job.id, end.part, end.job)
     }
+  }
+}
+
+fn check_faults(terms: Terms, job: Job) {
+  claim succeeds == has_valid_faults(terms, job)
+
+  if first_repeat(job.unrepaired.map(fault => fault.part)) is some(part) {
+    fail Refusal.repeated_part(job.id, part)
+  }
+
+  for fault in job.unrepaired {
+    _ = terms.part(fault.part)
+    if job.repair_of(fault.part) is not none { fail Refusal.also_repaired(job.id, fault.part) }
   }
 }
 

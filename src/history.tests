@@ -1,4 +1,4 @@
-import ./jobs { Credit, SupplierClaim, WarrantyEnd }
+import ./jobs { Credit, Fault, SupplierClaim, WarrantyEnd }
 import ./samples { battery_job, day, job, shop_terms, sold }
 
 fn history_of(past: [Job]) -> History { History.of(shop_terms(), past, "phone") }
@@ -134,4 +134,14 @@ test "neither free work's warranty nor a fixed end can come before its job" {
   var fixing = dating("J1", "battery")
   fixing.warranty_ends[0].covered_until = day(-1)
   expect history_of([battery_job(), fixing]) fails :warranty_before_job("J1", "battery")
+}
+
+fn leaving(parts: [Str]) -> Job {
+  Job { ..battery_job(), unrepaired: parts.map(part => Fault { part, cause: :defect }) }
+}
+
+test "a job can't leave unrepaired a part that's unknown, repeated or repaired" {
+  expect history_of([leaving(["prot"])]) fails :unknown_part("prot")
+  expect history_of([leaving(["port", "screen", "port"])]) fails :repeated_part("J1", "port")
+  expect history_of([leaving(["port", "battery"])]) fails :also_repaired("J1", "battery")
 }

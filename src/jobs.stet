@@ -11,6 +11,8 @@ pub data Job {
   repairs: List<Repair>,
   // Parts whose faults were found to be warranty work, and weren't repaired that day.
   postponed: List<Text> = [],
+  // The other faults that were found, and weren't repaired that day.
+  unrepaired: List<Fault> = [],
   // Parts whose earlier repairs were found to have been needed.
   needed: List<Text> = [],
   credits: List<Credit> = [],
@@ -40,6 +42,13 @@ pub data Repair {
 } where redoes is none or paid_cents == 0, "work that redoes a job can't be paid for"
 
 pub data NewPart { supplier: Text, cost_cents: Cents }
+
+pub data Fault { part: Text, cause: Cause }
+
+pub type Cause =
+  | defect       // The part failed by itself.
+  | workmanship  // The shop's earlier work broke it.
+  | damage       // It was dropped, got wet or was tampered with.
 
 // The last day of the warranty that one job gave for its work on one part.
 pub data WarrantyEnd { job: Text, part: Text, covered_until: Date }

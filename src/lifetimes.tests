@@ -1,12 +1,12 @@
 // Follows devices through generated jobs and returns, beside a plain model of the shop's rules. The
 // model counts days and job numbers, and keeps its own books without reading the library's records.
 import ./diagnosis { Reason, Verdict }
-import ./jobs { Job, NewPart, Repair }
+import ./jobs { Cause, Job, NewPart, Repair }
 import ./parts { Fate }
 import ./repairs { Settlement, reopen }
 import ./samples { day, shop_terms }
 import ./terms { Days, SupplierTerms, Terms }
-import ./visit { Cause, Finding, Fix, Visit }
+import ./visit { Finding, Fix, Visit }
 
 type Part = battery | port | power_chip | screen
 
@@ -45,6 +45,8 @@ data Step {
   changes: (Change?, Change?),
   symptoms: (Symptom, Symptom),
   faults: (Fault, Fault?, Fault?),
+  // A fault that a job that's entered by hand lists as unrepaired.
+  noted: (Part, Cause)?,
   needed: Part?,
   is_removable: Bool,
   // How far from the end of the past jobs its job is listed.
@@ -67,6 +69,8 @@ data Sale {
 
 data Inside { job: Int, bought_in: Int, day: Int, supplier: Text, cost: Int }
 
+data Open { cause: Cause, job: Int, day: Int }
+
 // One device's books.
 data Books {
   device: Device,
@@ -81,6 +85,7 @@ data Books {
   inside: Map<Part, Inside> = Map(),
   // Free repairs that are still to be done.
   waiting: Set<Part> = Set(),
+  open: Map<Part, Open> = Map(),
 }
 
 data Expected {
@@ -156,7 +161,19 @@ fn Books.days_left(self, sale: Sale) -> Int {
 
 fn Books.covers(self, sale: Sale) -> Bool { @days_left(sale) >= 0 }
 
+fn Books.has_open_damage(self, part: Part) -> Bool { @open.get(part)?.cause == :damage }
+
+fn Books.leave_open(edit self, part: Part, cause: Cause) {
+  if not @open.has(part) or (cause == :damage and not @has_open_damage(part)) {
+    @open[part] = Open { cause, job: @job, day: @today }
+  }
+}
+
 fn Books.fit(edit self, fault: Fault, bought_in: Int) {
+  if fault.work is :acme | :bazaar or not @has_open_damage(fault.part) {
+    _ = @open.swap_remove(fault.part)
+  }
+
   @touched_in[fault.part] = @job
   _ = @waiting.swap_remove(fault.part)
   if fault.work is :acme | :bazaar {
@@ -270,7 +287,12 @@ fn Books.mend(edit self, before: Books, step: Step, fault: Fault, edit expected:
     if is_done {
       cured = step.reported().filter(symptom => @explains(fault.part, symptom))
       @sell(fault, cured, paid, @days_for(fault.part))
-      if fault.cause == :damage { @sales[@sales.size - 1].is_needed = true }
+      if fault.cause == :damage {
+        @sales[@sales.size - 1].is_needed = true
+        _ = @open.swap_remove(fault.part)
+      }
+    } else {
+      @leave_open(fault.part, fault.cause)
     }
   }
 }
@@ -332,7 +354,13 @@ fn Books.enter_by_hand(edit self, step: Step) -> Job {
     })
   }
 
-  Job { id: "J{@job}", device: @device.name, date: day(@today), repairs }
+  var job = Job { id: "J{@job}", device: @device.name, date: day(@today), repairs }
+  if step.noted is some((part, cause)) and repairs.all(repair => repair.part != part.name) {
+    @leave_open(part, cause)
+    job.unrepaired.push(jobs.Fault { part: part.name, cause })
+  }
+
+  job
 }
 
 fn Books.visit_for(self, step: Step) -> Visit {
@@ -375,6 +403,12 @@ fn Books.expect_agreement(self, expected: Expected, actual: Settlement) {
   expect split.customer_cents == expected.billed.sum()
   expect split.supplier_cents == expected.claims.sum(each => each.1)
   expect split.customer_cents + split.supplier_cents + split.shop_cents == expected.value
+
+  // The parts are declared in order of name.
+  expect actual.open_faults.map(each => (each.part, each.cause, each.job, each.date))
+    == Part.all.filter_map(part => {
+      @open.get(part).map(open => (Text(part.name), open.cause, "J{open.job}", day(open.day)))
+    })
 
   expect actual.warranties.size == @touched_in.size
   for part, _ in @touched_in {

@@ -10,6 +10,7 @@ pub type Refusal =
   | warranty_before_job(job: Text, part: Text)
   | repeated_job(Text)
   | repeated_part(job: Text, part: Text)
+  | also_repaired(job: Text, part: Text)
   | never_repaired(job: Text, part: Text)
   | never_fitted(job: Text, part: Text, fitted_in: Text)
   | unknown_repair(job: Text, part: Text, repaired_in: Text)
@@ -33,6 +34,7 @@ Refusal is Shown {
       :warranty_before_job(job, part) => "job {job}'s warranty on {part} ends before the job's date"
       :repeated_job(job) => "there's already a job {job}"
       :repeated_part(job, part) => "job {job} lists {part} twice"
+      :also_repaired(job, part) => "job {job} repairs {part}, and lists it as unrepaired"
       :never_repaired(job, part) => "job {job} names {part}, which the shop hasn't repaired"
       :never_fitted(job, part, fitted_in) =>
         "job {job} claims {part}, which no earlier job {fitted_in} fitted"

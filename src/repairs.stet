@@ -5,10 +5,11 @@ import json { Json }
 import ./bill { Bill, Line, revise_bill }
 import ./diagnosis { Verdict, mistaken_charges }
 import ./facts { as_fixed, ends_in, jobs_on, listed_on }
+import ./faults { OpenFault, list_open_faults }
 import ./history {
   History, finds_latest_cover, has_cover_for_promises, knows_cover, warranted_charges_stand,
 }
-import ./jobs { ChargeId, Job, Repair, SupplierClaim }
+import ./jobs { ChargeId, Fault, Job, Repair, SupplierClaim }
 import ./parts {
   PartDecision, claims_follow_decisions, decide_parts, leaves_damaged_parts, recovers_only_refunded,
 }
@@ -31,8 +32,9 @@ pub data Settlement {
   parts: List<PartDecision>,
   supplier_claims: List<SupplierClaim>,
   split: Split,
-  // As they stand after this visit.
+  // These two are as they stand after this visit.
   warranties: List<Warranty>,
+  open_faults: List<OpenFault>,
   // The job to add to the past jobs. That's what stops a later return from crediting the same
   // charge again, and later terms from changing these warranties.
   record: Job,
@@ -69,6 +71,10 @@ pub fn reopen(terms: Terms, past: [Job], visit: Visit) -> Settlement {
   claim if succeeds { rules.records_bill(result.record, visit, result.bill) }
   claim if succeeds {
     rules.records_repairs(terms, jobs, visit, result.record.repairs)
+  }
+
+  claim if succeeds {
+    rules.records_unrepaired(terms, jobs, visit, result.record.unrepaired)
   }
 
   claim if succeeds {
@@ -112,6 +118,10 @@ pub fn reopen(terms: Terms, past: [Job], visit: Visit) -> Settlement {
     rules.reports_warranties(terms, jobs + [result.record], visit.date, result.warranties)
   }
 
+  claim if succeeds {
+    rules.lists_open_faults(jobs + [result.record], result.open_faults)
+  }
+
   terms.check()
   if past.any(job => job.id == visit.id) { fail Refusal.repeated_job(visit.id) }
   history = History.of(terms, past, visit.device)
@@ -145,6 +155,7 @@ pub fn reopen(terms: Terms, past: [Job], visit: Visit) -> Settlement {
     supplier_claims: record.supplier_claims,
     split: Split.of(bill, record.supplier_claims),
     warranties: remaining_warranties(terms, history_after, visit.date),
+    open_faults: list_open_faults(history_after),
     record,
   }
 }
@@ -178,6 +189,10 @@ fn record_of(
     rules.records_repairs(terms, history.jobs, visit, result.repairs)
   }
 
+  claim if succeeds {
+    rules.records_unrepaired(terms, history.jobs, visit, result.unrepaired)
+  }
+
   claim if succeeds { rules.records_new_parts(visit.findings, result.repairs) }
   claim if succeeds {
     rules.fixes_open_ends(terms, history.jobs, result.warranty_ends)
@@ -207,14 +222,18 @@ fn record_of(
     repairs.push(repair_of(terms, history, visit, fix, bill.lines[at]))
   }
 
+  postponed = bill.lines
+    .filter(line => line.verdict == :warranty and not line.is_repaired)
+    .map(line => line.part)
   Job {
     id: visit.id,
     device: visit.device,
     date: visit.date,
     repairs,
-    postponed: bill.lines
-      .filter(line => line.verdict == :warranty and not line.is_repaired)
-      .map(line => line.part),
+    postponed,
+    unrepaired: visit.findings
+      .filter(finding => finding.fix is none and not postponed.has(finding.part))
+      .map(finding => Fault { part: finding.part, cause: finding.cause }),
     needed: visit.needed,
     credits: bill.credits,
     recovered: parts.filter(decision => decision.is_recovered()).map(decision => decision.part),

@@ -1,7 +1,7 @@
 import time { Date, days_between }
-import ./jobs { Credit, NewPart }
+import ./jobs { Cause, Credit, NewPart }
 import ./samples { battery_job, comeback, day, found, job, shop_terms, sold }
-import ./visit { Cause, Finding }
+import ./visit { Finding }
 
 // Settles each visit in turn, after the battery job, and returns the settlements.
 fn settle_all(visits: [Visit]) -> List<Settlement> {

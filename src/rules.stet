@@ -5,11 +5,12 @@ import ./bill { Bill, Line }
 import ./diagnosis { Reason, Verdict }
 import ./facts {
   Installed, charge_behind, has_any_cover, has_bought, installed, is_covered, is_latest_cover,
-  is_postponed, is_warranted, last_day_promised, was_claimed, was_credited, was_needed, was_paid,
-  was_repaired_from,
+  is_postponed, is_warranted, last_day_promised, open_fault, was_claimed, was_credited, was_needed,
+  was_paid, was_repaired_from,
 }
+import ./faults { OpenFault }
 import ./history { FittedPart }
-import ./jobs { ChargeId, Credit, Job, Repair, SupplierClaim, WarrantyEnd }
+import ./jobs { ChargeId, Credit, Fault, Job, Repair, SupplierClaim, WarrantyEnd }
 import ./parts { Fate, PartDecision }
 import ./split { Split }
 import ./terms { Terms }
@@ -219,6 +220,17 @@ pub spec fn records_repair(
         reason == :covered and is_latest_cover(terms, jobs, sold_by, finding.part, visit.date)
       none => reason != :covered
     }
+}
+
+// The new job lists each finding that has no fix and isn't warranty work, and no other.
+pub spec fn records_unrepaired(terms: Terms, jobs: [Job], visit: Visit, faults: [Fault]) -> Bool {
+  opaque
+  faults
+    == visit.findings
+      .filter(
+        finding => finding.fix is none and diagnosis_of(terms, jobs, visit, finding).0 != :warranty
+      )
+      .map(finding => Fault { part: finding.part, cause: finding.cause })
 }
 
 // Rule 6. A new repair is written down with just the warranty that the terms give.
@@ -539,4 +551,19 @@ pub spec fn reports_warranties(
   warranties: [Warranty],
 ) -> Bool {
   every warranty in warranties { is_right_warranty(terms, jobs, today, warranty) }
+}
+
+// Rule 11. Every open fault is listed, with its own job and date, in order of part name.
+pub spec fn lists_open_faults(jobs: [Job], faults: [OpenFault]) -> Bool {
+  opaque
+  every at in 1..faults.size { faults[at - 1].part < faults[at].part }
+    and every fault in faults {
+      open_fault(jobs, fault.part) is some(open)
+        and fault.cause == open.cause
+        and fault.job == jobs[open.at].id
+        and fault.date == jobs[open.at].date
+    }
+    and every part: Text {
+      open_fault(jobs, part) is none or faults.any(fault => fault.part == part)
+    }
 }

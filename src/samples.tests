@@ -1,9 +1,9 @@
 // The shop that the tests share.
 import time { Date }
-import ./jobs { Job, NewPart, Repair }
+import ./jobs { Cause, Job, NewPart, Repair }
 import ./money { Cents }
 import ./terms { Name, PartTerms, SupplierTerms, Terms }
-import ./visit { Cause, Finding, Fix, Visit }
+import ./visit { Finding, Fix, Visit }
 
 // Day 0 is 2027-01-01.
 pub fn day(number: Int) -> Date {

@@ -2,6 +2,7 @@
 import unicode { Align }
 import ./bill { Bill, Line }
 import ./diagnosis { Reason }
+import ./faults { OpenFault }
 import ./jobs { SupplierClaim }
 import ./parts { Fate, PartDecision }
 import ./repairs { Settlement }
@@ -16,6 +17,7 @@ pub fn statement(settlement: Settlement) -> Text {
     parts_section(settlement.parts),
     claims_section(settlement.supplier_claims),
     warranty_section(settlement.warranties),
+    faults_section(settlement.open_faults),
     split_section(settlement.split),
   ]
   sections.filter(text => not text.is_empty()).join("\n")
@@ -103,6 +105,12 @@ fn warranty_section(warranties: [Warranty]) -> Text {
   })
 
   section(["WARRANTY LEFT", "shop's", "supplier's"], rows, [])
+}
+
+fn faults_section(faults: [OpenFault]) -> Text {
+  rows: List<List<Text>> =
+    faults.map(fault => [fault.part, fault.cause.name, fault.job, "{fault.date}"])
+  section(["OPEN FAULTS", "cause", "from job", "date"], rows, [])
 }
 
 fn split_section(split: Split) -> Text {

@@ -60,6 +60,20 @@ test "a visit with no fault says so, and has no empty sections" {
   lines = lines_for(comeback("J2", 21, []))
   expect lines[0] == "Job J2 on phone, 2027-01-22: no fault found"
   expect not lines.any(line => line.starts_with("FITTED") or line.starts_with("SUPPLIER"))
+  expect not lines.any(line => line.starts_with("OPEN"))
+}
+
+test "open faults are printed after the warranties, in order of part name" {
+  findings = [Finding { part: "screen", cause: :defect }, Finding { part: "port", cause: :damage }]
+  expect lines_for(comeback("J2", 21, findings)).join("\n").contains("""
+    battery 159 days, to 2027-06-30 344 days
+
+    OPEN FAULTS cause from job date
+    port damage J2 2027-01-22
+    screen defect J2 2027-01-22
+
+    JOB'S VALUE
+    """)
 }
 
 test "a name can't add a line of its own" {

@@ -78,6 +78,7 @@ pub spec fn has_sound_records(terms: Terms, earlier: [Job], job: Job) -> Bool {
     and has_valid_credits(earlier, job)
     and has_valid_claims(earlier, job)
     and has_valid_ends(earlier, job)
+    and has_valid_faults(terms, job)
     and job.postponed.all(part => terms.parts.has(part))
     and were_repaired(earlier, job.needed + job.recovered)
 }
@@ -118,6 +119,13 @@ pub spec fn has_valid_ends(earlier: [Job], job: Job) -> Bool {
     any other in earlier {
       other.id == end.job and other.repairs.any(repair => repair.part == end.part)
     }
+  }
+}
+
+pub spec fn has_valid_faults(terms: Terms, job: Job) -> Bool {
+  opaque
+  job.unrepaired.all_distinct(fault => fault.part) and every fault in job.unrepaired {
+    terms.parts.has(fault.part) and job.repairs.all(repair => repair.part != fault.part)
   }
 }
 

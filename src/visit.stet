@@ -2,7 +2,7 @@
 import json { Json }
 import time { Date }
 import ./history { History, first_repeat }
-import ./jobs { NewPart }
+import ./jobs { Cause, NewPart }
 import ./money { Cents }
 import ./refusal { Refusal }
 import ./terms { Name, Terms }
@@ -31,11 +31,6 @@ pub data Finding {
   // None if the fault is left as it is, as when the customer turns down the price or has to wait.
   fix: Fix? = none,
 }
-
-pub type Cause =
-  | defect       // The part failed by itself.
-  | workmanship  // The shop's earlier work broke it.
-  | damage       // It was dropped, got wet or was tampered with.
 
 pub data Fix {
   // The normal price, for part and labor together.

@@ -83,6 +83,7 @@
       "supplier_days_left": 365
     }
   ],
+  "open_faults": [],
   "record": {
     "id": "J2",
     "device": "phone-4471",
@@ -116,6 +117,7 @@
       }
     ],
     "postponed": [],
+    "unrepaired": [],
     "needed": [],
     "credits": [
       {
