@@ -350,3 +350,29 @@ test "warranty work that has to wait isn't an open fault" {
   expect last.verdicts == [:warranty] and last.record.postponed == ["port"]
   expect last.record.unrepaired.is_empty() and last.open_faults.is_empty()
 }
+
+// The port is replaced, and the customer turns down a battery.
+fn Shop.after_declined_battery() -> Shop {
+  Shop.after_first([replaced(:port, :defect), declined(:battery, :defect)])
+}
+
+test "a visit can only clear a known part that has an open fault, once" {
+  shop = Shop.after_declined_battery()
+  visit = shop.visit("2027-01-25", [replaced(:battery, :defect)])
+  expect shop.quote(Visit { ..visit, cleared: ["port"] }) fails :nothing_open("J2", "port")
+  expect shop.quote(Visit { ..visit, cleared: ["prot"] }) fails :unknown_part("prot")
+  expect shop.quote(Visit { ..visit, cleared: ["battery", "battery"] }) fails :repeated_part(
+    "J2",
+    "battery",
+  )
+}
+
+test "a cleared fault stays closed, unless the same visit reports it anew" {
+  var shop = Shop.after_first([declined(:battery, each(:defect, :damage))])
+  clearing = Visit { ..shop.visit("2027-01-25", []), cleared: ["battery"] }
+  anew = shop.quote(Visit { ..clearing, findings: [declined(:battery, :defect)] })
+  expect open_faults(anew) == ["battery defect J2 2027-01-25"]
+
+  expect shop.settle(clearing).record.cleared == ["battery"]
+  expect shop.quote(shop.visit("2027-02-01", [])).open_faults.is_empty()
+}

@@ -213,9 +213,9 @@ pub spec fn was_needed(jobs: [Job], sold_in: Int, repair: Repair) -> Bool {
   repair.is_needed or any at, job in jobs { at > sold_in and job.needed.has(repair.part) }
 }
 
-// Whether one of the job's repairs ends a fault of that cause in the part.
+// Whether the job clears a fault of that cause in the part, or does a repair that ends it.
 pub spec fn ends_fault(job: Job, part: Text, cause: Cause) -> Bool {
-  any repair in job.repairs {
+  job.cleared.has(part) or any repair in job.repairs {
     repair.part == part and (cause != :damage or repair.fitted is not none or repair.is_needed)
   }
 }

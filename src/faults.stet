@@ -47,6 +47,8 @@ pub fn reports_after(
 
 // Labor alone doesn't mend damage, unless it's marked as needed.
 fn closes(job: Job, part: Text, cause: Cause) -> Bool {
+  if job.cleared.has(part) { return true }
+
   job.repair_of(part) is some(repair)
     and (cause != :damage or repair.fitted is not none or repair.is_needed)
 }

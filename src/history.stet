@@ -13,8 +13,9 @@ import ./money { Cents }
 import ./refusal { Refusal }
 import ./terms { Terms }
 import ./validity {
-  can_follow, fit_together, has_none_misfiled, has_sound_records, has_valid_claims,
-  has_valid_credits, has_valid_ends, has_valid_faults, has_valid_repairs, refers_to, stands,
+  are_distinct_parts, can_follow, fit_together, has_none_misfiled, has_sound_records,
+  has_valid_claims, has_valid_credits, has_valid_ends, has_valid_faults, has_valid_repairs,
+  refers_to, stands,
 }
 import ./warranty_ends { promised_until, with_fixed_ends }
 
@@ -429,14 +430,19 @@ fn History.check_ends(self, job: Job) {
 fn check_faults(terms: Terms, job: Job) {
   claim succeeds == has_valid_faults(terms, job)
 
-  if first_repeat(job.unrepaired.map(fault => fault.part)) is some(part) {
-    fail Refusal.repeated_part(job.id, part)
-  }
-
+  check_parts(terms, job.id, job.cleared)
+  check_parts(terms, job.id, job.unrepaired.map(fault => fault.part))
   for fault in job.unrepaired {
-    _ = terms.part(fault.part)
     if job.repair_of(fault.part) is not none { fail Refusal.also_repaired(job.id, fault.part) }
   }
+}
+
+// Fails if one of a job's lists repeats a part, or names one that the terms don't have.
+pub fn check_parts(terms: Terms, job: Str, parts: [Text]) {
+  claim succeeds == are_distinct_parts(terms, parts)
+
+  if first_repeat(parts) is some(part) { fail Refusal.repeated_part(job, part) }
+  for part in parts { _ = terms.part(part) }
 }
 
 // Finds a charge that `job` names, which has to be an earlier one that hasn't been credited.

@@ -145,3 +145,12 @@ test "a job can't leave unrepaired a part that's unknown, repeated or repaired" 
   expect history_of([leaving(["port", "screen", "port"])]) fails :repeated_part("J1", "port")
   expect history_of([leaving(["port", "battery"])]) fails :also_repaired("J1", "battery")
 }
+
+test "a past job can't clear an unknown or repeated part, but may clear one with nothing open" {
+  expect history_of([Job { ..battery_job(), cleared: ["prot"] }]) fails :unknown_part("prot")
+  expect history_of([Job { ..battery_job(), cleared: ["port", "port"] }]) fails :repeated_part(
+    "J1",
+    "port",
+  )
+  expect history_of([Job { ..battery_job(), cleared: ["port"] }]).reports.is_empty()
+}

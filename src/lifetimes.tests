@@ -47,6 +47,7 @@ data Step {
   faults: (Fault, Fault?, Fault?),
   // A fault that a job that's entered by hand lists as unrepaired.
   noted: (Part, Cause)?,
+  cleared: Part?,
   needed: Part?,
   is_removable: Bool,
   // How far from the end of the past jobs its job is listed.
@@ -329,6 +330,7 @@ fn Books.settle(edit self, step: Step) -> Expected {
   })
 
   if step.needed is some(part) { @confirm(part) }
+  if step.cleared is some(part) { _ = @open.swap_remove(part) }
   before = copy self
   faults = step.distinct_faults()
   for fault in faults { @mend(before, step, fault, edit expected) }
@@ -342,6 +344,7 @@ fn Books.settle(edit self, step: Step) -> Expected {
 }
 
 fn Books.enter_by_hand(edit self, step: Step) -> Job {
+  if step.cleared is some(part) { _ = @open.swap_remove(part) }
   symptoms = step.reported()
   var repairs = List<Repair>()
   for fault in step.distinct_faults() {
@@ -355,6 +358,7 @@ fn Books.enter_by_hand(edit self, step: Step) -> Job {
   }
 
   var job = Job { id: "J{@job}", device: @device.name, date: day(@today), repairs }
+  if step.cleared is some(part) { job.cleared.push(part.name) }
   if step.noted is some((part, cause)) and repairs.all(repair => repair.part != part.name) {
     @leave_open(part, cause)
     job.unrepaired.push(jobs.Fault { part: part.name, cause })
@@ -379,6 +383,7 @@ fn Books.visit_for(self, step: Step) -> Visit {
         fix: if fault.work == :declined { none } else { fix },
       }
     }),
+    cleared: @open.keys().filter(part => step.cleared == part).map(part => Text(part.name)),
     needed: repaired.filter(part => step.needed == part).map(part => Text(part.name)),
     removable: repaired.filter(_ => step.is_removable).map(part => Text(part.name)),
   }

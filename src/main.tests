@@ -156,6 +156,38 @@ test "a repair that has to wait is remembered in the file of jobs" with scenario
   })
 }
 
+test "an open fault is remembered in the file of jobs until a visit clears it" with scenarios {
+  with_examples(() => {
+    visit = `{"id": "J2", "device": "phone-4471", "date": "2027-01-18", "symptoms": [],`
+      + `"findings": [{"part": "screen", "cause": "damage"}], "cleared": []}`
+    write_file("visit", visit)
+    expect run_command("settle terms jobs visit").exit_code == 0
+
+    write_file("visit", visit.replace("J2", "J3").replace("01-18", "02-01"))
+    printed = json.parse(run_command("quote --json terms jobs visit").stdout)
+    expect printed.at("open_faults").decode<List<Map<Text, Text>>>() == [
+      Map.of_pairs([
+        ("part", "screen"),
+        ("cause", "damage"),
+        ("job", "J2"),
+        ("date", "2027-01-18"),
+      ]),
+    ]
+
+    edit_file(
+      "visit",
+      `{"part": "screen", "cause": "damage"}], "cleared": [`,
+      `], "cleared": ["screen"`,
+    )
+    expect run_command("settle terms jobs visit").exit_code == 0
+
+    edit_file("visit", "J3", "J4")
+    expect run_command("settle terms jobs visit")
+      == refused(1, "job J4 clears screen, which has no open fault")
+    expect saved_jobs().size == 3
+  })
+}
+
 test "a warranty's end is remembered if it was settled, and not if it was quoted" with scenarios {
   (command, warranty) = each(("settle", "last day, to 2027-04-04"), ("quote", "none"))
   with_examples(() => {

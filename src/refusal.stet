@@ -11,6 +11,7 @@ pub type Refusal =
   | repeated_job(Text)
   | repeated_part(job: Text, part: Text)
   | also_repaired(job: Text, part: Text)
+  | nothing_open(job: Text, part: Text)
   | never_repaired(job: Text, part: Text)
   | never_fitted(job: Text, part: Text, fitted_in: Text)
   | unknown_repair(job: Text, part: Text, repaired_in: Text)
@@ -35,6 +36,7 @@ Refusal is Shown {
       :repeated_job(job) => "there's already a job {job}"
       :repeated_part(job, part) => "job {job} lists {part} twice"
       :also_repaired(job, part) => "job {job} repairs {part}, and lists it as unrepaired"
+      :nothing_open(job, part) => "job {job} clears {part}, which has no open fault"
       :never_repaired(job, part) => "job {job} names {part}, which the shop hasn't repaired"
       :never_fitted(job, part, fitted_in) =>
         "job {job} claims {part}, which no earlier job {fitted_in} fitted"

@@ -7,6 +7,7 @@ test "a refusal says which job and which part are at fault" {
     (:warranty_too_long("port"), "the warranty on port would end after the year 9999"),
     (:repeated_part("J2", "port"), "job J2 lists port twice"),
     (:also_repaired("J2", "port"), "job J2 repairs port, and lists it as unrepaired"),
+    (:nothing_open("J2", "port"), "job J2 clears port, which has no open fault"),
     (:never_repaired("J2", "port"), "job J2 names port, which the shop hasn't repaired"),
     (:never_fitted("J2", "port", "J1"), "job J2 claims port, which no earlier job J1 fitted"),
     (

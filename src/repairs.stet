@@ -234,6 +234,7 @@ fn record_of(
     unrepaired: visit.findings
       .filter(finding => finding.fix is none and not postponed.has(finding.part))
       .map(finding => Fault { part: finding.part, cause: finding.cause }),
+    cleared: visit.cleared,
     needed: visit.needed,
     credits: bill.credits,
     recovered: parts.filter(decision => decision.is_recovered()).map(decision => decision.part),

@@ -187,6 +187,7 @@ pub spec fn records_bill(record: Job, visit: Visit, bill: Bill) -> Bool {
   record.id == visit.id
     and record.device == visit.device
     and record.date == visit.date
+    and record.cleared == visit.cleared
     and record.needed == visit.needed
     and record.credits == bill.credits
     and record.postponed

@@ -1,6 +1,6 @@
 // Which input `reopen` accepts. Like the rules, these call none of the code that they judge.
 import ./facts {
-  charge_behind, jobs_on, last_day_promised, was_credited, was_paid, was_repaired_from,
+  charge_behind, jobs_on, last_day_promised, open_fault, was_credited, was_paid, was_repaired_from,
 }
 import ./jobs { ChargeId, Job, NewPart, SupplierClaim }
 import ./terms { Terms }
@@ -31,6 +31,8 @@ pub spec fn is_valid_visit(terms: Terms, jobs: [Job], visit: Visit) -> Bool {
     and visit.symptoms.all(symptom => terms.symptoms.has(symptom))
     and visit.findings.all_distinct(finding => finding.part)
     and visit.findings.all(finding => terms.parts.has(finding.part))
+    and are_distinct_parts(terms, visit.cleared)
+    and visit.cleared.all(part => open_fault(jobs, part) is not none)
     and were_repaired(jobs, visit.needed + visit.removable)
 }
 
@@ -124,9 +126,15 @@ pub spec fn has_valid_ends(earlier: [Job], job: Job) -> Bool {
 
 pub spec fn has_valid_faults(terms: Terms, job: Job) -> Bool {
   opaque
-  job.unrepaired.all_distinct(fault => fault.part) and every fault in job.unrepaired {
-    terms.parts.has(fault.part) and job.repairs.all(repair => repair.part != fault.part)
-  }
+  are_distinct_parts(terms, job.cleared)
+    and job.unrepaired.all_distinct(fault => fault.part)
+    and every fault in job.unrepaired {
+      terms.parts.has(fault.part) and job.repairs.all(repair => repair.part != fault.part)
+    }
+}
+
+pub spec fn are_distinct_parts(terms: Terms, parts: [Text]) -> Bool {
+  parts.all_distinct(part => part) and parts.all(part => terms.parts.has(part))
 }
 
 pub spec fn were_repaired(jobs: [Job], parts: [Text]) -> Bool {

@@ -1,7 +1,7 @@
 // What the technician reports when a device comes in.
 import json { Json }
 import time { Date }
-import ./history { History, first_repeat }
+import ./history { History, check_parts }
 import ./jobs { Cause, NewPart }
 import ./money { Cents }
 import ./refusal { Refusal }
@@ -19,6 +19,8 @@ pub data Visit {
   symptoms: List<Text>,
   // At most one for each part.
   findings: List<Finding>,
+  // Parts whose open faults are gone, or were wrongly reported.
+  cleared: List<Text> = [],
   // Parts whose earlier repairs were needed, even if they didn't cure the symptom.
   needed: List<Text> = [],
   // Fitted parts that can come out unharmed, with the customer's old one at hand to go back in.
@@ -58,11 +60,12 @@ pub fn Visit.check(self, terms: Terms, history: History) {
   }
 
   terms.check_symptoms(@symptoms)
-  if first_repeat(@findings.map(finding => finding.part)) is some(part) {
-    fail Refusal.repeated_part(@id, part)
+  check_parts(terms, @id, @findings.map(finding => finding.part))
+  check_parts(terms, @id, @cleared)
+  for part in @cleared {
+    if not history.reports.has(part) { fail Refusal.nothing_open(@id, part) }
   }
 
-  for finding in @findings { _ = terms.part(finding.part) }
   for part in @needed + @removable {
     if not history.has_repaired(part) { fail Refusal.never_repaired(@id, part) }
   }

@@ -118,6 +118,7 @@
     ],
     "postponed": [],
     "unrepaired": [],
+    "cleared": [],
     "needed": [],
     "credits": [
       {
