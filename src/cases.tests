@@ -9,10 +9,11 @@ import ./visit { Finding, Fix, Visit }
 
 const example_terms: [u8] = embed "../examples/terms.json"
 
-table Part | cost_cents: Cents | price_cents: Cents {
-  port     | 1500              | 6500
-  battery  | 2000              | 8000
-  screen   | 5500              | 12000
+table Part   | cost_cents: Cents | price_cents: Cents {
+  power_chip | 3000              | 15000
+  port       | 1500              | 6500
+  battery    | 2000              | 8000
+  screen     | 5500              | 12000
 }
 
 fn Part.from_acme(self) -> NewPart { NewPart { supplier: "acme", cost_cents: @cost_cents } }
@@ -375,4 +376,64 @@ test "a cleared fault stays closed, unless the same visit reports it anew" {
 
   expect shop.settle(clearing).record.cleared == ["battery"]
   expect shop.quote(shop.visit("2027-02-01", [])).open_faults.is_empty()
+}
+
+fn Shop.visit_with_bad_battery(self, on: Str) -> Visit { @visit(on, [replaced(:battery, :defect)]) }
+
+test "a battery that was turned down wasn't missed, unless its report is cleared" {
+  var by_hand = Shop.after("2027-01-04", sold(:port))
+  by_hand.jobs[0].unrepaired.push(Fault { part: "battery", cause: :defect })
+  shop = each(Shop.after_declined_battery(), by_hand)
+  visit = shop.visit_with_bad_battery("2027-01-25")
+  last = shop.quote(visit)
+  expect last.verdicts == [:new_fault] and lines(last) == ["battery advised 8000"]
+  expect credits(last).is_empty() and last.bill.due_cents == 8000
+  expect cover(last, :port) == date("2027-04-04") and last.open_faults.is_empty()
+
+  cleared = shop.quote(Visit { ..visit, cleared: ["battery"] })
+  expect lines(cleared) == ["battery missed 8000"] and credits(cleared) == ["J1 port 6500"]
+  expect cleared.bill.due_cents == 1500
+}
+
+test "beside a battery that was reported, a chip can still have been missed" {
+  shop = Shop.after_declined_battery()
+  findings = [replaced(:battery, :defect), replaced(:power_chip, :defect)]
+  last = shop.quote(shop.visit("2027-01-25", findings))
+  expect lines(last) == ["battery advised 8000", "power_chip missed 15000"]
+  expect credits(last) == ["J1 port 6500"] and fates(last) == ["J1 port left_in"]
+  expect last.bill.due_cents == 16500 and shares(last) == [29500, 23000, 0, 6500]
+}
+
+test "a battery that was reported only after the port was sold was missed, even on the same day" {
+  var shop = Shop.after_first([replaced(:port, :defect)])
+  _ = shop.report(each("2027-01-18", "2027-01-04"), :battery, :defect)
+  last = shop.quote(shop.visit_with_bad_battery("2027-02-01"))
+  expect lines(last) == ["battery missed 8000"] and credits(last) == ["J1 port 6500"]
+  expect last.bill.due_cents == 1500
+
+  damaged = shop.quote(shop.visit("2027-02-01", [declined(:battery, :damage)]))
+  expect lines(damaged) == ["battery damage 0"] and credits(damaged).is_empty()
+  expect open_faults(damaged) == ["battery damage J3 2027-02-01"]
+}
+
+test "a report only protects the repairs that were sold with it or since" {
+  var shop = Shop.after_first([replaced(:port, :defect)])
+  _ = shop.report("2027-01-11", :battery, :defect)
+  shop.enter_by_hand("2027-01-18", sold(:power_chip))
+  expect credits(shop.quote(shop.visit_with_bad_battery("2027-02-01"))) == ["J1 port 6500"]
+}
+
+test "a reported part that's covered is free, and its bad fitting still shows a mistake" {
+  (cause, due_cents) = each((Cause.defect, 0), (:workmanship, -8000))
+  var shop = Shop.after("2027-01-04", sold(:port))
+  shop.enter_by_hand("2027-01-18", sold(:battery))
+  shop.jobs[1].unrepaired.push(Fault { part: "port", cause: :defect })
+  last = shop.quote(shop.visit("2027-02-01", [replaced(:port, cause)]))
+  expect lines(last) == ["port covered 0"] and last.bill.due_cents == due_cents
+}
+
+test "a supplier's credit comes off the price of a repair that was advised" {
+  var shop = Shop.after_first([replaced(:port, :defect)])
+  _ = shop.report("2027-05-01", :port, :defect)
+  expect lines(shop.quote_bad_port("2027-06-01")) == ["port advised 4500"]
 }

@@ -15,6 +15,7 @@ pub table Reason | verdict: Verdict {
   shop_caused    | :warranty
   missed         | :mistaken_diagnosis
   damage         | :new_fault
+  advised        | :new_fault
   not_covered    | :new_fault
 }
 
@@ -43,6 +44,7 @@ pub fn classify(
   }
 
   if mistakes.any(charge => was_missed(terms, history, visit, charge, finding)) { return :missed }
+  if visit.earlier_report(history, finding.part) is not none { return :advised }
 
   :not_covered
 }
@@ -82,7 +84,7 @@ fn was_missed(
   charge: Charge,
   finding: Finding,
 ) -> Bool {
-  was_findable(history, finding, charge)
+  was_findable(history, visit, finding, charge)
     and explains_return(terms, visit, charge, finding.part)
     // A part that the shop repaired in that job or since has failed anew, and wasn't overlooked.
     and not history.charges.any(other => {
@@ -90,10 +92,11 @@ fn was_missed(
     })
 }
 
-// Whether the fault is of a kind that the shop should have found when it sold the repair.
-fn was_findable(history: History, finding: Finding, charge: Charge) -> Bool {
+// Whether the shop should have found the fault when it sold the repair, and hadn't.
+fn was_findable(history: History, visit: Visit, finding: Finding, charge: Charge) -> Bool {
   match finding.cause {
-    :defect => true
+    :defect => not (visit.earlier_report(history, finding.part) is some(report)
+      and report.reported_in <= charge.sold_in)
     :workmanship => history.cover(finding.part, charge.sold_on) is not none
     :damage => false
   }

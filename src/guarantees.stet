@@ -17,7 +17,7 @@ import ./visit { Finding, Visit }
 import ./warranties { Warranty }
 
 // The brief's case. A device has had one repair, and is back within its warranty with the same
-// symptom, which a defect in another part explains.
+// symptom, which a defect in another part explains. The shop hadn't reported a fault in that part.
 pub spec fn is_same_symptom_again(
   terms: Terms,
   job: Job,
@@ -28,6 +28,7 @@ pub spec fn is_same_symptom_again(
 ) -> Bool {
   job.repairs == [repair]
     and not job.postponed.has(finding.part)
+    and (visit.cleared.has(finding.part) or job.unrepaired.all(fault => fault.part != finding.part))
     and visit.findings == [finding]
     and not repair.is_needed
     and visit.needed.is_empty()

@@ -229,6 +229,7 @@ fn Books.overlooked(self, sale: Sale, fault: Fault, step: Step) -> Bool {
   if step.distinct_faults().any(other => @cancels(other, sale, step)) { return false }
   if fault.cause == :damage or (@touched_in.get(fault.part) else -1) >= sale.job { return false }
   if fault.cause == :workmanship and not @was_covered_at(sale, fault.part) { return false }
+  if fault.cause == :defect and (@open.get(fault.part)?.job else @job) <= sale.job { return false }
 
   @brings_back(fault.part, sale, step)
 }
@@ -277,9 +278,11 @@ fn Books.mend(edit self, before: Books, step: Step, fault: Fault, edit expected:
   } else {
     if before.sales.any(sale => before.overlooked(sale, fault, step)) {
       expected.reasons.push((:mistaken_diagnosis, :missed))
+    } else if fault.cause == :damage {
+      expected.reasons.push((:new_fault, :damage))
     } else {
       expected.reasons.push(
-        (:new_fault, if fault.cause == :damage { :damage } else { :not_covered })
+        (:new_fault, if before.open.has(fault.part) { :advised } else { :not_covered })
       )
     }
 

@@ -4,9 +4,9 @@ import time { Date, days_between }
 import ./bill { Bill, Line }
 import ./diagnosis { Reason, Verdict }
 import ./facts {
-  Installed, charge_behind, has_any_cover, has_bought, installed, is_covered, is_latest_cover,
-  is_postponed, is_warranted, last_day_promised, open_fault, was_claimed, was_credited, was_needed,
-  was_paid, was_repaired_from,
+  Installed, Reported, charge_behind, has_any_cover, has_bought, installed, is_covered,
+  is_latest_cover, is_postponed, is_warranted, last_day_promised, open_fault, was_claimed,
+  was_credited, was_needed, was_paid, was_repaired_from,
 }
 import ./faults { OpenFault }
 import ./history { FittedPart }
@@ -18,6 +18,11 @@ import ./visit { Finding, Visit }
 import ./warranties { Warranty }
 
 spec fn normal_price(finding: Finding) -> Int { finding.fix?.price_cents else 0 }
+
+// A visit is judged by the faults that are open once it has cleared some.
+pub spec fn open_before(jobs: [Job], visit: Visit, part: Text) -> Reported? {
+  if visit.cleared.has(part) { none } else { open_fault(jobs, part) }
+}
 
 pub spec fn has_line_for_each(visit: Visit, bill: Bill) -> Bool {
   bill.lines.size == visit.findings.size and every at, finding in visit.findings {
@@ -48,6 +53,11 @@ spec fn brings_back(terms: Terms, visit: Visit, repair: Repair, part: Text) -> B
   }
 }
 
+// Rule 9. Whether the part's open fault dates from the job at position `at`, or an earlier one.
+spec fn was_reported_by(jobs: [Job], visit: Visit, part: Text, at: Int) -> Bool {
+  open_before(jobs, visit, part) is some(open) and open.at <= at
+}
+
 // Whether the finding is what a repair of the job at position `sold_in` should have been.
 pub spec fn shows_mistake(
   terms: Terms,
@@ -70,7 +80,7 @@ pub spec fn shows_mistake(
     }
     and not was_repaired_from(jobs, finding.part, sold_in)
     // By the line above, a repair that covered the faulty part is from an earlier job.
-    and (finding.cause == :defect
+    and ((finding.cause == :defect and not was_reported_by(jobs, visit, finding.part, sold_in))
       or (finding.cause == :workmanship and is_covered(terms, jobs, finding.part, job.date)))
     and brings_back(terms, visit, repair, finding.part)
 }
@@ -150,6 +160,8 @@ pub spec fn diagnosis_of(
     (:warranty, :shop_caused)
   } else if was_overlooked(terms, jobs, visit, finding) {
     (:mistaken_diagnosis, :missed)
+  } else if open_before(jobs, visit, finding.part) is not none {
+    (:new_fault, :advised)
   } else {
     (:new_fault, :not_covered)
   }

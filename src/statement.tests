@@ -1,4 +1,4 @@
-import ./jobs { Job }
+import ./jobs { Fault, Job }
 import ./repairs { reopen }
 import ./samples { battery_job, comeback, found, job, shop_terms, sold }
 import ./visit { Finding, Visit }
@@ -35,6 +35,12 @@ test "a repair that had to wait says why it's free" {
   past = [Job { ..battery_job(), postponed: ["battery"] }]
   settlement = reopen(shop_terms(), past, comeback("J2", 200, [found("battery", :defect, 8000)]))
   expect statement(settlement).lines().has("battery  reported under warranty  80.00    0.00")
+}
+
+test "a fault that was reported earlier says so" {
+  past = [Job { ..battery_job(), unrepaired: [Fault { part: "port", cause: :defect }] }]
+  settlement = reopen(shop_terms(), past, comeback("J2", 21, [found("port", :defect, 6500)]))
+  expect statement(settlement).lines().has("port  reported earlier  65.00   65.00")
 }
 
 test "a part that the shop broke is shown as the shop's doing" {

@@ -1,10 +1,12 @@
 // What the technician reports when a device comes in.
 import json { Json }
 import time { Date }
+import ./faults { Report }
 import ./history { History, check_parts }
 import ./jobs { Cause, NewPart }
 import ./money { Cents }
 import ./refusal { Refusal }
+import ./rules { open_before }
 import ./terms { Name, Terms }
 import ./validity { is_valid_visit }
 
@@ -69,4 +71,12 @@ pub fn Visit.check(self, terms: Terms, history: History) {
   for part in @needed + @removable {
     if not history.has_repaired(part) { fail Refusal.never_repaired(@id, part) }
   }
+}
+
+// Returns the part's open fault as this visit is judged, which is after its clearing.
+pub fn Visit.earlier_report(self, history: History, part: Text) -> Report? {
+  claim result?.cause == open_before(history.jobs, self, part)?.cause
+  claim result?.reported_in == open_before(history.jobs, self, part)?.at
+
+  if @cleared.has(part) { none } else { history.reports.get(part) }
 }
