@@ -119,7 +119,7 @@ fn line_for(
   price_cents = finding.fix?.price_cents else 0
 
   // What a supplier pays comes off the bill, so that the shop isn't paid by both for the same work.
-  claim_cents = decide_faulty(terms, history, visit.date, finding)?.claim_cents else 0
+  claim_cents = decide_faulty(terms, history, visit, finding)?.claim_cents else 0
   Line {
     part: finding.part,
     verdict: reason.verdict,

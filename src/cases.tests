@@ -437,3 +437,46 @@ test "a supplier's credit comes off the price of a repair that was advised" {
   _ = shop.report("2027-05-01", :port, :defect)
   expect lines(shop.quote_bad_port("2027-06-01")) == ["port advised 4500"]
 }
+
+test "warranty work that's waiting stays free after damage, but the part isn't claimed" {
+  var shop = Shop.after_first([replaced(:port, :defect)])
+  expect shop.settle(shop.visit("2027-01-18", [declined(:port, :defect)])).open_faults.is_empty()
+
+  _ = shop.settle(shop.visit("2027-01-25", [declined(:port, :damage)]))
+  last = shop.quote_bad_port(each("2027-02-01", "2027-06-01"))
+  expect last.verdicts == [:warranty] and last.bill.due_cents == 0
+  expect fates(last) == ["J1 port scrapped"] and shares(last) == [6500, 0, 0, 6500]
+  expect last.supplier_claims.is_empty() and last.open_faults.is_empty()
+}
+
+// The part was sold because the phone wouldn't charge, and has since been found damaged.
+fn Shop.after_cracking(part: Part) -> Shop {
+  var shop = Shop.after("2027-01-04", sold(part))
+  _ = shop.report("2027-01-18", part, :damage)
+  shop
+}
+
+fn Shop.offer_to_remove(self, part: Part) -> Visit {
+  Visit { ..@visit_with_bad_battery("2027-02-01"), removable: [part.name] }
+}
+
+test "a credited screen with open damage is left in, unless the damage is cleared" {
+  shop = Shop.after_cracking(:screen)
+  last = shop.quote(shop.offer_to_remove(:screen))
+  expect lines(last) == ["battery missed 8000"] and credits(last) == ["J1 screen 12000"]
+  expect fates(last) == ["J1 screen left_in"]
+  expect open_faults(last) == ["screen damage J2 2027-01-18"]
+  expect last.bill.due_cents == -4000 and shares(last) == [20000, 8000, 0, 12000]
+
+  cleared = Visit { ..shop.offer_to_remove(:screen), cleared: ["screen"] }
+  expect fates(shop.quote(cleared)) == ["J1 screen returned"]
+}
+
+test "a credited part is left in whatever the cause of its open fault" {
+  var shop = Shop.after("2027-01-04", sold(:port))
+  fault = Fault { part: "port", cause: each(:defect, :workmanship) }
+  shop.enter_by_hand("2027-01-18", Repair { ..sold(:screen), symptoms: [] })
+  shop.jobs[1].unrepaired.push(fault)
+  last = shop.quote(shop.offer_to_remove(:port))
+  expect credits(last) == ["J1 port 6500"] and fates(last) == ["J1 port left_in"]
+}

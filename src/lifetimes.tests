@@ -239,7 +239,9 @@ fn Books.take_out_faulty(self, fault: Fault, edit expected: Expected) -> Int {
   if fault.work is :labor | :declined { return 0 }
   bad = @inside.get(fault.part) else return 0
   deal = @terms.suppliers[bad.supplier]
-  if fault.cause != :defect or @today - bad.day > deal.warranty_days {
+  if fault.cause != :defect
+      or @has_open_damage(fault.part)
+      or @today - bad.day > deal.warranty_days {
     expected.dispose_of(fault.part, bad, :scrapped)
     return 0
   }
@@ -309,7 +311,7 @@ fn Books.give_back(edit self, sale: Sale, step: Step, edit expected: Expected) {
   if spare.bought_in != sale.job { return }
   is_damaged =
     step.distinct_faults().any(fault => fault.part == sale.part and fault.cause == :damage)
-  if is_damaged or not step.is_removable or not @is_reusable(sale.part) {
+  if is_damaged or @open.has(sale.part) or not step.is_removable or not @is_reusable(sale.part) {
     expected.dispose_of(sale.part, spare, :left_in)
     return
   }

@@ -1,7 +1,7 @@
 // Decides what becomes of the parts that the shop fitted earlier.
 part proofs/parts
 
-import time { Date, days_between }
+import time { days_between }
 import ./diagnosis { mistaken_charges }
 import ./facts { has_bought, installed, was_claimed, was_credited }
 import ./history { Charge, FittedPart, History }
@@ -68,9 +68,7 @@ fn decide_all_faulty(terms: Terms, history: History, visit: Visit) -> List<PartD
 
     proof can_decide_faulty(terms, history, visit, finding)
     proof decides_faulty(terms, history, visit, [], finding)
-    if decide_faulty(terms, history, visit.date, finding) is some(decision) {
-      faulty.push(decision)
-    }
+    if decide_faulty(terms, history, visit, finding) is some(decision) { faulty.push(decision) }
   }
 
   faulty
@@ -124,7 +122,7 @@ fn decide_all_unneeded(
 
     proof can_decide_unneeded(terms, history, visit, mistake)
     proof decides_unneeded(terms, history, visit, credited, mistake)
-    if decide_unneeded(terms, visit, mistake) is some(decision) { unneeded.push(decision) }
+    if decide_unneeded(terms, history, visit, mistake) is some(decision) { unneeded.push(decision) }
   }
 
   unneeded
@@ -134,7 +132,7 @@ fn decide_all_unneeded(
 pub fn decide_faulty(
   terms: Terms,
   history: History,
-  today: Date,
+  visit: Visit,
   finding: Finding,
 ) -> PartDecision? {
   claim if succeeds {
@@ -148,7 +146,8 @@ pub fn decide_faulty(
   fitted = try history.fitted(finding.part)
   supplier = terms.supplier(fitted.supplier)
   part = finding.part
-  if finding.cause != :defect or days_between(fitted.date, today) > supplier.warranty_days {
+  failed_by_itself = finding.cause == :defect and not visit.has_open_damage(history, part)
+  if not failed_by_itself or days_between(fitted.date, visit.date) > supplier.warranty_days {
     return PartDecision { part, fitted, fate: :scrapped }
   }
 
@@ -158,7 +157,7 @@ pub fn decide_faulty(
 
 // Returns none unless a part that the mistaken charge paid for is still in the device, and
 // isn't being replaced.
-fn decide_unneeded(terms: Terms, visit: Visit, mistake: Charge) -> PartDecision? {
+fn decide_unneeded(terms: Terms, history: History, visit: Visit, mistake: Charge) -> PartDecision? {
   claim if succeeds and result is some(decision) {
     decision.part == mistake.id.part and keeps_its_part(visit, mistake)
   }
@@ -170,8 +169,9 @@ fn decide_unneeded(terms: Terms, visit: Visit, mistake: Charge) -> PartDecision?
   }
 
   supplier = terms.supplier(fitted.supplier)
-  is_damaged = visit.findings.any(finding => finding.part == part and finding.cause == :damage)
-  if is_damaged or not (terms.part(part).is_reusable and visit.removable.has(part)) {
+  is_faulty = visit.earlier_report(history, part) is not none
+    or visit.findings.any(finding => finding.part == part and finding.cause == :damage)
+  if is_faulty or not (terms.part(part).is_reusable and visit.removable.has(part)) {
     return PartDecision { part, fitted, fate: :left_in }
   }
 

@@ -1,5 +1,5 @@
 import ./jobs { NewPart, Repair }
-import ./samples { comeback, day, found, job, shop_terms, sold }
+import ./samples { comeback, found, job, shop_terms, sold }
 import ./visit { Fix }
 
 fn fitted_on_day_0(part: Str, supplier: Str, cost_cents: Cents) -> History {
@@ -12,13 +12,14 @@ fn describe(decision: PartDecision?) -> Text {
 }
 
 fn faulty(on: Int, finding: Finding) -> Text {
-  describe(decide_faulty(shop_terms(), fitted_on_day_0("battery", "acme", 2000), day(on), finding))
+  history = fitted_on_day_0("battery", "acme", 2000)
+  describe(decide_faulty(shop_terms(), history, comeback("J2", on, [finding]), finding))
 }
 
 fn unneeded(part: Str, supplier: Str, cost_cents: Cents, on: Int, removable: [Text]) -> Text {
   history = fitted_on_day_0(part, supplier, cost_cents)
   visit = Visit { ..comeback("J2", on, []), removable }
-  describe(decide_unneeded(shop_terms(), visit, history.charges[0]))
+  describe(decide_unneeded(shop_terms(), history, visit, history.charges[0]))
 }
 
 test "a defective part is claimed, with labor, up to the last day of its supplier's warranty" {

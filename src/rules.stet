@@ -24,6 +24,10 @@ pub spec fn open_before(jobs: [Job], visit: Visit, part: Text) -> Reported? {
   if visit.cleared.has(part) { none } else { open_fault(jobs, part) }
 }
 
+pub spec fn has_open_damage(jobs: [Job], visit: Visit, part: Text) -> Bool {
+  open_before(jobs, visit, part)?.cause == :damage
+}
+
 pub spec fn has_line_for_each(visit: Visit, bill: Bill) -> Bool {
   bill.lines.size == visit.findings.size and every at, finding in visit.findings {
     line = bill.lines[at]
@@ -347,13 +351,13 @@ pub spec fn fate_of(
   supplier = try terms.suppliers.get(inside.fitted.supplier)
   age = days_between(inside.fitted.date, visit.date)
   if visit.findings.any(finding => replaces(finding, part)) {
-    is_defective =
-      visit.findings.any(finding => replaces(finding, part) and finding.cause == :defect)
+    is_defective = not has_open_damage(jobs, visit, part)
+      and visit.findings.any(finding => replaces(finding, part) and finding.cause == :defect)
     return if is_defective and age <= supplier.warranty_days { :claimed } else { :scrapped }
   }
 
   if not credited.has(inside.paid_by) { return none }
-  if is_damaged(visit, part) { return :left_in }
+  if is_damaged(visit, part) or open_before(jobs, visit, part) is not none { return :left_in }
   if terms.parts.get(part)?.is_reusable != true or not visit.removable.has(part) { return :left_in }
 
   is_in_time = supplier.return_days is some(days) and age <= days
@@ -507,6 +511,7 @@ pub spec fn is_owed(
   claimed.cents > 0 and match claimed.ground {
     :defective => age <= supplier.warranty_days
       and claimed.cents == fitted.cost_cents + supplier.labor_cents
+      and not has_open_damage(jobs, visit, claimed.part)
       and visit.findings.any(
         finding => replaces(finding, claimed.part) and finding.cause == :defect
       )
@@ -517,6 +522,7 @@ pub spec fn is_owed(
       and terms.parts.get(claimed.part)?.is_reusable == true
       and visit.removable.has(claimed.part)
       and not is_damaged(visit, claimed.part)
+      and open_before(jobs, visit, claimed.part) is none
       and not visit.findings.any(finding => replaces(finding, claimed.part))
   }
 }

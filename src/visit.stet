@@ -6,7 +6,7 @@ import ./history { History, check_parts }
 import ./jobs { Cause, NewPart }
 import ./money { Cents }
 import ./refusal { Refusal }
-import ./rules { open_before }
+import ./rules { has_open_damage, open_before }
 import ./terms { Name, Terms }
 import ./validity { is_valid_visit }
 
@@ -79,4 +79,10 @@ pub fn Visit.earlier_report(self, history: History, part: Text) -> Report? {
   claim result?.reported_in == open_before(history.jobs, self, part)?.at
 
   if @cleared.has(part) { none } else { history.reports.get(part) }
+}
+
+pub fn Visit.has_open_damage(self, history: History, part: Text) -> Bool {
+  claim result == has_open_damage(history.jobs, self, part)
+
+  @earlier_report(history, part)?.cause == :damage
 }

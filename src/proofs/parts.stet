@@ -37,7 +37,7 @@ proof fn decides_faulty(
   finding: Finding,
 ) {
   require visit.findings.has(finding), visit.findings.all_distinct(other => other.part)
-  claim if decide_faulty(terms, history, visit.date, finding) returns some(decision) {
+  claim if decide_faulty(terms, history, visit, finding) returns some(decision) {
     is_right_decision(terms, history.jobs, visit, credited, decision)
   }
 }
@@ -50,7 +50,7 @@ proof fn decides_unneeded(
   mistake: Charge,
 ) {
   require history.charges.has(mistake), credited.has(mistake.id)
-  claim if decide_unneeded(terms, visit, mistake) returns some(decision) {
+  claim if decide_unneeded(terms, history, visit, mistake) returns some(decision) {
     is_right_decision(terms, history.jobs, visit, credited, decision)
   }
 }
@@ -143,13 +143,13 @@ pub proof fn claims_follow_decisions(
 pub proof fn can_decide_faulty(terms: Terms, history: History, visit: Visit, finding: Finding) {
   require use_known_names(terms, history.jobs)
   claim if has_modest_amounts(terms, history.jobs, visit) {
-    decide_faulty(terms, history, visit.date, finding) succeeds
+    decide_faulty(terms, history, visit, finding) succeeds
   }
 }
 
 proof fn can_decide_unneeded(terms: Terms, history: History, visit: Visit, mistake: Charge) {
   require use_known_names(terms, history.jobs), history.charges.has(mistake)
-  claim decide_unneeded(terms, visit, mistake) succeeds
+  claim decide_unneeded(terms, history, visit, mistake) succeeds
 }
 
 // Until its charge is credited, the part in the device belongs to the last one that was bought.
