@@ -64,7 +64,7 @@ pub fn revise_bill(terms: Terms, history: History, visit: Visit, mistakes: [Char
 
   claim if succeeds { rules.credits_when_mistaken(result) }
   claim if succeeds { rules.never_overcharges(result) }
-  claim if succeeds { rules.bills_damage_normally(visit, result) }
+  claim if succeeds { rules.bills_damage_normally(history.jobs, visit, result) }
   claim if succeeds { rules.has_right_totals(visit, result) }
 
   lines = visit.findings.map(finding => line_for(terms, history, visit, mistakes, finding))

@@ -480,3 +480,68 @@ test "a credited part is left in whatever the cause of its open fault" {
   last = shop.quote(shop.offer_to_remove(:port))
   expect credits(last) == ["J1 port 6500"] and fates(last) == ["J1 port left_in"]
 }
+
+test "open damage cancels its part's credit if it can account for the symptom" {
+  shop = Shop.after_cracking(:port)
+  last = shop.quote(shop.offer_to_remove(:port))
+  expect lines(last) == ["battery not_covered 8000"] and credits(last).is_empty()
+  expect last.bill.due_cents == 8000
+}
+
+test "a defect in a part with open damage is judged, and recorded, just as damage would be" {
+  part = each(Part.port, Part.screen)
+  fix = each(none, some(Fix { price_cents: 900 }), replaced(part, :defect).fix)
+  shop = Shop.after_cracking(part)
+  var defective = shop.offer_to_remove(part), damaged = shop.offer_to_remove(part)
+  defective.findings.push(Finding { part: part.name, cause: :defect, fix })
+  damaged.findings.push(Finding { part: part.name, cause: :damage, fix })
+  last = shop.quote(defective)
+  expect last == shop.quote(damaged) and last.bill.lines[1].reason == :old_damage
+  expect last.open_faults.is_empty() == (fix is not none)
+}
+
+test "a defect that's taken as damage shows no mistake, and its repair is never credited" {
+  var shop = Shop.after_first([replaced(:port, :defect)])
+  _ = shop.report("2027-01-18", :battery, :damage)
+  last = shop.settle(shop.visit_with_bad_battery("2027-02-01"))
+  expect lines(last) == ["battery old_damage 8000"] and credits(last).is_empty()
+  expect credits(shop.quote(shop.visit("2027-02-08", [replaced(:power_chip, :defect)])))
+    == ["J1 port 6500"]
+}
+
+fn Shop.visit_with_no_picture(self, on: Str, finding: Finding) -> Visit {
+  Visit { ..@visit(on, [finding]), symptoms: ["no_picture"] }
+}
+
+fn Shop.after_new_screen() -> Shop {
+  var shop = Shop.new()
+  first = shop.visit_with_no_picture("2027-01-04", replaced(:screen, :defect))
+  _ = shop.settle(Visit { ..first, is_first: true })
+  shop
+}
+
+test "a screen that was seen cracked is billed in full and scrapped, unless that's cleared" {
+  var shop = Shop.after_new_screen()
+  _ = shop.report("2027-01-18", :screen, :damage)
+  visit = shop.visit_with_no_picture("2027-02-01", replaced(:screen, :defect))
+  last = shop.quote(visit)
+  expect lines(last) == ["screen old_damage 12000"] and last.bill.due_cents == 12000
+  expect last.verdicts == [:new_fault] and fates(last) == ["J1 screen scrapped"]
+  expect last.supplier_claims.is_empty() and last.open_faults.is_empty()
+  expect cover(last, :screen) == date("2027-05-02")
+
+  cleared = shop.quote(Visit { ..visit, cleared: ["screen"] })
+  expect cleared.verdicts == [:warranty] and shares(cleared) == [12000, 0, 6000, 6000]
+}
+
+test "bad work on a cracked screen is free, and only a new screen closes the damage" {
+  var shop = Shop.after_new_screen()
+  _ = shop.report("2027-01-18", :screen, :damage)
+  refit = Finding { part: "screen", cause: :workmanship, fix: Fix { price_cents: 2000 } }
+  mended = shop.quote(shop.visit_with_no_picture("2027-02-01", refit))
+  expect mended.bill.due_cents == 0 and open_faults(mended) == ["screen damage J2 2027-01-18"]
+
+  last = shop.quote(shop.visit_with_no_picture("2027-02-01", replaced(:screen, :workmanship)))
+  expect last.bill.due_cents == 0 and fates(last) == ["J1 screen scrapped"]
+  expect last.open_faults.is_empty() and shares(last) == [12000, 0, 0, 12000]
+}

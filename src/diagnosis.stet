@@ -15,6 +15,7 @@ pub table Reason | verdict: Verdict {
   shop_caused    | :warranty
   missed         | :mistaken_diagnosis
   damage         | :new_fault
+  old_damage     | :new_fault
   advised        | :new_fault
   not_covered    | :new_fault
 }
@@ -33,7 +34,10 @@ pub fn classify(
 
   proof knows_cover(terms, history, visit.date)
   proof finds_overlooked(terms, history, visit, mistakes, finding)
-  if finding.cause == :damage { return :damage }
+  if visit.cause_of(history, finding) == :damage {
+    return if visit.has_open_damage(history, finding.part) { :old_damage } else { :damage }
+  }
+
   if history.cover(finding.part, visit.date) is not none { return :covered }
   if history.owes_repair(finding.part) { return :postponed }
 
@@ -60,15 +64,23 @@ pub fn is_mistaken(terms: Terms, history: History, visit: Visit, charge: Charge)
   charge.is_under_warranty(visit.date)
     and not charge.is_needed
     and not visit.needed.has(charge.id.part)
-    and not visit.findings.any(finding => cancels_credit(terms, visit, charge, finding))
+    and not has_own_fault(terms, history, visit, charge)
     and visit.findings.any(finding => was_missed(terms, history, visit, charge, finding))
 }
 
 // A fault in the repaired part itself accounts for the symptom's return, unless it's damage that
 // has nothing to do with the symptom.
-fn cancels_credit(terms: Terms, visit: Visit, charge: Charge, finding: Finding) -> Bool {
-  finding.part == charge.id.part
-    and (finding.cause != :damage or explains_return(terms, visit, charge, finding.part))
+fn has_own_fault(terms: Terms, history: History, visit: Visit, charge: Charge) -> Bool {
+  part = charge.id.part
+  if visit.has_open_damage(history, part) and explains_return(terms, visit, charge, part) {
+    return true
+  }
+
+  visit.findings.any(finding => {
+    finding.part == part
+      and (visit.cause_of(history, finding) != :damage
+        or explains_return(terms, visit, charge, part))
+  })
 }
 
 // Whether the part can cause a symptom that the repair was sold for, and that's back.
@@ -94,7 +106,7 @@ fn was_missed(
 
 // Whether the shop should have found the fault when it sold the repair, and hadn't.
 fn was_findable(history: History, visit: Visit, finding: Finding, charge: Charge) -> Bool {
-  match finding.cause {
+  match visit.cause_of(history, finding) {
     :defect => not (visit.earlier_report(history, finding.part) is some(report)
       and report.reported_in <= charge.sold_in)
     :workmanship => history.cover(finding.part, charge.sold_on) is not none

@@ -6,7 +6,7 @@ import time { Date, days_between }
 import ./bill { Bill }
 import ./facts {
   as_fixed, charge_behind, ends_in, is_covered, is_postponed, is_untouched_from, jobs_on,
-  last_day_promised, last_day_written, listed_on, was_credited,
+  last_day_promised, last_day_written, listed_on, open_fault, was_credited,
 }
 import ./jobs { ChargeId, Credit, Job, Repair, WarrantyEnd }
 import ./repairs { reopen }
@@ -15,6 +15,22 @@ import ./terms { Terms }
 import ./validity { can_follow, is_valid }
 import ./visit { Finding, Visit }
 import ./warranties { Warranty }
+
+// Whether an earlier job reported damage to the part, which is still open at this visit.
+pub spec fn is_still_damaged(jobs: [Job], visit: Visit, part: Text) -> Bool {
+  open_fault(jobs, part)?.cause == :damage and not visit.cleared.has(part)
+}
+
+// Whether the visit finds no damage to the part, nor a defect while earlier damage to it is open.
+pub spec fn blames_no_damage(past: [Job], visit: Visit, part: Text) -> Bool {
+  every finding in visit.findings {
+    if finding.part == part {
+      finding.cause == :workmanship
+        or (finding.cause == :defect
+          and not is_still_damaged(jobs_on(past, visit.device), visit, part))
+    }
+  }
+}
 
 // The brief's case. A device has had one repair, and is back within its warranty with the same
 // symptom, which a defect in another part explains. The shop hadn't reported a fault in that part.
@@ -85,6 +101,7 @@ pub spec fn is_bad_fitting(
     and jobs.all(job => job.credits.is_empty())
     and not sale.is_needed
     and not visit.needed.has(sale.part)
+    and not is_still_damaged(jobs, visit, sale.part)
     and last_day_promised(terms, first, fitting) is some(first_end)
     and second.date <= first_end
     and last_day_promised(terms, second, sale) is some(second_end)
@@ -170,8 +187,8 @@ pub proof fn loses_no_credit_to_damage(
 }
 
 // Once a repair has been paid for and its job kept, the same part is mended free for as long as
-// that day's terms said, whatever they say later. Only damage, or getting the money back, ends
-// that.
+// that day's terms said, whatever they say later. Only damage that's found or still open, or
+// getting the money back, ends that.
 pub proof fn pays_once_for_a_part(
   terms: Terms,
   past: [Job],
@@ -185,7 +202,7 @@ pub proof fn pays_once_for_a_part(
     not was_credited(later_past, ChargeId { job: visit.id, part })
   require terms.parts.get(part) is some(sold)
     and days_between(visit.date, later.date) <= sold.warranty_days
-  require later.findings.all(finding => finding.part != part or finding.cause != :damage)
+  require blames_no_damage(later_past, later, part)
   claim if reopen(terms, past, visit) returns first
       and first.bill.lines.any(line => line.part == part and line.billed_cents > 0)
       and later_past.has(first.record)
@@ -230,7 +247,8 @@ pub spec fn is_kept_unrefunded(past: [Job], record: Job, later_past: [Job], part
 }
 
 // A part that a settled statement shows as covered is mended free up to the day that it shows,
-// whatever the terms say later. Only damage, or getting the money back, ends that.
+// whatever the terms say later. Only damage that's found or still open, or getting the money back,
+// ends that.
 pub proof fn keeps_printed_warranty(
   terms: Terms,
   past: [Job],
@@ -241,7 +259,7 @@ pub proof fn keeps_printed_warranty(
   part: Text,
 ) {
   require later.device == visit.device
-  require later.findings.all(finding => finding.part != part or finding.cause != :damage)
+  require blames_no_damage(later_past, later, part)
   claim if reopen(terms, past, visit) returns first
       and shows_cover(first.warranties, part, later.date)
       and is_kept_unrefunded(past, first.record, later_past, part)
@@ -261,8 +279,8 @@ pub proof fn keeps_printed_warranty(
 }
 
 // Once a return has called a fault warranty work and its job is kept, that part's next repair is
-// free, however late it is and whatever the terms say by then. Only damage, or taking the part out,
-// ends that.
+// free, however late it is and whatever the terms say by then. Only damage that's found at that
+// repair, or taking the part out, ends that.
 pub proof fn pays_nothing_for_waiting(
   terms: Terms,
   past: [Job],

@@ -220,13 +220,24 @@ fn Books.brings_back(self, part: Part, sale: Sale, step: Step) -> Bool {
   step.reported().any(symptom => sale.symptoms.has(symptom) and @explains(part, symptom))
 }
 
+fn Books.faults_taken(self, step: Step) -> List<Fault> {
+  step.distinct_faults().map(fault => {
+    is_damage =
+      fault.cause == :defect and @has_open_damage(fault.part) and not @waiting.has(fault.part)
+    Fault { ..fault, cause: if is_damage { :damage } else { fault.cause } }
+  })
+}
+
 fn Books.cancels(self, fault: Fault, sale: Sale, step: Step) -> Bool {
   fault.part == sale.part and (fault.cause != :damage or @brings_back(fault.part, sale, step))
 }
 
 fn Books.overlooked(self, sale: Sale, fault: Fault, step: Step) -> Bool {
   if sale.is_needed or not @covers(sale) { return false }
-  if step.distinct_faults().any(other => @cancels(other, sale, step)) { return false }
+  if @faults_taken(step).any(other => @cancels(other, sale, step)) { return false }
+
+  again = Fault { part: sale.part, cause: :damage, work: :declined, price: 0, cost: 0 }
+  if @has_open_damage(sale.part) and @cancels(again, sale, step) { return false }
   if fault.cause == :damage or (@touched_in.get(fault.part) else -1) >= sale.job { return false }
   if fault.cause == :workmanship and not @was_covered_at(sale, fault.part) { return false }
   if fault.cause == :defect and (@open.get(fault.part)?.job else @job) <= sale.job { return false }
@@ -281,7 +292,9 @@ fn Books.mend(edit self, before: Books, step: Step, fault: Fault, edit expected:
     if before.sales.any(sale => before.overlooked(sale, fault, step)) {
       expected.reasons.push((:mistaken_diagnosis, :missed))
     } else if fault.cause == :damage {
-      expected.reasons.push((:new_fault, :damage))
+      expected.reasons.push(
+        (:new_fault, if before.has_open_damage(fault.part) { :old_damage } else { :damage })
+      )
     } else {
       expected.reasons.push(
         (:new_fault, if before.open.has(fault.part) { :advised } else { :not_covered })
@@ -303,7 +316,7 @@ fn Books.mend(edit self, before: Books, step: Step, fault: Fault, edit expected:
   }
 }
 
-fn Books.give_back(edit self, sale: Sale, step: Step, edit expected: Expected) {
+fn Books.give_back(edit self, before: Books, sale: Sale, step: Step, edit expected: Expected) {
   expected.credits.push(("J{sale.job}", sale.part.name, sale.paid))
   expected.value += sale.paid
   @sales.retain(other => (other.job, other.part) != (sale.job, sale.part))
@@ -311,7 +324,10 @@ fn Books.give_back(edit self, sale: Sale, step: Step, edit expected: Expected) {
   if spare.bought_in != sale.job { return }
   is_damaged =
     step.distinct_faults().any(fault => fault.part == sale.part and fault.cause == :damage)
-  if is_damaged or @open.has(sale.part) or not step.is_removable or not @is_reusable(sale.part) {
+  if is_damaged
+      or before.open.has(sale.part)
+      or not step.is_removable
+      or not @is_reusable(sale.part) {
     expected.dispose_of(sale.part, spare, :left_in)
     return
   }
@@ -337,11 +353,11 @@ fn Books.settle(edit self, step: Step) -> Expected {
   if step.needed is some(part) { @confirm(part) }
   if step.cleared is some(part) { _ = @open.swap_remove(part) }
   before = copy self
-  faults = step.distinct_faults()
+  faults = before.faults_taken(step)
   for fault in faults { @mend(before, step, fault, edit expected) }
   for sale in before.sales {
     if faults.any(fault => before.overlooked(sale, fault, step)) {
-      @give_back(sale, step, edit expected)
+      @give_back(before, sale, step, edit expected)
     }
   }
 
@@ -510,5 +526,21 @@ test "a phone that's back every month agrees with the model" (steps: List<Step>)
     device: :phone,
     wait: :month,
     symptoms: (:no_charge, step.symptoms.1),
+  }))
+}
+
+// Open faults pile up, and meet warranty work that's waiting, only if repairs are often put off.
+test "a phone whose repairs are often put off agrees with the model" (steps: List<Step>) {
+  live_through(steps.map(step => Step {
+    ..step,
+    device: :phone,
+    wait: :weeks,
+    changes: (none, none),
+    symptoms: (:no_charge, step.symptoms.1),
+    faults: (
+      step.faults.0,
+      step.faults.1.map(fault => Fault { ..fault, work: :declined }),
+      step.faults.2,
+    ),
   }))
 }

@@ -86,7 +86,7 @@ pub fn reopen(terms: Terms, past: [Job], visit: Visit) -> Settlement {
     rules.leaves_what_was_bought(jobs, credited_by(result.bill), result.record.recovered)
   }
 
-  claim if succeeds { rules.bills_damage_normally(visit, result.bill) }
+  claim if succeeds { rules.bills_damage_normally(jobs, visit, result.bill) }
   claim if succeeds {
     rules.recovers_nothing_damaged(visit, result.parts, result.supplier_claims)
   }
@@ -233,7 +233,7 @@ fn record_of(
     postponed,
     unrepaired: visit.findings
       .filter(finding => finding.fix is none and not postponed.has(finding.part))
-      .map(finding => Fault { part: finding.part, cause: finding.cause }),
+      .map(finding => Fault { part: finding.part, cause: visit.cause_of(history, finding) }),
     cleared: visit.cleared,
     needed: visit.needed,
     credits: bill.credits,
@@ -253,7 +253,7 @@ fn repair_of(terms: Terms, history: History, visit: Visit, fix: Fix, line: Line)
     fitted: fix.fitted,
     // The date is written down, so that a later change of terms can't take it back.
     covered_until: terms.warranty_end(line.part, visit.date, is_rework: is_free),
-    is_needed: line.reason == :damage,
+    is_needed: line.reason is :damage | :old_damage,
     redoes: if is_free { history.cover(line.part, visit.date)?.id.job } else { none },
   }
 }

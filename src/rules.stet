@@ -10,7 +10,7 @@ import ./facts {
 }
 import ./faults { OpenFault }
 import ./history { FittedPart }
-import ./jobs { ChargeId, Credit, Fault, Job, Repair, SupplierClaim, WarrantyEnd }
+import ./jobs { Cause, ChargeId, Credit, Fault, Job, Repair, SupplierClaim, WarrantyEnd }
 import ./parts { Fate, PartDecision }
 import ./split { Split }
 import ./terms { Terms }
@@ -28,6 +28,12 @@ pub spec fn has_open_damage(jobs: [Job], visit: Visit, part: Text) -> Bool {
   open_before(jobs, visit, part)?.cause == :damage
 }
 
+pub spec fn cause_taken(jobs: [Job], visit: Visit, finding: Finding) -> Cause {
+  if finding.cause != :defect or is_postponed(jobs, finding.part) { return finding.cause }
+
+  if has_open_damage(jobs, visit, finding.part) { :damage } else { :defect }
+}
+
 pub spec fn has_line_for_each(visit: Visit, bill: Bill) -> Bool {
   bill.lines.size == visit.findings.size and every at, finding in visit.findings {
     line = bill.lines[at]
@@ -37,10 +43,11 @@ pub spec fn has_line_for_each(visit: Visit, bill: Bill) -> Bool {
   }
 }
 
-// Rule 1. A fault in a covered part costs nothing, unless it's damage.
+// Rule 1. A fault in a covered part costs nothing, unless it's taken as damage.
 pub spec fn bills_nothing_covered(terms: Terms, jobs: [Job], visit: Visit, bill: Bill) -> Bool {
   has_line_for_each(visit, bill) and every at, finding in visit.findings {
-    if finding.cause != :damage and is_covered(terms, jobs, finding.part, visit.date) {
+    if cause_taken(jobs, visit, finding) != :damage
+        and is_covered(terms, jobs, finding.part, visit.date) {
       bill.lines[at].verdict == :warranty and bill.lines[at].billed_cents == 0
     }
   }
@@ -73,19 +80,23 @@ pub spec fn shows_mistake(
 ) -> Bool {
   opaque
   job = jobs.get(sold_in) else return false
+  cause = cause_taken(jobs, visit, finding)
   repair.redoes is none
     and is_warranted(terms, jobs, charge_behind(job, repair), visit.date)
     and not was_needed(jobs, sold_in, repair)
     and not visit.needed.has(repair.part)
     and every other in visit.findings {
       if other.part == repair.part {
-        other.cause == :damage and not brings_back(terms, visit, repair, other.part)
+        cause_taken(jobs, visit, other) == :damage
+          and not brings_back(terms, visit, repair, other.part)
       }
     }
+    and not (has_open_damage(jobs, visit, repair.part)
+      and brings_back(terms, visit, repair, repair.part))
     and not was_repaired_from(jobs, finding.part, sold_in)
     // By the line above, a repair that covered the faulty part is from an earlier job.
-    and ((finding.cause == :defect and not was_reported_by(jobs, visit, finding.part, sold_in))
-      or (finding.cause == :workmanship and is_covered(terms, jobs, finding.part, job.date)))
+    and ((cause == :defect and not was_reported_by(jobs, visit, finding.part, sold_in))
+      or (cause == :workmanship and is_covered(terms, jobs, finding.part, job.date)))
     and brings_back(terms, visit, repair, finding.part)
 }
 
@@ -154,8 +165,8 @@ pub spec fn diagnosis_of(
   visit: Visit,
   finding: Finding,
 ) -> (Verdict, Reason) {
-  if finding.cause == :damage {
-    (:new_fault, :damage)
+  if cause_taken(jobs, visit, finding) == :damage {
+    (:new_fault, if has_open_damage(jobs, visit, finding.part) { :old_damage } else { :damage })
   } else if is_covered(terms, jobs, finding.part, visit.date) {
     (:warranty, :covered)
   } else if is_postponed(jobs, finding.part) {
@@ -228,7 +239,7 @@ pub spec fn records_repair(
   repair.part == finding.part
     and (repair.paid_cents == 0 or not is_free)
     and repair.fitted == finding.fix?.fitted
-    and repair.is_needed == (finding.cause == :damage)
+    and repair.is_needed == (cause_taken(jobs, visit, finding) == :damage)
     and repair.symptoms
       == visit.symptoms.filter(symptom => not is_free and explains(terms, finding.part, symptom))
     and has_full_warranty(terms, visit.date, repair, is_free)
@@ -247,7 +258,7 @@ pub spec fn records_unrepaired(terms: Terms, jobs: [Job], visit: Visit, faults: 
       .filter(
         finding => finding.fix is none and diagnosis_of(terms, jobs, visit, finding).0 != :warranty
       )
-      .map(finding => Fault { part: finding.part, cause: finding.cause })
+      .map(finding => Fault { part: finding.part, cause: cause_taken(jobs, visit, finding) })
 }
 
 // Rule 6. A new repair is written down with just the warranty that the terms give.
@@ -302,15 +313,17 @@ pub spec fn records_recovered(record: Job, decisions: [PartDecision]) -> Bool {
 }
 
 // Rule 3. Damage is a new fault at its full price, and by itself earns no credit.
-pub spec fn bills_damage_normally(visit: Visit, bill: Bill) -> Bool {
+pub spec fn bills_damage_normally(jobs: [Job], visit: Visit, bill: Bill) -> Bool {
   has_line_for_each(visit, bill)
     and every at, finding in visit.findings {
-      if finding.cause == :damage {
+      if cause_taken(jobs, visit, finding) == :damage {
         bill.lines[at].verdict == :new_fault
           and bill.lines[at].billed_cents == normal_price(finding)
       }
     }
-    and if visit.findings.all(finding => finding.cause == :damage) { bill.credits.is_empty() }
+    and if visit.findings.all(finding => cause_taken(jobs, visit, finding) == :damage) {
+      bill.credits.is_empty()
+    }
 }
 
 pub spec fn has_right_totals(visit: Visit, bill: Bill) -> Bool {

@@ -68,6 +68,7 @@ table explain_reason(reason: Reason) -> Str {
   :shop_caused => "caused by the shop's work"
   :missed      => "missed by an earlier diagnosis"
   :damage      => "new damage"
+  :old_damage  => "damage reported earlier"
   :advised     => "reported earlier"
   :not_covered => "not under warranty"
 }

@@ -1,4 +1,4 @@
-import ./jobs { Fault, Job }
+import ./jobs { Cause, Fault, Job }
 import ./repairs { reopen }
 import ./samples { battery_job, comeback, found, job, shop_terms, sold }
 import ./visit { Finding, Visit }
@@ -38,9 +38,10 @@ test "a repair that had to wait says why it's free" {
 }
 
 test "a fault that was reported earlier says so" {
-  past = [Job { ..battery_job(), unrepaired: [Fault { part: "port", cause: :defect }] }]
+  (cause, reason) = each((Cause.defect, "reported earlier"), (:damage, "damage reported earlier"))
+  past = [Job { ..battery_job(), unrepaired: [Fault { part: "port", cause }] }]
   settlement = reopen(shop_terms(), past, comeback("J2", 21, [found("port", :defect, 6500)]))
-  expect statement(settlement).lines().has("port  reported earlier  65.00   65.00")
+  expect statement(settlement).lines().has("port  {reason}  65.00   65.00")
 }
 
 test "a part that the shop broke is shown as the shop's doing" {

@@ -6,7 +6,7 @@ import ./history { History, check_parts }
 import ./jobs { Cause, NewPart }
 import ./money { Cents }
 import ./refusal { Refusal }
-import ./rules { has_open_damage, open_before }
+import ./rules { cause_taken, has_open_damage, open_before }
 import ./terms { Name, Terms }
 import ./validity { is_valid_visit }
 
@@ -85,4 +85,14 @@ pub fn Visit.has_open_damage(self, history: History, part: Text) -> Bool {
   claim result == has_open_damage(history.jobs, self, part)
 
   @earlier_report(history, part)?.cause == :damage
+}
+
+// A defect in a part with open damage is taken as damage, unless warranty work is waiting on it.
+pub fn Visit.cause_of(self, history: History, finding: Finding) -> Cause {
+  claim result == cause_taken(history.jobs, self, finding)
+
+  is_from_damage = finding.cause == :defect
+    and @has_open_damage(history, finding.part)
+    and not history.owes_repair(finding.part)
+  if is_from_damage { :damage } else { finding.cause }
 }
