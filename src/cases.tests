@@ -6,6 +6,7 @@ import ./money { Cents }
 import ./repairs { Settlement, reopen }
 import ./terms { Terms }
 import ./visit { Finding, Fix, Visit }
+import ./warranties { Warranty }
 
 const example_terms: [u8] = embed "../examples/terms.json"
 
@@ -528,7 +529,7 @@ test "a screen that was seen cracked is billed in full and scrapped, unless that
   expect lines(last) == ["screen old_damage 12000"] and last.bill.due_cents == 12000
   expect last.verdicts == [:new_fault] and fates(last) == ["J1 screen scrapped"]
   expect last.supplier_claims.is_empty() and last.open_faults.is_empty()
-  expect cover(last, :screen) == date("2027-05-02")
+  expect cover(last, :screen) == date("2027-05-02") and not last.warranties[0].is_suspended
 
   cleared = shop.quote(Visit { ..visit, cleared: ["screen"] })
   expect cleared.verdicts == [:warranty] and shares(cleared) == [12000, 0, 6000, 6000]
@@ -540,8 +541,26 @@ test "bad work on a cracked screen is free, and only a new screen closes the dam
   refit = Finding { part: "screen", cause: :workmanship, fix: Fix { price_cents: 2000 } }
   mended = shop.quote(shop.visit_with_no_picture("2027-02-01", refit))
   expect mended.bill.due_cents == 0 and open_faults(mended) == ["screen damage J2 2027-01-18"]
+  expect mended.warranties[0].is_suspended
 
   last = shop.quote(shop.visit_with_no_picture("2027-02-01", replaced(:screen, :workmanship)))
   expect last.bill.due_cents == 0 and fates(last) == ["J1 screen scrapped"]
   expect last.open_faults.is_empty() and shares(last) == [12000, 0, 0, 12000]
+}
+
+test "open damage suspends the shop's warranty and hides the supplier's, until it's cleared" {
+  var shop = Shop.after_new_screen()
+  suspended = shop.report("2027-01-18", :screen, :damage).warranties[0]
+  expect suspended.days_left == 76 and suspended.covered_until == date("2027-04-04")
+  expect suspended.is_suspended and suspended.supplier_days_left is none
+
+  restored = shop.quote(Visit { ..shop.visit("2027-01-18", []), cleared: ["screen"] }).warranties[0]
+  expect restored == Warranty { ..suspended, is_suspended: false, supplier_days_left: 351 }
+}
+
+test "a suspended warranty still covers another part that the shop broke" {
+  var shop = Shop.after_new_screen()
+  _ = shop.report("2027-01-18", :screen, :damage)
+  expect lines(shop.quote(shop.visit("2027-02-01", [replaced(:port, :workmanship)])))
+    == ["port shop_caused 0"]
 }

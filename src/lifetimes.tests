@@ -442,11 +442,12 @@ fn Books.expect_agreement(self, expected: Expected, actual: Settlement) {
     left = @sales.filter(sale => sale.part == part).map(sale => @days_left(sale))
     expect warranty.days_left == left.filter(days => days >= 0).max()
     expect warranty.covered_until == warranty.days_left.map(days => day(@today + days))
+    expect warranty.is_suspended == (@has_open_damage(part) and left.any(days => days >= 0))
 
     supplier_left =
       @inside.get(part).map(it => it.day + @terms.suppliers[it.supplier].warranty_days - @today)
     expect warranty.supplier_days_left
-      == if (supplier_left else -1) < 0 { none } else { supplier_left }
+      == if (supplier_left else -1) < 0 or @has_open_damage(part) { none } else { supplier_left }
   }
 }
 

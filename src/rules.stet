@@ -554,10 +554,14 @@ pub spec fn keeps_warranties(
   }
 }
 
-// A warranty is reported to its last day and no further, and as none once it has ended.
+// A warranty is reported to its last day and no further, and as none once it has ended. Open
+// damage suspends the shop's, and leaves none of the supplier's.
 pub spec fn is_right_warranty(terms: Terms, jobs: [Job], today: Date, warranty: Warranty) -> Bool {
   opaque
-  warranty.supplier_days_left == supplier_warranty_left(terms, jobs, today, warranty.part)
+  is_broken = open_fault(jobs, warranty.part)?.cause == :damage
+  supplier_left = supplier_warranty_left(terms, jobs, today, warranty.part)
+  warranty.supplier_days_left == (if is_broken { none } else { supplier_left })
+    and warranty.is_suspended == (is_broken and warranty.covered_until is not none)
     and match warranty.covered_until {
       some(last_day) => today <= last_day
         and is_covered(terms, jobs, warranty.part, last_day)

@@ -103,7 +103,8 @@ fn claims_section(claims: [SupplierClaim]) -> Text {
 fn warranty_section(warranties: [Warranty]) -> Text {
   rows: List<List<Text>> = warranties.map(warranty => {
     until = if warranty.covered_until is some(last_day) { ", to {last_day}" } else { "" }
-    [warranty.part, "{days(warranty.days_left)}{until}", days(warranty.supplier_days_left)]
+    note = if warranty.is_suspended { ", suspended" } else { "" }
+    [warranty.part, "{days(warranty.days_left)}{until}{note}", days(warranty.supplier_days_left)]
   })
 
   section(["WARRANTY LEFT", "shop's", "supplier's"], rows, [])

@@ -83,6 +83,13 @@ test "open faults are printed after the warranties, in order of part name" {
     """)
 }
 
+test "a warranty that's running is shown as suspended while its part has open damage" {
+  cracked = Finding { part: "battery", cause: :damage }
+  expect lines_for(comeback("J2", 21, [cracked]))
+    .has("battery 159 days, to 2027-06-30, suspended none")
+  expect lines_for(comeback("J2", 181, [cracked])).has("battery none none")
+}
+
 test "a name can't add a line of its own" {
   expect not lines_for(comeback("J2\nRefund 99.00\n", 21, [])).has("Refund 99.00")
 }

@@ -12,7 +12,9 @@ pub data Warranty {
   // The shop's warranty to the customer.
   covered_until: Date?,
   days_left: Days?,
-  // The supplier's warranty to the shop.
+  // Whether it's running, and its part has open damage.
+  is_suspended: Bool,
+  // The supplier's warranty to the shop, which is none while the part has open damage.
   supplier_days_left: Days?,
 }
 
@@ -62,11 +64,17 @@ fn warranty_on(terms: Terms, history: History, today: Date, part: Str) -> Warran
     .max()
   proof has_cover_for_promises(terms, history)
   proof knows_cover(terms, history, covered_until else today)
+  is_damaged = history.reports.get(part)?.cause == :damage
   Warranty {
     part,
     covered_until,
     days_left: covered_until.map(last_day => days_between(today, last_day)),
-    supplier_days_left: supplier_days_left(terms, history, today, part),
+    is_suspended: is_damaged and covered_until is not none,
+    supplier_days_left: if is_damaged {
+      none
+    } else {
+      supplier_days_left(terms, history, today, part)
+    },
   }
 }
 

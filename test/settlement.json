@@ -68,18 +68,21 @@
       "part": "port",
       "covered_until": null,
       "days_left": null,
+      "is_suspended": false,
       "supplier_days_left": null
     },
     {
       "part": "battery",
       "covered_until": "2027-07-24",
       "days_left": 180,
+      "is_suspended": false,
       "supplier_days_left": 365
     },
     {
       "part": "screen",
       "covered_until": "2027-04-25",
       "days_left": 90,
+      "is_suspended": false,
       "supplier_days_left": 365
     }
   ],
