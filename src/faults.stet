@@ -35,14 +35,28 @@ pub fn reports_after(
 
   var open = reports
   open.retain((part, report) => not closes(job, part, report.cause))
-  for fault in job.unrepaired {
-    known = open.get(fault.part)?.cause
-    if known is none or (fault.cause == :damage and known != :damage) {
+  spec kept = open
+  for at, fault in job.unrepaired {
+    invariant every part: Text {
+      found = job.unrepaired[..at].first_where(other => other.part == part)
+      if found is some(new) and is_news(kept.get(part)?.cause, new.cause) {
+        open.get(part)?.cause == new.cause and open.get(part)?.reported_in == earlier.size
+      } else {
+        open.get(part) == kept.get(part)
+      }
+    }
+
+    if is_news(open.get(fault.part)?.cause, fault.cause) {
       open[fault.part] = Report { cause: fault.cause, reported_in: earlier.size }
     }
   }
 
   open
+}
+
+// Finding a fault again changes nothing, except that damage replaces another cause.
+fn is_news(known: Cause?, found: Cause) -> Bool {
+  known is none or (found == :damage and known != :damage)
 }
 
 // Labor alone doesn't mend damage, unless it's marked as needed.

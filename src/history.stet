@@ -232,7 +232,12 @@ pub fn History.of(terms: Terms, shop_jobs: [Job], device: Str) -> History {
     (a, b) => a.date < b.date,
   )
   jobs = with_fixed_ends(listed)
-  for job in jobs { history = history.with_job(terms, job) }
+  for at, job in jobs {
+    invariant history.jobs == jobs[..at] and history.keeps_promises(terms)
+    invariant fit_together(terms, jobs[..at])
+
+    history = history.with_job(terms, job)
+  }
 
   history
 }

@@ -225,6 +225,7 @@ fn record_of(
   postponed = bill.lines
     .filter(line => line.verdict == :warranty and not line.is_repaired)
     .map(line => line.part)
+  proof finds_postponed(terms, history.jobs, visit, bill, postponed)
   Job {
     id: visit.id,
     device: visit.device,

@@ -5,6 +5,7 @@ proof fn has_one_job(terms: Terms, past: [Job], job: Job, visit: Visit) {
   require is_valid(terms, past, visit), past.filter(each => each.device == visit.device) == [job]
   claim jobs_on(past, visit.device) == [job]
   claim job.credits.is_empty() and job.repairs.all(repair => repair.redoes is none)
+  claim validity.has_valid_faults(terms, job)
 
   jobs = jobs_on(past, visit.device)
   prove jobs == [as_fixed(ends_in([job]), job)]
@@ -22,7 +23,7 @@ proof fn is_plain_mistake(
   symptom: Text,
 ) {
   require is_same_symptom_again(terms, job, repair, visit, finding, symptom)
-  require job.credits.is_empty(), repair.redoes is none
+  require job.credits.is_empty(), repair.redoes is none, validity.has_valid_faults(terms, job)
   claim rules.was_mistake(terms, [job], visit, 0, repair)
   claim rules.diagnosis_of(terms, [job], visit, finding).0 != :warranty
   claim rules.supplier_credit(terms, [job], visit, finding.part) == 0

@@ -20,6 +20,19 @@ proof fn records_finding(
   finds_latest_cover(terms, history, finding.part, visit.date)
 }
 
+proof fn finds_postponed(terms: Terms, jobs: [Job], visit: Visit, bill: Bill, postponed: [Text]) {
+  require rules.has_line_for_each(visit, bill), rules.classifies_each(terms, jobs, visit, bill)
+  require visit.findings.all_distinct(finding => finding.part)
+  require postponed
+    == bill.lines
+      .filter(line => line.verdict == :warranty and not line.is_repaired)
+      .map(line => line.part)
+  claim every finding in visit.findings {
+    postponed.has(finding.part)
+      == (finding.fix is none and rules.diagnosis_of(terms, jobs, visit, finding).0 == :warranty)
+  }
+}
+
 // The suppliers of the visit's new parts are checked when its job joins the history.
 proof fn checks_suppliers(terms: Terms, jobs: [Job], visit: Visit, record: Job) {
   require can_follow(terms, jobs, record), rules.records_new_parts(visit.findings, record.repairs)
@@ -80,6 +93,7 @@ proof fn record_fits(
   require rules.has_line_for_each(visit, bill), rules.records_bill(record, visit, bill)
   require record.repairs.all_distinct(repair => repair.part)
   require rules.fixes_open_ends(terms, jobs, record.warranty_ends)
+  require rules.records_unrepaired(terms, jobs, visit, record.unrepaired)
   require rules.records_repairs(terms, jobs, visit, record.repairs),
     rules.records_recovered(record, parts)
   require rules.credits_once(jobs, bill.credits),
@@ -93,11 +107,19 @@ proof fn record_fits(
 
   claim if can_follow(terms, jobs, record) { use_known_names(terms, jobs + [record]) }
 
+  faults_fit(terms, jobs, visit, bill, record)
   credits_fit(terms, jobs, visit, record)
   claims_fit(terms, jobs, visit, credited_by(bill), record)
   if visit.findings.all(finding => has_known_supplier(terms, finding.fix?.fitted)) {
     repairs_fit(terms, history, visit, record)
   }
+}
+
+proof fn faults_fit(terms: Terms, jobs: [Job], visit: Visit, bill: Bill, record: Job) {
+  require is_valid_visit(terms, jobs, visit)
+  require rules.has_line_for_each(visit, bill), rules.records_bill(record, visit, bill)
+  require rules.records_unrepaired(terms, jobs, visit, record.unrepaired)
+  claim validity.has_valid_faults(terms, record)
 }
 
 proof fn credits_fit(terms: Terms, jobs: [Job], visit: Visit, record: Job) {
