@@ -8,7 +8,7 @@ import ./facts {
   as_fixed, charge_behind, ends_in, is_covered, is_postponed, is_untouched_from, jobs_on,
   last_day_promised, last_day_written, listed_on, open_fault, was_credited,
 }
-import ./jobs { ChargeId, Credit, Job, Repair, WarrantyEnd }
+import ./jobs { ChargeId, Credit, Fault, Job, Repair, WarrantyEnd }
 import ./repairs { reopen }
 import ./rules
 import ./terms { Terms }
@@ -320,5 +320,136 @@ pub proof fn pays_nothing_for_waiting(
         part,
       )
     }
+  }
+}
+
+// A first visit costs just the price of its repairs, and involves no supplier.
+pub proof fn pays_list_price_at_first(terms: Terms, past: [Job], visit: Visit) {
+  require visit.is_first
+  claim if reopen(terms, past, visit) returns settlement {
+    settlement.bill.lines.all(line => line.billed_cents == line.price_cents)
+      and settlement.bill.credits.is_empty()
+      and settlement.supplier_claims.is_empty()
+  }
+
+  if reopen(terms, past, visit) returns settlement {
+    prove jobs_on(past, visit.device).is_empty()
+    bills_without_history(terms, jobs_on(past, visit.device), visit, settlement.bill)
+  }
+}
+
+// Whether the job at that position left the fault unrepaired, and no later one has cleared or
+// repaired the part. Labor that isn't marked as needed doesn't repair damage.
+pub spec fn is_left_since(jobs: [Job], position: Int, fault: Fault) -> Bool {
+  jobs.get(position) is some(job) and job.unrepaired.has(fault) and every at, later in jobs {
+    if at > position {
+      not later.cleared.has(fault.part) and every repair in later.repairs {
+        repair.part != fault.part
+          or (fault.cause == :damage and repair.fitted is none and not repair.is_needed)
+      }
+    }
+  }
+}
+
+// Whether a job after that position left damage to the part unrepaired.
+pub spec fn is_damaged_after(jobs: [Job], position: Int, part: Text) -> Bool {
+  any at, job in jobs {
+    at > position and job.unrepaired.has(Fault { part, cause: :damage })
+  }
+}
+
+// Finding a defect in a part that the shop reported earns no credit for a repair that was sold in
+// that job or since: the visit would have had each such credit without that finding. The exception
+// is a part whose report has given way to later damage, while warranty work is waiting on it.
+pub proof fn credits_nothing_for_reported_defect(
+  terms: Terms,
+  past: [Job],
+  position: Int,
+  fault: Fault,
+  visit: Visit,
+  without: Visit,
+  defect: Finding,
+) {
+  spec jobs = jobs_on(past, visit.device)
+
+  require is_left_since(jobs, position, fault), not visit.cleared.has(fault.part)
+  require not (is_damaged_after(jobs, position, fault.part) and is_postponed(jobs, fault.part))
+  require defect.part == fault.part, defect.cause == :defect
+  require without == Visit { ..visit, findings: visit.findings.filter(other => other != defect) }
+
+  claim if reopen(terms, past, visit) returns settlement
+      and reopen(terms, past, without) returns otherwise {
+    every credit in settlement.bill.credits {
+      otherwise.bill.credits.has(credit) or is_for_job_before(jobs, position, credit)
+    }
+  }
+
+  if reopen(terms, past, visit) returns settlement
+      and reopen(terms, past, without) returns otherwise {
+    lists_faults_once(terms, jobs)
+    stays_open(jobs, position, fault)
+    owes_credits_elsewhere(
+      terms, jobs, position, visit, without, defect, settlement.bill.credits,
+      otherwise.bill.credits,
+    )
+  }
+}
+
+pub spec fn is_for_job_before(jobs: [Job], position: Int, credit: Credit) -> Bool {
+  any at, job in jobs { at < position and job.id == credit.charge.job }
+}
+
+// A part with an open fault is never sent back or restocked, and no supplier is asked to pay for
+// one with open damage.
+pub proof fn passes_no_open_fault_on(
+  terms: Terms,
+  past: [Job],
+  position: Int,
+  fault: Fault,
+  visit: Visit,
+) {
+  spec jobs = jobs_on(past, visit.device)
+
+  require is_left_since(jobs, position, fault), not visit.cleared.has(fault.part)
+
+  claim if reopen(terms, past, visit) returns settlement {
+    settlement.parts.all(
+      decision => decision.part != fault.part or decision.fate is not :returned | :restocked
+    )
+  }
+
+  claim if fault.cause == :damage and reopen(terms, past, visit) returns settlement {
+    settlement.supplier_claims.all(claimed => claimed.part != fault.part)
+  }
+
+  if reopen(terms, past, visit) succeeds {
+    lists_faults_once(terms, jobs)
+    stays_open(jobs, position, fault)
+  }
+}
+
+// A fault is listed by the settlement that leaves it unrepaired, and by each later one, until it's
+// repaired or cleared. Damage stays listed as damage.
+pub proof fn keeps_listing_open_fault(
+  terms: Terms,
+  past: [Job],
+  position: Int,
+  fault: Fault,
+  visit: Visit,
+) {
+  spec jobs = jobs_on(past, visit.device)
+
+  claim if reopen(terms, past, visit) returns settlement
+      and is_left_since(jobs + [settlement.record], position, fault) {
+    any open in settlement.open_faults {
+      open.part == fault.part and (open.cause == :damage or fault.cause != :damage)
+    }
+  }
+
+  if reopen(terms, past, visit) returns settlement
+      and is_left_since(jobs + [settlement.record], position, fault) {
+    lists_faults_once(terms, jobs)
+    records_faults_once(terms, jobs, visit, settlement.record.unrepaired)
+    stays_open(jobs + [settlement.record], position, fault)
   }
 }

@@ -338,3 +338,64 @@ proof fn bills_nothing_postponed(terms: Terms, jobs: [Job], visit: Visit, bill: 
     rules.bills_each(terms, jobs, visit, bill)
   claim bill.lines.all(line => line.part != part or line.billed_cents == 0)
 }
+
+proof fn bills_without_history(terms: Terms, jobs: [Job], visit: Visit, bill: Bill) {
+  require jobs.is_empty()
+  require rules.classifies_each(terms, jobs, visit, bill),
+    rules.bills_each(terms, jobs, visit, bill)
+  claim bill.lines.all(line => line.billed_cents == line.price_cents)
+}
+
+spec fn list_each_part_once(jobs: [Job]) -> Bool {
+  every job in jobs { job.unrepaired.all_distinct(fault => fault.part) }
+}
+
+proof fn lists_faults_once(terms: Terms, jobs: [Job]) {
+  require validity.fit_together(terms, jobs)
+  claim list_each_part_once(jobs)
+}
+
+proof fn records_faults_once(terms: Terms, jobs: [Job], visit: Visit, faults: [Fault]) {
+  require validity.is_valid_visit(terms, jobs, visit),
+    rules.records_unrepaired(terms, jobs, visit, faults)
+  claim faults.all_distinct(fault => fault.part)
+}
+
+proof fn stays_open(jobs: [Job], position: Int, fault: Fault) {
+  require list_each_part_once(jobs), is_left_since(jobs, position, fault)
+  claim open_fault(jobs, fault.part) is some(open)
+    and (open.cause == :damage or fault.cause != :damage)
+    and (open.at <= position
+      or (open.cause == :damage and is_damaged_after(jobs, position, fault.part)))
+
+  if position < jobs.size - 1 { stays_open(jobs[..jobs.size - 1], position, fault) }
+}
+
+proof fn owes_credits_elsewhere(
+  terms: Terms,
+  jobs: [Job],
+  position: Int,
+  visit: Visit,
+  without: Visit,
+  defect: Finding,
+  credits: [Credit],
+  otherwise: [Credit],
+) {
+  require without == Visit { ..visit, findings: visit.findings.filter(other => other != defect) }
+  require defect.cause == :defect
+  require rules.open_before(jobs, visit, defect.part) is some(open)
+    and (open.at <= position or rules.cause_taken(jobs, visit, defect) == :damage)
+  require rules.credits_only_mistakes(terms, jobs, visit, credits)
+  require rules.credits_every_mistake(terms, jobs, without, otherwise)
+  claim every credit in credits {
+    otherwise.has(credit) or is_for_job_before(jobs, position, credit)
+  }
+
+  prove every at, job in jobs {
+    every repair in job.repairs {
+      if at >= position and rules.was_mistake(terms, jobs, visit, at, repair) {
+        rules.was_mistake(terms, jobs, without, at, repair)
+      }
+    }
+  }
+}
