@@ -15,6 +15,7 @@
 6. A customer never loses warranty that they paid for, unless they get that money back.
    There are two limits. A repair with no `covered_until` follows today's terms until a return fixes
    its end. And a warranty is suspended while its part has open damage, though it keeps its end.
+   So a shop warranty that a settled statement shows is never lost, unless it's refunded or suspended.
 7. A part that a customer paid for, or its free replacement, is never taken out unless they get that
    money back.
 8. A part that a return finds damaged is neither sent back nor restocked by that return. Nor

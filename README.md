@@ -2,13 +2,14 @@
 
 A library, with a small command, that reopens a paid electronics repair when the device comes back.
 From the shop's terms, its past jobs and the technician's findings, it works out the revised bill,
-what becomes of the fitted parts, the supplier claims, and the warranty left on each part.
+what becomes of the fitted parts, the supplier claims, the warranty left on each part, and the faults
+that are still open. It takes in new devices too.
 
 | A fault is | when | and the customer |
 |-|-|-|
 | warranty work | a part under the shop's warranty has failed, or the shop's work broke something | pays nothing, even if the repair has to wait |
-| a mistaken diagnosis | a symptom is back within the warranty, and another part explains it, by a defect or by the shop's earlier work on it | pays for the right repair unless that's warranty work, and is credited for the wrong one |
-| a new fault | it's damage, or nothing covers it | pays for it |
+| a mistaken diagnosis | a symptom is back within the warranty, and another part explains it, by a defect that we hadn't reported by then or by the shop's earlier work on it | pays for the right repair unless that's warranty work, and is credited for the wrong one |
+| a new fault | it's damage, or a defect in a part with open damage and no warranty work waiting, or nothing covers it | pays for it |
 
 NOTES.md has the finer rules.
 
@@ -53,6 +54,79 @@ with 3 if the jobs or the output can't be written.
 The three files are JSON, and amounts are whole cents. Start from those in examples/. The fields are
 explained in src/terms.stet, src/jobs.stet and src/visit.stet.
 
+## A device's life
+These four visits are in examples/life/. Each statement also ends with the job's value, as above.
+
+**A first visit** has `"is_first": true`, and the list of jobs may be empty. Here the port is
+replaced, and the customer turns down a battery. That finding has no `fix`, so it stays open.
+
+    $ echo '[]' > tmp/jobs.json
+    $ tmp/main settle examples/terms.json tmp/jobs.json examples/life/1.json
+    Job J1 on phone-5120, 2027-01-04: new fault
+
+    BILL                                       price  billed
+    port     not under warranty                65.00   65.00
+    battery  not under warranty; not repaired
+    Due                                                65.00
+
+    WARRANTY LEFT  shop's                  supplier's
+    port           90 days, to 2027-04-04  365 days
+
+    OPEN FAULTS  cause   from job  date
+    battery      defect  J1        2027-01-04
+
+**What we reported, we didn't miss.** The phone still won't charge, and the battery is replaced. The
+port isn't credited, since the battery was reported when it was sold.
+
+    $ tmp/main settle examples/terms.json tmp/jobs.json examples/life/2.json
+    Job J2 on phone-5120, 2027-01-25: new fault
+
+    BILL                       price  billed
+    battery  reported earlier  80.00   80.00
+    Due                                80.00
+
+    WARRANTY LEFT  shop's                   supplier's
+    port           69 days, to 2027-04-04   344 days
+    battery        180 days, to 2027-07-24  365 days
+
+**Damage that isn't repaired** suspends the part's warranty.
+
+    $ tmp/main settle examples/terms.json tmp/jobs.json examples/life/3.json
+    Job J3 on phone-5120, 2027-02-01: new fault
+
+    BILL                            price  billed
+    port  new damage; not repaired
+    Due                                      0.00
+
+    WARRANTY LEFT  shop's                             supplier's
+    port           62 days, to 2027-04-04, suspended  none
+    battery        173 days, to 2027-07-24            358 days
+
+    OPEN FAULTS  cause   from job  date
+    port         damage  J3        2027-02-01
+
+**Open damage still counts.** When the port fails, its `defect` is taken as that damage. It's billed
+in full, and its supplier isn't asked to pay.
+
+    $ tmp/main settle examples/terms.json tmp/jobs.json examples/life/4.json
+    Job J4 on phone-5120, 2027-02-15: new fault
+
+    BILL                           price  billed
+    port  damage reported earlier  65.00   65.00
+    Due                                    65.00
+
+    FITTED PARTS  from job
+    port          J1        scrap it
+
+    WARRANTY LEFT  shop's                   supplier's
+    port           90 days, to 2027-05-16   365 days
+    battery        159 days, to 2027-07-24  344 days
+
+If the technician finds that a fault is gone or was wrongly reported, the visit lists its part, as
+in `"cleared": ["port"]`. That would have made this last repair warranty work. A job that's entered
+by hand can leave a fault open too, with `"unrepaired": [{"part": "battery", "cause": "defect"}]`.
+Jobs that were settled before there was such a list have no open faults, unless you add them.
+
 ## When the terms change
 Settling a return fixes the end of each past repair on that device that has none yet, at the date
 that the terms then give, even if it has passed. Later terms neither shorten nor lengthen it. The
@@ -85,23 +159,35 @@ one day count in the order that they're listed.
 
 **What a customer can count on** (src/guarantees.stet):
 - In the brief's case, of one repair and then the same symptom from another part within its
-  warranty, they pay over both visits for just the right repair, unless the first was `needed`.
+  warranty, they pay over both visits for just the right repair, unless the first was `needed`, or
+  its job reported a fault in that other part which the return doesn't clear.
 - If they paid for a part to cure a symptom that the shop's covered work on another was causing, a
   return within its warranty that finds just that refunds it and bills nothing, unless it was
-  `needed`. This guarantee is for a device whose only jobs are those two repairs, with no credit.
-- Damage loses them no credit, if the damaged part can cause none of the returning symptoms that its
-  repairs were sold for.
-- Once they've paid for a repair on a return, that part is mended free for as long as that day's
-  terms said, whatever the terms say later, unless it's damaged or the repair was credited.
+  `needed` or has open damage. This guarantee is for a device whose only jobs are those two repairs,
+  with no credit.
+- A finding of damage loses them no credit, if the damaged part can cause none of the returning
+  symptoms that its repairs were sold for.
+- Once they've paid for a repair on a visit, that part is mended free for as long as that day's
+  terms said, whatever the terms say later, unless the repair was credited, the part is found
+  damaged, or it fails by a defect while it has open damage.
 - A part that a settled return shows as covered by the shop is mended free up to the day shown,
-  whatever the terms say later, unless it's damaged or a repair of it has been credited since.
+  whatever the terms say later, unless a repair of it has been credited since, it's found damaged,
+  or it fails by a defect while it has open damage.
 - Once a return has called a fault warranty work and left it for later, that part's next repair is
-  free, however late it is, unless the part is damaged or has been taken out.
+  free, however late it is, unless the part is found damaged at that repair or has been taken out.
+- A first visit is billed at just its prices, with no credit and no supplier claim.
+
+**What the shop can count on,** from the job that leaves a fault unrepaired until one repairs or
+clears it (src/guarantees.stet):
+- Finding a defect in that part earns no credit for a repair that was sold in that job or since. The
+  exception is a part that a later job left damaged, while warranty work is waiting on it.
+- The part isn't returned or restocked, and if the fault is damage, no supplier is asked to pay.
+- Every settlement lists the part among its open faults, and damage stays listed as damage.
 
 **Every settlement follows the rules** (src/rules.stet, in the words of src/facts.stet):
 - Each fault gets the verdict and the reason that the table above and NOTES.md give.
-- Warranty work is free, and damage is billed in full. Other work is billed at its price, less what
-  a supplier pays for the part that it replaces, and never below nothing.
+- Warranty work is free, and damage, found or so taken, is billed in full. Other work is billed at
+  its price, less what a supplier pays for the part that it replaces, and never below nothing.
 - Every mistaken repair is credited, and no other. Each credit is for just what was paid, and no
   past job, on any device, or other credit on the bill has credited that repair.
 - The customer's, the suppliers' and the shop's shares add up to the job's value. The customer's is
@@ -115,17 +201,22 @@ one day count in the order that they're listed.
   that's in the device, which nothing has claimed before. A defective part is being replaced, and a
   returned one is reusable, removable and from a repair that this visit credits.
 - Each warranty that's reported has just the days that are left of the shop's and the supplier's,
-  and no part that the shop still covers is left out.
-- The new job records the visit's payments, credits, claims, the warranty work that it puts off,
-  and needed and recovered parts. Each of its repairs has the right part, symptoms and warranty, is
-  marked as needed just if it mends damage, and names the covered repair that it redoes.
+  and no part that the shop still covers is left out. Open damage, and nothing else, suspends the
+  shop's while it runs, and shows the supplier's as none.
+- The open faults are just those that NOTES.md gives, each with its cause, job and date, in order of
+  part name.
+- The new job records the visit's payments, credits, claims, the warranty work that it puts off, the
+  other faults that it leaves unrepaired, and cleared, needed and recovered parts. Each of its
+  repairs has the right part, symptoms and warranty, is marked as needed just if it's for damage,
+  found or so taken, and names the covered repair that it redoes.
 - The new job fixes the end of each past repair that has none, by today's terms, and of no other.
 
 **Which returns are settled** (src/validity.stet):
 - Input that isn't valid is refused, such as an unknown name, a repeated job, a warranty on the
   device that ends before its job's date, a past job on the device that credits the wrong amount or
   credits a charge again, or a job on another device that credits, claims for, redoes or fixes an
-  end for one of this device's.
+  end for one of this device's. So is a first visit on a device that has a job, one that finds
+  workmanship, and a visit that clears a part with nothing open.
 - Valid input isn't refused. That's proved for amounts of up to 10^12 cents each, up to a million
   findings and a million past repairs on the device, and warranties that end by the year 9999.
 

@@ -39,5 +39,12 @@ mkdir old
 expect_exit 2 "$PROGRAM" settle terms.json old visit.json
 expect_text err "reopen: old: it's a folder"
 
+# The device's life that README.md shows.
+echo '[]' > life.json
+for visit in "$here"/../examples/life/*.json; do
+  "$PROGRAM" settle terms.json life.json "$visit"
+done > out
+diff "$here/life.txt" out
+
 expect_exit 0 "$PROGRAM" --help
 expect_text out usage
