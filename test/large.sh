@@ -14,6 +14,12 @@ awk -v total="${JOBS:-200000}" -v on_phone="${ON_PHONE:-2000}" 'BEGIN {
   print "]"
 }' > jobs.json
 
+# Had each job reported the battery, no port would be credited.
+sed 's/"repairs"/"unrepaired":[{"part":"battery","cause":"defect"}],&/' jobs.json > reported.json
+"$PROGRAM" settle terms.json reported.json visit.json > advised
+grep -q '^battery  *reported earlier' advised
+test "$(grep -c 'credit: not needed' advised)" = 0
+
 "$PROGRAM" quote terms.json jobs.json visit.json > quoted
 "$PROGRAM" settle terms.json jobs.json visit.json > settled
 cmp quoted settled
