@@ -15,7 +15,8 @@
 6. A customer never loses warranty that they paid for, unless they get that money back.
    There are two limits. A repair with no `covered_until` follows today's terms until a return fixes
    its end. And a warranty is suspended while its part has open damage, though it keeps its end.
-   So a shop warranty that a settled statement shows is never lost, unless it's refunded or suspended.
+   So a shop warranty that a settled statement shows is never lost, unless it's refunded or
+   suspended.
 7. A part that a customer paid for, or its free replacement, is never taken out unless they get that
    money back.
 8. A part that a return finds damaged is neither sent back nor restocked by that return. Nor
@@ -104,7 +105,8 @@ The job's value
 Input
 - Amounts are in one currency, and include any tax.
 - An unknown part, symptom, supplier or JSON field is refused, and so is an unknown device without
-  `is_first`, and a visit that's dated before the device's latest job, or whose id is already a job's.
+  `is_first`, and a visit that's dated before the device's latest job, or whose id is already a
+  job's.
 - The list of jobs may be empty, but its file has to exist, even for a first visit.
 - A part can't be listed twice in `unrepaired` or in `cleared`, or as unrepaired by a job that
   repairs it.
@@ -120,4 +122,5 @@ Input
 - Jobs of one day are taken in the order that they're listed.
 - Only the returning device's jobs are checked against the terms and each other. But a return is
   refused while a job on another device credits, claims for, redoes or fixes an end for one of them.
-- `settle` rewrites the file of jobs in its own layout, and changes nothing that an earlier job says.
+- `settle` rewrites the file of jobs in its own layout, and changes nothing that an earlier job
+  says.

@@ -2,8 +2,8 @@
 
 A library, with a small command, that reopens a paid electronics repair when the device comes back.
 From the shop's terms, its past jobs and the technician's findings, it works out the revised bill,
-what becomes of the fitted parts, the supplier claims, the warranty left on each part, and the faults
-that are still open. It takes in new devices too.
+what becomes of the fitted parts, the supplier claims, the warranty left on each part, and the
+faults that are still open. It takes in new devices too.
 
 | A fault is | when | and the customer |
 |-|-|-|
@@ -140,7 +140,8 @@ Suppliers' terms are always today's. When a supplier's terms change, list it und
 the parts that you buy from then on, and keep the first name for those that are already fitted.
 
 ## The library
-`reopen` in src/repairs.stet is the one call. It reads and writes nothing, and fails with a `Refusal`.
+`reopen` in src/repairs.stet is the one call. It reads and writes nothing, and fails with a
+`Refusal`.
 
     import ./jobs { Job }
     import ./repairs { reopen }
