@@ -233,5 +233,6 @@ leave the earlier ones as they are. They say nothing about a call that panics or
 - The command: reading the files, the printed statement and JSON, and that `settle` saves the new
   job, saves all or nothing and takes turns with other runs.
 
-A million past jobs take under 3 seconds and 2 GB. The time grows with the square of one device's
-jobs: 2,000 on one phone take a fraction of a second, and 20,000 take about 6 seconds.
+A million past jobs take about 3 seconds and under 2 GB. The time grows with the square of one
+device's jobs: 2,000 on one phone take a fraction of a second, and 20,000 take about 6 seconds, or
+11 if a part has had open damage throughout.

@@ -335,18 +335,14 @@ pub fn History.with_job(take self, terms: Terms, job: Job) -> History {
     .map(repair => new_charge(terms, job, repair, position))
   owners = job.repairs.filter_map(repair => @owner_of(repair))
   History { jobs, charges, reports } = take self
-  var carried = List<Charge>()
-  for charge in take charges {
-    owns_free_part = owners.has(charge.id)
-    carried.push(charge.after(terms, job, position, owns_free_part))
-  }
-
+  carried = carry_on(charges, terms, job, position, owners)
   proof {
     step = Step { terms, before: old self, job, owners, carried, added }
     redoes_known_charges(step)
     finds_owners(step)
     keeps_sales(step)
     keeps_order(step)
+    keeps_credited(step)
     keeps_last_work(step)
     keeps_unclaimed(step)
     keeps_one_of_each(step)
@@ -484,37 +480,51 @@ fn new_charge(terms: Terms, job: Job, repair: Repair, position: Int) -> Charge {
   }
 }
 
-// Returns the charge as a later job leaves it.
-fn Charge.after(take self, terms: Terms, job: Job, position: Int, owns_free_part: Bool) -> Charge {
+// Returns the charges as a later job leaves them. They're changed in place, since moving each one
+// for every job would take most of a long history's time.
+fn carry_on(
+  take charges: List<Charge>,
+  terms: Terms,
+  job: Job,
+  position: Int,
+  owners: [ChargeId],
+) -> List<Charge> {
   claim succeeds or job.repairs.any(repair => last_day_promised(terms, job, repair) is none)
   claim if succeeds {
-    result.id == (old self).id and (old self).covered_until <= result.covered_until
+    result.size == (old charges).size and every at, before in old charges {
+      before.after(terms, job, position, owners.has(before.id)) returns next and next == result[at]
+    }
   }
 
-  claim if succeeds {
-    result.covered_until == (old self).covered_until
-      or promises(terms, job, (old self).id, result.covered_until)
+  var carried = charges
+  for edit charge in carried {
+    owns_free_part = owners.has(charge.id)
+    charge.follow(terms, job, position, owns_free_part)
   }
 
-  var charge = self
-  if job.needed.has(charge.id.part) { charge.is_needed = true }
-  if job.credits.any(credit => credit.charge == charge.id) { charge.is_credited = true }
+  carried
+}
+
+// Changes the charge as a later job does.
+fn Charge.follow(edit self, terms: Terms, job: Job, position: Int, owns_free_part: Bool) {
+  claim succeeds or job.repairs.any(repair => last_day_promised(terms, job, repair) is none)
+
+  if job.needed.has(@id.part) { @is_needed = true }
+  if job.credits.any(credit => credit.charge == @id) { @is_credited = true }
   is_claimed = job.supplier_claims.any(
-    claimed => claimed.part == charge.id.part and claimed.fitted_in == charge.fitted?.job
+    claimed => claimed.part == @id.part and claimed.fitted_in == @fitted?.job
   )
-  if is_claimed or job.recovered.has(charge.id.part) { charge.fitted = none }
-  if job.repair_of(charge.id.part) is some(repair) {
-    charge.last_worked_in = position
-    if repair.redoes == charge.id.job {
-      charge.covered_until = max(charge.covered_until, promised_until(terms, job, repair))
+  if is_claimed or job.recovered.has(@id.part) { @fitted = none }
+  if job.repair_of(@id.part) is some(repair) {
+    @last_worked_in = position
+    if repair.redoes == @id.job {
+      @covered_until = max(@covered_until, promised_until(terms, job, repair))
     }
 
     if repair.fitted is some(new_part) {
-      charge.fitted = if owns_free_part { fitted_in(job, new_part) } else { none }
+      @fitted = if owns_free_part { fitted_in(job, new_part) } else { none }
     }
   }
-
-  charge
 }
 
 fn fitted_in(job: Job, new_part: NewPart) -> FittedPart {

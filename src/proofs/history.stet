@@ -14,6 +14,23 @@ spec data Step {
 spec fn Step.jobs(self) -> [Job] { @before.jobs + [@job] }
 spec fn Step.charges(self) -> [Charge] { @carried + @added }
 
+// Returns the charge as a later job leaves it.
+fn Charge.after(take self, terms: Terms, job: Job, position: Int, owns_free_part: Bool) -> Charge {
+  claim succeeds or job.repairs.any(repair => last_day_promised(terms, job, repair) is none)
+  claim if succeeds {
+    result.id == (old self).id and (old self).covered_until <= result.covered_until
+  }
+
+  claim if succeeds {
+    result.covered_until == (old self).covered_until
+      or promises(terms, job, (old self).id, result.covered_until)
+  }
+
+  var charge = self
+  charge.follow(terms, job, position, owns_free_part)
+  charge
+}
+
 spec fn Step.is_as_computed(self) -> Bool {
   position = @before.jobs.size
   sales = @job.repairs.filter(repair => repair.redoes is none)
@@ -113,6 +130,12 @@ proof fn keeps_order(step: Step) {
   claim are_in_order(step.charges())
 }
 
+proof fn keeps_credited(step: Step) {
+  require step.is_as_computed(), has_sound_records(step.terms, step.before.jobs, step.job)
+  claim every charge in step.carried { charge.is_credited == was_credited(step.jobs(), charge.id) }
+  claim every charge in step.added { charge.is_credited == was_credited(step.jobs(), charge.id) }
+}
+
 proof fn keeps_last_work(step: Step) {
   require step.is_as_computed()
   claim know_last_work(step.charges(), step.jobs())
@@ -187,6 +210,15 @@ proof fn drops_no_promise(step: Step) {
   require step.is_as_computed(), are_all_kept(step.before.charges, step.terms, step.before.jobs)
   require step.redoes_earlier_charges()
   claim are_all_kept(step.charges(), step.terms, step.jobs())
+
+  prove are_all_kept(step.carried, step.terms, step.before.jobs)
+  prove every repair in step.job.repairs {
+    if repair.redoes is none { is_kept(step.added, step.terms, step.job, repair) }
+  }
+
+  prove every repair in step.job.repairs {
+    if repair.redoes is not none { is_kept(step.carried, step.terms, step.job, repair) }
+  }
 }
 
 proof fn adds_no_promise(step: Step) {
