@@ -1,10 +1,11 @@
 # Notes
 
 ## Open questions
-- Does a reported defect still count once damage has replaced it as the part's open fault? For now
-  it doesn't, since the damage brings its own job and date. That only matters while warranty work is
-  waiting on the part: a defect is then still a defect, and can earn a credit for a repair that was
-  sold before the damage was reported.
+- Should a credit give back money that a discount took off? The ticket for discounts settles later
+  visits as if there had been none, but rule 2 credits just what was paid. A port that's billed
+  65.00, with 65.00 off, would earn a refund of 65.00 that the customer never paid. For now rule 2
+  wins, but only where a job's credits would come to more than was paid for that whole job. So
+  that port is credited 0.00, and the voucher isn't given back.
 
 ## Rules that must always hold
 1. A customer never pays twice for the same covered fault.
@@ -25,8 +26,19 @@
    job or since.
 10. No supplier is asked to pay for a part with open damage.
 11. An open fault is on every statement until it's repaired or cleared.
+12. The discount given is never more than was offered, or than the visit's repairs are billed.
+13. A discount changes no supplier claim and no warranty.
 
 ## Other rules
+Discounts
+- A discount belongs to its job, and to no one repair. So a repair's `paid_cents` is what its line
+  was billed, and the job was paid the sum of those, less its `discount_cents`.
+- A discounted job's repair is credited for what it was billed, or for what's left of the job's
+  payment if that's less. Credits draw on that payment in the order that they're listed, and a past
+  credit for any other amount is refused.
+- A credit that's cut, even to 0.00, still ends the repair's warranty and frees its part.
+- A job that's entered by hand with a discount above its repairs' total was paid nothing.
+
 First visits
 - A visit with `is_first` is judged as a return with no history. It's refused if the device already
   has a job, or if a finding is `workmanship`.
@@ -44,7 +56,8 @@ Open faults
 Open damage
 - A defect in the part is taken as damage in every rule, and is recorded as damage if it's left
   unrepaired. But if warranty work is waiting on the part, it's still a defect, and is free.
-  Workmanship is judged as on any other part.
+  Either way, it never shows an earlier repair to have been mistaken. Workmanship is judged as on
+  any other part.
 - Damage on the part, found or so taken, is `old_damage`, and is billed in full.
 - With no finding on the part, it cancels the part's credit just where reporting it again would.
 - The part is never claimed, and is scrapped if it's replaced. Its supplier's warranty is shown as
