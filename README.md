@@ -180,8 +180,7 @@ one day count in the order that they're listed.
 
 **What the shop can count on,** from the job that leaves a fault unrepaired until one repairs or
 clears it (src/guarantees.stet):
-- Finding a defect in that part earns no credit for a repair that was sold in that job or since. The
-  exception is a part that a later job left damaged, while warranty work is waiting on it.
+- Finding a defect in that part earns no credit for a repair that was sold in that job or since.
 - The part isn't returned or restocked, and if the fault is damage, no supplier is asked to pay.
 - Every settlement lists the part among its open faults, and damage stays listed as damage.
 

@@ -564,3 +564,25 @@ test "a suspended warranty still covers another part that the shop broke" {
   expect lines(shop.quote(shop.visit("2027-02-01", [replaced(:port, :workmanship)])))
     == ["port shop_caused 0"]
 }
+
+// The shop breaks the battery, and it's found damaged before that's put right.
+fn Shop.owe_damaged_battery(edit self) {
+  _ = @report("2027-01-10", :battery, :workmanship)
+  _ = @report("2027-01-15", :battery, :damage)
+}
+
+test "a defect in a part with open damage shows no mistake, even while waiting work keeps it free" {
+  var shop = each(Shop.after_declined_battery(), Shop.after_first([replaced(:port, :defect)]))
+  shop.owe_damaged_battery()
+  last = shop.settle(shop.visit_with_bad_battery("2027-01-25"))
+  expect last.verdicts == [:warranty] and lines(last) == ["battery postponed 0"]
+  expect credits(last).is_empty() and last.bill.due_cents == 0
+  expect cover(last, :port) == date("2027-04-04") and shares(last) == [8000, 0, 0, 8000]
+}
+
+test "once the damage is cleared, a defect that's free can show a mistake again" {
+  var shop = Shop.after_first([replaced(:port, :defect)])
+  shop.owe_damaged_battery()
+  last = shop.quote(Visit { ..shop.visit_with_bad_battery("2027-01-25"), cleared: ["battery"] })
+  expect lines(last) == ["battery postponed 0"] and credits(last) == ["J1 port 6500"]
+}

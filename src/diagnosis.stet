@@ -107,8 +107,9 @@ fn was_missed(
 // Whether the shop should have found the fault when it sold the repair, and hadn't.
 fn was_findable(history: History, visit: Visit, finding: Finding, charge: Charge) -> Bool {
   match visit.cause_of(history, finding) {
+    // Waiting warranty work keeps a damaged part's defect free, but doesn't make it a missed one.
     :defect => not (visit.earlier_report(history, finding.part) is some(report)
-      and report.reported_in <= charge.sold_in)
+      and (report.cause == :damage or report.reported_in <= charge.sold_in))
     :workmanship => history.cover(finding.part, charge.sold_on) is not none
     :damage => false
   }

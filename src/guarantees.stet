@@ -351,16 +351,8 @@ pub spec fn is_left_since(jobs: [Job], position: Int, fault: Fault) -> Bool {
   }
 }
 
-// Whether a job after that position left damage to the part unrepaired.
-pub spec fn is_damaged_after(jobs: [Job], position: Int, part: Text) -> Bool {
-  any at, job in jobs {
-    at > position and job.unrepaired.has(Fault { part, cause: :damage })
-  }
-}
-
 // Finding a defect in a part that the shop reported earns no credit for a repair that was sold in
-// that job or since: the visit would have had each such credit without that finding. The exception
-// is a part whose report has given way to later damage, while warranty work is waiting on it.
+// that job or since: the visit would have had each such credit without that finding.
 pub proof fn credits_nothing_for_reported_defect(
   terms: Terms,
   past: [Job],
@@ -373,7 +365,6 @@ pub proof fn credits_nothing_for_reported_defect(
   spec jobs = jobs_on(past, visit.device)
 
   require is_left_since(jobs, position, fault), not visit.cleared.has(fault.part)
-  require not (is_damaged_after(jobs, position, fault.part) and is_postponed(jobs, fault.part))
   require defect.part == fault.part, defect.cause == :defect
   require without == Visit { ..visit, findings: visit.findings.filter(other => other != defect) }
 

@@ -240,6 +240,7 @@ fn Books.overlooked(self, sale: Sale, fault: Fault, step: Step) -> Bool {
   if @has_open_damage(sale.part) and @cancels(again, sale, step) { return false }
   if fault.cause == :damage or (@touched_in.get(fault.part) else -1) >= sale.job { return false }
   if fault.cause == :workmanship and not @was_covered_at(sale, fault.part) { return false }
+  if fault.cause == :defect and @has_open_damage(fault.part) { return false }
   if fault.cause == :defect and (@open.get(fault.part)?.job else @job) <= sale.job { return false }
 
   @brings_back(fault.part, sale, step)

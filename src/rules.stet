@@ -93,6 +93,7 @@ pub spec fn shows_mistake(
     }
     and not (has_open_damage(jobs, visit, repair.part)
       and brings_back(terms, visit, repair, repair.part))
+    and not (finding.cause == :defect and has_open_damage(jobs, visit, finding.part))
     and not was_repaired_from(jobs, finding.part, sold_in)
     // By the line above, a repair that covered the faulty part is from an earlier job.
     and ((cause == :defect and not was_reported_by(jobs, visit, finding.part, sold_in))

@@ -365,8 +365,7 @@ proof fn stays_open(jobs: [Job], position: Int, fault: Fault) {
   require list_each_part_once(jobs), is_left_since(jobs, position, fault)
   claim open_fault(jobs, fault.part) is some(open)
     and (open.cause == :damage or fault.cause != :damage)
-    and (open.at <= position
-      or (open.cause == :damage and is_damaged_after(jobs, position, fault.part)))
+    and (open.at <= position or open.cause == :damage)
 
   if position < jobs.size - 1 { stays_open(jobs[..jobs.size - 1], position, fault) }
 }
@@ -384,7 +383,7 @@ proof fn owes_credits_elsewhere(
   require without == Visit { ..visit, findings: visit.findings.filter(other => other != defect) }
   require defect.cause == :defect
   require rules.open_before(jobs, visit, defect.part) is some(open)
-    and (open.at <= position or rules.cause_taken(jobs, visit, defect) == :damage)
+    and (open.at <= position or open.cause == :damage)
   require rules.credits_only_mistakes(terms, jobs, visit, credits)
   require rules.credits_every_mistake(terms, jobs, without, otherwise)
   claim every credit in credits {
