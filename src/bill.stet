@@ -20,6 +20,8 @@ pub data Bill {
   credits: List<Credit>,
   billed_cents: Cents,
   credited_cents: Cents,
+  // The discount given, which may be less than was offered.
+  discount_cents: Cents,
   // Negative for a refund.
   due_cents: Int,
 }
@@ -72,7 +74,9 @@ pub fn revise_bill(terms: Terms, history: History, visit: Visit, mistakes: [Char
   proof bounds_lines(terms, history, visit, lines)
   billed_cents = add_up(lines, line => line.billed_cents)
   credited_cents = add_up(credits, credit => credit.cents)
-  Bill { lines, credits, billed_cents, credited_cents, due_cents: billed_cents - credited_cents }
+  discount_cents = min(visit.discount_cents, billed_cents)
+  due_cents = billed_cents - discount_cents - credited_cents
+  Bill { lines, credits, billed_cents, credited_cents, discount_cents, due_cents }
 }
 
 fn credits_for(terms: Terms, history: History, visit: Visit, mistakes: [Charge]) -> List<Credit> {

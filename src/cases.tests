@@ -586,3 +586,56 @@ test "once the damage is cleared, a defect that's free can show a mistake again"
   last = shop.quote(Visit { ..shop.visit_with_bad_battery("2027-01-25"), cleared: ["battery"] })
   expect lines(last) == ["battery postponed 0"] and credits(last) == ["J1 port 6500"]
 }
+
+fn with_discount(visit: Visit, discount_cents: Cents) -> Visit { Visit { ..visit, discount_cents } }
+
+fn Shop.settle_first(edit self, findings: [Finding], discount_cents: Cents) -> Settlement {
+  @settle(with_discount(@first_visit(findings), discount_cents))
+}
+
+test "a discount comes off what's due and not off a line, and the shop bears it" {
+  var shop = Shop.new()
+  first = shop.settle_first([replaced(:port, :defect)], discount_cents: 1000)
+  expect lines(first) == ["port not_covered 6500"] and first.bill.billed_cents == 6500
+  expect first.bill.discount_cents == 1000 and first.bill.due_cents == 5500
+  expect shares(first) == [6500, 5500, 0, 1000] and cover(first, :port) == date("2027-04-04")
+}
+
+test "a discount beyond the bill is lost, and the repair keeps its warranty" {
+  var shop = Shop.new()
+  offered = each(6500, 6501, 10000, Int.max_value())
+  first = shop.settle_first([replaced(:port, :defect)], discount_cents: offered)
+  expect first.bill.discount_cents == 6500 and first.record.discount_cents == 6500
+  expect first.bill.due_cents == 0 and shares(first) == [6500, 0, 0, 6500]
+
+  findings = [replaced(:port, :defect), replaced(:screen, :damage)]
+  last = shop.settle(shop.visit("2027-01-25", findings))
+  expect lines(last) == ["port covered 0", "screen damage 12000"]
+  expect cover(last, :port) == date("2027-04-04") and last.split.supplier_cents == 2000
+  expect last.bill.discount_cents == 0 and last.bill.due_cents == 12000
+}
+
+test "a discount adds to a refund, but only if a repair is billed" {
+  shop = Shop.after_first([replaced(:battery, :defect)])
+  last = shop.quote(with_discount(shop.visit("2027-01-25", [replaced(:port, :defect)]), 1000))
+  expect credits(last) == ["J1 battery 8000"] and last.bill.due_cents == -2500
+  expect shares(last) == [14500, 5500, 0, 9000]
+
+  unfixed = shop.quote(with_discount(shop.visit("2027-01-25", [declined(:port, :defect)]), 1000))
+  expect unfixed.bill.discount_cents == 0 and unfixed.bill.due_cents == -8000
+}
+
+test "warranty work leaves nothing to discount" {
+  shop = Shop.after_first([replaced(:port, :defect)])
+  last = shop.quote(with_discount(shop.visit("2027-01-25", [replaced(:port, :defect)]), 1000))
+  expect last.bill.discount_cents == 0 and last.bill.due_cents == 0
+  expect shares(last) == [6500, 0, 2000, 4500] and last == shop.quote_bad_port("2027-01-25")
+}
+
+test "what a supplier pays isn't discounted too" {
+  shop = Shop.after_first([replaced(:port, :defect)])
+  last = shop.quote(with_discount(shop.visit("2027-06-01", [replaced(:port, :defect)]), 5000))
+  expect lines(last) == ["port not_covered 4500"]
+  expect last.bill.discount_cents == 4500 and last.bill.due_cents == 0
+  expect shares(last) == [6500, 0, 2000, 4500] and cover(last, :port) == date("2027-08-30")
+}

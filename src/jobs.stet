@@ -9,6 +9,8 @@ pub data Job {
   device: Name,
   date: Date,
   repairs: List<Repair>,
+  // The discount that was given, off all of the repairs together.
+  discount_cents: Cents = 0,
   // Parts whose faults were found to be warranty work, and weren't repaired that day.
   postponed: List<Text> = [],
   // The other faults that were found, and weren't repaired that day.
@@ -30,7 +32,7 @@ pub data Repair {
   part: Text,
   // What the repair was sold to cure.
   symptoms: List<Text>,
-  // Part and labor together.
+  // Part and labor together, before the job's discount.
   paid_cents: Cents,
   // None if the work was labor only.
   fitted: NewPart? = none,

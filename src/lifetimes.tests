@@ -50,6 +50,7 @@ data Step {
   cleared: Part?,
   needed: Part?,
   is_removable: Bool,
+  discount: u16?,
   // How far from the end of the past jobs its job is listed.
   listed_back: u8,
 }
@@ -95,6 +96,7 @@ data Expected {
   credits: List<(Text, Text, Int)> = [],
   fates: List<(Text, Text, Fate, Int)> = [],
   claims: List<(Text, Int)> = [],
+  discount: Int = 0,
   value: Int = 0,
 }
 
@@ -356,6 +358,7 @@ fn Books.settle(edit self, step: Step) -> Expected {
   before = copy self
   faults = before.faults_taken(step)
   for fault in faults { @mend(before, step, fault, edit expected) }
+  expected.discount = min(Int(step.discount else 0), expected.billed.sum())
   for sale in before.sales {
     if faults.any(fault => before.overlooked(sale, fault, step)) {
       @give_back(before, sale, step, edit expected)
@@ -408,6 +411,7 @@ fn Books.visit_for(self, step: Step) -> Visit {
     cleared: @open.keys().filter(part => step.cleared == part).map(part => Text(part.name)),
     needed: repaired.filter(part => step.needed == part).map(part => Text(part.name)),
     removable: repaired.filter(_ => step.is_removable).map(part => Text(part.name)),
+    discount_cents: step.discount else 0,
   }
 }
 
@@ -423,11 +427,13 @@ fn Books.expect_agreement(self, expected: Expected, actual: Settlement) {
     ("{each.supplier} {each.fitted_in} {each.part} {each.ground.name}", Int(each.cents))
   }) == expected.claims
 
-  expect actual.bill.due_cents == expected.billed.sum() - expected.credits.sum(each => each.2)
+  paid = expected.billed.sum() - expected.discount
+  expect actual.bill.discount_cents == expected.discount
+  expect actual.bill.due_cents == paid - expected.credits.sum(each => each.2)
 
   split = actual.split
   expect split.value_cents == expected.value
-  expect split.customer_cents == expected.billed.sum()
+  expect split.customer_cents == paid
   expect split.supplier_cents == expected.claims.sum(each => each.1)
   expect split.customer_cents + split.supplier_cents + split.shop_cents == expected.value
 

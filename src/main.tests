@@ -112,6 +112,34 @@ test "a settled visit is added to the jobs, and can't be settled again" with sce
   })
 }
 
+fn offer_discount(cents: Str) {
+  edit_file("visit", `"removable"`, "\"discount_cents\": {cents}, \"removable\"")
+}
+
+test "the discount given is printed in JSON, and saved after jobs that have none" with scenarios {
+  (offered, given, due) = each(("1500", 1500, 12000), ("25000", 20000, -6500))
+  with_examples(() => {
+    offer_discount(offered)
+    printed = json.parse(run_command("settle --json terms jobs visit").stdout)
+    expect printed.at("bill").at("billed_cents").decode<Int>() == 20000
+    expect printed.at("bill").at("discount_cents").decode<Int>() == given
+    expect printed.at("bill").at("due_cents").decode<Int>() == due
+    expect printed.at("record").at("discount_cents").decode<Int>() == given
+    expect saved_jobs().map(job => Int(job.discount_cents)) == [0, given]
+  })
+}
+
+test "a negative or fractional discount exits with 2, and nothing is saved" with scenarios {
+  command = each("quote", "settle")
+  (offered, problem) = each(("-1", "can't be negative"), ("10.5", "must be a whole number"))
+  with_examples(() => {
+    offer_discount(offered)
+    expect run_command("{command} terms jobs visit")
+      == refused(2, "visit: \"discount_cents\": {problem}")
+    expect read_file("jobs") == example_jobs.utf8_lossy()
+  })
+}
+
 test "a first visit can be settled into an empty list of jobs, once" with scenarios {
   with_examples(() => {
     write_file("jobs", "[]")

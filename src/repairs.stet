@@ -231,6 +231,7 @@ fn record_of(
     device: visit.device,
     date: visit.date,
     repairs,
+    discount_cents: bill.discount_cents,
     postponed,
     unrepaired: visit.findings
       .filter(finding => finding.fix is none and not postponed.has(finding.part))

@@ -218,6 +218,7 @@ pub spec fn records_bill(record: Job, visit: Visit, bill: Bill) -> Bool {
     and record.cleared == visit.cleared
     and record.needed == visit.needed
     and record.credits == bill.credits
+    and record.discount_cents == bill.discount_cents
     and record.postponed
       == bill.lines
         .filter(line => line.verdict == :warranty and not line.is_repaired)
@@ -331,7 +332,8 @@ pub spec fn has_right_totals(visit: Visit, bill: Bill) -> Bool {
   bill.lines.sum(line => line.price_cents) == visit.findings.sum(finding => normal_price(finding))
     and bill.billed_cents == bill.lines.sum(line => line.billed_cents)
     and bill.credited_cents == bill.credits.sum(credit => credit.cents)
-    and bill.due_cents == bill.billed_cents - bill.credited_cents
+    and bill.discount_cents == min(visit.discount_cents, bill.billed_cents)
+    and bill.due_cents == bill.billed_cents - bill.credited_cents - bill.discount_cents
 }
 
 // Rule 4. The three shares make up the job's value, and two are what the bill and the claims say.

@@ -21,7 +21,7 @@ pub fn Split.of(bill: Bill, claims: [SupplierClaim]) -> Split {
   price_cents = add_up(bill.lines, line => line.price_cents)
   supplier_cents = add_up(claims, claimed => claimed.cents)
   value_cents = plus(price_cents, bill.credited_cents)
-  waived_cents = price_cents - bill.billed_cents
+  waived_cents = price_cents - bill.billed_cents + bill.discount_cents
   Split {
     value_cents,
     customer_cents: bill.credited_cents + bill.due_cents,

@@ -27,6 +27,8 @@ pub data Visit {
   needed: List<Text> = [],
   // Fitted parts that can come out unharmed, with the customer's old one at hand to go back in.
   removable: List<Text> = [],
+  // What's offered off the whole bill. Any more than this visit's repairs are billed is lost.
+  discount_cents: Cents = 0,
 }
 
 pub data Finding {

@@ -33,6 +33,7 @@
     ],
     "billed_cents": 20000,
     "credited_cents": 6500,
+    "discount_cents": 0,
     "due_cents": 13500
   },
   "parts": [
@@ -119,6 +120,7 @@
         "is_needed": true
       }
     ],
+    "discount_cents": 0,
     "postponed": [],
     "unrepaired": [],
     "cleared": [],
