@@ -116,6 +116,35 @@ fn offer_discount(cents: Str) {
   edit_file("visit", `"removable"`, "\"discount_cents\": {cents}, \"removable\"")
 }
 
+test "a discount is printed after the credits, under what's billed" with scenarios {
+  with_examples(() => {
+    offer_discount("1500")
+    printed = run_command("settle terms jobs visit").stdout
+    expect printed.contains("""
+      BILL                                       price  billed
+      battery   missed by an earlier diagnosis   80.00   80.00
+      screen    new damage                      120.00  120.00
+      port      credit: not needed in job J1            -65.00
+      Discount                                          -15.00
+      Due                                               120.00
+      """)
+    expect printed.contains("""
+      JOB'S VALUE  265.00
+      customer     185.00
+      suppliers     12.00
+      shop          68.00
+      """)
+  })
+}
+
+test "a discount of 0 leaves the statement as it is" with scenarios {
+  with_examples(() => {
+    offer_discount("0")
+    expect run_command("settle terms jobs visit")
+      == CommandResult { stdout: example_statement.utf8_lossy() }
+  })
+}
+
 test "the discount given is printed in JSON, and saved after jobs that have none" with scenarios {
   (offered, given, due) = each(("1500", 1500, 12000), ("25000", 20000, -6500))
   with_examples(() => {

@@ -44,6 +44,10 @@ fn bill_section(bill: Bill) -> Text {
     rows.push([credit.charge.part, reason, "", amount(-credit.cents)])
   }
 
+  if bill.discount_cents > 0 {
+    rows.push(["Discount", "", "", amount(-bill.discount_cents)])
+  }
+
   rows.push([
     if bill.due_cents < 0 { "Refund" } else { "Due" },
     "",

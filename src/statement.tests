@@ -26,6 +26,22 @@ test "a credit that's more than the bill is a refund" {
   expect lines.has("battery credit: not needed in job J1 -80.00") and lines.has("Refund 80.00")
 }
 
+test "the discount given is just above what's due or refunded" {
+  (cause, offered, rows) = each(
+    (Cause.damage, 1000, "Discount -10.00\nDue 55.00"),
+    (:damage, 10000, "Discount -65.00\nDue 0.00"),
+    (:defect, 1000, "Discount -10.00\nRefund 25.00"),
+  )
+  visit = Visit { ..comeback("J2", 21, [found("port", cause, 6500)]), discount_cents: offered }
+  expect lines_for(visit).join("\n").contains(rows)
+}
+
+test "a discount has no row if none is given" {
+  visit = comeback("J2", 21, [found("battery", :defect, 8000)])
+  expect lines_for(Visit { ..visit, discount_cents: 1000 }) == lines_for(visit)
+  expect not lines_for(visit).any(line => line.starts_with("Discount"))
+}
+
 test "a line that's billed below its price says why" {
   expect lines_for(comeback("J2", 200, [found("battery", :defect, 8000)]))
     .has("battery not under warranty; less the supplier's credit 80.00 55.00")
