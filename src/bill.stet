@@ -4,7 +4,7 @@ part proofs/bill
 import ./diagnosis {
   Reason, Verdict, classify, credits_every_mistake, credits_only_mistakes, mistaken_charges,
 }
-import ./facts { was_paid }
+import ./facts { are_what_was_paid, is_what_was_paid }
 import ./history { Charge, History }
 import ./jobs { Credit }
 import ./money { Cents, add_up }
@@ -52,6 +52,7 @@ pub fn revise_bill(terms: Terms, history: History, visit: Visit, mistakes: [Char
   }
 
   claim if succeeds { rules.credits_once(history.jobs, result.credits) }
+  claim if succeeds { are_what_was_paid(history.jobs, result.credits) }
   claim if succeeds {
     rules.credits_every_mistake(terms, history.jobs, visit, result.credits)
   }
@@ -87,10 +88,12 @@ fn credits_for(terms: Terms, history: History, visit: Visit, mistakes: [Charge])
   }
 
   claim rules.credits_once(history.jobs, result)
+  claim are_what_was_paid(history.jobs, result)
   claim rules.credits_every_mistake(terms, history.jobs, visit, result)
   claim rules.credits_only_mistakes(terms, history.jobs, visit, result)
 
-  credits = mistakes.map(charge => Credit { charge: charge.id, cents: charge.paid_cents })
+  var credits = List<Credit>()
+  for charge in mistakes { credits.push(history.credit_for(charge, credits)) }
   proof bounds_credits(terms, history, visit, credits)
   proof credits_every_mistake(terms, history, visit, credits)
   proof credits_only_mistakes(terms, history, visit, credits)

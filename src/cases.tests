@@ -639,3 +639,59 @@ test "what a supplier pays isn't discounted too" {
   expect last.bill.discount_cents == 4500 and last.bill.due_cents == 0
   expect shares(last) == [6500, 0, 2000, 4500] and cover(last, :port) == date("2027-08-30")
 }
+
+test "a discount is never paid out as a refund" {
+  (offered, paid) = each((0, 6500), (1000, 5500), (10000, 0))
+  var shop = Shop.new()
+  _ = shop.settle_first([replaced(:port, :defect)], discount_cents: offered)
+  visit = shop.visit("2027-01-25", [declined(:battery, :defect)])
+  last = shop.settle(Visit { ..visit, removable: ["port"] })
+  expect credits(last) == ["J1 port {paid}"] and last.bill.due_cents == -paid
+  expect fates(last) == ["J1 port returned"] and shares(last) == [paid, 0, 1200, paid - 1200]
+  expect shop.port_cover("2027-01-26") is none
+}
+
+test "a later visit is settled as if there had been no discount, while enough was paid" {
+  findings = [replaced(:port, :defect), replaced(:screen, each(:defect, :damage))]
+  var shop = Shop.new()
+  _ = shop.settle_first(findings, discount_cents: each(1000, 12000))
+  visit = shop.offer_to_remove(:port)
+  last = shop.quote(visit)
+  expect credits(last) == ["J1 port 6500"] and last == Shop.after_first(findings).quote(visit)
+}
+
+test "two credits on one bill share what was paid for their job" {
+  (offered, port, chip) = each((1000, 6500, 14000), (15000, 6500, 0), (16000, 5500, 0))
+  findings = [replaced(:port, :defect), replaced(:power_chip, :defect)]
+  var shop = Shop.new()
+  _ = shop.settle_first(findings, discount_cents: offered)
+  last = shop.settle(shop.visit_with_bad_battery("2027-01-25"))
+  expect credits(last) == ["J1 port {port}", "J1 power_chip {chip}"]
+  expect shop.port_cover("2027-01-26") is none
+}
+
+test "a second visit's credit gets what the first left of the job's payment" {
+  var shop = Shop.after("2027-01-04", sold(:port))
+  shop.jobs[0].repairs.push(Repair { ..sold(:screen), symptoms: ["no_picture"] })
+  shop.jobs[0].discount_cents = 1000
+  expect credits(shop.settle(shop.visit_with_bad_battery("2027-01-25"))) == ["J1 port 6500"]
+
+  last = shop.settle(shop.visit_with_no_picture("2027-02-01", replaced(:power_chip, :defect)))
+  expect credits(last) == ["J1 screen 11000"]
+}
+
+test "a past credit for a discounted job has to be for what was paid" {
+  var shop = Shop.new()
+  _ = shop.settle_first([replaced(:port, :defect)], discount_cents: 1000)
+  _ = shop.settle(shop.visit_with_bad_battery("2027-01-25"))
+  shop.jobs[1].credits[0].cents = each(5499, 5501, 6500)
+  expect shop.quote_bad_port("2027-02-01") fails :wrong_credit("J2", _)
+}
+
+test "a job that's entered by hand may have any discount, on repairs of any size" {
+  (other_cents, paid) = each((0, 0), (Int.max_value() - 500, 6000), (Int.max_value(), 6500))
+  var shop = Shop.after("2027-01-04", sold(:port))
+  shop.jobs[0].repairs.push(Repair { ..sold(:screen), symptoms: [], paid_cents: other_cents })
+  shop.jobs[0].discount_cents = Int.max_value()
+  expect credits(shop.quote(shop.visit_with_bad_battery("2027-01-25"))) == ["J1 port {paid}"]
+}

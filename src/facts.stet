@@ -2,7 +2,7 @@
 // themselves, oldest first, and never the `History` that the code works out from them.
 import time { Date }
 import ./history { FittedPart }
-import ./jobs { Cause, ChargeId, Job, Repair, WarrantyEnd }
+import ./jobs { Cause, ChargeId, Credit, Job, Repair, WarrantyEnd }
 import ./terms { Terms }
 
 // The sort is stable, so the jobs of one day stay as they're listed.
@@ -41,11 +41,43 @@ pub spec fn last_day_written(ends: [WarrantyEnd], job: Job, repair: Repair) -> D
   if others is some(day) and end.covered_until <= day { day } else { end.covered_until }
 }
 
-pub spec fn was_paid(jobs: [Job], charge: ChargeId, cents: Int) -> Bool {
+pub spec fn was_billed(jobs: [Job], charge: ChargeId, cents: Int) -> Bool {
   any job in jobs {
     job.id == charge.job
       and any repair in job.repairs { repair.part == charge.part and repair.paid_cents == cents }
   }
+}
+
+// What the customer paid for all of a job's repairs.
+pub spec fn payment_for(job: Job) -> Int {
+  max(job.repairs.sum(repair => repair.paid_cents) - job.discount_cents, 0)
+}
+
+pub spec fn given_back(credits: [Credit], job: Job) -> Int {
+  credits.sum(credit => if credit.charge.job == job.id { credit.cents } else { 0 })
+}
+
+// What the customer is out of pocket for a repair, once the credits `before` have followed the
+// jobs' own. A discount comes off no one repair, so it only shows when the job's payment runs out.
+pub spec fn paid_for(jobs: [Job], before: [Credit], job: Job, repair: Repair) -> Int {
+  if job.discount_cents == 0 { return repair.paid_cents }
+
+  credited = jobs.sum(other => given_back(other.credits, job)) + given_back(before, job)
+  min(repair.paid_cents, max(payment_for(job) - credited, 0))
+}
+
+pub spec fn is_what_was_paid(jobs: [Job], before: [Credit], credit: Credit) -> Bool {
+  opaque
+  any job in jobs {
+    job.id == credit.charge.job and any repair in job.repairs {
+      repair.part == credit.charge.part and credit.cents == paid_for(jobs, before, job, repair)
+    }
+  }
+}
+
+pub spec fn are_what_was_paid(jobs: [Job], credits: [Credit]) -> Bool {
+  opaque
+  every at, credit in credits { is_what_was_paid(jobs, credits[..at], credit) }
 }
 
 pub spec fn was_credited(jobs: [Job], charge: ChargeId) -> Bool {

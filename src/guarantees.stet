@@ -6,7 +6,7 @@ import time { Date, days_between }
 import ./bill { Bill }
 import ./facts {
   as_fixed, charge_behind, ends_in, is_covered, is_postponed, is_untouched_from, jobs_on,
-  last_day_promised, last_day_written, listed_on, open_fault, was_credited,
+  last_day_promised, last_day_written, listed_on, open_fault, payment_for, was_credited,
 }
 import ./jobs { ChargeId, Credit, Fault, Job, Repair, WarrantyEnd }
 import ./repairs { reopen }
@@ -58,8 +58,8 @@ pub spec fn is_same_symptom_again(
     and parts.has(finding.part)
 }
 
-// Over both visits, the customer pays for just the right repair, whatever other devices the shop
-// has seen.
+// Over both visits, the customer pays for just the right repair, less the return's discount,
+// whatever other devices the shop has seen.
 pub proof fn pays_once_for_a_symptom(
   terms: Terms,
   past: [Job],
@@ -72,7 +72,8 @@ pub proof fn pays_once_for_a_symptom(
   require past.filter(each => each.device == visit.device) == [job]
   require is_same_symptom_again(terms, job, repair, visit, finding, symptom)
   claim if reopen(terms, past, visit) returns settlement {
-    repair.paid_cents + settlement.bill.due_cents == (finding.fix?.price_cents else 0)
+    max(repair.paid_cents - job.discount_cents, 0) + settlement.bill.due_cents
+      == max((finding.fix?.price_cents else 0) - visit.discount_cents, 0)
   }
 
   if reopen(terms, past, visit) returns settlement {
@@ -116,8 +117,8 @@ pub spec fn is_bad_fitting(
     }
 }
 
-// The customer gets back all that the second repair cost, and pays nothing to have the first
-// redone.
+// The customer gets back all that they paid for the second repair, and pays nothing to have the
+// first redone.
 pub proof fn pays_nothing_for_bad_fitting(
   terms: Terms,
   past: [Job],
@@ -131,7 +132,7 @@ pub proof fn pays_nothing_for_bad_fitting(
   require is_bad_fitting(terms, jobs, fitting, sale, visit, finding)
 
   claim if reopen(terms, past, visit) returns settlement {
-    settlement.bill.due_cents == -sale.paid_cents
+    settlement.bill.due_cents == -max(sale.paid_cents - jobs[1].discount_cents, 0)
   }
 
   if reopen(terms, past, visit) returns settlement {
@@ -161,6 +162,15 @@ pub spec fn differ_by(intact: Visit, damaged: Visit, damage: Finding) -> Bool {
     and intact == Visit { ..damaged, findings: damaged.findings.filter(other => other != damage) }
 }
 
+// Whether the same repair is among the credits. It's for the same amount too, unless its job had a
+// discount, since that job's credits then share what was paid.
+pub spec fn has_like(jobs: [Job], credits: [Credit], credit: Credit) -> Bool {
+  is_discounted = jobs.any(job => job.id == credit.charge.job and job.discount_cents > 0)
+  any other in credits {
+    other.charge == credit.charge and (other.cents == credit.cents or is_discounted)
+  }
+}
+
 // A customer who has damaged such a part gets every credit that they would have got otherwise.
 pub proof fn loses_no_credit_to_damage(
   terms: Terms,
@@ -175,7 +185,7 @@ pub proof fn loses_no_credit_to_damage(
 
   claim if reopen(terms, past, intact) returns otherwise
       and reopen(terms, past, damaged) returns settlement {
-    every credit in otherwise.bill.credits { settlement.bill.credits.has(credit) }
+    every credit in otherwise.bill.credits { has_like(jobs, settlement.bill.credits, credit) }
   }
 
   if reopen(terms, past, intact) returns otherwise
@@ -371,7 +381,7 @@ pub proof fn credits_nothing_for_reported_defect(
   claim if reopen(terms, past, visit) returns settlement
       and reopen(terms, past, without) returns otherwise {
     every credit in settlement.bill.credits {
-      otherwise.bill.credits.has(credit) or is_for_job_before(jobs, position, credit)
+      has_like(jobs, otherwise.bill.credits, credit) or is_for_job_before(jobs, position, credit)
     }
   }
 

@@ -5,10 +5,10 @@ import time { Date }
 import ./facts {
   charge_behind, has_any_cover, has_bought, installed, is_covered, is_latest_cover, is_postponed,
   is_warranted, jobs_on, listed_on, last_day_promised, payer_of, promises, was_claimed,
-  was_credited, was_fitted, was_needed, was_paid, was_promised, was_repaired_from,
+  was_credited, was_fitted, was_needed, was_billed, was_promised, was_repaired_from,
 }
 import ./faults { Report, are_open_after, reports_after }
-import ./jobs { ChargeId, Job, NewPart, Repair }
+import ./jobs { ChargeId, Credit, Job, NewPart, Repair }
 import ./money { Cents }
 import ./refusal { Refusal }
 import ./terms { Terms }
@@ -34,7 +34,7 @@ pub type History {
   claim @charges.size <= @jobs.sum(job => job.repairs.size)
   claim are_in_order(@charges)
   claim know_last_work(@charges, @jobs)
-  claim every charge in @charges { was_paid(@jobs, charge.id, charge.paid_cents) }
+  claim every charge in @charges { was_billed(@jobs, charge.id, charge.paid_cents) }
   claim every charge in @charges { charge.is_credited == was_credited(@jobs, charge.id) }
   claim hold_unclaimed(@charges, @jobs)
   claim hold_one_of_each(@charges)
@@ -272,6 +272,23 @@ pub fn History.cover(self, part: Str, today: Date) -> read Charge? {
   @charges.last_where(charge => charge.id.part == part and charge.is_under_warranty(today))
 }
 
+// Returns the credit for a charge, after those that are listed `before` it on the same bill. A
+// job's credits never come to more than was paid for it, so a discount isn't paid out as a refund.
+pub fn History.credit_for(self, charge: Charge, before: [Credit]) -> Credit {
+  sale = @jobs[charge.sold_in]
+  if sale.discount_cents == 0 {
+    return Credit { charge: charge.id, cents: charge.paid_cents }
+  }
+
+  paid = sale.repairs.sum(repair => i128(repair.paid_cents)) - sale.discount_cents
+  credited = @jobs.sum(job => credited_to(sale, job.credits)) + credited_to(sale, before)
+  Credit { charge: charge.id, cents: Int((paid - credited).clamp(0, charge.paid_cents)) }
+}
+
+fn credited_to(sale: Job, credits: [Credit]) -> i128 {
+  credits.sum(credit => if credit.charge.job == sale.id { i128(credit.cents) } else { 0 })
+}
+
 pub fn History.has_repaired(self, part: Str) -> Bool {
   @charges.any(charge => charge.id.part == part)
 }
@@ -400,8 +417,8 @@ fn History.check_credits(self, job: Job) {
     fail Refusal.already_credited(job.id, id)
   }
 
-  for credit in job.credits {
-    if @standing_charge(job, credit.charge).paid_cents != credit.cents {
+  for at, credit in job.credits {
+    if credit != @credit_for(@standing_charge(job, credit.charge), job.credits[..at]) {
       fail Refusal.wrong_credit(job.id, credit.charge)
     }
   }
@@ -450,7 +467,7 @@ pub fn check_parts(terms: Terms, job: Str, parts: [Text]) {
 fn History.standing_charge(self, job: Job, id: ChargeId) -> read Charge {
   claim succeeds == stands(@jobs, id)
   claim if succeeds {
-    every cents: Int { was_paid(@jobs, id, cents) == (cents == result.paid_cents) }
+    every cents: Int { was_billed(@jobs, id, cents) == (cents == result.paid_cents) }
   }
 
   charge =

@@ -83,6 +83,8 @@ data Books {
   today: Int = 0,
   // A sale is struck out when it's credited.
   sales: List<Sale> = [],
+  // For each job, the customer's money that the shop still has.
+  till: Map<Int, Int> = Map(),
   touched_in: Map<Part, Int> = Map(),
   inside: Map<Part, Inside> = Map(),
   // Free repairs that are still to be done.
@@ -320,8 +322,10 @@ fn Books.mend(edit self, before: Books, step: Step, fault: Fault, edit expected:
 }
 
 fn Books.give_back(edit self, before: Books, sale: Sale, step: Step, edit expected: Expected) {
-  expected.credits.push(("J{sale.job}", sale.part.name, sale.paid))
-  expected.value += sale.paid
+  cents = min(sale.paid, @till[sale.job])
+  @till[sale.job] -= cents
+  expected.credits.push(("J{sale.job}", sale.part.name, cents))
+  expected.value += cents
   @sales.retain(other => (other.job, other.part) != (sale.job, sale.part))
   spare = @inside.get(sale.part) else return
   if spare.bought_in != sale.job { return }
@@ -359,6 +363,7 @@ fn Books.settle(edit self, step: Step) -> Expected {
   faults = before.faults_taken(step)
   for fault in faults { @mend(before, step, fault, edit expected) }
   expected.discount = min(Int(step.discount else 0), expected.billed.sum())
+  @till[@job] = expected.billed.sum() - expected.discount
   for sale in before.sales {
     if faults.any(fault => before.overlooked(sale, fault, step)) {
       @give_back(before, sale, step, edit expected)
@@ -383,6 +388,8 @@ fn Books.enter_by_hand(edit self, step: Step) -> Job {
   }
 
   var job = Job { id: "J{@job}", device: @device.name, date: day(@today), repairs }
+  job.discount_cents = step.discount else 0
+  @till[@job] = max(repairs.sum(repair => repair.paid_cents) - job.discount_cents, 0)
   if step.cleared is some(part) { job.cleared.push(part.name) }
   if step.noted is some((part, cause)) and repairs.all(repair => repair.part != part.name) {
     @leave_open(part, cause)
@@ -502,7 +509,7 @@ fn expect_no_harm(past: [Job]) {
   credits = past.flat_map(each => each.credits)
   expect Set.of(credits.map(credit => credit.charge)).size == credits.size
   expect credits.sum(credit => credit.cents)
-    <= past.sum(each => each.repairs.sum(repair => repair.paid_cents))
+    <= past.sum(each => max(each.repairs.sum(repair => repair.paid_cents) - each.discount_cents, 0))
 
   claims = past.flat_map(each => each.supplier_claims)
   expect Set.of(claims.map(claimed => (claimed.fitted_in, claimed.part))).size == claims.size

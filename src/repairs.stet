@@ -4,7 +4,7 @@ part proofs/repairs
 import json { Json }
 import ./bill { Bill, Line, revise_bill }
 import ./diagnosis { Verdict, mistaken_charges }
-import ./facts { as_fixed, ends_in, jobs_on, listed_on }
+import ./facts { are_what_was_paid, as_fixed, ends_in, jobs_on, listed_on }
 import ./faults { OpenFault, list_open_faults }
 import ./history {
   History, finds_latest_cover, has_cover_for_promises, knows_cover, warranted_charges_stand,
@@ -68,6 +68,7 @@ pub fn reopen(terms: Terms, past: [Job], visit: Visit) -> Settlement {
 
   claim if succeeds { rules.credits_when_mistaken(result.bill) }
   claim if succeeds { rules.credits_once(past, result.bill.credits) }
+  claim if succeeds { are_what_was_paid(jobs, result.bill.credits) }
   claim if succeeds { rules.records_bill(result.record, visit, result.bill) }
   claim if succeeds {
     rules.records_repairs(terms, jobs, visit, result.record.repairs)

@@ -6,7 +6,7 @@ import ./diagnosis { Reason, Verdict }
 import ./facts {
   Installed, Reported, charge_behind, has_any_cover, has_bought, installed, is_covered,
   is_latest_cover, is_postponed, is_warranted, last_day_promised, open_fault, was_claimed,
-  was_credited, was_needed, was_paid, was_repaired_from,
+  was_credited, was_needed, was_repaired_from,
 }
 import ./faults { OpenFault }
 import ./history { FittedPart }
@@ -112,10 +112,12 @@ pub spec fn was_mistake(
   any finding in visit.findings { shows_mistake(terms, jobs, visit, sold_in, repair, finding) }
 }
 
+// Only a discount makes a credit less than was billed, and `are_what_was_paid` says by how much.
 pub spec fn gives_back(credit: Credit, job: Job, repair: Repair) -> Bool {
   credit.charge.job == job.id
     and credit.charge.part == repair.part
-    and credit.cents == repair.paid_cents
+    and credit.cents <= repair.paid_cents
+    and (credit.cents == repair.paid_cents or job.discount_cents > 0)
 }
 
 // Rule 1. A repair that was sold for a symptom that another part caused is given back.
@@ -203,10 +205,11 @@ pub spec fn credits_when_mistaken(bill: Bill) -> Bool {
   if bill.lines.any(line => line.verdict == :mistaken_diagnosis) { not bill.credits.is_empty() }
 }
 
-// Rule 2. Each credit gives back just what was paid for a repair that nothing else has credited.
+// Rule 2. Each credit gives back a repair that nothing else has credited.
 pub spec fn credits_once(jobs: [Job], credits: [Credit]) -> Bool {
   credits.all_distinct(credit => credit.charge) and every credit in credits {
-    was_paid(jobs, credit.charge, credit.cents) and not was_credited(jobs, credit.charge)
+    jobs.any(job => job.repairs.any(repair => gives_back(credit, job, repair)))
+      and not was_credited(jobs, credit.charge)
   }
 }
 

@@ -1,6 +1,7 @@
 // Which input `reopen` accepts. Like the rules, these call none of the code that they judge.
 import ./facts {
-  charge_behind, jobs_on, last_day_promised, open_fault, was_credited, was_paid, was_repaired_from,
+  are_what_was_paid, charge_behind, jobs_on, last_day_promised, open_fault, was_credited,
+  was_repaired_from,
 }
 import ./jobs { ChargeId, Job, NewPart, SupplierClaim }
 import ./terms { Terms }
@@ -98,9 +99,9 @@ pub spec fn has_valid_repairs(terms: Terms, earlier: [Job], job: Job) -> Bool {
 
 pub spec fn has_valid_credits(earlier: [Job], job: Job) -> Bool {
   opaque
-  job.credits.all_distinct(credit => credit.charge) and every credit in job.credits {
-    stands(earlier, credit.charge) and was_paid(earlier, credit.charge, credit.cents)
-  }
+  job.credits.all_distinct(credit => credit.charge)
+    and job.credits.all(credit => stands(earlier, credit.charge))
+    and are_what_was_paid(earlier, job.credits)
 }
 
 pub spec fn has_valid_claims(earlier: [Job], job: Job) -> Bool {

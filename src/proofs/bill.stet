@@ -3,7 +3,7 @@ part of bill
 
 proof fn bounds_credits(terms: Terms, history: History, visit: Visit, credits: [Credit]) {
   require credits.size <= history.charges.size
-  require every credit in credits { was_paid(history.jobs, credit.charge, credit.cents) }
+  require are_what_was_paid(history.jobs, credits)
   claim if has_modest_amounts(terms, history.jobs, visit) {
     credits.sum(credit => credit.cents) <= most_cents * most_repairs
   }

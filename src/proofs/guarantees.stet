@@ -39,8 +39,9 @@ proof fn credits_one_repair(
   require job.repairs == [repair], rules.was_mistake(terms, [job], visit, 0, repair)
   require rules.credits_every_mistake(terms, [job], visit, credits),
     rules.credits_only_mistakes(terms, [job], visit, credits)
-  require credits.all_distinct(credit => credit.charge)
-  claim credits.sum(credit => credit.cents) == repair.paid_cents
+  require credits.all_distinct(credit => credit.charge), job.credits.is_empty()
+  require facts.are_what_was_paid([job], credits)
+  claim credits.sum(credit => credit.cents) == max(repair.paid_cents - job.discount_cents, 0)
 }
 
 proof fn bills_one_finding(terms: Terms, job: Job, visit: Visit, finding: Finding, bill: Bill) {
@@ -79,8 +80,9 @@ proof fn credits_second_repair(
     not rules.was_mistake(terms, jobs, visit, 0, fitting)
   require rules.credits_every_mistake(terms, jobs, visit, credits),
     rules.credits_only_mistakes(terms, jobs, visit, credits)
-  require credits.all_distinct(credit => credit.charge)
-  claim credits.sum(credit => credit.cents) == sale.paid_cents
+  require credits.all_distinct(credit => credit.charge), fitting.part != sale.part
+  require jobs.all(job => job.credits.is_empty()), facts.are_what_was_paid(jobs, credits)
+  claim credits.sum(credit => credit.cents) == max(sale.paid_cents - jobs[1].discount_cents, 0)
 
   prove every credit in credits { rules.gives_back(credit, jobs[1], sale) }
 }
@@ -105,7 +107,7 @@ proof fn keeps_credits(
   require differ_by(intact, damaged, damage), is_unrelated(terms, jobs, damaged, damage.part)
   require rules.credits_only_mistakes(terms, jobs, intact, otherwise)
   require rules.credits_every_mistake(terms, jobs, damaged, credits)
-  claim every credit in otherwise { credits.has(credit) }
+  claim every credit in otherwise { has_like(jobs, credits, credit) }
 
   prove every at, job in jobs {
     every repair in job.repairs {
@@ -387,7 +389,7 @@ proof fn owes_credits_elsewhere(
   require rules.credits_only_mistakes(terms, jobs, visit, credits)
   require rules.credits_every_mistake(terms, jobs, without, otherwise)
   claim every credit in credits {
-    otherwise.has(credit) or is_for_job_before(jobs, position, credit)
+    has_like(jobs, otherwise, credit) or is_for_job_before(jobs, position, credit)
   }
 
   prove every at, job in jobs {

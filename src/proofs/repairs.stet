@@ -62,7 +62,10 @@ proof fn sees_whole_shop(
     past.any(own => own.id == job.id and own.device == visit.device)
   }
 
-  prove every credit in bill.credits { facts.was_paid(listed, credit.charge, credit.cents) }
+  prove every credit in bill.credits {
+    listed.any(job => job.repairs.any(repair => rules.gives_back(credit, job, repair)))
+  }
+
   prove every own in past {
     if own.device == visit.device {
       jobs.any(job => job.credits == own.credits and job.supplier_claims == own.supplier_claims)
@@ -96,6 +99,7 @@ proof fn record_fits(
   require rules.records_unrepaired(terms, jobs, visit, record.unrepaired)
   require rules.records_repairs(terms, jobs, visit, record.repairs),
     rules.records_recovered(record, parts)
+  require are_what_was_paid(jobs, bill.credits)
   require rules.credits_once(jobs, bill.credits),
     rules.credits_only_mistakes(terms, jobs, visit, bill.credits)
   require rules.decides_parts(terms, jobs, visit, credited_by(bill), parts)
@@ -123,6 +127,7 @@ proof fn faults_fit(terms: Terms, jobs: [Job], visit: Visit, bill: Bill, record:
 }
 
 proof fn credits_fit(terms: Terms, jobs: [Job], visit: Visit, record: Job) {
+  require are_what_was_paid(jobs, record.credits)
   require rules.credits_once(jobs, record.credits),
     rules.credits_only_mistakes(terms, jobs, visit, record.credits)
   claim validity.has_valid_credits(jobs, record)
