@@ -20,6 +20,13 @@ sed 's/"repairs"/"unrepaired":[{"part":"battery","cause":"defect"}],&/' jobs.jso
 grep -q '^battery  *reported earlier' advised
 test "$(grep -c 'credit: not needed' advised)" = 0
 
+# Had each job had 10.00 off, each port would be credited for what was paid.
+sed 's/"repairs"/"discount_cents":1000,&/' jobs.json > discounted.json
+sed 's/"removable"/"discount_cents":1500,&/' visit.json > voucher.json
+"$PROGRAM" settle terms.json discounted.json voucher.json > reduced
+grep -q '^Discount  *-15.00$' reduced
+test "$(grep -c 'credit: not needed.* -55.00$' reduced)" = "${ON_PHONE:-2000}"
+
 "$PROGRAM" quote terms.json jobs.json visit.json > quoted
 "$PROGRAM" settle terms.json jobs.json visit.json > settled
 cmp quoted settled
