@@ -5,7 +5,7 @@ import ./diagnosis {
   Reason, Verdict, classify, credits_every_mistake, credits_only_mistakes, mistaken_charges,
 }
 import ./facts { are_what_was_paid, is_what_was_paid }
-import ./history { Charge, History }
+import ./history { Charge, History, refunds }
 import ./jobs { Credit }
 import ./money { Cents, add_up }
 import ./parts { can_decide_faulty, decide_faulty }
@@ -89,14 +89,34 @@ fn credits_for(terms: Terms, history: History, visit: Visit, mistakes: [Charge])
 
   claim rules.credits_once(history.jobs, result)
   claim are_what_was_paid(history.jobs, result)
+  claim result.map(credit => credit.charge) == mistakes.map(charge => charge.id)
   claim rules.credits_every_mistake(terms, history.jobs, visit, result)
   claim rules.credits_only_mistakes(terms, history.jobs, visit, result)
 
-  var credits = List<Credit>()
-  for charge in mistakes { credits.push(history.credit_for(charge, credits)) }
+  credits = credit_in_turn(history, mistakes)
   proof bounds_credits(terms, history, visit, credits)
   proof credits_every_mistake(terms, history, visit, credits)
   proof credits_only_mistakes(terms, history, visit, credits)
+  credits
+}
+
+fn credit_in_turn(history: History, charges: [Charge]) -> List<Credit> {
+  proved require every charge in charges { history.charges.has(charge) }
+  claim are_what_was_paid(history.jobs, result)
+  claim result.size == charges.size
+    and every at, charge in charges { refunds(history.jobs, result[at], charge) }
+
+  var credits = List<Credit>()
+  for at, charge in charges {
+    invariant credits.size == at
+    invariant every i, credit in credits {
+      refunds(history.jobs, credit, charges[i])
+        and is_what_was_paid(history.jobs, credits[..i], credit)
+    }
+
+    credits.push(history.credit_for(charge, credits))
+  }
+
   credits
 }
 

@@ -59,18 +59,19 @@ pub spec fn given_back(credits: [Credit], job: Job) -> Int {
 
 // What the customer is out of pocket for a repair, once the credits `before` have followed the
 // jobs' own. A discount comes off no one repair, so it only shows when the job's payment runs out.
-pub spec fn paid_for(jobs: [Job], before: [Credit], job: Job, repair: Repair) -> Int {
-  if job.discount_cents == 0 { return repair.paid_cents }
+pub spec fn paid_for(jobs: [Job], before: [Credit], job: Job, billed: Int) -> Int {
+  if job.discount_cents == 0 { return billed }
 
   credited = jobs.sum(other => given_back(other.credits, job)) + given_back(before, job)
-  min(repair.paid_cents, max(payment_for(job) - credited, 0))
+  min(billed, max(payment_for(job) - credited, 0))
 }
 
 pub spec fn is_what_was_paid(jobs: [Job], before: [Credit], credit: Credit) -> Bool {
   opaque
   any job in jobs {
     job.id == credit.charge.job and any repair in job.repairs {
-      repair.part == credit.charge.part and credit.cents == paid_for(jobs, before, job, repair)
+      repair.part == credit.charge.part
+        and credit.cents == paid_for(jobs, before, job, repair.paid_cents)
     }
   }
 }

@@ -3,9 +3,10 @@ part proofs/history
 
 import time { Date }
 import ./facts {
-  charge_behind, has_any_cover, has_bought, installed, is_covered, is_latest_cover, is_postponed,
-  is_warranted, jobs_on, listed_on, last_day_promised, payer_of, promises, was_claimed,
-  was_credited, was_fitted, was_needed, was_billed, was_promised, was_repaired_from,
+  charge_behind, given_back, has_any_cover, has_bought, installed, is_covered, is_latest_cover,
+  is_postponed, is_warranted, is_what_was_paid, jobs_on, listed_on, last_day_promised, payer_of,
+  promises, was_claimed, was_credited, was_fitted, was_needed, was_billed, was_promised,
+  was_repaired_from,
 }
 import ./faults { Report, are_open_after, reports_after }
 import ./jobs { ChargeId, Credit, Job, NewPart, Repair }
@@ -275,6 +276,15 @@ pub fn History.cover(self, part: Str, today: Date) -> read Charge? {
 // Returns the credit for a charge, after those that are listed `before` it on the same bill. A
 // job's credits never come to more than was paid for it, so a discount isn't paid out as a refund.
 pub fn History.credit_for(self, charge: Charge, before: [Credit]) -> Credit {
+  proved require @charges.has(charge)
+  claim refunds(@jobs, result, charge)
+  claim every credit: Credit {
+    if credit.charge == charge.id {
+      is_what_was_paid(@jobs, before, credit) == (credit == result)
+    }
+  }
+
+  proof finds_payment(self, charge, before)
   sale = @jobs[charge.sold_in]
   if sale.discount_cents == 0 {
     return Credit { charge: charge.id, cents: charge.paid_cents }
@@ -285,7 +295,15 @@ pub fn History.credit_for(self, charge: Charge, before: [Credit]) -> Credit {
   Credit { charge: charge.id, cents: Int((paid - credited).clamp(0, charge.paid_cents)) }
 }
 
+pub spec fn refunds(jobs: [Job], credit: Credit, charge: Charge) -> Bool {
+  credit.charge == charge.id
+    and credit.cents <= charge.paid_cents
+    and (credit.cents == charge.paid_cents or jobs.get(charge.sold_in)?.discount_cents != 0)
+}
+
 fn credited_to(sale: Job, credits: [Credit]) -> i128 {
+  claim result == given_back(credits, sale)
+
   credits.sum(credit => if credit.charge.job == sale.id { i128(credit.cents) } else { 0 })
 }
 
@@ -356,6 +374,7 @@ pub fn History.with_job(take self, terms: Terms, job: Job) -> History {
   proof {
     step = Step { terms, before: old self, job, owners, carried, added }
     redoes_known_charges(step)
+    credits_earlier_jobs(step)
     finds_owners(step)
     keeps_sales(step)
     keeps_order(step)
@@ -466,6 +485,7 @@ pub fn check_parts(terms: Terms, job: Str, parts: [Text]) {
 // Finds a charge that `job` names, which has to be an earlier one that hasn't been credited.
 fn History.standing_charge(self, job: Job, id: ChargeId) -> read Charge {
   claim succeeds == stands(@jobs, id)
+  claim if succeeds { @charges.has(result) and result.id == id }
   claim if succeeds {
     every cents: Int { was_billed(@jobs, id, cents) == (cents == result.paid_cents) }
   }

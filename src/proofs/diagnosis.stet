@@ -50,7 +50,9 @@ pub proof fn credits_every_mistake(
 ) {
   require history.keeps_promises(terms)
   require every charge in history.charges {
-    if is_mistaken(terms, history, visit, charge) { credits.any(credit => refunds(credit, charge)) }
+    if is_mistaken(terms, history, visit, charge) {
+      credits.any(credit => refunds(history.jobs, credit, charge))
+    }
   }
 
   claim rules.credits_every_mistake(terms, history.jobs, visit, credits)
@@ -67,7 +69,7 @@ pub proof fn credits_only_mistakes(
   require history.keeps_promises(terms)
   require every credit in credits {
     any charge in history.charges {
-      refunds(credit, charge) and is_mistaken(terms, history, visit, charge)
+      refunds(history.jobs, credit, charge) and is_mistaken(terms, history, visit, charge)
     }
   }
 
@@ -75,7 +77,7 @@ pub proof fn credits_only_mistakes(
 
   prove every credit in credits { rules.is_for_mistake(terms, history.jobs, visit, credit) } by {
     if history.charges.first_where(
-      charge => refunds(credit, charge) and is_mistaken(terms, history, visit, charge)
+      charge => refunds(history.jobs, credit, charge) and is_mistaken(terms, history, visit, charge)
     ) is some(charge) {
       repairs = history.jobs[charge.sold_in].repairs
       if repairs.first_where(repair => charge.is_for(history.jobs, charge.sold_in, repair))
@@ -84,10 +86,6 @@ pub proof fn credits_only_mistakes(
       }
     }
   }
-}
-
-spec fn refunds(credit: Credit, charge: Charge) -> Bool {
-  credit.charge == charge.id and credit.cents == charge.paid_cents
 }
 
 proof fn finds_overlooked(

@@ -286,3 +286,29 @@ pub proof fn warranted_charges_stand(terms: Terms, history: History, day: Date) 
     if is_warranted(terms, history.jobs, id, day) { stands(history.jobs, id) }
   }
 }
+
+// Only one repair of one job has the charge's id.
+proof fn finds_payment(history: History, charge: Charge, before: [Credit]) {
+  spec jobs = history.jobs
+
+  require history.charges.has(charge)
+
+  claim jobs.get(charge.sold_in) is some(sale) and every credit: Credit {
+    if credit.charge == charge.id {
+      is_what_was_paid(jobs, before, credit)
+        == (credit.cents == facts.paid_for(jobs, before, sale, charge.paid_cents))
+    }
+  }
+
+  prove charge.is_from(jobs)
+  prove every job in jobs {
+    if job.id == charge.id.job { job == jobs[charge.sold_in] }
+  }
+}
+
+proof fn credits_earlier_jobs(step: Step) {
+  require has_valid_credits(step.before.jobs, step.job)
+  claim every credit in step.job.credits {
+    step.before.jobs.any(job => job.id == credit.charge.job)
+  }
+}
