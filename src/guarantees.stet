@@ -4,10 +4,12 @@ part proofs/guarantees
 
 import time { Date, days_between }
 import ./bill { Bill }
+import ./diagnosis { is_mistaken, mistaken_charges }
 import ./facts {
   as_fixed, charge_behind, ends_in, is_covered, is_postponed, is_untouched_from, jobs_on,
   last_day_promised, last_day_written, listed_on, open_fault, payment_for, was_credited,
 }
+import ./history { History }
 import ./jobs { ChargeId, Credit, Fault, Job, Repair, WarrantyEnd }
 import ./repairs { reopen }
 import ./rules
@@ -162,15 +164,6 @@ pub spec fn differ_by(intact: Visit, damaged: Visit, damage: Finding) -> Bool {
     and intact == Visit { ..damaged, findings: damaged.findings.filter(other => other != damage) }
 }
 
-// Whether the same repair is among the credits. It's for the same amount too, unless its job had a
-// discount, since that job's credits then share what was paid.
-pub spec fn has_like(jobs: [Job], credits: [Credit], credit: Credit) -> Bool {
-  is_discounted = jobs.any(job => job.id == credit.charge.job and job.discount_cents > 0)
-  any other in credits {
-    other.charge == credit.charge and (other.cents == credit.cents or is_discounted)
-  }
-}
-
 // A customer who has damaged such a part gets every credit that they would have got otherwise.
 pub proof fn loses_no_credit_to_damage(
   terms: Terms,
@@ -185,14 +178,16 @@ pub proof fn loses_no_credit_to_damage(
 
   claim if reopen(terms, past, intact) returns otherwise
       and reopen(terms, past, damaged) returns settlement {
-    every credit in otherwise.bill.credits { has_like(jobs, settlement.bill.credits, credit) }
+    every credit in otherwise.bill.credits { settlement.bill.credits.has(credit) }
   }
 
   if reopen(terms, past, intact) returns otherwise
-      and reopen(terms, past, damaged) returns settlement {
-    keeps_credits(
-      terms, jobs, intact, damaged, damage, otherwise.bill.credits, settlement.bill.credits,
-    )
+      and reopen(terms, past, damaged) returns settlement
+      and History.of(terms, past, damaged.device) returns history {
+    credits_in_order(terms, past, intact)
+    credits_in_order(terms, past, damaged)
+    keeps_mistakes(terms, history, intact, damaged, damage)
+    keeps_amounts(history, otherwise.bill.credits, settlement.bill.credits)
   }
 }
 
@@ -393,6 +388,15 @@ pub proof fn credits_nothing_for_reported_defect(
       terms, jobs, position, visit, without, defect, settlement.bill.credits,
       otherwise.bill.credits,
     )
+  }
+}
+
+// Whether the same repair is among the credits. It's for the same amount too, unless its job had a
+// discount, since that job's credits then share what was paid.
+pub spec fn has_like(jobs: [Job], credits: [Credit], credit: Credit) -> Bool {
+  is_discounted = jobs.any(job => job.id == credit.charge.job and job.discount_cents > 0)
+  any other in credits {
+    other.charge == credit.charge and (other.cents == credit.cents or is_discounted)
   }
 }
 

@@ -95,27 +95,50 @@ proof fn bills_one_free(terms: Terms, jobs: [Job], visit: Visit, finding: Findin
   claim bill.lines.sum(line => line.billed_cents) == 0
 }
 
-proof fn keeps_credits(
+// A discounted job's credits depend on their order, which the rules leave open.
+proof fn credits_in_order(terms: Terms, past: [Job], visit: Visit) {
+  claim if reopen(terms, past, visit) returns settlement
+      and History.of(terms, past, visit.device) returns history {
+    rules.credited_by(settlement.bill)
+      == mistaken_charges(terms, history, visit).map(charge => charge.id)
+  }
+}
+
+proof fn keeps_mistakes(
   terms: Terms,
-  jobs: [Job],
+  history: History,
   intact: Visit,
   damaged: Visit,
   damage: Finding,
-  otherwise: [Credit],
-  credits: [Credit],
 ) {
-  require differ_by(intact, damaged, damage), is_unrelated(terms, jobs, damaged, damage.part)
-  require rules.credits_only_mistakes(terms, jobs, intact, otherwise)
-  require rules.credits_every_mistake(terms, jobs, damaged, credits)
-  claim every credit in otherwise { has_like(jobs, credits, credit) }
+  require differ_by(intact, damaged, damage),
+    is_unrelated(terms, history.jobs, damaged, damage.part)
+  claim mistaken_charges(terms, history, intact) == mistaken_charges(terms, history, damaged)
 
-  prove every at, job in jobs {
-    every repair in job.repairs {
-      if rules.was_mistake(terms, jobs, intact, at, repair) {
-        rules.was_mistake(terms, jobs, damaged, at, repair)
-      }
-    }
+  filter_same(
+    history.charges,
+    charge => is_mistaken(terms, history, intact, charge),
+    charge => is_mistaken(terms, history, damaged, charge),
+  )
+}
+
+proof fn keeps_amounts(history: History, a: [Credit], b: [Credit]) {
+  require a.map(credit => credit.charge) == b.map(credit => credit.charge)
+  require facts.are_what_was_paid(history.jobs, a), facts.are_what_was_paid(history.jobs, b)
+  claim a == b
+
+  if a.size > 0 {
+    last = a.size - 1
+    keeps_amounts(history, a[..last], b[..last])
+    has_one_amount(history, a[..last], a[last], b[last])
   }
+}
+
+proof fn has_one_amount(history: History, before: [Credit], a: Credit, b: Credit) {
+  require a.charge == b.charge
+  require facts.is_what_was_paid(history.jobs, before, a),
+    facts.is_what_was_paid(history.jobs, before, b)
+  claim a == b
 }
 
 proof fn records_payment(visit: Visit, bill: Bill, record: Job, part: Text) {
