@@ -8,7 +8,7 @@ faults that are still open. It takes in new devices too.
 | A fault is | when | and the customer |
 |-|-|-|
 | warranty work | a part under the shop's warranty has failed, or the shop's work broke something | pays nothing, even if the repair has to wait |
-| a mistaken diagnosis | a symptom is back within the warranty, and another part explains it, by a defect that we hadn't reported by then or by the shop's earlier work on it | pays for the right repair unless that's warranty work, and is credited for the wrong one |
+| a mistaken diagnosis | a symptom is back within the warranty, and another part explains it, by a defect that we hadn't reported by then, in a part with no open damage, or by the shop's earlier work on it | pays for the right repair unless that's warranty work, and is credited for the wrong one |
 | a new fault | it's damage, or a defect in a part with open damage and no warranty work waiting, or nothing covers it | pays for it |
 
 NOTES.md has the finer rules.
@@ -53,6 +53,26 @@ with 3 if the jobs or the output can't be written.
 
 The three files are JSON, and amounts are whole cents. Start from those in examples/. The fields are
 explained in src/terms.stet, src/jobs.stet and src/visit.stet.
+
+## Discounts
+For a voucher, or to round a bill down, give any visit a `discount_cents`. With
+`"discount_cents": 1500`, the bill above becomes:
+
+    BILL                                       price  billed
+    battery   missed by an earlier diagnosis   80.00   80.00
+    screen    new damage                      120.00  120.00
+    port      credit: not needed in job J1            -65.00
+    Discount                                          -15.00
+    Due                                               120.00
+
+The shop bears it, so the customer's share is now 185.00, and the shop's 68.00. The discount given
+is at most what this visit's repairs are billed, and the rest is lost. In JSON it's the
+`discount_cents` of the bill and of the new job. Their `billed_cents` and `paid_cents` are before it.
+
+Later visits are settled as they would have been without it, except that **a job's credits never
+come to more than was paid for it.** If a port is sold alone for 65.00, with 10.00 off, and turns out
+to be a mistake, its credit is 55.00. Had that job sold a screen too, the port's credit would be
+65.00, and the discount would stay with the screen.
 
 ## A device's life
 These four visits are in examples/life/. Each statement also ends with the job's value, as above.
@@ -160,12 +180,13 @@ one day count in the order that they're listed.
 
 **What a customer can count on** (src/guarantees.stet):
 - In the brief's case, of one repair and then the same symptom from another part within its
-  warranty, they pay over both visits for just the right repair, unless the first was `needed`, or
-  its job reported a fault in that other part which the return doesn't clear.
+  warranty, they pay over both visits for just the right repair, less the return's discount, unless
+  the first was `needed`, or its job reported a fault in that other part which the return doesn't
+  clear.
 - If they paid for a part to cure a symptom that the shop's covered work on another was causing, a
-  return within its warranty that finds just that refunds it and bills nothing, unless it was
-  `needed` or has open damage. This guarantee is for a device whose only jobs are those two repairs,
-  with no credit.
+  return within its warranty that finds just that refunds what they paid and bills nothing, unless
+  the part was `needed` or has open damage. This guarantee is for a device whose only jobs are those
+  two repairs, with no credit.
 - A finding of damage loses them no credit, if the damaged part can cause none of the returning
   symptoms that its repairs were sold for.
 - Once they've paid for a repair on a visit, that part is mended free for as long as that day's
@@ -176,7 +197,7 @@ one day count in the order that they're listed.
   or it fails by a defect while it has open damage.
 - Once a return has called a fault warranty work and left it for later, that part's next repair is
   free, however late it is, unless the part is found damaged at that repair or has been taken out.
-- A first visit is billed at just its prices, with no credit and no supplier claim.
+- A first visit's lines are billed at just their prices, with no credit and no supplier claim.
 
 **What the shop can count on,** from the job that leaves a fault unrepaired until one repairs or
 clears it (src/guarantees.stet):
@@ -184,12 +205,21 @@ clears it (src/guarantees.stet):
 - The part isn't returned or restocked, and if the fault is damage, no supplier is asked to pay.
 - Every settlement lists the part among its open faults, and damage stays listed as damage.
 
+**What the shop can count on when it gives a discount** (src/discount_guarantees.stet):
+- The discount given is never more than was offered, or than the visit's repairs are billed.
+- The visit has the same supplier claims as without it, shows the same parts as covered, with the
+  same warranties, and records the same warranties. That later visits do too is only tested.
+- Over all of a device's visits, a discounted job is never credited for more than was paid for it.
+
 **Every settlement follows the rules** (src/rules.stet, in the words of src/facts.stet):
 - Each fault gets the verdict and the reason that the table above and NOTES.md give.
 - Warranty work is free, and damage, found or so taken, is billed in full. Other work is billed at
   its price, less what a supplier pays for the part that it replaces, and never below nothing.
-- Every mistaken repair is credited, and no other. Each credit is for just what was paid, and no
-  past job, on any device, or other credit on the bill has credited that repair.
+- Every mistaken repair is credited, and no other. Each credit is for just what the repair was
+  billed, or for what's left of a discounted job's payment if that's less. No past job, on any
+  device, or other credit on the bill has credited that repair.
+- The discount given is the lesser of what's offered and what's billed. What's due is what's billed,
+  less that discount and the credits.
 - The customer's, the suppliers' and the shop's shares add up to the job's value. The customer's is
   what they had paid for the credited repairs plus what's due, and the suppliers' is their claims.
 - Each fitted part that's replaced or wasn't needed is claimed, scrapped, returned, restocked or
@@ -205,10 +235,10 @@ clears it (src/guarantees.stet):
   shop's while it runs, and shows the supplier's as none.
 - The open faults are just those that NOTES.md gives, each with its cause, job and date, in order of
   part name.
-- The new job records the visit's payments, credits, claims, the warranty work that it puts off, the
-  other faults that it leaves unrepaired, and cleared, needed and recovered parts. Each of its
-  repairs has the right part, symptoms and warranty, is marked as needed just if it's for damage,
-  found or so taken, and names the covered repair that it redoes.
+- The new job records the visit's payments, discount, credits, claims, the warranty work that it
+  puts off, the other faults that it leaves unrepaired, and cleared, needed and recovered parts.
+  Each of its repairs has the right part, symptoms and warranty, is marked as needed just if it's
+  for damage, found or so taken, and names the covered repair that it redoes.
 - The new job fixes the end of each past repair that has none, by today's terms, and of no other.
 
 **Which returns are settled** (src/validity.stet):
@@ -233,5 +263,5 @@ leave the earlier ones as they are. They say nothing about a call that panics or
   job, saves all or nothing and takes turns with other runs.
 
 A million past jobs take about 3 seconds and under 2 GB. The time grows with the square of one
-device's jobs: 2,000 on one phone take a fraction of a second, and 20,000 take about 6 seconds, or
-11 if a part has had open damage throughout.
+device's jobs: 2,000 on one phone take a fraction of a second, and 20,000 take 6 to 10 seconds, or
+about 5 more if a part has had open damage throughout, or every job has had a discount.

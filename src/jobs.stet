@@ -57,14 +57,14 @@ pub type Cause =
 // The last day of the warranty that one job gave for its work on one part.
 pub data WarrantyEnd { job: Text, part: Text, covered_until: Date }
 
-// A charge is what the customer paid for one repair in one job.
+// A charge is what the customer was billed for one repair in one job.
 pub data ChargeId { job: Text, part: Text }
 
 ChargeId is Shown {
   fn text(self) -> Text { "the {@part} of job {@job}" }
 }
 
-// An earlier charge that was given back in full.
+// An earlier charge that was given back, for all that was paid for it.
 pub data Credit { charge: ChargeId, cents: Cents }
 
 pub data SupplierClaim { supplier: Text, part: Text, fitted_in: Text, ground: Ground, cents: Cents }
