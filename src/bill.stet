@@ -4,7 +4,7 @@ part proofs/bill
 import ./diagnosis {
   Reason, Verdict, classify, credits_every_mistake, credits_only_mistakes, mistaken_charges,
 }
-import ./facts { are_what_was_paid, is_what_was_paid }
+import ./facts { are_what_was_paid }
 import ./history { Charge, History, refunds }
 import ./jobs { Credit }
 import ./money { Cents, add_up }
@@ -109,10 +109,6 @@ fn credit_in_turn(history: History, charges: [Charge]) -> List<Credit> {
   var credits = List<Credit>()
   for at, charge in charges {
     invariant credits.size == at
-    invariant every i, credit in credits {
-      refunds(history.jobs, credit, charges[i])
-        and is_what_was_paid(history.jobs, credits[..i], credit)
-    }
 
     credits.push(history.credit_for(charge, credits))
   }

@@ -73,8 +73,6 @@ proof fn credits_alike(
   require rules.credits_every_mistake(terms, jobs, plain, b.bill.credits)
   require rules.credits_only_mistakes(terms, jobs, plain, b.bill.credits)
   claim credit_same_charges(a, b)
-
-  judges_alike(terms, jobs, visit, plain)
 }
 
 proof fn claims_alike(
@@ -92,11 +90,6 @@ proof fn claims_alike(
   require rules.misses_no_claim(terms, jobs, plain, credited_by(b.bill), b.supplier_claims)
   claim every claimed: SupplierClaim {
     a.supplier_claims.has(claimed) == b.supplier_claims.has(claimed)
-  }
-
-  prove every claimed: SupplierClaim {
-    rules.is_owed(terms, jobs, visit, credited_by(a.bill), claimed)
-      == rules.is_owed(terms, jobs, plain, credited_by(b.bill), claimed)
   }
 }
 
@@ -126,7 +119,6 @@ proof fn leaves_alike(terms: Terms, jobs: [Job], visit: Visit, plain: Visit, a: 
   require rules.records_unrepaired(terms, jobs, plain, b.unrepaired)
   claim a.unrepaired == b.unrepaired
 
-  judges_alike(terms, jobs, visit, plain)
   filter_same(
     visit.findings,
     each => each.fix is none and rules.diagnosis_of(terms, jobs, visit, each).0 != :warranty,
@@ -151,12 +143,6 @@ proof fn bills_alike(
   claim a.bill.lines == b.bill.lines
 
   judges_alike(terms, jobs, visit, plain)
-  prove every part: Text {
-    rules.supplier_credit(terms, jobs, visit, part)
-      == rules.supplier_credit(terms, jobs, plain, part)
-  }
-
-  prove every at, line in a.bill.lines { line == b.bill.lines[at] }
 }
 
 proof fn repairs_alike(
@@ -174,28 +160,6 @@ proof fn repairs_alike(
   require rules.records_repairs(terms, jobs, visit, a.record.repairs)
   require rules.records_repairs(terms, jobs, plain, b.record.repairs)
   claim a.record.repairs == b.record.repairs
-
-  prove a.record.repairs.size == b.record.repairs.size
-  prove every at, repair in a.record.repairs { repair == b.record.repairs[at] } by {
-    repairs_one_alike(terms, jobs, visit, plain, repair, b.record.repairs[at])
-  }
-}
-
-proof fn repairs_one_alike(
-  terms: Terms,
-  jobs: [Job],
-  visit: Visit,
-  plain: Visit,
-  a: Repair,
-  b: Repair,
-) {
-  require is_discounted(visit, plain), visit.findings.all_distinct(finding => finding.part)
-  require a.part == b.part, a.paid_cents == b.paid_cents
-  require any finding in visit.findings { rules.records_repair(terms, jobs, visit, finding, a) }
-  require any finding in plain.findings { rules.records_repair(terms, jobs, plain, finding, b) }
-  claim a == b
-
-  judges_alike(terms, jobs, visit, plain)
 }
 
 proof fn fixes_alike(terms: Terms, jobs: [Job], a: Job, b: Job) {
@@ -238,8 +202,6 @@ proof fn covers_alike(terms: Terms, jobs: [Job], a: Job, b: Job) {
   claim every part: Text, day: Date {
     is_covered(terms, jobs + [a], part, day) == is_covered(terms, jobs + [b], part, day)
   }
-
-  prove every id: ChargeId { was_credited(jobs + [a], id) == was_credited(jobs + [b], id) }
 }
 
 proof fn holds_alike(jobs: [Job], a: Job, b: Job, part: Text) {

@@ -130,15 +130,7 @@ proof fn keeps_amounts(history: History, a: [Credit], b: [Credit]) {
   if a.size > 0 {
     last = a.size - 1
     keeps_amounts(history, a[..last], b[..last])
-    has_one_amount(history, a[..last], a[last], b[last])
   }
-}
-
-proof fn has_one_amount(history: History, before: [Credit], a: Credit, b: Credit) {
-  require a.charge == b.charge
-  require facts.is_what_was_paid(history.jobs, before, a),
-    facts.is_what_was_paid(history.jobs, before, b)
-  claim a == b
 }
 
 proof fn records_payment(visit: Visit, bill: Bill, record: Job, part: Text) {

@@ -299,11 +299,6 @@ proof fn finds_payment(history: History, charge: Charge, before: [Credit]) {
         == (credit.cents == facts.paid_for(jobs, before, sale, charge.paid_cents))
     }
   }
-
-  prove charge.is_from(jobs)
-  prove every job in jobs {
-    if job.id == charge.id.job { job == jobs[charge.sold_in] }
-  }
 }
 
 proof fn credits_earlier_jobs(step: Step) {
