@@ -67,11 +67,12 @@ For a voucher, or to round a bill down, give any visit a `discount_cents`. With
 
 The shop bears it, so the customer's share is now 185.00, and the shop's 68.00. The discount given
 is at most what this visit's repairs are billed, and the rest is lost. In JSON it's the
-`discount_cents` of the bill and of the new job. Their `billed_cents` and `paid_cents` are before it.
+`discount_cents` of the bill and of the new job. It isn't taken off `billed_cents`, or off a
+repair's `paid_cents`.
 
 Later visits are settled as they would have been without it, except that **a job's credits never
-come to more than was paid for it.** If a port is sold alone for 65.00, with 10.00 off, and turns out
-to be a mistake, its credit is 55.00. Had that job sold a screen too, the port's credit would be
+come to more than was paid for it.** If a port is sold alone for 65.00, with 10.00 off, and turns
+out to be a mistake, its credit is 55.00. Had that job sold a screen too, the port's credit would be
 65.00, and the discount would stay with the screen.
 
 ## A device's life
