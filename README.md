@@ -7,7 +7,7 @@ faults that are still open. It takes in new devices too.
 
 | A fault is | when | and the customer |
 |-|-|-|
-| warranty work | a part under the shop's warranty has failed, or the shop's work broke something | pays nothing, even if the repair has to wait |
+| warranty work | a part under the shop's warranty has failed, or the shop's work broke something and any of its warranties on the device still runs | pays nothing, even if the repair has to wait |
 | a mistaken diagnosis | a symptom is back within the warranty, and another part explains it, by a defect that we hadn't reported by then, in a part with no open damage, or by the shop's earlier work on it | pays for the right repair unless that's warranty work, and is credited for the wrong one |
 | a new fault | it's damage, or a defect in a part with open damage and no warranty work waiting, or nothing covers it | pays for it |
 
@@ -180,16 +180,16 @@ The proofs are about `reopen`, for any terms and for past jobs in any order. One
 one day count in the order that they're listed.
 
 **What a customer can count on** (src/guarantees.stet):
-- In the brief's case, of one repair and then the same symptom from another part within its
-  warranty, they pay over both visits for just the right repair, less the return's discount, unless
-  the first was `needed`, or its job reported a fault in that other part which the return doesn't
-  clear.
+- Say that a device has had one job, of one repair, and is back within its warranty with the same
+  symptom. If the only finding is a defect in another part that can cause it, they pay over both
+  visits for just the right repair, less the return's discount. That doesn't hold if the first
+  repair was `needed`, or its job reported a fault in the other part that hasn't been cleared.
 - If they paid for a part to cure a symptom that the shop's covered work on another was causing, a
   return within its warranty that finds just that refunds what they paid and bills nothing, unless
   the part was `needed` or has open damage. This guarantee is for a device whose only jobs are those
   two repairs, with no credit.
-- A finding of damage loses them no credit, if the damaged part can cause none of the returning
-  symptoms that its repairs were sold for.
+- Finding damage as well takes away none of that return's credits, unless the damaged part was
+  repaired for a symptom that's back and that it can cause.
 - Once they've paid for a repair on a visit, that part is mended free for as long as that day's
   terms said, whatever the terms say later, unless the repair was credited, the part is found
   damaged, or it fails by a defect while it has open damage.
@@ -201,21 +201,27 @@ one day count in the order that they're listed.
 - A first visit's lines are billed at just their prices, with no credit and no supplier claim.
 
 **What the shop can count on,** from the job that leaves a fault unrepaired until one repairs or
-clears it (src/guarantees.stet):
+clears it, with the gap below (src/guarantees.stet):
 - Finding a defect in that part earns no credit for a repair that was sold in that job or since.
 - The part isn't returned or restocked, and if the fault is damage, no supplier is asked to pay.
 - Every settlement lists the part among its open faults, and damage stays listed as damage.
 
+Those three are proved only for faults that aren't warranty work. **They don't hold today for
+warranty work that's waiting.** It isn't listed as an open fault, and doesn't count as reported,
+here or in the table above. So its defect can earn a credit, and the faulty part can be sent back or
+restocked. REVIEWS.md has both bugs.
+
 **What the shop can count on when it gives a discount** (src/discount_guarantees.stet):
 - The discount given is never more than was offered, or than the visit's repairs are billed.
 - The visit has the same supplier claims as without it, shows the same parts as covered, with the
-  same warranties, and records the same warranties. That later visits do too is only tested.
+  same warranties, and records the same warranties. For later visits, that is only tested.
 - Over all of a device's visits, a discounted job is never credited for more than was paid for it.
 
 **Every settlement follows the rules** (src/rules.stet, in the words of src/facts.stet):
 - Each fault gets the verdict and the reason that the table above and NOTES.md give.
-- Warranty work is free, and damage, found or so taken, is billed in full. Other work is billed at
-  its price, less what a supplier pays for the part that it replaces, and never below nothing.
+- Warranty work is free. Damage is billed in full, and so is a defect that's taken as damage. Other
+  work is billed at its price, less what a supplier pays for the part that it replaces, and never
+  below nothing.
 - Every mistaken repair is credited, and no other. Each credit is for just what the repair was
   billed, or for what's left of a discounted job's payment if that's less. No past job, on any
   device, or other credit on the bill has credited that repair.
@@ -238,16 +244,20 @@ clears it (src/guarantees.stet):
   part name.
 - The new job records the visit's payments, discount, credits, claims, the warranty work that it
   puts off, the other faults that it leaves unrepaired, and cleared, needed and recovered parts.
-  Each of its repairs has the right part, symptoms and warranty, is marked as needed just if it's
-  for damage, found or so taken, and names the covered repair that it redoes.
+  Each of its repairs has the right part and warranty, is marked as needed just if it's billed as
+  damage, and names the covered repair that it redoes.
+- A new repair is recorded as sold for those of the visit's symptoms that the terms say its part can
+  cause, or for none if it's warranty work. Only those can earn it a credit later.
 - The new job fixes the end of each past repair that has none, by today's terms, and of no other.
 
 **Which returns are settled** (src/validity.stet):
-- Input that isn't valid is refused, such as an unknown name, a repeated job, a warranty on the
-  device that ends before its job's date, a past job on the device that credits the wrong amount or
-  credits a charge again, or a job on another device that credits, claims for, redoes or fixes an
-  end for one of this device's. So is a first visit on a device that has a job, one that finds
-  workmanship, and a visit that clears a part with nothing open.
+- Input that isn't valid is refused. That includes:
+  - an unknown name in the visit or the device's jobs, and a repeated job id
+  - a past job on the device that credits the wrong amount, credits a charge again, or has a
+    warranty that ends before its own date
+  - a job on another device that credits, claims for, redoes or fixes an end for this device's work
+  - a first visit that finds workmanship, or whose device already has a job
+  - a visit that clears a part with nothing open.
 - Valid input isn't refused. That's proved for amounts of up to 10^12 cents each, up to a million
   findings and a million past repairs on the device, and warranties that end by the year 9999.
 
@@ -263,6 +273,6 @@ leave the earlier ones as they are. They say nothing about a call that panics or
 - The command: reading the files, the printed statement and JSON, and that `settle` saves the new
   job, saves all or nothing and takes turns with other runs.
 
-A million past jobs take about 3 seconds and under 2 GB. The time grows with the square of one
+A million past jobs take about 3 seconds and about 2 GB. The time grows with the square of one
 device's jobs: 2,000 on one phone take a fraction of a second, and 20,000 take 6 to 10 seconds, or
 about 5 more if a part has had open damage throughout, or every job has had a discount.
