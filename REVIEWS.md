@@ -79,3 +79,59 @@ I saw each of these. They could be what you want, but each could cost someone mo
 The limits that you've already accepted are as written: shorter terms take cover from a repair whose
 end isn't fixed, suppliers' terms reach back, and a double charge that was entered by hand isn't
 refunded.
+
+## 2027-01-08, at b8354e4
+I read the code, and looked where the review above didn't. I tried:
+- about 45 lives of a device, mostly with labor-only work, prices of 0, and a part repaired twice;
+- 5,000 random lives of eight visits, against a separate ledger of money, fitted parts and claims;
+- 2,000 lives that were settled by four older builds, which all open with the same warranties;
+- 2,500 inputs with one field of the three files dropped, repeated, mistyped or at its limit;
+- `settle` killed at 40 moments, stopped by a limit on file size, and with its jobs replaced as it
+  ran, and the files given in the wrong order;
+- 3,000 findings and 3,000 credits on one bill (0.6 s), and README.md's call of the library.
+
+I found one new bug. I saw no panic, lost job, repeated claim or wrong sum. The code hasn't changed
+since bugs 1 and 2 were found. The cases below have the same terms, prices and defaults as above.
+
+### Bug 3. A free replacement is taken out, and the customer gets nothing back
+**Input.** J1 replaces the port for a defect, for 65.00. It fails on 04-05, a day after its warranty
+ends, and J2 replaces it for the defect as a favor, with `"price_cents": 0`. J3, on 04-20, replaces
+the battery for a defect, with `"removable": ["port"]`.
+
+**The right answer.** The port stays in, unless J1's 65.00 is credited. Rule 7 of NOTES.md says that
+"a part that a customer paid for, or its free replacement, is never taken out unless they get that
+money back". README.md calls it proved that a part only comes out when the bill "credits the last
+one that they bought", and the only port that they paid for is J1's.
+
+**What it did.** It credits 0.00 as "not needed in job J2", says "take it out and send it back",
+claims 12.00 from acme, and asks for 80.00. The customer has paid 65.00 for a port, and has neither
+it nor the money. The same happens at the normal price if the supplier's credit covers J2's bill, as
+it does with `labor_cents` 5000. It also happens if J2 is within the warranty, on 03-25, and is
+entered by hand with `paid_cents` 0 and no `redoes`. With J2 settled on 04-04, J3 credits the 65.00.
+
+### For the owner to decide
+I saw each of these. They follow the tickets or the notes, but each could cost someone money.
+
+9. **Any paid labor on a cracked part closes its damage.** J1 sells a screen, for `no_picture`. J2,
+   on 01-18, finds it damaged, with no `fix`. J3, on 02-01, mends a `defect` in it for 9.00, fitting
+   nothing. When J4 replaces it for a defect, on 04-20, it's free, and 60.00 is claimed from acme,
+   though nobody said that the crack was mended. Without J3, 120.00 is due, and nothing is claimed.
+   A damaged port that's treated so can be sent back as a working one.
+10. **A supplier is asked to pay for a part that we said we broke.** J1 sells a port. J2, on 05-01,
+    finds `workmanship` in it, with no `fix`. J3, on 05-10, replaces it for a `defect`, and clears
+    nothing. It claims 20.00. So it does if J2 and J3 are within the warranty.
+11. **Splitting a visit in two earns a credit.** J1 sells a port. J2, on 01-10, replaces the port and
+    the battery for defects, and 80.00 is due. If the customer turns the battery down, and has it
+    fitted later that day, the port is credited as not needed, and 15.00 is due.
+12. **A small job makes a declined repair free.** J1 reports a defect in the battery, with no `fix`.
+    J2, on 01-10, mends damage to it for 9.00, fitting nothing. That closes the defect, and covers
+    the customer's own battery for 180 days, so on 01-20 the 80.00 replacement is free.
+13. **A part that was sold for a fault that we caused isn't always credited.** J1 sells a screen, for
+    `no_picture`, and J2, on 01-10, a battery. J3, on 01-20, finds that our work broke the power
+    chip. The chip is free, but the battery's 80.00 is kept. It's refunded if J1 sold the chip.
+14. **Waiting for warranty work can cost a credit.** J1 sells a port, which is found defective on
+    04-04. On 04-20 the battery is replaced for a defect. If the port was replaced on 04-04, 15.00
+    is due. If that free repair had to wait until 04-05, 80.00 is due.
+15. **Correcting a job's date doesn't correct its fixed end.** J1 sells a port, and is entered by
+    hand as 2026-12-04. A return on 01-10 finds no fault, and J1 is then corrected to 01-04. Its
+    cover still ends on 03-04, with no warning, so a defect on 03-20 is billed 45.00.
