@@ -39,7 +39,7 @@ pub fn classify(
   }
 
   if history.cover(finding.part, visit.date) is not none { return :covered }
-  if history.owes_repair(finding.part) { return :postponed }
+  if history.waits.has(finding.part) { return :postponed }
 
   // Work on one part can break another, so any of the device's warranties will do.
   if finding.cause == :workmanship

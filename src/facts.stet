@@ -233,14 +233,6 @@ pub spec fn is_untouched_from(jobs: [Job], part: Text, first: Int) -> Bool {
   }
 }
 
-// Whether a job put off a free repair of the part, which is still to be done.
-pub spec fn is_postponed(jobs: [Job], part: Text) -> Bool {
-  opaque
-  any at, job in jobs {
-    job.postponed.has(part) and is_untouched_from(jobs, part, at + 1)
-  }
-}
-
 // Whether a repair of the job at position `sold_in` was known to be needed, then or since.
 pub spec fn was_needed(jobs: [Job], sold_in: Int, repair: Repair) -> Bool {
   repair.is_needed or any at, job in jobs { at > sold_in and job.needed.has(repair.part) }
@@ -271,4 +263,20 @@ pub spec fn open_fault(jobs: [Job], part: Text) -> Reported? {
   if kept is some(known) and (known.cause == :damage or found.cause != :damage) { return kept }
 
   Reported { cause: found.cause, at: jobs.size - 1 }
+}
+
+// Whether the job repairs the part or takes it out.
+pub spec fn ends_wait(job: Job, part: Text) -> Bool {
+  job.recovered.has(part) or any repair in job.repairs { repair.part == part }
+}
+
+// The position of the job that first put off a free repair of the part, if that's still to be done.
+pub spec fn waiting_since(jobs: [Job], part: Text) -> Int? {
+  claim if result is some(at) { 0 <= at < jobs.size }
+
+  job = jobs.last() else return none
+  earlier = jobs[..jobs.size - 1]
+  if waiting_since(earlier, part) is some(at) and not ends_wait(job, part) { return at }
+
+  if job.postponed.has(part) { earlier.size } else { none }
 }

@@ -4,9 +4,8 @@ part proofs/history
 import time { Date }
 import ./facts {
   charge_behind, given_back, has_any_cover, has_bought, installed, is_covered, is_latest_cover,
-  is_postponed, is_warranted, is_what_was_paid, jobs_on, listed_on, last_day_promised, payer_of,
-  promises, was_claimed, was_credited, was_fitted, was_needed, was_billed, was_promised,
-  was_repaired_from,
+  is_warranted, is_what_was_paid, jobs_on, listed_on, last_day_promised, payer_of, promises,
+  was_claimed, was_credited, was_fitted, was_needed, was_billed, was_promised, was_repaired_from,
 }
 import ./faults { Report, are_open_after, reports_after }
 import ./jobs { ChargeId, Credit, Job, NewPart, Repair }
@@ -18,6 +17,7 @@ import ./validity {
   has_valid_claims, has_valid_credits, has_valid_ends, has_valid_faults, has_valid_repairs,
   refers_to, stands,
 }
+import ./waiting { Waits, are_waiting_after, waits_after }
 import ./warranty_ends { promised_until, with_fixed_ends }
 
 pub type History {
@@ -26,6 +26,7 @@ pub type History {
   pub readonly charges: List<Charge> = [],
   // The open fault of each part that has one.
   pub readonly reports: Map<Text, Report> = Map(),
+  pub readonly waits: Waits = Map(),
 }
   claim have_no_repeats(@jobs)
   claim @charges.all_distinct(charge => charge.id)
@@ -42,6 +43,7 @@ pub type History {
   claim hold_only_installed(@charges, @jobs)
   claim hold_all_installed(@charges, @jobs)
   claim are_open_after(@reports, @jobs)
+  claim are_waiting_after(@waits, @jobs)
   // No job names one that's still to come, so a new job's work starts uncredited and unclaimed.
   claim every job in @jobs {
     every credit in job.credits { @jobs.any(earlier => earlier.id == credit.charge.job) }
@@ -311,16 +313,6 @@ pub fn History.has_repaired(self, part: Str) -> Bool {
   @charges.any(charge => charge.id.part == part)
 }
 
-// Whether the shop still has to do a free repair that it put off.
-pub fn History.owes_repair(self, part: Text) -> Bool {
-  claim result == is_postponed(@jobs, part)
-
-  latest = @jobs.last_where(
-    job => job.postponed.has(part) or job.recovered.has(part) or job.repair_of(part) is not none
-  )
-  latest is some(job) and job.postponed.has(part)
-}
-
 // Returns the part that the shop fitted, if that's the one in the device.
 pub fn History.fitted(self, part: Str) -> FittedPart? {
   claim result == installed(@jobs, part)?.fitted
@@ -369,7 +361,7 @@ pub fn History.with_job(take self, terms: Terms, job: Job) -> History {
     .filter(repair => repair.redoes is none)
     .map(repair => new_charge(terms, job, repair, position))
   owners = job.repairs.filter_map(repair => @owner_of(repair))
-  History { jobs, charges, reports } = take self
+  History { jobs, charges, reports, waits } = take self
   carried = carry_on(charges, terms, job, position, owners)
   proof {
     step = Step { terms, before: old self, job, owners, carried, added }
@@ -388,8 +380,9 @@ pub fn History.with_job(take self, terms: Terms, job: Job) -> History {
     adds_no_promise(step)
   }
 
+  owed = waits_after(waits, jobs, job)
   open = reports_after(reports, jobs, job)
-  History { jobs: jobs + [job], charges: carried + added, reports: open }
+  History { jobs: jobs + [job], charges: carried + added, reports: open, waits: owed }
 }
 
 fn History.check(self, terms: Terms, job: Job) {

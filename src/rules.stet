@@ -5,7 +5,7 @@ import ./bill { Bill, Line }
 import ./diagnosis { Reason, Verdict }
 import ./facts {
   Installed, Reported, charge_behind, has_any_cover, has_bought, installed, is_covered,
-  is_latest_cover, is_postponed, is_warranted, last_day_promised, open_fault, was_claimed,
+  is_latest_cover, is_warranted, last_day_promised, open_fault, waiting_since, was_claimed,
   was_credited, was_needed, was_repaired_from,
 }
 import ./faults { OpenFault }
@@ -29,7 +29,9 @@ pub spec fn has_open_damage(jobs: [Job], visit: Visit, part: Text) -> Bool {
 }
 
 pub spec fn cause_taken(jobs: [Job], visit: Visit, finding: Finding) -> Cause {
-  if finding.cause != :defect or is_postponed(jobs, finding.part) { return finding.cause }
+  if finding.cause != :defect or waiting_since(jobs, finding.part) is not none {
+    return finding.cause
+  }
 
   if has_open_damage(jobs, visit, finding.part) { :damage } else { :defect }
 }
@@ -172,7 +174,7 @@ pub spec fn diagnosis_of(
     (:new_fault, if has_open_damage(jobs, visit, finding.part) { :old_damage } else { :damage })
   } else if is_covered(terms, jobs, finding.part, visit.date) {
     (:warranty, :covered)
-  } else if is_postponed(jobs, finding.part) {
+  } else if waiting_since(jobs, finding.part) is not none {
     (:warranty, :postponed)
   } else if finding.cause == :workmanship and has_any_cover(terms, jobs, visit.date) {
     (:warranty, :shop_caused)

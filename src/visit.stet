@@ -95,6 +95,6 @@ pub fn Visit.cause_of(self, history: History, finding: Finding) -> Cause {
 
   is_from_damage = finding.cause == :defect
     and @has_open_damage(history, finding.part)
-    and not history.owes_repair(finding.part)
+    and not history.waits.has(finding.part)
   if is_from_damage { :damage } else { finding.cause }
 }

@@ -342,14 +342,14 @@ proof fn stays_postponed(
   )
   require is_untouched_from(jobs, part, position + 1)
 
-  claim is_postponed(jobs_on(past, device), part)
+  claim waiting_since(jobs_on(past, device), part) is not none
 
   prove jobs_on(past, device) == jobs.map(job => as_fixed(ends_in(jobs), job))
   prove is_untouched_from(jobs_on(past, device), part, position + 1)
 }
 
 proof fn bills_nothing_postponed(terms: Terms, jobs: [Job], visit: Visit, bill: Bill, part: Text) {
-  require is_postponed(jobs, part), rules.has_line_for_each(visit, bill)
+  require waiting_since(jobs, part) is not none, rules.has_line_for_each(visit, bill)
   require visit.findings.all(finding => finding.part != part or finding.cause != :damage)
   require rules.classifies_each(terms, jobs, visit, bill),
     rules.bills_each(terms, jobs, visit, bill)

@@ -1,0 +1,29 @@
+// The free repairs that the shop put off on a device, and still owes.
+import ./facts { waiting_since }
+import ./jobs { Job }
+
+// For each part with waiting work, the position in the history of the job that first put it off.
+pub type Waits = Map<Text, Int>
+
+// Whether these are just the waits that the jobs leave.
+pub spec fn are_waiting_after(waits: Waits, jobs: [Job]) -> Bool {
+  opaque
+  every part: Text { waits.get(part) == waiting_since(jobs, part) }
+}
+
+// Returns the waits that are left once `job` has followed the `earlier` ones.
+pub fn waits_after(take waits: Waits, earlier: [Job], job: Job) -> Waits {
+  proved require are_waiting_after(waits, earlier)
+  proved require job.repairs.all_distinct(repair => repair.part)
+  claim are_waiting_after(result, earlier + [job])
+
+  var left = waits
+  left.retain((part, _) => not ends(job, part))
+  for part in job.postponed {
+    if not left.has(part) { left[part] = earlier.size }
+  }
+
+  left
+}
+
+fn ends(job: Job, part: Text) -> Bool { job.recovered.has(part) or job.repair_of(part) is not none }
