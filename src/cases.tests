@@ -695,3 +695,40 @@ test "a job that's entered by hand may have any discount, on repairs of any size
   shop.jobs[0].discount_cents = Int.max_value()
   expect credits(shop.quote(shop.visit_with_bad_battery("2027-01-25"))) == ["J1 port {paid}"]
 }
+
+fn mended(part: Part, cause: Cause) -> Finding {
+  Finding { part: part.name, cause, fix: Fix { price_cents: 900 } }
+}
+
+// J1 sells a port. J2 finds it faulty under warranty, and its repair has to wait.
+fn Shop.owing_port(on: Str, cause: Cause) -> Shop {
+  var shop = Shop.after_first([replaced(:port, :defect)])
+  _ = shop.settle(shop.visit(on, [declined(:port, cause)]))
+  shop
+}
+
+test "paying to have a part's damage mended leaves its free repair owed" {
+  var shop = Shop.owing_port("2027-04-01", :defect)
+  between = shop.settle(shop.visit("2027-04-20", [mended(:port, :damage)]))
+  expect between.bill.due_cents == 900
+
+  last = shop.quote_bad_port("2027-09-20")
+  expect lines(last) == ["port postponed 0"] and last.bill.due_cents == 0
+  expect cover(last, :port) == date("2027-10-20") and shares(last) == [6500, 0, 2000, 4500]
+}
+
+test "mending the defect, or replacing the part for damage, ends the wait" {
+  var shop = Shop.owing_port("2027-04-01", :defect)
+  finding = each(mended(:port, :defect), replaced(:port, :damage))
+  _ = shop.settle(shop.visit("2027-04-20", [finding]))
+  expect lines(shop.quote_bad_port("2027-09-20")) == ["port not_covered 4500"]
+}
+
+test "a repair that's entered by hand ends the wait, unless it's labor that's marked as needed" {
+  fitted = each(none, some(Part.port.from_acme()))
+  is_needed = each(false, true)
+  var shop = Shop.owing_port("2027-04-01", :defect)
+  shop.enter_by_hand("2027-04-20", Repair { ..sold(:port), fitted, is_needed })
+  expect shop.quote_bad_port("2027-09-20").bill.due_cents
+    == if is_needed and fitted is none { 0 } else { 4500 }
+}
