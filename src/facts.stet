@@ -226,13 +226,6 @@ pub spec fn was_repaired_from(jobs: [Job], part: Text, first: Int) -> Bool {
   }
 }
 
-// Whether the job at position `first`, and each later one, neither repaired nor took out the part.
-pub spec fn is_untouched_from(jobs: [Job], part: Text, first: Int) -> Bool {
-  every at, job in jobs {
-    at < first or (job.repairs.all(repair => repair.part != part) and not job.recovered.has(part))
-  }
-}
-
 // Whether a repair of the job at position `sold_in` was known to be needed, then or since.
 pub spec fn was_needed(jobs: [Job], sold_in: Int, repair: Repair) -> Bool {
   repair.is_needed or any at, job in jobs { at > sold_in and job.needed.has(repair.part) }

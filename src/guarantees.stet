@@ -6,8 +6,8 @@ import time { Date, days_between }
 import ./bill { Bill }
 import ./diagnosis { is_mistaken, mistaken_charges }
 import ./facts {
-  as_fixed, charge_behind, ends_in, is_covered, is_untouched_from, jobs_on, last_day_promised,
-  last_day_written, listed_on, open_fault, payment_for, waiting_since, was_credited,
+  as_fixed, charge_behind, ends_in, is_covered, jobs_on, last_day_promised,
+  last_day_written, listed_on, open_fault, payment_for, was_credited,
 }
 import ./history { History }
 import ./jobs { ChargeId, Credit, Fault, Job, Repair, WarrantyEnd }
@@ -280,51 +280,6 @@ pub proof fn keeps_printed_warranty(
     writes_cover_down(terms, past, visit, first.record, part, later.date)
     keeps_written_cover(past, first.record, later_past, part, later.date)
     honors_written_cover(later_terms, later_past, later.device, part, later.date)
-  }
-}
-
-// Once a return has called a fault warranty work and its job is kept, that part's next repair is
-// free, however late it is and whatever the terms say by then. Only damage that's found at that
-// repair, or taking the part out, ends that.
-pub proof fn pays_nothing_for_waiting(
-  terms: Terms,
-  past: [Job],
-  visit: Visit,
-  later_terms: Terms,
-  later_past: [Job],
-  later: Visit,
-  part: Text,
-  position: Int,
-) {
-  spec jobs = listed_on(later_past, later.device)
-
-  require is_untouched_from(jobs, part, position + 1)
-  require later.findings.all(finding => finding.part != part or finding.cause != :damage)
-
-  claim if reopen(terms, past, visit) returns first
-      and first.bill.lines.any(
-        line => line.part == part and line.verdict == :warranty and not line.is_repaired
-      )
-      and jobs.get(position) == some(first.record)
-      and reopen(later_terms, later_past, later) returns second {
-    second.bill.lines.all(line => line.part != part or line.billed_cents == 0)
-  }
-
-  if reopen(terms, past, visit) returns first
-      and first.bill.lines.any(
-        line => line.part == part and line.verdict == :warranty and not line.is_repaired
-      )
-      and jobs.get(position) == some(first.record) {
-    stays_postponed(visit, first.bill, later_past, later.device, position, part)
-    if reopen(later_terms, later_past, later) returns second {
-      bills_nothing_postponed(
-        later_terms,
-        jobs_on(later_past, later.device),
-        later,
-        second.bill,
-        part,
-      )
-    }
   }
 }
 

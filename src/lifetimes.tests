@@ -174,14 +174,15 @@ fn Books.leave_open(edit self, part: Part, cause: Cause) {
   }
 }
 
-fn Books.fit(edit self, fault: Fault, bought_in: Int) {
-  if fault.work is :acme | :bazaar or not @has_open_damage(fault.part) {
+fn Books.fit(edit self, fault: Fault, bought_in: Int, is_needed: Bool = false) {
+  is_replaced = fault.work is :acme | :bazaar
+  if is_replaced or is_needed or not @has_open_damage(fault.part) {
     _ = @open.swap_remove(fault.part)
   }
 
   @touched_in[fault.part] = @job
-  _ = @waiting.swap_remove(fault.part)
-  if fault.work is :acme | :bazaar {
+  if is_replaced or not is_needed { _ = @waiting.swap_remove(fault.part) }
+  if is_replaced {
     @inside[fault.part] = Inside {
       job: @job,
       bought_in,
@@ -192,7 +193,14 @@ fn Books.fit(edit self, fault: Fault, bought_in: Int) {
   }
 }
 
-fn Books.sell(edit self, fault: Fault, symptoms: [Symptom], paid: Int, days: Int?) {
+fn Books.sell(
+  edit self,
+  fault: Fault,
+  symptoms: [Symptom],
+  paid: Int,
+  days: Int?,
+  is_needed: Bool = false,
+) {
   @sales.push(Sale {
     job: @job,
     day: @today,
@@ -202,10 +210,10 @@ fn Books.sell(edit self, fault: Fault, symptoms: [Symptom], paid: Int, days: Int
     has_part: fault.work is :acme | :bazaar,
     written_until: @today + (days else 0),
     follows_terms: days is none,
-    is_needed: false,
+    is_needed,
   })
 
-  @fit(fault, @job)
+  @fit(fault, @job, is_needed)
 }
 
 fn Books.confirm(edit self, part: Part) {
@@ -310,11 +318,7 @@ fn Books.mend(edit self, before: Books, step: Step, fault: Fault, edit expected:
     expected.billed.push(paid)
     if is_done {
       cured = step.reported().filter(symptom => @explains(fault.part, symptom))
-      @sell(fault, cured, paid, @days_for(fault.part))
-      if fault.cause == :damage {
-        @sales[@sales.size - 1].is_needed = true
-        _ = @open.swap_remove(fault.part)
-      }
+      @sell(fault, cured, paid, @days_for(fault.part), is_needed: fault.cause == :damage)
     } else {
       @leave_open(fault.part, fault.cause)
     }
@@ -378,12 +382,14 @@ fn Books.enter_by_hand(edit self, step: Step) -> Job {
   symptoms = step.reported()
   var repairs = List<Repair>()
   for fault in step.distinct_faults() {
-    @sell(fault, symptoms, fault.price, none)
+    is_needed = step.needed == fault.part
+    @sell(fault, symptoms, fault.price, none, is_needed)
     repairs.push(Repair {
       part: fault.part.name,
       symptoms: symptoms.map(symptom => Text(symptom.name)),
       paid_cents: fault.price,
       fitted: fault.new_part(),
+      is_needed,
     })
   }
 
@@ -558,4 +564,26 @@ test "a phone whose repairs are often put off agrees with the model" (steps: Lis
       step.faults.2,
     ),
   }))
+}
+
+// The phone is back in two weeks, and still won't charge.
+fn Step.soon(self) -> Step {
+  Step {
+    ..self,
+    device: :phone,
+    wait: :weeks,
+    changes: (none, none),
+    symptoms: (:no_charge, @symptoms.1),
+  }
+}
+
+fn Step.finding_only(self, fault: Fault) -> Step {
+  Step { ..@soon(), is_return: true, faults: (fault, none, none), needed: none }
+}
+
+// Few generated lives meet waiting work at all, and this one begins with it.
+test "a phone that's owed a repair agrees with the model" (first: Step, steps: List<Step>) {
+  defect = Fault { ..first.faults.0, cause: :defect, work: :acme }
+  start = [first.finding_only(defect), first.finding_only(Fault { ..defect, work: :declined })]
+  live_through(start + steps.map(step => step.soon()))
 }

@@ -326,36 +326,6 @@ proof fn honors_written_cover(terms: Terms, past: [Job], device: Str, part: Text
   }
 }
 
-proof fn stays_postponed(
-  visit: Visit,
-  bill: Bill,
-  past: [Job],
-  device: Str,
-  position: Int,
-  part: Text,
-) {
-  spec jobs = listed_on(past, device)
-
-  require jobs.get(position) is some(record) and rules.records_bill(record, visit, bill)
-  require bill.lines.any(
-    line => line.part == part and line.verdict == :warranty and not line.is_repaired
-  )
-  require is_untouched_from(jobs, part, position + 1)
-
-  claim waiting_since(jobs_on(past, device), part) is not none
-
-  prove jobs_on(past, device) == jobs.map(job => as_fixed(ends_in(jobs), job))
-  prove is_untouched_from(jobs_on(past, device), part, position + 1)
-}
-
-proof fn bills_nothing_postponed(terms: Terms, jobs: [Job], visit: Visit, bill: Bill, part: Text) {
-  require waiting_since(jobs, part) is not none, rules.has_line_for_each(visit, bill)
-  require visit.findings.all(finding => finding.part != part or finding.cause != :damage)
-  require rules.classifies_each(terms, jobs, visit, bill),
-    rules.bills_each(terms, jobs, visit, bill)
-  claim bill.lines.all(line => line.part != part or line.billed_cents == 0)
-}
-
 proof fn bills_without_history(terms: Terms, jobs: [Job], visit: Visit, bill: Bill) {
   require jobs.is_empty()
   require rules.classifies_each(terms, jobs, visit, bill),

@@ -1,0 +1,62 @@
+// What the customer and the shop can count on while warranty work is waiting. As in
+// guarantees.stet, the claims use none of the definitions in rules.stet.
+part proofs/waiting_guarantees
+
+import ./bill { Bill }
+import ./facts { as_fixed, ends_in, jobs_on, listed_on, waiting_since }
+import ./jobs { Job }
+import ./repairs { reopen }
+import ./rules
+import ./terms { Terms }
+import ./visit { Visit }
+
+pub spec fn puts_off(bill: Bill, part: Text) -> Bool {
+  bill.lines.any(line => line.part == part and line.verdict == :warranty and not line.is_repaired)
+}
+
+// Whether no job after that position has done the work, or replaced the part or taken it out. Labor
+// that's marked as needed was for something else, such as damage.
+pub spec fn is_undone_after(jobs: [Job], position: Int, part: Text) -> Bool {
+  every at, later in jobs {
+    if at > position {
+      not later.recovered.has(part) and every repair in later.repairs {
+        repair.part != part or (repair.is_needed and repair.fitted is none)
+      }
+    }
+  }
+}
+
+// Once a return has called a fault warranty work and its job is kept, that repair is free for as
+// long as it's undone, whatever the terms say by then. Damage that's found is still billed.
+pub proof fn pays_nothing_for_waiting(
+  terms: Terms,
+  past: [Job],
+  visit: Visit,
+  later_terms: Terms,
+  later_past: [Job],
+  later: Visit,
+  part: Text,
+  position: Int,
+) {
+  spec listed = listed_on(later_past, later.device)
+  spec jobs = jobs_on(later_past, later.device)
+
+  require is_undone_after(jobs, position, part)
+  require later.findings.all(finding => finding.part != part or finding.cause != :damage)
+
+  claim if reopen(terms, past, visit) returns first
+      and puts_off(first.bill, part)
+      and listed.get(position) == some(first.record)
+      and reopen(later_terms, later_past, later) returns second {
+    second.bill.lines.all(line => line.part != part or line.billed_cents == 0)
+  }
+
+  if reopen(terms, past, visit) returns first
+      and puts_off(first.bill, part)
+      and listed.get(position) == some(first.record)
+      and reopen(later_terms, later_past, later) returns second {
+    records_postponed(visit, first.bill, later_past, later.device, position, part)
+    stays_waiting(jobs, position, part)
+    bills_nothing_postponed(later_terms, jobs, later, second.bill, part)
+  }
+}
