@@ -72,12 +72,16 @@ Warranties
 - Free work keeps the warranty that was left, or gets `rework_days` if that's longer.
 - Of two covered repairs of one part, free work redoes the later.
 - A fault that the shop's work caused is free while any of the device's warranties runs.
-- Warranty work may wait without limit. A fault that was settled as warranty work, with no `fix`,
-  stays free until the part is repaired or taken out, even if its repair is credited meanwhile.
-- Warranty work that waited past the warranty gets `rework_days` from the day that it's done. Its
-  supplier's warranty doesn't wait. A visit that found no fault holds nothing open.
 - A credit ends that repair's warranty, even if its part stays in.
 - Cover goes by the part's name, so give a service such as cleaning a name of its own.
+
+Waiting warranty work
+- A fault that's settled as warranty work, with no `fix`, goes into its job's `postponed`. It may
+  wait without limit, and stays free, even if a past job has credited its repair meanwhile.
+- The wait ends when a later job repairs the part or takes it out. But it outlasts a repair that's
+  marked `is_needed`, as work on damage is, and that fits no part.
+- Warranty work that waited past the warranty gets `rework_days` from the day that it's done. Its
+  supplier's warranty doesn't wait. A visit that found no fault holds nothing open.
 
 Credits
 - After a mistaken diagnosis, the customer pays for the right repair unless it's warranty work, and

@@ -258,9 +258,11 @@ pub spec fn open_fault(jobs: [Job], part: Text) -> Reported? {
   Reported { cause: found.cause, at: jobs.size - 1 }
 }
 
-// Whether the job repairs the part or takes it out.
+// Whether the job takes the part out, or does any repair of it but labor that's marked as needed.
 pub spec fn ends_wait(job: Job, part: Text) -> Bool {
-  job.recovered.has(part) or any repair in job.repairs { repair.part == part }
+  job.recovered.has(part) or any repair in job.repairs {
+    repair.part == part and not (repair.is_needed and repair.fitted is none)
+  }
 }
 
 // The position of the job that first put off a free repair of the part, if that's still to be done.

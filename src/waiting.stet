@@ -26,4 +26,9 @@ pub fn waits_after(take waits: Waits, earlier: [Job], job: Job) -> Waits {
   left
 }
 
-fn ends(job: Job, part: Text) -> Bool { job.recovered.has(part) or job.repair_of(part) is not none }
+// Labor that's marked as needed was for something else, such as damage.
+fn ends(job: Job, part: Text) -> Bool {
+  if job.recovered.has(part) { return true }
+
+  job.repair_of(part) is some(repair) and (repair.fitted is not none or not repair.is_needed)
+}
