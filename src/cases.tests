@@ -732,3 +732,26 @@ test "a repair that's entered by hand ends the wait, unless it's labor that's ma
   expect shop.quote_bad_port("2027-09-20").bill.due_cents
     == if is_needed and fitted is none { 0 } else { 4500 }
 }
+
+// The battery is replaced, and the port could come out.
+fn Shop.offer_port(self, on: Str) -> Visit {
+  Visit { ..@visit_with_bad_battery(on), removable: ["port"] }
+}
+
+test "a port whose free repair is waiting is neither credited nor taken out" {
+  var shop = Shop.owing_port("2027-01-10", each(:defect, :workmanship))
+  last = shop.settle(shop.offer_port(each("2027-01-25", "2027-02-15")))
+  expect fates(last) == [] and last.supplier_claims.is_empty()
+  expect lines(last) == ["battery not_covered 8000"] and credits(last).is_empty()
+  expect last.bill.due_cents == 8000 and cover(last, :port) == date("2027-04-04")
+  expect lines(shop.quote_bad_port("2027-09-20")) == ["port postponed 0"]
+}
+
+test "no repair of a waiting part is credited, though another part's is" {
+  var shop = Shop.after("2027-01-04", sold(:screen))
+  shop.enter_by_hand("2027-01-05", Repair { ..sold(:screen), fitted: none })
+  shop.enter_by_hand("2027-01-06", sold(:port))
+  _ = shop.report("2027-01-10", :screen, :defect)
+  last = shop.quote(shop.offer_to_remove(:screen))
+  expect credits(last) == ["J3 port 6500"] and fates(last) == ["J3 port left_in"]
+}
