@@ -245,7 +245,7 @@ fn Books.cancels(self, fault: Fault, sale: Sale, step: Step) -> Bool {
 }
 
 fn Books.overlooked(self, sale: Sale, fault: Fault, step: Step) -> Bool {
-  if sale.is_needed or not @covers(sale) { return false }
+  if sale.is_needed or not @covers(sale) or @waiting.has(sale.part) { return false }
   if @faults_taken(step).any(other => @cancels(other, sale, step)) { return false }
 
   again = Fault { part: sale.part, cause: :damage, work: :declined, price: 0, cost: 0 }

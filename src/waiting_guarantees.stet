@@ -4,7 +4,7 @@ part proofs/waiting_guarantees
 
 import ./bill { Bill }
 import ./facts { as_fixed, ends_in, jobs_on, listed_on, waiting_since }
-import ./jobs { Job }
+import ./jobs { Credit, Job }
 import ./repairs { reopen }
 import ./rules
 import ./terms { Terms }
@@ -58,5 +58,37 @@ pub proof fn pays_nothing_for_waiting(
     records_postponed(visit, first.bill, later_past, later.device, position, part)
     stays_waiting(jobs, position, part)
     bills_nothing_postponed(later_terms, jobs, later, second.bill, part)
+  }
+}
+
+// Whether the job at that position put off a free repair of the part, which is still undone.
+pub spec fn is_owed_since(jobs: [Job], position: Int, part: Text) -> Bool {
+  jobs.get(position) is some(job)
+    and job.postponed.has(part)
+    and is_undone_after(jobs, position, part)
+}
+
+// A part with waiting work is never sent back or restocked, and none of its repairs is credited.
+pub proof fn passes_no_waiting_part_on(
+  terms: Terms,
+  past: [Job],
+  position: Int,
+  part: Text,
+  visit: Visit,
+) {
+  spec jobs = jobs_on(past, visit.device)
+
+  require is_owed_since(jobs, position, part)
+
+  claim if reopen(terms, past, visit) returns settlement {
+    settlement.bill.credits.all(credit => credit.charge.part != part)
+      and settlement.parts.all(
+        decision => decision.part != part or decision.fate is not :returned | :restocked
+      )
+  }
+
+  if reopen(terms, past, visit) returns settlement {
+    stays_waiting(jobs, position, part)
+    credits_no_waiting_part(terms, jobs, visit, settlement.bill.credits, part)
   }
 }

@@ -34,3 +34,15 @@ proof fn bills_nothing_postponed(terms: Terms, jobs: [Job], visit: Visit, bill: 
     rules.bills_each(terms, jobs, visit, bill)
   claim bill.lines.all(line => line.part != part or line.billed_cents == 0)
 }
+
+proof fn credits_no_waiting_part(
+  terms: Terms,
+  jobs: [Job],
+  visit: Visit,
+  credits: [Credit],
+  part: Text,
+) {
+  require waiting_since(jobs, part) is not none
+  require rules.credits_only_mistakes(terms, jobs, visit, credits)
+  claim credits.all(credit => credit.charge.part != part)
+}
