@@ -21,7 +21,7 @@
 7. A part that a customer paid for, or its free replacement, is never taken out unless they get that
    money back.
 8. A part that a return finds damaged is neither sent back nor restocked by that return. Nor
-   is a part with any open fault.
+   is a part with any open fault, or with waiting warranty work.
 9. A defect that we reported, and that's still open, never earns a credit for a repair sold in that
    job or since.
 10. No supplier is asked to pay for a part with open damage.
@@ -91,6 +91,8 @@ Credits
 - A repair isn't credited if it mended damage, or if a defect or workmanship is found in its own
   part. Damage to that part only cancels the credit if the table says that the part can cause a
   symptom that the repair was sold for and that's back.
+- While warranty work is waiting on a part, none of its repairs is credited, as if the fault had
+  been found again. That adds no line to the bill.
 - A part that the shop repaired in the same job or since has failed anew, and earns no credit.
 - A defect earns no credit for a repair if its part's open fault, of any cause, dates from that
   repair's job or an earlier one. Workmanship in that part, or a fault in another, still can.

@@ -72,6 +72,7 @@ pub fn is_mistaken(terms: Terms, history: History, visit: Visit, charge: Charge)
 // has nothing to do with the symptom.
 fn has_own_fault(terms: Terms, history: History, visit: Visit, charge: Charge) -> Bool {
   part = charge.id.part
+  if history.waits.has(part) { return true }
   if visit.has_open_damage(history, part) and explains_return(terms, visit, charge, part) {
     return true
   }

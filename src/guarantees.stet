@@ -35,7 +35,8 @@ pub spec fn blames_no_damage(past: [Job], visit: Visit, part: Text) -> Bool {
 }
 
 // The brief's case. A device has had one repair, and is back within its warranty with the same
-// symptom, which a defect in another part explains. The shop hadn't reported a fault in that part.
+// symptom, which a defect in another part explains. The shop hadn't reported a fault in that part,
+// and had put off no work on the one that it repaired.
 pub spec fn is_same_symptom_again(
   terms: Terms,
   job: Job,
@@ -46,6 +47,7 @@ pub spec fn is_same_symptom_again(
 ) -> Bool {
   job.repairs == [repair]
     and not job.postponed.has(finding.part)
+    and not job.postponed.has(repair.part)
     and (visit.cleared.has(finding.part) or job.unrepaired.all(fault => fault.part != finding.part))
     and visit.findings == [finding]
     and not repair.is_needed
@@ -105,6 +107,7 @@ pub spec fn is_bad_fitting(
     and not sale.is_needed
     and not visit.needed.has(sale.part)
     and not is_still_damaged(jobs, visit, sale.part)
+    and not second.postponed.has(sale.part)
     and last_day_promised(terms, first, fitting) is some(first_end)
     and second.date <= first_end
     and last_day_promised(terms, second, sale) is some(second_end)

@@ -344,7 +344,6 @@ fn Books.give_back(edit self, before: Books, sale: Sale, step: Step, edit expect
   }
 
   _ = @inside.swap_remove(sale.part)
-  _ = @waiting.swap_remove(sale.part)
   deal = @terms.suppliers[spare.supplier]
   if @today - spare.day <= (deal.return_days else -1) and spare.cost > deal.restocking_fee_cents {
     expected.dispose_of(sale.part, spare, :returned, spare.cost - deal.restocking_fee_cents)

@@ -81,16 +81,19 @@ test "a repair that waited is free once, and not if the part is damaged" {
   expect amounts_due([waiting, comeback("J3", 400, [found("battery", :damage, 8000)])]) == [0, 8000]
 }
 
-test "a free repair that's waiting outlasts a credit, unless the part is taken out" {
-  (is_removable, due_cents) = each((false, 0), (true, 6500))
-  var credited = comeback("J4", 30, [found("power_chip", :defect, 9000)])
-  if is_removable { credited.removable.push("port") }
-  expect amounts_due([
-    comeback("J2", 21, [found("port", :defect, 6500)]),
-    comeback("J3", 25, [unrepaired("port", :defect)]),
+// No visit gives such a credit, but older files have them.
+test "a free repair that's waiting outlasts a past credit, unless the part was taken out" {
+  (is_recovered, due_cents) = each((false, 0), (true, 6500))
+  var credited = job("J3", 30, [])
+  credited.credits.push(Credit { charge: ChargeId { job: "J1", part: "port" }, cents: 6500 })
+  if is_recovered { credited.recovered.push("port") }
+  past = [
+    job("J1", 21, [sold("port", "no_charge", 6500)]),
+    Job { ..job("J2", 25, []), postponed: ["port"] },
     credited,
-    Visit { ..comeback("J5", 40, [found("port", :defect, 6500)]), symptoms: [] },
-  ]) == [6500 - 8000, 0, 9000 - 6500, due_cents]
+  ]
+  visit = comeback("J4", 40, [found("port", :defect, 6500)])
+  expect reopen(shop_terms(), past, visit).bill.due_cents == due_cents
 }
 
 test "damage is billed beside warranty work" {

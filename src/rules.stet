@@ -87,6 +87,7 @@ pub spec fn shows_mistake(
     and is_warranted(terms, jobs, charge_behind(job, repair), visit.date)
     and not was_needed(jobs, sold_in, repair)
     and not visit.needed.has(repair.part)
+    and waiting_since(jobs, repair.part) is none
     and every other in visit.findings {
       if other.part == repair.part {
         cause_taken(jobs, visit, other) == :damage
