@@ -755,3 +755,35 @@ test "no repair of a waiting part is credited, though another part's is" {
   last = shop.quote(shop.offer_to_remove(:screen))
   expect credits(last) == ["J3 port 6500"] and fates(last) == ["J3 port left_in"]
 }
+
+// J1 sells a battery. J2 finds it defective under warranty, puts that off, and sells a port.
+fn Shop.owing_battery() -> Shop {
+  var shop = Shop.after_first([replaced(:battery, :defect)])
+  _ = shop.settle(shop.visit("2027-01-10", [declined(:battery, :defect), replaced(:port, :defect)]))
+  shop
+}
+
+test "a defect that was waiting when the port was sold wasn't missed, even if it's found again" {
+  var shop = Shop.owing_battery()
+  if each(false, true) { _ = shop.report("2027-01-15", :battery, :defect) }
+  last = shop.quote(shop.offer_port("2027-01-25"))
+  expect lines(last) == ["battery covered 0"] and credits(last) == []
+  expect fates(last) == ["J1 battery claimed"] and cover(last, :port) == date("2027-04-10")
+  expect last.bill.due_cents == 0 and shares(last) == [8000, 0, 2500, 5500]
+}
+
+test "beside a defect that's waiting, bad work or another part can still show a mistake" {
+  shop = Shop.owing_battery()
+  finding = each(replaced(:battery, :workmanship), replaced(:power_chip, :defect))
+  expect credits(shop.quote(shop.visit("2027-01-25", [finding]))) == ["J2 port 6500"]
+}
+
+test "a defect that was put off only after the port was sold was missed, even on the same day" {
+  var shop = Shop.after_first([replaced(:battery, :defect)])
+  sale = shop.visit("2027-01-10", [replaced(:port, :defect)])
+  _ = shop.settle(Visit { ..sale, needed: ["battery"] })
+  _ = shop.report(each("2027-01-15", "2027-01-10"), :battery, :defect)
+  last = shop.quote(shop.visit_with_bad_battery("2027-01-25"))
+  expect lines(last) == ["battery covered 0"] and credits(last) == ["J2 port 6500"]
+  expect last.bill.due_cents == -6500 and shares(last) == [14500, 0, 2500, 12000]
+}
