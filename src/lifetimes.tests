@@ -73,6 +73,8 @@ data Inside { job: Int, bought_in: Int, day: Int, supplier: Text, cost: Int }
 
 data Open { cause: Cause, job: Int, day: Int }
 
+data Owed { job: Int }
+
 // One device's books.
 data Books {
   device: Device,
@@ -88,7 +90,7 @@ data Books {
   touched_in: Map<Part, Int> = Map(),
   inside: Map<Part, Inside> = Map(),
   // Free repairs that are still to be done.
-  waiting: Set<Part> = Set(),
+  waiting: Map<Part, Owed> = Map(),
   open: Map<Part, Open> = Map(),
 }
 
@@ -174,6 +176,10 @@ fn Books.leave_open(edit self, part: Part, cause: Cause) {
   }
 }
 
+fn Books.put_off(edit self, part: Part) {
+  if not @waiting.has(part) { @waiting[part] = Owed { job: @job } }
+}
+
 fn Books.fit(edit self, fault: Fault, bought_in: Int, is_needed: Bool = false) {
   is_replaced = fault.work is :acme | :bazaar
   if is_replaced or is_needed or not @has_open_damage(fault.part) {
@@ -254,6 +260,9 @@ fn Books.overlooked(self, sale: Sale, fault: Fault, step: Step) -> Bool {
   if fault.cause == :workmanship and not @was_covered_at(sale, fault.part) { return false }
   if fault.cause == :defect and @has_open_damage(fault.part) { return false }
   if fault.cause == :defect and (@open.get(fault.part)?.job else @job) <= sale.job { return false }
+  if fault.cause == :defect and (@waiting.get(fault.part)?.job else @job) <= sale.job {
+    return false
+  }
 
   @brings_back(fault.part, sale, step)
 }
@@ -291,7 +300,7 @@ fn Books.mend(edit self, before: Books, step: Step, fault: Fault, edit expected:
       bought = before.sales.find_last_where(sale => sale.part == fault.part and sale.has_part)
       @fit(fault, before.sales[bought else at].job)
     } else {
-      @waiting.add(fault.part)
+      @put_off(fault.part)
     }
   } else if fault.cause != :damage and before.waiting.has(fault.part) {
     expected.reasons.push((:warranty, :postponed))
@@ -300,7 +309,7 @@ fn Books.mend(edit self, before: Books, step: Step, fault: Fault, edit expected:
   } else if fault.cause == :workmanship and before.sales.any(sale => before.covers(sale)) {
     expected.reasons.push((:warranty, :shop_caused))
     expected.billed.push(0)
-    if is_done { @sell(fault, [], 0, @terms.rework_days) } else { @waiting.add(fault.part) }
+    if is_done { @sell(fault, [], 0, @terms.rework_days) } else { @put_off(fault.part) }
   } else {
     if before.sales.any(sale => before.overlooked(sale, fault, step)) {
       expected.reasons.push((:mistaken_diagnosis, :missed))

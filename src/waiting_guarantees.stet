@@ -4,11 +4,12 @@ part proofs/waiting_guarantees
 
 import ./bill { Bill }
 import ./facts { as_fixed, ends_in, jobs_on, listed_on, waiting_since }
+import ./guarantees { has_like, is_for_job_before, owes_credits_elsewhere }
 import ./jobs { Credit, Job }
 import ./repairs { reopen }
 import ./rules
 import ./terms { Terms }
-import ./visit { Visit }
+import ./visit { Finding, Visit }
 
 pub spec fn puts_off(bill: Bill, part: Text) -> Bool {
   bill.lines.any(line => line.part == part and line.verdict == :warranty and not line.is_repaired)
@@ -90,5 +91,37 @@ pub proof fn passes_no_waiting_part_on(
   if reopen(terms, past, visit) returns settlement {
     stays_waiting(jobs, position, part)
     credits_no_waiting_part(terms, jobs, visit, settlement.bill.credits, part)
+  }
+}
+
+// Finding a defect in a part with waiting work earns no credit for a repair that was sold in the job
+// that put it off, or since: the visit would have had each such credit without that finding.
+pub proof fn credits_nothing_for_waiting_defect(
+  terms: Terms,
+  past: [Job],
+  position: Int,
+  visit: Visit,
+  without: Visit,
+  defect: Finding,
+) {
+  spec jobs = jobs_on(past, visit.device)
+
+  require is_owed_since(jobs, position, defect.part), defect.cause == :defect
+  require without == Visit { ..visit, findings: visit.findings.filter(other => other != defect) }
+
+  claim if reopen(terms, past, visit) returns settlement
+      and reopen(terms, past, without) returns otherwise {
+    every credit in settlement.bill.credits {
+      has_like(jobs, otherwise.bill.credits, credit) or is_for_job_before(jobs, position, credit)
+    }
+  }
+
+  if reopen(terms, past, visit) returns settlement
+      and reopen(terms, past, without) returns otherwise {
+    stays_waiting(jobs, position, defect.part)
+    owes_credits_elsewhere(
+      terms, jobs, position, visit, without, defect, settlement.bill.credits,
+      otherwise.bill.credits,
+    )
   }
 }

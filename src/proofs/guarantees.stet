@@ -357,7 +357,7 @@ proof fn stays_open(jobs: [Job], position: Int, fault: Fault) {
   if position < jobs.size - 1 { stays_open(jobs[..jobs.size - 1], position, fault) }
 }
 
-proof fn owes_credits_elsewhere(
+pub proof fn owes_credits_elsewhere(
   terms: Terms,
   jobs: [Job],
   position: Int,
@@ -369,8 +369,9 @@ proof fn owes_credits_elsewhere(
 ) {
   require without == Visit { ..visit, findings: visit.findings.filter(other => other != defect) }
   require defect.cause == :defect
-  require rules.open_before(jobs, visit, defect.part) is some(open)
-    and (open.at <= position or open.cause == :damage)
+  require (rules.open_before(jobs, visit, defect.part) is some(open)
+    and (open.at <= position or open.cause == :damage))
+    or (facts.waiting_since(jobs, defect.part) is some(since) and since <= position)
   require rules.credits_only_mistakes(terms, jobs, visit, credits)
   require rules.credits_every_mistake(terms, jobs, without, otherwise)
   claim every credit in credits {
