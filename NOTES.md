@@ -22,8 +22,8 @@
    money back.
 8. A part that a return finds damaged is neither sent back nor restocked by that return. Nor
    is a part with any open fault, or with waiting warranty work.
-9. A defect that we reported, and that's still open, never earns a credit for a repair sold in that
-   job or since.
+9. A defect that we reported, and that's still open or waiting, never earns a credit for a repair
+   sold in that job or since.
 10. No supplier is asked to pay for a part with open damage.
 11. An open fault is on every statement until it's repaired or cleared.
 12. The discount given is never more than was offered, or than the visit's repairs are billed.
@@ -78,6 +78,7 @@ Warranties
 Waiting warranty work
 - A fault that's settled as warranty work, with no `fix`, goes into its job's `postponed`. It may
   wait without limit, and stays free, even if a past job has credited its repair meanwhile.
+- A wait dates from the job that first put the work off. Finding the fault again doesn't move it.
 - The wait ends when a later job repairs the part or takes it out. But it outlasts a repair that's
   marked `is_needed`, as work on damage is, and that fits no part.
 - Warranty work that waited past the warranty gets `rework_days` from the day that it's done. Its
@@ -94,8 +95,9 @@ Credits
 - While warranty work is waiting on a part, none of its repairs is credited, as if the fault had
   been found again. That adds no line to the bill.
 - A part that the shop repaired in the same job or since has failed anew, and earns no credit.
-- A defect earns no credit for a repair if its part's open fault, of any cause, dates from that
-  repair's job or an earlier one. Workmanship in that part, or a fault in another, still can.
+- A defect earns no credit for a repair if its part's open fault or waiting work, of any cause,
+  dates from that repair's job or an earlier one. Workmanship in that part, or a fault in another,
+  still can.
 - Workmanship shows a mistake as a defect does, but only if the faulty part has a repair from an
   earlier job than the mistaken one, which has never been credited, and whose warranty ran on the
   day that the mistaken one was sold. The workmanship itself is still free.

@@ -109,9 +109,15 @@ fn was_missed(
 fn was_findable(history: History, visit: Visit, finding: Finding, charge: Charge) -> Bool {
   match visit.cause_of(history, finding) {
     // Waiting warranty work keeps a damaged part's defect free, but doesn't make it a missed one.
-    :defect => not (visit.earlier_report(history, finding.part) is some(report)
-      and (report.cause == :damage or report.reported_in <= charge.sold_in))
+    :defect => not visit.has_open_damage(history, finding.part)
+      and not was_reported(history, visit, finding.part, charge)
     :workmanship => history.cover(finding.part, charge.sold_on) is not none
     :damage => false
   }
+}
+
+// Whether the part's open fault or waiting work dates from the charge's job, or an earlier one.
+fn was_reported(history: History, visit: Visit, part: Text, charge: Charge) -> Bool {
+  (visit.earlier_report(history, part) is some(report) and report.reported_in <= charge.sold_in)
+    or (history.waits.get(part) is some(put_off_in) and put_off_in <= charge.sold_in)
 }

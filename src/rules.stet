@@ -66,9 +66,11 @@ spec fn brings_back(terms: Terms, visit: Visit, repair: Repair, part: Text) -> B
   }
 }
 
-// Rule 9. Whether the part's open fault dates from the job at position `at`, or an earlier one.
+// Rule 9. Whether the part's open fault or waiting work dates from the job at position `at`, or an
+// earlier one.
 spec fn was_reported_by(jobs: [Job], visit: Visit, part: Text, at: Int) -> Bool {
-  open_before(jobs, visit, part) is some(open) and open.at <= at
+  (open_before(jobs, visit, part) is some(open) and open.at <= at)
+    or (waiting_since(jobs, part) is some(since) and since <= at)
 }
 
 // Whether the finding is what a repair of the job at position `sold_in` should have been.

@@ -94,8 +94,8 @@ pub proof fn passes_no_waiting_part_on(
   }
 }
 
-// Finding a defect in a part with waiting work earns no credit for a repair that was sold in the job
-// that put it off, or since: the visit would have had each such credit without that finding.
+// Finding a defect in a part with waiting work earns no credit for a repair that was sold in the
+// job that put it off, or since: the visit would have had each such credit without that finding.
 pub proof fn credits_nothing_for_waiting_defect(
   terms: Terms,
   past: [Job],
