@@ -213,6 +213,36 @@ test "a repair that has to wait is remembered in the file of jobs" with scenario
   })
 }
 
+// `fields` are the visit's findings, and any that are optional.
+fn write_visit(id: Str, date: Str, fields: Str) {
+  write_file(
+    "visit",
+    "\{\"id\": \"{id}\", \"device\": \"phone-4471\", \"date\": \"{date}\", "
+      + "\"symptoms\": [\"no_charge\"], {fields}}",
+  )
+}
+
+const port_put_off = `"findings": [{"part": "port", "cause": "defect"}]`
+
+test "waiting work is on its own statement and on later ones, and in the JSON" with scenarios {
+  later = each(port_put_off, `"findings": []`)
+  with_examples(() => {
+    for (id, date, fields) in [("J2", "2027-01-10", port_put_off), ("J3", "2027-01-25", later)] {
+      write_visit(id, date, fields)
+      printed = json.parse(run_command("quote --json terms jobs visit").stdout)
+      expect run_command("settle terms jobs visit").stdout.contains("""
+        WAITING WARRANTY WORK  from job  date
+        port                   J2        2027-01-10
+
+        JOB'S VALUE
+        """)
+      expect printed.at("waiting").decode<List<Map<Text, Text>>>()
+        == [Map.of_pairs([("part", "port"), ("job", "J2"), ("date", "2027-01-10")])]
+      expect printed.at("open_faults").decode<List<Map<Text, Text>>>().is_empty()
+    }
+  })
+}
+
 test "an open fault is remembered in the file of jobs until a visit clears it" with scenarios {
   with_examples(() => {
     visit = `{"id": "J2", "device": "phone-4471", "date": "2027-01-18", "symptoms": [],`
