@@ -73,7 +73,7 @@ data Inside { job: Int, bought_in: Int, day: Int, supplier: Text, cost: Int }
 
 data Open { cause: Cause, job: Int, day: Int }
 
-data Owed { job: Int }
+data Owed { job: Int, day: Int }
 
 // One device's books.
 data Books {
@@ -177,7 +177,7 @@ fn Books.leave_open(edit self, part: Part, cause: Cause) {
 }
 
 fn Books.put_off(edit self, part: Part) {
-  if not @waiting.has(part) { @waiting[part] = Owed { job: @job } }
+  if not @waiting.has(part) { @waiting[part] = Owed { job: @job, day: @today } }
 }
 
 fn Books.fit(edit self, fault: Fault, bought_in: Int, is_needed: Bool = false) {
@@ -462,6 +462,11 @@ fn Books.expect_agreement(self, expected: Expected, actual: Settlement) {
   expect actual.open_faults.map(each => (each.part, each.cause, each.job, each.date))
     == Part.all.filter_map(part => {
       @open.get(part).map(open => (Text(part.name), open.cause, "J{open.job}", day(open.day)))
+    })
+
+  expect actual.waiting.map(each => (each.part, each.job, each.date))
+    == Part.all.filter_map(part => {
+      @waiting.get(part).map(owed => (Text(part.name), "J{owed.job}", day(owed.day)))
     })
 
   expect actual.warranties.size == @touched_in.size

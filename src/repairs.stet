@@ -22,6 +22,7 @@ import ./validity {
   has_none_misfiled, is_valid, is_valid_visit, most_cents, most_repairs, use_known_names,
 }
 import ./visit { Finding, Fix, Visit }
+import ./waiting { WaitingWork }
 import ./warranties { Warranty, remaining_warranties }
 import ./warranty_ends { ends_to_fix }
 
@@ -32,9 +33,10 @@ pub data Settlement {
   parts: List<PartDecision>,
   supplier_claims: List<SupplierClaim>,
   split: Split,
-  // These two are as they stand after this visit.
+  // These three are as they stand after this visit.
   warranties: List<Warranty>,
   open_faults: List<OpenFault>,
+  waiting: List<WaitingWork>,
   // The job to add to the past jobs. That's what stops a later return from crediting the same
   // charge again, and later terms from changing these warranties.
   record: Job,
@@ -123,6 +125,8 @@ pub fn reopen(terms: Terms, past: [Job], visit: Visit) -> Settlement {
     rules.lists_open_faults(jobs + [result.record], result.open_faults)
   }
 
+  claim if succeeds { rules.lists_waiting(jobs + [result.record], result.waiting) }
+
   terms.check()
   if past.any(job => job.id == visit.id) { fail Refusal.repeated_job(visit.id) }
   history = History.of(terms, past, visit.device)
@@ -157,6 +161,7 @@ pub fn reopen(terms: Terms, past: [Job], visit: Visit) -> Settlement {
     split: Split.of(bill, record.supplier_claims),
     warranties: remaining_warranties(terms, history_after, visit.date),
     open_faults: list_open_faults(history_after),
+    waiting: [],
     record,
   }
 }

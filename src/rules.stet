@@ -15,6 +15,7 @@ import ./parts { Fate, PartDecision }
 import ./split { Split }
 import ./terms { Terms }
 import ./visit { Finding, Visit }
+import ./waiting { WaitingWork }
 import ./warranties { Warranty }
 
 spec fn normal_price(finding: Finding) -> Int { finding.fix?.price_cents else 0 }
@@ -612,5 +613,19 @@ pub spec fn lists_open_faults(jobs: [Job], faults: [OpenFault]) -> Bool {
     }
     and every part: Text {
       open_fault(jobs, part) is none or faults.any(fault => fault.part == part)
+    }
+}
+
+// Rule 14. All waiting work is listed, with its own job and date, in order of part name.
+pub spec fn lists_waiting(jobs: [Job], listed: [WaitingWork]) -> Bool {
+  opaque
+  every at in 1..listed.size { listed[at - 1].part < listed[at].part }
+    and every work in listed {
+      waiting_since(jobs, work.part) is some(since)
+        and work.job == jobs[since].id
+        and work.date == jobs[since].date
+    }
+    and every part: Text {
+      waiting_since(jobs, part) is none or listed.any(work => work.part == part)
     }
 }

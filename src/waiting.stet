@@ -1,6 +1,13 @@
 // The free repairs that the shop put off on a device, and still owes.
+import json { Json }
+import time { Date }
 import ./facts { waiting_since }
 import ./jobs { Job }
+
+// The job and date are those of the visit that first put the work off.
+pub data WaitingWork { part: Text, job: Text, date: Date }
+
+pub WaitingWork is Json
 
 // For each part with waiting work, the position in the history of the job that first put it off.
 pub type Waits = Map<Text, Int>

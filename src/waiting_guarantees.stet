@@ -125,3 +125,24 @@ pub proof fn credits_nothing_for_waiting_defect(
     )
   }
 }
+
+// Work is listed by the settlement that puts it off, and by each later one while it's owed.
+pub proof fn keeps_listing_waiting_work(
+  terms: Terms,
+  past: [Job],
+  position: Int,
+  part: Text,
+  visit: Visit,
+) {
+  spec jobs = jobs_on(past, visit.device)
+
+  claim if reopen(terms, past, visit) returns settlement
+      and is_owed_since(jobs + [settlement.record], position, part) {
+    settlement.waiting.any(work => work.part == part)
+  }
+
+  if reopen(terms, past, visit) returns settlement
+      and is_owed_since(jobs + [settlement.record], position, part) {
+    stays_waiting(jobs + [settlement.record], position, part)
+  }
+}

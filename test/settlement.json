@@ -88,6 +88,7 @@
     }
   ],
   "open_faults": [],
+  "waiting": [],
   "record": {
     "id": "J2",
     "device": "phone-4471",
