@@ -28,6 +28,8 @@
 11. An open fault is on every statement until it's repaired or cleared.
 12. The discount given is never more than was offered, or than the visit's repairs are billed.
 13. A discount changes no supplier claim and no warranty.
+14. Waiting warranty work stays owed, and is on every statement, until it's done, or its part is
+    replaced or gone.
 
 ## Other rules
 Discounts

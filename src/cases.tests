@@ -700,6 +700,10 @@ fn mended(part: Part, cause: Cause) -> Finding {
   Finding { part: part.name, cause, fix: Fix { price_cents: 900 } }
 }
 
+fn waits(settlement: Settlement) -> List<Text> {
+  settlement.waiting.map(work => "{work.part} {work.job} {work.date}")
+}
+
 // J1 sells a port. J2 finds it faulty under warranty, and its repair has to wait.
 fn Shop.owing_port(on: Str, cause: Cause) -> Shop {
   var shop = Shop.after_first([replaced(:port, :defect)])
@@ -710,10 +714,10 @@ fn Shop.owing_port(on: Str, cause: Cause) -> Shop {
 test "paying to have a part's damage mended leaves its free repair owed" {
   var shop = Shop.owing_port("2027-04-01", :defect)
   between = shop.settle(shop.visit("2027-04-20", [mended(:port, :damage)]))
-  expect between.bill.due_cents == 900
+  expect between.bill.due_cents == 900 and waits(between) == ["port J2 2027-04-01"]
 
   last = shop.quote_bad_port("2027-09-20")
-  expect lines(last) == ["port postponed 0"] and last.bill.due_cents == 0
+  expect lines(last) == ["port postponed 0"] and last.bill.due_cents == 0 and waits(last) == []
   expect cover(last, :port) == date("2027-10-20") and shares(last) == [6500, 0, 2000, 4500]
 }
 
@@ -744,6 +748,7 @@ test "a port whose free repair is waiting is neither credited nor taken out" {
   expect fates(last) == [] and last.supplier_claims.is_empty()
   expect lines(last) == ["battery not_covered 8000"] and credits(last).is_empty()
   expect last.bill.due_cents == 8000 and cover(last, :port) == date("2027-04-04")
+  expect waits(last) == ["port J2 2027-01-10"]
   expect lines(shop.quote_bad_port("2027-09-20")) == ["port postponed 0"]
 }
 
@@ -786,4 +791,11 @@ test "a defect that was put off only after the port was sold was missed, even on
   last = shop.quote(shop.visit_with_bad_battery("2027-01-25"))
   expect lines(last) == ["battery covered 0"] and credits(last) == ["J2 port 6500"]
   expect last.bill.due_cents == -6500 and shares(last) == [14500, 0, 2500, 12000]
+}
+
+test "a job that's entered by hand may repair a part and put it off anew, even twice" {
+  var shop = Shop.owing_port("2027-01-10", :defect)
+  shop.enter_by_hand("2027-01-15", sold(:port))
+  shop.jobs[2].postponed = ["port", "port"]
+  expect waits(shop.quote(shop.visit("2027-01-25", []))) == ["port J3 2027-01-15"]
 }

@@ -22,7 +22,7 @@ import ./validity {
   has_none_misfiled, is_valid, is_valid_visit, most_cents, most_repairs, use_known_names,
 }
 import ./visit { Finding, Fix, Visit }
-import ./waiting { WaitingWork }
+import ./waiting { WaitingWork, list_waiting }
 import ./warranties { Warranty, remaining_warranties }
 import ./warranty_ends { ends_to_fix }
 
@@ -161,7 +161,7 @@ pub fn reopen(terms: Terms, past: [Job], visit: Visit) -> Settlement {
     split: Split.of(bill, record.supplier_claims),
     warranties: remaining_warranties(terms, history_after, visit.date),
     open_faults: list_open_faults(history_after),
-    waiting: [],
+    waiting: list_waiting(history_after),
     record,
   }
 }

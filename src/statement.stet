@@ -8,6 +8,7 @@ import ./parts { Fate, PartDecision }
 import ./repairs { Settlement }
 import ./split { Split }
 import ./terms { Days }
+import ./waiting { WaitingWork }
 import ./warranties { Warranty }
 
 pub fn statement(settlement: Settlement) -> Text {
@@ -18,6 +19,7 @@ pub fn statement(settlement: Settlement) -> Text {
     claims_section(settlement.supplier_claims),
     warranty_section(settlement.warranties),
     faults_section(settlement.open_faults),
+    waiting_section(settlement.waiting),
     split_section(settlement.split),
   ]
   sections.filter(text => not text.is_empty()).join("\n")
@@ -118,6 +120,11 @@ fn faults_section(faults: [OpenFault]) -> Text {
   rows: List<List<Text>> =
     faults.map(fault => [fault.part, fault.cause.name, fault.job, "{fault.date}"])
   section(["OPEN FAULTS", "cause", "from job", "date"], rows, [])
+}
+
+fn waiting_section(owed: [WaitingWork]) -> Text {
+  rows: List<List<Text>> = owed.map(work => [work.part, work.job, "{work.date}"])
+  section(["WAITING WARRANTY WORK", "from job", "date"], rows, [])
 }
 
 fn split_section(split: Split) -> Text {

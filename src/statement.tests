@@ -83,7 +83,7 @@ test "a visit with no fault says so, and has no empty sections" {
   lines = lines_for(comeback("J2", 21, []))
   expect lines[0] == "Job J2 on phone, 2027-01-22: no fault found"
   expect not lines.any(line => line.starts_with("FITTED") or line.starts_with("SUPPLIER"))
-  expect not lines.any(line => line.starts_with("OPEN"))
+  expect not lines.any(line => line.starts_with("OPEN") or line.starts_with("WAITING"))
 }
 
 test "open faults are printed after the warranties, in order of part name" {
@@ -94,6 +94,23 @@ test "open faults are printed after the warranties, in order of part name" {
     OPEN FAULTS cause from job date
     port damage J2 2027-01-22
     screen defect J2 2027-01-22
+
+    JOB'S VALUE
+    """)
+}
+
+test "waiting work is printed after the open faults, in order of part name" {
+  findings = [
+    Finding { part: "screen", cause: :workmanship },
+    Finding { part: "port", cause: :damage },
+    Finding { part: "battery", cause: :defect },
+  ]
+  expect lines_for(comeback("J2", 21, findings)).join("\n").contains("""
+    port damage J2 2027-01-22
+
+    WAITING WARRANTY WORK from job date
+    battery J2 2027-01-22
+    screen J2 2027-01-22
 
     JOB'S VALUE
     """)

@@ -2,7 +2,9 @@
 import json { Json }
 import time { Date }
 import ./facts { waiting_since }
+import ./history { History }
 import ./jobs { Job }
+import ./rules { lists_waiting }
 
 // The job and date are those of the visit that first put the work off.
 pub data WaitingWork { part: Text, job: Text, date: Date }
@@ -38,4 +40,13 @@ fn ends(job: Job, part: Text) -> Bool {
   if job.recovered.has(part) { return true }
 
   job.repair_of(part) is some(repair) and (repair.fitted is not none or not repair.is_needed)
+}
+
+pub fn list_waiting(history: History) -> List<WaitingWork> {
+  claim lists_waiting(history.jobs, result)
+
+  history.waits.keys().sorted().map(part => {
+    job = history.jobs[history.waits[part]]
+    WaitingWork { part, job: job.id, date: job.date }
+  })
 }
