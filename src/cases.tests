@@ -799,3 +799,51 @@ test "a job that's entered by hand may repair a part and put it off anew, even t
   shop.jobs[2].postponed = ["port", "port"]
   expect waits(shop.quote(shop.visit("2027-01-25", []))) == ["port J3 2027-01-15"]
 }
+
+fn clearing_port(visit: Visit) -> Visit { Visit { ..visit, cleared: ["port"] } }
+
+test "a wait that's cleared is over before the visit is judged" {
+  shop = Shop.owing_port("2027-01-10", :defect)
+  last = shop.quote(clearing_port(shop.offer_port("2027-01-25")))
+  expect lines(last) == ["battery missed 8000"] and credits(last) == ["J1 port 6500"]
+  expect fates(last) == ["J1 port returned"] and last.bill.due_cents == 1500 and waits(last) == []
+
+  late = shop.visit("2027-09-20", [replaced(:port, :defect)])
+  expect lines(shop.quote(clearing_port(late))) == ["port not_covered 4500"]
+}
+
+test "a defect whose wait is cleared no longer counts as reported" {
+  shop = Shop.owing_battery()
+  last = shop.quote(Visit { ..shop.visit_with_bad_battery("2027-01-25"), cleared: ["battery"] })
+  expect lines(last) == ["battery covered 0"] and credits(last) == ["J2 port 6500"]
+}
+
+test "a visit that clears a wait can report the fault anew, which waits only if it's covered" {
+  shop = Shop.owing_port("2027-01-10", :defect)
+  covered = shop.quote(clearing_port(shop.visit("2027-04-04", [declined(:port, :defect)])))
+  expect waits(covered) == ["port J3 2027-04-04"] and open_faults(covered) == []
+
+  late = shop.quote(clearing_port(shop.visit("2027-04-05", [declined(:port, :defect)])))
+  expect waits(late) == [] and open_faults(late) == ["port defect J3 2027-04-05"]
+}
+
+test "clearing a part closes its open fault, then ends its wait, and is then refused" {
+  var shop = Shop.owing_port("2027-01-10", :defect)
+  both = shop.settle(shop.visit("2027-01-15", [declined(:port, :damage)]))
+  expect open_faults(both) == ["port damage J3 2027-01-15"]
+  expect waits(both) == ["port J2 2027-01-10"]
+
+  once = shop.settle(clearing_port(shop.visit("2027-01-20", [])))
+  expect open_faults(once) == [] and waits(once) == ["port J2 2027-01-10"]
+
+  twice = shop.settle(clearing_port(shop.visit("2027-01-25", [])))
+  expect waits(twice) == [] and cover(twice, :port) == date("2027-04-04")
+  expect shop.quote(clearing_port(shop.visit("2027-02-01", []))) fails :nothing_open("J6", "port")
+}
+
+test "a port whose damage is cleared stays in while its repair is still waiting" {
+  var shop = Shop.owing_port("2027-01-10", :defect)
+  _ = shop.report("2027-01-15", :port, :damage)
+  last = shop.quote(clearing_port(shop.offer_port("2027-01-25")))
+  expect credits(last) == [] and fates(last) == [] and waits(last) == ["port J2 2027-01-10"]
+}

@@ -243,6 +243,24 @@ test "waiting work is on its own statement and on later ones, and in the JSON" w
   })
 }
 
+test "waiting work can be cleared once, and a second try saves nothing" with scenarios {
+  clearing = `"findings": [], "cleared": ["port"]`
+  with_examples(() => {
+    write_visit("J2", "2027-01-10", port_put_off)
+    expect run_command("settle terms jobs visit").exit_code == 0
+
+    write_visit("J3", "2027-01-25", clearing)
+    outcome = run_command("settle terms jobs visit")
+    expect outcome.exit_code == 0 and not outcome.stdout.contains("WAITING")
+
+    before = read_file("jobs")
+    write_visit("J4", "2027-02-01", clearing)
+    expect run_command("settle terms jobs visit")
+      == refused(1, "job J4 clears port, which has no open fault")
+    expect read_file("jobs") == before
+  })
+}
+
 test "an open fault is remembered in the file of jobs until a visit clears it" with scenarios {
   with_examples(() => {
     visit = `{"id": "J2", "device": "phone-4471", "date": "2027-01-18", "symptoms": [],`
