@@ -180,6 +180,10 @@ fn Books.put_off(edit self, part: Part) {
   if not @waiting.has(part) { @waiting[part] = Owed { job: @job, day: @today } }
 }
 
+fn Books.clear(edit self, part: Part) {
+  if @open.swap_remove(part) is none { _ = @waiting.swap_remove(part) }
+}
+
 fn Books.fit(edit self, fault: Fault, bought_in: Int, is_needed: Bool = false) {
   is_replaced = fault.work is :acme | :bazaar
   if is_replaced or is_needed or not @has_open_damage(fault.part) {
@@ -370,7 +374,7 @@ fn Books.settle(edit self, step: Step) -> Expected {
   })
 
   if step.needed is some(part) { @confirm(part) }
-  if step.cleared is some(part) { _ = @open.swap_remove(part) }
+  if step.cleared is some(part) { @clear(part) }
   before = copy self
   faults = before.faults_taken(step)
   for fault in faults { @mend(before, step, fault, edit expected) }
@@ -386,7 +390,7 @@ fn Books.settle(edit self, step: Step) -> Expected {
 }
 
 fn Books.enter_by_hand(edit self, step: Step) -> Job {
-  if step.cleared is some(part) { _ = @open.swap_remove(part) }
+  if step.cleared is some(part) { @clear(part) }
   symptoms = step.reported()
   var repairs = List<Repair>()
   for fault in step.distinct_faults() {
@@ -415,6 +419,7 @@ fn Books.enter_by_hand(edit self, step: Step) -> Job {
 
 fn Books.visit_for(self, step: Step) -> Visit {
   repaired = @touched_in.keys()
+  faulty = Part.all.filter(part => @open.has(part) or @waiting.has(part))
   Visit {
     id: "J{@job}",
     device: @device.name,
@@ -429,7 +434,7 @@ fn Books.visit_for(self, step: Step) -> Visit {
         fix: if fault.work == :declined { none } else { fix },
       }
     }),
-    cleared: @open.keys().filter(part => step.cleared == part).map(part => Text(part.name)),
+    cleared: faulty.filter(part => step.cleared == part).map(part => Text(part.name)),
     needed: repaired.filter(part => step.needed == part).map(part => Text(part.name)),
     removable: repaired.filter(_ => step.is_removable).map(part => Text(part.name)),
     discount_cents: step.discount else 0,

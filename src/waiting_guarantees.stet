@@ -3,7 +3,7 @@
 part proofs/waiting_guarantees
 
 import ./bill { Bill }
-import ./facts { as_fixed, ends_in, jobs_on, listed_on, waiting_since }
+import ./facts { as_fixed, ends_in, jobs_on, listed_on, open_fault, waiting_since }
 import ./guarantees { has_like, is_for_job_before, owes_credits_elsewhere }
 import ./jobs { Credit, Job }
 import ./repairs { reopen }
@@ -13,6 +13,11 @@ import ./visit { Finding, Visit }
 
 pub spec fn puts_off(bill: Bill, part: Text) -> Bool {
   bill.lines.any(line => line.part == part and line.verdict == :warranty and not line.is_repaired)
+}
+
+// Whether clearing those parts, after those jobs, withdraws the report of this one's warranty work.
+pub spec fn withdraws(jobs: [Job], cleared: [Text], part: Text) -> Bool {
+  cleared.has(part) and open_fault(jobs, part) is none
 }
 
 // Whether no job after that position has done the work, or replaced the part or taken it out. Labor
@@ -144,5 +149,15 @@ pub proof fn keeps_listing_waiting_work(
   if reopen(terms, past, visit) returns settlement
       and is_owed_since(jobs + [settlement.record], position, part) {
     stays_waiting(jobs + [settlement.record], position, part)
+  }
+}
+
+// Once a visit withdraws a report, the only work that waits on that part is what it puts off anew.
+pub proof fn owes_nothing_withdrawn(terms: Terms, past: [Job], part: Text, visit: Visit) {
+  require withdraws(jobs_on(past, visit.device), visit.cleared, part)
+  claim if reopen(terms, past, visit) returns settlement {
+    every work in settlement.waiting {
+      if work.part == part { work.job == visit.id and puts_off(settlement.bill, part) }
+    }
   }
 }
