@@ -28,8 +28,8 @@
 11. An open fault is on every statement until it's repaired or cleared.
 12. The discount given is never more than was offered, or than the visit's repairs are billed.
 13. A discount changes no supplier claim and no warranty.
-14. Waiting warranty work stays owed, and is on every statement, until it's done, or its part is
-    replaced or gone.
+14. Waiting warranty work stays owed, and is on every statement, until it's done or cleared, or its
+    part is replaced or gone.
 
 ## Other rules
 Discounts
@@ -83,6 +83,9 @@ Waiting warranty work
 - A wait dates from the job that first put the work off. Finding the fault again doesn't move it.
 - The wait ends when a later job repairs the part or takes it out. But it outlasts a repair that's
   marked `is_needed`, as work on damage is, and that fits no part.
+- `cleared` ends a wait before the visit is judged, and leaves the part's warranty alone. If the
+  part has an open fault too, it closes only that fault. A past job's `cleared` is read in the same
+  way, so it ends the wait if a repair that's entered late has closed the fault first.
 - Warranty work that waited past the warranty gets `rework_days` from the day that it's done. Its
   supplier's warranty doesn't wait. A visit that found no fault holds nothing open.
 
@@ -133,8 +136,8 @@ Input
 - The list of jobs may be empty, but its file has to exist, even for a first visit.
 - A part can't be listed twice in `unrepaired` or in `cleared`, or as unrepaired by a job that
   repairs it.
-- A visit that clears a part with nothing open is refused. A past job that does is accepted, since
-  a repair that's entered late may have closed the fault first.
+- A visit that clears a part with nothing open or waiting is refused. A past job that does is
+  accepted, since a repair that's entered late may have closed the fault first.
 - A total that's too large for 64 bits is refused, and so is a warranty that ends after 9999.
 - Jobs that were entered by hand aren't audited for double charges. If two of them charged for one
   covered fault, neither is refunded for that.

@@ -39,7 +39,7 @@ pub fn classify(
   }
 
   if history.cover(finding.part, visit.date) is not none { return :covered }
-  if history.waits.has(finding.part) { return :postponed }
+  if visit.earlier_wait(history, finding.part) is not none { return :postponed }
 
   // Work on one part can break another, so any of the device's warranties will do.
   if finding.cause == :workmanship
@@ -72,7 +72,7 @@ pub fn is_mistaken(terms: Terms, history: History, visit: Visit, charge: Charge)
 // has nothing to do with the symptom.
 fn has_own_fault(terms: Terms, history: History, visit: Visit, charge: Charge) -> Bool {
   part = charge.id.part
-  if history.waits.has(part) { return true }
+  if visit.earlier_wait(history, part) is not none { return true }
   if visit.has_open_damage(history, part) and explains_return(terms, visit, charge, part) {
     return true
   }
@@ -119,5 +119,5 @@ fn was_findable(history: History, visit: Visit, finding: Finding, charge: Charge
 // Whether the part's open fault or waiting work dates from the charge's job, or an earlier one.
 fn was_reported(history: History, visit: Visit, part: Text, charge: Charge) -> Bool {
   (visit.earlier_report(history, part) is some(report) and report.reported_in <= charge.sold_in)
-    or (history.waits.get(part) is some(put_off_in) and put_off_in <= charge.sold_in)
+    or (visit.earlier_wait(history, part) is some(put_off_in) and put_off_in <= charge.sold_in)
 }

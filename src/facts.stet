@@ -258,8 +258,11 @@ pub spec fn open_fault(jobs: [Job], part: Text) -> Reported? {
   Reported { cause: found.cause, at: jobs.size - 1 }
 }
 
-// Whether the job takes the part out, or does any repair of it but labor that's marked as needed.
-pub spec fn ends_wait(job: Job, part: Text) -> Bool {
+// Whether the job clears a part that has no open fault, takes it out, or does any repair of it but
+// labor that's marked as needed.
+pub spec fn ends_wait(earlier: [Job], job: Job, part: Text) -> Bool {
+  if job.cleared.has(part) and open_fault(earlier, part) is none { return true }
+
   job.recovered.has(part) or any repair in job.repairs {
     repair.part == part and not (repair.is_needed and repair.fitted is none)
   }
@@ -271,7 +274,7 @@ pub spec fn waiting_since(jobs: [Job], part: Text) -> Int? {
 
   job = jobs.last() else return none
   earlier = jobs[..jobs.size - 1]
-  if waiting_since(earlier, part) is some(at) and not ends_wait(job, part) { return at }
+  if waiting_since(earlier, part) is some(at) and not ends_wait(earlier, job, part) { return at }
 
   if job.postponed.has(part) { earlier.size } else { none }
 }

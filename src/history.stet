@@ -380,7 +380,7 @@ pub fn History.with_job(take self, terms: Terms, job: Job) -> History {
     adds_no_promise(step)
   }
 
-  owed = waits_after(waits, jobs, job)
+  owed = waits_after(waits, reports, jobs, job)
   open = reports_after(reports, jobs, job)
   History { jobs: jobs + [job], charges: carried + added, reports: open, waits: owed }
 }

@@ -15,7 +15,8 @@ pub data Job {
   postponed: List<Text> = [],
   // The other faults that were found, and weren't repaired that day.
   unrepaired: List<Fault> = [],
-  // Parts whose open faults were found to be gone, or to have been wrongly reported.
+  // Parts whose faults were found to be gone, or to have been wrongly reported. That closes a
+  // part's open fault, or if it has none, ends its waiting work.
   cleared: List<Text> = [],
   // Parts whose earlier repairs were found to have been needed.
   needed: List<Text> = [],

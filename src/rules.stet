@@ -25,12 +25,19 @@ pub spec fn open_before(jobs: [Job], visit: Visit, part: Text) -> Reported? {
   if visit.cleared.has(part) { none } else { open_fault(jobs, part) }
 }
 
+// Clearing a part ends its wait, unless there's an open fault for it to close.
+pub spec fn waiting_before(jobs: [Job], visit: Visit, part: Text) -> Int? {
+  if visit.cleared.has(part) and open_fault(jobs, part) is none { return none }
+
+  waiting_since(jobs, part)
+}
+
 pub spec fn has_open_damage(jobs: [Job], visit: Visit, part: Text) -> Bool {
   open_before(jobs, visit, part)?.cause == :damage
 }
 
 pub spec fn cause_taken(jobs: [Job], visit: Visit, finding: Finding) -> Cause {
-  if finding.cause != :defect or waiting_since(jobs, finding.part) is not none {
+  if finding.cause != :defect or waiting_before(jobs, visit, finding.part) is not none {
     return finding.cause
   }
 
@@ -71,7 +78,7 @@ spec fn brings_back(terms: Terms, visit: Visit, repair: Repair, part: Text) -> B
 // earlier one.
 spec fn was_reported_by(jobs: [Job], visit: Visit, part: Text, at: Int) -> Bool {
   (open_before(jobs, visit, part) is some(open) and open.at <= at)
-    or (waiting_since(jobs, part) is some(since) and since <= at)
+    or (waiting_before(jobs, visit, part) is some(since) and since <= at)
 }
 
 // Whether the finding is what a repair of the job at position `sold_in` should have been.
@@ -90,7 +97,7 @@ pub spec fn shows_mistake(
     and is_warranted(terms, jobs, charge_behind(job, repair), visit.date)
     and not was_needed(jobs, sold_in, repair)
     and not visit.needed.has(repair.part)
-    and waiting_since(jobs, repair.part) is none
+    and waiting_before(jobs, visit, repair.part) is none
     and every other in visit.findings {
       if other.part == repair.part {
         cause_taken(jobs, visit, other) == :damage
@@ -178,7 +185,7 @@ pub spec fn diagnosis_of(
     (:new_fault, if has_open_damage(jobs, visit, finding.part) { :old_damage } else { :damage })
   } else if is_covered(terms, jobs, finding.part, visit.date) {
     (:warranty, :covered)
-  } else if waiting_since(jobs, finding.part) is not none {
+  } else if waiting_before(jobs, visit, finding.part) is not none {
     (:warranty, :postponed)
   } else if finding.cause == :workmanship and has_any_cover(terms, jobs, visit.date) {
     (:warranty, :shop_caused)

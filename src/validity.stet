@@ -1,7 +1,7 @@
 // Which input `reopen` accepts. Like the rules, these call none of the code that they judge.
 import ./facts {
-  are_what_was_paid, charge_behind, jobs_on, last_day_promised, open_fault, waiting_since, was_credited,
-  was_repaired_from,
+  are_what_was_paid, charge_behind, jobs_on, last_day_promised, open_fault, waiting_since,
+  was_credited, was_repaired_from,
 }
 import ./jobs { ChargeId, Job, NewPart, SupplierClaim }
 import ./terms { Terms }
@@ -33,7 +33,9 @@ pub spec fn is_valid_visit(terms: Terms, jobs: [Job], visit: Visit) -> Bool {
     and visit.findings.all_distinct(finding => finding.part)
     and visit.findings.all(finding => terms.parts.has(finding.part))
     and are_distinct_parts(terms, visit.cleared)
-    and visit.cleared.all(part => open_fault(jobs, part) is not none or waiting_since(jobs, part) is not none)
+    and visit.cleared.all(
+      part => open_fault(jobs, part) is not none or waiting_since(jobs, part) is not none
+    )
     and were_repaired(jobs, visit.needed + visit.removable)
 }
 

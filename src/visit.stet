@@ -6,7 +6,7 @@ import ./history { History, check_parts }
 import ./jobs { Cause, NewPart }
 import ./money { Cents }
 import ./refusal { Refusal }
-import ./rules { cause_taken, has_open_damage, open_before }
+import ./rules { cause_taken, has_open_damage, open_before, waiting_before }
 import ./terms { Name, Terms }
 import ./validity { is_valid_visit }
 
@@ -21,7 +21,8 @@ pub data Visit {
   symptoms: List<Text>,
   // At most one for each part.
   findings: List<Finding>,
-  // Parts whose open faults are gone, or were wrongly reported.
+  // Parts whose faults are gone, or were wrongly reported. That closes a part's open fault, or if
+  // it has none, ends its waiting work.
   cleared: List<Text> = [],
   // Parts whose earlier repairs were needed, even if they didn't cure the symptom.
   needed: List<Text> = [],
@@ -67,7 +68,9 @@ pub fn Visit.check(self, terms: Terms, history: History) {
   check_parts(terms, @id, @findings.map(finding => finding.part))
   check_parts(terms, @id, @cleared)
   for part in @cleared {
-    if not history.reports.has(part) { fail Refusal.nothing_open(@id, part) }
+    if not history.reports.has(part) and not history.waits.has(part) {
+      fail Refusal.nothing_open(@id, part)
+    }
   }
 
   for part in @needed + @removable {
@@ -83,6 +86,14 @@ pub fn Visit.earlier_report(self, history: History, part: Text) -> Report? {
   if @cleared.has(part) { none } else { history.reports.get(part) }
 }
 
+// Returns the position of the job that put off work on the part, if that's still waiting after this
+// visit's clearing.
+pub fn Visit.earlier_wait(self, history: History, part: Text) -> Int? {
+  claim result == waiting_before(history.jobs, self, part)
+
+  if @cleared.has(part) and not history.reports.has(part) { none } else { history.waits.get(part) }
+}
+
 pub fn Visit.has_open_damage(self, history: History, part: Text) -> Bool {
   claim result == has_open_damage(history.jobs, self, part)
 
@@ -95,6 +106,6 @@ pub fn Visit.cause_of(self, history: History, finding: Finding) -> Cause {
 
   is_from_damage = finding.cause == :defect
     and @has_open_damage(history, finding.part)
-    and not history.waits.has(finding.part)
+    and @earlier_wait(history, finding.part) is none
   if is_from_damage { :damage } else { finding.cause }
 }

@@ -2,6 +2,7 @@
 import json { Json }
 import time { Date }
 import ./facts { waiting_since }
+import ./faults { Report, are_open_after }
 import ./history { History }
 import ./jobs { Job }
 import ./rules { lists_waiting }
@@ -20,14 +21,20 @@ pub spec fn are_waiting_after(waits: Waits, jobs: [Job]) -> Bool {
   every part: Text { waits.get(part) == waiting_since(jobs, part) }
 }
 
-// Returns the waits that are left once `job` has followed the `earlier` ones.
-pub fn waits_after(take waits: Waits, earlier: [Job], job: Job) -> Waits {
-  proved require are_waiting_after(waits, earlier)
+// Returns the waits that are left once `job` has followed the `earlier` ones. `reports` are the
+// faults that were open before it.
+pub fn waits_after(
+  take waits: Waits,
+  reports: Map<Text, Report>,
+  earlier: [Job],
+  job: Job,
+) -> Waits {
+  proved require are_waiting_after(waits, earlier), are_open_after(reports, earlier)
   proved require job.repairs.all_distinct(repair => repair.part)
   claim are_waiting_after(result, earlier + [job])
 
   var left = waits
-  left.retain((part, _) => not ends(job, part))
+  left.retain((part, _) => not ends(job, part, has_open_fault: reports.has(part)))
   for part in job.postponed {
     if not left.has(part) { left[part] = earlier.size }
   }
@@ -35,10 +42,10 @@ pub fn waits_after(take waits: Waits, earlier: [Job], job: Job) -> Waits {
   left
 }
 
-// Labor that's marked as needed was for something else, such as damage.
-fn ends(job: Job, part: Text) -> Bool {
-  if job.recovered.has(part) { return true }
+fn ends(job: Job, part: Text, has_open_fault: Bool) -> Bool {
+  if job.recovered.has(part) or (job.cleared.has(part) and not has_open_fault) { return true }
 
+  // Labor that's marked as needed was for something else, such as damage.
   job.repair_of(part) is some(repair) and (repair.fitted is not none or not repair.is_needed)
 }
 

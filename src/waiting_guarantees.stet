@@ -20,20 +20,22 @@ pub spec fn withdraws(jobs: [Job], cleared: [Text], part: Text) -> Bool {
   cleared.has(part) and open_fault(jobs, part) is none
 }
 
-// Whether no job after that position has done the work, or replaced the part or taken it out. Labor
-// that's marked as needed was for something else, such as damage.
+// Whether no job after that position has done or withdrawn the work, or replaced the part or taken
+// it out. Labor that's marked as needed was for something else, such as damage.
 pub spec fn is_undone_after(jobs: [Job], position: Int, part: Text) -> Bool {
   every at, later in jobs {
     if at > position {
-      not later.recovered.has(part) and every repair in later.repairs {
-        repair.part != part or (repair.is_needed and repair.fitted is none)
-      }
+      not withdraws(jobs[..at], later.cleared, part)
+        and not later.recovered.has(part)
+        and every repair in later.repairs {
+          repair.part != part or (repair.is_needed and repair.fitted is none)
+        }
     }
   }
 }
 
-// Once a return has called a fault warranty work and its job is kept, that repair is free for as
-// long as it's undone, whatever the terms say by then. Damage that's found is still billed.
+// Once a return has called a fault warranty work and its job is kept, that repair is free until
+// it's done or withdrawn, whatever the terms say by then. Damage that's found is still billed.
 pub proof fn pays_nothing_for_waiting(
   terms: Terms,
   past: [Job],
@@ -47,7 +49,7 @@ pub proof fn pays_nothing_for_waiting(
   spec listed = listed_on(later_past, later.device)
   spec jobs = jobs_on(later_past, later.device)
 
-  require is_undone_after(jobs, position, part)
+  require is_undone_after(jobs, position, part), not withdraws(jobs, later.cleared, part)
   require later.findings.all(finding => finding.part != part or finding.cause != :damage)
 
   claim if reopen(terms, past, visit) returns first
@@ -84,7 +86,7 @@ pub proof fn passes_no_waiting_part_on(
 ) {
   spec jobs = jobs_on(past, visit.device)
 
-  require is_owed_since(jobs, position, part)
+  require is_owed_since(jobs, position, part), not withdraws(jobs, visit.cleared, part)
 
   claim if reopen(terms, past, visit) returns settlement {
     settlement.bill.credits.all(credit => credit.charge.part != part)
@@ -112,6 +114,7 @@ pub proof fn credits_nothing_for_waiting_defect(
   spec jobs = jobs_on(past, visit.device)
 
   require is_owed_since(jobs, position, defect.part), defect.cause == :defect
+  require not withdraws(jobs, visit.cleared, defect.part)
   require without == Visit { ..visit, findings: visit.findings.filter(other => other != defect) }
 
   claim if reopen(terms, past, visit) returns settlement

@@ -371,7 +371,7 @@ pub proof fn owes_credits_elsewhere(
   require defect.cause == :defect
   require (rules.open_before(jobs, visit, defect.part) is some(open)
       and (open.at <= position or open.cause == :damage))
-    or (facts.waiting_since(jobs, defect.part) is some(since) and since <= position)
+    or (rules.waiting_before(jobs, visit, defect.part) is some(since) and since <= position)
   require rules.credits_only_mistakes(terms, jobs, visit, credits)
   require rules.credits_every_mistake(terms, jobs, without, otherwise)
   claim every credit in credits {

@@ -28,7 +28,7 @@ proof fn stays_waiting(jobs: [Job], position: Int, part: Text) {
 }
 
 proof fn bills_nothing_postponed(terms: Terms, jobs: [Job], visit: Visit, bill: Bill, part: Text) {
-  require waiting_since(jobs, part) is not none, rules.has_line_for_each(visit, bill)
+  require rules.waiting_before(jobs, visit, part) is not none, rules.has_line_for_each(visit, bill)
   require visit.findings.all(finding => finding.part != part or finding.cause != :damage)
   require rules.classifies_each(terms, jobs, visit, bill),
     rules.bills_each(terms, jobs, visit, bill)
@@ -42,7 +42,7 @@ proof fn credits_no_waiting_part(
   credits: [Credit],
   part: Text,
 ) {
-  require waiting_since(jobs, part) is not none
+  require rules.waiting_before(jobs, visit, part) is not none
   require rules.credits_only_mistakes(terms, jobs, visit, credits)
   claim credits.all(credit => credit.charge.part != part)
 }
