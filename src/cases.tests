@@ -847,3 +847,60 @@ test "a port whose damage is cleared stays in while its repair is still waiting"
   last = shop.quote(clearing_port(shop.offer_port("2027-01-25")))
   expect credits(last) == [] and fates(last) == [] and waits(last) == ["port J2 2027-01-10"]
 }
+
+// J1 sells a port, and J2 replaces it.
+fn Shop.after_second_port(
+  on: Str,
+  price_cents: Cents = 6500,
+  discount_cents: Cents = 0,
+  labor_cents: Cents = 500,
+) -> Shop {
+  var shop = Shop.after_first([replaced(:port, :defect)])
+  shop.terms.suppliers["acme"].labor_cents = labor_cents
+  fix = Fix { price_cents, fitted: Part.port.from_acme() }
+  visit = shop.visit(on, [Finding { part: "port", cause: :defect, fix }])
+  _ = shop.settle(with_discount(visit, discount_cents))
+  shop
+}
+
+fn Shop.after_free_port_by_hand() -> Shop {
+  var shop = Shop.after_first([replaced(:port, :defect)])
+  shop.enter_by_hand("2027-03-25", Repair { ..sold(:port), paid_cents: 0 })
+  shop
+}
+
+test "a credit of nothing leaves its part in, whatever made it nothing" {
+  shop = each(
+    Shop.after_second_port("2027-04-05", price_cents: 0),
+    Shop.after_second_port("2027-04-05", discount_cents: 4500),
+    Shop.after_second_port("2027-04-05", labor_cents: 5000),
+    Shop.after_free_port_by_hand(),
+  )
+  last = shop.quote(shop.offer_port("2027-04-20"))
+  expect lines(last) == ["battery missed 8000"] and credits(last) == ["J2 port 0"]
+  expect fates(last) == ["J2 port left_in"] and last.supplier_claims.is_empty()
+  expect last.bill.due_cents == 8000 and shares(last) == [8000, 8000, 0, 0]
+  expect cover(last, :port) is none
+}
+
+test "a part that's credited nothing stays in, though the one before it is refunded" {
+  shop = Shop.after_free_port_by_hand()
+  last = shop.quote(shop.offer_port("2027-04-01"))
+  expect credits(last) == ["J1 port 6500", "J2 port 0"] and fates(last) == ["J2 port left_in"]
+}
+
+test "any larger credit frees its part" {
+  (discount_cents, paid) = each((0, 4500), (4499, 1))
+  shop = Shop.after_second_port("2027-04-05", discount_cents: discount_cents)
+  last = shop.quote(shop.offer_port("2027-04-20"))
+  expect credits(last) == ["J2 port {paid}"] and fates(last) == ["J2 port returned"]
+  expect last.bill.due_cents == 8000 - paid
+  expect shares(last) == [8000 + paid, 8000, 1200, paid - 1200]
+}
+
+test "a port that was replaced under warranty comes out when the first is refunded" {
+  shop = Shop.after_second_port("2027-04-04")
+  last = shop.quote(shop.offer_port("2027-04-20"))
+  expect credits(last) == ["J1 port 6500"] and fates(last) == ["J2 port returned"]
+  expect last.bill.due_cents == 1500
+}
