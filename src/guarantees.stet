@@ -286,6 +286,19 @@ pub proof fn keeps_printed_warranty(
   }
 }
 
+// A part is sent back or restocked only by a bill that gives some money back for it.
+pub proof fn loses_no_part_for_nothing(terms: Terms, past: [Job], visit: Visit) {
+  claim if reopen(terms, past, visit) returns settlement {
+    every decision in settlement.parts {
+      if decision.fate is :returned | :restocked {
+        any credit in settlement.bill.credits {
+          credit.charge.part == decision.part and credit.cents > 0
+        }
+      }
+    }
+  }
+}
+
 // A first visit costs just the price of its repairs, and involves no supplier.
 pub proof fn pays_list_price_at_first(terms: Terms, past: [Job], visit: Visit) {
   require visit.is_first

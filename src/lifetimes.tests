@@ -348,7 +348,8 @@ fn Books.give_back(edit self, before: Books, sale: Sale, step: Step, edit expect
   if spare.bought_in != sale.job { return }
   is_damaged =
     step.distinct_faults().any(fault => fault.part == sale.part and fault.cause == :damage)
-  if is_damaged
+  if cents == 0
+      or is_damaged
       or before.open.has(sale.part)
       or not step.is_removable
       or not @is_reusable(sale.part) {
@@ -534,6 +535,12 @@ fn expect_no_harm(past: [Job]) {
   expect Set.of(credits.map(credit => credit.charge)).size == credits.size
   expect credits.sum(credit => credit.cents)
     <= past.sum(each => max(each.repairs.sum(repair => repair.paid_cents) - each.discount_cents, 0))
+
+  for job in past {
+    for part in job.recovered {
+      expect job.credits.any(credit => credit.charge.part == part and credit.cents > 0)
+    }
+  }
 
   claims = past.flat_map(each => each.supplier_claims)
   expect Set.of(claims.map(claimed => (claimed.fitted_in, claimed.part))).size == claims.size
