@@ -19,7 +19,7 @@
    So a shop warranty that a settled statement shows is never lost, unless it's refunded or
    suspended.
 7. A part that a customer paid for, or its free replacement, is never taken out unless they get that
-   money back.
+   money back. No part is sent back or restocked unless that bill credits more than 0.00 for it.
 8. A part that a return finds damaged is neither sent back nor restocked by that return. Nor
    is a part with any open fault, or with waiting warranty work.
 9. A defect that we reported, and that's still open or waiting, never earns a credit for a repair
@@ -27,7 +27,8 @@
 10. No supplier is asked to pay for a part with open damage.
 11. An open fault is on every statement until it's repaired or cleared.
 12. The discount given is never more than was offered, or than the visit's repairs are billed.
-13. A discount changes no supplier claim and no warranty.
+13. A discount changes no supplier claim and no warranty, except that by rule 7 a part stays in if
+    the discount cuts its credit to 0.00.
 14. Waiting warranty work stays owed, and is on every statement, until it's done or cleared, or its
     part is replaced or gone.
 
@@ -38,7 +39,7 @@ Discounts
 - A discounted job's repair is credited for what it was billed, or for what's left of the job's
   payment if that's less. Credits draw on that payment in the order that they're listed, and a past
   credit for any other amount is refused.
-- A credit that's cut, even to 0.00, still ends the repair's warranty and frees its part.
+- A credit that's cut, even to 0.00, still ends the repair's warranty.
 - A job that's entered by hand with a discount above its repairs' total was paid nothing.
 
 First visits
@@ -118,6 +119,8 @@ Parts and suppliers
   none, to the repair that it redoes. Only a credit for that repair makes it unneeded.
 - An unneeded part comes out only if it's reusable and listed as `removable`. It goes back to its
   supplier if that's in time and worth more than the fee, and is otherwise restocked.
+- A credit of 0.00 is listed, and leaves its part in, whatever made it 0.00. So it does if the same
+  bill refunds an earlier such part, or labor on it.
 - A damaged part is listed once: as scrapped if it's replaced, and otherwise as left in if the
   repair that paid for it is credited. A credited part with any open fault is left in too, unless
   it's replaced.

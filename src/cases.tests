@@ -641,13 +641,14 @@ test "what a supplier pays isn't discounted too" {
 }
 
 test "a discount is never paid out as a refund" {
-  (offered, paid) = each((0, 6500), (1000, 5500), (10000, 0))
+  (offered, paid, fate, claimed) =
+    each((0, 6500, "returned", 1200), (1000, 5500, "returned", 1200), (10000, 0, "left_in", 0))
   var shop = Shop.new()
   _ = shop.settle_first([replaced(:port, :defect)], discount_cents: offered)
   visit = shop.visit("2027-01-25", [declined(:battery, :defect)])
   last = shop.settle(Visit { ..visit, removable: ["port"] })
   expect credits(last) == ["J1 port {paid}"] and last.bill.due_cents == -paid
-  expect fates(last) == ["J1 port returned"] and shares(last) == [paid, 0, 1200, paid - 1200]
+  expect fates(last) == ["J1 port {fate}"] and shares(last) == [paid, 0, claimed, paid - claimed]
   expect shop.port_cover("2027-01-26") is none
 }
 

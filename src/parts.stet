@@ -5,10 +5,11 @@ import time { days_between }
 import ./diagnosis { mistaken_charges }
 import ./facts { has_bought, installed, was_claimed, was_credited }
 import ./history { Charge, FittedPart, History }
-import ./jobs { ChargeId, Job, SupplierClaim }
+import ./jobs { Credit, Job, SupplierClaim }
 import ./money { Cents, plus }
 import ./rules {
-  claims_once, decides_parts, fate_of, is_owed, is_right_decision, misses_no_claim, replaces,
+  claims_once, decides_parts, fate_of, has_credit, is_owed, is_right_decision, misses_no_claim,
+  pays_back, replaces,
 }
 import ./terms { Terms }
 import ./validity { has_modest_amounts, use_known_names }
@@ -27,30 +28,32 @@ pub type Fate =
   | scrapped   // It's being replaced, and its supplier isn't liable.
   | returned   // It wasn't needed, and goes back to its supplier.
   | restocked  // It wasn't needed, and goes back on the shelf.
-  | left_in    // It wasn't needed, but can't be recovered.
+  | left_in    // It wasn't needed, but can't be recovered, or its credit is 0.
 
-// `mistakes` are the charges that `mistaken_charges` found for this visit.
+// `mistakes` are the charges that `mistaken_charges` found for this visit, and `credits` are what
+// its bill gives back for them.
 pub fn decide_parts(
   terms: Terms,
   history: History,
   visit: Visit,
   mistakes: [Charge],
+  credits: [Credit],
 ) -> List<PartDecision> {
   proved require mistakes == mistaken_charges(terms, history, visit)
+  proved require credits.map(credit => credit.charge) == mistakes.map(charge => charge.id)
   proved require visit.findings.all_distinct(finding => finding.part)
   proved require use_known_names(terms, history.jobs)
   claim if has_modest_amounts(terms, history.jobs, visit) { succeeds }
   claim if succeeds { result.size <= visit.findings.size + history.charges.size }
-  spec credited = mistakes.map(charge => charge.id)
-  claim if succeeds { decides_parts(terms, history.jobs, visit, credited, result) }
+  claim if succeeds { decides_parts(terms, history.jobs, visit, credits, result) }
 
   faulty = decide_all_faulty(terms, history, visit)
-  unneeded = decide_all_unneeded(terms, history, visit, mistakes)
+  unneeded = decide_all_unneeded(terms, history, visit, mistakes, credits)
   prove every decision in faulty {
-    is_right_decision(terms, history.jobs, visit, credited, decision)
+    is_right_decision(terms, history.jobs, visit, credits, decision)
   }
 
-  proof leaves_no_part_out(terms, history, visit, mistakes, faulty + unneeded)
+  proof leaves_no_part_out(terms, history, visit, mistakes, credits, faulty + unneeded)
   faulty + unneeded
 }
 
@@ -79,15 +82,16 @@ fn decide_all_unneeded(
   history: History,
   visit: Visit,
   mistakes: [Charge],
+  credits: [Credit],
 ) -> List<PartDecision> {
-  spec credited = mistakes.map(charge => charge.id)
+  proved require credits.map(credit => credit.charge) == mistakes.map(charge => charge.id)
   proved require use_known_names(terms, history.jobs), mistakes.all_distinct(charge => charge.id)
   proved require every charge in mistakes { history.charges.has(charge) }
 
   claim succeeds and result.size <= mistakes.size and result.all_distinct(decision => decision.part)
   claim if succeeds {
     every decision in result {
-      is_right_decision(terms, history.jobs, visit, credited, decision)
+      is_right_decision(terms, history.jobs, visit, credits, decision)
         and not visit.findings.any(finding => replaces(finding, decision.part))
     }
   }
@@ -110,7 +114,7 @@ fn decide_all_unneeded(
   var unneeded = List<PartDecision>()
   for at, mistake in mistakes {
     invariant every decision in unneeded {
-      is_right_decision(terms, history.jobs, visit, credited, decision) and any i in 0..at {
+      is_right_decision(terms, history.jobs, visit, credits, decision) and any i in 0..at {
         mistakes[i].id.part == decision.part and mistakes[i].fitted is not none
       }
     }
@@ -120,9 +124,11 @@ fn decide_all_unneeded(
         or unneeded.any(decision => decision.part == mistakes[i].id.part)
     }
 
-    proof can_decide_unneeded(terms, history, visit, mistake)
-    proof decides_unneeded(terms, history, visit, credited, mistake)
-    if decide_unneeded(terms, history, visit, mistake) is some(decision) { unneeded.push(decision) }
+    proof can_decide_unneeded(terms, history, visit, credits, mistake)
+    proof decides_unneeded(terms, history, visit, credits, mistake)
+    if decide_unneeded(terms, history, visit, credits, mistake) is some(decision) {
+      unneeded.push(decision)
+    }
   }
 
   unneeded
@@ -157,7 +163,13 @@ pub fn decide_faulty(
 
 // Returns none unless a part that the mistaken charge paid for is still in the device, and
 // isn't being replaced.
-fn decide_unneeded(terms: Terms, history: History, visit: Visit, mistake: Charge) -> PartDecision? {
+fn decide_unneeded(
+  terms: Terms,
+  history: History,
+  visit: Visit,
+  credits: [Credit],
+  mistake: Charge,
+) -> PartDecision? {
   claim if succeeds and result is some(decision) {
     decision.part == mistake.id.part and keeps_its_part(visit, mistake)
   }
@@ -171,7 +183,8 @@ fn decide_unneeded(terms: Terms, history: History, visit: Visit, mistake: Charge
   supplier = terms.supplier(fitted.supplier)
   is_faulty = visit.earlier_report(history, part) is not none
     or visit.findings.any(finding => finding.part == part and finding.cause == :damage)
-  if is_faulty or not (terms.part(part).is_reusable and visit.removable.has(part)) {
+  is_refunded = credits.any(credit => credit.charge == mistake.id and credit.cents > 0)
+  if is_faulty or not (is_refunded and terms.part(part).is_reusable and visit.removable.has(part)) {
     return PartDecision { part, fitted, fate: :left_in }
   }
 

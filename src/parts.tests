@@ -19,7 +19,8 @@ fn faulty(on: Int, finding: Finding) -> Text {
 fn unneeded(part: Str, supplier: Str, cost_cents: Cents, on: Int, removable: [Text]) -> Text {
   history = fitted_on_day_0(part, supplier, cost_cents)
   visit = Visit { ..comeback("J2", on, []), removable }
-  describe(decide_unneeded(shop_terms(), history, visit, history.charges[0]))
+  charge = history.charges[0]
+  describe(decide_unneeded(shop_terms(), history, visit, [history.credit_for(charge, [])], charge))
 }
 
 test "a defective part is claimed, with labor, up to the last day of its supplier's warranty" {

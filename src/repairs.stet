@@ -9,12 +9,12 @@ import ./faults { OpenFault, list_open_faults }
 import ./history {
   History, finds_latest_cover, has_cover_for_promises, knows_cover, warranted_charges_stand,
 }
-import ./jobs { ChargeId, Fault, Job, Repair, SupplierClaim }
+import ./jobs { Credit, Fault, Job, Repair, SupplierClaim }
 import ./parts {
   PartDecision, claims_follow_decisions, decide_parts, leaves_damaged_parts, recovers_only_refunded,
 }
 import ./refusal { Refusal }
-import ./rules { credited_by }
+import ./rules
 import ./split { Split }
 import ./terms { Terms }
 import ./validity {
@@ -86,7 +86,7 @@ pub fn reopen(terms: Terms, past: [Job], visit: Visit) -> Settlement {
 
   claim if succeeds { rules.records_recovered(result.record, result.parts) }
   claim if succeeds {
-    rules.leaves_what_was_bought(jobs, credited_by(result.bill), result.record.recovered)
+    rules.leaves_what_was_bought(jobs, result.bill.credits, result.record.recovered)
   }
 
   claim if succeeds { rules.bills_damage_normally(jobs, visit, result.bill) }
@@ -100,15 +100,15 @@ pub fn reopen(terms: Terms, past: [Job], visit: Visit) -> Settlement {
   }
 
   claim if succeeds {
-    rules.decides_parts(terms, jobs, visit, credited_by(result.bill), result.parts)
+    rules.decides_parts(terms, jobs, visit, result.bill.credits, result.parts)
   }
 
   claim if succeeds {
-    rules.claims_once(terms, jobs, visit, credited_by(result.bill), result.supplier_claims)
+    rules.claims_once(terms, jobs, visit, result.bill.credits, result.supplier_claims)
   }
 
   claim if succeeds {
-    rules.misses_no_claim(terms, jobs, visit, credited_by(result.bill), result.supplier_claims)
+    rules.misses_no_claim(terms, jobs, visit, result.bill.credits, result.supplier_claims)
   }
 
   claim if succeeds { rules.repeats_no_claim(past, result.supplier_claims) }
@@ -135,19 +135,12 @@ pub fn reopen(terms: Terms, past: [Job], visit: Visit) -> Settlement {
 
   mistakes = mistaken_charges(terms, history, visit)
   bill = revise_bill(terms, history, visit, mistakes)
-  parts = decide_parts(terms, history, visit, mistakes)
+  parts = decide_parts(terms, history, visit, mistakes, bill.credits)
   record = record_of(terms, history, visit, bill, parts)
-  proof claims_follow_decisions(
-    terms,
-    history,
-    visit,
-    credited_by(bill),
-    parts,
-    record.supplier_claims,
-  )
+  proof claims_follow_decisions(terms, history, visit, bill.credits, parts, record.supplier_claims)
   proof sees_whole_shop(terms, past, visit, bill, record.supplier_claims)
-  proof recovers_only_refunded(terms, history.jobs, visit, credited_by(bill), parts, record)
-  proof leaves_damaged_parts(terms, jobs, visit, credited_by(bill), parts, record.supplier_claims)
+  proof recovers_only_refunded(terms, history.jobs, visit, bill.credits, parts, record)
+  proof leaves_damaged_parts(terms, jobs, visit, bill.credits, parts, record.supplier_claims)
   proof record_fits(terms, history, visit, bill, parts, record)
   proof bounds_split(terms, history, visit, bill, record.supplier_claims)
   history_after = history.with_job(terms, record)

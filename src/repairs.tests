@@ -1,5 +1,5 @@
 import time { Date, days_between }
-import ./jobs { Cause, Credit, NewPart }
+import ./jobs { Cause, ChargeId, Credit, NewPart }
 import ./samples { battery_job, comeback, day, found, job, shop_terms, sold }
 import ./visit { Finding }
 

@@ -362,6 +362,14 @@ pub spec fn adds_up(split: Split, bill: Bill, claims: [SupplierClaim]) -> Bool {
 
 pub spec fn credited_by(bill: Bill) -> [ChargeId] { bill.credits.map(credit => credit.charge) }
 
+pub spec fn has_credit(credits: [Credit], charge: ChargeId) -> Bool {
+  any credit in credits { credit.charge == charge }
+}
+
+pub spec fn pays_back(credits: [Credit], charge: ChargeId) -> Bool {
+  any credit in credits { credit.charge == charge and credit.cents > 0 }
+}
+
 pub spec fn replaces(finding: Finding, part: Text) -> Bool {
   finding.part == part and finding.fix?.fitted is not none
 }
@@ -375,7 +383,7 @@ pub spec fn fate_of(
   terms: Terms,
   jobs: [Job],
   visit: Visit,
-  credited: [ChargeId],
+  credits: [Credit],
   part: Text,
 ) -> Fate? {
   opaque
@@ -388,7 +396,8 @@ pub spec fn fate_of(
     return if is_defective and age <= supplier.warranty_days { :claimed } else { :scrapped }
   }
 
-  if not credited.has(inside.paid_by) { return none }
+  if not has_credit(credits, inside.paid_by) { return none }
+  if not pays_back(credits, inside.paid_by) { return :left_in }
   if is_damaged(visit, part) or open_before(jobs, visit, part) is not none { return :left_in }
   if terms.parts.get(part)?.is_reusable != true or not visit.removable.has(part) { return :left_in }
 
@@ -413,11 +422,11 @@ pub spec fn is_right_decision(
   terms: Terms,
   jobs: [Job],
   visit: Visit,
-  credited: [ChargeId],
+  credits: [Credit],
   decision: PartDecision,
 ) -> Bool {
   opaque
-  fate_of(terms, jobs, visit, credited, decision.part) == some(decision.fate)
+  fate_of(terms, jobs, visit, credits, decision.part) == some(decision.fate)
     and installed(jobs, decision.part)?.fitted == some(decision.fitted)
     and decision.claim_cents == supplier_pays(terms, decision.fitted, decision.fate)
 }
@@ -426,26 +435,26 @@ pub spec fn decides_parts(
   terms: Terms,
   jobs: [Job],
   visit: Visit,
-  credited: [ChargeId],
+  credits: [Credit],
   decisions: [PartDecision],
 ) -> Bool {
   decisions.all_distinct(decision => decision.part)
-    and every decision in decisions { is_right_decision(terms, jobs, visit, credited, decision) }
+    and every decision in decisions { is_right_decision(terms, jobs, visit, credits, decision) }
     and every part: Text {
-      fate_of(terms, jobs, visit, credited, part) is none
+      fate_of(terms, jobs, visit, credits, part) is none
         or decisions.any(decision => decision.part == part)
     }
 }
 
-// Rule 7. A customer who bought a part loses it only if the last one that they bought is credited.
-pub spec fn leaves_what_was_bought(jobs: [Job], credited: [ChargeId], recovered: [Text]) -> Bool {
+// Rule 7. A customer who bought a part loses it only if the last one that they bought is refunded.
+pub spec fn leaves_what_was_bought(jobs: [Job], credits: [Credit], recovered: [Text]) -> Bool {
   opaque
   every part in recovered {
     every at, job in jobs {
       if has_bought(jobs, job, part) {
         any later in at..jobs.size {
           has_bought(jobs, jobs[later], part)
-            and credited.has(ChargeId { job: jobs[later].id, part })
+            and pays_back(credits, ChargeId { job: jobs[later].id, part })
         }
       }
     }
@@ -500,12 +509,12 @@ pub spec fn claims_once(
   terms: Terms,
   jobs: [Job],
   visit: Visit,
-  credited: [ChargeId],
+  credits: [Credit],
   claims: [SupplierClaim],
 ) -> Bool {
   claims.all_distinct(claimed => claimed.part) and every claimed in claims {
     not was_claimed(jobs, claimed.part, claimed.fitted_in)
-      and is_owed(terms, jobs, visit, credited, claimed)
+      and is_owed(terms, jobs, visit, credits, claimed)
   }
 }
 
@@ -518,11 +527,11 @@ pub spec fn misses_no_claim(
   terms: Terms,
   jobs: [Job],
   visit: Visit,
-  credited: [ChargeId],
+  credits: [Credit],
   claims: [SupplierClaim],
 ) -> Bool {
   every claimed: SupplierClaim {
-    if is_owed(terms, jobs, visit, credited, claimed) { claims.has(claimed) }
+    if is_owed(terms, jobs, visit, credits, claimed) { claims.has(claimed) }
   }
 }
 
@@ -531,7 +540,7 @@ pub spec fn is_owed(
   terms: Terms,
   jobs: [Job],
   visit: Visit,
-  credited: [ChargeId],
+  credits: [Credit],
   claimed: SupplierClaim,
 ) -> Bool {
   opaque
@@ -550,7 +559,7 @@ pub spec fn is_owed(
     :returned => supplier.return_days is some(days)
       and age <= days
       and claimed.cents == fitted.cost_cents - supplier.restocking_fee_cents
-      and credited.has(paid_by)
+      and pays_back(credits, paid_by)
       and terms.parts.get(claimed.part)?.is_reusable == true
       and visit.removable.has(claimed.part)
       and not is_damaged(visit, claimed.part)

@@ -84,10 +84,10 @@ proof fn claims_alike(
   b: Settlement,
 ) {
   require is_discounted(visit, plain), credit_same_charges(a, b)
-  require rules.claims_once(terms, jobs, visit, credited_by(a.bill), a.supplier_claims)
-  require rules.misses_no_claim(terms, jobs, visit, credited_by(a.bill), a.supplier_claims)
-  require rules.claims_once(terms, jobs, plain, credited_by(b.bill), b.supplier_claims)
-  require rules.misses_no_claim(terms, jobs, plain, credited_by(b.bill), b.supplier_claims)
+  require rules.claims_once(terms, jobs, visit, a.bill.credits, a.supplier_claims)
+  require rules.misses_no_claim(terms, jobs, visit, a.bill.credits, a.supplier_claims)
+  require rules.claims_once(terms, jobs, plain, b.bill.credits, b.supplier_claims)
+  require rules.misses_no_claim(terms, jobs, plain, b.bill.credits, b.supplier_claims)
   claim every claimed: SupplierClaim {
     a.supplier_claims.has(claimed) == b.supplier_claims.has(claimed)
   }
@@ -102,14 +102,14 @@ proof fn recovers_alike(
   b: Settlement,
 ) {
   require is_discounted(visit, plain), credit_same_charges(a, b)
-  require rules.decides_parts(terms, jobs, visit, credited_by(a.bill), a.parts)
-  require rules.decides_parts(terms, jobs, plain, credited_by(b.bill), b.parts)
+  require rules.decides_parts(terms, jobs, visit, a.bill.credits, a.parts)
+  require rules.decides_parts(terms, jobs, plain, b.bill.credits, b.parts)
   require rules.records_recovered(a.record, a.parts), rules.records_recovered(b.record, b.parts)
   claim every part: Text { a.record.recovered.has(part) == b.record.recovered.has(part) }
 
   prove every part: Text {
-    rules.fate_of(terms, jobs, visit, credited_by(a.bill), part)
-      == rules.fate_of(terms, jobs, plain, credited_by(b.bill), part)
+    rules.fate_of(terms, jobs, visit, a.bill.credits, part)
+      == rules.fate_of(terms, jobs, plain, b.bill.credits, part)
   }
 }
 

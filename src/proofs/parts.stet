@@ -33,12 +33,12 @@ proof fn decides_faulty(
   terms: Terms,
   history: History,
   visit: Visit,
-  credited: [ChargeId],
+  credits: [Credit],
   finding: Finding,
 ) {
   require visit.findings.has(finding), visit.findings.all_distinct(other => other.part)
   claim if decide_faulty(terms, history, visit, finding) returns some(decision) {
-    is_right_decision(terms, history.jobs, visit, credited, decision)
+    is_right_decision(terms, history.jobs, visit, credits, decision)
   }
 }
 
@@ -46,12 +46,12 @@ proof fn decides_unneeded(
   terms: Terms,
   history: History,
   visit: Visit,
-  credited: [ChargeId],
+  credits: [Credit],
   mistake: Charge,
 ) {
-  require history.charges.has(mistake), credited.has(mistake.id)
-  claim if decide_unneeded(terms, history, visit, mistake) returns some(decision) {
-    is_right_decision(terms, history.jobs, visit, credited, decision)
+  require history.charges.has(mistake), has_credit(credits, mistake.id)
+  claim if decide_unneeded(terms, history, visit, credits, mistake) returns some(decision) {
+    is_right_decision(terms, history.jobs, visit, credits, decision)
   }
 }
 
@@ -60,8 +60,10 @@ proof fn leaves_no_part_out(
   history: History,
   visit: Visit,
   mistakes: [Charge],
+  credits: [Credit],
   decisions: [PartDecision],
 ) {
+  require credits.map(credit => credit.charge) == mistakes.map(charge => charge.id)
   require every mistake in mistakes {
     history.charges.has(mistake)
       and (not keeps_its_part(visit, mistake)
@@ -75,7 +77,7 @@ proof fn leaves_no_part_out(
   }
 
   claim every part: Text {
-    fate_of(terms, history.jobs, visit, mistakes.map(charge => charge.id), part) is none
+    fate_of(terms, history.jobs, visit, credits, part) is none
       or decisions.any(decision => decision.part == part)
   }
 }
@@ -84,17 +86,17 @@ proof fn claims_what_is_owed(
   terms: Terms,
   history: History,
   visit: Visit,
-  credited: [ChargeId],
+  credits: [Credit],
   decision: PartDecision,
 ) {
-  require is_right_decision(terms, history.jobs, visit, credited, decision)
+  require is_right_decision(terms, history.jobs, visit, credits, decision)
   claim if decision.supplier_claim() is some(claimed) {
-    is_owed(terms, history.jobs, visit, credited, claimed)
+    is_owed(terms, history.jobs, visit, credits, claimed)
       and not was_claimed(history.jobs, claimed.part, claimed.fitted_in)
   }
 
   claim every claimed: SupplierClaim {
-    if claimed.part == decision.part and is_owed(terms, history.jobs, visit, credited, claimed) {
+    if claimed.part == decision.part and is_owed(terms, history.jobs, visit, credits, claimed) {
       decision.supplier_claim() == some(claimed)
     }
   }
@@ -111,31 +113,31 @@ pub proof fn claims_follow_decisions(
   terms: Terms,
   history: History,
   visit: Visit,
-  credited: [ChargeId],
+  credits: [Credit],
   decisions: [PartDecision],
   claims: [SupplierClaim],
 ) {
-  require decides_parts(terms, history.jobs, visit, credited, decisions)
+  require decides_parts(terms, history.jobs, visit, credits, decisions)
   require claims == decisions.filter_map(decision => decision.supplier_claim())
-  claim claims_once(terms, history.jobs, visit, credited, claims)
-  claim misses_no_claim(terms, history.jobs, visit, credited, claims)
+  claim claims_once(terms, history.jobs, visit, credits, claims)
+  claim misses_no_claim(terms, history.jobs, visit, credits, claims)
 
   claims_each_part_once(decisions)
   prove every decision in decisions {
     if decision.supplier_claim() is some(claimed) {
-      is_owed(terms, history.jobs, visit, credited, claimed)
+      is_owed(terms, history.jobs, visit, credits, claimed)
         and not was_claimed(history.jobs, claimed.part, claimed.fitted_in)
     }
   } by {
-    claims_what_is_owed(terms, history, visit, credited, decision)
+    claims_what_is_owed(terms, history, visit, credits, decision)
   }
 
   prove every claimed: SupplierClaim {
-    if is_owed(terms, history.jobs, visit, credited, claimed) { claims.has(claimed) }
+    if is_owed(terms, history.jobs, visit, credits, claimed) { claims.has(claimed) }
   } by {
-    prove fate_of(terms, history.jobs, visit, credited, claimed.part) is not none
+    prove fate_of(terms, history.jobs, visit, credits, claimed.part) is not none
     if decisions.first_where(decision => decision.part == claimed.part) is some(decision) {
-      claims_what_is_owed(terms, history, visit, credited, decision)
+      claims_what_is_owed(terms, history, visit, credits, decision)
     }
   }
 }
@@ -147,9 +149,15 @@ pub proof fn can_decide_faulty(terms: Terms, history: History, visit: Visit, fin
   }
 }
 
-proof fn can_decide_unneeded(terms: Terms, history: History, visit: Visit, mistake: Charge) {
+proof fn can_decide_unneeded(
+  terms: Terms,
+  history: History,
+  visit: Visit,
+  credits: [Credit],
+  mistake: Charge,
+) {
   require use_known_names(terms, history.jobs), history.charges.has(mistake)
-  claim decide_unneeded(terms, history, visit, mistake) succeeds
+  claim decide_unneeded(terms, history, visit, credits, mistake) succeeds
 }
 
 // Until its charge is credited, the part in the device belongs to the last one that was bought.
@@ -174,20 +182,20 @@ pub proof fn recovers_only_refunded(
   terms: Terms,
   jobs: [Job],
   visit: Visit,
-  credited: [ChargeId],
+  credits: [Credit],
   decisions: [PartDecision],
   record: Job,
 ) {
-  require decides_parts(terms, jobs, visit, credited, decisions)
+  require decides_parts(terms, jobs, visit, credits, decisions)
   require rules.records_recovered(record, decisions)
-  require every id in credited { not was_credited(jobs, id) }
-  claim rules.leaves_what_was_bought(jobs, credited, record.recovered)
+  require every credit in credits { not was_credited(jobs, credit.charge) }
+  claim rules.leaves_what_was_bought(jobs, credits, record.recovered)
 
   prove every part in record.recovered {
-    installed(jobs, part) is some(inside) and credited.has(inside.paid_by)
+    installed(jobs, part) is some(inside) and pays_back(credits, inside.paid_by)
   }
 
-  prove every part in record.recovered { rules.leaves_what_was_bought(jobs, credited, [part]) } by {
+  prove every part in record.recovered { rules.leaves_what_was_bought(jobs, credits, [part]) } by {
     follows_last_bought(jobs, part)
   }
 }
@@ -196,12 +204,12 @@ pub proof fn leaves_damaged_parts(
   terms: Terms,
   jobs: [Job],
   visit: Visit,
-  credited: [ChargeId],
+  credits: [Credit],
   decisions: [PartDecision],
   claims: [SupplierClaim],
 ) {
   require visit.findings.all_distinct(finding => finding.part)
-  require decides_parts(terms, jobs, visit, credited, decisions),
-    claims_once(terms, jobs, visit, credited, claims)
+  require decides_parts(terms, jobs, visit, credits, decisions),
+    claims_once(terms, jobs, visit, credits, claims)
   claim rules.recovers_nothing_damaged(visit, decisions, claims)
 }

@@ -50,7 +50,7 @@ proof fn sees_whole_shop(
   spec jobs = jobs_on(past, visit.device)
 
   require has_none_misfiled(past, visit.device), rules.credits_once(jobs, bill.credits)
-  require rules.claims_once(terms, jobs, visit, credited_by(bill), claims)
+  require rules.claims_once(terms, jobs, visit, bill.credits, claims)
 
   claim rules.credits_once(past, bill.credits)
   claim rules.repeats_no_claim(past, claims)
@@ -102,8 +102,8 @@ proof fn record_fits(
   require are_what_was_paid(jobs, bill.credits)
   require rules.credits_once(jobs, bill.credits),
     rules.credits_only_mistakes(terms, jobs, visit, bill.credits)
-  require rules.decides_parts(terms, jobs, visit, credited_by(bill), parts)
-  require rules.claims_once(terms, jobs, visit, credited_by(bill), record.supplier_claims)
+  require rules.decides_parts(terms, jobs, visit, bill.credits, parts)
+  require rules.claims_once(terms, jobs, visit, bill.credits, record.supplier_claims)
 
   claim if visit.findings.all(finding => has_known_supplier(terms, finding.fix?.fitted)) {
     can_follow(terms, jobs, record)
@@ -113,7 +113,7 @@ proof fn record_fits(
 
   faults_fit(terms, jobs, visit, bill, record)
   credits_fit(terms, jobs, visit, record)
-  claims_fit(terms, jobs, visit, credited_by(bill), record)
+  claims_fit(terms, jobs, visit, bill.credits, record)
   if visit.findings.all(finding => has_known_supplier(terms, finding.fix?.fitted)) {
     repairs_fit(terms, history, visit, record)
   }
@@ -133,8 +133,8 @@ proof fn credits_fit(terms: Terms, jobs: [Job], visit: Visit, record: Job) {
   claim validity.has_valid_credits(jobs, record)
 }
 
-proof fn claims_fit(terms: Terms, jobs: [Job], visit: Visit, credited: [ChargeId], record: Job) {
-  require rules.claims_once(terms, jobs, visit, credited, record.supplier_claims)
+proof fn claims_fit(terms: Terms, jobs: [Job], visit: Visit, credits: [Credit], record: Job) {
+  require rules.claims_once(terms, jobs, visit, credits, record.supplier_claims)
   claim validity.has_valid_claims(jobs, record)
 }
 
@@ -159,7 +159,7 @@ proof fn bounds_split(
 ) {
   require rules.has_line_for_each(visit, bill),
     claims.size <= visit.findings.size + history.charges.size
-  require rules.claims_once(terms, history.jobs, visit, credited_by(bill), claims)
+  require rules.claims_once(terms, history.jobs, visit, bill.credits, claims)
   claim if has_modest_amounts(terms, history.jobs, visit) {
     bill.lines.sum(line => line.price_cents) <= most_cents * most_repairs
       and claims.sum(claimed => claimed.cents) <= Int.max_value()
