@@ -3,14 +3,16 @@
 part proofs/discount_guarantees
 
 import time { Date }
+import ./diagnosis { is_mistaken, mistaken_charges }
 import ./facts {
   are_what_was_paid, given_back, installed, is_covered, jobs_on, open_fault, payment_for,
   was_credited,
 }
-import ./guarantees { shows_cover }
+import ./guarantees { credits_in_order, keeps_amounts, shows_cover }
+import ./history { History }
 import ./jobs { ChargeId, Credit, Job, Repair, SupplierClaim, WarrantyEnd }
 import ./repairs { Settlement, reopen }
-import ./rules { credited_by }
+import ./rules
 import ./terms { Terms }
 import ./validity { fit_together }
 import ./visit { Finding, Visit }
@@ -60,7 +62,7 @@ pub proof fn changes_no_supplier_claim(terms: Terms, past: [Job], visit: Visit, 
   if reopen(terms, past, visit) returns settlement
       and reopen(terms, past, plain) returns otherwise {
     jobs = jobs_on(past, visit.device)
-    credits_alike(terms, jobs, visit, plain, settlement, otherwise)
+    credits_alike(terms, past, visit, plain)
     claims_alike(terms, jobs, visit, plain, settlement, otherwise)
   }
 }
@@ -82,7 +84,7 @@ pub proof fn changes_no_warranty(terms: Terms, past: [Job], visit: Visit, plain:
   if reopen(terms, past, visit) returns settlement
       and reopen(terms, past, plain) returns otherwise {
     jobs = jobs_on(past, visit.device)
-    credits_alike(terms, jobs, visit, plain, settlement, otherwise)
+    credits_alike(terms, past, visit, plain)
     claims_alike(terms, jobs, visit, plain, settlement, otherwise)
     recovers_alike(terms, jobs, visit, plain, settlement, otherwise)
     leaves_alike(terms, jobs, visit, plain, settlement.record, otherwise.record)

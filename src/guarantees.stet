@@ -310,6 +310,8 @@ pub proof fn pays_list_price_at_first(terms: Terms, past: [Job], visit: Visit) {
 
   if reopen(terms, past, visit) returns settlement {
     prove jobs_on(past, visit.device).is_empty()
+    prove every part: Text { facts.installed(jobs_on(past, visit.device), part) is none }
+    prove settlement.supplier_claims.first() is none
     bills_without_history(terms, jobs_on(past, visit.device), visit, settlement.bill)
   }
 }

@@ -35,7 +35,13 @@ pub fn waits_after(
 
   var left = waits
   left.retain((part, _) => not ends(job, part, has_open_fault: reports.has(part)))
-  for part in job.postponed {
+  spec kept = left
+  for at, part in job.postponed {
+    invariant every other: Text {
+      is_new = job.postponed[..at].has(other) and not kept.has(other)
+      left.get(other) == if is_new { some(earlier.size) } else { kept.get(other) }
+    }
+
     if not left.has(part) { left[part] = earlier.size }
   }
 
@@ -52,7 +58,11 @@ fn ends(job: Job, part: Text, has_open_fault: Bool) -> Bool {
 pub fn list_waiting(history: History) -> List<WaitingWork> {
   claim lists_waiting(history.jobs, result)
 
-  history.waits.keys().sorted().map(part => {
+  parts = history.waits.keys().sorted()
+  prove every part: Text { history.waits.get(part) == waiting_since(history.jobs, part) }
+  prove every part: Text { parts.has(part) == history.waits.has(part) }
+  prove every part: Text { waiting_since(history.jobs, part) is none or parts.has(part) }
+  parts.map(part => {
     job = history.jobs[history.waits[part]]
     WaitingWork { part, job: job.id, date: job.date }
   })

@@ -163,4 +163,8 @@ pub proof fn owes_nothing_withdrawn(terms: Terms, past: [Job], part: Text, visit
       if work.part == part { work.job == visit.id and puts_off(settlement.bill, part) }
     }
   }
+
+  if reopen(terms, past, visit) returns settlement {
+    waits_anew(jobs_on(past, visit.device), visit, settlement.bill, settlement.record, part)
+  }
 }

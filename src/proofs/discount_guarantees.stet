@@ -55,24 +55,31 @@ proof fn judges_alike(terms: Terms, jobs: [Job], visit: Visit, plain: Visit) {
   }
 }
 
-spec fn credit_same_charges(a: Settlement, b: Settlement) -> Bool {
-  every id: ChargeId { credited_by(a.bill).has(id) == credited_by(b.bill).has(id) }
+proof fn mistakes_alike(terms: Terms, history: History, visit: Visit, plain: Visit) {
+  require is_discounted(visit, plain)
+  claim mistaken_charges(terms, history, visit) == mistaken_charges(terms, history, plain)
+
+  filter_same(
+    history.charges,
+    charge => is_mistaken(terms, history, visit, charge),
+    charge => is_mistaken(terms, history, plain, charge),
+  )
 }
 
-proof fn credits_alike(
-  terms: Terms,
-  jobs: [Job],
-  visit: Visit,
-  plain: Visit,
-  a: Settlement,
-  b: Settlement,
-) {
+proof fn credits_alike(terms: Terms, past: [Job], visit: Visit, plain: Visit) {
   require is_discounted(visit, plain)
-  require rules.credits_every_mistake(terms, jobs, visit, a.bill.credits)
-  require rules.credits_only_mistakes(terms, jobs, visit, a.bill.credits)
-  require rules.credits_every_mistake(terms, jobs, plain, b.bill.credits)
-  require rules.credits_only_mistakes(terms, jobs, plain, b.bill.credits)
-  claim credit_same_charges(a, b)
+  claim if reopen(terms, past, visit) returns a and reopen(terms, past, plain) returns b {
+    a.bill.credits == b.bill.credits
+  }
+
+  if reopen(terms, past, visit) returns a
+      and reopen(terms, past, plain) returns b
+      and History.of(terms, past, visit.device) returns history {
+    credits_in_order(terms, past, visit)
+    credits_in_order(terms, past, plain)
+    mistakes_alike(terms, history, visit, plain)
+    keeps_amounts(history, a.bill.credits, b.bill.credits)
+  }
 }
 
 proof fn claims_alike(
@@ -83,7 +90,7 @@ proof fn claims_alike(
   a: Settlement,
   b: Settlement,
 ) {
-  require is_discounted(visit, plain), credit_same_charges(a, b)
+  require is_discounted(visit, plain), a.bill.credits == b.bill.credits
   require rules.claims_once(terms, jobs, visit, a.bill.credits, a.supplier_claims)
   require rules.misses_no_claim(terms, jobs, visit, a.bill.credits, a.supplier_claims)
   require rules.claims_once(terms, jobs, plain, b.bill.credits, b.supplier_claims)
@@ -101,7 +108,7 @@ proof fn recovers_alike(
   a: Settlement,
   b: Settlement,
 ) {
-  require is_discounted(visit, plain), credit_same_charges(a, b)
+  require is_discounted(visit, plain), a.bill.credits == b.bill.credits
   require rules.decides_parts(terms, jobs, visit, a.bill.credits, a.parts)
   require rules.decides_parts(terms, jobs, plain, b.bill.credits, b.parts)
   require rules.records_recovered(a.record, a.parts), rules.records_recovered(b.record, b.parts)
@@ -186,7 +193,7 @@ spec fn are_alike(a: Job, b: Job) -> Bool {
 }
 
 proof fn records_alike(visit: Visit, plain: Visit, a: Settlement, b: Settlement) {
-  require is_discounted(visit, plain), credit_same_charges(a, b)
+  require is_discounted(visit, plain), a.bill.credits == b.bill.credits
   require rules.records_bill(a.record, visit, a.bill), rules.records_bill(b.record, plain, b.bill)
   require a.record.repairs == b.record.repairs, a.record.unrepaired == b.record.unrepaired
   require every part: Text { a.record.recovered.has(part) == b.record.recovered.has(part) }

@@ -96,7 +96,7 @@ proof fn bills_one_free(terms: Terms, jobs: [Job], visit: Visit, finding: Findin
 }
 
 // A discounted job's credits depend on their order, which the rules leave open.
-proof fn credits_in_order(terms: Terms, past: [Job], visit: Visit) {
+pub proof fn credits_in_order(terms: Terms, past: [Job], visit: Visit) {
   claim if reopen(terms, past, visit) returns settlement
       and History.of(terms, past, visit.device) returns history {
     rules.credited_by(settlement.bill)
@@ -122,7 +122,7 @@ proof fn keeps_mistakes(
   )
 }
 
-proof fn keeps_amounts(history: History, a: [Credit], b: [Credit]) {
+pub proof fn keeps_amounts(history: History, a: [Credit], b: [Credit]) {
   require a.map(credit => credit.charge) == b.map(credit => credit.charge)
   require facts.are_what_was_paid(history.jobs, a), facts.are_what_was_paid(history.jobs, b)
   claim a == b

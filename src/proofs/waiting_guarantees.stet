@@ -46,3 +46,10 @@ proof fn credits_no_waiting_part(
   require rules.credits_only_mistakes(terms, jobs, visit, credits)
   claim credits.all(credit => credit.charge.part != part)
 }
+
+proof fn waits_anew(jobs: [Job], visit: Visit, bill: Bill, record: Job, part: Text) {
+  require withdraws(jobs, visit.cleared, part), rules.records_bill(record, visit, bill)
+  claim if waiting_since(jobs + [record], part) is some(since) {
+    since == jobs.size and puts_off(bill, part)
+  }
+}
