@@ -20,6 +20,15 @@ sed 's/"repairs"/"unrepaired":[{"part":"battery","cause":"defect"}],&/' jobs.jso
 grep -q '^battery  *reported earlier' advised
 test "$(grep -c 'credit: not needed' advised)" = 0
 
+# Nor would one be if each job had put off free work on the battery, or on the port itself.
+for part in battery port; do
+  sed "s/\"repairs\"/\"postponed\":[\"$part\"],&/" jobs.json > postponed.json
+  "$PROGRAM" settle terms.json postponed.json visit.json > "owed-$part"
+  test "$(grep -c 'credit: not needed' "owed-$part")" = 0
+done
+grep -q '^battery  *reported under warranty' owed-battery
+grep -q "^port  *old-$((${ON_PHONE:-2000} - 1))  *2027-01-04$" owed-port
+
 # Had each job had 10.00 off, each port would be credited for what was paid.
 sed 's/"repairs"/"discount_cents":1000,&/' jobs.json > discounted.json
 sed 's/"removable"/"discount_cents":1500,&/' visit.json > voucher.json
