@@ -1,11 +1,7 @@
 # Notes
 
 ## Open questions
-- Should a credit give back money that a discount took off? The ticket for discounts settles later
-  visits as if there had been none, but rule 2 credits just what was paid. A port that's billed
-  65.00, with 65.00 off, would earn a refund of 65.00 that the customer never paid. For now rule 2
-  wins, but only where a job's credits would come to more than was paid for that whole job. So
-  that port is credited 0.00, and the voucher isn't given back.
+None.
 
 ## Rules that must always hold
 1. A customer never pays twice for the same covered fault.
@@ -39,6 +35,7 @@ Discounts
 - A discounted job's repair is credited for what it was billed, or for what's left of the job's
   payment if that's less. Credits draw on that payment in the order that they're listed, and a past
   credit for any other amount is refused.
+- A job's credits never come to more than was paid for it, and a voucher isn't given back.
 - A credit that's cut, even to 0.00, still ends the repair's warranty.
 - A job that's entered by hand with a discount above its repairs' total was paid nothing.
 

@@ -2,13 +2,13 @@
 
 A library, with a small command, that reopens a paid electronics repair when the device comes back.
 From the shop's terms, its past jobs and the technician's findings, it works out the revised bill,
-what becomes of the fitted parts, the supplier claims, the warranty left on each part, and the
-faults that are still open. It takes in new devices too.
+what becomes of the fitted parts, the supplier claims, the warranty left on each part, the faults
+that are still open, and the warranty work that's waiting. It takes in new devices too.
 
 | A fault is | when | and the customer |
 |-|-|-|
 | warranty work | a part under the shop's warranty has failed, or the shop's work broke something and any of its warranties on the device still runs | pays nothing, even if the repair has to wait |
-| a mistaken diagnosis | a symptom is back within the warranty, and another part explains it, by a defect that we hadn't reported by then, in a part with no open damage, or by the shop's earlier work on it | pays for the right repair unless that's warranty work, and is credited for the wrong one |
+| a mistaken diagnosis | a symptom is back within the warranty, no warranty work is waiting on the part that was repaired, and another part explains it, by a defect that we hadn't reported by then, in a part with no open damage, or by the shop's earlier work on it | pays for the right repair unless that's warranty work, and is credited for the wrong one |
 | a new fault | it's damage, or a defect in a part with open damage and no warranty work waiting, or nothing covers it | pays for it |
 
 NOTES.md has the finer rules.
@@ -73,7 +73,8 @@ repair's `paid_cents`.
 Later visits are settled as they would have been without it, except that **a job's credits never
 come to more than was paid for it.** If a port is sold alone for 65.00, with 10.00 off, and turns
 out to be a mistake, its credit is 55.00. Had that job sold a screen too, the port's credit would be
-65.00, and the discount would stay with the screen.
+65.00, and the discount would stay with the screen. **A credit of 0.00 leaves its part in,** whether
+a discount or anything else made it 0.00. It's still listed, and still ends the repair's warranty.
 
 ## A device's life
 These four visits are in examples/life/. Each statement also ends with the job's value, as above.
@@ -148,6 +149,32 @@ in `"cleared": ["port"]`. That would have made this last repair warranty work. A
 by hand can leave a fault open too, with `"unrepaired": [{"part": "battery", "cause": "defect"}]`.
 Jobs that were settled before there was such a list have no open faults, unless you add them.
 
+## Waiting warranty work
+A finding that's warranty work, and has no `fix`, is a free repair that the shop owes. Every
+statement shows it, just before the job's value, with the job that first put it off. In JSON it's
+`waiting`.
+
+    WAITING WARRANTY WORK  from job  date
+    port                   J2        2027-01-10
+
+While it waits, none of the part's repairs is credited, so the part stays in. It counts as reported,
+so its defect earns no credit for a repair that was sold in that job or since.
+
+Repairing the part ends the wait, unless the repair fits nothing and is marked `is_needed`, as work
+on damage is. To withdraw a wrong report, list the part in `cleared`, which leaves its warranty
+alone. If the part has an open fault too, that closes only the fault, and the wait takes another
+visit to clear.
+
+## Limits
+- Once a credit has ended a device's last warranty, the customer pays even for a part that the
+  shop's work broke, unless that repair was already waiting.
+- Any paid labor on a part with open damage closes the damage, even if the crack wasn't mended, so
+  the part can later be replaced free and claimed, or sent back as a working one.
+- A part that we reported as our own `workmanship` is still claimed from its supplier if the visit
+  that replaces it calls the fault a `defect`.
+- A small paid job on a part closes its open defect and covers the whole part, so a repair that the
+  customer had turned down can become free.
+
 ## When the terms change
 Settling a return fixes the end of each past repair on that device that has none yet, at the date
 that the terms then give, even if it has passed. Later terms neither shorten nor lengthen it. The
@@ -183,11 +210,12 @@ one day count in the order that they're listed.
 - Say that a device has had one job, of one repair, and is back within its warranty with the same
   symptom. If the only finding is a defect in another part that can cause it, they pay over both
   visits for just the right repair, less the return's discount. That doesn't hold if the first
-  repair was `needed`, or its job reported a fault in the other part that hasn't been cleared.
+  repair was `needed`, or its job reported a fault in the other part that hasn't been cleared, or
+  put off warranty work on either part.
 - If they paid for a part to cure a symptom that the shop's covered work on another was causing, a
   return within its warranty that finds just that refunds what they paid and bills nothing, unless
-  the part was `needed` or has open damage. This guarantee is for a device whose only jobs are those
-  two repairs, with no credit.
+  the part was `needed`, has open damage, or had work put off by the job that sold it. This
+  guarantee is for a device whose only jobs are those two repairs, with no credit.
 - Finding damage as well takes away none of that return's credits, unless the damaged part was
   repaired for a symptom that's back and that it can cause.
 - Once they've paid for a repair on a visit, that part is mended free for as long as that day's
@@ -196,25 +224,30 @@ one day count in the order that they're listed.
 - A part that a settled return shows as covered by the shop is mended free up to the day shown,
   whatever the terms say later, unless a repair of it has been credited since, it's found damaged,
   or it fails by a defect while it has open damage.
-- Once a return has called a fault warranty work and left it for later, that part's next repair is
-  free, however late it is, unless the part is found damaged at that repair or has been taken out.
+- A part is sent back or restocked only when that bill credits more than 0.00 for it.
 - A first visit's lines are billed at just their prices, with no credit and no supplier claim.
 
-**What the shop can count on,** from the job that leaves a fault unrepaired until one repairs or
-clears it, with the gap below (src/guarantees.stet):
+**What the shop can count on,** from the job that leaves a fault open until one repairs or
+clears it (src/guarantees.stet):
 - Finding a defect in that part earns no credit for a repair that was sold in that job or since.
 - The part isn't returned or restocked, and if the fault is damage, no supplier is asked to pay.
 - Every settlement lists the part among its open faults, and damage stays listed as damage.
 
-Those three are proved only for faults that aren't warranty work. **They don't hold today for
-warranty work that's waiting.** It isn't listed as an open fault, and doesn't count as reported,
-here or in the table above. So its defect can earn a credit, and the faulty part can be sent back or
-restocked. REVIEWS.md has both bugs.
+**What both can count on once a job has put off warranty work,** until the wait is cleared, or the
+part is taken out or repaired (src/waiting_guarantees.stet). Labor that's marked `is_needed` doesn't
+count as that repair.
+- A fault in that part is mended free, however late it is and whatever the terms say by then, unless
+  the part is found damaged at that visit.
+- None of the part's repairs is credited, and it isn't returned or restocked.
+- Finding a defect in it earns no credit for a repair that was sold in that job or since.
+- Every settlement lists it as waiting. One that clears the wait doesn't, unless it puts the work
+  off anew.
 
 **What the shop can count on when it gives a discount** (src/discount_guarantees.stet):
 - The discount given is never more than was offered, or than the visit's repairs are billed.
 - The visit has the same supplier claims as without it, shows the same parts as covered, with the
-  same warranties, and records the same warranties. For later visits, that is only tested.
+  same warranties, and records the same warranties. For later visits, that is only tested, and
+  doesn't hold where the discount cuts a credit to 0.00, since that part stays in.
 - Over all of a device's visits, a discounted job is never credited for more than was paid for it.
 
 **Every settlement follows the rules** (src/rules.stet, in the words of src/facts.stet):
@@ -231,7 +264,8 @@ restocked. REVIEWS.md has both bugs.
   what they had paid for the credited repairs plus what's due, and the suppliers' is their claims.
 - Each fitted part that's replaced or wasn't needed is claimed, scrapped, returned, restocked or
   left in, as NOTES.md says. If the customer has bought such a part, it's returned or restocked only
-  when this bill credits the last one that they bought and haven't been refunded for.
+  when this bill credits more than 0.00 for the last one that they were sold and that hasn't been
+  credited.
 - No part gets two fates, and one that this return finds damaged isn't returned, restocked or
   claimed.
 - Suppliers are asked for all that their terms allow, and nothing else. A claim is for the part
@@ -241,7 +275,7 @@ restocked. REVIEWS.md has both bugs.
   and no part that the shop still covers is left out. Open damage, and nothing else, suspends the
   shop's while it runs, and shows the supplier's as none.
 - The open faults are just those that NOTES.md gives, each with its cause, job and date, in order of
-  part name.
+  part name. So is the waiting work, with its job and date.
 - The new job records the visit's payments, discount, credits, claims, the warranty work that it
   puts off, the other faults that it leaves unrepaired, and cleared, needed and recovered parts.
   Each of its repairs has the right part and warranty, is marked as needed just if it's billed as
@@ -257,7 +291,7 @@ restocked. REVIEWS.md has both bugs.
     warranty that ends before its own date
   - a job on another device that credits, claims for, redoes or fixes an end for this device's work
   - a first visit that finds workmanship, or whose device already has a job
-  - a visit that clears a part with nothing open.
+  - a visit that clears a part with nothing open or waiting.
 - Valid input isn't refused. That's proved for amounts of up to 10^12 cents each, up to a million
   findings and a million past repairs on the device, and warranties that end by the year 9999.
 

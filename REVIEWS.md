@@ -1,4 +1,6 @@
 # Reviews
+Bugs 1 to 3 below have since been fixed, with numbers 5 and 6, and a part that's credited 0.00 now
+stays in. The owner has decided that the rest stand as built.
 
 ## 2027-01-08, at 640292f
 I read the code and its claims, and tried the built command on:
