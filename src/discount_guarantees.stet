@@ -3,7 +3,6 @@
 part proofs/discount_guarantees
 
 import time { Date }
-import ./diagnosis { is_mistaken, mistaken_charges }
 import ./facts {
   are_what_was_paid, given_back, installed, is_covered, jobs_on, open_fault, payment_for,
   was_credited,

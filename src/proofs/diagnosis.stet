@@ -117,6 +117,5 @@ proof fn finds_overlooked(
   if mistakes.first_where(charge => was_missed(terms, history, visit, charge, finding))
       is some(charge) {
     prove history.charges.has(charge) and is_mistaken(terms, history, visit, charge)
-    prove charge.is_from(history.jobs)
   }
 }

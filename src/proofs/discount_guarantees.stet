@@ -55,17 +55,6 @@ proof fn judges_alike(terms: Terms, jobs: [Job], visit: Visit, plain: Visit) {
   }
 }
 
-proof fn mistakes_alike(terms: Terms, history: History, visit: Visit, plain: Visit) {
-  require is_discounted(visit, plain)
-  claim mistaken_charges(terms, history, visit) == mistaken_charges(terms, history, plain)
-
-  filter_same(
-    history.charges,
-    charge => is_mistaken(terms, history, visit, charge),
-    charge => is_mistaken(terms, history, plain, charge),
-  )
-}
-
 proof fn credits_alike(terms: Terms, past: [Job], visit: Visit, plain: Visit) {
   require is_discounted(visit, plain)
   claim if reopen(terms, past, visit) returns a and reopen(terms, past, plain) returns b {
@@ -77,7 +66,6 @@ proof fn credits_alike(terms: Terms, past: [Job], visit: Visit, plain: Visit) {
       and History.of(terms, past, visit.device) returns history {
     credits_in_order(terms, past, visit)
     credits_in_order(terms, past, plain)
-    mistakes_alike(terms, history, visit, plain)
     keeps_amounts(history, a.bill.credits, b.bill.credits)
   }
 }
