@@ -15,17 +15,20 @@ None.
    So a shop warranty that a settled statement shows is never lost, unless it's refunded or
    suspended.
 7. A part that a customer paid for, or its free replacement, is never taken out unless they get that
-   money back. No part is sent back or restocked unless that bill credits more than 0.00 for it.
-8. A part that a return finds damaged is neither sent back nor restocked by that return. Nor
-   is a part with any open fault, or with waiting warranty work.
-9. A defect that we reported, and that's still open or waiting, never earns a credit for a repair
-   sold in that job or since.
-10. No supplier is asked to pay for a part with open damage.
-11. An open fault is on every statement until it's repaired or cleared.
-12. The discount given is never more than was offered, or than the visit's repairs are billed.
-13. A discount changes no supplier claim and no warranty, except that by rule 7 a part stays in if
-    the discount cuts its credit to 0.00.
-14. Waiting warranty work stays owed, and is on every statement, until it's done or cleared, or its
+   money back: it's only sent back or restocked if that bill credits more than 0.00 for it. A credit
+   of 0.00, whatever made it so, is listed and ends the repair's warranty, but leaves the part in,
+   even if the same bill refunds an earlier such part, or labor on it.
+8. A faulty part is never passed on. No part is sent back or restocked if the return finds it
+   damaged, or while it has an open fault or waiting work. No supplier is asked to pay for one
+   that's found damaged, or has open damage, and it's scrapped if it's replaced. A damaged part, or
+   one with an open fault, that isn't replaced is listed as left in if the repair that paid for it
+   is credited.
+9. A defect that we reported never earns a credit for a repair that was sold in that job or since,
+   while the part's open fault or waiting work, of any cause, is still there.
+10. An open fault is on every statement until it's repaired or cleared.
+11. The discount given is never more than was offered, or than the visit's repairs are billed.
+12. A discount changes no supplier claim and no warranty, except where rule 7 leaves a part in.
+13. Waiting warranty work stays free, and is on every statement, until it's done or cleared, or its
     part is replaced or gone.
 
 ## Other rules
@@ -33,10 +36,8 @@ Discounts
 - A discount belongs to its job, and to no one repair. So a repair's `paid_cents` is what its line
   was billed, and the job was paid the sum of those, less its `discount_cents`.
 - A discounted job's repair is credited for what it was billed, or for what's left of the job's
-  payment if that's less. Credits draw on that payment in the order that they're listed, and a past
-  credit for any other amount is refused.
-- A job's credits never come to more than was paid for it, and a voucher isn't given back.
-- A credit that's cut, even to 0.00, still ends the repair's warranty.
+  payment if that's less, so a voucher isn't given back. Credits draw on that payment in the order
+  that they're listed, and a past credit for any other amount is refused.
 - A job that's entered by hand with a discount above its repairs' total was paid nothing.
 
 First visits
@@ -49,20 +50,15 @@ Open faults
 - Open damage outlasts a repair that neither fits a part nor is marked `is_needed`.
 - A part has one open fault at most. Finding it again changes nothing, except that damage replaces
   another cause, and brings its own job and date.
-- `cleared` parts are closed before the visit is judged, so the same visit can report them anew.
-- A finding on a part with an open fault is `advised` if it would otherwise be `not_covered`, and is
-  billed in the same way.
+- A finding on a part with an open fault is `advised` if it would otherwise be `not_covered`.
 
 Open damage
 - A defect in the part is taken as damage in every rule, and is recorded as damage if it's left
   unrepaired. But if warranty work is waiting on the part, it's still a defect, and is free.
-  Either way, it never shows an earlier repair to have been mistaken. Workmanship is judged as on
-  any other part.
+  Either way, it never shows an earlier repair to have been mistaken.
 - Damage on the part, found or so taken, is `old_damage`, and is billed in full.
-- With no finding on the part, it cancels the part's credit just where reporting it again would.
-- The part is never claimed, and is scrapped if it's replaced. Its supplier's warranty is shown as
-  none, and a shop warranty that's running is shown as suspended.
-- A suspended warranty still runs for every other rule, such as those for credits and workmanship.
+- The part's supplier's warranty is shown as none. A shop warranty that's running is shown as
+  suspended, and counts as running for every other rule, such as those for credits and workmanship.
 
 Warranties
 - A warranty includes its last day, so one of 0 days covers the day of the repair.
@@ -72,7 +68,7 @@ Warranties
 - Free work keeps the warranty that was left, or gets `rework_days` if that's longer.
 - Of two covered repairs of one part, free work redoes the later.
 - A fault that the shop's work caused is free while any of the device's warranties runs.
-- A credit ends that repair's warranty, even if its part stays in.
+- A credit of any amount ends that repair's warranty, even if its part stays in.
 - Cover goes by the part's name, so give a service such as cleaning a name of its own.
 
 Waiting warranty work
@@ -81,11 +77,16 @@ Waiting warranty work
 - A wait dates from the job that first put the work off. Finding the fault again doesn't move it.
 - The wait ends when a later job repairs the part or takes it out. But it outlasts a repair that's
   marked `is_needed`, as work on damage is, and that fits no part.
-- `cleared` ends a wait before the visit is judged, and leaves the part's warranty alone. If the
-  part has an open fault too, it closes only that fault. A past job's `cleared` is read in the same
-  way, so it ends the wait if a repair that's entered late has closed the fault first.
 - Warranty work that waited past the warranty gets `rework_days` from the day that it's done. Its
-  supplier's warranty doesn't wait. A visit that found no fault holds nothing open.
+  supplier's warranty doesn't wait.
+
+Clearing
+- Clearing a part closes its open fault, or if it has none, ends its waiting work. It leaves the
+  part's warranty alone.
+- A visit's `cleared` counts before the visit is judged, so the same visit can report the part anew.
+- A visit that clears a part with nothing open or waiting is refused, but a past job that does is
+  accepted. So if a repair that's entered late closes a fault first, the job that cleared that fault
+  ends the part's waiting work instead, if it has any.
 
 Credits
 - After a mistaken diagnosis, the customer pays for the right repair unless it's warranty work, and
@@ -93,17 +94,13 @@ Credits
 - A repair that was sold for two symptoms is credited in full when one is back and another part
   explains it, unless a technician lists it as `needed`.
 - A repair isn't credited if it mended damage, or if a defect or workmanship is found in its own
-  part. Damage to that part only cancels the credit if the table says that the part can cause a
-  symptom that the repair was sold for and that's back.
-- While warranty work is waiting on a part, none of its repairs is credited, as if the fault had
-  been found again. That adds no line to the bill.
+  part. Damage to that part, whether it's found or still open, only cancels the credit if the table
+  says that the part can cause a symptom that the repair was sold for and that's back.
+- While warranty work is waiting on a part, none of its repairs is credited.
 - A part that the shop repaired in the same job or since has failed anew, and earns no credit.
-- A defect earns no credit for a repair if its part's open fault or waiting work, of any cause,
-  dates from that repair's job or an earlier one. Workmanship in that part, or a fault in another,
-  still can.
 - Workmanship shows a mistake as a defect does, but only if the faulty part has a repair from an
   earlier job than the mistaken one, which has never been credited, and whose warranty ran on the
-  day that the mistaken one was sold. The workmanship itself is still free.
+  day that the mistaken one was sold.
 - `needed` protects a part's earlier repairs for good, and says nothing of today's.
 - A customer who turns down the right repair still gets the credit.
 
@@ -116,11 +113,6 @@ Parts and suppliers
   none, to the repair that it redoes. Only a credit for that repair makes it unneeded.
 - An unneeded part comes out only if it's reusable and listed as `removable`. It goes back to its
   supplier if that's in time and worth more than the fee, and is otherwise restocked.
-- A credit of 0.00 is listed, and leaves its part in, whatever made it 0.00. So it does if the same
-  bill refunds an earlier such part, or labor on it.
-- A damaged part is listed once: as scrapped if it's replaced, and otherwise as left in if the
-  repair that paid for it is credited. A credited part with any open fault is left in too, unless
-  it's replaced.
 
 The job's value
 - It's the normal price of this visit's repairs, plus the earlier charges that the visit credits.
@@ -136,8 +128,6 @@ Input
 - The list of jobs may be empty, but its file has to exist, even for a first visit.
 - A part can't be listed twice in `unrepaired` or in `cleared`, or as unrepaired by a job that
   repairs it.
-- A visit that clears a part with nothing open or waiting is refused. A past job that does is
-  accepted, since a repair that's entered late may have closed the fault first.
 - A total that's too large for 64 bits is refused, and so is a warranty that ends after 9999.
 - Jobs that were entered by hand aren't audited for double charges. If two of them charged for one
   covered fault, neither is refunded for that.

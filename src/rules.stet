@@ -617,7 +617,7 @@ pub spec fn reports_warranties(
   every warranty in warranties { is_right_warranty(terms, jobs, today, warranty) }
 }
 
-// Rule 11. Every open fault is listed, with its own job and date, in order of part name.
+// Rule 10. Every open fault is listed, with its own job and date, in order of part name.
 pub spec fn lists_open_faults(jobs: [Job], faults: [OpenFault]) -> Bool {
   opaque
   every at in 1..faults.size { faults[at - 1].part < faults[at].part }
@@ -632,7 +632,7 @@ pub spec fn lists_open_faults(jobs: [Job], faults: [OpenFault]) -> Bool {
     }
 }
 
-// Rule 14. All waiting work is listed, with its own job and date, in order of part name.
+// Rule 13. All waiting work is listed, with its own job and date, in order of part name.
 pub spec fn lists_waiting(jobs: [Job], listed: [WaitingWork]) -> Bool {
   opaque
   every at in 1..listed.size { listed[at - 1].part < listed[at].part }
