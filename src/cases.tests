@@ -905,3 +905,88 @@ test "a port that was replaced under warranty comes out when the first is refund
   expect credits(last) == ["J1 port 6500"] and fates(last) == ["J2 port returned"]
   expect last.bill.due_cents == 1500
 }
+
+test "once a credit has ended the last warranty, a part that the shop broke is paid for" {
+  var shop = Shop.after_first([replaced(:port, :defect)])
+  visit = Visit { ..shop.visit("2027-01-10", [declined(:battery, :defect)]), removable: ["port"] }
+  expect credits(shop.settle(visit)) == ["J1 port 6500"]
+
+  last = shop.settle(shop.visit_with_no_picture("2027-01-11", replaced(:screen, :workmanship)))
+  expect lines(last) == ["screen not_covered 12000"] and last.bill.due_cents == 12000
+  expect cover(last, :screen) == date("2027-04-11")
+  expect open_faults(last) == ["battery defect J2 2027-01-10"]
+}
+
+test "paid labor on a cracked screen closes the damage, so the screen is later free and claimed" {
+  var shop = Shop.after_new_screen()
+  _ = shop.report("2027-01-18", :screen, :damage)
+  unmended = shop.quote(shop.visit_with_no_picture("2027-04-20", replaced(:screen, :defect)))
+  expect lines(unmended) == ["screen old_damage 12000"] and unmended.bill.due_cents == 12000
+  expect fates(unmended) == ["J1 screen scrapped"]
+
+  _ = shop.settle(shop.visit_with_no_picture("2027-02-01", mended(:screen, :defect)))
+  last = shop.settle(shop.visit_with_no_picture("2027-04-20", replaced(:screen, :defect)))
+  expect lines(last) == ["screen covered 0"] and fates(last) == ["J1 screen claimed"]
+  expect cover(last, :screen) == date("2027-05-20") and shares(last) == [12000, 0, 6000, 6000]
+}
+
+test "a part that was reported as the shop's workmanship is claimed if it's replaced for a defect" {
+  var shop = Shop.after_first([replaced(:port, :defect)])
+  _ = shop.settle(shop.visit("2027-05-01", [declined(:port, :workmanship)]))
+  last = shop.settle(shop.visit("2027-05-10", [replaced(:port, :defect)]))
+  expect lines(last) == ["port advised 4500"] and fates(last) == ["J1 port claimed"]
+  expect last.bill.due_cents == 4500 and open_faults(last) == []
+  expect shares(last) == [6500, 4500, 2000, 0]
+}
+
+test "a small paid job closes a part's open defect, and covers the whole part" {
+  var shop = Shop.after_first([declined(:battery, :defect)])
+  _ = shop.settle(shop.visit("2027-01-10", [mended(:battery, :damage)]))
+  last = shop.settle(shop.visit_with_bad_battery("2027-01-20"))
+  expect lines(last) == ["battery covered 0"] and last.supplier_claims.is_empty()
+  expect open_faults(last) == [] and cover(last, :battery) == date("2027-07-09")
+  expect shares(last) == [8000, 0, 0, 8000]
+}
+
+test "a past clearing ends the wait instead, if labor that's entered late closed the fault first" {
+  var shop = Shop.owing_port("2027-01-10", :defect)
+  _ = shop.settle(shop.visit("2027-01-15", [declined(:port, :damage)]))
+  _ = shop.settle(clearing_port(shop.visit("2027-01-20", [])))
+  expect waits(shop.quote(shop.visit("2027-01-25", []))) == ["port J2 2027-01-10"]
+
+  labor = Repair { part: "port", symptoms: [], paid_cents: 900, is_needed: true }
+  shop.enter_by_hand("2027-01-18", labor)
+  last = shop.settle(shop.visit("2027-01-25", []))
+  expect open_faults(last) == [] and waits(last) == [] and cover(last, :port) == date("2027-04-18")
+}
+
+test "taking a part out doesn't close its open fault, or end the shop's warranty" {
+  var shop = Shop.after("2027-01-04", sold(:port))
+  idle = Job { id: "J2", device: "phone", date: date("2027-01-10"), repairs: [] }
+  shop.jobs.push(Job { ..idle, unrepaired: [Fault { part: "port", cause: :defect }] })
+  shop.jobs.push(Job { ..idle, id: "J3", date: date("2027-01-15"), recovered: ["port"] })
+  last = shop.settle(shop.visit("2027-01-25", []))
+  expect open_faults(last) == ["port defect J2 2027-01-10"]
+  expect cover(last, :port) == date("2027-04-04") and last.warranties[0].supplier_days_left is none
+}
+
+// Both were entered by hand, so the second was charged though the first was covered.
+fn Shop.after_two_paid_ports() -> Shop {
+  var shop = Shop.after("2027-01-04", sold(:port))
+  shop.enter_by_hand("2027-01-10", sold(:port))
+  shop
+}
+
+test "a double charge that was entered by hand isn't refunded when the part fails" {
+  last = Shop.after_two_paid_ports().quote_bad_port("2027-01-25")
+  expect lines(last) == ["port covered 0"] and credits(last) == [] and last.bill.due_cents == 0
+  expect fates(last) == ["J2 port claimed"] and last.split.supplier_cents == 2000
+  expect cover(last, :port) == date("2027-04-10")
+}
+
+test "two ports that were sold by mistake are both credited, and only the later is sent back" {
+  shop = Shop.after_two_paid_ports()
+  last = shop.quote(shop.offer_port("2027-01-25"))
+  expect credits(last) == ["J1 port 6500", "J2 port 6500"] and fates(last) == ["J2 port returned"]
+  expect last.bill.due_cents == -5000 and shares(last) == [21000, 8000, 1200, 11800]
+}

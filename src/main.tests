@@ -224,6 +224,23 @@ fn write_visit(id: Str, date: Str, fields: Str) {
 
 const port_put_off = `"findings": [{"part": "port", "cause": "defect"}]`
 
+test "of several things that are wrong, the same one is always named" with scenarios {
+  (id, postponed, symptom, message) = each(
+    ("J1", `["prot"]`, "hums", "there's already a job J1"),
+    ("J2", `["prot"]`, "hums", "the terms have no part called prot"),
+    ("J2", "[]", "hums", "the terms have no symptom called hums"),
+    ("J2", "[]", "no_charge", "job J2 clears battery, which has no open fault"),
+  )
+  with_examples(() => {
+    edit_file("jobs", `"repairs"`, "\"postponed\": {postponed}, \"repairs\"")
+    write_visit(id, "2027-01-25", `"findings": [], "cleared": ["battery"]`)
+    edit_file("visit", "no_charge", symptom)
+    before = read_file("jobs")
+    expect run_command("settle terms jobs visit") == refused(1, message)
+    expect read_file("jobs") == before
+  })
+}
+
 test "waiting work is on its own statement and on later ones, and in the JSON" with scenarios {
   later = each(port_put_off, `"findings": []`)
   with_examples(() => {
