@@ -5,7 +5,6 @@ part proofs/discount_guarantees
 import time { Date }
 import ./facts {
   are_what_was_paid, given_back, installed, is_covered, jobs_on, open_fault, payment_for,
-  was_credited,
 }
 import ./guarantees { credits_in_order, keeps_amounts, shows_cover }
 import ./history { History }

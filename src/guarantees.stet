@@ -7,7 +7,7 @@ import ./bill { Bill }
 import ./diagnosis { is_mistaken, mistaken_charges }
 import ./facts {
   as_fixed, charge_behind, ends_in, is_covered, jobs_on, last_day_promised, last_day_written,
-  listed_on, open_fault, payment_for, was_credited,
+  listed_on, open_fault, was_credited,
 }
 import ./history { History }
 import ./jobs { ChargeId, Credit, Fault, Job, Repair, WarrantyEnd }

@@ -2,20 +2,19 @@
 part proofs/history
 
 import time { Date }
+import ./checks { check_job, check_shop_jobs }
 import ./facts {
   charge_behind, given_back, has_any_cover, has_bought, installed, is_covered, is_latest_cover,
-  is_warranted, is_what_was_paid, jobs_on, listed_on, last_day_promised, payer_of, promises,
-  was_claimed, was_credited, was_fitted, was_needed, was_billed, was_promised, was_repaired_from,
+  is_warranted, is_what_was_paid, jobs_on, last_day_promised, listed_on, payer_of, promises,
+  was_billed, was_claimed, was_credited, was_fitted, was_needed, was_promised, was_repaired_from,
 }
 import ./faults { Report, are_open_after, reports_after }
 import ./jobs { ChargeId, Credit, Job, NewPart, Repair }
 import ./money { Cents }
-import ./refusal { Refusal }
 import ./terms { Terms }
 import ./validity {
-  are_distinct_parts, can_follow, fit_together, has_none_misfiled, has_sound_records,
-  has_valid_claims, has_valid_credits, has_valid_ends, has_valid_faults, has_valid_repairs,
-  refers_to, stands,
+  can_follow, fit_together, has_none_misfiled, has_sound_records, has_valid_credits,
+  has_valid_repairs, stands,
 }
 import ./waiting { Waits, are_waiting_after, waits_after }
 import ./warranty_ends { promised_until, with_fixed_ends }
@@ -223,8 +222,7 @@ pub fn History.of(terms: Terms, shop_jobs: [Job], device: Str) -> History {
   claim if succeeds { result.jobs == jobs_on(shop_jobs, device) }
   claim if succeeds { result.keeps_promises(terms) }
 
-  if first_repeat(shop_jobs.map(job => job.id)) is some(id) { fail Refusal.repeated_job(id) }
-  check_other_devices(shop_jobs, device)
+  check_shop_jobs(shop_jobs, device)
 
   var history = History {}
   listed = shop_jobs.filter(job => job.device == device).sorted_by(job => job.date)
@@ -243,31 +241,6 @@ pub fn History.of(terms: Terms, shop_jobs: [Job], device: Str) -> History {
   }
 
   history
-}
-
-// A credit or a claim that's entered under another device would be missed, and so be made again.
-fn check_other_devices(shop_jobs: [Job], device: Str) {
-  claim succeeds == has_none_misfiled(shop_jobs, device)
-
-  own_ids = Set.of(shop_jobs.filter(job => job.device == device).map(job => Text(job.id)))
-  for job in shop_jobs {
-    if job.device != device and first_named(job, own_ids) is some(id) {
-      fail Refusal.other_device(job.id, id)
-    }
-  }
-}
-
-// Returns one of the jobs in `ids` whose work `job` credits, claims for, redoes or dates.
-fn first_named(job: Job, ids: Set<Text>) -> Text? {
-  claim if result is some(id) { ids.has(id) and refers_to(job, id) }
-  claim if result is none {
-    every id: Text { not (ids.has(id) and refers_to(job, id)) }
-  }
-
-  job.credits.first_where(credit => ids.has(credit.charge.job))?.charge.job
-    else job.supplier_claims.first_where(claimed => ids.has(claimed.fitted_in))?.fitted_in
-    else job.repairs.first_where(repair => repair.redoes is some(id) and ids.has(id))?.redoes
-    else job.warranty_ends.first_where(end => ids.has(end.job))?.job
 }
 
 // Returns the latest charge whose warranty covers `part` today.
@@ -333,21 +306,6 @@ fn History.last_bought(self, part: Str) -> read Charge? {
   )
 }
 
-pub fn first_repeat<T: Key + Copy + Owned>(items: [T]) -> T? {
-  claim (result is none) == items.all_distinct(item => item)
-
-  var seen = Set<T>()
-  for at, item in items {
-    invariant every other: T { seen.has(other) == items[..at].has(other) }
-    invariant items[..at].all_distinct(other => other)
-
-    if seen.has(item) { return item }
-    seen.add(item)
-  }
-
-  none
-}
-
 // Returns the history with one more job, or fails if the job doesn't fit it.
 pub fn History.with_job(take self, terms: Terms, job: Job) -> History {
   proved require @keeps_promises(terms)
@@ -355,7 +313,7 @@ pub fn History.with_job(take self, terms: Terms, job: Job) -> History {
   claim if succeeds { result.jobs == (old self).jobs + [job] }
   claim if succeeds { result.keeps_promises(terms) }
 
-  @check(terms, job)
+  check_job(terms, self, job)
   position = @jobs.size
   added = job.repairs
     .filter(repair => repair.redoes is none)
@@ -383,111 +341,6 @@ pub fn History.with_job(take self, terms: Terms, job: Job) -> History {
   owed = waits_after(waits, reports, jobs, job)
   open = reports_after(reports, jobs, job)
   History { jobs: jobs + [job], charges: carried + added, reports: open, waits: owed }
-}
-
-fn History.check(self, terms: Terms, job: Job) {
-  proved require @keeps_promises(terms)
-  claim succeeds == has_sound_records(terms, @jobs, job)
-
-  if @jobs.any(earlier => earlier.id == job.id) { fail Refusal.repeated_job(job.id) }
-  @check_repairs(terms, job)
-  @check_credits(job)
-  @check_claims(job)
-  @check_ends(job)
-  check_faults(terms, job)
-  for part in job.postponed { _ = terms.part(part) }
-  for part in job.needed + job.recovered {
-    if not @has_repaired(part) { fail Refusal.never_repaired(job.id, part) }
-  }
-}
-
-fn History.check_repairs(self, terms: Terms, job: Job) {
-  claim succeeds == has_valid_repairs(terms, @jobs, job)
-
-  if first_repeat(job.repairs.map(repair => repair.part)) is some(part) {
-    fail Refusal.repeated_part(job.id, part)
-  }
-
-  for repair in job.repairs {
-    _ = terms.part(repair.part)
-    terms.check_symptoms(repair.symptoms)
-    if repair.fitted is some(new_part) { _ = terms.supplier(new_part.supplier) }
-    if repair.covered_until is some(last_day) and last_day < job.date {
-      fail Refusal.warranty_before_job(job.id, repair.part)
-    }
-
-    if repair.redoes is some(earlier) {
-      _ = @standing_charge(job, ChargeId { job: earlier, part: repair.part })
-    }
-  }
-}
-
-fn History.check_credits(self, job: Job) {
-  claim succeeds == has_valid_credits(@jobs, job)
-
-  if first_repeat(job.credits.map(credit => credit.charge)) is some(id) {
-    fail Refusal.already_credited(job.id, id)
-  }
-
-  for at, credit in job.credits {
-    if credit != @credit_for(@standing_charge(job, credit.charge), job.credits[..at]) {
-      fail Refusal.wrong_credit(job.id, credit.charge)
-    }
-  }
-}
-
-fn History.check_claims(self, job: Job) {
-  claim succeeds == has_valid_claims(@jobs, job)
-
-  for claimed in job.supplier_claims {
-    fitting = @jobs.first_where(earlier => earlier.id == claimed.fitted_in)
-    if fitting?.repair_of(claimed.part)?.fitted is none {
-      fail Refusal.never_fitted(job.id, claimed.part, claimed.fitted_in)
-    }
-  }
-}
-
-fn History.check_ends(self, job: Job) {
-  claim succeeds == has_valid_ends(@jobs, job)
-
-  for end in job.warranty_ends {
-    if @jobs.first_where(earlier => earlier.id == end.job)?.repair_of(end.part) is none {
-      fail Refusal.unknown_repair(job.id, end.part, end.job)
-    }
-  }
-}
-
-fn check_faults(terms: Terms, job: Job) {
-  claim succeeds == has_valid_faults(terms, job)
-
-  check_parts(terms, job.id, job.cleared)
-  check_parts(terms, job.id, job.unrepaired.map(fault => fault.part))
-  for fault in job.unrepaired {
-    if job.repair_of(fault.part) is not none { fail Refusal.also_repaired(job.id, fault.part) }
-  }
-}
-
-// Fails if one of a job's lists repeats a part, or names one that the terms don't have.
-pub fn check_parts(terms: Terms, job: Str, parts: [Text]) {
-  claim succeeds == are_distinct_parts(terms, parts)
-
-  if first_repeat(parts) is some(part) { fail Refusal.repeated_part(job, part) }
-  for part in parts { _ = terms.part(part) }
-}
-
-// Finds a charge that `job` names, which has to be an earlier one that hasn't been credited.
-fn History.standing_charge(self, job: Job, id: ChargeId) -> read Charge {
-  claim succeeds == stands(@jobs, id)
-  claim if succeeds { @charges.has(result) and result.id == id }
-  claim if succeeds {
-    every cents: Int { was_billed(@jobs, id, cents) == (cents == result.paid_cents) }
-  }
-
-  charge =
-    @charges.first_where(charge => charge.id == id) else fail Refusal.unknown_charge(job.id, id)
-  if charge.is_credited { fail Refusal.already_credited(job.id, id) }
-
-  charge
 }
 
 fn new_charge(terms: Terms, job: Job, repair: Repair, position: Int) -> Charge {

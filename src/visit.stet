@@ -1,8 +1,9 @@
 // What the technician reports when a device comes in.
 import json { Json }
 import time { Date }
+import ./checks { check_parts }
 import ./faults { Report }
-import ./history { History, check_parts }
+import ./history { History }
 import ./jobs { Cause, NewPart }
 import ./money { Cents }
 import ./refusal { Refusal }
