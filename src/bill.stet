@@ -1,11 +1,10 @@
 // The customer's revised bill.
 part proofs/bill
 
-import ./diagnosis {
-  Reason, Verdict, classify, credits_every_mistake, credits_only_mistakes, mistaken_charges,
-}
+import ./credits { credits_for }
+import ./diagnosis { Reason, Verdict, classify, mistaken_charges }
 import ./facts { are_what_was_paid }
-import ./history { Charge, History, refunds }
+import ./history { Charge, History }
 import ./jobs { Credit }
 import ./money { Cents, add_up }
 import ./parts { can_decide_faulty, decide_faulty }
@@ -78,42 +77,6 @@ pub fn revise_bill(terms: Terms, history: History, visit: Visit, mistakes: [Char
   discount_cents = min(visit.discount_cents, billed_cents)
   due_cents = billed_cents - discount_cents - credited_cents
   Bill { lines, credits, billed_cents, credited_cents, discount_cents, due_cents }
-}
-
-fn credits_for(terms: Terms, history: History, visit: Visit, mistakes: [Charge]) -> List<Credit> {
-  proved require history.keeps_promises(terms)
-  proved require mistakes == mistaken_charges(terms, history, visit)
-  claim if has_modest_amounts(terms, history.jobs, visit) {
-    result.sum(credit => credit.cents) <= most_cents * most_repairs
-  }
-
-  claim rules.credits_once(history.jobs, result)
-  claim are_what_was_paid(history.jobs, result)
-  claim result.map(credit => credit.charge) == mistakes.map(charge => charge.id)
-  claim rules.credits_every_mistake(terms, history.jobs, visit, result)
-  claim rules.credits_only_mistakes(terms, history.jobs, visit, result)
-
-  credits = credit_in_turn(history, mistakes)
-  proof bounds_credits(terms, history, visit, credits)
-  proof credits_every_mistake(terms, history, visit, credits)
-  proof credits_only_mistakes(terms, history, visit, credits)
-  credits
-}
-
-fn credit_in_turn(history: History, charges: [Charge]) -> List<Credit> {
-  proved require every charge in charges { history.charges.has(charge) }
-  claim are_what_was_paid(history.jobs, result)
-  claim result.size == charges.size
-    and every at, charge in charges { refunds(history.jobs, result[at], charge) }
-
-  var credits = List<Credit>()
-  for at, charge in charges {
-    invariant credits.size == at
-
-    credits.push(history.credit_for(charge, credits))
-  }
-
-  credits
 }
 
 fn line_for(

@@ -1,5 +1,6 @@
 // Refuses records that can't be trusted. Only the first thing that's wrong is named, so the order
 // of the checks decides which message a user sees.
+import ./credits { credit_for }
 import ./facts { was_billed }
 import ./history { Charge, History }
 import ./jobs { ChargeId, Job }
@@ -89,8 +90,8 @@ fn check_credits(history: History, job: Job) {
   }
 
   for at, credit in job.credits {
-    if credit
-        != history.credit_for(standing_charge(history, job, credit.charge), job.credits[..at]) {
+    charge = standing_charge(history, job, credit.charge)
+    if credit != credit_for(history, charge, job.credits[..at]) {
       fail Refusal.wrong_credit(job.id, credit.charge)
     }
   }

@@ -1,7 +1,8 @@
 // Decides between warranty work, a mistaken diagnosis and a new fault.
 part proofs/diagnosis
 
-import ./history { Charge, History, knows_cover, knows_warranties, knows_work, refunds }
+import ./credits { refunds }
+import ./history { Charge, History, knows_cover, knows_warranties, knows_work }
 import ./jobs { Credit, Repair }
 import ./rules { diagnosis_of, shows_mistake, was_mistake, was_overlooked }
 import ./terms { Terms }

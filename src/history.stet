@@ -4,12 +4,12 @@ part proofs/history
 import time { Date }
 import ./checks { check_job, check_shop_jobs }
 import ./facts {
-  charge_behind, given_back, has_any_cover, has_bought, installed, is_covered, is_latest_cover,
-  is_warranted, is_what_was_paid, jobs_on, last_day_promised, listed_on, payer_of, promises,
-  was_billed, was_claimed, was_credited, was_fitted, was_needed, was_promised, was_repaired_from,
+  charge_behind, has_any_cover, has_bought, installed, is_covered, is_latest_cover, is_warranted,
+  jobs_on, last_day_promised, listed_on, payer_of, promises, was_billed, was_claimed, was_credited,
+  was_fitted, was_needed, was_promised, was_repaired_from,
 }
 import ./faults { Report, are_open_after, reports_after }
-import ./jobs { ChargeId, Credit, Job, NewPart, Repair }
+import ./jobs { ChargeId, Job, NewPart, Repair }
 import ./money { Cents }
 import ./terms { Terms }
 import ./validity {
@@ -246,40 +246,6 @@ pub fn History.of(terms: Terms, shop_jobs: [Job], device: Str) -> History {
 // Returns the latest charge whose warranty covers `part` today.
 pub fn History.cover(self, part: Str, today: Date) -> read Charge? {
   @charges.last_where(charge => charge.id.part == part and charge.is_under_warranty(today))
-}
-
-// Returns the credit for a charge, after those that are listed `before` it on the same bill. A
-// job's credits never come to more than was paid for it, so a discount isn't paid out as a refund.
-pub fn History.credit_for(self, charge: Charge, before: [Credit]) -> Credit {
-  proved require @charges.has(charge)
-  claim refunds(@jobs, result, charge)
-  claim every credit: Credit {
-    if credit.charge == charge.id {
-      is_what_was_paid(@jobs, before, credit) == (credit == result)
-    }
-  }
-
-  proof finds_payment(self, charge, before)
-  sale = @jobs[charge.sold_in]
-  if sale.discount_cents == 0 {
-    return Credit { charge: charge.id, cents: charge.paid_cents }
-  }
-
-  paid = sale.repairs.sum(repair => i128(repair.paid_cents)) - sale.discount_cents
-  credited = @jobs.sum(job => credited_to(sale, job.credits)) + credited_to(sale, before)
-  Credit { charge: charge.id, cents: Int((paid - credited).clamp(0, charge.paid_cents)) }
-}
-
-pub spec fn refunds(jobs: [Job], credit: Credit, charge: Charge) -> Bool {
-  credit.charge == charge.id
-    and credit.cents <= charge.paid_cents
-    and (credit.cents == charge.paid_cents or jobs.get(charge.sold_in)?.discount_cents != 0)
-}
-
-fn credited_to(sale: Job, credits: [Credit]) -> i128 {
-  claim result == given_back(credits, sale)
-
-  credits.sum(credit => if credit.charge.job == sale.id { i128(credit.cents) } else { 0 })
 }
 
 pub fn History.has_repaired(self, part: Str) -> Bool {

@@ -1,3 +1,4 @@
+import ./credits { credit_for }
 import ./jobs { NewPart, Repair }
 import ./samples { comeback, found, job, shop_terms, sold }
 import ./visit { Fix }
@@ -20,7 +21,8 @@ fn unneeded(part: Str, supplier: Str, cost_cents: Cents, on: Int, removable: [Te
   history = fitted_on_day_0(part, supplier, cost_cents)
   visit = Visit { ..comeback("J2", on, []), removable }
   charge = history.charges[0]
-  describe(decide_unneeded(shop_terms(), history, visit, [history.credit_for(charge, [])], charge))
+  credit = credit_for(history, charge, before: [])
+  describe(decide_unneeded(shop_terms(), history, visit, [credit], charge))
 }
 
 test "a defective part is claimed, with labor, up to the last day of its supplier's warranty" {

@@ -287,20 +287,6 @@ pub proof fn warranted_charges_stand(terms: Terms, history: History, day: Date) 
   }
 }
 
-// Only one repair of one job has the charge's id.
-proof fn finds_payment(history: History, charge: Charge, before: [Credit]) {
-  spec jobs = history.jobs
-
-  require history.charges.has(charge)
-
-  claim jobs.get(charge.sold_in) is some(sale) and every credit: Credit {
-    if credit.charge == charge.id {
-      is_what_was_paid(jobs, before, credit)
-        == (credit.cents == facts.paid_for(jobs, before, sale, charge.paid_cents))
-    }
-  }
-}
-
 proof fn credits_earlier_jobs(step: Step) {
   require has_valid_credits(step.before.jobs, step.job)
   claim every credit in step.job.credits {

@@ -1,0 +1,89 @@
+// Works out how much is given back for each mistaken repair.
+part proofs/credits
+
+import ./diagnosis { credits_every_mistake, credits_only_mistakes, mistaken_charges }
+import ./facts { are_what_was_paid, given_back, is_what_was_paid }
+import ./history { Charge, History }
+import ./jobs { Credit, Job }
+import ./rules
+import ./terms { Terms }
+import ./validity { has_modest_amounts, most_cents, most_repairs }
+import ./visit { Visit }
+
+// `mistakes` are the charges that `mistaken_charges` found for this visit.
+pub fn credits_for(
+  terms: Terms,
+  history: History,
+  visit: Visit,
+  mistakes: [Charge],
+) -> List<Credit> {
+  proved require history.keeps_promises(terms)
+  proved require mistakes == mistaken_charges(terms, history, visit)
+  claim if has_modest_amounts(terms, history.jobs, visit) {
+    result.sum(credit => credit.cents) <= most_cents * most_repairs
+  }
+
+  claim rules.credits_once(history.jobs, result)
+  claim are_what_was_paid(history.jobs, result)
+  claim result.map(credit => credit.charge) == mistakes.map(charge => charge.id)
+  claim rules.credits_every_mistake(terms, history.jobs, visit, result)
+  claim rules.credits_only_mistakes(terms, history.jobs, visit, result)
+
+  credits = credit_in_turn(history, mistakes)
+  proof bounds_credits(terms, history, visit, credits)
+  proof credits_every_mistake(terms, history, visit, credits)
+  proof credits_only_mistakes(terms, history, visit, credits)
+  credits
+}
+
+fn credit_in_turn(history: History, charges: [Charge]) -> List<Credit> {
+  proved require every charge in charges { history.charges.has(charge) }
+  claim are_what_was_paid(history.jobs, result)
+  claim result.size == charges.size
+    and every at, charge in charges { refunds(history.jobs, result[at], charge) }
+
+  var credits = List<Credit>()
+  for at, charge in charges {
+    invariant credits.size == at
+
+    credits.push(credit_for(history, charge, credits))
+  }
+
+  credits
+}
+
+// Returns the credit for a charge, after those that are listed `before` it on the same bill. A
+// job's credits never come to more than was paid for it, so a discount isn't paid out as a refund.
+pub fn credit_for(history: History, charge: Charge, before: [Credit]) -> Credit {
+  proved require history.charges.has(charge)
+  claim refunds(history.jobs, result, charge)
+  claim every credit: Credit {
+    if credit.charge == charge.id {
+      is_what_was_paid(history.jobs, before, credit) == (credit == result)
+    }
+  }
+
+  proof finds_payment(history, charge, before)
+  sale = history.jobs[charge.sold_in]
+  if sale.discount_cents == 0 {
+    return Credit { charge: charge.id, cents: charge.paid_cents }
+  }
+
+  // A job that's entered by hand may have repairs that add up to more than an Int holds. It isn't
+  // refused for that, so the sums are wider. The credit is at most one repair's, and always fits.
+  paid = sale.repairs.sum(repair => i128(repair.paid_cents)) - sale.discount_cents
+  credited = history.jobs.sum(job => credited_to(sale, job.credits)) + credited_to(sale, before)
+  Credit { charge: charge.id, cents: Int((paid - credited).clamp(0, charge.paid_cents)) }
+}
+
+pub spec fn refunds(jobs: [Job], credit: Credit, charge: Charge) -> Bool {
+  credit.charge == charge.id
+    and credit.cents <= charge.paid_cents
+    and (credit.cents == charge.paid_cents or jobs.get(charge.sold_in)?.discount_cents != 0)
+}
+
+fn credited_to(sale: Job, credits: [Credit]) -> i128 {
+  claim result == given_back(credits, sale)
+
+  credits.sum(credit => if credit.charge.job == sale.id { i128(credit.cents) } else { 0 })
+}
