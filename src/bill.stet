@@ -1,10 +1,11 @@
 // The customer's revised bill.
 part proofs/bill
 
+import ./charges { Charge }
 import ./credits { credits_for }
 import ./diagnosis { Reason, Verdict, classify, mistaken_charges }
 import ./facts { are_what_was_paid }
-import ./history { Charge, History }
+import ./history { History }
 import ./jobs { Credit }
 import ./money { Cents, add_up }
 import ./parts { can_decide_faulty, decide_faulty }

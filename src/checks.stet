@@ -1,8 +1,9 @@
 // Refuses records that can't be trusted. Only the first thing that's wrong is named, so the order
 // of the checks decides which message a user sees.
+import ./charges { Charge }
 import ./credits { credit_for }
 import ./facts { was_billed }
-import ./history { Charge, History }
+import ./history { History }
 import ./jobs { ChargeId, Job }
 import ./refusal { Refusal }
 import ./terms { Terms }

@@ -1,9 +1,10 @@
 // Works out how much is given back for each mistaken repair.
 part proofs/credits
 
+import ./charges { Charge }
 import ./diagnosis { credits_every_mistake, credits_only_mistakes, mistaken_charges }
 import ./facts { are_what_was_paid, given_back, is_what_was_paid }
-import ./history { Charge, History }
+import ./history { History }
 import ./jobs { Credit, Job }
 import ./rules
 import ./terms { Terms }

@@ -1,8 +1,9 @@
 // Decides between warranty work, a mistaken diagnosis and a new fault.
 part proofs/diagnosis
 
+import ./charges { Charge }
 import ./credits { refunds }
-import ./history { Charge, History, knows_cover, knows_warranties, knows_work }
+import ./history { History, knows_cover, knows_warranties, knows_work }
 import ./jobs { Credit, Repair }
 import ./rules { diagnosis_of, shows_mistake, was_mistake, was_overlooked }
 import ./terms { Terms }

@@ -1,7 +1,7 @@
 // What a device's past jobs say, in the words that the rules use. Each function reads the jobs
 // themselves, oldest first, and never the `History` that the code works out from them.
 import time { Date }
-import ./history { FittedPart }
+import ./charges { FittedPart }
 import ./jobs { Cause, ChargeId, Credit, Job, Repair, WarrantyEnd }
 import ./terms { Terms }
 

@@ -1,4 +1,4 @@
-import ./jobs { Credit, Fault, SupplierClaim, WarrantyEnd }
+import ./jobs { Credit, Fault, Repair, SupplierClaim, WarrantyEnd }
 import ./samples { battery_job, day, job, shop_terms, sold }
 
 fn history_of(past: [Job]) -> History { History.of(shop_terms(), past, "phone") }

@@ -2,9 +2,10 @@
 part proofs/parts
 
 import time { days_between }
+import ./charges { Charge, FittedPart }
 import ./diagnosis { mistaken_charges }
 import ./facts { has_bought, installed, was_claimed, was_credited }
-import ./history { Charge, FittedPart, History }
+import ./history { History }
 import ./jobs { Credit, Job, SupplierClaim }
 import ./money { Cents, plus }
 import ./rules {

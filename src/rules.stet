@@ -2,6 +2,7 @@
 // call none of the code that they judge.
 import time { Date, days_between }
 import ./bill { Bill, Line }
+import ./charges { FittedPart }
 import ./diagnosis { Reason, Verdict }
 import ./facts {
   Installed, Reported, charge_behind, has_any_cover, has_bought, installed, is_covered,
@@ -9,7 +10,6 @@ import ./facts {
   was_credited, was_needed, was_repaired_from,
 }
 import ./faults { OpenFault }
-import ./history { FittedPart }
 import ./jobs { Cause, ChargeId, Credit, Fault, Job, Repair, SupplierClaim, WarrantyEnd }
 import ./parts { Fate, PartDecision }
 import ./split { Split }

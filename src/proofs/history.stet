@@ -14,23 +14,6 @@ spec data Step {
 spec fn Step.jobs(self) -> [Job] { @before.jobs + [@job] }
 spec fn Step.charges(self) -> [Charge] { @carried + @added }
 
-// Returns the charge as a later job leaves it.
-fn Charge.after(take self, terms: Terms, job: Job, position: Int, owns_free_part: Bool) -> Charge {
-  claim succeeds or job.repairs.any(repair => last_day_promised(terms, job, repair) is none)
-  claim if succeeds {
-    result.id == (old self).id and (old self).covered_until <= result.covered_until
-  }
-
-  claim if succeeds {
-    result.covered_until == (old self).covered_until
-      or promises(terms, job, (old self).id, result.covered_until)
-  }
-
-  var charge = self
-  charge.follow(terms, job, position, owns_free_part)
-  charge
-}
-
 spec fn Step.is_as_computed(self) -> Bool {
   position = @before.jobs.size
   sales = @job.repairs.filter(repair => repair.redoes is none)
@@ -77,13 +60,15 @@ proof fn redoes_known_charges(step: Step) {
 
 proof fn finds_owners(step: Step) {
   require step.job.repairs.all_distinct(repair => repair.part), step.redoes_earlier_charges()
-  require step.owners == step.job.repairs.filter_map(repair => step.before.owner_of(repair))
+  require step.owners
+    == step.job.repairs.filter_map(repair => owner_of_free_part(step.before.charges, repair))
   claim step.has_right_owners()
   claim step.has_every_owner()
 
   prove every repair in step.job.repairs {
     if repair.redoes is not none {
-      step.before.owner_of(repair) == some(payer_of(step.before.jobs, step.job, repair))
+      owner_of_free_part(step.before.charges, repair)
+        == some(payer_of(step.before.jobs, step.job, repair))
     }
   } by {
     finds_last_bought(step.before, repair.part)
@@ -93,9 +78,9 @@ proof fn finds_owners(step: Step) {
 proof fn finds_last_bought(history: History, part: Text) {
   spec jobs = history.jobs
 
-  claim history.last_bought(part)?.sold_in
+  claim last_bought(history.charges, part)?.sold_in
     == jobs.find_last_where(job => has_bought(jobs, job, part))
-  claim if history.last_bought(part) is some(charge) {
+  claim if last_bought(history.charges, part) is some(charge) {
     charge.id == ChargeId { job: jobs[charge.sold_in].id, part }
   }
 
@@ -110,7 +95,7 @@ proof fn finds_last_bought(history: History, part: Text) {
     }
   }
 
-  if history.last_bought(part) is some(charge) {
+  if last_bought(history.charges, part) is some(charge) {
     prove charge.is_from(jobs)
     prove has_bought(jobs, jobs[charge.sold_in], part)
   }
@@ -224,6 +209,15 @@ proof fn drops_no_promise(step: Step) {
 proof fn adds_no_promise(step: Step) {
   require step.is_as_computed(), were_promised(step.before.charges, step.terms, step.before.jobs)
   claim were_promised(step.charges(), step.terms, step.jobs())
+}
+
+pub proof fn has_cover_for_promises(terms: Terms, history: History) {
+  require history.keeps_promises(terms)
+  claim every part: Text, day: Date {
+    if is_covered(terms, history.jobs, part, day) {
+      any charge in history.charges { charge.id.part == part and charge.is_under_warranty(day) }
+    }
+  }
 }
 
 pub proof fn knows_warranties(terms: Terms, history: History, day: Date) {
