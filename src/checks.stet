@@ -9,8 +9,9 @@ import ./refusal { Refusal }
 import ./terms { Terms }
 import ./validity {
   are_distinct_parts, has_none_misfiled, has_sound_records, has_valid_claims, has_valid_credits,
-  has_valid_ends, has_valid_faults, has_valid_repairs, refers_to, stands,
+  has_valid_ends, has_valid_faults, has_valid_repairs, is_valid_visit, refers_to, stands,
 }
+import ./visit { Visit }
 
 // These are the only checks that look at the jobs of other devices.
 pub fn check_shop_jobs(shop_jobs: [Job], device: Str) {
@@ -129,8 +130,38 @@ fn check_faults(terms: Terms, job: Job) {
   }
 }
 
+pub fn check_visit(terms: Terms, history: History, visit: Visit) {
+  proved require history.keeps_promises(terms)
+  claim succeeds == is_valid_visit(terms, history.jobs, visit)
+  claim if succeeds { visit.findings.all_distinct(finding => finding.part) }
+
+  if visit.is_first {
+    if history.jobs.first() is some(first) { fail Refusal.known_device(visit.device, first.id) }
+    if visit.findings.first_where(finding => finding.cause == :workmanship) is some(finding) {
+      fail Refusal.no_earlier_work(visit.id, finding.part)
+    }
+  } else {
+    // A misspelled device would otherwise be billed as if it had no warranty.
+    latest = history.jobs.last() else fail Refusal.unknown_device(visit.device)
+    if visit.date < latest.date { fail Refusal.out_of_order(visit.id, latest.id) }
+  }
+
+  terms.check_symptoms(visit.symptoms)
+  check_parts(terms, visit.id, visit.findings.map(finding => finding.part))
+  check_parts(terms, visit.id, visit.cleared)
+  for part in visit.cleared {
+    if not history.reports.has(part) and not history.waits.has(part) {
+      fail Refusal.nothing_open(visit.id, part)
+    }
+  }
+
+  for part in visit.needed + visit.removable {
+    if not history.has_repaired(part) { fail Refusal.never_repaired(visit.id, part) }
+  }
+}
+
 // Fails if one of a job's lists repeats a part, or names one that the terms don't have.
-pub fn check_parts(terms: Terms, job: Str, parts: [Text]) {
+fn check_parts(terms: Terms, job: Str, parts: [Text]) {
   claim succeeds == are_distinct_parts(terms, parts)
 
   if first_repeat(parts) is some(part) { fail Refusal.repeated_part(job, part) }

@@ -3,6 +3,7 @@ part proofs/repairs
 
 import json { Json }
 import ./bill { Bill, Line, revise_bill }
+import ./checks { check_visit }
 import ./diagnosis { Verdict, mistaken_charges }
 import ./facts { are_what_was_paid, as_fixed, ends_in, jobs_on, listed_on }
 import ./faults { OpenFault, list_open_faults }
@@ -130,7 +131,7 @@ pub fn reopen(terms: Terms, past: [Job], visit: Visit) -> Settlement {
   terms.check()
   if past.any(job => job.id == visit.id) { fail Refusal.repeated_job(visit.id) }
   history = History.of(terms, past, visit.device)
-  visit.check(terms, history)
+  check_visit(terms, history, visit)
   proof knows_names(terms, history.jobs)
 
   mistakes = mistaken_charges(terms, history, visit)

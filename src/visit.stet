@@ -1,15 +1,12 @@
 // What the technician reports when a device comes in.
 import json { Json }
 import time { Date }
-import ./checks { check_parts }
 import ./faults { Report }
 import ./history { History }
 import ./jobs { Cause, NewPart }
 import ./money { Cents }
-import ./refusal { Refusal }
 import ./rules { cause_taken, has_open_damage, open_before, waiting_before }
-import ./terms { Name, Terms }
-import ./validity { is_valid_visit }
+import ./terms { Name }
 
 pub data Visit {
   // The id of the job that this visit becomes.
@@ -48,36 +45,6 @@ pub data Fix {
 }
 
 pub Visit is Json
-
-pub fn Visit.check(self, terms: Terms, history: History) {
-  proved require history.keeps_promises(terms)
-  claim succeeds == is_valid_visit(terms, history.jobs, self)
-  claim if succeeds { @findings.all_distinct(finding => finding.part) }
-
-  if @is_first {
-    if history.jobs.first() is some(first) { fail Refusal.known_device(@device, first.id) }
-    if @findings.first_where(finding => finding.cause == :workmanship) is some(finding) {
-      fail Refusal.no_earlier_work(@id, finding.part)
-    }
-  } else {
-    // A misspelled device would otherwise be billed as if it had no warranty.
-    latest = history.jobs.last() else fail Refusal.unknown_device(@device)
-    if @date < latest.date { fail Refusal.out_of_order(@id, latest.id) }
-  }
-
-  terms.check_symptoms(@symptoms)
-  check_parts(terms, @id, @findings.map(finding => finding.part))
-  check_parts(terms, @id, @cleared)
-  for part in @cleared {
-    if not history.reports.has(part) and not history.waits.has(part) {
-      fail Refusal.nothing_open(@id, part)
-    }
-  }
-
-  for part in @needed + @removable {
-    if not history.has_repaired(part) { fail Refusal.never_repaired(@id, part) }
-  }
-}
 
 // Returns the part's open fault as this visit is judged, which is after its clearing.
 pub fn Visit.earlier_report(self, history: History, part: Text) -> Report? {
