@@ -5,6 +5,7 @@ import ./credits { credit_for }
 import ./facts { was_billed }
 import ./history { History }
 import ./jobs { ChargeId, Job }
+import ./pending { pending_on }
 import ./refusal { Refusal }
 import ./terms { Terms }
 import ./validity {
@@ -150,9 +151,7 @@ pub fn check_visit(terms: Terms, history: History, visit: Visit) {
   check_parts(terms, visit.id, visit.findings.map(finding => finding.part))
   check_parts(terms, visit.id, visit.cleared)
   for part in visit.cleared {
-    if not history.reports.has(part) and not history.waits.has(part) {
-      fail Refusal.nothing_open(visit.id, part)
-    }
+    if pending_on(history.pending, part).is_empty() { fail Refusal.nothing_open(visit.id, part) }
   }
 
   for part in visit.needed + visit.removable {

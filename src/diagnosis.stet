@@ -4,8 +4,12 @@ part proofs/diagnosis
 import ./charges { Charge }
 import ./credits { refunds }
 import ./history { History, knows_cover, knows_warranties, knows_work }
-import ./jobs { Credit, Repair }
-import ./rules { diagnosis_of, shows_mistake, was_mistake, was_overlooked }
+import ./jobs { Cause, Credit, Repair }
+import ./pending { Pending, pending_on }
+import ./rules {
+  cause_taken, diagnosis_of, has_open_damage, open_before, shows_mistake, waiting_before,
+  was_mistake, was_overlooked,
+}
 import ./terms { Terms }
 import ./visit { Finding, Visit }
 
@@ -22,6 +26,28 @@ pub table Reason | verdict: Verdict {
   not_covered    | :new_fault
 }
 
+// Returns what's pending on the part as the visit is judged, which is after its clearing.
+pub fn pending_at(history: History, visit: Visit, part: Text) -> Pending {
+  claim result.open_fault?.cause == open_before(history.jobs, visit, part)?.cause
+  claim result.open_fault?.since == open_before(history.jobs, visit, part)?.at
+  claim result.waiting_work?.since == waiting_before(history.jobs, visit, part)
+  claim result.has_open_damage() == has_open_damage(history.jobs, visit, part)
+
+  pending = pending_on(history.pending, part)
+  if visit.cleared.has(part) { pending.after_clearing() } else { pending }
+}
+
+// Returns the cause that the customer's bill goes by. A defect in a part with open damage is taken
+// as damage, unless warranty work is waiting on it.
+pub fn cause_of(history: History, visit: Visit, finding: Finding) -> Cause {
+  claim result == cause_taken(history.jobs, visit, finding)
+
+  if finding.cause != :defect { return finding.cause }
+
+  pending = pending_at(history, visit, finding.part)
+  if pending.has_open_damage() and pending.waiting_work is none { :damage } else { :defect }
+}
+
 // `mistakes` are the charges that `mistaken_charges` found for this visit.
 pub fn classify(
   terms: Terms,
@@ -36,12 +62,13 @@ pub fn classify(
 
   proof knows_cover(terms, history, visit.date)
   proof finds_overlooked(terms, history, visit, mistakes, finding)
-  if visit.cause_of(history, finding) == :damage {
-    return if visit.has_open_damage(history, finding.part) { :old_damage } else { :damage }
+  pending = pending_at(history, visit, finding.part)
+  if cause_of(history, visit, finding) == :damage {
+    return if pending.has_open_damage() { :old_damage } else { :damage }
   }
 
   if history.cover(finding.part, visit.date) is not none { return :covered }
-  if visit.earlier_wait(history, finding.part) is not none { return :postponed }
+  if pending.waiting_work is not none { return :postponed }
 
   // Work on one part can break another, so any of the device's warranties will do.
   if finding.cause == :workmanship
@@ -50,7 +77,7 @@ pub fn classify(
   }
 
   if mistakes.any(charge => was_missed(terms, history, visit, charge, finding)) { return :missed }
-  if visit.earlier_report(history, finding.part) is not none { return :advised }
+  if pending.open_fault is not none { return :advised }
 
   :not_covered
 }
@@ -74,14 +101,13 @@ pub fn is_mistaken(terms: Terms, history: History, visit: Visit, charge: Charge)
 // has nothing to do with the symptom.
 fn has_own_fault(terms: Terms, history: History, visit: Visit, charge: Charge) -> Bool {
   part = charge.id.part
-  if visit.earlier_wait(history, part) is not none { return true }
-  if visit.has_open_damage(history, part) and explains_return(terms, visit, charge, part) {
-    return true
-  }
+  pending = pending_at(history, visit, part)
+  if pending.waiting_work is not none { return true }
+  if pending.has_open_damage() and explains_return(terms, visit, charge, part) { return true }
 
   visit.findings.any(finding => {
     finding.part == part
-      and (visit.cause_of(history, finding) != :damage
+      and (cause_of(history, visit, finding) != :damage
         or explains_return(terms, visit, charge, part))
   })
 }
@@ -109,17 +135,19 @@ fn was_missed(
 
 // Whether the shop should have found the fault when it sold the repair, and hadn't.
 fn was_findable(history: History, visit: Visit, finding: Finding, charge: Charge) -> Bool {
-  match visit.cause_of(history, finding) {
+  match cause_of(history, visit, finding) {
     // Waiting warranty work keeps a damaged part's defect free, but doesn't make it a missed one.
-    :defect => not visit.has_open_damage(history, finding.part)
-      and not was_reported(history, visit, finding.part, charge)
+    :defect => {
+      pending = pending_at(history, visit, finding.part)
+      not pending.has_open_damage() and not was_pending_at_sale(pending, charge)
+    }
     :workmanship => history.cover(finding.part, charge.sold_on) is not none
     :damage => false
   }
 }
 
-// Whether the part's open fault or waiting work dates from the charge's job, or an earlier one.
-fn was_reported(history: History, visit: Visit, part: Text, charge: Charge) -> Bool {
-  (visit.earlier_report(history, part) is some(report) and report.reported_in <= charge.sold_in)
-    or (visit.earlier_wait(history, part) is some(put_off_in) and put_off_in <= charge.sold_in)
+// Whether the open fault or the waiting work dates from the charge's job, or an earlier one.
+fn was_pending_at_sale(pending: Pending, charge: Charge) -> Bool {
+  (pending.open_fault is some(open) and open.since <= charge.sold_in)
+    or (pending.waiting_work is some(waiting) and waiting.since <= charge.sold_in)
 }

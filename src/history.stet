@@ -12,23 +12,21 @@ import ./facts {
   charge_behind, has_any_cover, has_bought, installed, is_covered, is_latest_cover, is_warranted,
   jobs_on, listed_on, payer_of, was_billed, was_claimed, was_credited, was_repaired_from,
 }
-import ./faults { Report, are_open_after, reports_after }
 import ./jobs { ChargeId, Job }
+import ./pending { PendingParts, are_pending_after, pending_after }
 import ./terms { Terms }
 import ./validity {
   can_follow, fit_together, has_none_misfiled, has_sound_records, has_valid_credits,
   has_valid_repairs, stands,
 }
-import ./waiting { Waits, are_waiting_after, waits_after }
 import ./warranty_ends { with_fixed_ends }
 
 pub type History {
   // The device's jobs, oldest first, with each fixed end written into its repair.
   pub readonly jobs: List<Job> = [],
   pub readonly charges: List<Charge> = [],
-  // The open fault of each part that has one.
-  pub readonly reports: Map<Text, Report> = Map(),
-  pub readonly waits: Waits = Map(),
+  // The open faults and the waiting work.
+  pub readonly pending: PendingParts = Map(),
 }
   claim have_no_repeats(@jobs)
   claim @charges.all_distinct(charge => charge.id)
@@ -44,8 +42,7 @@ pub type History {
   claim hold_one_of_each(@charges)
   claim hold_only_installed(@charges, @jobs)
   claim hold_all_installed(@charges, @jobs)
-  claim are_open_after(@reports, @jobs)
-  claim are_waiting_after(@waits, @jobs)
+  claim are_pending_after(@pending, @jobs)
   // No job names one that's still to come, so a new job's work starts uncredited and unclaimed.
   claim every job in @jobs {
     every credit in job.credits { @jobs.any(earlier => earlier.id == credit.charge.job) }
@@ -97,7 +94,7 @@ pub fn History.with_job(take self, terms: Terms, job: Job) -> History {
     .filter(repair => repair.redoes is none)
     .map(repair => new_charge(terms, job, repair, position))
   spec owners = job.repairs.filter_map(repair => owner_of_free_part(@charges, repair))
-  History { jobs, charges, reports, waits } = take self
+  History { jobs, charges, pending } = take self
   carried = carry_on(charges, terms, job, position)
   proof {
     step = Step { terms, before: old self, job, owners, carried, added }
@@ -116,9 +113,8 @@ pub fn History.with_job(take self, terms: Terms, job: Job) -> History {
     adds_no_promise(step)
   }
 
-  owed = waits_after(waits, reports, jobs, job)
-  open = reports_after(reports, jobs, job)
-  History { jobs: jobs + [job], charges: carried + added, reports: open, waits: owed }
+  still_pending = pending_after(pending, jobs, job)
+  History { jobs: jobs + [job], charges: carried + added, pending: still_pending }
 }
 
 // Returns the latest charge whose warranty covers `part` today.

@@ -152,5 +152,5 @@ test "a past job can't clear an unknown or repeated part, but may clear one with
     "J1",
     "port",
   )
-  expect history_of([Job { ..battery_job(), cleared: ["port"] }]).reports.is_empty()
+  expect history_of([Job { ..battery_job(), cleared: ["port"] }]).pending.is_empty()
 }

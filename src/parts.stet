@@ -3,7 +3,7 @@ part proofs/parts
 
 import time { days_between }
 import ./charges { Charge, FittedPart }
-import ./diagnosis { mistaken_charges }
+import ./diagnosis { mistaken_charges, pending_at }
 import ./facts { has_bought, installed, was_claimed, was_credited }
 import ./history { History }
 import ./jobs { Credit, Job, SupplierClaim }
@@ -153,7 +153,11 @@ pub fn decide_faulty(
   fitted = try history.fitted(finding.part)
   supplier = terms.supplier(fitted.supplier)
   part = finding.part
-  failed_by_itself = finding.cause == :defect and not visit.has_open_damage(history, part)
+
+  // `cause_of` won't do here. It leaves a damaged part's defect a defect while work is waiting on
+  // it, so that the customer still pays nothing, but its supplier isn't liable even then.
+  failed_by_itself =
+    finding.cause == :defect and not pending_at(history, visit, part).has_open_damage()
   if not failed_by_itself or days_between(fitted.date, visit.date) > supplier.warranty_days {
     return PartDecision { part, fitted, fate: :scrapped }
   }
@@ -182,7 +186,10 @@ fn decide_unneeded(
   }
 
   supplier = terms.supplier(fitted.supplier)
-  is_faulty = visit.earlier_report(history, part) is not none
+
+  // A part with waiting work never gets here, since `has_own_fault` lets none of its repairs count
+  // as a mistake.
+  is_faulty = pending_at(history, visit, part).open_fault is not none
     or visit.findings.any(finding => finding.part == part and finding.cause == :damage)
   is_refunded = credits.any(credit => credit.charge == mistake.id and credit.cents > 0)
   if is_faulty or not (is_refunded and terms.part(part).is_reusable and visit.removable.has(part)) {

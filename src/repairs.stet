@@ -4,9 +4,8 @@ part proofs/repairs
 import json { Json }
 import ./bill { Bill, Line, revise_bill }
 import ./checks { check_visit }
-import ./diagnosis { Verdict, mistaken_charges }
+import ./diagnosis { Verdict, cause_of, mistaken_charges }
 import ./facts { are_what_was_paid, as_fixed, ends_in, jobs_on, listed_on }
-import ./faults { OpenFault, list_open_faults }
 import ./history {
   History, finds_latest_cover, has_cover_for_promises, knows_cover, warranted_charges_stand,
 }
@@ -14,6 +13,7 @@ import ./jobs { Credit, Fault, Job, Repair, SupplierClaim }
 import ./parts {
   PartDecision, claims_follow_decisions, decide_parts, leaves_damaged_parts, recovers_only_refunded,
 }
+import ./pending { OpenFault, WaitingWork, list_open_faults, list_waiting_work }
 import ./refusal { Refusal }
 import ./rules
 import ./split { Split }
@@ -23,7 +23,6 @@ import ./validity {
   has_none_misfiled, is_valid, is_valid_visit, most_cents, most_repairs, use_known_names,
 }
 import ./visit { Finding, Fix, Visit }
-import ./waiting { WaitingWork, list_waiting }
 import ./warranties { Warranty, remaining_warranties }
 import ./warranty_ends { ends_to_fix }
 
@@ -155,7 +154,7 @@ pub fn reopen(terms: Terms, past: [Job], visit: Visit) -> Settlement {
     split: Split.of(bill, record.supplier_claims),
     warranties: remaining_warranties(terms, history_after, visit.date),
     open_faults: list_open_faults(history_after),
-    waiting: list_waiting(history_after),
+    waiting: list_waiting_work(history_after),
     record,
   }
 }
@@ -235,7 +234,7 @@ fn record_of(
     postponed,
     unrepaired: visit.findings
       .filter(finding => finding.fix is none and not postponed.has(finding.part))
-      .map(finding => Fault { part: finding.part, cause: visit.cause_of(history, finding) }),
+      .map(finding => Fault { part: finding.part, cause: cause_of(history, visit, finding) }),
     cleared: visit.cleared,
     needed: visit.needed,
     credits: bill.credits,

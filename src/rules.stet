@@ -9,13 +9,12 @@ import ./facts {
   is_latest_cover, is_warranted, last_day_promised, open_fault, waiting_since, was_claimed,
   was_credited, was_needed, was_repaired_from,
 }
-import ./faults { OpenFault }
 import ./jobs { Cause, ChargeId, Credit, Fault, Job, Repair, SupplierClaim, WarrantyEnd }
 import ./parts { Fate, PartDecision }
+import ./pending { OpenFault, WaitingWork }
 import ./split { Split }
 import ./terms { Terms }
 import ./visit { Finding, Visit }
-import ./waiting { WaitingWork }
 import ./warranties { Warranty }
 
 spec fn normal_price(finding: Finding) -> Int { finding.fix?.price_cents else 0 }

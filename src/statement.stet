@@ -2,13 +2,12 @@
 import unicode { Align }
 import ./bill { Bill, Line }
 import ./diagnosis { Reason }
-import ./faults { OpenFault }
 import ./jobs { SupplierClaim }
 import ./parts { Fate, PartDecision }
+import ./pending { OpenFault, WaitingWork }
 import ./repairs { Settlement }
 import ./split { Split }
 import ./terms { Days }
-import ./waiting { WaitingWork }
 import ./warranties { Warranty }
 
 pub fn statement(settlement: Settlement) -> Text {

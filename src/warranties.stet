@@ -1,7 +1,9 @@
 // The warranty that remains on each part.
 import json { Json }
 import time { Date, days_between }
+import ./facts { open_fault }
 import ./history { History, has_cover_for_promises, knows_cover }
+import ./pending { pending_on }
 import ./rules { is_right_warranty, reports_warranties, supplier_warranty_left }
 import ./terms { Days, Terms }
 import ./validity { use_known_names }
@@ -64,7 +66,8 @@ fn warranty_on(terms: Terms, history: History, today: Date, part: Str) -> Warran
     .max()
   proof has_cover_for_promises(terms, history)
   proof knows_cover(terms, history, covered_until else today)
-  is_damaged = history.reports.get(part)?.cause == :damage
+  is_damaged = pending_on(history.pending, part).has_open_damage()
+  prove is_damaged == (open_fault(history.jobs, part)?.cause == :damage)
   Warranty {
     part,
     covered_until,
