@@ -566,14 +566,14 @@ test "a suspended warranty still covers another part that the shop broke" {
 }
 
 // The shop breaks the battery, and it's found damaged before that's put right.
-fn Shop.owe_damaged_battery(edit self) {
+fn Shop.leave_damaged_battery_waiting(edit self) {
   _ = @report("2027-01-10", :battery, :workmanship)
   _ = @report("2027-01-15", :battery, :damage)
 }
 
 test "a defect in a part with open damage shows no mistake, even while waiting work keeps it free" {
   var shop = each(Shop.after_declined_battery(), Shop.after_first([replaced(:port, :defect)]))
-  shop.owe_damaged_battery()
+  shop.leave_damaged_battery_waiting()
   last = shop.settle(shop.visit_with_bad_battery("2027-01-25"))
   expect last.verdicts == [:warranty] and lines(last) == ["battery postponed 0"]
   expect credits(last).is_empty() and last.bill.due_cents == 0
@@ -582,7 +582,7 @@ test "a defect in a part with open damage shows no mistake, even while waiting w
 
 test "once the damage is cleared, a defect that's free can show a mistake again" {
   var shop = Shop.after_first([replaced(:port, :defect)])
-  shop.owe_damaged_battery()
+  shop.leave_damaged_battery_waiting()
   last = shop.quote(Visit { ..shop.visit_with_bad_battery("2027-01-25"), cleared: ["battery"] })
   expect lines(last) == ["battery postponed 0"] and credits(last) == ["J1 port 6500"]
 }
@@ -701,29 +701,31 @@ fn mended(part: Part, cause: Cause) -> Finding {
   Finding { part: part.name, cause, fix: Fix { price_cents: 900 } }
 }
 
-fn waits(settlement: Settlement) -> List<Text> {
+fn waiting_work(settlement: Settlement) -> List<Text> {
   settlement.waiting.map(work => "{work.part} {work.job} {work.date}")
 }
 
 // J1 sells a port. J2 finds it faulty under warranty, and its repair has to wait.
-fn Shop.owing_port(on: Str, cause: Cause) -> Shop {
+fn Shop.with_waiting_port(on: Str, cause: Cause) -> Shop {
   var shop = Shop.after_first([replaced(:port, :defect)])
   _ = shop.settle(shop.visit(on, [declined(:port, cause)]))
   shop
 }
 
 test "paying to have a part's damage mended leaves its free repair owed" {
-  var shop = Shop.owing_port("2027-04-01", :defect)
+  var shop = Shop.with_waiting_port("2027-04-01", :defect)
   between = shop.settle(shop.visit("2027-04-20", [mended(:port, :damage)]))
-  expect between.bill.due_cents == 900 and waits(between) == ["port J2 2027-04-01"]
+  expect between.bill.due_cents == 900 and waiting_work(between) == ["port J2 2027-04-01"]
 
   last = shop.quote_bad_port("2027-09-20")
-  expect lines(last) == ["port postponed 0"] and last.bill.due_cents == 0 and waits(last) == []
+  expect lines(last) == ["port postponed 0"]
+    and last.bill.due_cents == 0
+    and waiting_work(last) == []
   expect cover(last, :port) == date("2027-10-20") and shares(last) == [6500, 0, 2000, 4500]
 }
 
 test "mending the defect, or replacing the part for damage, ends the wait" {
-  var shop = Shop.owing_port("2027-04-01", :defect)
+  var shop = Shop.with_waiting_port("2027-04-01", :defect)
   finding = each(mended(:port, :defect), replaced(:port, :damage))
   _ = shop.settle(shop.visit("2027-04-20", [finding]))
   expect lines(shop.quote_bad_port("2027-09-20")) == ["port not_covered 4500"]
@@ -732,7 +734,7 @@ test "mending the defect, or replacing the part for damage, ends the wait" {
 test "a repair that's entered by hand ends the wait, unless it's labor that's marked as needed" {
   fitted = each(none, some(Part.port.from_acme()))
   is_needed = each(false, true)
-  var shop = Shop.owing_port("2027-04-01", :defect)
+  var shop = Shop.with_waiting_port("2027-04-01", :defect)
   shop.enter_by_hand("2027-04-20", Repair { ..sold(:port), fitted, is_needed })
   expect shop.quote_bad_port("2027-09-20").bill.due_cents
     == if is_needed and fitted is none { 0 } else { 4500 }
@@ -744,12 +746,12 @@ fn Shop.offer_port(self, on: Str) -> Visit {
 }
 
 test "a port whose free repair is waiting is neither credited nor taken out" {
-  var shop = Shop.owing_port("2027-01-10", each(:defect, :workmanship))
+  var shop = Shop.with_waiting_port("2027-01-10", each(:defect, :workmanship))
   last = shop.settle(shop.offer_port(each("2027-01-25", "2027-02-15")))
   expect fates(last) == [] and last.supplier_claims.is_empty()
   expect lines(last) == ["battery not_covered 8000"] and credits(last).is_empty()
   expect last.bill.due_cents == 8000 and cover(last, :port) == date("2027-04-04")
-  expect waits(last) == ["port J2 2027-01-10"]
+  expect waiting_work(last) == ["port J2 2027-01-10"]
   expect lines(shop.quote_bad_port("2027-09-20")) == ["port postponed 0"]
 }
 
@@ -763,14 +765,14 @@ test "no repair of a waiting part is credited, though another part's is" {
 }
 
 // J1 sells a battery. J2 finds it defective under warranty, puts that off, and sells a port.
-fn Shop.owing_battery() -> Shop {
+fn Shop.with_waiting_battery() -> Shop {
   var shop = Shop.after_first([replaced(:battery, :defect)])
   _ = shop.settle(shop.visit("2027-01-10", [declined(:battery, :defect), replaced(:port, :defect)]))
   shop
 }
 
 test "a defect that was waiting when the port was sold wasn't missed, even if it's found again" {
-  var shop = Shop.owing_battery()
+  var shop = Shop.with_waiting_battery()
   if each(false, true) { _ = shop.report("2027-01-15", :battery, :defect) }
   last = shop.quote(shop.offer_port("2027-01-25"))
   expect lines(last) == ["battery covered 0"] and credits(last) == []
@@ -779,7 +781,7 @@ test "a defect that was waiting when the port was sold wasn't missed, even if it
 }
 
 test "beside a defect that's waiting, bad work or another part can still show a mistake" {
-  shop = Shop.owing_battery()
+  shop = Shop.with_waiting_battery()
   finding = each(replaced(:battery, :workmanship), replaced(:power_chip, :defect))
   expect credits(shop.quote(shop.visit("2027-01-25", [finding]))) == ["J2 port 6500"]
 }
@@ -795,58 +797,60 @@ test "a defect that was put off only after the port was sold was missed, even on
 }
 
 test "a job that's entered by hand may repair a part and put it off anew, even twice" {
-  var shop = Shop.owing_port("2027-01-10", :defect)
+  var shop = Shop.with_waiting_port("2027-01-10", :defect)
   shop.enter_by_hand("2027-01-15", sold(:port))
   shop.jobs[2].postponed = ["port", "port"]
-  expect waits(shop.quote(shop.visit("2027-01-25", []))) == ["port J3 2027-01-15"]
+  expect waiting_work(shop.quote(shop.visit("2027-01-25", []))) == ["port J3 2027-01-15"]
 }
 
 fn clearing_port(visit: Visit) -> Visit { Visit { ..visit, cleared: ["port"] } }
 
 test "a wait that's cleared is over before the visit is judged" {
-  shop = Shop.owing_port("2027-01-10", :defect)
+  shop = Shop.with_waiting_port("2027-01-10", :defect)
   last = shop.quote(clearing_port(shop.offer_port("2027-01-25")))
   expect lines(last) == ["battery missed 8000"] and credits(last) == ["J1 port 6500"]
-  expect fates(last) == ["J1 port returned"] and last.bill.due_cents == 1500 and waits(last) == []
+  expect fates(last) == ["J1 port returned"]
+    and last.bill.due_cents == 1500
+    and waiting_work(last) == []
 
   late = shop.visit("2027-09-20", [replaced(:port, :defect)])
   expect lines(shop.quote(clearing_port(late))) == ["port not_covered 4500"]
 }
 
 test "a defect whose wait is cleared no longer counts as reported" {
-  shop = Shop.owing_battery()
+  shop = Shop.with_waiting_battery()
   last = shop.quote(Visit { ..shop.visit_with_bad_battery("2027-01-25"), cleared: ["battery"] })
   expect lines(last) == ["battery covered 0"] and credits(last) == ["J2 port 6500"]
 }
 
 test "a visit that clears a wait can report the fault anew, which waits only if it's covered" {
-  shop = Shop.owing_port("2027-01-10", :defect)
+  shop = Shop.with_waiting_port("2027-01-10", :defect)
   covered = shop.quote(clearing_port(shop.visit("2027-04-04", [declined(:port, :defect)])))
-  expect waits(covered) == ["port J3 2027-04-04"] and open_faults(covered) == []
+  expect waiting_work(covered) == ["port J3 2027-04-04"] and open_faults(covered) == []
 
   late = shop.quote(clearing_port(shop.visit("2027-04-05", [declined(:port, :defect)])))
-  expect waits(late) == [] and open_faults(late) == ["port defect J3 2027-04-05"]
+  expect waiting_work(late) == [] and open_faults(late) == ["port defect J3 2027-04-05"]
 }
 
 test "clearing a part closes its open fault, then ends its wait, and is then refused" {
-  var shop = Shop.owing_port("2027-01-10", :defect)
+  var shop = Shop.with_waiting_port("2027-01-10", :defect)
   both = shop.settle(shop.visit("2027-01-15", [declined(:port, :damage)]))
   expect open_faults(both) == ["port damage J3 2027-01-15"]
-  expect waits(both) == ["port J2 2027-01-10"]
+  expect waiting_work(both) == ["port J2 2027-01-10"]
 
   once = shop.settle(clearing_port(shop.visit("2027-01-20", [])))
-  expect open_faults(once) == [] and waits(once) == ["port J2 2027-01-10"]
+  expect open_faults(once) == [] and waiting_work(once) == ["port J2 2027-01-10"]
 
   twice = shop.settle(clearing_port(shop.visit("2027-01-25", [])))
-  expect waits(twice) == [] and cover(twice, :port) == date("2027-04-04")
+  expect waiting_work(twice) == [] and cover(twice, :port) == date("2027-04-04")
   expect shop.quote(clearing_port(shop.visit("2027-02-01", []))) fails :nothing_open("J6", "port")
 }
 
 test "a port whose damage is cleared stays in while its repair is still waiting" {
-  var shop = Shop.owing_port("2027-01-10", :defect)
+  var shop = Shop.with_waiting_port("2027-01-10", :defect)
   _ = shop.report("2027-01-15", :port, :damage)
   last = shop.quote(clearing_port(shop.offer_port("2027-01-25")))
-  expect credits(last) == [] and fates(last) == [] and waits(last) == ["port J2 2027-01-10"]
+  expect credits(last) == [] and fates(last) == [] and waiting_work(last) == ["port J2 2027-01-10"]
 }
 
 // J1 sells a port, and J2 replaces it.
@@ -949,15 +953,17 @@ test "a small paid job closes a part's open defect, and covers the whole part" {
 }
 
 test "a past clearing ends the wait instead, if labor that's entered late closed the fault first" {
-  var shop = Shop.owing_port("2027-01-10", :defect)
+  var shop = Shop.with_waiting_port("2027-01-10", :defect)
   _ = shop.settle(shop.visit("2027-01-15", [declined(:port, :damage)]))
   _ = shop.settle(clearing_port(shop.visit("2027-01-20", [])))
-  expect waits(shop.quote(shop.visit("2027-01-25", []))) == ["port J2 2027-01-10"]
+  expect waiting_work(shop.quote(shop.visit("2027-01-25", []))) == ["port J2 2027-01-10"]
 
   labor = Repair { part: "port", symptoms: [], paid_cents: 900, is_needed: true }
   shop.enter_by_hand("2027-01-18", labor)
   last = shop.settle(shop.visit("2027-01-25", []))
-  expect open_faults(last) == [] and waits(last) == [] and cover(last, :port) == date("2027-04-18")
+  expect open_faults(last) == []
+    and waiting_work(last) == []
+    and cover(last, :port) == date("2027-04-18")
 }
 
 test "taking a part out doesn't close its open fault, or end the shop's warranty" {

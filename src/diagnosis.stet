@@ -29,7 +29,7 @@ pub table Reason | verdict: Verdict {
 // Returns what's pending on the part as the visit is judged, which is after its clearing.
 pub fn pending_at(history: History, visit: Visit, part: Text) -> Pending {
   claim result.open_fault?.cause == open_before(history.jobs, visit, part)?.cause
-  claim result.open_fault?.since == open_before(history.jobs, visit, part)?.at
+  claim result.open_fault?.since == open_before(history.jobs, visit, part)?.since
   claim result.waiting_work?.since == waiting_before(history.jobs, visit, part)
   claim result.has_open_damage() == has_open_damage(history.jobs, visit, part)
 

@@ -232,21 +232,21 @@ pub spec fn was_needed(jobs: [Job], sold_in: Int, repair: Repair) -> Bool {
 }
 
 // Whether the job clears a fault of that cause in the part, or does a repair that ends it.
-pub spec fn ends_fault(job: Job, part: Text, cause: Cause) -> Bool {
+pub spec fn ends_open_fault(job: Job, part: Text, cause: Cause) -> Bool {
   job.cleared.has(part) or any repair in job.repairs {
     repair.part == part and (cause != :damage or repair.fitted is not none or repair.is_needed)
   }
 }
 
 // The cause of a part's open fault, and the position of the job that it dates from.
-pub spec data Reported { cause: Cause, at: Int }
+pub spec data Opened { cause: Cause, since: Int }
 
-pub spec fn open_fault(jobs: [Job], part: Text) -> Reported? {
-  claim if result is some(open) { 0 <= open.at < jobs.size }
+pub spec fn open_fault(jobs: [Job], part: Text) -> Opened? {
+  claim if result is some(open) { 0 <= open.since < jobs.size }
 
   job = jobs.last() else return none
   earlier = open_fault(jobs[..jobs.size - 1], part)
-  kept = if earlier is some(open) and not ends_fault(job, part, open.cause) {
+  kept = if earlier is some(open) and not ends_open_fault(job, part, open.cause) {
     earlier
   } else {
     none
@@ -255,12 +255,12 @@ pub spec fn open_fault(jobs: [Job], part: Text) -> Reported? {
   found = job.unrepaired.first_where(fault => fault.part == part) else return kept
   if kept is some(known) and (known.cause == :damage or found.cause != :damage) { return kept }
 
-  Reported { cause: found.cause, at: jobs.size - 1 }
+  Opened { cause: found.cause, since: jobs.size - 1 }
 }
 
 // Whether the job clears a part that has no open fault, takes it out, or does any repair of it but
 // labor that's marked as needed.
-pub spec fn ends_wait(earlier: [Job], job: Job, part: Text) -> Bool {
+pub spec fn ends_waiting_work(earlier: [Job], job: Job, part: Text) -> Bool {
   if job.cleared.has(part) and open_fault(earlier, part) is none { return true }
 
   job.recovered.has(part) or any repair in job.repairs {
@@ -268,13 +268,15 @@ pub spec fn ends_wait(earlier: [Job], job: Job, part: Text) -> Bool {
   }
 }
 
-// The position of the job that first put off a free repair of the part, if that's still to be done.
+// The position of the job that the part's waiting work dates from, or none if it has none.
 pub spec fn waiting_since(jobs: [Job], part: Text) -> Int? {
   claim if result is some(at) { 0 <= at < jobs.size }
 
   job = jobs.last() else return none
   earlier = jobs[..jobs.size - 1]
-  if waiting_since(earlier, part) is some(at) and not ends_wait(earlier, job, part) { return at }
+  if waiting_since(earlier, part) is some(at) and not ends_waiting_work(earlier, job, part) {
+    return at
+  }
 
   if job.postponed.has(part) { earlier.size } else { none }
 }

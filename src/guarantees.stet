@@ -36,7 +36,7 @@ pub spec fn blames_no_damage(past: [Job], visit: Visit, part: Text) -> Bool {
 
 // The brief's case. A device has had one repair, and is back within its warranty with the same
 // symptom, which a defect in another part explains. The shop hadn't reported a fault in that part,
-// and had put off no work on the one that it repaired.
+// and had left no work waiting on the one that it repaired.
 pub spec fn is_same_symptom_again(
   terms: Terms,
   job: Job,
@@ -318,7 +318,7 @@ pub proof fn pays_list_price_at_first(terms: Terms, past: [Job], visit: Visit) {
 
 // Whether the job at that position left the fault unrepaired, and no later one has cleared or
 // repaired the part. Labor that isn't marked as needed doesn't repair damage.
-pub spec fn is_left_since(jobs: [Job], position: Int, fault: Fault) -> Bool {
+pub spec fn is_open_since(jobs: [Job], position: Int, fault: Fault) -> Bool {
   jobs.get(position) is some(job) and job.unrepaired.has(fault) and every at, later in jobs {
     if at > position {
       not later.cleared.has(fault.part) and every repair in later.repairs {
@@ -342,7 +342,7 @@ pub proof fn credits_nothing_for_reported_defect(
 ) {
   spec jobs = jobs_on(past, visit.device)
 
-  require is_left_since(jobs, position, fault), not visit.cleared.has(fault.part)
+  require is_open_since(jobs, position, fault), not visit.cleared.has(fault.part)
   require defect.part == fault.part, defect.cause == :defect
   require without == Visit { ..visit, findings: visit.findings.filter(other => other != defect) }
 
@@ -388,7 +388,7 @@ pub proof fn passes_no_open_fault_on(
 ) {
   spec jobs = jobs_on(past, visit.device)
 
-  require is_left_since(jobs, position, fault), not visit.cleared.has(fault.part)
+  require is_open_since(jobs, position, fault), not visit.cleared.has(fault.part)
 
   claim if reopen(terms, past, visit) returns settlement {
     settlement.parts.all(
@@ -418,14 +418,14 @@ pub proof fn keeps_listing_open_fault(
   spec jobs = jobs_on(past, visit.device)
 
   claim if reopen(terms, past, visit) returns settlement
-      and is_left_since(jobs + [settlement.record], position, fault) {
+      and is_open_since(jobs + [settlement.record], position, fault) {
     any open in settlement.open_faults {
       open.part == fault.part and (open.cause == :damage or fault.cause != :damage)
     }
   }
 
   if reopen(terms, past, visit) returns settlement
-      and is_left_since(jobs + [settlement.record], position, fault) {
+      and is_open_since(jobs + [settlement.record], position, fault) {
     lists_faults_once(terms, jobs)
     records_faults_once(terms, jobs, visit, settlement.record.unrepaired)
     stays_open(jobs + [settlement.record], position, fault)

@@ -11,9 +11,9 @@ pub data Job {
   repairs: List<Repair>,
   // The discount that was given, off all of the repairs together.
   discount_cents: Cents = 0,
-  // Parts whose faults were found to be warranty work, and weren't repaired that day.
+  // Waiting work: parts whose faults were found to be warranty work, and weren't repaired that day.
   postponed: List<Text> = [],
-  // The other faults that were found, and weren't repaired that day.
+  // Open faults: the others that were found, and weren't repaired that day.
   unrepaired: List<Fault> = [],
   // Parts whose faults were found to be gone, or to have been wrongly reported. That closes a
   // part's open fault, or if it has none, ends its waiting work.

@@ -73,7 +73,7 @@ data Inside { job: Int, bought_in: Int, day: Int, supplier: Text, cost: Int }
 
 data Open { cause: Cause, job: Int, day: Int }
 
-data Owed { job: Int, day: Int }
+data Waiting { job: Int, day: Int }
 
 // One device's books.
 data Books {
@@ -90,7 +90,7 @@ data Books {
   touched_in: Map<Part, Int> = Map(),
   inside: Map<Part, Inside> = Map(),
   // Free repairs that are still to be done.
-  waiting: Map<Part, Owed> = Map(),
+  waiting: Map<Part, Waiting> = Map(),
   open: Map<Part, Open> = Map(),
 }
 
@@ -176,8 +176,8 @@ fn Books.leave_open(edit self, part: Part, cause: Cause) {
   }
 }
 
-fn Books.put_off(edit self, part: Part) {
-  if not @waiting.has(part) { @waiting[part] = Owed { job: @job, day: @today } }
+fn Books.leave_waiting(edit self, part: Part) {
+  if not @waiting.has(part) { @waiting[part] = Waiting { job: @job, day: @today } }
 }
 
 fn Books.clear(edit self, part: Part) {
@@ -304,7 +304,7 @@ fn Books.mend(edit self, before: Books, step: Step, fault: Fault, edit expected:
       bought = before.sales.find_last_where(sale => sale.part == fault.part and sale.has_part)
       @fit(fault, before.sales[bought else at].job)
     } else {
-      @put_off(fault.part)
+      @leave_waiting(fault.part)
     }
   } else if fault.cause != :damage and before.waiting.has(fault.part) {
     expected.reasons.push((:warranty, :postponed))
@@ -313,7 +313,7 @@ fn Books.mend(edit self, before: Books, step: Step, fault: Fault, edit expected:
   } else if fault.cause == :workmanship and before.sales.any(sale => before.covers(sale)) {
     expected.reasons.push((:warranty, :shop_caused))
     expected.billed.push(0)
-    if is_done { @sell(fault, [], 0, @terms.rework_days) } else { @put_off(fault.part) }
+    if is_done { @sell(fault, [], 0, @terms.rework_days) } else { @leave_waiting(fault.part) }
   } else {
     if before.sales.any(sale => before.overlooked(sale, fault, step)) {
       expected.reasons.push((:mistaken_diagnosis, :missed))
@@ -472,7 +472,7 @@ fn Books.expect_agreement(self, expected: Expected, actual: Settlement) {
 
   expect actual.waiting.map(each => (each.part, each.job, each.date))
     == Part.all.filter_map(part => {
-      @waiting.get(part).map(owed => (Text(part.name), "J{owed.job}", day(owed.day)))
+      @waiting.get(part).map(work => (Text(part.name), "J{work.job}", day(work.day)))
     })
 
   expect actual.warranties.size == @touched_in.size

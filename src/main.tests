@@ -222,7 +222,7 @@ fn write_visit(id: Str, date: Str, fields: Str) {
   )
 }
 
-const port_put_off = `"findings": [{"part": "port", "cause": "defect"}]`
+const port_left_waiting = `"findings": [{"part": "port", "cause": "defect"}]`
 
 test "of several things that are wrong, the same one is always named" with scenarios {
   (id, postponed, symptom, message) = each(
@@ -242,9 +242,12 @@ test "of several things that are wrong, the same one is always named" with scena
 }
 
 test "waiting work is on its own statement and on later ones, and in the JSON" with scenarios {
-  later = each(port_put_off, `"findings": []`)
+  later = each(port_left_waiting, `"findings": []`)
   with_examples(() => {
-    for (id, date, fields) in [("J2", "2027-01-10", port_put_off), ("J3", "2027-01-25", later)] {
+    for (id, date, fields) in [
+      ("J2", "2027-01-10", port_left_waiting),
+      ("J3", "2027-01-25", later),
+    ] {
       write_visit(id, date, fields)
       printed = json.parse(run_command("quote --json terms jobs visit").stdout)
       expect run_command("settle terms jobs visit").stdout.contains("""
@@ -263,7 +266,7 @@ test "waiting work is on its own statement and on later ones, and in the JSON" w
 test "waiting work can be cleared once, and a second try saves nothing" with scenarios {
   clearing = `"findings": [], "cleared": ["port"]`
   with_examples(() => {
-    write_visit("J2", "2027-01-10", port_put_off)
+    write_visit("J2", "2027-01-10", port_left_waiting)
     expect run_command("settle terms jobs visit").exit_code == 0
 
     write_visit("J3", "2027-01-25", clearing)

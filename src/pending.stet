@@ -8,7 +8,7 @@ import time { Date }
 import ./facts { open_fault, waiting_since }
 import ./history { History }
 import ./jobs { Cause, Fault, Job }
-import ./rules { lists_open_faults, lists_waiting }
+import ./rules { lists_open_faults, lists_waiting_work }
 
 // A part may have both at once.
 pub data Pending { open_fault: Open? = none, waiting_work: Waiting? = none }
@@ -129,7 +129,7 @@ pub fn list_open_faults(history: History) -> List<OpenFault> {
 }
 
 pub fn list_waiting_work(history: History) -> List<WaitingWork> {
-  claim lists_waiting(history.jobs, result)
+  claim lists_waiting_work(history.jobs, result)
 
   parts = parts_where(history.pending, pending => pending.waiting_work is not none)
   prove every part: Text {
@@ -162,6 +162,6 @@ pub spec fn are_pending_after(parts: PendingParts, jobs: [Job]) -> Bool {
 
 spec fn Pending.is_right(self, jobs: [Job], part: Text) -> Bool {
   @open_fault?.cause == open_fault(jobs, part)?.cause
-    and @open_fault?.since == open_fault(jobs, part)?.at
+    and @open_fault?.since == open_fault(jobs, part)?.since
     and @waiting_work?.since == waiting_since(jobs, part)
 }

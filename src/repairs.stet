@@ -125,7 +125,9 @@ pub fn reopen(terms: Terms, past: [Job], visit: Visit) -> Settlement {
     rules.lists_open_faults(jobs + [result.record], result.open_faults)
   }
 
-  claim if succeeds { rules.lists_waiting(jobs + [result.record], result.waiting) }
+  claim if succeeds {
+    rules.lists_waiting_work(jobs + [result.record], result.waiting)
+  }
 
   terms.check()
   if past.any(job => job.id == visit.id) { fail Refusal.repeated_job(visit.id) }

@@ -5,7 +5,7 @@ import ./bill { Bill, Line }
 import ./charges { FittedPart }
 import ./diagnosis { Reason, Verdict }
 import ./facts {
-  Installed, Reported, charge_behind, has_any_cover, has_bought, installed, is_covered,
+  Installed, Opened, charge_behind, has_any_cover, has_bought, installed, is_covered,
   is_latest_cover, is_warranted, last_day_promised, open_fault, waiting_since, was_claimed,
   was_credited, was_needed, was_repaired_from,
 }
@@ -20,11 +20,11 @@ import ./warranties { Warranty }
 spec fn normal_price(finding: Finding) -> Int { finding.fix?.price_cents else 0 }
 
 // A visit is judged by the faults that are open once it has cleared some.
-pub spec fn open_before(jobs: [Job], visit: Visit, part: Text) -> Reported? {
+pub spec fn open_before(jobs: [Job], visit: Visit, part: Text) -> Opened? {
   if visit.cleared.has(part) { none } else { open_fault(jobs, part) }
 }
 
-// Clearing a part ends its wait, unless there's an open fault for it to close.
+// Clearing a part ends its waiting work, unless there's an open fault for it to close.
 pub spec fn waiting_before(jobs: [Job], visit: Visit, part: Text) -> Int? {
   if visit.cleared.has(part) and open_fault(jobs, part) is none { return none }
 
@@ -75,8 +75,8 @@ spec fn brings_back(terms: Terms, visit: Visit, repair: Repair, part: Text) -> B
 
 // Rule 9. Whether the part's open fault or waiting work dates from the job at position `at`, or an
 // earlier one.
-spec fn was_reported_by(jobs: [Job], visit: Visit, part: Text, at: Int) -> Bool {
-  (open_before(jobs, visit, part) is some(open) and open.at <= at)
+spec fn was_pending_by(jobs: [Job], visit: Visit, part: Text, at: Int) -> Bool {
+  (open_before(jobs, visit, part) is some(open) and open.since <= at)
     or (waiting_before(jobs, visit, part) is some(since) and since <= at)
 }
 
@@ -108,7 +108,7 @@ pub spec fn shows_mistake(
     and not (finding.cause == :defect and has_open_damage(jobs, visit, finding.part))
     and not was_repaired_from(jobs, finding.part, sold_in)
     // By the line above, a repair that covered the faulty part is from an earlier job.
-    and ((cause == :defect and not was_reported_by(jobs, visit, finding.part, sold_in))
+    and ((cause == :defect and not was_pending_by(jobs, visit, finding.part, sold_in))
       or (cause == :workmanship and is_covered(terms, jobs, finding.part, job.date)))
     and brings_back(terms, visit, repair, finding.part)
 }
@@ -623,8 +623,8 @@ pub spec fn lists_open_faults(jobs: [Job], faults: [OpenFault]) -> Bool {
     and every fault in faults {
       open_fault(jobs, fault.part) is some(open)
         and fault.cause == open.cause
-        and fault.job == jobs[open.at].id
-        and fault.date == jobs[open.at].date
+        and fault.job == jobs[open.since].id
+        and fault.date == jobs[open.since].date
     }
     and every part: Text {
       open_fault(jobs, part) is none or faults.any(fault => fault.part == part)
@@ -632,7 +632,7 @@ pub spec fn lists_open_faults(jobs: [Job], faults: [OpenFault]) -> Bool {
 }
 
 // Rule 13. All waiting work is listed, with its own job and date, in order of part name.
-pub spec fn lists_waiting(jobs: [Job], listed: [WaitingWork]) -> Bool {
+pub spec fn lists_waiting_work(jobs: [Job], listed: [WaitingWork]) -> Bool {
   opaque
   every at in 1..listed.size { listed[at - 1].part < listed[at].part }
     and every work in listed {

@@ -121,8 +121,8 @@ fn faults_section(faults: [OpenFault]) -> Text {
   section(["OPEN FAULTS", "cause", "from job", "date"], rows, [])
 }
 
-fn waiting_section(owed: [WaitingWork]) -> Text {
-  rows: List<List<Text>> = owed.map(work => [work.part, work.job, "{work.date}"])
+fn waiting_section(waiting: [WaitingWork]) -> Text {
+  rows: List<List<Text>> = waiting.map(work => [work.part, work.job, "{work.date}"])
   section(["WAITING WARRANTY WORK", "from job", "date"], rows, [])
 }
 

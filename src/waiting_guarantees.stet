@@ -11,21 +11,21 @@ import ./rules
 import ./terms { Terms }
 import ./visit { Finding, Visit }
 
-pub spec fn puts_off(bill: Bill, part: Text) -> Bool {
+pub spec fn leaves_waiting(bill: Bill, part: Text) -> Bool {
   bill.lines.any(line => line.part == part and line.verdict == :warranty and not line.is_repaired)
 }
 
-// Whether clearing those parts, after those jobs, withdraws the report of this one's warranty work.
-pub spec fn withdraws(jobs: [Job], cleared: [Text], part: Text) -> Bool {
+// Whether clearing those parts, after those jobs, ends this one's waiting work.
+pub spec fn clears_waiting_work(jobs: [Job], cleared: [Text], part: Text) -> Bool {
   cleared.has(part) and open_fault(jobs, part) is none
 }
 
-// Whether no job after that position has done or withdrawn the work, or replaced the part or taken
+// Whether no job after that position has done or cleared the work, or replaced the part or taken
 // it out. Labor that's marked as needed was for something else, such as damage.
 pub spec fn is_undone_after(jobs: [Job], position: Int, part: Text) -> Bool {
   every at, later in jobs {
     if at > position {
-      not withdraws(jobs[..at], later.cleared, part)
+      not clears_waiting_work(jobs[..at], later.cleared, part)
         and not later.recovered.has(part)
         and every repair in later.repairs {
           repair.part != part or (repair.is_needed and repair.fitted is none)
@@ -35,7 +35,7 @@ pub spec fn is_undone_after(jobs: [Job], position: Int, part: Text) -> Bool {
 }
 
 // Once a return has called a fault warranty work and its job is kept, that repair is free until
-// it's done or withdrawn, whatever the terms say by then. Damage that's found is still billed.
+// it's done or cleared, whatever the terms say by then. Damage that's found is still billed.
 pub proof fn pays_nothing_for_waiting(
   terms: Terms,
   past: [Job],
@@ -49,28 +49,28 @@ pub proof fn pays_nothing_for_waiting(
   spec listed = listed_on(later_past, later.device)
   spec jobs = jobs_on(later_past, later.device)
 
-  require is_undone_after(jobs, position, part), not withdraws(jobs, later.cleared, part)
+  require is_undone_after(jobs, position, part), not clears_waiting_work(jobs, later.cleared, part)
   require later.findings.all(finding => finding.part != part or finding.cause != :damage)
 
   claim if reopen(terms, past, visit) returns first
-      and puts_off(first.bill, part)
+      and leaves_waiting(first.bill, part)
       and listed.get(position) == some(first.record)
       and reopen(later_terms, later_past, later) returns second {
     second.bill.lines.all(line => line.part != part or line.billed_cents == 0)
   }
 
   if reopen(terms, past, visit) returns first
-      and puts_off(first.bill, part)
+      and leaves_waiting(first.bill, part)
       and listed.get(position) == some(first.record)
       and reopen(later_terms, later_past, later) returns second {
     records_postponed(visit, first.bill, later_past, later.device, position, part)
     stays_waiting(jobs, position, part)
-    bills_nothing_postponed(later_terms, jobs, later, second.bill, part)
+    bills_nothing_waiting(later_terms, jobs, later, second.bill, part)
   }
 }
 
-// Whether the job at that position put off a free repair of the part, which is still undone.
-pub spec fn is_owed_since(jobs: [Job], position: Int, part: Text) -> Bool {
+// Whether the job at that position left work waiting on the part, which is still undone.
+pub spec fn is_waiting_since(jobs: [Job], position: Int, part: Text) -> Bool {
   jobs.get(position) is some(job)
     and job.postponed.has(part)
     and is_undone_after(jobs, position, part)
@@ -86,7 +86,7 @@ pub proof fn passes_no_waiting_part_on(
 ) {
   spec jobs = jobs_on(past, visit.device)
 
-  require is_owed_since(jobs, position, part), not withdraws(jobs, visit.cleared, part)
+  require is_waiting_since(jobs, position, part), not clears_waiting_work(jobs, visit.cleared, part)
 
   claim if reopen(terms, past, visit) returns settlement {
     settlement.bill.credits.all(credit => credit.charge.part != part)
@@ -102,7 +102,7 @@ pub proof fn passes_no_waiting_part_on(
 }
 
 // Finding a defect in a part with waiting work earns no credit for a repair that was sold in the
-// job that put it off, or since: the visit would have had each such credit without that finding.
+// job that left it waiting, or since. The visit would get each such credit without that finding.
 pub proof fn credits_nothing_for_waiting_defect(
   terms: Terms,
   past: [Job],
@@ -113,8 +113,8 @@ pub proof fn credits_nothing_for_waiting_defect(
 ) {
   spec jobs = jobs_on(past, visit.device)
 
-  require is_owed_since(jobs, position, defect.part), defect.cause == :defect
-  require not withdraws(jobs, visit.cleared, defect.part)
+  require is_waiting_since(jobs, position, defect.part), defect.cause == :defect
+  require not clears_waiting_work(jobs, visit.cleared, defect.part)
   require without == Visit { ..visit, findings: visit.findings.filter(other => other != defect) }
 
   claim if reopen(terms, past, visit) returns settlement
@@ -134,7 +134,7 @@ pub proof fn credits_nothing_for_waiting_defect(
   }
 }
 
-// Work is listed by the settlement that puts it off, and by each later one while it's owed.
+// Work is listed by the settlement that leaves it waiting, and by each later one while it waits.
 pub proof fn keeps_listing_waiting_work(
   terms: Terms,
   past: [Job],
@@ -145,22 +145,24 @@ pub proof fn keeps_listing_waiting_work(
   spec jobs = jobs_on(past, visit.device)
 
   claim if reopen(terms, past, visit) returns settlement
-      and is_owed_since(jobs + [settlement.record], position, part) {
+      and is_waiting_since(jobs + [settlement.record], position, part) {
     settlement.waiting.any(work => work.part == part)
   }
 
   if reopen(terms, past, visit) returns settlement
-      and is_owed_since(jobs + [settlement.record], position, part) {
+      and is_waiting_since(jobs + [settlement.record], position, part) {
     stays_waiting(jobs + [settlement.record], position, part)
   }
 }
 
-// Once a visit withdraws a report, the only work that waits on that part is what it puts off anew.
-pub proof fn owes_nothing_withdrawn(terms: Terms, past: [Job], part: Text, visit: Visit) {
-  require withdraws(jobs_on(past, visit.device), visit.cleared, part)
+// Once a visit clears a part's waiting work, it lists none there but what it leaves waiting itself.
+pub proof fn lists_no_cleared_work(terms: Terms, past: [Job], part: Text, visit: Visit) {
+  require clears_waiting_work(jobs_on(past, visit.device), visit.cleared, part)
   claim if reopen(terms, past, visit) returns settlement {
     every work in settlement.waiting {
-      if work.part == part { work.job == visit.id and puts_off(settlement.bill, part) }
+      if work.part == part {
+        work.job == visit.id and leaves_waiting(settlement.bill, part)
+      }
     }
   }
 

@@ -349,10 +349,10 @@ proof fn records_faults_once(terms: Terms, jobs: [Job], visit: Visit, faults: [F
 }
 
 proof fn stays_open(jobs: [Job], position: Int, fault: Fault) {
-  require list_each_part_once(jobs), is_left_since(jobs, position, fault)
+  require list_each_part_once(jobs), is_open_since(jobs, position, fault)
   claim open_fault(jobs, fault.part) is some(open)
     and (open.cause == :damage or fault.cause != :damage)
-    and (open.at <= position or open.cause == :damage)
+    and (open.since <= position or open.cause == :damage)
 
   if position < jobs.size - 1 { stays_open(jobs[..jobs.size - 1], position, fault) }
 }
@@ -370,7 +370,7 @@ pub proof fn owes_credits_elsewhere(
   require without == Visit { ..visit, findings: visit.findings.filter(other => other != defect) }
   require defect.cause == :defect
   require (rules.open_before(jobs, visit, defect.part) is some(open)
-      and (open.at <= position or open.cause == :damage))
+      and (open.since <= position or open.cause == :damage))
     or (rules.waiting_before(jobs, visit, defect.part) is some(since) and since <= position)
   require rules.credits_only_mistakes(terms, jobs, visit, credits)
   require rules.credits_every_mistake(terms, jobs, without, otherwise)

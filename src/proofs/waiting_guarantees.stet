@@ -12,7 +12,7 @@ proof fn records_postponed(
   spec listed = listed_on(past, device)
 
   require listed.get(position) is some(record) and rules.records_bill(record, visit, bill)
-  require puts_off(bill, part)
+  require leaves_waiting(bill, part)
 
   claim jobs_on(past, device).get(position) is some(job) and job.postponed.has(part)
 
@@ -27,7 +27,7 @@ proof fn stays_waiting(jobs: [Job], position: Int, part: Text) {
   if position < jobs.size - 1 { stays_waiting(jobs[..jobs.size - 1], position, part) }
 }
 
-proof fn bills_nothing_postponed(terms: Terms, jobs: [Job], visit: Visit, bill: Bill, part: Text) {
+proof fn bills_nothing_waiting(terms: Terms, jobs: [Job], visit: Visit, bill: Bill, part: Text) {
   require rules.waiting_before(jobs, visit, part) is not none, rules.has_line_for_each(visit, bill)
   require visit.findings.all(finding => finding.part != part or finding.cause != :damage)
   require rules.classifies_each(terms, jobs, visit, bill),
@@ -48,8 +48,8 @@ proof fn credits_no_waiting_part(
 }
 
 proof fn waits_anew(jobs: [Job], visit: Visit, bill: Bill, record: Job, part: Text) {
-  require withdraws(jobs, visit.cleared, part), rules.records_bill(record, visit, bill)
+  require clears_waiting_work(jobs, visit.cleared, part), rules.records_bill(record, visit, bill)
   claim if waiting_since(jobs + [record], part) is some(since) {
-    since == jobs.size and puts_off(bill, part)
+    since == jobs.size and leaves_waiting(bill, part)
   }
 }
