@@ -1,8 +1,7 @@
 // The customer's revised bill.
 part proofs/bill
 
-import ./charges { Charge }
-import ./credits { credits_for }
+import ./credits { Mistake, are_mistakes, credits_follow_rules, credits_of }
 import ./diagnosis { Reason, Verdict, classify, mistaken_charges }
 import ./facts { are_what_was_paid }
 import ./history { History }
@@ -35,10 +34,9 @@ pub data Line {
   billed_cents: Cents,
 }
 
-// `mistakes` are the charges that `mistaken_charges` found for this visit.
-pub fn revise_bill(terms: Terms, history: History, visit: Visit, mistakes: [Charge]) -> Bill {
+pub fn revise_bill(terms: Terms, history: History, visit: Visit, mistakes: [Mistake]) -> Bill {
   proved require history.keeps_promises(terms)
-  proved require mistakes == mistaken_charges(terms, history, visit)
+  proved require are_mistakes(terms, history, visit, mistakes)
   proved require visit.findings.all_distinct(finding => finding.part)
   proved require use_known_names(terms, history.jobs)
   claim if has_modest_amounts(terms, history.jobs, visit) {
@@ -62,8 +60,11 @@ pub fn revise_bill(terms: Terms, history: History, visit: Visit, mistakes: [Char
   }
 
   claim if succeeds {
-    rules.credited_by(result) == mistakes.map(charge => charge.id)
+    result.credits.map(credit => credit.charge)
+      == mistaken_charges(terms, history, visit).map(charge => charge.id)
   }
+
+  claim if succeeds { result.credits == credits_of(mistakes) }
 
   claim if succeeds { rules.credits_when_mistaken(result) }
   claim if succeeds { rules.never_overcharges(result) }
@@ -71,7 +72,8 @@ pub fn revise_bill(terms: Terms, history: History, visit: Visit, mistakes: [Char
   claim if succeeds { rules.has_right_totals(visit, result) }
 
   lines = visit.findings.map(finding => line_for(terms, history, visit, mistakes, finding))
-  credits = credits_for(terms, history, visit, mistakes)
+  credits = credits_of(mistakes)
+  proof credits_follow_rules(terms, history, visit, mistakes)
   proof bounds_lines(terms, history, visit, lines)
   billed_cents = add_up(lines, line => line.billed_cents)
   credited_cents = add_up(credits, credit => credit.cents)
@@ -84,12 +86,12 @@ fn line_for(
   terms: Terms,
   history: History,
   visit: Visit,
-  mistakes: [Charge],
+  mistakes: [Mistake],
   finding: Finding,
 ) -> Line {
   proved require history.keeps_promises(terms), visit.findings.has(finding)
   proved require visit.findings.all_distinct(other => other.part)
-  proved require mistakes == mistaken_charges(terms, history, visit)
+  proved require are_mistakes(terms, history, visit, mistakes)
   proved require use_known_names(terms, history.jobs)
   claim if has_modest_amounts(terms, history.jobs, visit) {
     succeeds and result.billed_cents <= most_cents

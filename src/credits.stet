@@ -11,46 +11,34 @@ import ./terms { Terms }
 import ./validity { has_modest_amounts, most_cents, most_repairs }
 import ./visit { Visit }
 
-// `mistakes` are the charges that `mistaken_charges` found for this visit.
-pub fn credits_for(
-  terms: Terms,
-  history: History,
-  visit: Visit,
-  mistakes: [Charge],
-) -> List<Credit> {
+// A charge that a visit shows to have been unnecessary, with what its bill gives back for it.
+pub data Mistake { charge: Charge, credit: Credit }
+
+pub fn credits_of(mistakes: [Mistake]) -> List<Credit> { mistakes.map(mistake => mistake.credit) }
+
+pub fn find_mistakes(terms: Terms, history: History, visit: Visit) -> List<Mistake> {
   proved require history.keeps_promises(terms)
-  proved require mistakes == mistaken_charges(terms, history, visit)
-  claim if has_modest_amounts(terms, history.jobs, visit) {
-    result.sum(credit => credit.cents) <= most_cents * most_repairs
-  }
+  claim are_mistakes(terms, history, visit, result)
 
-  claim rules.credits_once(history.jobs, result)
-  claim are_what_was_paid(history.jobs, result)
-  claim result.map(credit => credit.charge) == mistakes.map(charge => charge.id)
-  claim rules.credits_every_mistake(terms, history.jobs, visit, result)
-  claim rules.credits_only_mistakes(terms, history.jobs, visit, result)
-
-  credits = credit_in_turn(history, mistakes)
-  proof bounds_credits(terms, history, visit, credits)
-  proof credits_every_mistake(terms, history, visit, credits)
-  proof credits_only_mistakes(terms, history, visit, credits)
-  credits
+  credit_in_turn(history, mistaken_charges(terms, history, visit))
 }
 
-fn credit_in_turn(history: History, charges: [Charge]) -> List<Credit> {
+fn credit_in_turn(history: History, charges: [Charge]) -> List<Mistake> {
   proved require every charge in charges { history.charges.has(charge) }
-  claim are_what_was_paid(history.jobs, result)
-  claim result.size == charges.size
-    and every at, charge in charges { refunds(history.jobs, result[at], charge) }
+  claim result.map(mistake => mistake.charge) == charges
+  claim are_credited_rightly(history.jobs, result)
 
   var credits = List<Credit>()
   for at, charge in charges {
     invariant credits.size == at
 
-    credits.push(credit_for(history, charge, credits))
+    credits.push(credit_for(history, charge, before: credits))
   }
 
-  credits
+  mistakes =
+    List.filled_by(charges.size, at => Mistake { charge: charges[at], credit: credits[at] })
+  prove credits_of(mistakes) == credits
+  mistakes
 }
 
 // Returns the credit for a charge, after those that are listed `before` it on the same bill. A
@@ -77,14 +65,30 @@ pub fn credit_for(history: History, charge: Charge, before: [Credit]) -> Credit 
   Credit { charge: charge.id, cents: Int((paid - credited).clamp(0, charge.paid_cents)) }
 }
 
-pub spec fn refunds(jobs: [Job], credit: Credit, charge: Charge) -> Bool {
-  credit.charge == charge.id
-    and credit.cents <= charge.paid_cents
-    and (credit.cents == charge.paid_cents or jobs.get(charge.sold_in)?.discount_cents != 0)
-}
-
 fn credited_to(sale: Job, credits: [Credit]) -> i128 {
   claim result == given_back(credits, sale)
 
   credits.sum(credit => if credit.charge.job == sale.id { i128(credit.cents) } else { 0 })
+}
+
+// Whether these are what `find_mistakes` returns.
+pub spec fn are_mistakes(
+  terms: Terms,
+  history: History,
+  visit: Visit,
+  mistakes: [Mistake],
+) -> Bool {
+  mistakes.map(mistake => mistake.charge) == mistaken_charges(terms, history, visit)
+    and are_credited_rightly(history.jobs, mistakes)
+}
+
+spec fn are_credited_rightly(jobs: [Job], mistakes: [Mistake]) -> Bool {
+  are_what_was_paid(jobs, mistakes.map(mistake => mistake.credit))
+    and every mistake in mistakes { refunds(jobs, mistake.credit, mistake.charge) }
+}
+
+pub spec fn refunds(jobs: [Job], credit: Credit, charge: Charge) -> Bool {
+  credit.charge == charge.id
+    and credit.cents <= charge.paid_cents
+    and (credit.cents == charge.paid_cents or jobs.get(charge.sold_in)?.discount_cents != 0)
 }

@@ -2,7 +2,7 @@
 part proofs/diagnosis
 
 import ./charges { Charge }
-import ./credits { refunds }
+import ./credits { Mistake, are_mistakes, refunds }
 import ./history { History, knows_cover, knows_warranties, knows_work }
 import ./jobs { Cause, Credit, Repair }
 import ./pending { Pending, pending_on }
@@ -48,20 +48,19 @@ pub fn cause_of(history: History, visit: Visit, finding: Finding) -> Cause {
   if pending.has_open_damage() and pending.waiting_work is none { :damage } else { :defect }
 }
 
-// `mistakes` are the charges that `mistaken_charges` found for this visit.
 pub fn classify(
   terms: Terms,
   history: History,
   visit: Visit,
-  mistakes: [Charge],
+  mistakes: [Mistake],
   finding: Finding,
 ) -> Reason {
   proved require history.keeps_promises(terms), visit.findings.has(finding)
-  proved require mistakes == mistaken_charges(terms, history, visit)
+  proved require are_mistakes(terms, history, visit, mistakes)
   claim (result.verdict, result) == diagnosis_of(terms, history.jobs, visit, finding)
 
   proof knows_cover(terms, history, visit.date)
-  proof finds_overlooked(terms, history, visit, mistakes, finding)
+  proof finds_missed(terms, history, visit, mistakes, finding)
   pending = pending_at(history, visit, finding.part)
   if cause_of(history, visit, finding) == :damage {
     return if pending.has_open_damage() { :old_damage } else { :damage }
@@ -76,7 +75,10 @@ pub fn classify(
     return :shop_caused
   }
 
-  if mistakes.any(charge => was_missed(terms, history, visit, charge, finding)) { return :missed }
+  if mistakes.any(mistake => was_missed(terms, history, visit, mistake.charge, finding)) {
+    return :missed
+  }
+
   if pending.open_fault is not none { return :advised }
 
   :not_covered

@@ -1,3 +1,4 @@
+import ./credits { find_mistakes }
 import ./jobs { Job, Repair }
 import ./samples { battery_job, comeback, found, job, shop_terms, sold }
 
@@ -5,9 +6,10 @@ import ./samples { battery_job, comeback, found, job, shop_terms, sold }
 fn diagnose(past: [Job], visit: Visit) -> Text {
   terms = shop_terms()
   history = History.of(terms, past, visit.device)
-  mistakes = mistaken_charges(terms, history, visit)
+  mistakes = find_mistakes(terms, history, visit)
   reasons = visit.findings.map(finding => classify(terms, history, visit, mistakes, finding).name)
-  "{reasons.join(" ")} / {mistakes.map(charge => charge.id.part).join(" ")}".trim_suffix(" / ")
+  parts = mistakes.map(mistake => mistake.charge.id.part)
+  "{reasons.join(" ")} / {parts.join(" ")}".trim_suffix(" / ")
 }
 
 fn after_battery(visit: Visit) -> Text { diagnose([battery_job()], visit) }

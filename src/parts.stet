@@ -3,7 +3,8 @@ part proofs/parts
 
 import time { days_between }
 import ./charges { Charge, FittedPart }
-import ./diagnosis { mistaken_charges, pending_at }
+import ./credits { Mistake, are_mistakes, credits_of }
+import ./diagnosis { pending_at }
 import ./facts { has_bought, installed, was_claimed, was_credited }
 import ./history { History }
 import ./jobs { Credit, Job, SupplierClaim }
@@ -31,17 +32,15 @@ pub type Fate =
   | restocked  // It wasn't needed, and goes back on the shelf.
   | left_in    // It wasn't needed, but can't be recovered, or its credit is 0.
 
-// `mistakes` are the charges that `mistaken_charges` found for this visit, and `credits` are what
-// its bill gives back for them.
 pub fn decide_parts(
   terms: Terms,
   history: History,
   visit: Visit,
-  mistakes: [Charge],
-  credits: [Credit],
+  mistakes: [Mistake],
 ) -> List<PartDecision> {
-  proved require mistakes == mistaken_charges(terms, history, visit)
-  proved require credits.map(credit => credit.charge) == mistakes.map(charge => charge.id)
+  spec credits = credits_of(mistakes)
+
+  proved require are_mistakes(terms, history, visit, mistakes)
   proved require visit.findings.all_distinct(finding => finding.part)
   proved require use_known_names(terms, history.jobs)
   claim if has_modest_amounts(terms, history.jobs, visit) { succeeds }
@@ -49,12 +48,12 @@ pub fn decide_parts(
   claim if succeeds { decides_parts(terms, history.jobs, visit, credits, result) }
 
   faulty = decide_all_faulty(terms, history, visit)
-  unneeded = decide_all_unneeded(terms, history, visit, mistakes, credits)
+  unneeded = decide_all_unneeded(terms, history, visit, mistakes)
   prove every decision in faulty {
     is_right_decision(terms, history.jobs, visit, credits, decision)
   }
 
-  proof leaves_no_part_out(terms, history, visit, mistakes, credits, faulty + unneeded)
+  proof leaves_no_part_out(terms, history, visit, mistakes, faulty + unneeded)
   faulty + unneeded
 }
 
@@ -82,12 +81,11 @@ fn decide_all_unneeded(
   terms: Terms,
   history: History,
   visit: Visit,
-  mistakes: [Charge],
-  credits: [Credit],
+  mistakes: [Mistake],
 ) -> List<PartDecision> {
-  proved require credits.map(credit => credit.charge) == mistakes.map(charge => charge.id)
-  proved require use_known_names(terms, history.jobs), mistakes.all_distinct(charge => charge.id)
-  proved require every charge in mistakes { history.charges.has(charge) }
+  spec credits = credits_of(mistakes)
+
+  proved require use_known_names(terms, history.jobs), credit_own_charges(history, mistakes)
 
   claim succeeds and result.size <= mistakes.size and result.all_distinct(decision => decision.part)
   claim if succeeds {
@@ -99,16 +97,17 @@ fn decide_all_unneeded(
 
   claim if succeeds {
     every mistake in mistakes {
-      not keeps_its_part(visit, mistake) or result.any(decision => decision.part == mistake.id.part)
+      not keeps_its_part(visit, mistake.charge)
+        or result.any(decision => decision.part == mistake.charge.id.part)
     }
   }
 
   // Of the charges for one part, only one can have paid for what's in the device.
   prove every i in 0..mistakes.size {
     every j in 0..i {
-      mistakes[i].id.part != mistakes[j].id.part
-        or mistakes[i].fitted is none
-        or mistakes[j].fitted is none
+      mistakes[i].charge.id.part != mistakes[j].charge.id.part
+        or mistakes[i].charge.fitted is none
+        or mistakes[j].charge.fitted is none
     }
   }
 
@@ -116,20 +115,18 @@ fn decide_all_unneeded(
   for at, mistake in mistakes {
     invariant every decision in unneeded {
       is_right_decision(terms, history.jobs, visit, credits, decision) and any i in 0..at {
-        mistakes[i].id.part == decision.part and mistakes[i].fitted is not none
+        mistakes[i].charge.id.part == decision.part and mistakes[i].charge.fitted is not none
       }
     }
 
     invariant every i in 0..at {
-      not keeps_its_part(visit, mistakes[i])
-        or unneeded.any(decision => decision.part == mistakes[i].id.part)
+      not keeps_its_part(visit, mistakes[i].charge)
+        or unneeded.any(decision => decision.part == mistakes[i].charge.id.part)
     }
 
-    proof can_decide_unneeded(terms, history, visit, credits, mistake)
-    proof decides_unneeded(terms, history, visit, credits, mistake)
-    if decide_unneeded(terms, history, visit, credits, mistake) is some(decision) {
-      unneeded.push(decision)
-    }
+    proof can_decide_unneeded(terms, history, visit, mistake)
+    proof decides_unneeded(terms, history, visit, mistakes, mistake)
+    if decide_unneeded(terms, history, visit, mistake) is some(decision) { unneeded.push(decision) }
   }
 
   unneeded
@@ -172,15 +169,14 @@ fn decide_unneeded(
   terms: Terms,
   history: History,
   visit: Visit,
-  credits: [Credit],
-  mistake: Charge,
+  mistake: Mistake,
 ) -> PartDecision? {
   claim if succeeds and result is some(decision) {
-    decision.part == mistake.id.part and keeps_its_part(visit, mistake)
+    decision.part == mistake.charge.id.part and keeps_its_part(visit, mistake.charge)
   }
 
-  fitted = try mistake.fitted
-  part = mistake.id.part
+  fitted = try mistake.charge.fitted
+  part = mistake.charge.id.part
   if visit.findings.any(finding => finding.part == part and finding.fix?.fitted is not none) {
     return none
   }
@@ -191,7 +187,7 @@ fn decide_unneeded(
   // as a mistake.
   is_faulty = pending_at(history, visit, part).open_fault is not none
     or visit.findings.any(finding => finding.part == part and finding.cause == :damage)
-  is_refunded = credits.any(credit => credit.charge == mistake.id and credit.cents > 0)
+  is_refunded = mistake.credit.cents > 0
   if is_faulty or not (is_refunded and terms.part(part).is_reusable and visit.removable.has(part)) {
     return PartDecision { part, fitted, fate: :left_in }
   }

@@ -21,8 +21,8 @@ fn unneeded(part: Str, supplier: Str, cost_cents: Cents, on: Int, removable: [Te
   history = fitted_on_day_0(part, supplier, cost_cents)
   visit = Visit { ..comeback("J2", on, []), removable }
   charge = history.charges[0]
-  credit = credit_for(history, charge, before: [])
-  describe(decide_unneeded(shop_terms(), history, visit, [credit], charge))
+  mistake = Mistake { charge, credit: credit_for(history, charge, before: []) }
+  describe(decide_unneeded(shop_terms(), history, visit, mistake))
 }
 
 test "a defective part is claimed, with labor, up to the last day of its supplier's warranty" {

@@ -4,7 +4,8 @@ part proofs/repairs
 import json { Json }
 import ./bill { Bill, Line, revise_bill }
 import ./checks { check_visit }
-import ./diagnosis { Verdict, cause_of, mistaken_charges }
+import ./credits { find_mistakes }
+import ./diagnosis { Verdict, cause_of }
 import ./facts { are_what_was_paid, as_fixed, ends_in, jobs_on, listed_on }
 import ./history {
   History, finds_latest_cover, has_cover_for_promises, knows_cover, warranted_charges_stand,
@@ -135,9 +136,9 @@ pub fn reopen(terms: Terms, past: [Job], visit: Visit) -> Settlement {
   check_visit(terms, history, visit)
   proof knows_names(terms, history.jobs)
 
-  mistakes = mistaken_charges(terms, history, visit)
+  mistakes = find_mistakes(terms, history, visit)
   bill = revise_bill(terms, history, visit, mistakes)
-  parts = decide_parts(terms, history, visit, mistakes, bill.credits)
+  parts = decide_parts(terms, history, visit, mistakes)
   record = record_of(terms, history, visit, bill, parts)
   proof claims_follow_decisions(terms, history, visit, bill.credits, parts, record.supplier_claims)
   proof sees_whole_shop(terms, past, visit, bill, record.supplier_claims)

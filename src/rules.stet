@@ -359,8 +359,6 @@ pub spec fn adds_up(split: Split, bill: Bill, claims: [SupplierClaim]) -> Bool {
     and split.supplier_cents == claims.sum(claimed => claimed.cents)
 }
 
-pub spec fn credited_by(bill: Bill) -> [ChargeId] { bill.credits.map(credit => credit.charge) }
-
 pub spec fn has_credit(credits: [Credit], charge: ChargeId) -> Bool {
   any credit in credits { credit.charge == charge }
 }

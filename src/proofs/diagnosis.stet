@@ -88,6 +88,21 @@ pub proof fn credits_only_mistakes(
   }
 }
 
+proof fn finds_missed(
+  terms: Terms,
+  history: History,
+  visit: Visit,
+  mistakes: [Mistake],
+  finding: Finding,
+) {
+  require history.keeps_promises(terms), visit.findings.has(finding)
+  require are_mistakes(terms, history, visit, mistakes)
+  claim was_overlooked(terms, history.jobs, visit, finding)
+    == mistakes.any(mistake => was_missed(terms, history, visit, mistake.charge, finding))
+
+  finds_overlooked(terms, history, visit, mistaken_charges(terms, history, visit), finding)
+}
+
 proof fn finds_overlooked(
   terms: Terms,
   history: History,

@@ -99,7 +99,7 @@ proof fn bills_one_free(terms: Terms, jobs: [Job], visit: Visit, finding: Findin
 pub proof fn credits_in_order(terms: Terms, past: [Job], visit: Visit) {
   claim if reopen(terms, past, visit) returns settlement
       and History.of(terms, past, visit.device) returns history {
-    rules.credited_by(settlement.bill)
+    settlement.bill.credits.map(credit => credit.charge)
       == mistaken_charges(terms, history, visit).map(charge => charge.id)
   }
 }

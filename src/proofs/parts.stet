@@ -42,32 +42,42 @@ proof fn decides_faulty(
   }
 }
 
+// Whether each mistake is another of the history's charges, and its credit names that charge.
+spec fn credit_own_charges(history: History, mistakes: [Mistake]) -> Bool {
+  mistakes.all_distinct(mistake => mistake.charge.id) and every mistake in mistakes {
+    history.charges.has(mistake.charge) and mistake.credit.charge == mistake.charge.id
+  }
+}
+
 proof fn decides_unneeded(
   terms: Terms,
   history: History,
   visit: Visit,
-  credits: [Credit],
-  mistake: Charge,
+  mistakes: [Mistake],
+  mistake: Mistake,
 ) {
-  require history.charges.has(mistake), has_credit(credits, mistake.id)
-  claim if decide_unneeded(terms, history, visit, credits, mistake) returns some(decision) {
-    is_right_decision(terms, history.jobs, visit, credits, decision)
+  require credit_own_charges(history, mistakes), mistakes.has(mistake)
+  claim if decide_unneeded(terms, history, visit, mistake) returns some(decision) {
+    is_right_decision(terms, history.jobs, visit, credits_of(mistakes), decision)
   }
+
+  prove has_credit(credits_of(mistakes), mistake.charge.id)
+  prove pays_back(credits_of(mistakes), mistake.charge.id) == (mistake.credit.cents > 0)
 }
 
 proof fn leaves_no_part_out(
   terms: Terms,
   history: History,
   visit: Visit,
-  mistakes: [Charge],
-  credits: [Credit],
+  mistakes: [Mistake],
   decisions: [PartDecision],
 ) {
-  require credits.map(credit => credit.charge) == mistakes.map(charge => charge.id)
+  spec credits = credits_of(mistakes)
+
+  require credit_own_charges(history, mistakes)
   require every mistake in mistakes {
-    history.charges.has(mistake)
-      and (not keeps_its_part(visit, mistake)
-        or decisions.any(decision => decision.part == mistake.id.part))
+    not keeps_its_part(visit, mistake.charge)
+      or decisions.any(decision => decision.part == mistake.charge.id.part)
   }
 
   require every finding in visit.findings {
@@ -149,15 +159,9 @@ pub proof fn can_decide_faulty(terms: Terms, history: History, visit: Visit, fin
   }
 }
 
-proof fn can_decide_unneeded(
-  terms: Terms,
-  history: History,
-  visit: Visit,
-  credits: [Credit],
-  mistake: Charge,
-) {
-  require use_known_names(terms, history.jobs), history.charges.has(mistake)
-  claim decide_unneeded(terms, history, visit, credits, mistake) succeeds
+proof fn can_decide_unneeded(terms: Terms, history: History, visit: Visit, mistake: Mistake) {
+  require use_known_names(terms, history.jobs), history.charges.has(mistake.charge)
+  claim decide_unneeded(terms, history, visit, mistake) succeeds
 }
 
 // Until its charge is credited, the part in the device belongs to the last one that was bought.
