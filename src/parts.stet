@@ -10,8 +10,8 @@ import ./history { History }
 import ./jobs { Credit, Job, SupplierClaim }
 import ./money { Cents, plus }
 import ./rules {
-  claims_once, decides_parts, fate_of, has_credit, is_owed, is_right_decision, misses_no_claim,
-  pays_back, replaces,
+  claims_once, decides_parts, fate_if_replaced, fate_of, has_credit, is_owed, is_right_decision,
+  misses_no_claim, pays_back, replaces, supplier_pays,
 }
 import ./terms { Terms }
 import ./validity { has_modest_amounts, use_known_names }
@@ -70,7 +70,7 @@ fn decide_all_faulty(terms: Terms, history: History, visit: Visit) -> List<PartD
     invariant are_for_faulty(terms, history.jobs, visit, at, faulty)
 
     proof can_decide_faulty(terms, history, visit, finding)
-    proof decides_faulty(terms, history, visit, [], finding)
+    proof decides_faulty(terms, history, visit, finding)
     if decide_faulty(terms, history, visit, finding) is some(decision) { faulty.push(decision) }
   }
 

@@ -375,6 +375,16 @@ spec fn is_damaged(visit: Visit, part: Text) -> Bool {
   any finding in visit.findings { finding.part == part and finding.cause == :damage }
 }
 
+// What becomes of the part that's in the device if the visit replaces it. No credit has a say.
+pub spec fn fate_if_replaced(terms: Terms, jobs: [Job], visit: Visit, part: Text) -> Fate? {
+  inside = try installed(jobs, part)
+  supplier = try terms.suppliers.get(inside.fitted.supplier)
+  is_defective = not has_open_damage(jobs, visit, part)
+    and visit.findings.any(finding => replaces(finding, part) and finding.cause == :defect)
+  is_in_time = days_between(inside.fitted.date, visit.date) <= supplier.warranty_days
+  if is_defective and is_in_time { :claimed } else { :scrapped }
+}
+
 // What becomes of the part that's in the device, or none if the visit doesn't concern it.
 pub spec fn fate_of(
   terms: Terms,
@@ -384,15 +394,13 @@ pub spec fn fate_of(
   part: Text,
 ) -> Fate? {
   opaque
+  if visit.findings.any(finding => replaces(finding, part)) {
+    return fate_if_replaced(terms, jobs, visit, part)
+  }
+
   inside = try installed(jobs, part)
   supplier = try terms.suppliers.get(inside.fitted.supplier)
   age = days_between(inside.fitted.date, visit.date)
-  if visit.findings.any(finding => replaces(finding, part)) {
-    is_defective = not has_open_damage(jobs, visit, part)
-      and visit.findings.any(finding => replaces(finding, part) and finding.cause == :defect)
-    return if is_defective and age <= supplier.warranty_days { :claimed } else { :scrapped }
-  }
-
   if not has_credit(credits, inside.paid_by) { return none }
   if not pays_back(credits, inside.paid_by) { return :left_in }
   if is_damaged(visit, part) or open_before(jobs, visit, part) is not none { return :left_in }
@@ -406,7 +414,7 @@ pub spec fn fate_of(
   }
 }
 
-spec fn supplier_pays(terms: Terms, fitted: FittedPart, fate: Fate) -> Int {
+pub spec fn supplier_pays(terms: Terms, fitted: FittedPart, fate: Fate) -> Int {
   supplier = terms.suppliers.get(fitted.supplier) else return 0
   match fate {
     :claimed => fitted.cost_cents + supplier.labor_cents
@@ -478,7 +486,7 @@ pub spec fn recovers_nothing_damaged(
 pub spec fn supplier_credit(terms: Terms, jobs: [Job], visit: Visit, part: Text) -> Int {
   opaque
   inside = installed(jobs, part) else return 0
-  if fate_of(terms, jobs, visit, [], part) == :claimed {
+  if fate_if_replaced(terms, jobs, visit, part) == :claimed {
     supplier_pays(terms, inside.fitted, :claimed)
   } else {
     0

@@ -1,6 +1,19 @@
 // Why the decisions about parts are those that the rules give, and lead to the right claims.
 part of parts
 
+// This is `is_right_decision` for a part that the visit replaces, whatever the bill credits.
+spec fn is_right_if_replaced(
+  terms: Terms,
+  jobs: [Job],
+  visit: Visit,
+  decision: PartDecision,
+) -> Bool {
+  opaque
+  fate_if_replaced(terms, jobs, visit, decision.part) == some(decision.fate)
+    and installed(jobs, decision.part)?.fitted == some(decision.fitted)
+    and decision.claim_cents == supplier_pays(terms, decision.fitted, decision.fate)
+}
+
 // Whether these are the decisions for the visit's first `count` findings.
 spec fn are_for_faulty(
   terms: Terms,
@@ -12,7 +25,7 @@ spec fn are_for_faulty(
   decisions.size <= count
     and decisions.all_distinct(decision => decision.part)
     and every decision in decisions {
-      is_right_decision(terms, jobs, visit, [], decision)
+      is_right_if_replaced(terms, jobs, visit, decision)
         and any at, finding in visit.findings { at < count and replaces(finding, decision.part) }
     }
     and every at, finding in visit.findings {
@@ -29,16 +42,10 @@ spec fn keeps_its_part(visit: Visit, charge: Charge) -> Bool {
   charge.fitted is not none and not visit.findings.any(finding => replaces(finding, charge.id.part))
 }
 
-proof fn decides_faulty(
-  terms: Terms,
-  history: History,
-  visit: Visit,
-  credits: [Credit],
-  finding: Finding,
-) {
+proof fn decides_faulty(terms: Terms, history: History, visit: Visit, finding: Finding) {
   require visit.findings.has(finding), visit.findings.all_distinct(other => other.part)
   claim if decide_faulty(terms, history, visit, finding) returns some(decision) {
-    is_right_decision(terms, history.jobs, visit, credits, decision)
+    is_right_if_replaced(terms, history.jobs, visit, decision)
   }
 }
 
