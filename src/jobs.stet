@@ -40,7 +40,10 @@ pub data Repair {
   // The last day of the warranty that was promised, or none to take it from today's terms until
   // a return fixes it.
   covered_until: Date? = none,
-  // Whether the repair is known to have been needed, as it is after visible damage.
+  // Whether the repair is known to have been needed, as it is after visible damage. If so, it's
+  // never credited. This also decides what labor that fits no part has mended: if it's set, the
+  // labor closes the part's open damage and leaves its waiting work, and if not, the other way
+  // round.
   is_needed: Bool = false,
   // For warranty work, the job whose charge for this part covers it.
   redoes: Text? = none,

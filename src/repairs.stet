@@ -2,19 +2,18 @@
 part proofs/repairs
 
 import json { Json }
-import ./bill { Bill, Line, revise_bill }
+import ./bill { Bill, revise_bill }
 import ./checks { check_visit }
 import ./credits { find_mistakes }
-import ./diagnosis { Verdict, cause_of }
+import ./diagnosis { Verdict }
 import ./facts { are_what_was_paid, as_fixed, ends_in, jobs_on, listed_on }
-import ./history {
-  History, finds_latest_cover, has_cover_for_promises, knows_cover, warranted_charges_stand,
-}
-import ./jobs { Credit, Fault, Job, Repair, SupplierClaim }
+import ./history { History, has_cover_for_promises, warranted_charges_stand }
+import ./jobs { Credit, Job, SupplierClaim }
 import ./parts {
   PartDecision, claims_follow_decisions, decide_parts, leaves_damaged_parts, recovers_only_refunded,
 }
 import ./pending { OpenFault, WaitingWork, list_open_faults, list_waiting_work }
+import ./record { record_of, records_new_parts }
 import ./refusal { Refusal }
 import ./rules
 import ./split { Split }
@@ -23,9 +22,8 @@ import ./validity {
   can_follow, fit_together, fits_calendar, has_known_supplier, has_modest_amounts,
   has_none_misfiled, is_valid, is_valid_visit, most_cents, most_repairs, use_known_names,
 }
-import ./visit { Finding, Fix, Visit }
+import ./visit { Visit }
 import ./warranties { Warranty, remaining_warranties }
-import ./warranty_ends { ends_to_fix }
 
 pub data Settlement {
   // A return can be of several kinds at once, and is of none if no fault was found.
@@ -169,95 +167,4 @@ fn verdicts_of(bill: Bill) -> List<Verdict> {
     bill.lines.any(line => line.verdict == verdict)
       or (verdict == :mistaken_diagnosis and not bill.credits.is_empty())
   })
-}
-
-fn record_of(
-  terms: Terms,
-  history: History,
-  visit: Visit,
-  bill: Bill,
-  parts: [PartDecision],
-) -> Job {
-  proved require rules.has_line_for_each(visit, bill),
-    rules.bills_each(terms, history.jobs, visit, bill)
-  proved require history.keeps_promises(terms),
-    rules.classifies_each(terms, history.jobs, visit, bill)
-  proved require visit.findings.all_distinct(finding => finding.part)
-  proved require fit_together(terms, history.jobs)
-  claim if fits_calendar(terms, visit) { succeeds }
-  claim if succeeds { result.repairs.all_distinct(repair => repair.part) }
-  claim if succeeds { rules.records_bill(result, visit, bill) }
-  claim if succeeds {
-    rules.records_repairs(terms, history.jobs, visit, result.repairs)
-  }
-
-  claim if succeeds {
-    rules.records_unrepaired(terms, history.jobs, visit, result.unrepaired)
-  }
-
-  claim if succeeds { rules.records_new_parts(visit.findings, result.repairs) }
-  claim if succeeds {
-    rules.fixes_open_ends(terms, history.jobs, result.warranty_ends)
-  }
-
-  claim if succeeds { rules.records_recovered(result, parts) }
-  claim if succeeds {
-    result.supplier_claims == parts.filter_map(decision => decision.supplier_claim())
-  }
-
-  var repairs = List<Repair>()
-  for at, finding in visit.findings {
-    invariant repairs.map(repair => (repair.part, repair.paid_cents))
-      == bill.lines[..at]
-        .filter(line => line.is_repaired)
-        .map(line => (line.part, line.billed_cents))
-    invariant repairs.all_distinct(repair => repair.part)
-    invariant every repair in repairs {
-      any i in 0..at { visit.findings[i].part == repair.part }
-    }
-
-    invariant rules.records_new_parts(visit.findings[..at], repairs)
-    invariant rules.records_repairs(terms, history.jobs, visit, repairs)
-
-    fix = finding.fix else continue
-    proof records_finding(terms, history, visit, finding, fix, bill.lines[at])
-    repairs.push(repair_of(terms, history, visit, fix, bill.lines[at]))
-  }
-
-  postponed = bill.lines
-    .filter(line => line.verdict == :warranty and not line.is_repaired)
-    .map(line => line.part)
-  proof finds_postponed(terms, history.jobs, visit, bill, postponed)
-  Job {
-    id: visit.id,
-    device: visit.device,
-    date: visit.date,
-    repairs,
-    discount_cents: bill.discount_cents,
-    postponed,
-    unrepaired: visit.findings
-      .filter(finding => finding.fix is none and not postponed.has(finding.part))
-      .map(finding => Fault { part: finding.part, cause: cause_of(history, visit, finding) }),
-    cleared: visit.cleared,
-    needed: visit.needed,
-    credits: bill.credits,
-    recovered: parts.filter(decision => decision.is_recovered()).map(decision => decision.part),
-    supplier_claims: parts.filter_map(decision => decision.supplier_claim()),
-    warranty_ends: ends_to_fix(terms, history.jobs),
-  }
-}
-
-fn repair_of(terms: Terms, history: History, visit: Visit, fix: Fix, line: Line) -> Repair {
-  is_free = line.verdict == :warranty
-  Repair {
-    part: line.part,
-    // Free work wasn't sold to cure anything.
-    symptoms: visit.symptoms.filter(symptom => not is_free and terms.can_cause(line.part, symptom)),
-    paid_cents: line.billed_cents,
-    fitted: fix.fitted,
-    // The date is written down, so that a later change of terms can't take it back.
-    covered_until: terms.warranty_end(line.part, visit.date, is_rework: is_free),
-    is_needed: line.reason is :damage | :old_damage,
-    redoes: if is_free { history.cover(line.part, visit.date)?.id.job } else { none },
-  }
 }

@@ -1,7 +1,7 @@
 import time { Date, days_between }
-import ./jobs { Cause, ChargeId, Credit, NewPart }
+import ./jobs { Cause, ChargeId, Credit, NewPart, Repair }
 import ./samples { battery_job, comeback, day, found, job, shop_terms, sold }
-import ./visit { Finding }
+import ./visit { Finding, Fix }
 
 // Settles each visit in turn, after the battery job, and returns the settlements.
 fn settle_all(visits: [Visit]) -> List<Settlement> {

@@ -317,12 +317,6 @@ pub spec fn fixes(terms: Terms, end: WarrantyEnd, job: Job, repair: Repair) -> B
     and last_day_promised(terms, job, repair) == some(end.covered_until)
 }
 
-pub spec fn records_new_parts(findings: [Finding], repairs: [Repair]) -> Bool {
-  every finding in findings {
-    if finding.fix is some(fix) { repairs.any(repair => repair.fitted == fix.fitted) }
-  }
-}
-
 pub spec fn records_recovered(record: Job, decisions: [PartDecision]) -> Bool {
   record.recovered == decisions
     .filter(decision => decision.fate is :returned | :restocked)

@@ -1,41 +1,9 @@
-// Why the new job is the one that the rules give.
+// Why valid input is settled, and what holds of one device's jobs holds of the whole shop's.
 part of repairs
-
-proof fn records_finding(
-  terms: Terms,
-  history: History,
-  visit: Visit,
-  finding: Finding,
-  fix: Fix,
-  line: Line,
-) {
-  require history.keeps_promises(terms), finding.fix == some(fix), line.part == finding.part
-  require (line.verdict, line.reason) == rules.diagnosis_of(terms, history.jobs, visit, finding)
-  require line.verdict != :warranty or line.billed_cents == 0
-  claim if repair_of(terms, history, visit, fix, line) returns repair {
-    rules.records_repair(terms, history.jobs, visit, finding, repair)
-  }
-
-  knows_cover(terms, history, visit.date)
-  finds_latest_cover(terms, history, finding.part, visit.date)
-}
-
-proof fn finds_postponed(terms: Terms, jobs: [Job], visit: Visit, bill: Bill, postponed: [Text]) {
-  require rules.has_line_for_each(visit, bill), rules.classifies_each(terms, jobs, visit, bill)
-  require visit.findings.all_distinct(finding => finding.part)
-  require postponed
-    == bill.lines
-      .filter(line => line.verdict == :warranty and not line.is_repaired)
-      .map(line => line.part)
-  claim every finding in visit.findings {
-    postponed.has(finding.part)
-      == (finding.fix is none and rules.diagnosis_of(terms, jobs, visit, finding).0 == :warranty)
-  }
-}
 
 // The suppliers of the visit's new parts are checked when its job joins the history.
 proof fn checks_suppliers(terms: Terms, jobs: [Job], visit: Visit, record: Job) {
-  require can_follow(terms, jobs, record), rules.records_new_parts(visit.findings, record.repairs)
+  require can_follow(terms, jobs, record), records_new_parts(visit.findings, record.repairs)
   claim visit.findings.all(finding => has_known_supplier(terms, finding.fix?.fitted))
 }
 
