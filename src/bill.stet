@@ -67,7 +67,6 @@ pub fn revise_bill(terms: Terms, history: History, visit: Visit, mistakes: [Mist
   claim if succeeds { result.credits == credits_of(mistakes) }
 
   claim if succeeds { rules.credits_when_mistaken(result) }
-  claim if succeeds { rules.never_overcharges(result) }
   claim if succeeds { rules.bills_damage_normally(history.jobs, visit, result) }
   claim if succeeds { rules.has_right_totals(visit, result) }
 

@@ -221,7 +221,7 @@ pub proof fn pays_once_for_a_part(
   if reopen(terms, past, visit) returns first
       and first.bill.lines.any(line => line.part == part and line.billed_cents > 0)
       and later_past.has(first.record) {
-    records_payment(visit, first.bill, first.record, part)
+    records_payment(terms, jobs_on(past, visit.device), visit, first.bill, first.record, part)
     if first.record.repairs.first_where(repair => repair.part == part and repair.paid_cents > 0)
         is some(repair) {
       records_warranty(

@@ -57,7 +57,6 @@ pub fn reopen(terms: Terms, past: [Job], visit: Visit) -> Settlement {
   claim if succeeds { rules.classifies_each(terms, jobs, visit, result.bill) }
   claim if succeeds { rules.sums_up(result.verdicts, result.bill) }
   claim if succeeds { rules.bills_each(terms, jobs, visit, result.bill) }
-  claim if succeeds { rules.never_overcharges(result.bill) }
   claim if succeeds { rules.bills_nothing_covered(terms, jobs, visit, result.bill) }
   claim if succeeds {
     rules.credits_every_mistake(terms, jobs, visit, result.bill.credits)

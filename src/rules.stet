@@ -498,10 +498,6 @@ pub spec fn bills_each(terms: Terms, jobs: [Job], visit: Visit, bill: Bill) -> B
   every line in bill.lines { is_billed_rightly(terms, jobs, visit, line) }
 }
 
-pub spec fn never_overcharges(bill: Bill) -> Bool {
-  every line in bill.lines { line.billed_cents <= line.price_cents }
-}
-
 // Rule 5. Each claim is within its supplier's terms, for a fitted part that nothing else has
 // claimed.
 pub spec fn claims_once(

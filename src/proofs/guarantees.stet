@@ -133,9 +133,16 @@ pub proof fn keeps_amounts(history: History, a: [Credit], b: [Credit]) {
   }
 }
 
-proof fn records_payment(visit: Visit, bill: Bill, record: Job, part: Text) {
+proof fn records_payment(
+  terms: Terms,
+  jobs: [Job],
+  visit: Visit,
+  bill: Bill,
+  record: Job,
+  part: Text,
+) {
   require rules.has_line_for_each(visit, bill), rules.records_bill(record, visit, bill)
-  require rules.never_overcharges(bill)
+  require rules.bills_each(terms, jobs, visit, bill)
   require bill.lines.any(line => line.part == part and line.billed_cents > 0)
   claim record.repairs.any(repair => repair.part == part and repair.paid_cents > 0)
 }
