@@ -189,6 +189,18 @@ proof fn follows_last_bought(jobs: [Job], part: Text) {
   }
 }
 
+proof fn pays_back_recovered(
+  terms: Terms,
+  jobs: [Job],
+  visit: Visit,
+  credits: [Credit],
+  part: Text,
+) {
+  claim if fate_of(terms, jobs, visit, credits, part) is some(:returned | :restocked) {
+    installed(jobs, part) is some(inside) and pays_back(credits, inside.paid_by)
+  }
+}
+
 pub proof fn recovers_only_refunded(
   terms: Terms,
   jobs: [Job],
@@ -204,6 +216,8 @@ pub proof fn recovers_only_refunded(
 
   prove every part in record.recovered {
     installed(jobs, part) is some(inside) and pays_back(credits, inside.paid_by)
+  } by {
+    pays_back_recovered(terms, jobs, visit, credits, part)
   }
 
   prove every part in record.recovered { rules.leaves_what_was_bought(jobs, credits, [part]) } by {
