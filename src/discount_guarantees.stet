@@ -15,8 +15,8 @@ import ./terms { Terms }
 import ./validity { fit_together }
 import ./visit { Finding, Visit }
 
-// The discount given is never more than was offered, or than this visit's repairs are billed. So a
-// refund is never more than the bill's credits.
+// Rule 11. The discount given is never more than was offered, or than this visit's repairs are
+// billed. So a refund is never more than the bill's credits.
 pub proof fn gives_no_more_than_offered(terms: Terms, past: [Job], visit: Visit) {
   claim if reopen(terms, past, visit) returns settlement {
     bill = settlement.bill
@@ -26,7 +26,8 @@ pub proof fn gives_no_more_than_offered(terms: Terms, past: [Job], visit: Visit)
   }
 }
 
-// Over all visits, a job that had a discount is never credited for more than was paid for it.
+// Rule 2. Over all visits, a job that had a discount is never credited for more than was paid for
+// it.
 pub proof fn refunds_no_discount(terms: Terms, past: [Job], visit: Visit, sale: Job) {
   spec jobs = jobs_on(past, visit.device)
 
@@ -48,6 +49,7 @@ pub spec fn is_discounted(visit: Visit, plain: Visit) -> Bool {
   plain == Visit { ..visit, discount_cents: 0 }
 }
 
+// Rule 12. A discount changes none of the visit's supplier claims.
 pub proof fn changes_no_supplier_claim(terms: Terms, past: [Job], visit: Visit, plain: Visit) {
   require is_discounted(visit, plain)
   claim if reopen(terms, past, visit) returns settlement
@@ -65,7 +67,7 @@ pub proof fn changes_no_supplier_claim(terms: Terms, past: [Job], visit: Visit, 
   }
 }
 
-// The same parts are shown as covered, each with the same warranties from the shop and its
+// Rule 12. The same parts are shown as covered, each with the same warranties from the shop and its
 // supplier.
 pub proof fn changes_no_warranty(terms: Terms, past: [Job], visit: Visit, plain: Visit) {
   require is_discounted(visit, plain)

@@ -62,8 +62,8 @@ pub spec fn is_same_symptom_again(
     and parts.has(finding.part)
 }
 
-// Over both visits, the customer pays for just the right repair, less the return's discount,
-// whatever other devices the shop has seen.
+// Rule 1. Over both visits, the customer pays for just the right repair, less the return's
+// discount, whatever other devices the shop has seen.
 pub proof fn pays_once_for_a_symptom(
   terms: Terms,
   past: [Job],
@@ -122,8 +122,8 @@ pub spec fn is_bad_fitting(
     }
 }
 
-// The customer gets back all that they paid for the second repair, and pays nothing to have the
-// first redone.
+// Rule 1. The customer gets back all that they paid for the second repair, and pays nothing to have
+// the first redone.
 pub proof fn pays_nothing_for_bad_fitting(
   terms: Terms,
   past: [Job],
@@ -167,7 +167,8 @@ pub spec fn differ_by(intact: Visit, damaged: Visit, damage: Finding) -> Bool {
     and intact == Visit { ..damaged, findings: damaged.findings.filter(other => other != damage) }
 }
 
-// A customer who has damaged such a part gets every credit that they would have got otherwise.
+// Rule 3. A customer who has damaged such a part gets every credit that they would have got
+// otherwise.
 pub proof fn loses_no_credit_to_damage(
   terms: Terms,
   past: [Job],
@@ -194,9 +195,9 @@ pub proof fn loses_no_credit_to_damage(
   }
 }
 
-// Once a repair has been paid for and its job kept, the same part is mended free for as long as
-// that day's terms said, whatever they say later. Only damage that's found or still open, or
-// getting the money back, ends that.
+// Rule 1. Once a repair has been paid for and its job kept, the same part is mended free for as
+// long as that day's terms said, whatever they say later. Only damage that's found or still open,
+// or getting the money back, ends that.
 pub proof fn pays_once_for_a_part(
   terms: Terms,
   past: [Job],
@@ -254,9 +255,9 @@ pub spec fn is_kept_unrefunded(past: [Job], record: Job, later_past: [Job], part
   }
 }
 
-// A part that a settled statement shows as covered is mended free up to the day that it shows,
-// whatever the terms say later. Only damage that's found or still open, or getting the money back,
-// ends that.
+// Rule 6. A part that a settled statement shows as covered is mended free up to the day that it
+// shows, whatever the terms say later. Only damage that's found or still open, or getting the money
+// back, ends that.
 pub proof fn keeps_printed_warranty(
   terms: Terms,
   past: [Job],
@@ -286,7 +287,7 @@ pub proof fn keeps_printed_warranty(
   }
 }
 
-// A part is sent back or restocked only by a bill that gives some money back for it.
+// Rule 7. A part is sent back or restocked only by a bill that gives some money back for it.
 pub proof fn loses_no_part_for_nothing(terms: Terms, past: [Job], visit: Visit) {
   claim if reopen(terms, past, visit) returns settlement {
     every decision in settlement.parts {
@@ -329,8 +330,8 @@ pub spec fn is_open_since(jobs: [Job], position: Int, fault: Fault) -> Bool {
   }
 }
 
-// Finding a defect in a part that the shop reported earns no credit for a repair that was sold in
-// that job or since: the visit would have had each such credit without that finding.
+// Rule 9. Finding a defect in a part that the shop reported earns no credit for a repair that was
+// sold in that job or since: the visit would have had each such credit without that finding.
 pub proof fn credits_nothing_for_reported_defect(
   terms: Terms,
   past: [Job],
@@ -377,8 +378,8 @@ pub spec fn is_for_job_before(jobs: [Job], position: Int, credit: Credit) -> Boo
   any at, job in jobs { at < position and job.id == credit.charge.job }
 }
 
-// A part with an open fault is never sent back or restocked, and no supplier is asked to pay for
-// one with open damage.
+// Rule 8. A part with an open fault is never sent back or restocked, and no supplier is asked to
+// pay for one with open damage.
 pub proof fn passes_no_open_fault_on(
   terms: Terms,
   past: [Job],
@@ -406,8 +407,8 @@ pub proof fn passes_no_open_fault_on(
   }
 }
 
-// A fault is listed by the settlement that leaves it unrepaired, and by each later one, until it's
-// repaired or cleared. Damage stays listed as damage.
+// Rule 10. A fault is listed by the settlement that leaves it unrepaired, and by each later one,
+// until it's repaired or cleared. Damage stays listed as damage.
 pub proof fn keeps_listing_open_fault(
   terms: Terms,
   past: [Job],

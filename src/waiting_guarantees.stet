@@ -34,8 +34,8 @@ pub spec fn is_undone_after(jobs: [Job], position: Int, part: Text) -> Bool {
   }
 }
 
-// Once a return has called a fault warranty work and its job is kept, that repair is free until
-// it's done or cleared, whatever the terms say by then. Damage that's found is still billed.
+// Rule 13. Once a return has called a fault warranty work and its job is kept, that repair is free
+// until it's done or cleared, whatever the terms say by then. Damage that's found is still billed.
 pub proof fn pays_nothing_for_waiting(
   terms: Terms,
   past: [Job],
@@ -76,7 +76,8 @@ pub spec fn is_waiting_since(jobs: [Job], position: Int, part: Text) -> Bool {
     and is_undone_after(jobs, position, part)
 }
 
-// A part with waiting work is never sent back or restocked, and none of its repairs is credited.
+// Rule 8. A part with waiting work is never sent back or restocked, and none of its repairs is
+// credited.
 pub proof fn passes_no_waiting_part_on(
   terms: Terms,
   past: [Job],
@@ -101,8 +102,9 @@ pub proof fn passes_no_waiting_part_on(
   }
 }
 
-// Finding a defect in a part with waiting work earns no credit for a repair that was sold in the
-// job that left it waiting, or since. The visit would get each such credit without that finding.
+// Rule 9. Finding a defect in a part with waiting work earns no credit for a repair that was sold
+// in the job that left it waiting, or since. The visit would get each such credit without that
+// finding.
 pub proof fn credits_nothing_for_waiting_defect(
   terms: Terms,
   past: [Job],
@@ -134,7 +136,8 @@ pub proof fn credits_nothing_for_waiting_defect(
   }
 }
 
-// Work is listed by the settlement that leaves it waiting, and by each later one while it waits.
+// Rule 13. Work is listed by the settlement that leaves it waiting, and by each later one while it
+// waits.
 pub proof fn keeps_listing_waiting_work(
   terms: Terms,
   past: [Job],
@@ -155,7 +158,8 @@ pub proof fn keeps_listing_waiting_work(
   }
 }
 
-// Once a visit clears a part's waiting work, it lists none there but what it leaves waiting itself.
+// Rule 13. Once a visit clears a part's waiting work, it lists none there but what it leaves
+// waiting itself.
 pub proof fn lists_no_cleared_work(terms: Terms, past: [Job], part: Text, visit: Visit) {
   require clears_waiting_work(jobs_on(past, visit.device), visit.cleared, part)
   claim if reopen(terms, past, visit) returns settlement {

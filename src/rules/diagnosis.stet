@@ -1,7 +1,8 @@
 // What kind of fault each finding is, and which earlier repairs are credited.
 part of rules
 
-// Each finding gets the verdict and the reason that `diagnosis_of` gives.
+// Each finding gets the verdict and the reason that `diagnosis_of` gives. Rule 13 is one case of
+// it.
 pub spec fn classifies_each(terms: Terms, jobs: [Job], visit: Visit, bill: Bill) -> Bool {
   bill.lines.size == visit.findings.size and every at, line in bill.lines {
     (line.verdict, line.reason) == diagnosis_of(terms, jobs, visit, visit.findings[at])
