@@ -6,7 +6,7 @@ import time { Date }
 import ./facts {
   are_what_was_paid, given_back, installed, is_covered, jobs_on, open_fault, payment_for,
 }
-import ./guarantees { credits_in_order, keeps_amounts, shows_cover }
+import ./guarantee_helpers { credits_mistakes_in_order, same_charges_get_same_credits, shows_cover }
 import ./history { History }
 import ./jobs { ChargeId, Credit, Job, Repair, SupplierClaim, WarrantyEnd }
 import ./repairs { Settlement, reopen }

@@ -9,8 +9,9 @@ import ./facts {
   as_fixed, charge_behind, ends_in, is_covered, jobs_on, last_day_promised, last_day_written,
   listed_on, open_fault, was_credited,
 }
+import ./guarantee_helpers { credits_mistakes_in_order, same_charges_get_same_credits, shows_cover }
 import ./history { History }
-import ./jobs { ChargeId, Credit, Fault, Job, Repair, WarrantyEnd }
+import ./jobs { ChargeId, Credit, Job, Repair, WarrantyEnd }
 import ./repairs { reopen }
 import ./rules
 import ./terms { Terms }
@@ -188,10 +189,10 @@ pub proof fn loses_no_credit_to_damage(
   if reopen(terms, past, intact) returns otherwise
       and reopen(terms, past, damaged) returns settlement
       and History.of(terms, past, damaged.device) returns history {
-    credits_in_order(terms, past, intact)
-    credits_in_order(terms, past, damaged)
+    credits_mistakes_in_order(terms, past, intact)
+    credits_mistakes_in_order(terms, past, damaged)
     keeps_mistakes(terms, history, intact, damaged, damage)
-    keeps_amounts(history, otherwise.bill.credits, settlement.bill.credits)
+    same_charges_get_same_credits(history, otherwise.bill.credits, settlement.bill.credits)
   }
 }
 
@@ -235,13 +236,6 @@ pub proof fn pays_once_for_a_part(
       )
       stays_covered(later_terms, later_past, later, first.record, repair)
     }
-  }
-}
-
-// Whether the statement shows the part as covered on that day.
-pub spec fn shows_cover(warranties: [Warranty], part: Text, day: Date) -> Bool {
-  any warranty in warranties {
-    warranty.part == part and warranty.covered_until is some(last_day) and day <= last_day
   }
 }
 
@@ -314,121 +308,5 @@ pub proof fn pays_list_price_at_first(terms: Terms, past: [Job], visit: Visit) {
     prove every part: Text { facts.installed(jobs_on(past, visit.device), part) is none }
     prove settlement.supplier_claims.first() is none
     bills_without_history(terms, jobs_on(past, visit.device), visit, settlement.bill)
-  }
-}
-
-// Whether the job at that position left the fault unrepaired, and no later one has cleared or
-// repaired the part. Labor that isn't marked as needed doesn't repair damage.
-pub spec fn is_open_since(jobs: [Job], position: Int, fault: Fault) -> Bool {
-  jobs.get(position) is some(job) and job.unrepaired.has(fault) and every at, later in jobs {
-    if at > position {
-      not later.cleared.has(fault.part) and every repair in later.repairs {
-        repair.part != fault.part
-          or (fault.cause == :damage and repair.fitted is none and not repair.is_needed)
-      }
-    }
-  }
-}
-
-// Rule 9. Finding a defect in a part that the shop reported earns no credit for a repair that was
-// sold in that job or since: the visit would have had each such credit without that finding.
-pub proof fn credits_nothing_for_reported_defect(
-  terms: Terms,
-  past: [Job],
-  position: Int,
-  fault: Fault,
-  visit: Visit,
-  without: Visit,
-  defect: Finding,
-) {
-  spec jobs = jobs_on(past, visit.device)
-
-  require is_open_since(jobs, position, fault), not visit.cleared.has(fault.part)
-  require defect.part == fault.part, defect.cause == :defect
-  require without == Visit { ..visit, findings: visit.findings.filter(other => other != defect) }
-
-  claim if reopen(terms, past, visit) returns settlement
-      and reopen(terms, past, without) returns otherwise {
-    every credit in settlement.bill.credits {
-      has_like(jobs, otherwise.bill.credits, credit) or is_for_job_before(jobs, position, credit)
-    }
-  }
-
-  if reopen(terms, past, visit) returns settlement
-      and reopen(terms, past, without) returns otherwise {
-    lists_faults_once(terms, jobs)
-    stays_open(jobs, position, fault)
-    owes_credits_elsewhere(
-      terms, jobs, position, visit, without, defect, settlement.bill.credits,
-      otherwise.bill.credits,
-    )
-  }
-}
-
-// Whether the same repair is among the credits. It's for the same amount too, unless its job had a
-// discount, since that job's credits then share what was paid.
-pub spec fn has_like(jobs: [Job], credits: [Credit], credit: Credit) -> Bool {
-  is_discounted = jobs.any(job => job.id == credit.charge.job and job.discount_cents > 0)
-  any other in credits {
-    other.charge == credit.charge and (other.cents == credit.cents or is_discounted)
-  }
-}
-
-pub spec fn is_for_job_before(jobs: [Job], position: Int, credit: Credit) -> Bool {
-  any at, job in jobs { at < position and job.id == credit.charge.job }
-}
-
-// Rule 8. A part with an open fault is never sent back or restocked, and no supplier is asked to
-// pay for one with open damage.
-pub proof fn passes_no_open_fault_on(
-  terms: Terms,
-  past: [Job],
-  position: Int,
-  fault: Fault,
-  visit: Visit,
-) {
-  spec jobs = jobs_on(past, visit.device)
-
-  require is_open_since(jobs, position, fault), not visit.cleared.has(fault.part)
-
-  claim if reopen(terms, past, visit) returns settlement {
-    settlement.parts.all(
-      decision => decision.part != fault.part or decision.fate is not :returned | :restocked
-    )
-  }
-
-  claim if fault.cause == :damage and reopen(terms, past, visit) returns settlement {
-    settlement.supplier_claims.all(claimed => claimed.part != fault.part)
-  }
-
-  if reopen(terms, past, visit) succeeds {
-    lists_faults_once(terms, jobs)
-    stays_open(jobs, position, fault)
-  }
-}
-
-// Rule 10. A fault is listed by the settlement that leaves it unrepaired, and by each later one,
-// until it's repaired or cleared. Damage stays listed as damage.
-pub proof fn keeps_listing_open_fault(
-  terms: Terms,
-  past: [Job],
-  position: Int,
-  fault: Fault,
-  visit: Visit,
-) {
-  spec jobs = jobs_on(past, visit.device)
-
-  claim if reopen(terms, past, visit) returns settlement
-      and is_open_since(jobs + [settlement.record], position, fault) {
-    any open in settlement.open_faults {
-      open.part == fault.part and (open.cause == :damage or fault.cause != :damage)
-    }
-  }
-
-  if reopen(terms, past, visit) returns settlement
-      and is_open_since(jobs + [settlement.record], position, fault) {
-    lists_faults_once(terms, jobs)
-    records_faults_once(terms, jobs, visit, settlement.record.unrepaired)
-    stays_open(jobs + [settlement.record], position, fault)
   }
 }

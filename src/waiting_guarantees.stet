@@ -4,7 +4,9 @@ part proofs/waiting_guarantees
 
 import ./bill { Bill }
 import ./facts { as_fixed, ends_in, jobs_on, listed_on, open_fault, waiting_since }
-import ./guarantees { has_like, is_for_job_before, owes_credits_elsewhere }
+import ./guarantee_helpers {
+  credits_same_repair, is_for_job_before, pending_defect_adds_no_later_credit,
+}
 import ./jobs { Credit, Job }
 import ./repairs { reopen }
 import ./rules
@@ -122,14 +124,15 @@ pub proof fn credits_nothing_for_waiting_defect(
   claim if reopen(terms, past, visit) returns settlement
       and reopen(terms, past, without) returns otherwise {
     every credit in settlement.bill.credits {
-      has_like(jobs, otherwise.bill.credits, credit) or is_for_job_before(jobs, position, credit)
+      credits_same_repair(jobs, otherwise.bill.credits, credit)
+        or is_for_job_before(jobs, position, credit)
     }
   }
 
   if reopen(terms, past, visit) returns settlement
       and reopen(terms, past, without) returns otherwise {
     stays_waiting(jobs, position, defect.part)
-    owes_credits_elsewhere(
+    pending_defect_adds_no_later_credit(
       terms, jobs, position, visit, without, defect, settlement.bill.credits,
       otherwise.bill.credits,
     )

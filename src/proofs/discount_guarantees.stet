@@ -64,9 +64,9 @@ proof fn credits_alike(terms: Terms, past: [Job], visit: Visit, plain: Visit) {
   if reopen(terms, past, visit) returns a
       and reopen(terms, past, plain) returns b
       and History.of(terms, past, visit.device) returns history {
-    credits_in_order(terms, past, visit)
-    credits_in_order(terms, past, plain)
-    keeps_amounts(history, a.bill.credits, b.bill.credits)
+    credits_mistakes_in_order(terms, past, visit)
+    credits_mistakes_in_order(terms, past, plain)
+    same_charges_get_same_credits(history, a.bill.credits, b.bill.credits)
   }
 }
 

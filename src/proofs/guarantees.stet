@@ -95,15 +95,6 @@ proof fn bills_one_free(terms: Terms, jobs: [Job], visit: Visit, finding: Findin
   claim bill.lines.sum(line => line.billed_cents) == 0
 }
 
-// A discounted job's credits depend on their order, which the rules leave open.
-pub proof fn credits_in_order(terms: Terms, past: [Job], visit: Visit) {
-  claim if reopen(terms, past, visit) returns settlement
-      and History.of(terms, past, visit.device) returns history {
-    settlement.bill.credits.map(credit => credit.charge)
-      == mistaken_charges(terms, history, visit).map(charge => charge.id)
-  }
-}
-
 proof fn keeps_mistakes(
   terms: Terms,
   history: History,
@@ -120,17 +111,6 @@ proof fn keeps_mistakes(
     charge => is_mistaken(terms, history, intact, charge),
     charge => is_mistaken(terms, history, damaged, charge),
   )
-}
-
-pub proof fn keeps_amounts(history: History, a: [Credit], b: [Credit]) {
-  require a.map(credit => credit.charge) == b.map(credit => credit.charge)
-  require facts.are_what_was_paid(history.jobs, a), facts.are_what_was_paid(history.jobs, b)
-  claim a == b
-
-  if a.size > 0 {
-    last = a.size - 1
-    keeps_amounts(history, a[..last], b[..last])
-  }
 }
 
 proof fn records_payment(
@@ -338,58 +318,4 @@ proof fn bills_without_history(terms: Terms, jobs: [Job], visit: Visit, bill: Bi
   require rules.classifies_each(terms, jobs, visit, bill),
     rules.bills_each(terms, jobs, visit, bill)
   claim bill.lines.all(line => line.billed_cents == line.price_cents)
-}
-
-spec fn list_each_part_once(jobs: [Job]) -> Bool {
-  every job in jobs { job.unrepaired.all_distinct(fault => fault.part) }
-}
-
-proof fn lists_faults_once(terms: Terms, jobs: [Job]) {
-  require validity.fit_together(terms, jobs)
-  claim list_each_part_once(jobs)
-}
-
-proof fn records_faults_once(terms: Terms, jobs: [Job], visit: Visit, faults: [Fault]) {
-  require validity.is_valid_visit(terms, jobs, visit),
-    rules.records_unrepaired(terms, jobs, visit, faults)
-  claim faults.all_distinct(fault => fault.part)
-}
-
-proof fn stays_open(jobs: [Job], position: Int, fault: Fault) {
-  require list_each_part_once(jobs), is_open_since(jobs, position, fault)
-  claim open_fault(jobs, fault.part) is some(open)
-    and (open.cause == :damage or fault.cause != :damage)
-    and (open.since <= position or open.cause == :damage)
-
-  if position < jobs.size - 1 { stays_open(jobs[..jobs.size - 1], position, fault) }
-}
-
-pub proof fn owes_credits_elsewhere(
-  terms: Terms,
-  jobs: [Job],
-  position: Int,
-  visit: Visit,
-  without: Visit,
-  defect: Finding,
-  credits: [Credit],
-  otherwise: [Credit],
-) {
-  require without == Visit { ..visit, findings: visit.findings.filter(other => other != defect) }
-  require defect.cause == :defect
-  require (rules.open_before(jobs, visit, defect.part) is some(open)
-      and (open.since <= position or open.cause == :damage))
-    or (rules.waiting_before(jobs, visit, defect.part) is some(since) and since <= position)
-  require rules.credits_only_mistakes(terms, jobs, visit, credits)
-  require rules.credits_every_mistake(terms, jobs, without, otherwise)
-  claim every credit in credits {
-    has_like(jobs, otherwise, credit) or is_for_job_before(jobs, position, credit)
-  }
-
-  prove every at, job in jobs {
-    every repair in job.repairs {
-      if at >= position and rules.was_mistake(terms, jobs, visit, at, repair) {
-        rules.was_mistake(terms, jobs, without, at, repair)
-      }
-    }
-  }
 }
