@@ -1,46 +1,22 @@
 // The owner's worked cases and their edges, with the terms in examples/ and the shop's own prices.
 import json
 import time { Date }
-import ./jobs { Cause, Fault, Job, NewPart, Repair }
+import ./jobs { Cause, Fault, Job, Repair }
 import ./money { Cents }
 import ./repairs { Settlement, reopen }
+import ./samples { Part, declined, mended, replaced, shares, shop_terms, sold }
 import ./terms { Terms }
 import ./visit { Finding, Fix, Visit }
 import ./warranties { Warranty }
-
-const example_terms: [u8] = embed "../examples/terms.json"
-
-table Part   | cost_cents: Cents | price_cents: Cents {
-  power_chip | 3000              | 15000
-  port       | 1500              | 6500
-  battery    | 2000              | 8000
-  screen     | 5500              | 12000
-}
-
-fn Part.from_acme(self) -> NewPart { NewPart { supplier: "acme", cost_cents: @cost_cents } }
 
 fn date(text: Str) -> Date {
   json.try_decode<Date>("\"{text}\"") else panic("it's a date")
 }
 
-fn sold(part: Part) -> Repair {
-  Repair {
-    part: part.name,
-    symptoms: ["no_charge"],
-    paid_cents: part.price_cents,
-    fitted: part.from_acme(),
-  }
-}
-
-fn replaced(part: Part, cause: Cause) -> Finding {
-  fix = Fix { price_cents: part.price_cents, fitted: part.from_acme() }
-  Finding { part: part.name, cause, fix }
-}
-
 // The jobs are all on one phone, and are numbered from J1 as they're added.
 data Shop { terms: Terms, jobs: List<Job> = [] }
 
-fn Shop.new() -> Shop { Shop { terms: json.decode_strict<Terms>(example_terms) } }
+fn Shop.new() -> Shop { Shop { terms: shop_terms() } }
 
 fn Shop.after(on: Str, repair: Repair) -> Shop {
   var shop = Shop.new()
@@ -76,12 +52,6 @@ fn Shop.port_cover(self, on: Str) -> Date? { cover(@quote(@visit(on, [])), :port
 
 fn cover(settlement: Settlement, part: Part) -> Date? {
   settlement.warranties.first_where(warranty => warranty.part == part.name)?.covered_until
-}
-
-// Returns the value, and then the customer's, the suppliers' and the shop's shares.
-fn shares(settlement: Settlement) -> [Int; 4] {
-  split = settlement.split
-  [split.value_cents, split.customer_cents, split.supplier_cents, split.shop_cents]
 }
 
 test "shorter terms don't take back a warranty that a settled statement showed" {
@@ -271,8 +241,6 @@ test "a wrong year on another device refuses nothing" {
   expect shop.quote_bad_port("2027-01-25").verdicts == [:warranty]
 }
 
-fn declined(part: Part, cause: Cause) -> Finding { Finding { part: part.name, cause } }
-
 fn Shop.first_visit(self, findings: [Finding]) -> Visit {
   Visit { ..@visit("2027-01-04", findings), is_first: true }
 }
@@ -381,6 +349,11 @@ test "a cleared fault stays closed, unless the same visit reports it anew" {
 
 fn Shop.visit_with_bad_battery(self, on: Str) -> Visit { @visit(on, [replaced(:battery, :defect)]) }
 
+// The battery is replaced, and the part could come out.
+fn Shop.offer_to_remove(self, on: Str, part: Part) -> Visit {
+  Visit { ..@visit_with_bad_battery(on), removable: [part.name] }
+}
+
 test "a battery that was turned down wasn't missed, unless its report is cleared" {
   var by_hand = Shop.after("2027-01-04", sold(:port))
   by_hand.jobs[0].unrepaired.push(Fault { part: "battery", cause: :defect })
@@ -457,19 +430,15 @@ fn Shop.after_cracking(part: Part) -> Shop {
   shop
 }
 
-fn Shop.offer_to_remove(self, part: Part) -> Visit {
-  Visit { ..@visit_with_bad_battery("2027-02-01"), removable: [part.name] }
-}
-
 test "a credited screen with open damage is left in, unless the damage is cleared" {
   shop = Shop.after_cracking(:screen)
-  last = shop.quote(shop.offer_to_remove(:screen))
+  last = shop.quote(shop.offer_to_remove("2027-02-01", :screen))
   expect lines(last) == ["battery missed 8000"] and credits(last) == ["J1 screen 12000"]
   expect fates(last) == ["J1 screen left_in"]
   expect open_faults(last) == ["screen damage J2 2027-01-18"]
   expect last.bill.due_cents == -4000 and shares(last) == [20000, 8000, 0, 12000]
 
-  cleared = Visit { ..shop.offer_to_remove(:screen), cleared: ["screen"] }
+  cleared = Visit { ..shop.offer_to_remove("2027-02-01", :screen), cleared: ["screen"] }
   expect fates(shop.quote(cleared)) == ["J1 screen returned"]
 }
 
@@ -478,13 +447,13 @@ test "a credited part is left in whatever the cause of its open fault" {
   fault = Fault { part: "port", cause: each(:defect, :workmanship) }
   shop.enter_by_hand("2027-01-18", Repair { ..sold(:screen), symptoms: [] })
   shop.jobs[1].unrepaired.push(fault)
-  last = shop.quote(shop.offer_to_remove(:port))
+  last = shop.quote(shop.offer_to_remove("2027-02-01", :port))
   expect credits(last) == ["J1 port 6500"] and fates(last) == ["J1 port left_in"]
 }
 
 test "open damage cancels its part's credit if it can account for the symptom" {
   shop = Shop.after_cracking(:port)
-  last = shop.quote(shop.offer_to_remove(:port))
+  last = shop.quote(shop.offer_to_remove("2027-02-01", :port))
   expect lines(last) == ["battery not_covered 8000"] and credits(last).is_empty()
   expect last.bill.due_cents == 8000
 }
@@ -493,7 +462,8 @@ test "a defect in a part with open damage is judged, and recorded, just as damag
   part = each(Part.port, Part.screen)
   fix = each(none, some(Fix { price_cents: 900 }), replaced(part, :defect).fix)
   shop = Shop.after_cracking(part)
-  var defective = shop.offer_to_remove(part), damaged = shop.offer_to_remove(part)
+  var defective = shop.offer_to_remove("2027-02-01", part)
+  var damaged = shop.offer_to_remove("2027-02-01", part)
   defective.findings.push(Finding { part: part.name, cause: :defect, fix })
   damaged.findings.push(Finding { part: part.name, cause: :damage, fix })
   last = shop.quote(defective)
@@ -656,7 +626,7 @@ test "a later visit is settled as if there had been no discount, while enough wa
   findings = [replaced(:port, :defect), replaced(:screen, each(:defect, :damage))]
   var shop = Shop.new()
   _ = shop.settle_first(findings, discount_cents: each(1000, 12000))
-  visit = shop.offer_to_remove(:port)
+  visit = shop.offer_to_remove("2027-02-01", :port)
   last = shop.quote(visit)
   expect credits(last) == ["J1 port 6500"] and last == Shop.after_first(findings).quote(visit)
 }
@@ -695,10 +665,6 @@ test "a job that's entered by hand may have any discount, on repairs of any size
   shop.jobs[0].repairs.push(Repair { ..sold(:screen), symptoms: [], paid_cents: other_cents })
   shop.jobs[0].discount_cents = Int.max_value()
   expect credits(shop.quote(shop.visit_with_bad_battery("2027-01-25"))) == ["J1 port {paid}"]
-}
-
-fn mended(part: Part, cause: Cause) -> Finding {
-  Finding { part: part.name, cause, fix: Fix { price_cents: 900 } }
 }
 
 fn waiting_work(settlement: Settlement) -> List<Text> {
@@ -740,14 +706,9 @@ test "a repair that's entered by hand ends the wait, unless it's labor that's ma
     == if is_needed and fitted is none { 0 } else { 4500 }
 }
 
-// The battery is replaced, and the port could come out.
-fn Shop.offer_port(self, on: Str) -> Visit {
-  Visit { ..@visit_with_bad_battery(on), removable: ["port"] }
-}
-
 test "a port whose free repair is waiting is neither credited nor taken out" {
   var shop = Shop.with_waiting_port("2027-01-10", each(:defect, :workmanship))
-  last = shop.settle(shop.offer_port(each("2027-01-25", "2027-02-15")))
+  last = shop.settle(shop.offer_to_remove(each("2027-01-25", "2027-02-15"), :port))
   expect fates(last) == [] and last.supplier_claims.is_empty()
   expect lines(last) == ["battery not_covered 8000"] and credits(last).is_empty()
   expect last.bill.due_cents == 8000 and cover(last, :port) == date("2027-04-04")
@@ -760,7 +721,7 @@ test "no repair of a waiting part is credited, though another part's is" {
   shop.enter_by_hand("2027-01-05", Repair { ..sold(:screen), fitted: none })
   shop.enter_by_hand("2027-01-06", sold(:port))
   _ = shop.report("2027-01-10", :screen, :defect)
-  last = shop.quote(shop.offer_to_remove(:screen))
+  last = shop.quote(shop.offer_to_remove("2027-02-01", :screen))
   expect credits(last) == ["J3 port 6500"] and fates(last) == ["J3 port left_in"]
 }
 
@@ -774,7 +735,7 @@ fn Shop.with_waiting_battery() -> Shop {
 test "a defect that was waiting when the port was sold wasn't missed, even if it's found again" {
   var shop = Shop.with_waiting_battery()
   if each(false, true) { _ = shop.report("2027-01-15", :battery, :defect) }
-  last = shop.quote(shop.offer_port("2027-01-25"))
+  last = shop.quote(shop.offer_to_remove("2027-01-25", :port))
   expect lines(last) == ["battery covered 0"] and credits(last) == []
   expect fates(last) == ["J1 battery claimed"] and cover(last, :port) == date("2027-04-10")
   expect last.bill.due_cents == 0 and shares(last) == [8000, 0, 2500, 5500]
@@ -807,7 +768,7 @@ fn clearing_port(visit: Visit) -> Visit { Visit { ..visit, cleared: ["port"] } }
 
 test "a wait that's cleared is over before the visit is judged" {
   shop = Shop.with_waiting_port("2027-01-10", :defect)
-  last = shop.quote(clearing_port(shop.offer_port("2027-01-25")))
+  last = shop.quote(clearing_port(shop.offer_to_remove("2027-01-25", :port)))
   expect lines(last) == ["battery missed 8000"] and credits(last) == ["J1 port 6500"]
   expect fates(last) == ["J1 port returned"]
     and last.bill.due_cents == 1500
@@ -849,7 +810,7 @@ test "clearing a part closes its open fault, then ends its wait, and is then ref
 test "a port whose damage is cleared stays in while its repair is still waiting" {
   var shop = Shop.with_waiting_port("2027-01-10", :defect)
   _ = shop.report("2027-01-15", :port, :damage)
-  last = shop.quote(clearing_port(shop.offer_port("2027-01-25")))
+  last = shop.quote(clearing_port(shop.offer_to_remove("2027-01-25", :port)))
   expect credits(last) == [] and fates(last) == [] and waiting_work(last) == ["port J2 2027-01-10"]
 }
 
@@ -881,7 +842,7 @@ test "a credit of nothing leaves its part in, whatever made it nothing" {
     Shop.after_second_port("2027-04-05", labor_cents: 5000),
     Shop.after_free_port_by_hand(),
   )
-  last = shop.quote(shop.offer_port("2027-04-20"))
+  last = shop.quote(shop.offer_to_remove("2027-04-20", :port))
   expect lines(last) == ["battery missed 8000"] and credits(last) == ["J2 port 0"]
   expect fates(last) == ["J2 port left_in"] and last.supplier_claims.is_empty()
   expect last.bill.due_cents == 8000 and shares(last) == [8000, 8000, 0, 0]
@@ -890,14 +851,14 @@ test "a credit of nothing leaves its part in, whatever made it nothing" {
 
 test "a part that's credited nothing stays in, though the one before it is refunded" {
   shop = Shop.after_free_port_by_hand()
-  last = shop.quote(shop.offer_port("2027-04-01"))
+  last = shop.quote(shop.offer_to_remove("2027-04-01", :port))
   expect credits(last) == ["J1 port 6500", "J2 port 0"] and fates(last) == ["J2 port left_in"]
 }
 
 test "any larger credit frees its part" {
   (discount_cents, paid) = each((0, 4500), (4499, 1))
   shop = Shop.after_second_port("2027-04-05", discount_cents: discount_cents)
-  last = shop.quote(shop.offer_port("2027-04-20"))
+  last = shop.quote(shop.offer_to_remove("2027-04-20", :port))
   expect credits(last) == ["J2 port {paid}"] and fates(last) == ["J2 port returned"]
   expect last.bill.due_cents == 8000 - paid
   expect shares(last) == [8000 + paid, 8000, 1200, paid - 1200]
@@ -905,7 +866,7 @@ test "any larger credit frees its part" {
 
 test "a port that was replaced under warranty comes out when the first is refunded" {
   shop = Shop.after_second_port("2027-04-04")
-  last = shop.quote(shop.offer_port("2027-04-20"))
+  last = shop.quote(shop.offer_to_remove("2027-04-20", :port))
   expect credits(last) == ["J1 port 6500"] and fates(last) == ["J2 port returned"]
   expect last.bill.due_cents == 1500
 }
@@ -992,7 +953,7 @@ test "a double charge that was entered by hand isn't refunded when the part fail
 
 test "two ports that were sold by mistake are both credited, and only the later is sent back" {
   shop = Shop.after_two_paid_ports()
-  last = shop.quote(shop.offer_port("2027-01-25"))
+  last = shop.quote(shop.offer_to_remove("2027-01-25", :port))
   expect credits(last) == ["J1 port 6500", "J2 port 6500"] and fates(last) == ["J2 port returned"]
   expect last.bill.due_cents == -5000 and shares(last) == [21000, 8000, 1200, 11800]
 }

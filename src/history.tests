@@ -11,7 +11,7 @@ test "a warranty covers its last day, and not the next" {
 }
 
 test "a promised end date outranks today's terms" {
-  repair = Repair { ..sold("port", "no_charge", 100), covered_until: day(400) }
+  repair = Repair { ..sold(:port, paid_cents: 100), covered_until: day(400) }
   expect history_of([job("J1", 0, [repair])]).cover("port", day(400)) is not none
 }
 
@@ -20,25 +20,27 @@ test "another device's jobs are left out" {
 }
 
 test "the latest part is the one in the device, however the jobs are listed" {
-  later = job("J2", 9, [sold("battery", "drains", 7000)])
+  later = job("J2", 9, [sold(:battery, "drains", paid_cents: 7000)])
   history = history_of(each([battery_job(), later], [later, battery_job()]))
   expect history.fitted("battery")?.job == "J2"
   expect history.charges[0].fitted is none
 }
 
 test "labor alone leaves the fitted part where it is" {
-  labor = job("J2", 9, [Repair { ..sold("battery", "drains", 900), fitted: none }])
+  labor = job("J2", 9, [Repair { ..sold(:battery, "drains", paid_cents: 900), fitted: none }])
   expect history_of([battery_job(), labor]).fitted("battery")?.job == "J1"
 }
 
 test "records that can't be trusted are refused" {
-  port = sold("port", "no_charge", 100)
+  port = sold(:port, paid_cents: 100)
   expect history_of([battery_job(), Job { ..battery_job(), device: "tablet" }]) fails :repeated_job(
     "J1"
   )
   expect history_of([job("J1", 0, [port, port])]) fails :repeated_part("J1", "port")
-  expect history_of([job("J1", 0, [sold("prot", "drains", 1)])]) fails :unknown_part("prot")
-  expect history_of([job("J1", 0, [sold("port", "hums", 1)])]) fails :unknown_symptom("hums")
+  expect history_of([job("J1", 0, [Repair { ..port, part: "prot" }])]) fails :unknown_part("prot")
+  expect history_of([job("J1", 0, [sold(:port, "hums", paid_cents: 1)])]) fails :unknown_symptom(
+    "hums"
+  )
   expect history_of([Job { ..battery_job(), postponed: ["prot"] }]) fails :unknown_part("prot")
   expect history_of([Job { ..battery_job(), needed: ["port"] }]) fails :never_repaired("J1", "port")
 }
@@ -48,7 +50,7 @@ fn battery_charge() -> ChargeId { ChargeId { job: "J1", part: "battery" } }
 fn crediting(id: Str, on: Int, credits: [Credit]) -> Job { Job { ..job(id, on, []), credits } }
 
 fn redoing(on: Int) -> Job {
-  job("J2", on, [Repair { ..sold("battery", "no_charge", 0), redoes: "J1" }])
+  job("J2", on, [Repair { ..sold(:battery, paid_cents: 0), redoes: "J1" }])
 }
 
 test "warranty work keeps the warranty that was left, or gets the rework days if that's more" {

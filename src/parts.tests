@@ -1,10 +1,10 @@
 import ./credits { credit_for }
 import ./jobs { NewPart, Repair }
-import ./samples { comeback, found, job, shop_terms, sold }
+import ./samples { Part, cheaper_battery, comeback, job, replaced, shop_terms, sold }
 import ./visit { Fix }
 
-fn fitted_on_day_0(part: Str, supplier: Str, cost_cents: Cents) -> History {
-  repair = Repair { ..sold(part, "no_charge", 8000), fitted: NewPart { supplier, cost_cents } }
+fn fitted_on_day_0(part: Part, supplier: Str, cost_cents: Cents) -> History {
+  repair = Repair { ..sold(part), fitted: NewPart { supplier, cost_cents } }
   History.of(shop_terms(), [job("J1", 0, [repair])], "phone")
 }
 
@@ -13,11 +13,11 @@ fn describe(decision: PartDecision?) -> Text {
 }
 
 fn faulty(on: Int, finding: Finding) -> Text {
-  history = fitted_on_day_0("battery", "acme", 2000)
+  history = fitted_on_day_0(:battery, "acme", 2000)
   describe(decide_faulty(shop_terms(), history, comeback("J2", on, [finding]), finding))
 }
 
-fn unneeded(part: Str, supplier: Str, cost_cents: Cents, on: Int, removable: [Text]) -> Text {
+fn unneeded(part: Part, supplier: Str, cost_cents: Cents, on: Int, removable: [Text]) -> Text {
   history = fitted_on_day_0(part, supplier, cost_cents)
   visit = Visit { ..comeback("J2", on, []), removable }
   charge = history.charges[0]
@@ -26,28 +26,28 @@ fn unneeded(part: Str, supplier: Str, cost_cents: Cents, on: Int, removable: [Te
 }
 
 test "a defective part is claimed, with labor, up to the last day of its supplier's warranty" {
-  expect faulty(365, found("battery", :defect, 8000)) == "claimed 2500"
-  expect faulty(366, found("battery", :defect, 8000)) == "scrapped 0"
+  expect faulty(365, cheaper_battery()) == "claimed 2500"
+  expect faulty(366, cheaper_battery()) == "scrapped 0"
 }
 
 test "a supplier doesn't pay for damage or for the shop's workmanship" {
-  expect faulty(1, found("battery", each(:damage, :workmanship), 8000)) == "scrapped 0"
+  expect faulty(1, replaced(:battery, each(:damage, :workmanship))) == "scrapped 0"
 }
 
 test "nothing is claimed for a part that stays in, or that the shop didn't fit" {
   fix: Fix? = each(none, Fix { price_cents: 900 })
   expect faulty(1, Finding { part: "battery", cause: :defect, fix }) == "none"
-  expect faulty(1, found("port", :defect, 6500)) == "none"
+  expect faulty(1, replaced(:port, :defect)) == "none"
 }
 
 test "an unneeded part goes back to its supplier if it can, and otherwise on the shelf" {
-  expect unneeded("port", "acme", 2000, 30, ["port"]) == "returned 1700"
-  expect unneeded("port", "acme", 2000, 31, ["port"]) == "restocked 0"
-  expect unneeded("port", "acme", 300, 1, ["port"]) == "restocked 0"
-  expect unneeded("port", "bazaar", 2000, 0, ["port"]) == "restocked 0"
+  expect unneeded(:port, "acme", 2000, 30, ["port"]) == "returned 1700"
+  expect unneeded(:port, "acme", 2000, 31, ["port"]) == "restocked 0"
+  expect unneeded(:port, "acme", 300, 1, ["port"]) == "restocked 0"
+  expect unneeded(:port, "bazaar", 2000, 0, ["port"]) == "restocked 0"
 }
 
 test "an unneeded part stays in unless it's both reusable and removable" {
-  expect unneeded("port", "acme", 2000, 1, []) == "left_in 0"
-  expect unneeded("battery", "acme", 2000, 1, ["battery"]) == "left_in 0"
+  expect unneeded(:port, "acme", 2000, 1, []) == "left_in 0"
+  expect unneeded(:battery, "acme", 2000, 1, ["battery"]) == "left_in 0"
 }

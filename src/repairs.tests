@@ -1,6 +1,9 @@
 import time { Date, days_between }
-import ./jobs { Cause, ChargeId, Credit, NewPart, Repair }
-import ./samples { battery_job, comeback, day, found, job, shop_terms, sold }
+import ./jobs { ChargeId, NewPart, Repair }
+import ./samples {
+  Part, battery_job, cheaper_battery, comeback, day, declined, job, replaced, shares, shop_terms,
+  sold,
+}
 import ./visit { Finding, Fix }
 
 // Settles each visit in turn, after the battery job, and returns the settlements.
@@ -22,63 +25,62 @@ fn amounts_due(visits: [Visit]) -> List<Int> {
 }
 
 test "warranty work is free, however often it's needed" {
-  battery = found("battery", :defect, 8000)
+  battery = replaced(:battery, :defect)
   expect settle(comeback("J2", 21, [battery])).verdicts == [:warranty]
   expect amounts_due([comeback("J2", 21, [battery]), comeback("J3", 40, [battery])]) == [0, 0]
 }
 
 test "after a mistaken diagnosis the customer pays the difference, or gets it back" {
-  cheaper = settle(comeback("J2", 21, [found("port", :defect, 6500)]))
+  cheaper = settle(comeback("J2", 21, [replaced(:port, :defect)]))
   expect cheaper.verdicts == [:mistaken_diagnosis]
   expect (cheaper.bill.billed_cents, cheaper.bill.credited_cents) == (6500, 8000)
   expect cheaper.bill.due_cents == -1500
-  expect amounts_due([comeback("J2", 21, [found("power_chip", :defect, 9000)])]) == [1000]
+  expect amounts_due([comeback("J2", 21, [replaced(:power_chip, :defect, price_cents: 9000)])])
+    == [1000]
 }
 
 test "a second mistake credits the second charge, and not the first again" {
   expect amounts_due([
-    comeback("J2", 21, [found("port", :defect, 6500)]),
-    comeback("J3", 30, [found("power_chip", :defect, 9000)]),
+    comeback("J2", 21, [replaced(:port, :defect)]),
+    comeback("J3", 30, [replaced(:power_chip, :defect, price_cents: 9000)]),
   ]) == [6500 - 8000, 9000 - 6500]
 }
 
 test "a charge is credited in full after its part was replaced under warranty" {
   expect amounts_due([
-    comeback("J2", 170, [found("battery", :defect, 9999)]),
-    comeback("J3", 200, [found("port", :defect, 6500)]),
+    comeback("J2", 170, [replaced(:battery, :defect, price_cents: 9999)]),
+    comeback("J3", 200, [replaced(:port, :defect)]),
   ]) == [0, 6500 - 8000]
 }
 
 test "a customer who turns down the right repair still gets the credit, once" {
   expect amounts_due([
-    comeback("J2", 21, [Finding { part: "port", cause: :defect }]),
-    comeback("J3", 30, [found("port", :defect, 6500)]),
+    comeback("J2", 21, [declined(:port, :defect)]),
+    comeback("J3", 30, [replaced(:port, :defect)]),
   ]) == [-8000, 6500]
 }
 
-fn unrepaired(part: Str, cause: Cause) -> Finding { Finding { part, cause } }
-
 test "a covered fault that has to wait is still free once the warranty has ended" {
   expect amounts_due([
-    comeback("J2", 175, [unrepaired("battery", each(:defect, :workmanship))]),
-    comeback("J3", 178, [found("screen", :damage, 12000)]),
-    comeback("J4", each(181, 1000), [found("battery", :defect, 8000)]),
+    comeback("J2", 175, [declined(:battery, each(:defect, :workmanship))]),
+    comeback("J3", 178, [replaced(:screen, :damage)]),
+    comeback("J4", each(181, 1000), [replaced(:battery, :defect)]),
   ]) == [0, 12000, 0]
 }
 
 test "a part that the shop broke is still free after a credit has ended every warranty" {
   expect amounts_due([
-    comeback("J2", 21, [unrepaired("screen", :workmanship), unrepaired("port", :defect)]),
-    comeback("J3", 22, [found("screen", :workmanship, 9000)]),
+    comeback("J2", 21, [declined(:screen, :workmanship), declined(:port, :defect)]),
+    comeback("J3", 22, [replaced(:screen, :workmanship, price_cents: 9000)]),
   ]) == [-8000, 0]
 }
 
 test "a repair that waited is free once, and not if the part is damaged" {
-  waiting = comeback("J2", 175, [unrepaired("battery", :defect)])
-  battery = found("battery", :defect, 8000)
+  waiting = comeback("J2", 175, [declined(:battery, :defect)])
+  battery = cheaper_battery()
   expect amounts_due([waiting, comeback("J3", 400, [battery]), comeback("J4", 431, [battery])])
     == [0, 0, 8000 - 2000]
-  expect amounts_due([waiting, comeback("J3", 400, [found("battery", :damage, 8000)])]) == [0, 8000]
+  expect amounts_due([waiting, comeback("J3", 400, [replaced(:battery, :damage)])]) == [0, 8000]
 }
 
 // No visit gives such a credit, but older files have them.
@@ -87,32 +89,28 @@ test "a free repair that's waiting outlasts a past credit, unless the part was t
   var credited = job("J3", 30, [])
   credited.credits.push(Credit { charge: ChargeId { job: "J1", part: "port" }, cents: 6500 })
   if is_recovered { credited.recovered.push("port") }
-  past = [
-    job("J1", 21, [sold("port", "no_charge", 6500)]),
-    Job { ..job("J2", 25, []), postponed: ["port"] },
-    credited,
-  ]
-  visit = comeback("J4", 40, [found("port", :defect, 6500)])
+  past = [job("J1", 21, [sold(:port)]), Job { ..job("J2", 25, []), postponed: ["port"] }, credited]
+  visit = comeback("J4", 40, [replaced(:port, :defect)])
   expect reopen(shop_terms(), past, visit).bill.due_cents == due_cents
 }
 
 test "damage is billed beside warranty work" {
-  both = comeback("J2", 21, [found("screen", :damage, 12000), found("battery", :defect, 8000)])
+  both = comeback("J2", 21, [replaced(:screen, :damage), replaced(:battery, :defect)])
   expect settle(both).verdicts == [:warranty, :new_fault]
   expect settle(both).bill.lines.map(line => line.billed_cents) == [12000, 0]
 }
 
 test "a repair of damage, or one that was found to be needed, is never credited later" {
   expect amounts_due([
-    Visit { ..comeback("J2", 21, [found("port", :damage, 6500)]), needed: ["battery"] },
-    comeback("J3", 30, [found("power_chip", :defect, 9000)]),
+    Visit { ..comeback("J2", 21, [replaced(:port, :damage)]), needed: ["battery"] },
+    comeback("J3", 30, [replaced(:power_chip, :defect, price_cents: 9000)]),
   ]) == [6500, 9000]
 }
 
 test "saying that an earlier repair was needed says nothing of today's repair of that part" {
   expect amounts_due([
-    Visit { ..comeback("J2", 400, [found("battery", :defect, 8000)]), needed: ["battery"] },
-    comeback("J3", 421, [found("port", :defect, 6500)]),
+    Visit { ..comeback("J2", 400, [replaced(:battery, :defect)]), needed: ["battery"] },
+    comeback("J3", 421, [replaced(:port, :defect)]),
   ]) == [8000, 6500 - 8000]
 }
 
@@ -122,7 +120,7 @@ test "a visit with no fault found costs nothing" {
 }
 
 test "a visit can't be settled twice" {
-  visit = comeback("J2", 21, [found("port", :defect, 6500)])
+  visit = comeback("J2", 21, [replaced(:port, :defect)])
   expect settle_all([visit, visit]) fails :repeated_job("J2")
 }
 
@@ -136,29 +134,32 @@ test "a credit, a claim or free work that's entered under another device isn't p
     cents: 2500,
   }
 
-  redone = Repair { ..sold("battery", "no_charge", 0), redoes: "J1" }
+  redone = Repair { ..sold(:battery, paid_cents: 0), redoes: "J1" }
   empty = Job { ..job("T1", 170, []), device: "tablet" }
   (misfiled, on, part) = each(
-    (Job { ..empty, credits: [credit] }, 171, "port"),
-    (Job { ..empty, supplier_claims: [claimed] }, 171, "battery"),
-    (Job { ..empty, repairs: [redone] }, 190, "battery"),
+    (Job { ..empty, credits: [credit] }, 171, Part.port),
+    (Job { ..empty, supplier_claims: [claimed] }, 171, Part.battery),
+    (Job { ..empty, repairs: [redone] }, 190, Part.battery),
   )
-  visit = comeback("J2", on, [found(part, :defect, 6500)])
+  visit = comeback("J2", on, [replaced(part, :defect, price_cents: 6500)])
   expect reopen(shop_terms(), [battery_job(), misfiled], visit) fails :other_device("T1", "J1")
 }
 
 test "a new repair's warranty is written into its record" {
-  record = settle(comeback("J2", 21, [found("port", :defect, 6500)])).record
+  record = settle(comeback("J2", 21, [replaced(:port, :defect)])).record
   expect record.repairs[0].covered_until == day(111)
 }
 
 test "amounts that would overflow are refused" {
-  findings = [found("port", :damage, Int.max_value()), found("screen", :damage, 1)]
+  findings = [
+    replaced(:port, :damage, price_cents: Int.max_value()),
+    replaced(:screen, :damage, price_cents: 1),
+  ]
   expect settle(comeback("J2", 21, findings)) fails :too_large
 }
 
 test "the largest amount is settled, though it's beyond what's proved" {
-  expect amounts_due([comeback("J2", 21, [found("port", :damage, Int.max_value())])])
+  expect amounts_due([comeback("J2", 21, [replaced(:port, :damage, price_cents: Int.max_value())])])
     == [Int.max_value()]
 }
 
@@ -166,34 +167,37 @@ test "a supplier's claim or a job's value that would overflow is refused" {
   var costly = battery_job()
   costly.repairs[0].paid_cents = Int.max_value()
   costly.repairs[0].fitted = NewPart { supplier: "acme", cost_cents: Int.max_value() }
-  visit = comeback("J2", 21, [found(each("battery", "port"), :defect, 1)])
+  visit = comeback("J2", 21, [replaced(each(:battery, :port), :defect, price_cents: 1)])
   expect reopen(shop_terms(), [costly], visit) fails :too_large
 }
 
 test "a new warranty may end on the calendar's last day, and not after it" {
   last = days_between(day(0), Date { year: 9999, month: 12, day: 31 })
-  port = found("port", :defect, 6500)
+  port = replaced(:port, :defect)
   expect settle(comeback("J2", last - 90, [port])).record.repairs[0].covered_until == day(last)
   expect settle(comeback("J2", last - 89, [port])) fails :warranty_too_long("port")
 }
 
 test "each battery is claimed from its supplier once" {
-  battery = found("battery", :defect, 8000)
+  battery = cheaper_battery()
   settlements = settle_all([comeback("J2", 21, [battery]), comeback("J3", 40, [battery])])
   claims = settlements.flat_map(settlement => settlement.supplier_claims)
   expect claims.map(claimed => (claimed.fitted_in, claimed.cents)) == [("J1", 2500), ("J2", 2000)]
 }
 
 test "once the shop's warranty has ended, a supplier's credit comes off the bill" {
-  expect amounts_due([comeback("J2", 200, [found("battery", :defect, 8000)])]) == [8000 - 2500]
-  expect amounts_due([comeback("J2", 200, [found("battery", :defect, 2000)])]) == [0]
+  expect amounts_due([comeback("J2", 200, [cheaper_battery()])]) == [8000 - 2500]
+  expect amounts_due([comeback("J2", 200, [cheaper_battery(price_cents: 2000)])]) == [0]
 }
 
 test "a recovered part can't be claimed later" {
   settlements = settle_all([
-    comeback("J2", 21, [found("port", :defect, 6500)]),
-    Visit { ..comeback("J3", 30, [found("power_chip", :defect, 9000)]), removable: ["port"] },
-    comeback("J4", 40, [found("port", :defect, 6500)]),
+    comeback("J2", 21, [replaced(:port, :defect)]),
+    Visit {
+      ..comeback("J3", 30, [replaced(:power_chip, :defect, price_cents: 9000)]),
+      removable: ["port"],
+    },
+    comeback("J4", 40, [replaced(:port, :defect)]),
   ])
   expect settlements[1].record.recovered == ["port"]
   expect settlements[2].parts.all(decision => decision.part != "port")
@@ -202,24 +206,26 @@ test "a recovered part can't be claimed later" {
 // After the `earlier` jobs the port is replaced free, and then the battery turns out to be at
 // fault.
 fn after_free_port(earlier: [Job], on: Int) -> Settlement {
-  free = reopen(shop_terms(), earlier, comeback("J3", on, [found("port", :defect, 6500)]))
+  free = reopen(shop_terms(), earlier, comeback("J3", on, [replaced(:port, :defect)]))
   expect free.bill.due_cents == 0
 
-  visit = comeback("J4", on + 10, [found("battery", :defect, 8000)])
+  visit = comeback("J4", on + 10, [replaced(:battery, :defect)])
   reopen(shop_terms(), earlier + [free.record], Visit { ..visit, removable: ["port"] })
 }
 
-fn port_labor(symptom: Str) -> Repair { Repair { ..sold("port", symptom, 900), fitted: none } }
+fn port_labor(symptom: Str) -> Repair {
+  Repair { ..sold(:port, symptom, paid_cents: 900), fitted: none }
+}
 
 test "of two covered repairs of a part, free work redoes the later" {
-  past = [job("J1", 0, [sold("port", "drains", 6500)]), job("J2", 5, [port_labor("no_charge")])]
-  free = reopen(shop_terms(), past, comeback("J3", 10, [found("port", :defect, 6500)]))
+  past = [job("J1", 0, [sold(:port, "drains")]), job("J2", 5, [port_labor("no_charge")])]
+  free = reopen(shop_terms(), past, comeback("J3", 10, [replaced(:port, :defect)]))
   expect free.record.repairs[0].redoes == "J2"
 }
 
 test "a credit for labor doesn't take out the free replacement of a part that was paid for" {
   (labor_on, port_until) = each((5, some(day(90))), (100, none))
-  bought = job("J1", 0, [sold("port", "drains", 6500)])
+  bought = job("J1", 0, [sold(:port, "drains")])
   settlement =
     after_free_port([bought, job("J2", labor_on, [port_labor("no_charge")])], labor_on + 5)
   expect settlement.bill.credited_cents == 900
@@ -228,14 +234,14 @@ test "a credit for labor doesn't take out the free replacement of a part that wa
 }
 
 test "a credit for an earlier part doesn't take out the free replacement of a later one" {
-  first = Repair { ..sold("port", "no_charge", 6500), covered_until: day(365) }
-  second = Repair { ..sold("port", "no_charge", 7000), is_needed: true }
+  first = Repair { ..sold(:port), covered_until: day(365) }
+  second = Repair { ..sold(:port, paid_cents: 7000), is_needed: true }
   settlement = after_free_port([job("J1", 0, [first]), job("J2", 10, [second])], 110)
   expect settlement.bill.credited_cents == 6500 and settlement.parts.is_empty()
 }
 
 test "a free replacement comes out when the part that it replaced is credited" {
-  bought = job("J1", 0, [sold("port", "no_charge", 6500)])
+  bought = job("J1", 0, [sold(:port)])
   settlement = after_free_port([bought, job("J2", 5, [port_labor("drains")])], 10)
   expect settlement.bill.credited_cents == 6500 and settlement.record.recovered == ["port"]
 }
@@ -245,22 +251,18 @@ test "a free part comes out with a credit for labor, if the customer never bough
   expect settlement.bill.credited_cents == 900 and settlement.record.recovered == ["port"]
 }
 
-// Returns the value, and then the customer's, the suppliers' and the shop's shares.
-fn shares(on: Int, finding: Finding) -> [Int; 4] {
-  split = settle(comeback("J2", on, [finding])).split
-  [split.value_cents, split.customer_cents, split.supplier_cents, split.shop_cents]
-}
-
 test "each kind of return falls on the right party" {
-  expect shares(21, found("battery", :defect, 8000)) == [8000, 0, 2500, 5500]
-  expect shares(21, found("battery", :workmanship, 8000)) == [8000, 0, 0, 8000]
-  expect shares(21, found("port", :defect, 6500)) == [14500, 6500, 0, 8000]
-  expect shares(21, found("screen", :damage, 12000)) == [12000, 12000, 0, 0]
-  expect shares(200, found("battery", :defect, 8000)) == [8000, 5500, 2500, 0]
+  expect shares(settle(comeback("J2", 21, [cheaper_battery()]))) == [8000, 0, 2500, 5500]
+  expect shares(settle(comeback("J2", 21, [replaced(:battery, :workmanship)])))
+    == [8000, 0, 0, 8000]
+  expect shares(settle(comeback("J2", 21, [replaced(:port, :defect)]))) == [14500, 6500, 0, 8000]
+  expect shares(settle(comeback("J2", 21, [replaced(:screen, :damage)]))) == [12000, 12000, 0, 0]
+  expect shares(settle(comeback("J2", 200, [cheaper_battery()]))) == [8000, 5500, 2500, 0]
 }
 
 test "the shop keeps what a supplier pays beyond the repair's price" {
-  expect shares(21, found("battery", :defect, 2000)) == [2000, 0, 2500, -500]
+  expect shares(settle(comeback("J2", 21, [cheaper_battery(price_cents: 2000)])))
+    == [2000, 0, 2500, -500]
 }
 
 // Returns each part with the days that are left of the shop's warranty and of the supplier's.
@@ -278,15 +280,14 @@ test "warranties count down to their last day, and then end" {
 }
 
 test "a free replacement keeps the old warranty, and a paid one starts its own" {
-  expect days_left(21, [found("battery", :defect, 8000)]) == [("battery", 159, 365)]
-  expect days_left(170, [found("battery", :defect, 8000)]) == [("battery", 30, 365)]
-  expect days_left(21, [found("battery", :damage, 8000)]) == [("battery", 180, 365)]
+  expect days_left(21, [replaced(:battery, :defect)]) == [("battery", 159, 365)]
+  expect days_left(170, [replaced(:battery, :defect)]) == [("battery", 30, 365)]
+  expect days_left(21, [replaced(:battery, :damage)]) == [("battery", 180, 365)]
 }
 
 test "a credited part loses the shop's warranty, and a part that the shop broke gains one" {
-  expect days_left(21, [found("port", :defect, 6500)])
-    == [("battery", none, 344), ("port", 90, 365)]
-  expect days_left(21, [found("screen", :workmanship, 9000)])
+  expect days_left(21, [replaced(:port, :defect)]) == [("battery", none, 344), ("port", 90, 365)]
+  expect days_left(21, [replaced(:screen, :workmanship, price_cents: 9000)])
     == [("battery", 159, 344), ("screen", 30, 365)]
 }
 
