@@ -1,58 +1,15 @@
 // The owner's worked cases and their edges, with the terms in examples/ and the shop's own prices.
-import json
-import time { Date }
 import ./jobs { Cause, Fault, Job, Repair }
 import ./money { Cents }
-import ./repairs { Settlement, reopen }
-import ./samples { Part, declined, mended, replaced, shares, shop_terms, sold }
-import ./terms { Terms }
+import ./repairs { Settlement }
+import ./samples {
+  Part, Shop, cover, credits, date, declined, fates, lines, mended, open_faults, replaced, shares,
+  sold, waiting_work, with_discount,
+}
 import ./visit { Finding, Fix, Visit }
 import ./warranties { Warranty }
 
-fn date(text: Str) -> Date {
-  json.try_decode<Date>("\"{text}\"") else panic("it's a date")
-}
-
-// The jobs are all on one phone, and are numbered from J1 as they're added.
-data Shop { terms: Terms, jobs: List<Job> = [] }
-
-fn Shop.new() -> Shop { Shop { terms: shop_terms() } }
-
-fn Shop.after(on: Str, repair: Repair) -> Shop {
-  var shop = Shop.new()
-  shop.enter_by_hand(on, repair)
-  shop
-}
-
-fn Shop.next_id(self) -> Text { "J{@jobs.size + 1}" }
-
-fn Shop.enter_by_hand(edit self, on: Str, repair: Repair) {
-  @jobs.push(Job { id: @next_id(), device: "phone", date: date(on), repairs: [repair] })
-}
-
-fn Shop.visit(self, on: Str, findings: [Finding]) -> Visit {
-  Visit { id: @next_id(), device: "phone", date: date(on), symptoms: ["no_charge"], findings }
-}
-
-fn Shop.quote(self, visit: Visit) -> Settlement { reopen(@terms, @jobs, visit) }
-
-fn Shop.settle(edit self, visit: Visit) -> Settlement {
-  settlement = @quote(visit)
-  @jobs.push(settlement.record)
-  settlement
-}
-
 fn Shop.find_no_fault(edit self, on: Str) { _ = @settle(@visit(on, [])) }
-
-fn Shop.quote_bad_port(self, on: Str) -> Settlement {
-  @quote(@visit(on, [replaced(:port, :defect)]))
-}
-
-fn Shop.port_cover(self, on: Str) -> Date? { cover(@quote(@visit(on, [])), :port) }
-
-fn cover(settlement: Settlement, part: Part) -> Date? {
-  settlement.warranties.first_where(warranty => warranty.part == part.name)?.covered_until
-}
 
 test "shorter terms don't take back a warranty that a settled statement showed" {
   var shop = Shop.after("2027-01-04", sold(:port))
@@ -125,18 +82,6 @@ test "a date that's written in by hand can lengthen a fixed warranty, but not sh
   expect shop.port_cover("2027-01-26") == date(last_day)
 }
 
-fn credits(settlement: Settlement) -> List<Text> {
-  settlement.bill.credits.map(credit => "{credit.charge.job} {credit.charge.part} {credit.cents}")
-}
-
-fn fates(settlement: Settlement) -> List<Text> {
-  settlement.parts.map(decision => "{decision.fitted.job} {decision.part} {decision.fate.name}")
-}
-
-fn lines(settlement: Settlement) -> List<Text> {
-  settlement.bill.lines.map(line => "{line.part} {line.reason.name} {line.billed_cents}")
-}
-
 fn Shop.sell_battery(edit self, needed: [Text]) {
   _ = @settle(Visit { ..@visit("2027-01-18", [replaced(:battery, :defect)]), needed })
 }
@@ -182,12 +127,6 @@ test "bad work on the port earns a credit only if it all came before the battery
 
   shop.enter_by_hand("2027-01-04", sold(:port))
   expect shop.refit_port().bill.due_cents == 0
-}
-
-// The battery was the fault all along, and there's now something wrong with another part too.
-fn Shop.find_bad_battery(self, other: Finding) -> Settlement {
-  visit = @visit("2027-01-25", [replaced(:battery, :defect), other])
-  @quote(Visit { ..visit, symptoms: ["no_charge", "no_picture"], removable: [other.part] })
 }
 
 test "a screen that was sold by mistake is credited, though it's cracked and replaced" {
@@ -241,14 +180,6 @@ test "a wrong year on another device refuses nothing" {
   expect shop.quote_bad_port("2027-01-25").verdicts == [:warranty]
 }
 
-fn Shop.first_visit(self, findings: [Finding]) -> Visit {
-  Visit { ..@visit("2027-01-04", findings), is_first: true }
-}
-
-fn open_faults(settlement: Settlement) -> List<Text> {
-  settlement.open_faults.map(fault => "{fault.part} {fault.cause.name} {fault.job} {fault.date}")
-}
-
 test "a first visit is billed as a return with no history, and starts a warranty" {
   var shop = Shop.new()
   first = shop.settle(shop.first_visit([replaced(:port, :defect), declined(:battery, :defect)]))
@@ -276,17 +207,6 @@ test "a first visit may follow other devices' jobs, but can't take the id of one
   visit = Visit { ..shop.first_visit([replaced(:port, :defect)]), device: "tablet" }
   expect lines(shop.quote(visit)) == ["port not_covered 6500"]
   expect shop.quote(Visit { ..visit, id: "J1" }) fails :repeated_job("J1")
-}
-
-fn Shop.after_first(findings: [Finding]) -> Shop {
-  var shop = Shop.new()
-  _ = shop.settle(shop.first_visit(findings))
-  shop
-}
-
-// The fault is found at a visit with no symptoms, and is left as it is.
-fn Shop.report(edit self, on: Str, part: Part, cause: Cause) -> Settlement {
-  @settle(Visit { ..@visit(on, [declined(part, cause)]), symptoms: [] })
 }
 
 test "finding an open fault again changes nothing, unless damage replaces another cause" {
@@ -321,11 +241,6 @@ test "warranty work that has to wait isn't an open fault" {
   expect last.record.unrepaired.is_empty() and last.open_faults.is_empty()
 }
 
-// The port is replaced, and the customer turns down a battery.
-fn Shop.after_declined_battery() -> Shop {
-  Shop.after_first([replaced(:port, :defect), declined(:battery, :defect)])
-}
-
 test "a visit can only clear a known part that has an open fault, once" {
   shop = Shop.after_declined_battery()
   visit = shop.visit("2027-01-25", [replaced(:battery, :defect)])
@@ -345,13 +260,6 @@ test "a cleared fault stays closed, unless the same visit reports it anew" {
 
   expect shop.settle(clearing).record.cleared == ["battery"]
   expect shop.quote(shop.visit("2027-02-01", [])).open_faults.is_empty()
-}
-
-fn Shop.visit_with_bad_battery(self, on: Str) -> Visit { @visit(on, [replaced(:battery, :defect)]) }
-
-// The battery is replaced, and the part could come out.
-fn Shop.offer_to_remove(self, on: Str, part: Part) -> Visit {
-  Visit { ..@visit_with_bad_battery(on), removable: [part.name] }
 }
 
 test "a battery that was turned down wasn't missed, unless its report is cleared" {
@@ -480,10 +388,6 @@ test "a defect that's taken as damage shows no mistake, and its repair is never 
     == ["J1 port 6500"]
 }
 
-fn Shop.visit_with_no_picture(self, on: Str, finding: Finding) -> Visit {
-  Visit { ..@visit(on, [finding]), symptoms: ["no_picture"] }
-}
-
 fn Shop.after_new_screen() -> Shop {
   var shop = Shop.new()
   first = shop.visit_with_no_picture("2027-01-04", replaced(:screen, :defect))
@@ -556,8 +460,6 @@ test "once the damage is cleared, a defect that's free can show a mistake again"
   last = shop.quote(Visit { ..shop.visit_with_bad_battery("2027-01-25"), cleared: ["battery"] })
   expect lines(last) == ["battery postponed 0"] and credits(last) == ["J1 port 6500"]
 }
-
-fn with_discount(visit: Visit, discount_cents: Cents) -> Visit { Visit { ..visit, discount_cents } }
 
 fn Shop.settle_first(edit self, findings: [Finding], discount_cents: Cents) -> Settlement {
   @settle(with_discount(@first_visit(findings), discount_cents))
@@ -667,17 +569,6 @@ test "a job that's entered by hand may have any discount, on repairs of any size
   expect credits(shop.quote(shop.visit_with_bad_battery("2027-01-25"))) == ["J1 port {paid}"]
 }
 
-fn waiting_work(settlement: Settlement) -> List<Text> {
-  settlement.waiting.map(work => "{work.part} {work.job} {work.date}")
-}
-
-// J1 sells a port. J2 finds it faulty under warranty, and its repair has to wait.
-fn Shop.with_waiting_port(on: Str, cause: Cause) -> Shop {
-  var shop = Shop.after_first([replaced(:port, :defect)])
-  _ = shop.settle(shop.visit(on, [declined(:port, cause)]))
-  shop
-}
-
 test "paying to have a part's damage mended leaves its free repair owed" {
   var shop = Shop.with_waiting_port("2027-04-01", :defect)
   between = shop.settle(shop.visit("2027-04-20", [mended(:port, :damage)]))
@@ -723,13 +614,6 @@ test "no repair of a waiting part is credited, though another part's is" {
   _ = shop.report("2027-01-10", :screen, :defect)
   last = shop.quote(shop.offer_to_remove("2027-02-01", :screen))
   expect credits(last) == ["J3 port 6500"] and fates(last) == ["J3 port left_in"]
-}
-
-// J1 sells a battery. J2 finds it defective under warranty, puts that off, and sells a port.
-fn Shop.with_waiting_battery() -> Shop {
-  var shop = Shop.after_first([replaced(:battery, :defect)])
-  _ = shop.settle(shop.visit("2027-01-10", [declined(:battery, :defect), replaced(:port, :defect)]))
-  shop
 }
 
 test "a defect that was waiting when the port was sold wasn't missed, even if it's found again" {
@@ -935,13 +819,6 @@ test "taking a part out doesn't close its open fault, or end the shop's warranty
   last = shop.settle(shop.visit("2027-01-25", []))
   expect open_faults(last) == ["port defect J2 2027-01-10"]
   expect cover(last, :port) == date("2027-04-04") and last.warranties[0].supplier_days_left is none
-}
-
-// Both were entered by hand, so the second was charged though the first was covered.
-fn Shop.after_two_paid_ports() -> Shop {
-  var shop = Shop.after("2027-01-04", sold(:port))
-  shop.enter_by_hand("2027-01-10", sold(:port))
-  shop
 }
 
 test "a double charge that was entered by hand isn't refunded when the part fails" {

@@ -1,28 +1,10 @@
 import time { Date, days_between }
 import ./jobs { ChargeId, NewPart, Repair }
 import ./samples {
-  Part, battery_job, cheaper_battery, comeback, day, declined, job, replaced, shares, shop_terms,
-  sold,
+  Part, amounts_due, battery_job, cheaper_battery, comeback, day, declined, job, port_labor,
+  replaced, settle, settle_all, shares, shop_terms, sold,
 }
 import ./visit { Finding, Fix }
-
-// Settles each visit in turn, after the battery job, and returns the settlements.
-fn settle_all(visits: [Visit]) -> List<Settlement> {
-  var past: List<Job> = [battery_job()], settlements = List<Settlement>()
-  for visit in visits {
-    settlement = reopen(shop_terms(), past, visit)
-    past.push(settlement.record)
-    settlements.push(settlement)
-  }
-
-  settlements
-}
-
-fn settle(visit: Visit) -> Settlement { reopen(shop_terms(), [battery_job()], visit) }
-
-fn amounts_due(visits: [Visit]) -> List<Int> {
-  settle_all(visits).map(settlement => settlement.bill.due_cents)
-}
 
 test "warranty work is free, however often it's needed" {
   battery = replaced(:battery, :defect)
@@ -211,10 +193,6 @@ fn after_free_port(earlier: [Job], on: Int) -> Settlement {
 
   visit = comeback("J4", on + 10, [replaced(:battery, :defect)])
   reopen(shop_terms(), earlier + [free.record], Visit { ..visit, removable: ["port"] })
-}
-
-fn port_labor(symptom: Str) -> Repair {
-  Repair { ..sold(:port, symptom, paid_cents: 900), fitted: none }
 }
 
 test "of two covered repairs of a part, free work redoes the later" {
