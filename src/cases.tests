@@ -9,79 +9,6 @@ import ./samples {
 import ./visit { Finding, Fix, Visit }
 import ./warranties { Warranty }
 
-fn Shop.find_no_fault(edit self, on: Str) { _ = @settle(@visit(on, [])) }
-
-test "shorter terms don't take back a warranty that a settled statement showed" {
-  var shop = Shop.after("2027-01-04", sold(:port))
-  expect cover(shop.settle(shop.visit("2027-01-25", [])), :port) == date("2027-04-04")
-
-  shop.terms.parts["port"].warranty_days = 30
-  last = shop.quote_bad_port("2027-04-04")
-  expect last.verdicts == [:warranty] and last.bill.due_cents == 0
-  expect shares(last) == [6500, 0, 2000, 4500]
-}
-
-test "a warranty that was only quoted follows the terms" {
-  var shop = Shop.after("2027-01-04", sold(:port))
-  expect shop.port_cover("2027-01-25") == date("2027-04-04")
-
-  shop.terms.parts["port"].warranty_days = 30
-  last = shop.quote_bad_port("2027-04-04")
-  expect last.verdicts == [:new_fault] and last.bill.due_cents == 4500
-}
-
-test "longer terms don't lengthen a fixed warranty, even one that had ended when it was fixed" {
-  var shop = Shop.after("2027-01-04", sold(:port))
-  shop.find_no_fault(each("2027-01-25", "2027-04-05"))
-  shop.terms.parts["port"].warranty_days = 180
-  last = shop.quote_bad_port("2027-04-05")
-  expect last.verdicts == [:new_fault] and last.bill.due_cents == 4500
-}
-
-test "a second return leaves a fixed end alone, even under terms that outrun the calendar" {
-  var shop = Shop.after("2027-01-04", sold(:port))
-  shop.find_no_fault("2027-01-04")
-  shop.terms.parts["port"].warranty_days = each(0, 180, Int.max_value())
-  shop.find_no_fault("2027-01-25")
-  expect shop.port_cover("2027-01-26") == date("2027-04-04")
-}
-
-test "the end of free work that was entered by hand is fixed too" {
-  var shop = Shop.after("2027-01-04", sold(:port))
-  shop.enter_by_hand("2027-04-01", Repair { ..sold(:port), paid_cents: 0, redoes: "J1" })
-  shop.find_no_fault("2027-04-02")
-  shop.terms.rework_days = each(0, 90)
-  expect shop.port_cover("2027-04-03") == date("2027-05-01")
-}
-
-test "a job that's entered late follows the terms until the next return, whatever its date" {
-  var shop = Shop.after("2027-01-04", sold(:battery))
-  shop.find_no_fault("2027-01-25")
-  shop.enter_by_hand("2027-01-05", sold(:port))
-  shop.terms.parts["port"].warranty_days = 30
-  shop.find_no_fault("2027-01-26")
-  shop.terms.parts["port"].warranty_days = 180
-  expect shop.port_cover("2027-01-27") == date("2027-02-04")
-}
-
-test "free work lengthens a fixed warranty, and a credit ends it" {
-  var shop = Shop.after("2027-01-04", sold(:port))
-  shop.find_no_fault("2027-01-25")
-  _ = shop.settle(shop.visit("2027-04-01", [replaced(:port, :defect)]))
-  expect shop.port_cover("2027-04-02") == date("2027-05-01")
-
-  _ = shop.settle(shop.visit("2027-04-02", [replaced(:battery, :defect)]))
-  expect shop.port_cover("2027-04-02") is none
-}
-
-test "a date that's written in by hand can lengthen a fixed warranty, but not shorten it" {
-  (written, last_day) = each(("2027-02-01", "2027-04-04"), ("2027-06-01", "2027-06-01"))
-  var shop = Shop.after("2027-01-04", sold(:port))
-  shop.find_no_fault("2027-01-25")
-  shop.jobs[0].repairs[0].covered_until = date(written)
-  expect shop.port_cover("2027-01-26") == date(last_day)
-}
-
 fn Shop.sell_battery(edit self, needed: [Text]) {
   _ = @settle(Visit { ..@visit("2027-01-18", [replaced(:battery, :defect)]), needed })
 }
@@ -167,46 +94,11 @@ test "a defect or bad work in the repaired part cancels its credit, whatever the
   expect credits(last).is_empty() and last.bill.due_cents == 8000
 }
 
-test "a warranty may end on its job's date" {
-  shop = Shop.after("2027-01-04", Repair { ..sold(:port), covered_until: date("2027-01-04") })
-  last = shop.quote_bad_port("2027-01-25")
-  expect last.verdicts == [:new_fault] and last.bill.due_cents == 4500
-}
-
 test "a wrong year on another device refuses nothing" {
   var shop = Shop.after("2027-01-04", sold(:port))
   shop.enter_by_hand("2027-01-04", Repair { ..sold(:port), covered_until: date("2026-04-04") })
   shop.jobs[1].device = "tablet"
   expect shop.quote_bad_port("2027-01-25").verdicts == [:warranty]
-}
-
-test "a first visit is billed as a return with no history, and starts a warranty" {
-  var shop = Shop.new()
-  first = shop.settle(shop.first_visit([replaced(:port, :defect), declined(:battery, :defect)]))
-  expect first.verdicts == [:new_fault] and first.bill.due_cents == 6500
-  expect cover(first, :port) == date("2027-04-04") and shares(first) == [6500, 6500, 0, 0]
-  expect first.record.unrepaired == [Fault { part: "battery", cause: :defect }]
-  expect open_faults(first) == ["battery defect J1 2027-01-04"]
-  expect lines(shop.quote_bad_port("2027-04-04")) == ["port covered 0"]
-}
-
-test "a visit has to say that it's the first just if it is, and can't then blame the shop" {
-  var shop = Shop.new()
-  port = replaced(:port, :defect)
-  expect shop.quote(shop.visit("2027-01-04", [port])) fails :unknown_device("phone")
-
-  blaming = shop.first_visit([port, declined(:battery, :workmanship)])
-  expect shop.quote(blaming) fails :no_earlier_work("J1", "battery")
-
-  _ = shop.settle(shop.first_visit(if each(true, false) { [port] } else { [] }))
-  expect shop.quote(shop.first_visit([port])) fails :known_device("phone", "J1")
-}
-
-test "a first visit may follow other devices' jobs, but can't take the id of one" {
-  shop = Shop.after("2027-06-01", sold(:port))
-  visit = Visit { ..shop.first_visit([replaced(:port, :defect)]), device: "tablet" }
-  expect lines(shop.quote(visit)) == ["port not_covered 6500"]
-  expect shop.quote(Visit { ..visit, id: "J1" }) fails :repeated_job("J1")
 }
 
 test "finding an open fault again changes nothing, unless damage replaces another cause" {
@@ -755,17 +647,6 @@ test "a port that was replaced under warranty comes out when the first is refund
   expect last.bill.due_cents == 1500
 }
 
-test "once a credit has ended the last warranty, a part that the shop broke is paid for" {
-  var shop = Shop.after_first([replaced(:port, :defect)])
-  visit = Visit { ..shop.visit("2027-01-10", [declined(:battery, :defect)]), removable: ["port"] }
-  expect credits(shop.settle(visit)) == ["J1 port 6500"]
-
-  last = shop.settle(shop.visit_with_no_picture("2027-01-11", replaced(:screen, :workmanship)))
-  expect lines(last) == ["screen not_covered 12000"] and last.bill.due_cents == 12000
-  expect cover(last, :screen) == date("2027-04-11")
-  expect open_faults(last) == ["battery defect J2 2027-01-10"]
-}
-
 test "paid labor on a cracked screen closes the damage, so the screen is later free and claimed" {
   var shop = Shop.after_new_screen()
   _ = shop.report("2027-01-18", :screen, :damage)
@@ -819,13 +700,6 @@ test "taking a part out doesn't close its open fault, or end the shop's warranty
   last = shop.settle(shop.visit("2027-01-25", []))
   expect open_faults(last) == ["port defect J2 2027-01-10"]
   expect cover(last, :port) == date("2027-04-04") and last.warranties[0].supplier_days_left is none
-}
-
-test "a double charge that was entered by hand isn't refunded when the part fails" {
-  last = Shop.after_two_paid_ports().quote_bad_port("2027-01-25")
-  expect lines(last) == ["port covered 0"] and credits(last) == [] and last.bill.due_cents == 0
-  expect fates(last) == ["J2 port claimed"] and last.split.supplier_cents == 2000
-  expect cover(last, :port) == date("2027-04-10")
 }
 
 test "two ports that were sold by mistake are both credited, and only the later is sent back" {

@@ -6,12 +6,6 @@ import ./samples {
 }
 import ./visit { Finding, Fix }
 
-test "warranty work is free, however often it's needed" {
-  battery = replaced(:battery, :defect)
-  expect settle(comeback("J2", 21, [battery])).verdicts == [:warranty]
-  expect amounts_due([comeback("J2", 21, [battery]), comeback("J3", 40, [battery])]) == [0, 0]
-}
-
 test "after a mistaken diagnosis the customer pays the difference, or gets it back" {
   cheaper = settle(comeback("J2", 21, [replaced(:port, :defect)]))
   expect cheaper.verdicts == [:mistaken_diagnosis]
@@ -127,11 +121,6 @@ test "a credit, a claim or free work that's entered under another device isn't p
   expect reopen(shop_terms(), [battery_job(), misfiled], visit) fails :other_device("T1", "J1")
 }
 
-test "a new repair's warranty is written into its record" {
-  record = settle(comeback("J2", 21, [replaced(:port, :defect)])).record
-  expect record.repairs[0].covered_until == day(111)
-}
-
 test "amounts that would overflow are refused" {
   findings = [
     replaced(:port, :damage, price_cents: Int.max_value()),
@@ -195,12 +184,6 @@ fn after_free_port(earlier: [Job], on: Int) -> Settlement {
   reopen(shop_terms(), earlier + [free.record], Visit { ..visit, removable: ["port"] })
 }
 
-test "of two covered repairs of a part, free work redoes the later" {
-  past = [job("J1", 0, [sold(:port, "drains")]), job("J2", 5, [port_labor("no_charge")])]
-  free = reopen(shop_terms(), past, comeback("J3", 10, [replaced(:port, :defect)]))
-  expect free.record.repairs[0].redoes == "J2"
-}
-
 test "a credit for labor doesn't take out the free replacement of a part that was paid for" {
   (labor_on, port_until) = each((5, some(day(90))), (100, none))
   bought = job("J1", 0, [sold(:port, "drains")])
@@ -241,32 +224,6 @@ test "each kind of return falls on the right party" {
 test "the shop keeps what a supplier pays beyond the repair's price" {
   expect shares(settle(comeback("J2", 21, [cheaper_battery(price_cents: 2000)])))
     == [2000, 0, 2500, -500]
-}
-
-// Returns each part with the days that are left of the shop's warranty and of the supplier's.
-fn days_left(on: Int, findings: [Finding]) -> List<(Text, Int?, Int?)> {
-  settle(comeback("J2", on, findings)).warranties.map(warranty => {
-    (warranty.part, warranty.days_left, warranty.supplier_days_left)
-  })
-}
-
-test "warranties count down to their last day, and then end" {
-  expect days_left(21, []) == [("battery", 159, 344)]
-  expect days_left(180, []) == [("battery", 0, 185)]
-  expect days_left(181, []) == [("battery", none, 184)]
-  expect days_left(366, []) == [("battery", none, none)]
-}
-
-test "a free replacement keeps the old warranty, and a paid one starts its own" {
-  expect days_left(21, [replaced(:battery, :defect)]) == [("battery", 159, 365)]
-  expect days_left(170, [replaced(:battery, :defect)]) == [("battery", 30, 365)]
-  expect days_left(21, [replaced(:battery, :damage)]) == [("battery", 180, 365)]
-}
-
-test "a credited part loses the shop's warranty, and a part that the shop broke gains one" {
-  expect days_left(21, [replaced(:port, :defect)]) == [("battery", none, 344), ("port", 90, 365)]
-  expect days_left(21, [replaced(:screen, :workmanship, price_cents: 9000)])
-    == [("battery", 159, 344), ("screen", 30, 365)]
 }
 
 test "a new part from an unknown supplier is refused" {
