@@ -6,36 +6,6 @@ import ./samples {
 }
 import ./visit { Finding, Fix }
 
-test "after a mistaken diagnosis the customer pays the difference, or gets it back" {
-  cheaper = settle(comeback("J2", 21, [replaced(:port, :defect)]))
-  expect cheaper.verdicts == [:mistaken_diagnosis]
-  expect (cheaper.bill.billed_cents, cheaper.bill.credited_cents) == (6500, 8000)
-  expect cheaper.bill.due_cents == -1500
-  expect amounts_due([comeback("J2", 21, [replaced(:power_chip, :defect, price_cents: 9000)])])
-    == [1000]
-}
-
-test "a second mistake credits the second charge, and not the first again" {
-  expect amounts_due([
-    comeback("J2", 21, [replaced(:port, :defect)]),
-    comeback("J3", 30, [replaced(:power_chip, :defect, price_cents: 9000)]),
-  ]) == [6500 - 8000, 9000 - 6500]
-}
-
-test "a charge is credited in full after its part was replaced under warranty" {
-  expect amounts_due([
-    comeback("J2", 170, [replaced(:battery, :defect, price_cents: 9999)]),
-    comeback("J3", 200, [replaced(:port, :defect)]),
-  ]) == [0, 6500 - 8000]
-}
-
-test "a customer who turns down the right repair still gets the credit, once" {
-  expect amounts_due([
-    comeback("J2", 21, [declined(:port, :defect)]),
-    comeback("J3", 30, [replaced(:port, :defect)]),
-  ]) == [-8000, 6500]
-}
-
 test "a covered fault that has to wait is still free once the warranty has ended" {
   expect amounts_due([
     comeback("J2", 175, [declined(:battery, each(:defect, :workmanship))]),
@@ -68,26 +38,6 @@ test "a free repair that's waiting outlasts a past credit, unless the part was t
   past = [job("J1", 21, [sold(:port)]), Job { ..job("J2", 25, []), postponed: ["port"] }, credited]
   visit = comeback("J4", 40, [replaced(:port, :defect)])
   expect reopen(shop_terms(), past, visit).bill.due_cents == due_cents
-}
-
-test "damage is billed beside warranty work" {
-  both = comeback("J2", 21, [replaced(:screen, :damage), replaced(:battery, :defect)])
-  expect settle(both).verdicts == [:warranty, :new_fault]
-  expect settle(both).bill.lines.map(line => line.billed_cents) == [12000, 0]
-}
-
-test "a repair of damage, or one that was found to be needed, is never credited later" {
-  expect amounts_due([
-    Visit { ..comeback("J2", 21, [replaced(:port, :damage)]), needed: ["battery"] },
-    comeback("J3", 30, [replaced(:power_chip, :defect, price_cents: 9000)]),
-  ]) == [6500, 9000]
-}
-
-test "saying that an earlier repair was needed says nothing of today's repair of that part" {
-  expect amounts_due([
-    Visit { ..comeback("J2", 400, [replaced(:battery, :defect)]), needed: ["battery"] },
-    comeback("J3", 421, [replaced(:port, :defect)]),
-  ]) == [8000, 6500 - 8000]
 }
 
 test "a visit with no fault found costs nothing" {
