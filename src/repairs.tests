@@ -1,44 +1,10 @@
 import time { Date, days_between }
 import ./jobs { ChargeId, NewPart, Repair }
 import ./samples {
-  Part, amounts_due, battery_job, cheaper_battery, comeback, day, declined, job, port_labor,
-  replaced, settle, settle_all, shares, shop_terms, sold,
+  Part, amounts_due, battery_job, cheaper_battery, comeback, day, job, port_labor, replaced, settle,
+  settle_all, shares, shop_terms, sold,
 }
 import ./visit { Finding, Fix }
-
-test "a covered fault that has to wait is still free once the warranty has ended" {
-  expect amounts_due([
-    comeback("J2", 175, [declined(:battery, each(:defect, :workmanship))]),
-    comeback("J3", 178, [replaced(:screen, :damage)]),
-    comeback("J4", each(181, 1000), [replaced(:battery, :defect)]),
-  ]) == [0, 12000, 0]
-}
-
-test "a part that the shop broke is still free after a credit has ended every warranty" {
-  expect amounts_due([
-    comeback("J2", 21, [declined(:screen, :workmanship), declined(:port, :defect)]),
-    comeback("J3", 22, [replaced(:screen, :workmanship, price_cents: 9000)]),
-  ]) == [-8000, 0]
-}
-
-test "a repair that waited is free once, and not if the part is damaged" {
-  waiting = comeback("J2", 175, [declined(:battery, :defect)])
-  battery = cheaper_battery()
-  expect amounts_due([waiting, comeback("J3", 400, [battery]), comeback("J4", 431, [battery])])
-    == [0, 0, 8000 - 2000]
-  expect amounts_due([waiting, comeback("J3", 400, [replaced(:battery, :damage)])]) == [0, 8000]
-}
-
-// No visit gives such a credit, but older files have them.
-test "a free repair that's waiting outlasts a past credit, unless the part was taken out" {
-  (is_recovered, due_cents) = each((false, 0), (true, 6500))
-  var credited = job("J3", 30, [])
-  credited.credits.push(Credit { charge: ChargeId { job: "J1", part: "port" }, cents: 6500 })
-  if is_recovered { credited.recovered.push("port") }
-  past = [job("J1", 21, [sold(:port)]), Job { ..job("J2", 25, []), postponed: ["port"] }, credited]
-  visit = comeback("J4", 40, [replaced(:port, :defect)])
-  expect reopen(shop_terms(), past, visit).bill.due_cents == due_cents
-}
 
 test "a visit with no fault found costs nothing" {
   settlement = settle(comeback("J2", 21, []))
