@@ -1,19 +1,11 @@
-// The owner's worked cases and their edges, with the terms in examples/ and the shop's own prices.
-import ./jobs { Repair }
-import ./money { Cents }
-import ./repairs { Settlement }
-import ./samples {
-  Part, Shop, cover, credits, date, declined, fates, lines, open_faults, replaced, shares, sold,
-  with_discount,
+// Rules 2, 11 and 12. What a discount changes, on its own visit and on later ones.
+import ../jobs { Repair }
+import ../money { Cents }
+import ../repairs { Settlement }
+import ../samples {
+  Shop, cover, credits, date, declined, fates, lines, replaced, shares, sold, with_discount,
 }
-import ./visit { Finding, Fix, Visit }
-
-test "a wrong year on another device refuses nothing" {
-  var shop = Shop.after("2027-01-04", sold(:port))
-  shop.enter_by_hand("2027-01-04", Repair { ..sold(:port), covered_until: date("2026-04-04") })
-  shop.jobs[1].device = "tablet"
-  expect shop.quote_bad_port("2027-01-25").verdicts == [:warranty]
-}
+import ../visit { Finding, Visit }
 
 fn Shop.settle_first(edit self, findings: [Finding], discount_cents: Cents) -> Settlement {
   @settle(with_discount(@first_visit(findings), discount_cents))
@@ -121,77 +113,4 @@ test "a job that's entered by hand may have any discount, on repairs of any size
   shop.jobs[0].repairs.push(Repair { ..sold(:screen), symptoms: [], paid_cents: other_cents })
   shop.jobs[0].discount_cents = Int.max_value()
   expect credits(shop.quote(shop.visit_with_bad_battery("2027-01-25"))) == ["J1 port {paid}"]
-}
-
-// J1 sells a port, and J2 replaces it.
-fn Shop.after_second_port(
-  on: Str,
-  price_cents: Cents = 6500,
-  discount_cents: Cents = 0,
-  labor_cents: Cents = 500,
-) -> Shop {
-  var shop = Shop.after_first([replaced(:port, :defect)])
-  shop.terms.suppliers["acme"].labor_cents = labor_cents
-  fix = Fix { price_cents, fitted: Part.port.from_acme() }
-  visit = shop.visit(on, [Finding { part: "port", cause: :defect, fix }])
-  _ = shop.settle(with_discount(visit, discount_cents))
-  shop
-}
-
-fn Shop.after_free_port_by_hand() -> Shop {
-  var shop = Shop.after_first([replaced(:port, :defect)])
-  shop.enter_by_hand("2027-03-25", Repair { ..sold(:port), paid_cents: 0 })
-  shop
-}
-
-test "a credit of nothing leaves its part in, whatever made it nothing" {
-  shop = each(
-    Shop.after_second_port("2027-04-05", price_cents: 0),
-    Shop.after_second_port("2027-04-05", discount_cents: 4500),
-    Shop.after_second_port("2027-04-05", labor_cents: 5000),
-    Shop.after_free_port_by_hand(),
-  )
-  last = shop.quote(shop.offer_to_remove("2027-04-20", :port))
-  expect lines(last) == ["battery missed 8000"] and credits(last) == ["J2 port 0"]
-  expect fates(last) == ["J2 port left_in"] and last.supplier_claims.is_empty()
-  expect last.bill.due_cents == 8000 and shares(last) == [8000, 8000, 0, 0]
-  expect cover(last, :port) is none
-}
-
-test "a part that's credited nothing stays in, though the one before it is refunded" {
-  shop = Shop.after_free_port_by_hand()
-  last = shop.quote(shop.offer_to_remove("2027-04-01", :port))
-  expect credits(last) == ["J1 port 6500", "J2 port 0"] and fates(last) == ["J2 port left_in"]
-}
-
-test "any larger credit frees its part" {
-  (discount_cents, paid) = each((0, 4500), (4499, 1))
-  shop = Shop.after_second_port("2027-04-05", discount_cents: discount_cents)
-  last = shop.quote(shop.offer_to_remove("2027-04-20", :port))
-  expect credits(last) == ["J2 port {paid}"] and fates(last) == ["J2 port returned"]
-  expect last.bill.due_cents == 8000 - paid
-  expect shares(last) == [8000 + paid, 8000, 1200, paid - 1200]
-}
-
-test "a port that was replaced under warranty comes out when the first is refunded" {
-  shop = Shop.after_second_port("2027-04-04")
-  last = shop.quote(shop.offer_to_remove("2027-04-20", :port))
-  expect credits(last) == ["J1 port 6500"] and fates(last) == ["J2 port returned"]
-  expect last.bill.due_cents == 1500
-}
-
-test "a part that was reported as the shop's workmanship is claimed if it's replaced for a defect" {
-  var shop = Shop.after_first([replaced(:port, :defect)])
-  _ = shop.settle(shop.visit("2027-05-01", [declined(:port, :workmanship)]))
-  last = shop.settle(shop.visit("2027-05-10", [replaced(:port, :defect)]))
-  expect lines(last) == ["port advised 4500"] and fates(last) == ["J1 port claimed"]
-  expect last.bill.due_cents == 4500 and open_faults(last) == []
-  expect shares(last) == [6500, 4500, 2000, 0]
-}
-
-test "two ports that were sold by mistake are both credited, and only the later is sent back" {
-  shop = Shop.after_two_paid_ports()
-  last = shop.quote(shop.offer_to_remove("2027-01-25", :port))
-  expect credits(last) == ["J1 port 6500", "J2 port 6500"] and fates(last) == ["J2 port returned"]
-  expect last.bill.due_cents == -5000 and shares(last) == [21000, 8000, 1200, 11800]
 }
