@@ -29,6 +29,28 @@ fn refused(exit_code: Int, message: Str) -> CommandResult {
   CommandResult { exit_code, stderr: "reopen: {message}\n" }
 }
 
+fn saved_jobs() -> List<Job> {
+  json.decode_strict<List<Job>>(read_file("jobs") else panic("the examples are there"))
+}
+
+fn offer_discount(cents: Str) {
+  edit_file("visit", `"removable"`, "\"discount_cents\": {cents}, \"removable\"")
+}
+
+// The same return under another job's id, as when two technicians both write it up.
+fn write_second_visit() { write_file("second", example_visit.replace("J2", "J3")) }
+
+// `fields` are the visit's findings, and any that are optional.
+fn write_visit(id: Str, date: Str, fields: Str, symptoms: Str = `["no_charge"]`) {
+  write_file(
+    "visit",
+    "\{\"id\": \"{id}\", \"device\": \"phone-4471\", \"date\": \"{date}\", "
+      + "\"symptoms\": {symptoms}, {fields}}",
+  )
+}
+
+const port_left_waiting = `"findings": [{"part": "port", "cause": "defect"}]`
+
 test "a quote prints the settlement, and changes nothing" with scenarios {
   with_examples(() => {
     expect run_command("quote terms jobs visit")
@@ -56,6 +78,27 @@ test "a warranty that ends before its job is refused, and nothing is saved" with
     before = read_file("jobs")
     expect run_command("{command} terms jobs visit")
       == refused(1, "job J1's warranty on port ends before the job's date")
+    expect read_file("jobs") == before
+  })
+}
+
+test "of several things that are wrong, the same one is always named" with scenarios {
+  (id, postponed, symptom, message) = each(
+    ("J1", `["prot"]`, "hums", "there's already a job J1"),
+    ("J2", `["prot"]`, "hums", "the terms have no part called prot"),
+    ("J2", "[]", "hums", "the terms have no symptom called hums"),
+    ("J2", "[]", "no_charge", "job J2 clears battery, which has no open fault"),
+  )
+  with_examples(() => {
+    edit_file("jobs", `"repairs"`, "\"postponed\": {postponed}, \"repairs\"")
+    write_visit(
+      id,
+      "2027-01-25",
+      `"findings": [], "cleared": ["battery"]`,
+      symptoms: "[\"{symptom}\"]",
+    )
+    before = read_file("jobs")
+    expect run_command("settle terms jobs visit") == refused(1, message)
     expect read_file("jobs") == before
   })
 }
@@ -92,13 +135,6 @@ test "a damaged file gives a settlement or a message, and never a crash" (
   })
 }
 
-// The same return under another job's id, as when two technicians both write it up.
-fn write_second_visit() { write_file("second", example_visit.replace("J2", "J3")) }
-
-fn saved_jobs() -> List<Job> {
-  json.decode_strict<List<Job>>(read_file("jobs") else panic("the examples are there"))
-}
-
 test "a settled visit is added to the jobs, and can't be settled again" with scenarios {
   with_examples(() => {
     before = saved_jobs()
@@ -110,10 +146,6 @@ test "a settled visit is added to the jobs, and can't be settled again" with sce
     expect run_command("settle terms jobs visit") == refused(1, "there's already a job J2")
     expect saved_jobs() == after
   })
-}
-
-fn offer_discount(cents: Str) {
-  edit_file("visit", `"removable"`, "\"discount_cents\": {cents}, \"removable\"")
 }
 
 test "a discount is printed after the credits, under what's billed" with scenarios {
@@ -203,41 +235,11 @@ test "a later visit doesn't credit the same charge again" with scenarios {
 
 test "a repair that has to wait is remembered in the file of jobs" with scenarios {
   with_examples(() => {
-    visit = `{"id": "J2", "device": "phone-4471", "date": "2027-04-01", "symptoms": [],`
-      + `"findings": [{"part": "port", "cause": "defect"}]}`
-    write_file("visit", visit)
+    write_visit("J2", "2027-04-01", port_left_waiting, symptoms: "[]")
     expect run_command("settle terms jobs visit").exit_code == 0
 
-    write_file("visit", visit.replace("J2", "J3").replace("04-01", "05-01"))
+    write_visit("J3", "2027-05-01", port_left_waiting, symptoms: "[]")
     expect run_command("quote terms jobs visit").stdout.contains("reported under warranty")
-  })
-}
-
-// `fields` are the visit's findings, and any that are optional.
-fn write_visit(id: Str, date: Str, fields: Str) {
-  write_file(
-    "visit",
-    "\{\"id\": \"{id}\", \"device\": \"phone-4471\", \"date\": \"{date}\", "
-      + "\"symptoms\": [\"no_charge\"], {fields}}",
-  )
-}
-
-const port_left_waiting = `"findings": [{"part": "port", "cause": "defect"}]`
-
-test "of several things that are wrong, the same one is always named" with scenarios {
-  (id, postponed, symptom, message) = each(
-    ("J1", `["prot"]`, "hums", "there's already a job J1"),
-    ("J2", `["prot"]`, "hums", "the terms have no part called prot"),
-    ("J2", "[]", "hums", "the terms have no symptom called hums"),
-    ("J2", "[]", "no_charge", "job J2 clears battery, which has no open fault"),
-  )
-  with_examples(() => {
-    edit_file("jobs", `"repairs"`, "\"postponed\": {postponed}, \"repairs\"")
-    write_visit(id, "2027-01-25", `"findings": [], "cleared": ["battery"]`)
-    edit_file("visit", "no_charge", symptom)
-    before = read_file("jobs")
-    expect run_command("settle terms jobs visit") == refused(1, message)
-    expect read_file("jobs") == before
   })
 }
 
@@ -282,13 +284,13 @@ test "waiting work can be cleared once, and a second try saves nothing" with sce
 }
 
 test "an open fault is remembered in the file of jobs until a visit clears it" with scenarios {
+  cracked = `"findings": [{"part": "screen", "cause": "damage"}], "cleared": []`
+  clearing = `"findings": [], "cleared": ["screen"]`
   with_examples(() => {
-    visit = `{"id": "J2", "device": "phone-4471", "date": "2027-01-18", "symptoms": [],`
-      + `"findings": [{"part": "screen", "cause": "damage"}], "cleared": []}`
-    write_file("visit", visit)
+    write_visit("J2", "2027-01-18", cracked, symptoms: "[]")
     expect run_command("settle terms jobs visit").exit_code == 0
 
-    write_file("visit", visit.replace("J2", "J3").replace("01-18", "02-01"))
+    write_visit("J3", "2027-02-01", cracked, symptoms: "[]")
     printed = json.parse(run_command("quote --json terms jobs visit").stdout)
     expect printed.at("open_faults").decode<List<Map<Text, Text>>>() == [
       Map.of_pairs([
@@ -299,11 +301,7 @@ test "an open fault is remembered in the file of jobs until a visit clears it" w
       ]),
     ]
 
-    edit_file(
-      "visit",
-      `{"part": "screen", "cause": "damage"}], "cleared": [`,
-      `], "cleared": ["screen"`,
-    )
+    write_visit("J3", "2027-02-01", clearing, symptoms: "[]")
     expect run_command("settle terms jobs visit").exit_code == 0
 
     edit_file("visit", "J3", "J4")
@@ -316,13 +314,11 @@ test "an open fault is remembered in the file of jobs until a visit clears it" w
 test "a warranty's end is remembered if it was settled, and not if it was quoted" with scenarios {
   (command, warranty) = each(("settle", "last day, to 2027-04-04"), ("quote", "none"))
   with_examples(() => {
-    visit = `{"id": "J2", "device": "phone-4471", "date": "2027-01-25", "symptoms": [],`
-      + `"findings": []}`
-    write_file("visit", visit)
+    write_visit("J2", "2027-01-25", `"findings": []`, symptoms: "[]")
     expect run_command("{command} terms jobs visit").stdout.contains("to 2027-04-04")
 
     edit_file("terms", `"warranty_days": 90`, `"warranty_days": 30`)
-    write_file("visit", visit.replace("J2", "J3").replace("01-25", "04-04"))
+    write_visit("J3", "2027-04-04", `"findings": []`, symptoms: "[]")
     expect run_command("quote terms jobs visit").stdout.contains("port           {warranty}")
   })
 }
