@@ -1,7 +1,7 @@
 // Follows devices through generated jobs and returns, beside a plain model of the shop's rules. The
 // model counts days and job numbers, and keeps its own books without reading the library's records.
 import ./diagnosis { Reason, Verdict }
-import ./jobs { Cause, Job, NewPart, Repair }
+import ./jobs { Cause, Fault, Job, NewPart, Repair }
 import ./parts { Fate }
 import ./repairs { Settlement, reopen }
 import ./samples { day, shop_terms }
@@ -11,40 +11,43 @@ import ./visit { Finding, Fix, Visit }
 type Part = battery | port | power_chip | screen
 
 // These add up to the edges of every period in the terms.
-table Wait | days: Days {
-  same_day | 0
-  one_day  | 1
-  weeks    | 14
-  month    | 30
-  quarter  | 90
-  long     | 275
+table Period | days: Days {
+  same_day   | 0
+  one_day    | 1
+  weeks      | 14
+  month      | 30
+  quarter    | 90
+  long       | 275
 }
 
 type Device = phone | tablet | laptop
 type Symptom = no_charge | drains | no_picture
 type Work = acme | bazaar | labor | declined
-data Fault { part: Part, cause: Cause, work: Work, price: u16, cost: u16 }
+
+// What's wrong with a part, and what's done about it. It becomes a finding, or a repair by hand.
+data Problem { part: Part, cause: Cause, work: Work, price: u16, cost: u16 }
 
 type Supplier = acme | bazaar
 
 // A change that the owner makes to the terms.
 type Change =
-  | warranty(Part, Wait)
-  | rework(Wait)
+  | warranty(Part, Period)
+  | rework(Period)
   | toggle_reusable(Part)
   | toggle_cause(Part, Symptom)
   | supplier(Supplier, Deal)
 
-data Deal { warranty: Wait, labor: u16, returns: Wait?, fee: u16 }
+data Deal { warranty: Period, labor: u16, returns: Period?, fee: u16 }
 
 // A step that isn't a return is a job that the owner entered by hand.
 data Step {
   is_return: Bool,
   device: Device,
-  wait: Wait,
+  // The time since the step before.
+  elapsed: Period,
   changes: (Change?, Change?),
   symptoms: (Symptom, Symptom),
-  faults: (Fault, Fault?, Fault?),
+  problems: (Problem, Problem?, Problem?),
   // A fault that a job that's entered by hand lists as unrepaired.
   noted: (Part, Cause)?,
   cleared: Part?,
@@ -120,18 +123,18 @@ fn Expected.verdicts(self) -> List<Verdict> {
 
 fn Step.reported(self) -> List<Symptom> { Set.of([@symptoms.0, @symptoms.1]).keys() }
 
-fn Step.distinct_faults(self) -> List<Fault> {
-  var faults = List<Fault>()
-  for maybe in [some(@faults.0), @faults.1, @faults.2] {
-    if maybe is some(fault) and not faults.any(other => other.part == fault.part) {
-      faults.push(fault)
+fn Step.distinct_problems(self) -> List<Problem> {
+  var problems = List<Problem>()
+  for maybe in [some(@problems.0), @problems.1, @problems.2] {
+    if maybe is some(problem) and not problems.any(other => other.part == problem.part) {
+      problems.push(problem)
     }
   }
 
-  faults
+  problems
 }
 
-fn Fault.new_part(self) -> NewPart? {
+fn Problem.new_part(self) -> NewPart? {
   if @work is :acme | :bazaar { NewPart { supplier: @work.name, cost_cents: @cost } } else { none }
 }
 
@@ -184,28 +187,28 @@ fn Books.clear(edit self, part: Part) {
   if @open.swap_remove(part) is none { _ = @waiting.swap_remove(part) }
 }
 
-fn Books.fit(edit self, fault: Fault, bought_in: Int, is_needed: Bool = false) {
-  is_replaced = fault.work is :acme | :bazaar
-  if is_replaced or is_needed or not @has_open_damage(fault.part) {
-    _ = @open.swap_remove(fault.part)
+fn Books.fit(edit self, problem: Problem, bought_in: Int, is_needed: Bool = false) {
+  is_replaced = problem.work is :acme | :bazaar
+  if is_replaced or is_needed or not @has_open_damage(problem.part) {
+    _ = @open.swap_remove(problem.part)
   }
 
-  @touched_in[fault.part] = @job
-  if is_replaced or not is_needed { _ = @waiting.swap_remove(fault.part) }
+  @touched_in[problem.part] = @job
+  if is_replaced or not is_needed { _ = @waiting.swap_remove(problem.part) }
   if is_replaced {
-    @inside[fault.part] = Inside {
+    @inside[problem.part] = Inside {
       job: @job,
       bought_in,
       day: @today,
-      supplier: fault.work.name,
-      cost: fault.cost,
+      supplier: problem.work.name,
+      cost: problem.cost,
     }
   }
 }
 
 fn Books.sell(
   edit self,
-  fault: Fault,
+  problem: Problem,
   symptoms: [Symptom],
   paid: Int,
   days: Int?,
@@ -214,16 +217,16 @@ fn Books.sell(
   @sales.push(Sale {
     job: @job,
     day: @today,
-    part: fault.part,
+    part: problem.part,
     symptoms,
     paid,
-    has_part: fault.work is :acme | :bazaar,
+    has_part: problem.work is :acme | :bazaar,
     written_until: @today + (days else 0),
     follows_terms: days is none,
     is_needed,
   })
 
-  @fit(fault, @job, is_needed)
+  @fit(problem, @job, is_needed)
 }
 
 fn Books.confirm(edit self, part: Part) {
@@ -242,98 +245,104 @@ fn Books.brings_back(self, part: Part, sale: Sale, step: Step) -> Bool {
   step.reported().any(symptom => sale.symptoms.has(symptom) and @explains(part, symptom))
 }
 
-fn Books.faults_taken(self, step: Step) -> List<Fault> {
-  step.distinct_faults().map(fault => {
+fn Books.problems_taken(self, step: Step) -> List<Problem> {
+  step.distinct_problems().map(problem => {
     is_damage =
-      fault.cause == :defect and @has_open_damage(fault.part) and not @waiting.has(fault.part)
-    Fault { ..fault, cause: if is_damage { :damage } else { fault.cause } }
+      problem.cause == :defect and @has_open_damage(problem.part) and not @waiting.has(problem.part)
+    Problem { ..problem, cause: if is_damage { :damage } else { problem.cause } }
   })
 }
 
-fn Books.cancels(self, fault: Fault, sale: Sale, step: Step) -> Bool {
-  fault.part == sale.part and (fault.cause != :damage or @brings_back(fault.part, sale, step))
+fn Books.cancels(self, problem: Problem, sale: Sale, step: Step) -> Bool {
+  problem.part == sale.part and (problem.cause != :damage or @brings_back(problem.part, sale, step))
 }
 
-fn Books.overlooked(self, sale: Sale, fault: Fault, step: Step) -> Bool {
+fn Books.overlooked(self, sale: Sale, problem: Problem, step: Step) -> Bool {
   if sale.is_needed or not @covers(sale) or @waiting.has(sale.part) { return false }
-  if @faults_taken(step).any(other => @cancels(other, sale, step)) { return false }
+  if @problems_taken(step).any(other => @cancels(other, sale, step)) { return false }
 
-  again = Fault { part: sale.part, cause: :damage, work: :declined, price: 0, cost: 0 }
+  again = Problem { part: sale.part, cause: :damage, work: :declined, price: 0, cost: 0 }
   if @has_open_damage(sale.part) and @cancels(again, sale, step) { return false }
-  if fault.cause == :damage or (@touched_in.get(fault.part) else -1) >= sale.job { return false }
-  if fault.cause == :workmanship and not @was_covered_at(sale, fault.part) { return false }
-  if fault.cause == :defect and @has_open_damage(fault.part) { return false }
-  if fault.cause == :defect and (@open.get(fault.part)?.job else @job) <= sale.job { return false }
-  if fault.cause == :defect and (@waiting.get(fault.part)?.job else @job) <= sale.job {
+  if problem.cause == :damage or (@touched_in.get(problem.part) else -1) >= sale.job {
     return false
   }
 
-  @brings_back(fault.part, sale, step)
+  if problem.cause == :workmanship and not @was_covered_at(sale, problem.part) { return false }
+  if problem.cause == :defect and @has_open_damage(problem.part) { return false }
+  if problem.cause == :defect and (@open.get(problem.part)?.job else @job) <= sale.job {
+    return false
+  }
+
+  if problem.cause == :defect and (@waiting.get(problem.part)?.job else @job) <= sale.job {
+    return false
+  }
+
+  @brings_back(problem.part, sale, step)
 }
 
 // Returns what the supplier pays for the part that comes out.
-fn Books.take_out_faulty(self, fault: Fault, edit expected: Expected) -> Int {
-  if fault.work is :labor | :declined { return 0 }
-  bad = @inside.get(fault.part) else return 0
+fn Books.take_out_faulty(self, problem: Problem, edit expected: Expected) -> Int {
+  if problem.work is :labor | :declined { return 0 }
+  bad = @inside.get(problem.part) else return 0
   deal = @terms.suppliers[bad.supplier]
-  if fault.cause != :defect
-      or @has_open_damage(fault.part)
+  if problem.cause != :defect
+      or @has_open_damage(problem.part)
       or @today - bad.day > deal.warranty_days {
-    expected.dispose_of(fault.part, bad, :scrapped)
+    expected.dispose_of(problem.part, bad, :scrapped)
     return 0
   }
 
   claimed = bad.cost + deal.labor_cents
-  expected.dispose_of(fault.part, bad, :claimed, claimed)
+  expected.dispose_of(problem.part, bad, :claimed, claimed)
   claimed
 }
 
 // `before` is the books as they stood when the device came in.
-fn Books.mend(edit self, before: Books, step: Step, fault: Fault, edit expected: Expected) {
-  is_done = fault.work != :declined
-  price = if is_done { Int(fault.price) } else { 0 }
-  claimed = before.take_out_faulty(fault, edit expected)
+fn Books.mend(edit self, before: Books, step: Step, problem: Problem, edit expected: Expected) {
+  is_done = problem.work != :declined
+  price = if is_done { Int(problem.price) } else { 0 }
+  claimed = before.take_out_faulty(problem, edit expected)
   expected.value += price
 
-  covering = before.sales.find_last_where(sale => sale.part == fault.part and before.covers(sale))
-  if fault.cause != :damage and covering is some(at) {
+  covering = before.sales.find_last_where(sale => sale.part == problem.part and before.covers(sale))
+  if problem.cause != :damage and covering is some(at) {
     expected.reasons.push((:warranty, :covered))
     expected.billed.push(0)
     if is_done {
       @sales[at].written_until = max(@sales[at].written_until, @today + @terms.rework_days)
-      bought = before.sales.find_last_where(sale => sale.part == fault.part and sale.has_part)
-      @fit(fault, before.sales[bought else at].job)
+      bought = before.sales.find_last_where(sale => sale.part == problem.part and sale.has_part)
+      @fit(problem, before.sales[bought else at].job)
     } else {
-      @leave_waiting(fault.part)
+      @leave_waiting(problem.part)
     }
-  } else if fault.cause != :damage and before.waiting.has(fault.part) {
+  } else if problem.cause != :damage and before.waiting.has(problem.part) {
     expected.reasons.push((:warranty, :postponed))
     expected.billed.push(0)
-    if is_done { @sell(fault, [], 0, @terms.rework_days) }
-  } else if fault.cause == :workmanship and before.sales.any(sale => before.covers(sale)) {
+    if is_done { @sell(problem, [], 0, @terms.rework_days) }
+  } else if problem.cause == :workmanship and before.sales.any(sale => before.covers(sale)) {
     expected.reasons.push((:warranty, :shop_caused))
     expected.billed.push(0)
-    if is_done { @sell(fault, [], 0, @terms.rework_days) } else { @leave_waiting(fault.part) }
+    if is_done { @sell(problem, [], 0, @terms.rework_days) } else { @leave_waiting(problem.part) }
   } else {
-    if before.sales.any(sale => before.overlooked(sale, fault, step)) {
+    if before.sales.any(sale => before.overlooked(sale, problem, step)) {
       expected.reasons.push((:mistaken_diagnosis, :missed))
-    } else if fault.cause == :damage {
+    } else if problem.cause == :damage {
       expected.reasons.push(
-        (:new_fault, if before.has_open_damage(fault.part) { :old_damage } else { :damage })
+        (:new_fault, if before.has_open_damage(problem.part) { :old_damage } else { :damage })
       )
     } else {
       expected.reasons.push(
-        (:new_fault, if before.open.has(fault.part) { :advised } else { :not_covered })
+        (:new_fault, if before.open.has(problem.part) { :advised } else { :not_covered })
       )
     }
 
     paid = max(price - claimed, 0)
     expected.billed.push(paid)
     if is_done {
-      cured = step.reported().filter(symptom => @explains(fault.part, symptom))
-      @sell(fault, cured, paid, @days_for(fault.part), is_needed: fault.cause == :damage)
+      cured = step.reported().filter(symptom => @explains(problem.part, symptom))
+      @sell(problem, cured, paid, @days_for(problem.part), is_needed: problem.cause == :damage)
     } else {
-      @leave_open(fault.part, fault.cause)
+      @leave_open(problem.part, problem.cause)
     }
   }
 }
@@ -347,7 +356,7 @@ fn Books.give_back(edit self, before: Books, sale: Sale, step: Step, edit expect
   spare = @inside.get(sale.part) else return
   if spare.bought_in != sale.job { return }
   is_damaged =
-    step.distinct_faults().any(fault => fault.part == sale.part and fault.cause == :damage)
+    step.distinct_problems().any(problem => problem.part == sale.part and problem.cause == :damage)
   if cents == 0
       or is_damaged
       or before.open.has(sale.part)
@@ -377,12 +386,12 @@ fn Books.settle(edit self, step: Step) -> Expected {
   if step.needed is some(part) { @confirm(part) }
   if step.cleared is some(part) { @clear(part) }
   before = copy self
-  faults = before.faults_taken(step)
-  for fault in faults { @mend(before, step, fault, edit expected) }
+  problems = before.problems_taken(step)
+  for problem in problems { @mend(before, step, problem, edit expected) }
   expected.discount = min(Int(step.discount else 0), expected.billed.sum())
   @till[@job] = expected.billed.sum() - expected.discount
   for sale in before.sales {
-    if faults.any(fault => before.overlooked(sale, fault, step)) {
+    if problems.any(problem => before.overlooked(sale, problem, step)) {
       @give_back(before, sale, step, edit expected)
     }
   }
@@ -394,14 +403,14 @@ fn Books.enter_by_hand(edit self, step: Step) -> Job {
   if step.cleared is some(part) { @clear(part) }
   symptoms = step.reported()
   var repairs = List<Repair>()
-  for fault in step.distinct_faults() {
-    is_needed = step.needed == fault.part
-    @sell(fault, symptoms, fault.price, none, is_needed)
+  for problem in step.distinct_problems() {
+    is_needed = step.needed == problem.part
+    @sell(problem, symptoms, problem.price, none, is_needed)
     repairs.push(Repair {
-      part: fault.part.name,
+      part: problem.part.name,
       symptoms: symptoms.map(symptom => Text(symptom.name)),
-      paid_cents: fault.price,
-      fitted: fault.new_part(),
+      paid_cents: problem.price,
+      fitted: problem.new_part(),
       is_needed,
     })
   }
@@ -412,7 +421,7 @@ fn Books.enter_by_hand(edit self, step: Step) -> Job {
   if step.cleared is some(part) { job.cleared.push(part.name) }
   if step.noted is some((part, cause)) and repairs.all(repair => repair.part != part.name) {
     @leave_open(part, cause)
-    job.unrepaired.push(jobs.Fault { part: part.name, cause })
+    job.unrepaired.push(Fault { part: part.name, cause })
   }
 
   job
@@ -427,12 +436,12 @@ fn Books.visit_for(self, step: Step) -> Visit {
     date: day(@today),
     is_first: not @is_known,
     symptoms: step.reported().map(symptom => Text(symptom.name)),
-    findings: step.distinct_faults().map(fault => {
-      fix = Fix { price_cents: fault.price, fitted: fault.new_part() }
+    findings: step.distinct_problems().map(problem => {
+      fix = Fix { price_cents: problem.price, fitted: problem.new_part() }
       Finding {
-        part: fault.part.name,
-        cause: fault.cause,
-        fix: if fault.work == :declined { none } else { fix },
+        part: problem.part.name,
+        cause: problem.cause,
+        fix: if problem.work == :declined { none } else { fix },
       }
     }),
     cleared: faulty.filter(part => step.cleared == part).map(part => Text(part.name)),
@@ -493,7 +502,7 @@ fn Books.expect_agreement(self, expected: Expected, actual: Settlement) {
 // Time passes and the terms change for every device, whichever one comes in.
 fn Books.move_on(edit self, step: Step) {
   @job += 1
-  @today += step.wait.days
+  @today += step.elapsed.days
   for maybe in [step.changes.0, step.changes.1] {
     if maybe is some(change) { @change_terms(change) }
   }
@@ -513,7 +522,7 @@ fn live_through(steps: [Step]) {
     if not step.is_return {
       list_job(edit past, books.enter_by_hand(step), step.listed_back)
     } else if not books.is_known
-        and step.distinct_faults().any(fault => fault.cause == :workmanship) {
+        and step.distinct_problems().any(problem => problem.cause == :workmanship) {
       expect reopen(books.terms, past, books.visit_for(step)) fails :no_earlier_work(_, _)
       list_job(edit past, books.enter_by_hand(step), step.listed_back)
     } else {
@@ -546,6 +555,19 @@ fn expect_no_harm(past: [Job]) {
   expect Set.of(claims.map(claimed => (claimed.fitted_in, claimed.part))).size == claims.size
 }
 
+fn Step.with_no_charge(self) -> Step {
+  Step { ..self, device: :phone, symptoms: (:no_charge, @symptoms.1) }
+}
+
+// The phone is back in two weeks, and still won't charge.
+fn Step.soon(self) -> Step {
+  Step { ..@with_no_charge(), elapsed: :weeks, changes: (none, none) }
+}
+
+fn Step.finding_only(self, problem: Problem) -> Step {
+  Step { ..@soon(), is_return: true, problems: (problem, none, none), needed: none }
+}
+
 test "a phone's whole life agrees with the model" (steps: List<Step>) {
   live_through(steps.map(step => Step { ..step, device: :phone }))
 }
@@ -557,58 +579,32 @@ test "the devices of one shop each agree with their own books" (steps: List<Step
 // Mistaken diagnoses need one symptom to keep coming back, which few generated lives have.
 test "a phone that never charges agrees with the model" (steps: List<Step>) {
   live_through(steps.map(step => Step {
-    ..step,
+    ..step.with_no_charge(),
     is_return: true,
-    device: :phone,
-    symptoms: (:no_charge, step.symptoms.1),
-    faults: (Fault { ..step.faults.0, cause: :defect }, none, step.faults.2),
+    problems: (Problem { ..step.problems.0, cause: :defect }, none, step.problems.2),
   }))
 }
 
 // Few generated lives come back soon enough for two repairs' warranties to overlap.
 test "a phone that's back every month agrees with the model" (steps: List<Step>) {
-  live_through(steps.map(step => Step {
-    ..step,
-    device: :phone,
-    wait: :month,
-    symptoms: (:no_charge, step.symptoms.1),
-  }))
+  live_through(steps.map(step => Step { ..step.with_no_charge(), elapsed: :month }))
 }
 
 // Open faults pile up, and meet warranty work that's waiting, only if repairs are often put off.
 test "a phone whose repairs are often put off agrees with the model" (steps: List<Step>) {
   live_through(steps.map(step => Step {
-    ..step,
-    device: :phone,
-    wait: :weeks,
-    changes: (none, none),
-    symptoms: (:no_charge, step.symptoms.1),
-    faults: (
-      step.faults.0,
-      step.faults.1.map(fault => Fault { ..fault, work: :declined }),
-      step.faults.2,
+    ..step.soon(),
+    problems: (
+      step.problems.0,
+      step.problems.1.map(problem => Problem { ..problem, work: :declined }),
+      step.problems.2,
     ),
   }))
 }
 
-// The phone is back in two weeks, and still won't charge.
-fn Step.soon(self) -> Step {
-  Step {
-    ..self,
-    device: :phone,
-    wait: :weeks,
-    changes: (none, none),
-    symptoms: (:no_charge, @symptoms.1),
-  }
-}
-
-fn Step.finding_only(self, fault: Fault) -> Step {
-  Step { ..@soon(), is_return: true, faults: (fault, none, none), needed: none }
-}
-
 // Few generated lives meet waiting work at all, and this one begins with it.
 test "a phone that's owed a repair agrees with the model" (first: Step, steps: List<Step>) {
-  defect = Fault { ..first.faults.0, cause: :defect, work: :acme }
-  start = [first.finding_only(defect), first.finding_only(Fault { ..defect, work: :declined })]
+  defect = Problem { ..first.problems.0, cause: :defect, work: :acme }
+  start = [first.finding_only(defect), first.finding_only(Problem { ..defect, work: :declined })]
   live_through(start + steps.map(step => step.soon()))
 }
