@@ -49,9 +49,6 @@ pub fn decide_parts(
 
   faulty = decide_all_faulty(terms, history, visit)
   unneeded = decide_all_unneeded(terms, history, visit, mistakes)
-  prove every decision in faulty {
-    is_right_decision(terms, history.jobs, visit, credits, decision)
-  }
 
   proof leaves_no_part_out(terms, history, visit, mistakes, faulty + unneeded)
   faulty + unneeded

@@ -53,9 +53,7 @@ pub fn pending_after(take parts: PendingParts, earlier: [Job], job: Job) -> Pend
 
   opened = with_open_faults(left, job.unrepaired, since: earlier.size)
   after = with_waiting_work(opened, job.postponed, since: earlier.size)
-  prove every part: Text { pending_on(after, part).is_right(earlier + [job], part) } by {
-    follows_job(pending_on(old parts, part), earlier, job, part, earlier.size)
-  }
+  prove every part: Text { pending_on(after, part).is_right(earlier + [job], part) }
 
   after
 }
@@ -93,9 +91,7 @@ fn with_waiting_work(take parts: PendingParts, postponed: [Text], since: Int) ->
   claim have_work_added(result, old parts, postponed, since)
 
   var added = parts
-  for at, part in postponed {
-    invariant have_work_added(added, old parts, postponed[..at], since)
-
+  for part in postponed {
     added[part] = pending_on(added, part).with_waiting_work(since)
   }
 

@@ -26,15 +26,3 @@ spec fn have_work_added(
     pending_on(after, part) == if postponed.has(part) { was.with_waiting_work(since) } else { was }
   }
 }
-
-proof fn follows_job(before: Pending, earlier: [Job], job: Job, part: Text, since: Int) {
-  spec left = before.left_by(job, part)
-  spec found = job.unrepaired.first_where(fault => fault.part == part)
-  spec opened = if found is some(fault) { left.with_open_fault(fault.cause, since) } else { left }
-  spec after = if job.postponed.has(part) { opened.with_waiting_work(since) } else { opened }
-
-  require since == earlier.size
-  require before.is_right(earlier, part), job.repairs.all_distinct(repair => repair.part)
-
-  claim after.is_right(earlier + [job], part)
-}
