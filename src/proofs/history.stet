@@ -185,10 +185,23 @@ proof fn keeps_installed(step: Step, part: Text) {
       prove step.carried[at].holds_installed(step.jobs())
     }
   } else {
-    prove any charge in step.carried {
-      charge.id.part == part and charge.holds_installed(step.jobs())
+    // The job fits no such part, so the charge that held it still does.
+    prove installed(step.before.jobs, part) is not none
+    if step.before.charges.find_where(
+      charge => charge.id.part == part and charge.holds_installed(step.before.jobs)
+    ) is some(at) {
+      keeps_holder(step, at)
     }
   }
+}
+
+proof fn keeps_holder(step: Step, at: Int) {
+  require step.is_as_computed(), 0 <= at < step.before.charges.size
+  require step.before.charges[at].holds_installed(step.before.jobs)
+  require step.job.repair_of(step.before.charges[at].id.part)?.fitted is none
+  require installed(step.jobs(), step.before.charges[at].id.part) is not none
+  claim step.carried[at].id == step.before.charges[at].id
+  claim step.carried[at].holds_installed(step.jobs())
 }
 
 proof fn drops_no_promise(step: Step) {
