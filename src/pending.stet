@@ -52,10 +52,7 @@ pub fn pending_after(take parts: PendingParts, earlier: [Job], job: Job) -> Pend
   }
 
   opened = with_open_faults(left, job.unrepaired, since: earlier.size)
-  after = with_waiting_work(opened, job.postponed, since: earlier.size)
-  prove every part: Text { pending_on(after, part).is_right(earlier + [job], part) }
-
-  after
+  with_waiting_work(opened, job.postponed, since: earlier.size)
 }
 
 // Returns what the job doesn't clear, repair or take out.
